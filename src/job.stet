@@ -1,0 +1,45 @@
+// The pour that's to be scheduled, in exact whole numbers.
+
+// A volume, in hundredths of the user's unit. The upper bounds here are far beyond any real pour,
+// and only keep the arithmetic from overflowing.
+pub type Volume = Int where 1 <= it <= 100_000_000
+
+// Hundredths of the user's unit per hour.
+pub type Rate = Int where 1 <= it <= 100_000_000
+pub type Seconds = Int where 0 <= it <= 60_000_000
+pub type PointCount = Int where 1 <= it <= 1_000_000
+
+pub data Truck { name: Text, capacity: Volume }
+
+pub type Layers = List<Volume> where it.size > 0
+pub type Fleet = List<Truck> where it.size > 0
+
+pub data Job {
+  layers: Layers,  // From the bottom up.
+  trucks: Fleet,
+  batching_rate: Rate,
+  unloading_rate: Rate,  // At each point.
+  points: PointCount,
+  to_site: Seconds,
+  to_plant: Seconds,
+  max_age: Seconds,
+  max_uncovered: Seconds,
+  start: Seconds = 0,  // Since midnight. Every other time is counted from here.
+}
+
+// Rounds up to a whole second, so that a timetable never asks for more than the rate allows.
+fn seconds_to_move(volume: Volume, rate: Rate) -> Int {
+  claim (result - 1) * rate < volume * 3600 <= result * rate
+
+  (volume * 3600).ceil_div(rate)
+}
+
+pub fn Job.batching_time(self, volume: Volume) -> Int { seconds_to_move(volume, @batching_rate) }
+
+pub fn Job.unloading_time(self, volume: Volume) -> Int { seconds_to_move(volume, @unloading_rate) }
+
+test seconds_to_move {
+  800, 6000      => 480
+  800, 3500      => 823
+  1, 100_000_000 => 1
+}

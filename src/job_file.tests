@@ -1,0 +1,46 @@
+const footing: Str = embed "../examples/footing.json"
+
+// What's wrong with the example once `from` has been replaced by `to`.
+fn complaint(from: Str, to: Str) -> Text {
+  _ = parse(footing.replace(from, to)) catch e { return e.message }
+  "accepted"
+}
+
+test "reads every setting into hundredths and seconds" {
+  expect parse(footing) == Job {
+    layers: [2400, 2400, 1850],
+    trucks: [
+      Truck { name: "T1", capacity: 800 },
+      Truck { name: "T2", capacity: 800 },
+      Truck { name: "T3", capacity: 800 },
+      Truck { name: "T4", capacity: 600 },
+    ],
+    batching_rate: 6000,
+    unloading_rate: 4000,
+    points: 1,
+    to_site: 1200,
+    to_plant: 900,
+    max_age: 5400,
+    max_uncovered: 7200,
+    start: 21_600,
+  }
+}
+
+test "the start and the number of points may be left out" {
+  job = parse(footing.replace(`"start": "06:00",`, "").replace(`"unloading_points": 1,`, ""))
+  expect job.start == 0 and job.points == 1
+}
+
+test complaint {
+  "18.5", "0"                           => `"layers[2]": must be above 0, and at most 1000000`
+  "18.5", "18.505"                      => `"layers[2]": must have at most 2 digits after the point`
+  "18.5", "1e30"                        => `"layers[2]": is out of range`
+  "[24, 24, 18.5]", "[]"                => `"layers": needs at least one layer`
+  `"T4"`, `"t1 "`                       => `two trucks are named "t1 "`
+  `"T4"`, `" "`                         => `"trucks[3].name": can't be blank`
+  `site": 20`, `site": -1`              => `"minutes_to_site": must be from 0 to 1000000`
+  `points": 1`, `points": 0`            => `"unloading_points": must be 1 to 1000000`
+  "unloading_points", "unloading_point" => `line 12: unloading_point isn't allowed here. Did you mean unloading_points?`
+  `"batching_per_hour": 60,`, ""        => `"batching_per_hour": is needed`
+  "06:00", "25:00"                      => `"start": must be a time of day, such as 09:30`
+}
