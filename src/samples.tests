@@ -1,0 +1,44 @@
+// Jobs and timetables that the tests of several modules share.
+import ./job { Job, Truck, Volume }
+import ./timetable { Load }
+
+pub fn fleet(capacities: [Volume]) -> List<Truck> {
+  List.filled_by(capacities.size, at => Truck { name: "T{at + 1}", capacity: capacities[at] })
+}
+
+// Its rates make a volume of 10 take 10 s to batch and 20 s to unload.
+pub fn small_job() -> Job {
+  Job {
+    layers: [20, 10],
+    trucks: fleet([10, 10]),
+    batching_rate: 3600,
+    unloading_rate: 1800,
+    points: 1,
+    to_site: 30,
+    to_plant: 15,
+    max_age: 70,
+    max_uncovered: 95,
+  }
+}
+
+// A full load of the small job.
+pub fn full_load(layer: Size, truck: Size, batch_start: Int, unload_start: Int) -> Load {
+  Load {
+    layer,
+    volume: 10,
+    truck,
+    point: 0,
+    batch_start,
+    batch_end: batch_start + 10,
+    arrival: batch_start + 40,
+    unload_start,
+    unload_end: unload_start + 20,
+    back: unload_start + 35,
+  }
+}
+
+// A timetable for the small job, worked out by hand, with no second to spare. Load 2 waits in line
+// for 10 s, and layer 1 is uncovered from 40 s to 135 s.
+pub fn small_timetable() -> List<Load> {
+  [full_load(0, 0, 0, 40), full_load(0, 1, 10, 60), full_load(1, 0, 75, 115)]
+}

@@ -1,0 +1,154 @@
+// A timetable's loads, and the check that they could really be driven and poured. The search may
+// propose anything, since this check is proved against the rules as the spec functions state them.
+import ./job { Job, Volume }
+
+// One truck's round trip. Layers, trucks and points count from 0, and times are seconds from the
+// job's start. The truck is filled as its load is batched, and waits in line once it has arrived.
+pub data Load {
+  layer: Size,
+  volume: Volume,
+  truck: Size,
+  point: Size,
+  batch_start: Int,
+  batch_end: Int,
+  arrival: Int,
+  unload_start: Int,
+  unload_end: Int,
+  back: Int,
+}
+
+// The load fits its truck, and no part of its trip is faster than the job allows.
+pub spec fn is_possible(job: Job, load: Load) -> Bool {
+  load.layer < job.layers.size
+    and load.point < job.points
+    and load.truck < job.trucks.size
+    and load.volume <= job.trucks[load.truck].capacity
+    and 0 <= load.batch_start < load.batch_end
+    and (load.batch_end - load.batch_start) * job.batching_rate >= load.volume * 3600
+    and load.arrival >= load.batch_end + job.to_site
+    and load.arrival <= load.unload_start < load.unload_end
+    and (load.unload_end - load.unload_start) * job.unloading_rate >= load.volume * 3600
+    and load.back >= load.unload_end + job.to_plant
+}
+
+// The plant, each truck and each point finish with one load before they begin another.
+pub spec fn is_one_at_a_time(loads: [Load]) -> Bool {
+  every later in 0..loads.size {
+    every earlier in 0..later { is_clear_of(loads[earlier], loads[later]) }
+  }
+}
+
+pub spec fn is_clear_of(earlier: Load, later: Load) -> Bool {
+  earlier.batch_end <= later.batch_start
+    and (earlier.truck != later.truck or earlier.back <= later.batch_start)
+    and (earlier.point != later.point or earlier.unload_end <= later.unload_start)
+}
+
+// Nothing is poured on a layer until it's finished.
+pub spec fn is_bottom_up(loads: [Load]) -> Bool {
+  every later in 0..loads.size {
+    every earlier in 0..later { is_laid_after(loads[earlier], loads[later]) }
+  }
+}
+
+pub spec fn is_laid_after(earlier: Load, later: Load) -> Bool {
+  earlier.layer == later.layer
+    or (earlier.layer < later.layer and earlier.unload_end <= later.unload_start)
+}
+
+pub spec fn volume_in(loads: [Load], layer: Int) -> Int {
+  loads.sum(load => if load.layer == layer { load.volume } else { 0 })
+}
+
+// Every rule but the two time limits.
+pub spec fn is_sound(job: Job, loads: [Load]) -> Bool {
+  (every load in loads { is_possible(job, load) })
+    and is_one_at_a_time(loads)
+    and is_bottom_up(loads)
+    and (every layer in 0..job.layers.size { volume_in(loads, layer) == job.layers[layer] })
+}
+
+pub fn passes_check(job: Job, loads: [Load]) -> Bool {
+  claim if result { is_sound(job, loads) }
+
+  loads.all(load => check_trip(job, load))
+    and check_turns(job, loads)
+    and check_layer_order(loads)
+    and check_volumes(job, loads)
+}
+
+fn check_trip(job: Job, load: Load) -> Bool {
+  claim if result { is_possible(job, load) }
+
+  load.layer < job.layers.size
+    and load.point < job.points
+    and load.truck < job.trucks.size
+    and load.volume <= job.trucks[load.truck].capacity
+    and load.batch_start >= 0
+    and load.batch_end >= load.batch_start + job.batching_time(load.volume)
+    and load.arrival >= load.batch_end + job.to_site
+    and load.unload_start >= load.arrival
+    and load.unload_end >= load.unload_start + job.unloading_time(load.volume)
+    and load.back >= load.unload_end + job.to_plant
+}
+
+fn check_turns(job: Job, loads: [Load]) -> Bool {
+  claim if result { is_one_at_a_time(loads) }
+
+  var plant_free = 0
+  var truck_free = List.filled(job.trucks.size, 0), point_free = List.filled(job.points, 0)
+  for at, load in loads {
+    invariant is_one_at_a_time(loads[..at])
+    invariant every done in loads[..at] {
+      done.batch_end <= plant_free
+        and done.truck < truck_free.size
+        and done.back <= truck_free[done.truck]
+        and done.point < point_free.size
+        and done.unload_end <= point_free[done.point]
+    }
+
+    if load.batch_start < max(plant_free, truck_free[load.truck]) { return false }
+    if load.unload_start < point_free[load.point] { return false }
+    plant_free = max(plant_free, load.batch_end)
+    truck_free[load.truck] = max(truck_free[load.truck], load.back)
+    point_free[load.point] = max(point_free[load.point], load.unload_end)
+  }
+
+  true
+}
+
+fn check_layer_order(loads: [Load]) -> Bool {
+  claim if result { is_bottom_up(loads) }
+
+  var layer = 0, below_end = 0, latest_end = 0
+  for at, load in loads {
+    invariant is_bottom_up(loads[..at])
+    invariant every done in loads[..at] {
+      done.layer <= layer
+        and done.unload_end <= latest_end
+        and (done.layer == layer or done.unload_end <= below_end)
+    }
+
+    if load.layer > layer { below_end = latest_end }
+    if load.layer < layer or load.unload_start < below_end { return false }
+    layer = load.layer
+    latest_end = max(latest_end, load.unload_end)
+  }
+
+  true
+}
+
+fn check_volumes(job: Job, loads: [Load]) -> Bool {
+  claim if result {
+    every layer in 0..job.layers.size { volume_in(loads, layer) == job.layers[layer] }
+  }
+
+  var poured = List.filled(job.layers.size, 0)
+  for at, load in loads {
+    invariant every layer in 0..poured.size { poured[layer] == volume_in(loads[..at], layer) }
+
+    poured[load.layer] += load.volume
+  }
+
+  poured == job.layers
+}

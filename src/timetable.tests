@@ -1,0 +1,48 @@
+import ./samples { fleet, full_load, small_job, small_timetable }
+
+test "a timetable with no second to spare passes" {
+  expect passes_check(small_job(), small_timetable())
+}
+
+test "a trip that's a second too quick is refused" {
+  var loads = small_timetable()
+  edit load = loads[2]
+  match each(0..5) {
+    0 => load.batch_end -= 1
+    1 => load.arrival -= 1
+    2 => load.unload_start -= 1
+    3 => load.unload_end -= 1
+    else => load.back -= 1
+  }
+
+  expect not passes_check(small_job(), loads)
+}
+
+test "two loads can't share the plant, a point or a truck, even for a second" {
+  var loads = small_timetable()
+  match each(0..3) {
+    0 => loads[1] = full_load(0, 1, 9, 60)
+    1 => loads[1] = full_load(0, 1, 10, 59)
+    else => loads[2] = full_load(1, 0, 74, 115)
+  }
+
+  expect not passes_check(small_job(), loads)
+}
+
+test "two points can pour one layer together, but not two layers" {
+  beside = Load { ..full_load(0, 1, 10, 50), point: 1 }
+  first = full_load(0, 0, 0, 40)
+  expect passes_check(Job { ..small_job(), points: 2, layers: [20] }, [first, beside])
+  expect not passes_check(Job { ..small_job(), points: 1, layers: [20] }, [first, beside])
+
+  two_layers = Job { ..small_job(), points: 2, layers: [10, 10] }
+  expect not passes_check(two_layers, [first, Load { ..beside, layer: 1 }])
+}
+
+test "a wrong volume, an overfilled truck or a missing one is refused" {
+  loads = small_timetable()
+  expect not passes_check(small_job(), [])
+  expect not passes_check(Job { ..small_job(), layers: [each(19, 21), 10] }, loads)
+  expect not passes_check(Job { ..small_job(), trucks: fleet([10, 9]) }, loads)
+  expect not passes_check(Job { ..small_job(), trucks: fleet([10]) }, loads)
+}
