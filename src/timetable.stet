@@ -17,6 +17,8 @@ pub data Load {
   back: Int,
 }
 
+pub fn Load.age(self) -> Int { @unload_end - @batch_start }
+
 // The load fits its truck, and no part of its trip is faster than the job allows.
 pub spec fn is_possible(job: Job, load: Load) -> Bool {
   load.layer < job.layers.size

@@ -1,0 +1,154 @@
+// Judges a timetable by the two time limits, and says what misses them and by how much.
+import ./job { Job }
+import ./timetable { Load, is_sound, passes_check }
+
+// From a layer's first concrete until its last.
+pub data Span { start: Int, end: Int }
+
+// The load or layer at `index` goes over its limit by this many seconds.
+pub data Overrun { index: Size, seconds: Int }
+
+// A checked timetable. Only a Verdict can be printed.
+pub type Verdict {
+  pub readonly job: Job,
+  pub readonly loads: List<Load>,
+  pub readonly spans: List<Span>,  // One for each layer.
+  pub readonly stale_loads: List<Overrun>,
+  pub readonly cold_layers: List<Overrun>,
+}
+  claim is_sound(@job, @loads)
+  claim @spans.size == @job.layers.size
+  claim every layer in 0..@spans.size { is_span_of(@loads, layer, @spans[layer]) }
+  claim lists_stale_loads(@stale_loads, @loads, @job.max_age)
+  claim lists_cold_layers(@cold_layers, @spans, @job.max_uncovered)
+
+pub spec fn is_span_of(loads: [Load], layer: Int, span: Span) -> Bool {
+  (every load in loads {
+    if load.layer == layer {
+      span.start <= load.unload_start and load.unload_end <= span.end
+    }
+  })
+    and (any load in loads { load.layer == layer and load.unload_start == span.start })
+    and (any load in loads { load.layer == layer and load.unload_end == span.end })
+}
+
+// The overruns name each load that's too old, and no other, with the exact amount.
+pub spec fn lists_stale_loads(overruns: [Overrun], loads: [Load], limit: Int) -> Bool {
+  (every index in 0..loads.size {
+    if loads[index].unload_end - loads[index].batch_start > limit {
+      any overrun in overruns { overrun.index == index }
+    }
+  })
+    and every overrun in overruns {
+      overrun.index < loads.size
+        and overrun.seconds > 0
+        and overrun.seconds
+          == loads[overrun.index].unload_end - loads[overrun.index].batch_start - limit
+    }
+}
+
+// The same for layers. The top one has nothing to cover it, and so no limit.
+pub spec fn lists_cold_layers(overruns: [Overrun], spans: [Span], limit: Int) -> Bool {
+  (every index in 0..spans.size - 1 {
+    if spans[index + 1].end - spans[index].start > limit {
+      any overrun in overruns { overrun.index == index }
+    }
+  })
+    and every overrun in overruns {
+      overrun.index + 1 < spans.size
+        and overrun.seconds > 0
+        and overrun.seconds == spans[overrun.index + 1].end - spans[overrun.index].start - limit
+    }
+}
+
+// Only a bug in the search can produce loads that fail the check.
+pub fn Verdict.new(job: Job, take loads: List<Load>) -> Verdict {
+  claim result.job == job and result.loads == old loads
+
+  if not passes_check(job, loads) { panic("the search made an impossible timetable") }
+  spans = layer_spans(loads, job.layers.size)
+  stale_loads = overruns(loads.map(load => load.age()), job.max_age)
+  cold_layers = overruns(uncovered_times(spans), job.max_uncovered)
+  Verdict { job, loads, spans, stale_loads, cold_layers }
+}
+
+pub fn Verdict.is_workable(self) -> Bool {
+  // No stale concrete goes in, and none goes on top of concrete that has lain for too long.
+  claim result == (is_all_fresh(@job, @loads) and has_no_cold_joint(@job, @loads))
+
+  prove every load in @loads {
+    load.layer < @spans.size
+      and @spans[load.layer].start <= load.unload_start
+      and load.unload_end <= @spans[load.layer].end
+  }
+
+  prove if @cold_layers.is_empty() {
+    every layer in 0..@spans.size - 1 {
+      @spans[layer + 1].end - @spans[layer].start <= @job.max_uncovered
+    }
+  }
+
+  @stale_loads.is_empty() and @cold_layers.is_empty()
+}
+
+pub spec fn is_all_fresh(job: Job, loads: [Load]) -> Bool {
+  every load in loads { load.unload_end <= load.batch_start + job.max_age }
+}
+
+pub spec fn has_no_cold_joint(job: Job, loads: [Load]) -> Bool {
+  every below in loads {
+    every above in loads {
+      if above.layer == below.layer + 1 {
+        above.unload_end <= below.unload_start + job.max_uncovered
+      }
+    }
+  }
+}
+
+// Every layer has to have a load.
+pub fn layer_spans(loads: [Load], layer_count: Size) -> List<Span> {
+  claim result.size == layer_count
+  claim every layer in 0..layer_count { is_span_of(loads, layer, result[layer]) }
+
+  var spans: List<Span?> = List.filled(layer_count, none)
+  for at, load in loads {
+    invariant every layer in 0..layer_count {
+      match spans[layer] {
+        some(span) => is_span_of(loads[..at], layer, span)
+        none => every done in loads[..at] { done.layer != layer }
+      }
+    }
+
+    span = spans[load.layer] else Span { start: load.unload_start, end: load.unload_end }
+    spans[load.layer] = Span {
+      start: min(span.start, load.unload_start),
+      end: max(span.end, load.unload_end),
+    }
+  }
+
+  spans.map(span => span else panic("every layer has a load"))
+}
+
+// For each layer but the top one, the time from its first concrete until the next one is finished.
+pub fn uncovered_times(spans: [Span]) -> List<Int> {
+  List.filled_by(spans.size - 1, layer => spans[layer + 1].end - spans[layer].start)
+}
+
+fn overruns(times: [Int], limit: Int) -> List<Overrun> {
+  claim every index in 0..times.size {
+    if times[index] > limit {
+      any overrun in result { overrun.index == index }
+    }
+  }
+
+  claim every overrun in result {
+    overrun.index < times.size and 0 < overrun.seconds == times[overrun.index] - limit
+  }
+
+  var found = List<Overrun>()
+  for index, time in times {
+    if time > limit { found.push(Overrun { index, seconds: time - limit }) }
+  }
+
+  found
+}

@@ -1,0 +1,32 @@
+import ./samples { full_load, small_job, small_timetable }
+
+test "finishing exactly on both limits is workable" {
+  verdict = Verdict(small_job(), small_timetable())
+  expect verdict.is_workable()
+  expect verdict.spans == [Span { start: 40, end: 80 }, Span { start: 115, end: 135 }]
+}
+
+test "time in line counts toward a load's age" {
+  verdict = Verdict(Job { ..small_job(), max_age: 69 }, small_timetable())
+  expect not verdict.is_workable()
+  expect verdict.stale_loads == [Overrun { index: 1, seconds: 1 }]
+  expect verdict.cold_layers.is_empty()
+}
+
+test "a layer is uncovered from its first concrete until the one above is finished" {
+  verdict = Verdict(Job { ..small_job(), max_uncovered: 90 }, small_timetable())
+  expect not verdict.is_workable()
+  expect verdict.cold_layers == [Overrun { index: 0, seconds: 5 }]
+  expect verdict.stale_loads.is_empty()
+}
+
+test "a layer's first concrete needn't come from the load that was batched first" {
+  job = Job { ..small_job(), layers: [20], points: 2 }
+  loads = [full_load(0, 0, 0, 55), Load { ..full_load(0, 1, 10, 50), point: 1 }]
+  expect Verdict(job, loads).spans == [Span { start: 50, end: 75 }]
+}
+
+test "the top layer has no limit" {
+  expect Verdict(Job { ..small_job(), layers: [10], max_uncovered: 0 }, [full_load(0, 0, 0, 40)])
+    .is_workable()
+}
