@@ -1,0 +1,82 @@
+// The dispatcher's board: when the plant, each truck and each point will next be free, as loads
+// are sent out one after another.
+import ./job { Job, Volume }
+import ./timetable { Load }
+
+// A load that has no times yet.
+pub data Trip { layer: Size, volume: Volume, truck: Size, point: Size }
+
+// `held_by` is the layer whose delayed start makes this time as late as it is, if there is one.
+pub data Time { at: Int = 0, held_by: Size? = none }
+
+fn Time.plus(self, seconds: Int) -> Time { Time { ..self, at: @at + seconds } }
+
+fn later(a: Time, b: Time) -> Time {
+  if b.at > a.at { b } else { a }
+}
+
+pub type Board {
+  max_age: Int,
+  plant_free: Time = Time {},
+  truck_free: List<Time>,
+  point_free: List<Time>,
+  layer: Size = 0,
+  below_end: Time = Time {},
+  pub readonly layer_end: Time = Time {},
+}
+
+// Points beyond one for each truck could never all be busy.
+pub fn useful_points(job: Job) -> Size { min(job.points, job.trucks.size) }
+
+pub fn Board.new(job: Job, max_age: Int) -> Board {
+  Board {
+    max_age,
+    truck_free: List.filled(job.trucks.size, Time {}),
+    point_free: List.filled(useful_points(job), Time {}),
+  }
+}
+
+// The age of a load that doesn't wait in line at all.
+pub fn least_age(job: Job, volume: Volume) -> Int {
+  job.batching_time(volume) + job.to_site + job.unloading_time(volume)
+}
+
+// Sends the trip out as early as it can go, but not to unload before `hold`. Trips have to come in
+// the order of their layers.
+pub fn Board.send(edit self, job: Job, trip: Trip, hold: Int = 0) -> Load {
+  require least_age(job, trip.volume) <= @max_age
+
+  if trip.layer != @layer {
+    @layer = trip.layer
+    @below_end = @layer_end
+  }
+
+  batching = job.batching_time(trip.volume)
+  unloading = job.unloading_time(trip.volume)
+  could_batch = later(@plant_free, @truck_free[trip.truck])
+  site_ready = later(@point_free[trip.point], @below_end)
+  could_unload = later(could_batch.plus(batching + job.to_site), site_ready)
+  unload_start = later(could_unload, Time { at: hold, held_by: trip.layer })
+  unload_end = unload_start.plus(unloading)
+
+  // A load that would go stale in line is batched later instead.
+  batch_start = later(could_batch, unload_end.plus(-@max_age))
+
+  @plant_free = batch_start.plus(batching)
+  @truck_free[trip.truck] = unload_end.plus(job.to_plant)
+  @point_free[trip.point] = unload_end
+  @layer_end = later(@layer_end, unload_end)
+
+  Load {
+    layer: trip.layer,
+    volume: trip.volume,
+    truck: trip.truck,
+    point: trip.point,
+    batch_start: batch_start.at,
+    batch_end: @plant_free.at,
+    arrival: @plant_free.at + job.to_site,
+    unload_start: unload_start.at,
+    unload_end: unload_end.at,
+    back: @truck_free[trip.truck].at,
+  }
+}

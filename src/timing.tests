@@ -1,0 +1,111 @@
+import random
+import ./job { Volume }
+import ./samples { fleet, small_job, small_timetable }
+import ./verdict { Verdict }
+
+fn full_trip(layer: Size, truck: Size) -> Trip { Trip { layer, volume: 10, truck, point: 0 } }
+
+const small_trips: List<Trip> = [full_trip(0, 0), full_trip(0, 1), full_trip(1, 0)]
+
+test "finds the times that were worked out by hand, and none for a second less" {
+  job = small_job()
+  expect earliest(job, small_trips, Limits(job, 70, 95)) == small_timetable()
+  expect earliest(job, small_trips, Limits(job, 70, 94)) is none
+}
+
+test "holds back a layer's first concrete until the next truck is near" {
+  // The plant takes 100 s for a load, so the first truck has to wait 80 s for the second.
+  job = Job { ..small_job(), layers: [10, 10], batching_rate: 360 }
+  trips = [full_trip(0, 0), full_trip(1, 1)]
+  loads = earliest(job, trips, Limits(job, 230, 40)) else panic("there are times")
+  expect loads.map(load => (load.arrival, load.unload_start)) == [(130, 210), (230, 230)]
+
+  // That wait mustn't make the load stale.
+  expect earliest(job, trips, Limits(job, 229, 40)) is none
+}
+
+test "a truck waits at the plant and not in line" {
+  var loads = small_timetable()
+  batch_just_in_time(edit loads)
+  expect loads.map(load => load.batch_start) == [0, 20, 75]
+  expect loads.all(load => load.arrival == load.unload_start)
+}
+
+// The variable `to` is at least `gap` more than the variable `from`.
+data Gap { from: Int, to: Int, gap: Int }
+
+// Writes out the spec's rules for every pair of trips, and solves them by Bellman-Ford. Variable 2i
+// is when trip i is batched, and 2i + 1 is when it's unloaded. It takes the small job's rates.
+fn model_times(job: Job, trips: [Trip]) -> List<Int>? {
+  var gaps = List<Gap>()
+  for i, a in trips {
+    gaps.push(Gap { from: 2 * i, to: 2 * i + 1, gap: a.volume * 3 + job.to_site })
+    gaps.push(Gap { from: 2 * i + 1, to: 2 * i, gap: a.volume * 2 - job.max_age })
+    for j in i + 1..trips.size {
+      b = trips[j]
+      gaps.push(Gap { from: 2 * i, to: 2 * j, gap: a.volume * 3 })
+      if a.truck == b.truck {
+        gaps.push(Gap { from: 2 * i + 1, to: 2 * j, gap: a.volume * 2 + job.to_plant })
+      }
+
+      if a.point == b.point or a.layer < b.layer {
+        gaps.push(Gap { from: 2 * i + 1, to: 2 * j + 1, gap: a.volume * 2 })
+      }
+
+      if b.layer == a.layer + 1 {
+        gaps.push(Gap { from: 2 * j + 1, to: 2 * i + 1, gap: b.volume * 2 - job.max_uncovered })
+      }
+    }
+  }
+
+  var times = List.filled(2 * trips.size, 0)
+  for _ in 0..=times.size {
+    for rule in gaps {
+      times[rule.to] = max(times[rule.to], times[rule.from] + rule.gap)
+    }
+  }
+
+  if gaps.all(rule => times[rule.to] >= times[rule.from] + rule.gap) { times } else { none }
+}
+
+test "agrees with a plain solver on both sides of the tightest limit" (seed: u64) {
+  var rng = random.new(seed), trips = List<Trip>(), layers = List<Volume>()
+  for layer in 0..rng.between(2, 5) {
+    for _ in 0..rng.between(1, 3) {
+      trips.push(Trip {
+        layer,
+        volume: rng.between(1, 10),
+        truck: rng.below(4),
+        point: rng.below(2),
+      })
+    }
+
+    layers.push(trips.sum(trip => if trip.layer == layer { trip.volume } else { 0 }))
+  }
+
+  var job = Job {
+    ..small_job(),
+    layers,
+    trucks: fleet([10, 10, 10, 10]),
+    points: 2,
+    batching_rate: 1200,
+    max_age: rng.between(80, 160),
+  }
+
+  // Bisecting brings the limit to the very second at which the trips stop fitting.
+  var too_tight = 0, enough = 1024
+  while too_tight + 1 < enough {
+    job.max_uncovered = (too_tight + enough) / 2
+    found = earliest(job, trips, Limits(job, job.max_age, job.max_uncovered))
+    expect found.map(loads => loads.flat_map(load => [load.batch_start, load.unload_start]))
+      == model_times(job, trips)
+    if found is some(loads) {
+      var delayed = copy loads
+      batch_just_in_time(edit delayed)
+      expect Verdict(job, loads).is_workable() and Verdict(job, delayed).is_workable()
+      enough = job.max_uncovered
+    } else {
+      too_tight = job.max_uncovered
+    }
+  }
+}
