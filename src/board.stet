@@ -41,6 +41,18 @@ pub fn least_age(job: Job, volume: Volume) -> Int {
   job.batching_time(volume) + job.to_site + job.unloading_time(volume)
 }
 
+pub fn Board.back_at(self, truck: Size) -> Int { @truck_free[truck].at }
+
+pub fn Board.first_free_point(self) -> Size {
+  @point_free.find_min_by(free => free.at) else panic("a job has a point")
+}
+
+// The latest that a truck can be back to batch this volume without leaving the site idle.
+pub fn Board.needs_truck_at(self, job: Job, volume: Volume) -> Int {
+  site_ready = max(@point_free[@first_free_point()].at, @below_end.at)
+  max(@plant_free.at, site_ready - job.to_site - job.batching_time(volume))
+}
+
 // Sends the trip out as early as it can go, but not to unload before `hold`. Trips have to come in
 // the order of their layers.
 pub fn Board.send(edit self, job: Job, trip: Trip, hold: Int = 0) -> Load {

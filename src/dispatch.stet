@@ -1,0 +1,73 @@
+// Cuts the layers into loads and gives each a truck and a point, by a dispatcher's rules of thumb.
+import ./bisect
+import ./board { Board, Trip, least_age, useful_points }
+import ./job { Job, Volume }
+
+// Far beyond any real pour. It keeps a slip in the units from using up the machine's memory.
+pub const max_loads = 1_000_000
+
+pub type Sizing =
+  | full  // Fill each truck, and leave the remainder to the layer's last one.
+  | even  // Share each layer out, so that all the points finish it together.
+
+// The largest load that the trucks and the layers allow.
+pub fn largest_load(job: Job) -> Volume {
+  capacity = job.trucks.map(truck => truck.capacity).max() else panic("a job has a truck")
+  min(capacity, job.layers.max() else panic("a job has a layer"))
+}
+
+// The largest load that can also meet the age limit, or none if no load can.
+pub fn largest_fresh_load(job: Job) -> Volume? {
+  stale = bisect.least(1, largest_load(job) + 1, volume => least_age(job, volume) > job.max_age)
+  Volume.of(stale - 1)
+}
+
+// Returns none if the pour would take more than `max_loads`.
+pub fn draft(job: Job, sizing: Sizing, max_load: Volume, max_age: Int) -> List<Trip>? {
+  var board = Board(job, max_age), trips = List<Trip>()
+  for layer, volume in job.layers {
+    var left: Int = volume, sent = 0
+    while left > 0 {
+      if trips.size == max_loads { return none }
+      wanted = match sizing {
+        :full => min(left, max_load)
+        :even => {
+          layer_loads = (sent + left.ceil_div(max_load)).round_up(useful_points(job))
+          left.ceil_div(layer_loads - sent)
+        }
+      }
+
+      truck = choose_truck(job, board, wanted)
+      trip = Trip {
+        layer,
+        volume: min(wanted, job.trucks[truck].capacity),
+        truck,
+        point: board.first_free_point(),
+      }
+
+      _ = board.send(job, trip)
+      trips.push(trip)
+      left -= trip.volume
+      sent += 1
+    }
+  }
+
+  trips
+}
+
+// Of the trucks that are back in time, the one that carries most of what's wanted, and then the
+// one that has stood longest. If none is in time, the first one back.
+fn choose_truck(job: Job, board: Board, wanted: Volume) -> Size {
+  needed_at = board.needs_truck_at(job, wanted)
+  var best = 0, best_rank = (Int.max_value(), 0, 0)
+  for index, truck in job.trucks {
+    back = board.back_at(index)
+    rank = (max(back, needed_at), -min(truck.capacity, wanted), back)
+    if rank < best_rank {
+      best = index
+      best_rank = rank
+    }
+  }
+
+  best
+}
