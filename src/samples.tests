@@ -1,4 +1,5 @@
 // Jobs and timetables that the tests of several modules share.
+import random
 import ./job { Job, Truck, Volume }
 import ./timetable { Load }
 
@@ -41,4 +42,20 @@ pub fn full_load(layer: Size, truck: Size, batch_start: Int, unload_start: Int) 
 // for 10 s, and layer 1 is uncovered from 40 s to 135 s.
 pub fn small_timetable() -> List<Load> {
   [full_load(0, 0, 0, 40), full_load(0, 1, 10, 60), full_load(1, 0, 75, 115)]
+}
+
+// A job of a few loads, in which any of the plant, the trucks and the points may be the bottleneck.
+pub fn random_job(seed: u64) -> Job {
+  var rng = random.new(seed)
+  Job {
+    layers: List.filled_by(rng.between(1, 4), _ => rng.between(1, 30)),
+    trucks: fleet(List.filled_by(rng.between(1, 4), _ => rng.between(4, 10))),
+    batching_rate: rng.between(500, 5000),
+    unloading_rate: rng.between(500, 5000),
+    points: rng.between(1, 3),
+    to_site: rng.between(0, 40),
+    to_plant: rng.between(0, 40),
+    max_age: rng.between(20, 150),
+    max_uncovered: rng.between(0, 300),
+  }
 }

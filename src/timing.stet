@@ -3,6 +3,7 @@
 //
 // Pouring as early as possible isn't enough. A layer's clock starts with its first concrete, so it
 // can pay to hold that back until more trucks have come round.
+import ./bisect
 import ./board { Board, Time, Trip }
 import ./job { Job }
 import ./timetable { Load }
@@ -15,6 +16,24 @@ pub data Limits {
 
 pub fn Limits.new(job: Job, max_age: Int, max_uncovered: Int) -> Limits {
   Limits { max_age, max_uncovered: List.filled(job.layers.size - 1, max_uncovered) }
+}
+
+pub fn Limits.for_layer(self, layer: Size, max_uncovered: Int) -> Limits {
+  var changed = self
+  changed.max_uncovered[layer] = max_uncovered
+  changed
+}
+
+pub fn fits(job: Job, trips: [Trip], limits: Limits) -> Bool {
+  earliest(job, trips, limits) is not none
+}
+
+// The tightest limit on being uncovered that these trips can meet for every layer.
+pub fn least_uncovered(job: Job, trips: [Trip], max_age: Int) -> Int {
+  // Without any holds, no layer is uncovered for longer than the whole pour takes.
+  var board = Board(job, max_age)
+  for trip in trips { _ = board.send(job, trip) }
+  bisect.least(0, board.layer_end.at, limit => fits(job, trips, Limits(job, max_age, limit)))
 }
 
 // The earliest times that meet the limits, or none if no times do. Each trip has to be small

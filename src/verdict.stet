@@ -91,6 +91,11 @@ pub fn Verdict.is_workable(self) -> Bool {
   @stale_loads.is_empty() and @cold_layers.is_empty()
 }
 
+// In seconds. It's 0 for a workable timetable.
+pub fn Verdict.worst_overrun(self) -> Int {
+  (@stale_loads + @cold_layers).map(overrun => overrun.seconds).max() else 0
+}
+
 pub spec fn is_all_fresh(job: Job, loads: [Load]) -> Bool {
   every load in loads { load.unload_end <= load.batch_start + job.max_age }
 }
@@ -106,7 +111,7 @@ pub spec fn has_no_cold_joint(job: Job, loads: [Load]) -> Bool {
 }
 
 // Every layer has to have a load.
-pub fn layer_spans(loads: [Load], layer_count: Size) -> List<Span> {
+fn layer_spans(loads: [Load], layer_count: Size) -> List<Span> {
   claim result.size == layer_count
   claim every layer in 0..layer_count { is_span_of(loads, layer, result[layer]) }
 

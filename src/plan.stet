@@ -1,0 +1,86 @@
+// Searches for a workable timetable, or else the one that comes closest.
+import ./bisect
+import ./board { Trip, least_age }
+import ./dispatch { Sizing }
+import ./job { Job, Volume }
+import ./timetable { Load }
+import ./timing { Limits }
+import ./verdict { Verdict }
+
+pub data TooManyLoads {}
+
+pub fn plan(job: Job) -> Verdict {
+  claim if succeeds { result.job == job }
+
+  largest = dispatch.largest_load(job)
+  fresh_load = dispatch.largest_fresh_load(job)
+  fresh = if fresh_load is some(volume) { search(job, volume) } else { none }
+  if fresh is some(found) and (found.is_workable() or fresh_load == largest) { return found }
+
+  // The age limit has cut the loads down, so it may be the real trouble. Full loads that are five
+  // minutes too old tell the dispatcher more than tiny ones that leave a layer open for hours.
+  full = search(job, largest) else fail TooManyLoads {}
+  if fresh is some(found) and found.worst_overrun() <= full.worst_overrun() { found } else { full }
+}
+
+// Tries loads of up to `max_load`, and stretches the age limit only if that size needs it. Returns
+// none if there would be too many of them.
+fn search(job: Job, max_load: Volume) -> Verdict? {
+  claim if result is some(found) { found.job == job }
+
+  max_age = max(job.max_age, least_age(job, max_load))
+  drafts = Sizing.all.filter_map(sizing => dispatch.draft(job, sizing, max_load, max_age))
+
+  // Of the drafts that work, the first has the fullest trucks.
+  trips =
+    try drafts.min_by(trips => max(timing.least_uncovered(job, trips, max_age), job.max_uncovered))
+
+  var loads = if timing.fits(job, trips, Limits(job, max_age, job.max_uncovered)) {
+    with_most_margin(job, trips, max_age)
+  } else {
+    with_least_overrun(job, trips, max_age)
+  }
+
+  timing.batch_just_in_time(edit loads)
+  Verdict(job, loads)
+}
+
+// The earliest times often sit right on a limit, where a red light would ruin the pour. These stay
+// as far inside both limits as the trips allow.
+fn with_most_margin(job: Job, trips: [Trip], max_age: Int) -> List<Load> {
+  oldest = trips.map(trip => least_age(job, trip.volume)).max() else panic("a pour has a load")
+  widest = max(max_age, job.max_uncovered)
+  too_wide = bisect.least(
+    1,
+    widest + 1,
+    margin => not timing.fits(job, trips, inside_by(margin, job, max_age, oldest)),
+  )
+
+  timing.earliest(job, trips, inside_by(too_wide - 1, job, max_age, oldest))
+    else panic("that margin was found to fit")
+}
+
+fn inside_by(margin: Int, job: Job, max_age: Int, oldest: Int) -> Limits {
+  Limits(job, max(max_age - margin, oldest), job.max_uncovered - margin)
+}
+
+// Makes the worst overrun as small as the trips allow. Without making that worse, it then clears
+// each layer that it can, so that none is blamed needlessly, and trims the overruns that are left.
+fn with_least_overrun(job: Job, trips: [Trip], max_age: Int) -> List<Load> {
+  worst = timing.least_uncovered(job, trips, max_age)
+  var limits = Limits(job, max_age, worst)
+  for layer in 0..limits.max_uncovered.size {
+    cleared = limits.for_layer(layer, job.max_uncovered)
+    if timing.fits(job, trips, cleared) { limits = cleared }
+  }
+
+  for layer in 0..limits.max_uncovered.size {
+    limits.max_uncovered[layer] = bisect.least(
+      job.max_uncovered,
+      limits.max_uncovered[layer],
+      limit => timing.fits(job, trips, limits.for_layer(layer, limit)),
+    )
+  }
+
+  timing.earliest(job, trips, limits) else panic("those limits were found to fit")
+}
