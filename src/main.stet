@@ -1,10 +1,14 @@
 // pour [FILE]
 //
-// Reads a pour's description, and prints what it found there.
+// Reads a pour's description and prints its timetable. Exits with 0 if that's workable, 1 if it
+// isn't, 2 if the input can't be used, and 3 if output was lost.
 import cli
 import io
 import system
+import ./dispatch
 import ./job_file
+import ./plan
+import ./report
 
 // Schedules the mixing and the trucks for a layered concrete pour.
 data Options {
@@ -24,9 +28,13 @@ fn main() -> u8 {
   options = cli.read<Options>("pour") catch e { return cli.report(e) }
   input = read_input(options.file) catch e { return report_error(2, "{e}") }
   job = job_file.parse(input) catch e { return report_error(2, e.message) }
+  verdict = plan.plan(job) catch _ {
+    limit = dispatch.max_loads.with_commas()
+    return report_error(2, "this pour would take over {limit} loads, so check its volumes")
+  }
 
-  output = "{job.layers.size} layers, {job.trucks.size} trucks\n"
+  output = report.render(verdict)
   io.with_stdout(add => add(output)) catch e { return report_error(3, "output was lost: {e}") }
 
-  0
+  if verdict.is_workable() { 0 } else { 1 }
 }

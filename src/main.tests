@@ -2,16 +2,26 @@
 import server/scenarios { CommandResult, run_command, start_command }
 
 const footing: Str = embed "../examples/footing.json"
+const footing_output: Str = embed "../test/expected/footing.txt"
+const short_of_trucks: Str = embed "../examples/short-of-trucks.json"
+const short_of_trucks_output: Str = embed "../test/expected/short-of-trucks.txt"
 
 fn with_tool(scene: fn()) {
   scenarios.run(main, autostart: false, files: [("footing.json", footing)], scene)
 }
 
-test "reads a file or standard input" with scenarios {
+test "prints a workable timetable, from a file or standard input" with scenarios {
   with_tool(() => {
-    expected = CommandResult { stdout: "3 layers, 4 trucks\n" }
+    expected = CommandResult { stdout: footing_output }
     expect run_command("footing.json") == expected
     expect run_command(each("", "-"), input: footing) == expected
+  })
+}
+
+test "a pour that can't be covered in time exits with 1" with scenarios {
+  with_tool(() => {
+    expect run_command("", input: short_of_trucks)
+      == CommandResult { exit_code: 1, stdout: short_of_trucks_output }
   })
 }
 

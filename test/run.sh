@@ -19,9 +19,17 @@ expect_text() {
 }
 
 examples=$(dirname "$0")/../examples
+expected=$(dirname "$0")/expected
 
 expect_exit 0 "$PROGRAM" "$examples/footing.json"
-expect_text out '3 layers'
+diff "$expected/footing.txt" out
+
+expect_exit 1 "$PROGRAM" "$examples/short-of-trucks.json"
+diff "$expected/short-of-trucks.txt" out
+
+sed 's/"capacity": [0-9]*/"capacity": 0.01/; s/18.5/20000/' "$examples/footing.json" > tiny.json
+expect_exit 2 "$PROGRAM" tiny.json
+expect_text err 'over 1,000,000 loads'
 
 expect_exit 2 "$PROGRAM" missing
 expect_text err 'no such file or folder'

@@ -1,0 +1,115 @@
+// Words a verdict for the dispatcher. Loads, layers and points count from 1 here.
+import printf
+import unicode
+import ./board { least_age }
+import ./dispatch
+import ./job { Job }
+import ./verdict { Overrun, Verdict, uncovered_times }
+
+pub fn render(verdict: Verdict) -> Text {
+  heading = if verdict.is_workable() { success(verdict) } else { failure(verdict) }
+  "{heading}\n{load_table(verdict)}\n{layer_table(verdict)}"
+}
+
+fn success(verdict: Verdict) -> Text {
+  job = verdict.job
+  count = verdict.loads.size.with_noun("load", "loads")
+  end = clock(job, verdict.spans[verdict.spans.size - 1].end)
+  oldest = verdict.loads.map(load => load.age()).max() else panic("a pour has a load")
+
+  var text = "Workable: {count}, and the pour is finished at {end}.\n"
+  text.add("The oldest load is {duration(oldest)} old (limit {duration(job.max_age)}).\n")
+  if uncovered_times(verdict.spans).max() is some(longest) {
+    limit = duration(job.max_uncovered)
+    text.add("The slowest layer is covered in {duration(longest)} (limit {limit}).\n")
+  }
+
+  text + size_note(job)
+}
+
+fn failure(verdict: Verdict) -> Text {
+  var text = "No workable schedule was found. In the closest one:\n"
+  for overrun in verdict.stale_loads { text.add(stale_load(verdict, overrun)) }
+  for overrun in verdict.cold_layers { text.add(cold_layer(verdict.job, overrun)) }
+  text + size_note(verdict.job) + "\nThat schedule follows. DO NOT POUR FROM IT.\n"
+}
+
+fn stale_load(verdict: Verdict, overrun: Overrun) -> Text {
+  load = verdict.loads[overrun.index]
+  truck = printf.replace_control_chars(verdict.job.trucks[load.truck].name)
+  "  Load {overrun.index + 1} (truck {truck}, layer {load.layer + 1})"
+    + " fails by {duration(overrun.seconds)}: it is {duration(load.age())} old when discharged"
+    + " (limit {duration(verdict.job.max_age)}).\n"
+}
+
+fn cold_layer(job: Job, overrun: Overrun) -> Text {
+  "  Layer {overrun.index + 1} fails by {duration(overrun.seconds)}: it takes"
+    + " {duration(job.max_uncovered + overrun.seconds)} to be covered by layer {overrun.index + 2}"
+    + " (limit {duration(job.max_uncovered)}).\n"
+}
+
+// Says so if the age limit keeps the trucks from going full.
+fn size_note(job: Job) -> Text {
+  match dispatch.largest_fresh_load(job) {
+    none =>
+      "No load can meet the age limit: even the smallest takes {duration(least_age(job, 1))}.\n"
+    some(volume) if volume < dispatch.largest_load(job) =>
+      "The age limit only allows loads of up to {amount(volume)}.\n"
+    else => ""
+  }
+}
+
+fn load_table(verdict: Verdict) -> Text {
+  job = verdict.job
+  headings = "Load Layer Truck Volume Batch Leave Arrive Point Unload Empty Return Age"
+  var rows: List<List<Text>> = [headings.words().map(word => "{word}")]
+  for index, load in verdict.loads {
+    rows.push([
+      "{index + 1}",
+      "{load.layer + 1}",
+      job.trucks[load.truck].name,
+      amount(load.volume),
+      clock(job, load.batch_start),
+      clock(job, load.batch_end),
+      clock(job, load.arrival),
+      "{load.point + 1}",
+      clock(job, load.unload_start),
+      clock(job, load.unload_end),
+      clock(job, load.back),
+      duration(load.age()),
+    ])
+  }
+
+  unicode.format_table(rows, [:right, :right, :left, :right, :left, :left, :left, :right])
+}
+
+fn layer_table(verdict: Verdict) -> Text {
+  job = verdict.job
+  uncovered = uncovered_times(verdict.spans)
+  var rows: List<List<Text>> = [["Layer", "Volume", "Start", "Finish", "Covered in"]]
+  for layer, span in verdict.spans {
+    rows.push([
+      "{layer + 1}",
+      amount(job.layers[layer]),
+      clock(job, span.start),
+      clock(job, span.end),
+      if uncovered.get(layer) is some(time) { duration(time) } else { "(top layer)" },
+    ])
+  }
+
+  unicode.format_table(rows, [:right, :right])
+}
+
+fn amount(hundredths: Int) -> Text { "{hundredths / 100}.{(hundredths % 100).zero_pad(2)}" }
+
+// In minutes, as the limits are given.
+fn duration(seconds: Int) -> Text {
+  if seconds % 60 == 0 { "{seconds / 60}m" } else { "{seconds / 60}m{(seconds % 60).zero_pad(2)}s" }
+}
+
+fn clock(job: Job, since_start: Int) -> Text {
+  seconds = job.start + since_start
+  days = seconds / 86_400
+  parts = [seconds / 3600 % 24, seconds / 60 % 60, seconds % 60]
+  parts.map(part => part.zero_pad(2)).join(":") + if days > 0 { "+{days}d" } else { "" }
+}

@@ -1,0 +1,41 @@
+import ./job { Truck }
+import ./samples { full_load, small_job, small_timetable }
+
+test "a failure names each load and layer, and how far over it is" {
+  job = Job { ..small_job(), max_age: 65, max_uncovered: 30 }
+  expect render(Verdict(job, small_timetable())).starts_with("""
+    No workable schedule was found. In the closest one:
+      Load 2 (truck T2, layer 1) fails by 0m05s: it is 1m10s old when discharged (limit 1m05s).
+      Layer 1 fails by 1m05s: it takes 1m35s to be covered by layer 2 (limit 0m30s).
+
+    That schedule follows. DO NOT POUR FROM IT.
+    """)
+}
+
+test "the table shows a truck's wait in line" {
+  expect render(Verdict(small_job(), small_timetable()))
+    .lines()
+    .has(
+      "   2      1  T2       0.10  00:00:10  00:00:20  00:00:50      1  00:01:00  00:01:20  00:01:35  1m10s"
+    )
+}
+
+test "a truck's name can't forge a line" {
+  truck = Truck { name: "x\nWorkable", capacity: 10 }
+  job = Job { ..small_job(), layers: [10], trucks: [truck], max_age: 59 }
+  expect not render(Verdict(job, [full_load(0, 0, 0, 40)])).contains("\nWorkable")
+}
+
+test "says when the age limit cuts the loads down" {
+  expect size_note(small_job()) == ""
+  expect size_note(Job { ..small_job(), max_age: 45 })
+    == "The age limit only allows loads of up to 0.05.\n"
+  expect size_note(Job { ..small_job(), max_age: 30 })
+    == "No load can meet the age limit: even the smallest takes 0m33s.\n"
+}
+
+test "a time past midnight shows its day" {
+  job = Job { ..small_job(), start: 23 * 3600 }
+  expect clock(job, 3599) == "23:59:59"
+  expect clock(job, 3600) == "00:00:00+1d"
+}
