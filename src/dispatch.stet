@@ -24,27 +24,25 @@ pub fn largest_fresh_load(job: Job) -> Volume? {
 
 // Returns none if the pour would take more than `max_loads`.
 pub fn draft(job: Job, sizing: Sizing, max_load: Volume, max_age: Int) -> List<Trip>? {
+  complete(job, [], job.layers.size - 1, sizing, max_load, max_age)
+}
+
+// The same, but it goes on from the trips in `start`, and stops once `last_layer` is full.
+pub fn complete(
+  job: Job,
+  start: [Trip],
+  last_layer: Size,
+  sizing: Sizing,
+  max_load: Volume,
+  max_age: Int,
+) -> List<Trip>? {
   var board = Board(job, max_age), trips = List<Trip>()
-  for layer, volume in job.layers {
-    var left: Int = volume, sent = 0
+  for layer in 0..=last_layer {
+    var left: Int = job.layers[layer], sent = 0
     while left > 0 {
       if trips.size == max_loads { return none }
-      wanted = match sizing {
-        :full => min(left, max_load)
-        :even => {
-          layer_loads = (sent + left.ceil_div(max_load)).round_up(useful_points(job))
-          left.ceil_div(layer_loads - sent)
-        }
-      }
-
-      truck = choose_truck(job, board, wanted)
-      trip = Trip {
-        layer,
-        volume: min(wanted, job.trucks[truck].capacity),
-        truck,
-        point: board.first_free_point(),
-      }
-
+      trip = start.get(trips.size)
+        else next_trip(job, board, layer, wanted_volume(job, sizing, left, sent, max_load))
       _ = board.send(job, trip)
       trips.push(trip)
       left -= trip.volume
@@ -53,6 +51,23 @@ pub fn draft(job: Job, sizing: Sizing, max_load: Volume, max_age: Int) -> List<T
   }
 
   trips
+}
+
+// For a layer that has had `sent` loads and still needs `left`.
+fn wanted_volume(job: Job, sizing: Sizing, left: Volume, sent: Size, max_load: Volume) -> Volume {
+  match sizing {
+    :full => min(left, max_load)
+    :even => {
+      layer_loads = (sent + left.ceil_div(max_load)).round_up(useful_points(job))
+      left.ceil_div(layer_loads - sent)
+    }
+  }
+}
+
+fn next_trip(job: Job, board: Board, layer: Size, wanted: Volume) -> Trip {
+  truck = choose_truck(job, board, wanted)
+  volume = min(wanted, job.trucks[truck].capacity)
+  Trip { layer, volume, truck, point: board.first_free_point() }
 }
 
 // Of the trucks that are back in time, the one that carries most of what's wanted, and then the

@@ -2,39 +2,53 @@
 import ./bisect
 import ./board { Trip, least_age }
 import ./dispatch { Sizing }
+import ./improve
 import ./job { Job, Volume }
 import ./timetable { Load }
 import ./timing { Limits }
-import ./verdict { Verdict }
+import ./verdict { Overrun, Verdict }
 
 pub data TooManyLoads {}
 
-pub fn plan(job: Job) -> Verdict {
+pub fn plan(job: Job, effort: Int = improve.default_effort) -> Verdict {
   claim if succeeds { result.job == job }
 
   largest = dispatch.largest_load(job)
   fresh_load = dispatch.largest_fresh_load(job)
-  fresh = if fresh_load is some(volume) { search(job, volume) } else { none }
+  fresh = if fresh_load is some(volume) { search(job, volume, effort) } else { none }
   if fresh is some(found) and (found.is_workable() or fresh_load == largest) { return found }
 
   // The age limit has cut the loads down, so it may be the real trouble. Full loads that are five
   // minutes too old tell the dispatcher more than tiny ones that leave a layer open for hours.
-  full = search(job, largest) else fail TooManyLoads {}
+  full = search(job, largest, effort) else fail TooManyLoads {}
   if fresh is some(found) and found.worst_overrun() <= full.worst_overrun() { found } else { full }
 }
 
 // Tries loads of up to `max_load`, and stretches the age limit only if that size needs it. Returns
 // none if there would be too many of them.
-fn search(job: Job, max_load: Volume) -> Verdict? {
+fn search(job: Job, max_load: Volume, effort: Int) -> Verdict? {
   claim if result is some(found) { found.job == job }
 
   max_age = max(job.max_age, least_age(job, max_load))
   drafts = Sizing.all.filter_map(sizing => dispatch.draft(job, sizing, max_load, max_age))
 
   // Of the drafts that work, the first has the fullest trucks.
-  trips =
+  draft =
     try drafts.min_by(trips => max(timing.least_uncovered(job, trips, max_age), job.max_uncovered))
+  drafted = schedule(job, draft, max_age)
+  if drafted.cold_layers.is_empty() { return drafted }
 
+  reworked = improve.improve(job, draft, max_load, max_age, effort)
+  if reworked == draft { return drafted }
+
+  // A rework that still fails may have put a sound layer over to gain seconds on a hopeless one.
+  improved = schedule(job, reworked, max_age)
+  if total(improved.cold_layers) < total(drafted.cold_layers) { improved } else { drafted }
+}
+
+fn total(overruns: [Overrun]) -> Int { overruns.sum(overrun => overrun.seconds) }
+
+fn schedule(job: Job, trips: [Trip], max_age: Int) -> Verdict {
   var loads = if timing.fits(job, trips, Limits(job, max_age, job.max_uncovered)) {
     with_most_margin(job, trips, max_age)
   } else {

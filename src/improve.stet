@@ -1,0 +1,193 @@
+// Reworks a draft that can't be covered in time, by trying small changes at random and keeping
+// those that are no worse. The seed is fixed, so a job always gets the same answer.
+import random { Rng }
+import ./bisect
+import ./board { Board, Trip, useful_points }
+import ./dispatch { Sizing }
+import ./job { Job }
+import ./timing { Limits }
+
+// How well a sequence of trips does. Every layer can be covered in `worst` seconds, and those below
+// `stuck` in a second less. Without `stuck`, mending one of several equally bad layers wouldn't
+// count as progress.
+data Score { worst: Int, stuck: Size }
+
+fn Score.limits(self, job: Job, max_age: Int) -> Limits {
+  max_uncovered =
+    List.filled_by(job.layers.size - 1, layer => if layer < @stuck { @worst - 1 } else { @worst })
+
+  Limits { max_age, max_uncovered }
+}
+
+fn Score.is_met(self, job: Job, trips: [Trip], max_age: Int) -> Bool {
+  timing.fits(job, trips, @limits(job, max_age))
+}
+
+fn measure(job: Job, trips: [Trip], max_age: Int) -> Score {
+  worst = timing.least_uncovered(job, trips, max_age)
+  too_far = bisect.least(
+    0,
+    job.layers.size - 1,
+    stuck => not Score { worst, stuck }.is_met(job, trips, max_age),
+  )
+
+  Score { worst, stuck: too_far - 1 }
+}
+
+// How much to search, in units of about one look at one truck. The default takes a second or so.
+pub const default_effort = 400_000_000
+
+const max_attempts = 200_000
+const effort_to_time_a_trip = 40
+const attempts_per_measure = 20
+
+// A change that gains nothing may add this many loads, in case the next change does gain.
+const spare_loads = 2
+
+// Stops as soon as the job's cover limit is met. The limit has no other say in what's tried, so a
+// rerun with the limit raised by the reported overrun is sure to succeed.
+pub fn improve(job: Job, draft: [Trip], max_load: Int, max_age: Int, effort: Int) -> List<Trip> {
+  require job.layers.size > 1
+
+  attempt_cost = draft.size * (effort_to_time_a_trip + job.trucks.size + useful_points(job))
+  var attempts_left = min(effort / attempt_cost, max_attempts)
+  var best = copy draft, current = copy draft, score = measure(job, draft, max_age)
+  var rng = random.new(1)
+  while attempts_left > 0 and score.worst > job.max_uncovered {
+    attempts_left -= 1
+    var changed = current
+    layer = choose_layer(job, score, edit rng)
+    if not change(job, edit changed, layer, max_load, max_age, edit rng) { continue }
+
+    reassign(job, edit changed, max_age)
+    if not score.is_met(job, changed, max_age) { continue }
+    if Score { ..score, stuck: score.stuck + 1 }.is_met(job, changed, max_age) {
+      score = measure(job, changed, max_age)
+      attempts_left -= attempts_per_measure
+      best = changed
+    } else if changed.size < best.size {
+      best = changed
+    }
+
+    if changed.size <= best.size + spare_loads { current = changed }
+  }
+
+  undo_needless_changes(job, draft, best, Limits(job, max_age, max(score.worst, job.max_uncovered)))
+}
+
+// The search also wanders in layers that weren't in trouble. This puts each layer back as it was
+// drafted, if the limits can be met without its changes.
+fn undo_needless_changes(job: Job, draft: [Trip], improved: [Trip], limits: Limits) -> List<Trip> {
+  var trips = copy improved
+  for layer in 0..job.layers.size {
+    (from, to) = layer_range(trips, layer)
+    (draft_from, draft_to) = layer_range(draft, layer)
+    if trips[from..to] == draft[draft_from..draft_to] { continue }
+
+    var undone = trips[..from] + draft[draft_from..draft_to] + trips[to..]
+    reassign(job, edit undone, limits.max_age)
+    if timing.fits(job, undone, limits) { trips = undone }
+  }
+
+  trips
+}
+
+// Where a layer's trips begin, and where the next layer's do.
+fn layer_range(trips: [Trip], layer: Size) -> (Size, Size) {
+  (
+    trips.partition_point(trip => trip.layer < layer),
+    trips.partition_point(trip => trip.layer <= layer),
+  )
+}
+
+// Mostly the layer that's stuck or the one that covers it, but any can tie up their trucks.
+fn choose_layer(job: Job, score: Score, edit rng: Rng) -> Size {
+  if rng.below(4) > 0 { score.stuck + rng.below(2) } else { rng.below(job.layers.size) }
+}
+
+type Change = move_volume | add_load | change_truck | swap_loads | redraft
+
+// Changes a layer's trips, keeping every volume. Returns false if the change that it drew can't be
+// made, and then leaves the trips as they were.
+fn change(
+  job: Job,
+  edit trips: List<Trip>,
+  layer: Size,
+  max_load: Int,
+  max_age: Int,
+  edit rng: Rng,
+) -> Bool {
+  (first, end) = layer_range(trips, layer)
+  from = rng.between(first, end - 1)
+  to = rng.between(first, end - 1)
+  truck = rng.below(job.trucks.size)
+  truck_room = min(job.trucks[truck].capacity, max_load)
+  volume = trips[from].volume
+
+  // Without a floor, the search sends trucks out with a bucketful to gain a second.
+  smallest = max_load.ceil_div(10)
+
+  match Change.all[rng.below(Change.all.size)] {
+    :move_volume => {
+      room = min(job.trucks[trips[to].truck].capacity, max_load) - trips[to].volume
+      if from == to or room == 0 { return false }
+      moved = choose_amount(min(room, volume), edit rng)
+      if 0 < volume - moved < smallest { return false }
+      trips[to].volume += moved
+      if moved == volume { _ = trips.remove(from) } else { trips[from].volume -= moved }
+    }
+    :add_load => {
+      most = min(truck_room, volume - smallest)
+      if most < smallest { return false }
+      moved = rng.between(smallest, most)
+      trips[from].volume -= moved
+      trips.insert(to + rng.below(2), Trip { ..trips[from], volume: moved, truck })
+    }
+    :change_truck => {
+      is_same_size = job.trucks[truck].capacity == job.trucks[trips[from].truck].capacity
+      if is_same_size or volume > truck_room { return false }
+      trips[from].truck = truck
+    }
+    :swap_loads => {
+      if from == to { return false }
+      trips.swap(from, to)
+    }
+    // Sends another truck, and drafts afresh from there. Some gains need that many changes at once.
+    :redraft => {
+      left = trips[from..end].sum(trip => Int(trip.volume))
+      start = trips[..from] + [Trip { ..trips[from], volume: min(truck_room, left), truck }]
+      last_layer = min(layer + rng.below(3), job.layers.size - 1)
+      sizing = Sizing.all[rng.below(Sizing.all.size)]
+      redrafted =
+        dispatch.complete(job, start, last_layer, sizing, max_load, max_age) else return false
+      trips = redrafted + trips[layer_range(trips, last_layer).1..]
+    }
+  }
+
+  true
+}
+
+// From 1 to `most`: all of it, a large part or a small part.
+fn choose_amount(most: Int, edit rng: Rng) -> Int {
+  match rng.below(3) {
+    0 => most
+    1 => rng.between(1, most)
+    else => rng.between(1, most.ceil_div(10))
+  }
+}
+
+// A change upsets the trucks' rotation. This gives each trip the first free point, and the first
+// truck back among those of the size that it had.
+fn reassign(job: Job, edit trips: [Trip], max_age: Int) {
+  var board = Board(job, max_age)
+  for edit trip in trips {
+    capacity = job.trucks[trip.truck].capacity
+    for index, truck in job.trucks {
+      is_sooner = (board.back_at(index), index) < (board.back_at(trip.truck), Int(trip.truck))
+      if truck.capacity == capacity and is_sooner { trip.truck = index }
+    }
+
+    trip.point = board.first_free_point()
+    _ = board.send(job, trip)
+  }
+}

@@ -1,0 +1,93 @@
+import ./dispatch
+import ./job { Volume }
+import ./samples { fleet, random_job, small_job }
+import ./verdict { Verdict }
+
+fn full_draft(job: Job) -> List<Trip> {
+  dispatch.draft(job, :full, dispatch.largest_load(job), job.max_age) else panic("the job is small")
+}
+
+fn improved(job: Job, effort: Int) -> List<Trip> {
+  improve(job, full_draft(job), dispatch.largest_load(job), job.max_age, effort)
+}
+
+test "mends a draft that sends the wrong truck first" {
+  // The large truck is drafted first, which costs it a third trip for the two bottom layers.
+  job = Job {
+    ..small_job(),
+    layers: [4, 2, 1, 1],
+    trucks: fleet([1, 2]),
+    batching_rate: 180,
+    unloading_rate: 360,
+    max_age: 150,
+    max_uncovered: 135,
+  }
+
+  limits = Limits(job, job.max_age, job.max_uncovered)
+  trips = improved(job, 1_000_000)
+  expect not timing.fits(job, full_draft(job), limits)
+  expect timing.fits(job, trips, limits)
+  expect trips.map(trip => (Int(trip.layer), Int(trip.volume)))
+    == [(0, 1), (0, 2), (0, 1), (1, 2), (2, 1), (3, 1)]
+}
+
+test "never makes a draft worse, or unsound" (seed: u64) {
+  drawn = random_job(seed)
+  job = Job { ..drawn, layers: drawn.layers + [10], max_age: 200, max_uncovered: 0 }
+  trips = improved(job, 200_000)
+  worst = timing.least_uncovered(job, trips, 200)
+  expect worst <= timing.least_uncovered(job, full_draft(job), 200)
+
+  loads = timing.earliest(job, trips, Limits(job, 200, worst)) else panic("that limit fits")
+  expect Verdict(Job { ..job, max_uncovered: worst }, loads).is_workable()
+}
+
+// The best that any way to finish these trips can do, given what's left of the current layer.
+fn best_by_brute_force(
+  job: Job,
+  edit trips: List<Trip>,
+  layer: Size,
+  left: Int,
+  bound: Int,
+) -> Int {
+  if left == 0 and layer + 1 < job.layers.size {
+    return best_by_brute_force(job, edit trips, layer + 1, job.layers[layer + 1], bound)
+  }
+
+  if left == 0 {
+    is_better = timing.fits(job, trips, Limits(job, job.max_age, bound - 1))
+    return if is_better { timing.least_uncovered(job, trips, job.max_age) } else { bound }
+  }
+
+  var best = bound
+  for index, truck in job.trucks {
+    for volume in 1..=min(left, truck.capacity) {
+      for point in 0..job.points {
+        trips.push(Trip { layer, volume, truck: index, point })
+        best = best_by_brute_force(job, edit trips, layer, left - volume, best)
+        _ = trips.pop()
+      }
+    }
+  }
+
+  best
+}
+
+test "does as well as brute force on tiny pours" {
+  set_time_limit(120s)
+  layers: List<Volume> = each([3, 3], [4, 2], [2, 1, 3])
+  job = Job {
+    ..small_job(),
+    layers,
+    trucks: fleet([each(1, 3), 2]),
+    batching_rate: each(180, 720),
+    unloading_rate: 360,
+    points: each(1, 2),
+    max_age: 150,
+  }
+
+  var none_yet = List<Trip>()
+  best = best_by_brute_force(job, edit none_yet, 0, layers[0], 10_000)
+  trips = improved(Job { ..job, max_uncovered: best }, 2_000_000)
+  expect timing.least_uncovered(job, trips, job.max_age) == best
+}
