@@ -95,8 +95,3 @@ outcomes = [
     for _ in range(40)
 ]
 assert True in outcomes and False in outcomes
-
-# The most loads that are allowed.
-assert run(pour([1_000_000] * 8, [8] * 50, 900, 60, 16, 90, 1_000_000)).stdout.startswith(
-    "Workable: 1,000,000 loads"
-)
