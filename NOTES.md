@@ -8,7 +8,7 @@
 - **May a layer begin before the one below is finished?** Here it may not, even if an unloading
   point is free.
 - **Is there a smallest load that's worth mixing?** The spec gives none, so a load can be as small
-  as 0.01 if that's what it takes to meet the limits.
+  as 0.01 if the age limit or a layer's remainder calls for it.
 
 ## Rules that must always hold
 1. Every load is fully discharged within the age limit, counting its time in line.
@@ -22,3 +22,20 @@
 
 ## Other rules
 - Finishing exactly on a limit meets it.
+- The top layer has no cover limit, since nothing is poured on it.
+- The plant batches one load at a time, straight into its truck. Every truck is at the plant, empty,
+  at the start. Washing out or backing in takes no time unless it's added to the travel times.
+- Batching and unloading times are rounded up to whole seconds.
+- Full trucks are preferred. Trucks go part full if a full load would go stale, or if that gets a
+  layer covered in time.
+- For the loads that it chose, a workable timetable stays as far inside both limits as it can, even
+  if the pour ends later for it. Trucks wait empty at the plant, and stand in line only where the
+  plant has to work ahead.
+- The closest failing schedule keeps the worst overrun small. If the age limit cuts the loads down,
+  it's either fresh part loads or stale full ones, whichever misses by less.
+- If only layers fail, raising the cover limit by the worst overrun makes the pour workable.
+- The same input always gives the same output.
+- Truck names that differ only in case or in surrounding spaces are refused as duplicates.
+- No number in the file may be above 1,000,000, which keeps the arithmetic from overflowing.
+  Schedules of over 1,000,000 loads aren't tried, and a pour that needs more even with full trucks
+  is refused.
