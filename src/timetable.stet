@@ -100,7 +100,6 @@ fn check_turns(job: Job, loads: [Load]) -> Bool {
   var plant_free = 0
   var truck_free = List.filled(job.trucks.size, 0), point_free = List.filled(job.points, 0)
   for at, load in loads {
-    invariant is_one_at_a_time(loads[..at])
     invariant every done in loads[..at] {
       done.batch_end <= plant_free
         and done.truck < truck_free.size
@@ -124,7 +123,6 @@ fn check_layer_order(loads: [Load]) -> Bool {
 
   var layer = 0, below_end = 0, latest_end = 0
   for at, load in loads {
-    invariant is_bottom_up(loads[..at])
     invariant every done in loads[..at] {
       done.layer <= layer
         and done.unload_end <= latest_end

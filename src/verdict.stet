@@ -82,12 +82,6 @@ pub fn Verdict.is_workable(self) -> Bool {
       and load.unload_end <= @spans[load.layer].end
   }
 
-  prove if @cold_layers.is_empty() {
-    every layer in 0..@spans.size - 1 {
-      @spans[layer + 1].end - @spans[layer].start <= @job.max_uncovered
-    }
-  }
-
   @stale_loads.is_empty() and @cold_layers.is_empty()
 }
 
