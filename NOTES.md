@@ -33,7 +33,8 @@
   plant has to work ahead.
 - The closest failing schedule keeps the worst overrun small. If the age limit cuts the loads down,
   it's either fresh part loads or stale full ones, whichever misses by less.
-- If only layers fail, raising the cover limit by the worst overrun makes the pour workable.
+- If full loads can meet the age limit, raising the cover limit by the worst reported overrun makes
+  the pour workable.
 - The same input always gives the same output.
 - Truck names that differ only in case or in surrounding spaces are refused as duplicates.
 - No number in the file may be above 1,000,000, which keeps the arithmetic from overflowing.
