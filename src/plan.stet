@@ -21,7 +21,18 @@ pub fn plan(job: Job, effort: Int = improve.default_effort) -> Verdict {
   // The age limit has cut the loads down, so it may be the real trouble. Full loads that are five
   // minutes too old tell the dispatcher more than tiny ones that leave a layer open for hours.
   full = search(job, largest, effort) else fail TooManyLoads {}
-  if fresh is some(found) and found.worst_overrun() <= full.worst_overrun() { found } else { full }
+  if fresh is some(found) { closer(found, full) } else { full }
+}
+
+// The one that misses by less, or the first if they tie.
+fn closer(take first: Verdict, take second: Verdict) -> Verdict {
+  claim result == old first or result == old second
+  claim result.worst_overrun() == min((old first).worst_overrun(), (old second).worst_overrun())
+
+  // A timetable that works is never passed over for one that doesn't.
+  claim if (old first).is_workable() or (old second).is_workable() { result.is_workable() }
+
+  if first.worst_overrun() <= second.worst_overrun() { first } else { second }
 }
 
 // Tries loads of up to `max_load`, and stretches the age limit only if that size needs it. Returns

@@ -21,6 +21,7 @@ pub type Verdict {
   claim every layer in 0..@spans.size { is_span_of(@loads, layer, @spans[layer]) }
   claim lists_stale_loads(@stale_loads, @loads, @job.max_age)
   claim lists_cold_layers(@cold_layers, @spans, @job.max_uncovered)
+  claim names_each_once(@stale_loads) and names_each_once(@cold_layers)
 
 pub spec fn is_span_of(loads: [Load], layer: Int, span: Span) -> Bool {
   (every load in loads {
@@ -61,6 +62,13 @@ pub spec fn lists_cold_layers(overruns: [Overrun], spans: [Span], limit: Int) ->
     }
 }
 
+// They're in order, so no load or layer is named twice.
+pub spec fn names_each_once(overruns: [Overrun]) -> Bool {
+  every later in 0..overruns.size {
+    every earlier in 0..later { overruns[earlier].index < overruns[later].index }
+  }
+}
+
 // Only a bug in the search can produce loads that fail the check.
 pub fn Verdict.new(job: Job, take loads: List<Load>) -> Verdict {
   claim result.job == job and result.loads == old loads
@@ -87,7 +95,24 @@ pub fn Verdict.is_workable(self) -> Bool {
 
 // In seconds. It's 0 for a workable timetable.
 pub fn Verdict.worst_overrun(self) -> Int {
-  (@stale_loads + @cold_layers).map(overrun => overrun.seconds).max() else 0
+  // It's the least that both limits would have to be raised by for these loads to meet them.
+  claim result >= 0 and is_within(@job, @loads, result)
+  claim result == 0 or not is_within(@job, @loads, result - 1)
+  claim (result == 0) == @is_workable()
+
+  prove every load in @loads {
+    load.layer < @spans.size
+      and @spans[load.layer].start <= load.unload_start
+      and load.unload_end <= @spans[load.layer].end
+  }
+
+  worst = (@stale_loads + @cold_layers).map(overrun => overrun.seconds).max() else 0
+  prove every overrun in @cold_layers { overrun.seconds <= worst }
+  prove every layer in 0..@spans.size - 1 {
+    @spans[layer + 1].end - @spans[layer].start <= @job.max_uncovered + worst
+  }
+
+  worst
 }
 
 pub spec fn is_all_fresh(job: Job, loads: [Load]) -> Bool {
@@ -102,6 +127,20 @@ pub spec fn has_no_cold_joint(job: Job, loads: [Load]) -> Bool {
       }
     }
   }
+}
+
+// No load and no layer goes over its limit by more than `allowance` seconds.
+pub spec fn is_within(job: Job, loads: [Load], allowance: Int) -> Bool {
+  (every load in loads {
+    load.unload_end <= load.batch_start + job.max_age + allowance
+  })
+    and every below in loads {
+      every above in loads {
+        if above.layer == below.layer + 1 {
+          above.unload_end <= below.unload_start + job.max_uncovered + allowance
+        }
+      }
+    }
 }
 
 // Every layer has to have a load.
@@ -144,8 +183,12 @@ fn overruns(times: [Int], limit: Int) -> List<Overrun> {
     overrun.index < times.size and 0 < overrun.seconds == times[overrun.index] - limit
   }
 
+  claim names_each_once(result)
+
   var found = List<Overrun>()
   for index, time in times {
+    invariant every overrun in found { overrun.index < index }
+
     if time > limit { found.push(Overrun { index, seconds: time - limit }) }
   }
 

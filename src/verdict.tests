@@ -30,3 +30,10 @@ test "the top layer has no limit" {
   expect Verdict(Job { ..small_job(), layers: [10], max_uncovered: 0 }, [full_load(0, 0, 0, 40)])
     .is_workable()
 }
+
+test "the worst overrun is a load's or a layer's, whichever is larger" {
+  verdict = Verdict(Job { ..small_job(), max_age: 58, max_uncovered: 90 }, small_timetable())
+  expect verdict.stale_loads.map(overrun => overrun.seconds) == [2, 12, 2]
+  expect verdict.worst_overrun() == 12
+  expect Verdict(Job { ..verdict.job, max_uncovered: 80 }, small_timetable()).worst_overrun() == 15
+}
