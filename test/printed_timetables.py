@@ -1,9 +1,10 @@
 #!/usr/bin/env python3
 """Runs the built program on real-sized pours, and checks what it prints against the spec.
 
-The proofs stop short of reading the file and printing, so this shares nothing with the program.
+It shares nothing with the program, and accounts for every line and every column that's printed.
 """
 import json
+import math
 import os
 import random
 import re
@@ -11,7 +12,11 @@ import subprocess
 from fractions import Fraction
 
 
-def pour(layers, capacities, batching, unloading, points, age, uncovered, out=25, back=20):
+LOAD_COLUMNS = "Load Layer Truck Volume Batch Leave Arrive Point Unload Empty Return Age".split()
+LAYER_COLUMNS = ["Layer", "Volume", "Start", "Finish", "Covered in"]
+
+
+def pour(layers, capacities, batching, unloading, points, age, uncovered, out=25, back=20, **more):
     return {
         "layers": layers,
         "trucks": [{"name": f"T{i}", "capacity": c} for i, c in enumerate(capacities)],
@@ -22,58 +27,171 @@ def pour(layers, capacities, batching, unloading, points, age, uncovered, out=25
         "minutes_to_plant": back,
         "max_load_age_minutes": age,
         "max_uncovered_minutes": uncovered,
+        **more,
     }
 
 
-def run(job):
-    return subprocess.run(
-        [os.environ["PROGRAM"]], input=json.dumps(job), text=True, capture_output=True
-    )
-
-
 def seconds(clock):
-    h, m, s, days = re.fullmatch(r"(\d\d):(\d\d):(\d\d)(?:\+(\d+)d)?", clock).groups("0")
+    pattern = r"([01]\d|2[0-3]):([0-5]\d):([0-5]\d)(?:\+([1-9]\d*)d)?"
+    h, m, s, days = re.fullmatch(pattern, clock).groups("0")
     return ((int(days) * 24 + int(h)) * 60 + int(m)) * 60 + int(s)
+
+
+def duration(time):
+    m, s = divmod(time, 60)
+    return f"{m}m{int(s):02}s" if s else f"{m}m"
+
+
+def amount(text):
+    assert re.fullmatch(r"\d+\.\d\d", text), text
+    return Fraction(text)
+
+
+def rows(table, columns):
+    """The rows have to be numbered from 1."""
+    headings, *cells = [re.split(" {2,}", line.strip()) for line in table.splitlines()]
+    assert headings == columns, headings
+    assert [row[0] for row in cells] == [str(n + 1) for n in range(len(cells))], table
+    return [dict(zip(columns, row, strict=True)) for row in cells]
+
+
+def time_for(volume, per_hour):
+    return math.ceil(volume * 3600 / Fraction(per_hour))
+
+
+def check_loads(job, table):
+    capacity = {truck["name"]: truck["capacity"] for truck in job["trucks"]}
+    loads, busy = rows(table, LOAD_COLUMNS), {}
+    for load in loads:
+        for column in "Batch", "Leave", "Arrive", "Unload", "Empty", "Return":
+            load[column] = seconds(load[column])
+        volume = load["Volume"] = amount(load["Volume"])
+        assert 0 < volume <= capacity[load["Truck"]], load
+        assert 1 <= int(load["Point"]) <= job["unloading_points"], load
+        assert 1 <= int(load["Layer"]) <= len(job["layers"]), load
+        assert load["Leave"] - load["Batch"] == time_for(volume, job["batching_per_hour"]), load
+        assert load["Empty"] - load["Unload"] == time_for(volume, job["unloading_per_hour"]), load
+        assert load["Leave"] + job["minutes_to_site"] * 60 == load["Arrive"] <= load["Unload"], load
+        assert load["Empty"] + job["minutes_to_plant"] * 60 == load["Return"], load
+        assert load["Age"] == duration(load["Empty"] - load["Batch"]), load
+        busy.setdefault("plant", []).append((load["Batch"], load["Leave"]))
+        busy.setdefault(load["Truck"], []).append((load["Batch"], load["Return"]))
+        busy.setdefault(load["Point"], []).append((load["Unload"], load["Empty"]))
+
+    for user, periods in busy.items():
+        periods.sort()
+        assert all(a[1] <= b[0] for a, b in zip(periods, periods[1:])), user
+
+    start = job.get("start", "00:00")
+    assert busy["plant"][0][0] >= seconds(start if start.count(":") == 2 else start + ":00")
+    return loads
+
+
+def check_layers(job, loads, table):
+    """Returns how long each layer but the top one lies uncovered."""
+    layers = [[] for _ in job["layers"]]
+    for load in loads:
+        layers[int(load["Layer"]) - 1].append(load)
+
+    assert [sum(load["Volume"] for load in layer) for layer in layers] == job["layers"]
+    starts = [min(load["Unload"] for load in layer) for layer in layers]
+    ends = [max(load["Empty"] for load in layer) for layer in layers]
+    assert all(end <= start for end, start in zip(ends, starts[1:]))
+    uncovered = [end - start for start, end in zip(starts, ends[1:])]
+
+    printed = rows(table, LAYER_COLUMNS)
+    assert [amount(row["Volume"]) for row in printed] == job["layers"]
+    assert [seconds(row["Start"]) for row in printed] == starts
+    assert [seconds(row["Finish"]) for row in printed] == ends
+    assert [row["Covered in"] for row in printed] == [*map(duration, uncovered), "(top layer)"]
+    return uncovered
+
+
+def failure_lines(job, loads, uncovered):
+    limit = job["max_load_age_minutes"] * 60
+    for load in loads:
+        if (over := load["Empty"] - load["Batch"] - limit) > 0:
+            yield (
+                f"  Load {load['Load']} (truck {load['Truck']}, layer {load['Layer']})"
+                f" fails by {duration(over)}: it is {load['Age']} old when discharged"
+                f" (limit {duration(limit)})."
+            )
+
+    limit = job["max_uncovered_minutes"] * 60
+    for layer, time in enumerate(uncovered, 1):
+        if time > limit:
+            yield (
+                f"  Layer {layer} fails by {duration(time - limit)}: it takes {duration(time)}"
+                f" to be covered by layer {layer + 1} (limit {duration(limit)})."
+            )
+
+
+def check_success(job, loads, uncovered, lines):
+    """Returns the lines that follow the figures."""
+    count, end = re.fullmatch(r"Workable: (.*), and the pour is finished at (.*)\.", lines[0]).groups()
+    assert count == ("1 load" if len(loads) == 1 else f"{len(loads):,} loads")
+    assert seconds(end) == max(load["Empty"] for load in loads)
+
+    oldest = duration(max(load["Empty"] - load["Batch"] for load in loads))
+    limit = duration(job["max_load_age_minutes"] * 60)
+    figures = [f"The oldest load is {oldest} old (limit {limit})."]
+    if uncovered:
+        limit = duration(job["max_uncovered_minutes"] * 60)
+        figures.append(f"The slowest layer is covered in {duration(max(uncovered))} (limit {limit}).")
+    assert lines[1 : 1 + len(figures)] == figures
+    return lines[1 + len(figures) :]
+
+
+def check_size_note(job, lines):
+    def least_age(volume):
+        moving = time_for(volume, job["batching_per_hour"]) + time_for(volume, job["unloading_per_hour"])
+        return moving + job["minutes_to_site"] * 60
+
+    limit, smallest = job["max_load_age_minutes"] * 60, Fraction("0.01")
+    largest = min(max(job["layers"]), max(truck["capacity"] for truck in job["trucks"]))
+    if least_age(largest) <= limit:
+        assert lines == []
+    elif least_age(smallest) > limit:
+        time = duration(least_age(smallest))
+        assert lines == [f"No load can meet the age limit: even the smallest takes {time}."]
+    else:
+        [line] = lines
+        volume = amount(re.fullmatch(r"The age limit only allows loads of up to (.*)\.", line)[1])
+        assert least_age(volume) <= limit < least_age(volume + smallest)
+
+
+def check_output(job, result):
+    assert result.stderr == ""
+    heading, *warning, load_table, layer_table = result.stdout.split("\n\n")
+    lines = heading.splitlines()
+    loads = check_loads(job, load_table)
+    uncovered = check_layers(job, loads, layer_table)
+    failures = list(failure_lines(job, loads, uncovered))
+    if failures:
+        expected = ["No workable schedule was found. In the closest one:", *failures]
+        assert lines[: len(expected)] == expected
+        assert (result.returncode, warning) == (1, ["That schedule follows. DO NOT POUR FROM IT."])
+        check_size_note(job, lines[len(expected) :])
+    else:
+        assert (result.returncode, warning) == (0, [])
+        check_size_note(job, check_success(job, loads, uncovered, lines))
+
+
+outputs = []
 
 
 def check(job):
     """Returns whether the job was workable."""
-    result = run(job)
-    assert result.stderr == "", (job, result.stderr)
-    capacity = {truck["name"]: truck["capacity"] for truck in job["trucks"]}
-    layers = [[] for _ in job["layers"]]
-    busy, misses = {}, {}
-    for line in result.stdout.split("\n\n")[-2].splitlines()[1:]:
-        number, layer, truck, volume, batch, leave, arrive, point, unload, empty, back, _ = line.split()
-        batch, leave, arrive, unload, empty, back = map(seconds, (batch, leave, arrive, unload, empty, back))
-        volume = Fraction(volume)
-        assert 0 < volume <= capacity[truck] and 1 <= int(point) <= job["unloading_points"], line
-        assert (leave - batch) * job["batching_per_hour"] >= volume * 3600, line
-        assert (empty - unload) * job["unloading_per_hour"] >= volume * 3600, line
-        assert leave + job["minutes_to_site"] * 60 == arrive <= unload, line
-        assert empty + job["minutes_to_plant"] * 60 == back, line
-        for user, period in ("plant", (batch, leave)), (truck, (batch, back)), (point, (unload, empty)):
-            busy.setdefault(user, []).append(period)
-        layers[int(layer) - 1].append((volume, unload, empty))
-        misses["Load", int(number)] = empty - batch - job["max_load_age_minutes"] * 60
+    text = json.dumps(job)
+    result = subprocess.run([os.environ["PROGRAM"]], input=text, text=True, capture_output=True)
+    try:
+        check_output(json.loads(text, parse_float=Fraction), result)
+    except Exception:
+        print(text, result.stderr, result.stdout[:3000], sep="\n")
+        raise
 
-    for user, periods in busy.items():
-        periods.sort()
-        assert all(a[1] <= b[0] for a, b in zip(periods, periods[1:])), (job, user)
-
-    assert [sum(load[0] for load in loads) for loads in layers] == job["layers"], job
-    starts = [min(load[1] for load in loads) for loads in layers]
-    ends = [max(load[2] for load in loads) for loads in layers]
-    for above in range(1, len(layers)):
-        assert ends[above - 1] <= starts[above], job
-        misses["Layer", above] = ends[above] - starts[above - 1] - job["max_uncovered_minutes"] * 60
-
-    misses = {what: by for what, by in misses.items() if by > 0}
-    named = re.findall(r"(Load|Layer) (\d+) .*fails by (\d+)m(?:(\d+)s)?", result.stdout)
-    assert {(kind, int(n)): int(m) * 60 + int(s or 0) for kind, n, m, s in named} == misses, job
-    assert result.returncode == (1 if misses else 0), job
-    assert result.stdout.startswith("No workable" if misses else "Workable"), job
-    return not misses
+    outputs.append(result.stdout)
+    return result.returncode == 0
 
 
 # About the largest continuous pour that has been made, with enough trucks and with too few.
@@ -95,3 +213,30 @@ outcomes = [
     for _ in range(40)
 ]
 assert True in outcomes and False in outcomes
+
+# Pours with decimals in every field that allows them, which start at any time of day.
+outcomes = [
+    check(pour(
+        layers=[rng.randint(1, 4000) / 100 for _ in range(rng.randint(1, 5))],
+        capacities=[rng.choice([5.75, 7.65, 9.05]) for _ in range(rng.randint(1, 10))],
+        batching=rng.randint(2000, 9000) / 100,
+        unloading=rng.randint(1500, 5000) / 100,
+        points=rng.randint(1, 3),
+        age=rng.randint(200, 900) / 10,
+        uncovered=rng.randint(900, 3000) / 10,
+        out=rng.randint(0, 300) / 10,
+        back=rng.randint(0, 300) / 10,
+        start=f"{rng.randrange(24):02}:{rng.randrange(60):02}" + rng.choice(["", ":07"]),
+    ))
+    for _ in range(40)
+]
+assert True in outcomes and False in outcomes
+
+# The smallest pour, one that goes on for days, and one whose road alone is over the age limit.
+assert check(pour([0.01], [0.01], 1_000_000, 1_000_000, 1, 0.1, 0, out=0, back=0, start="23:59:59"))
+assert check(pour([300.05, 299.95], [7.65], 60.5, 40.25, 1, 90.5, 6000.1, start="22:30"))
+assert not check(pour([8.5, 8.5], [7.65, 7.65], 60, 40, 2, 24.9, 120))
+
+# Each kind of line was met, or its check above would have been idle.
+for part in "+1d", "+3d", "  Load 1 (", "  Layer 1 fails", "only allows", "No load can", "1 load,":
+    assert any(part in output for output in outputs), part
