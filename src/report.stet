@@ -7,11 +7,16 @@ import ./job { Job }
 import ./verdict { Overrun, Verdict, uncovered_times }
 
 pub fn render(verdict: Verdict) -> Text {
+  claim result.starts_with("Workable: ") == verdict.is_workable()
+  claim result.starts_with("No workable schedule was found.") == not verdict.is_workable()
+
   heading = if verdict.is_workable() { success(verdict) } else { failure(verdict) }
   "{heading}\n{load_table(verdict)}\n{layer_table(verdict)}"
 }
 
 fn success(verdict: Verdict) -> Text {
+  claim result.starts_with("Workable: ")
+
   job = verdict.job
   count = verdict.loads.size.with_noun("load", "loads")
   end = clock(job, verdict.spans[verdict.spans.size - 1].end)
@@ -27,14 +32,28 @@ fn success(verdict: Verdict) -> Text {
   text + size_note(job)
 }
 
+const failure_line = "No workable schedule was found. In the closest one:\n"
+const warning = "\nThat schedule follows. DO NOT POUR FROM IT.\n"
+
 fn failure(verdict: Verdict) -> Text {
-  var text = "No workable schedule was found. In the closest one:\n"
+  // Each load and layer that fails gets a line, and no other does.
+  claim result
+    == failure_line.bytes
+      + verdict.stale_loads.flat_map(overrun => stale_load(verdict, overrun).bytes)
+      + verdict.cold_layers.flat_map(overrun => cold_layer(verdict.job, overrun).bytes)
+      + size_note(verdict.job).bytes
+      + warning.bytes
+
+  var text: Text = failure_line
   for overrun in verdict.stale_loads { text.add(stale_load(verdict, overrun)) }
   for overrun in verdict.cold_layers { text.add(cold_layer(verdict.job, overrun)) }
-  text + size_note(verdict.job) + "\nThat schedule follows. DO NOT POUR FROM IT.\n"
+  text + size_note(verdict.job) + warning
 }
 
 fn stale_load(verdict: Verdict, overrun: Overrun) -> Text {
+  claim result.starts_with("  Load {overrun.index + 1} (")
+  claim result.contains(" fails by {duration(overrun.seconds)}:")
+
   load = verdict.loads[overrun.index]
   truck = printf.replace_control_chars(verdict.job.trucks[load.truck].name)
   "  Load {overrun.index + 1} (truck {truck}, layer {load.layer + 1})"
@@ -43,6 +62,8 @@ fn stale_load(verdict: Verdict, overrun: Overrun) -> Text {
 }
 
 fn cold_layer(job: Job, overrun: Overrun) -> Text {
+  claim result.starts_with("  Layer {overrun.index + 1} fails by {duration(overrun.seconds)}:")
+
   "  Layer {overrun.index + 1} fails by {duration(overrun.seconds)}: it takes"
     + " {duration(job.max_uncovered + overrun.seconds)} to be covered by layer {overrun.index + 2}"
     + " (limit {duration(job.max_uncovered)}).\n"
