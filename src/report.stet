@@ -1,17 +1,34 @@
 // Words a verdict for the dispatcher. Loads, layers and points count from 1 here.
 import printf
-import unicode
+import unicode { Align }
 import ./board { least_age }
 import ./dispatch
 import ./job { Job }
+import ./reading { reads_as_amount, reads_as_clock, reads_as_duration, shows_layer, shows_load }
+import ./timetable { Load, is_possible }
 import ./verdict { Overrun, Verdict, uncovered_times }
+
+const load_alignments: List<Align> = [:right, :right, :left, :right, :left, :left, :left, :right]
+const layer_alignments: List<Align> = [:right, :right]
 
 pub fn render(verdict: Verdict) -> Text {
   claim result.starts_with("Workable: ") == verdict.is_workable()
   claim result.starts_with("No workable schedule was found.") == not verdict.is_workable()
 
+  // Nothing comes between the parts that have claims below and what's printed.
+  claim result
+    == (if verdict.is_workable() { success(verdict) } else { failure(verdict) }).bytes
+      + "\n"
+      + unicode.format_table(load_rows(verdict), load_alignments).bytes
+      + "\n"
+      + unicode.format_table(layer_rows(verdict), layer_alignments).bytes
+
   heading = if verdict.is_workable() { success(verdict) } else { failure(verdict) }
-  "{heading}\n{load_table(verdict)}\n{layer_table(verdict)}"
+  load_table = unicode.format_table(load_rows(verdict), load_alignments)
+  layer_table = unicode.format_table(layer_rows(verdict), layer_alignments)
+  text = "{heading}\n{load_table}\n{layer_table}"
+  prove text[0] == if verdict.is_workable() { 'W' } else { 'N' }  // This speeds the proof up.
+  text
 }
 
 fn success(verdict: Verdict) -> Text {
@@ -80,31 +97,45 @@ fn size_note(job: Job) -> Text {
   }
 }
 
-fn load_table(verdict: Verdict) -> Text {
-  job = verdict.job
-  headings = "Load Layer Truck Volume Batch Leave Arrive Point Unload Empty Return Age"
-  var rows: List<List<Text>> = [headings.words().map(word => "{word}")]
-  for index, load in verdict.loads {
-    rows.push([
-      "{index + 1}",
-      "{load.layer + 1}",
-      job.trucks[load.truck].name,
-      amount(load.volume),
-      clock(job, load.batch_start),
-      clock(job, load.batch_end),
-      clock(job, load.arrival),
-      "{load.point + 1}",
-      clock(job, load.unload_start),
-      clock(job, load.unload_end),
-      clock(job, load.back),
-      duration(load.age()),
-    ])
+// The headings, and then a row for each load.
+fn load_rows(verdict: Verdict) -> List<List<Text>> {
+  claim result.size == verdict.loads.size + 1
+  claim every index, load in verdict.loads {
+    shows_load(result[index + 1], verdict.job, index, load)
   }
 
-  unicode.format_table(rows, [:right, :right, :left, :right, :left, :left, :left, :right])
+  headings = "Load Layer Truck Volume Batch Leave Arrive Point Unload Empty Return Age"
+  var rows: List<List<Text>> = [headings.words().map(word => "{word}")]
+  for index, load in verdict.loads { rows.push(load_row(verdict.job, index, load)) }
+  rows
 }
 
-fn layer_table(verdict: Verdict) -> Text {
+fn load_row(job: Job, index: Size, load: Load) -> List<Text> {
+  claim if is_possible(job, load) { shows_load(result, job, index, load) }
+
+  [
+    "{index + 1}",
+    "{load.layer + 1}",
+    job.trucks[load.truck].name,
+    amount(load.volume),
+    clock(job, load.batch_start),
+    clock(job, load.batch_end),
+    clock(job, load.arrival),
+    "{load.point + 1}",
+    clock(job, load.unload_start),
+    clock(job, load.unload_end),
+    clock(job, load.back),
+    duration(load.age()),
+  ]
+}
+
+// The headings, and then a row for each layer.
+fn layer_rows(verdict: Verdict) -> List<List<Text>> {
+  claim result.size == verdict.spans.size + 1
+  claim every layer in 0..verdict.spans.size {
+    shows_layer(result[layer + 1], verdict.job, verdict.spans, layer)
+  }
+
   job = verdict.job
   uncovered = uncovered_times(verdict.spans)
   var rows: List<List<Text>> = [["Layer", "Volume", "Start", "Finish", "Covered in"]]
@@ -118,19 +149,44 @@ fn layer_table(verdict: Verdict) -> Text {
     ])
   }
 
-  unicode.format_table(rows, [:right, :right])
+  rows
 }
 
-fn amount(hundredths: Int) -> Text { "{hundredths / 100}.{(hundredths % 100).zero_pad(2)}" }
+fn amount(hundredths: Int) -> Text {
+  claim if hundredths >= 0 { reads_as_amount(result, hundredths) }
+
+  proof number_reads_back(max(hundredths, 0) / 100, 0)
+  proof two_digits(max(hundredths, 0) % 100)
+  "{hundredths / 100}.{(hundredths % 100).zero_pad(2)}"
+}
 
 // In minutes, as the limits are given.
 fn duration(seconds: Int) -> Text {
+  claim if seconds >= 0 { reads_as_duration(result, seconds) }
+
+  proof number_reads_back(max(seconds, 0) / 60, 0)
+  proof two_digits(max(seconds, 0) % 60)
   if seconds % 60 == 0 { "{seconds / 60}m" } else { "{seconds / 60}m{(seconds % 60).zero_pad(2)}s" }
 }
 
 fn clock(job: Job, since_start: Int) -> Text {
+  claim if since_start >= 0 { reads_as_clock(result, job.start + since_start) }
+
   seconds = job.start + since_start
   days = seconds / 86_400
-  parts = [seconds / 3600 % 24, seconds / 60 % 60, seconds % 60]
-  parts.map(part => part.zero_pad(2)).join(":") + if days > 0 { "+{days}d" } else { "" }
+  hour = (seconds / 3600 % 24).zero_pad(2)
+  minute = (seconds / 60 % 60).zero_pad(2)
+  second = (seconds % 60).zero_pad(2)
+  proof number_reads_back(max(days, 0), 0)
+  proof two_digits(max(seconds, 0) / 3600 % 24)
+  proof two_digits(max(seconds, 0) / 60 % 60)
+  proof two_digits(max(seconds, 0) % 60)
+  if days > 0 { "{hour}:{minute}:{second}+{days}d" } else { "{hour}:{minute}:{second}" }
+}
+
+proof fn two_digits(n: Int) {
+  require 0 <= n < 100
+  claim zero_padded(n, 2).size == 2 and zero_padded(n, 2).parse_digits(10) == some(n)
+
+  number_reads_back(n, 2)
 }
