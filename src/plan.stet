@@ -60,7 +60,7 @@ fn search(job: Job, max_load: Volume, effort: Int) -> Verdict? {
 fn total(overruns: [Overrun]) -> Int { overruns.sum(overrun => overrun.seconds) }
 
 fn schedule(job: Job, trips: [Trip], max_age: Int) -> Verdict {
-  var loads = if timing.fits(job, trips, Limits(job, max_age, job.max_uncovered)) {
+  var loads = if fits(job, trips, max_age, job.max_uncovered) {
     with_most_margin(job, trips, max_age)
   } else {
     with_least_overrun(job, trips, max_age)
@@ -78,15 +78,27 @@ fn with_most_margin(job: Job, trips: [Trip], max_age: Int) -> List<Load> {
   too_wide = bisect.least(
     1,
     widest + 1,
-    margin => not timing.fits(job, trips, inside_by(margin, job, max_age, oldest)),
+    margin => not fits(job, trips, max(max_age - margin, oldest), job.max_uncovered - margin),
   )
 
-  timing.earliest(job, trips, inside_by(too_wide - 1, job, max_age, oldest))
-    else panic("that margin was found to fit")
+  margin = too_wide - 1
+  var age = max(max_age - margin, oldest), uncovered = job.max_uncovered - margin
+
+  // Both can't come down any further together, but one of them may still be able to alone.
+  if age > oldest {
+    if fits(job, trips, age - 1, uncovered) {
+      age = bisect.least(oldest, age - 1, limit => fits(job, trips, limit, uncovered))
+    } else {
+      uncovered = bisect.least(0, uncovered, limit => fits(job, trips, age, limit))
+    }
+  }
+
+  timing.earliest(job, trips, Limits(job, age, uncovered))
+    else panic("those limits were found to fit")
 }
 
-fn inside_by(margin: Int, job: Job, max_age: Int, oldest: Int) -> Limits {
-  Limits(job, max(max_age - margin, oldest), job.max_uncovered - margin)
+fn fits(job: Job, trips: [Trip], max_age: Int, max_uncovered: Int) -> Bool {
+  timing.fits(job, trips, Limits(job, max_age, max_uncovered))
 }
 
 // Makes the worst overrun as small as the trips allow. Without making that worse, it then clears

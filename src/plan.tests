@@ -1,3 +1,4 @@
+import ./model { model_times }
 import ./samples { fleet, random_job, small_job }
 import ./verdict { uncovered_times }
 
@@ -62,4 +63,65 @@ test "raising the cover limit by the reported overrun makes the job workable" (s
   job = Job { ..random_job(seed), max_age: 200 }
   overrun = quick_plan(job).worst_overrun()
   expect quick_plan(Job { ..job, max_uncovered: job.max_uncovered + overrun }).is_workable()
+}
+
+// Whether the plain solver can time the same loads, in the same order, within these limits.
+fn can_be_timed(verdict: Verdict, max_age: Int, max_uncovered: Int) -> Bool {
+  trips = verdict.loads.map(load => Trip {
+    layer: load.layer,
+    volume: load.volume,
+    truck: load.truck,
+    point: load.point,
+  })
+
+  model_times(verdict.job, trips, max_age, max_uncovered) is not none
+}
+
+fn expect_most_margin(verdict: Verdict) {
+  job = verdict.job
+  oldest = verdict.loads.map(load => load.age()).max() else panic("a pour has a load")
+  slowest = uncovered_times(verdict.spans).max() else {
+    expect not can_be_timed(verdict, oldest - 1, 0)
+    return
+  }
+
+  // No times stay further from the nearer limit.
+  margin = min(job.max_age - oldest, job.max_uncovered - slowest)
+  expect not can_be_timed(verdict, job.max_age - margin - 1, job.max_uncovered - margin - 1)
+
+  // Neither figure can be lowered without raising the other.
+  expect not can_be_timed(verdict, oldest, slowest - 1)
+  expect not can_be_timed(verdict, oldest - 1, slowest)
+}
+
+test "no times for the same loads stay further inside the limits" (seed: u64) {
+  job = random_job(seed)
+  verdict = quick_plan(job)
+  if verdict.is_workable() { expect_most_margin(verdict) }
+
+  // A random job is seldom close to its cover limit, and that's where the two limits compete.
+  loose = quick_plan(Job { ..job, max_age: job.max_age + 56, max_uncovered: 100_000 })
+  slowest = uncovered_times(loose.spans).max() else 0
+  tight = quick_plan(Job { ..loose.job, max_uncovered: max(slowest - job.max_uncovered % 20, 0) })
+  expect_most_margin(loose)
+  if tight.is_workable() { expect_most_margin(tight) }
+}
+
+test "a load isn't left older than it need be because the cover can't improve" {
+  // The oldest load needn't wait in line at all, and the slowest layer is no slower for that.
+  verdict = quick_plan(Job {
+    layers: [500, 800, 2600],
+    trucks: fleet([600, 1000, 1000, 1000]),
+    batching_rate: 6000,
+    unloading_rate: 6000,
+    points: 3,
+    to_site: 30 * 60,
+    to_plant: 10 * 60,
+    max_age: 90 * 60,
+    max_uncovered: 60 * 60,
+  })
+
+  expect verdict.loads.map(load => load.age()).max() == 50 * 60
+  expect_most_margin(verdict)
+  expect_most_margin(quick_plan(random_job(11_795_773_596_076_043_093)))
 }

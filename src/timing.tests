@@ -1,5 +1,6 @@
 import random
 import ./job { Volume }
+import ./model { model_times }
 import ./samples { fleet, small_job, small_timetable }
 import ./verdict { Verdict }
 
@@ -29,43 +30,6 @@ test "a truck waits at the plant and not in line" {
   batch_just_in_time(edit loads)
   expect loads.map(load => load.batch_start) == [0, 20, 75]
   expect loads.all(load => load.arrival == load.unload_start)
-}
-
-// The variable `to` is at least `gap` more than the variable `from`.
-data Gap { from: Int, to: Int, gap: Int }
-
-// Writes out the spec's rules for every pair of trips, and solves them by Bellman-Ford. Variable 2i
-// is when trip i is batched, and 2i + 1 is when it's unloaded. It takes the small job's rates.
-fn model_times(job: Job, trips: [Trip]) -> List<Int>? {
-  var gaps = List<Gap>()
-  for i, a in trips {
-    gaps.push(Gap { from: 2 * i, to: 2 * i + 1, gap: a.volume * 3 + job.to_site })
-    gaps.push(Gap { from: 2 * i + 1, to: 2 * i, gap: a.volume * 2 - job.max_age })
-    for j in i + 1..trips.size {
-      b = trips[j]
-      gaps.push(Gap { from: 2 * i, to: 2 * j, gap: a.volume * 3 })
-      if a.truck == b.truck {
-        gaps.push(Gap { from: 2 * i + 1, to: 2 * j, gap: a.volume * 2 + job.to_plant })
-      }
-
-      if a.point == b.point or a.layer < b.layer {
-        gaps.push(Gap { from: 2 * i + 1, to: 2 * j + 1, gap: a.volume * 2 })
-      }
-
-      if b.layer == a.layer + 1 {
-        gaps.push(Gap { from: 2 * j + 1, to: 2 * i + 1, gap: b.volume * 2 - job.max_uncovered })
-      }
-    }
-  }
-
-  var times = List.filled(2 * trips.size, 0)
-  for _ in 0..=times.size {
-    for rule in gaps {
-      times[rule.to] = max(times[rule.to], times[rule.from] + rule.gap)
-    }
-  }
-
-  if gaps.all(rule => times[rule.to] >= times[rule.from] + rule.gap) { times } else { none }
 }
 
 test "agrees with a plain solver on both sides of the tightest limit" (seed: u64) {
@@ -98,7 +62,7 @@ test "agrees with a plain solver on both sides of the tightest limit" (seed: u64
     job.max_uncovered = (too_tight + enough) / 2
     found = earliest(job, trips, Limits(job, job.max_age, job.max_uncovered))
     expect found.map(loads => loads.flat_map(load => [load.batch_start, load.unload_start]))
-      == model_times(job, trips)
+      == model_times(job, trips, job.max_age, job.max_uncovered)
     if found is some(loads) {
       var delayed = copy loads
       batch_just_in_time(edit delayed)

@@ -1,0 +1,46 @@
+// A plain solver for the times of given trips. It's written from the spec's rules, and shares no
+// code with the search.
+import ./board { Trip }
+import ./job { Job }
+
+// The variable `to` is at least `gap` more than the variable `from`.
+data Gap { from: Int, to: Int, gap: Int }
+
+fn time_for(volume: Int, per_hour: Int) -> Int { (volume * 3600 + per_hour - 1) / per_hour }
+
+// Writes out the spec's rules for every pair of trips, and solves them by Bellman-Ford. Variable 2i
+// is when trip i is batched, and 2i + 1 is when it's unloaded.
+pub fn model_times(job: Job, trips: [Trip], max_age: Int, max_uncovered: Int) -> List<Int>? {
+  var gaps = List<Gap>()
+  for i, a in trips {
+    batching = time_for(a.volume, job.batching_rate)
+    unloading = time_for(a.volume, job.unloading_rate)
+    gaps.push(Gap { from: 2 * i, to: 2 * i + 1, gap: batching + job.to_site })
+    gaps.push(Gap { from: 2 * i + 1, to: 2 * i, gap: unloading - max_age })
+    for j in i + 1..trips.size {
+      b = trips[j]
+      gaps.push(Gap { from: 2 * i, to: 2 * j, gap: batching })
+      if a.truck == b.truck {
+        gaps.push(Gap { from: 2 * i + 1, to: 2 * j, gap: unloading + job.to_plant })
+      }
+
+      if a.point == b.point or a.layer < b.layer {
+        gaps.push(Gap { from: 2 * i + 1, to: 2 * j + 1, gap: unloading })
+      }
+
+      if b.layer == a.layer + 1 {
+        gap = time_for(b.volume, job.unloading_rate) - max_uncovered
+        gaps.push(Gap { from: 2 * j + 1, to: 2 * i + 1, gap })
+      }
+    }
+  }
+
+  var times = List.filled(2 * trips.size, 0)
+  for _ in 0..=times.size {
+    for rule in gaps {
+      times[rule.to] = max(times[rule.to], times[rule.from] + rule.gap)
+    }
+  }
+
+  if gaps.all(rule => times[rule.to] >= times[rule.from] + rule.gap) { times } else { none }
+}
