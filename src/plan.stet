@@ -5,13 +5,13 @@ import ./dispatch { Sizing }
 import ./improve
 import ./job { Job, Volume }
 import ./timetable { Load }
-import ./timing { Limits }
+import ./timing { Limits, waits_only_for_plant }
 import ./verdict { Overrun, Verdict }
 
 pub data TooManyLoads {}
 
 pub fn plan(job: Job, effort: Int = improve.default_effort) -> Verdict {
-  claim if succeeds { result.job == job }
+  claim if succeeds { result.job == job and waits_only_for_plant(result.loads) }
 
   largest = dispatch.largest_load(job)
   fresh_load = dispatch.largest_fresh_load(job)
@@ -38,7 +38,7 @@ fn closer(take first: Verdict, take second: Verdict) -> Verdict {
 // Tries loads of up to `max_load`, and stretches the age limit only if that size needs it. Returns
 // none if there would be too many of them.
 fn search(job: Job, max_load: Volume, effort: Int) -> Verdict? {
-  claim if result is some(found) { found.job == job }
+  claim if result is some(found) { found.job == job and waits_only_for_plant(found.loads) }
 
   max_age = max(job.max_age, least_age(job, max_load))
   drafts = Sizing.all.filter_map(sizing => dispatch.draft(job, sizing, max_load, max_age))

@@ -84,13 +84,32 @@ fn has_cycle(holds: [Time]) -> Bool {
 // Batches each load as late as its unloading allows, so that trucks wait empty at the plant and not
 // full on site. A line remains only where the plant has to work ahead.
 pub fn batch_just_in_time(edit loads: [Load]) {
-  var next_batch = Int.max_value()
+  claim waits_only_for_plant(loads)
+
   for index in reverse 0..loads.size {
+    invariant every done in index..loads.size { is_batched_late(loads, done) }
+
+    var delay = loads[index].unload_start - loads[index].arrival
+    if loads.get(index + 1) is some(next) {
+      delay = min(delay, next.batch_start - loads[index].batch_end)
+    }
+
     edit load = loads[index]
-    delay = min(load.unload_start - load.arrival, next_batch - load.batch_end)
     load.batch_start += delay
     load.batch_end += delay
     load.arrival += delay
-    next_batch = load.batch_start
   }
+}
+
+// A truck stands in line only if the plant needed the very next second for the next load. So the
+// last load never does.
+pub spec fn waits_only_for_plant(loads: [Load]) -> Bool {
+  every index in 0..loads.size { is_batched_late(loads, index) }
+}
+
+spec fn is_batched_late(loads: [Load], index: Int) -> Bool {
+  require 0 <= index < loads.size
+
+  loads[index].arrival == loads[index].unload_start
+    or (index + 1 < loads.size and loads[index].batch_end == loads[index + 1].batch_start)
 }

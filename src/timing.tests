@@ -1,7 +1,7 @@
 import random
 import ./job { Volume }
 import ./model { model_times }
-import ./samples { fleet, small_job, small_timetable }
+import ./samples { fleet, full_load, small_job, small_timetable }
 import ./verdict { Verdict }
 
 fn full_trip(layer: Size, truck: Size) -> Trip { Trip { layer, volume: 10, truck, point: 0 } }
@@ -72,4 +72,12 @@ test "agrees with a plain solver on both sides of the tightest limit" (seed: u64
       too_tight = job.max_uncovered
     }
   }
+}
+
+test "a truck stands in line if the plant needs the time for the next load" {
+  // The second load goes to another point, and can't be batched any later.
+  var loads = [full_load(0, 0, 0, 55), Load { ..full_load(0, 1, 20, 60), point: 1 }]
+  batch_just_in_time(edit loads)
+  expect loads.map(load => (load.batch_start, load.unload_start - load.arrival))
+    == [(10, 5), (20, 0)]
 }

@@ -82,6 +82,10 @@ def check_loads(job, table):
         periods.sort()
         assert all(a[1] <= b[0] for a, b in zip(periods, periods[1:])), user
 
+    # A truck stands in line only if the plant went straight on to another load.
+    batch_starts = {load["Batch"] for load in loads}
+    assert all(load["Arrive"] == load["Unload"] or load["Leave"] in batch_starts for load in loads)
+
     start = job.get("start", "00:00")
     assert busy["plant"][0][0] >= seconds(start if start.count(":") == 2 else start + ":00")
     return loads
