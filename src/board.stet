@@ -28,6 +28,10 @@ pub type Board {
 // Points beyond one for each truck could never all be busy.
 pub fn useful_points(job: Job) -> Size { min(job.points, job.trucks.size) }
 
+pub spec fn Board.is_for(self, job: Job) -> Bool {
+  @truck_free.size == job.trucks.size and @point_free.size == useful_points(job)
+}
+
 pub fn Board.new(job: Job, max_age: Int) -> Board {
   Board {
     max_age,

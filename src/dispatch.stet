@@ -1,6 +1,10 @@
 // Cuts the layers into loads and gives each a truck and a point, by a dispatcher's rules of thumb.
 import ./bisect
 import ./board { Board, Trip, least_age, useful_points }
+import ./drafts {
+  can_follow, can_stay_fresh_up_to, has_no_load_over, is_allowed, is_draft, is_draft_of_layers,
+  is_in_layer_order, is_start_of_draft, volume_for,
+}
 import ./job { Job, Volume }
 
 // Far beyond any real pour. It keeps a slip in the units from using up the machine's memory.
@@ -24,6 +28,11 @@ pub fn largest_fresh_load(job: Job) -> Volume? {
 
 // Returns none if the pour would take more than `max_loads`.
 pub fn draft(job: Job, sizing: Sizing, max_load: Volume, max_age: Int) -> List<Trip>? {
+  proved require can_stay_fresh_up_to(job, max_load, max_age)
+  claim if result is some(trips) {
+    is_draft(job, trips, max_age) and has_no_load_over(trips, max_load)
+  }
+
   complete(job, [], job.layers.size - 1, sizing, max_load, max_age)
 }
 
@@ -36,13 +45,34 @@ pub fn complete(
   max_load: Volume,
   max_age: Int,
 ) -> List<Trip>? {
+  proved require last_layer < job.layers.size, can_stay_fresh_up_to(job, max_load, max_age)
+  proved require is_start_of_draft(job, start, max_age), has_no_load_over(start, max_load)
+  claim if result is some(trips) {
+    is_draft_of_layers(job, trips, max_age, last_layer + 1) and has_no_load_over(trips, max_load)
+  }
+
   var board = Board(job, max_age), trips = List<Trip>()
-  for layer in 0..=last_layer {
+  for layer in 0..last_layer + 1 {
+    invariant board.is_for(job) and has_no_load_over(trips, max_load)
+    invariant is_draft_of_layers(job, trips, max_age, layer)
+    invariant every above in layer..job.layers.size { volume_for(trips, above) == 0 }
+    invariant trips.size > start.size or trips == start[..trips.size]
+
     var left: Int = job.layers[layer], sent = 0
     while left > 0 {
+      invariant board.is_for(job) and has_no_load_over(trips, max_load)
+      invariant every done in trips { is_allowed(job, done, max_age) and done.layer <= layer }
+      invariant is_in_layer_order(trips)
+      invariant every below in 0..layer { volume_for(trips, below) == job.layers[below] }
+      invariant left >= 0 and volume_for(trips, layer) + left == job.layers[layer]
+      invariant every above in layer + 1..job.layers.size { volume_for(trips, above) == 0 }
+      invariant trips.size > start.size or trips == start[..trips.size]
+
       if trips.size == max_loads { return none }
       trip = start.get(trips.size)
         else next_trip(job, board, layer, wanted_volume(job, sizing, left, sent, max_load))
+      prove can_follow(job, trips, trip, max_age)
+      prove trip.layer == layer
       _ = board.send(job, trip)
       trips.push(trip)
       left -= trip.volume
@@ -55,6 +85,8 @@ pub fn complete(
 
 // For a layer that has had `sent` loads and still needs `left`.
 fn wanted_volume(job: Job, sizing: Sizing, left: Volume, sent: Size, max_load: Volume) -> Volume {
+  claim result <= min(left, max_load)
+
   match sizing {
     :full => min(left, max_load)
     :even => {

@@ -4,7 +4,11 @@ import random { Rng }
 import ./bisect
 import ./board { Board, Trip, useful_points }
 import ./dispatch { Sizing }
-import ./job { Job }
+import ./drafts {
+  can_stay_fresh_up_to, has_no_load_over, has_same_loads, is_allowed, is_draft, is_in_layer_order,
+  is_layer_range, volume_for,
+}
+import ./job { Job, Volume }
 import ./timing { Limits }
 
 // How well a sequence of trips does. Every layer can be covered in `worst` seconds, and those below
@@ -24,6 +28,8 @@ fn Score.is_met(self, job: Job, trips: [Trip], max_age: Int) -> Bool {
 }
 
 fn measure(job: Job, trips: [Trip], max_age: Int) -> Score {
+  claim result.stuck + 1 < job.layers.size
+
   worst = timing.least_uncovered(job, trips, max_age)
   too_far = bisect.least(
     0,
@@ -46,14 +52,20 @@ const spare_loads = 2
 
 // Stops as soon as the job's cover limit is met. The limit has no other say in what's tried, so a
 // rerun with the limit raised by the reported overrun is sure to succeed.
-pub fn improve(job: Job, draft: [Trip], max_load: Int, max_age: Int, effort: Int) -> List<Trip> {
+pub fn improve(job: Job, draft: [Trip], max_load: Volume, max_age: Int, effort: Int) -> List<Trip> {
   require job.layers.size > 1
+  proved require is_draft(job, draft, max_age), has_no_load_over(draft, max_load)
+  proved require can_stay_fresh_up_to(job, max_load, max_age)
+  claim is_draft(job, result, max_age)
 
   attempt_cost = draft.size * (effort_to_time_a_trip + job.trucks.size + useful_points(job))
   var attempts_left = min(effort / attempt_cost, max_attempts)
   var best = copy draft, current = copy draft, score = measure(job, draft, max_age)
   var rng = random.new(1)
   while attempts_left > 0 and score.worst > job.max_uncovered {
+    invariant is_draft(job, best, max_age) and score.stuck + 1 < job.layers.size
+    invariant is_draft(job, current, max_age) and has_no_load_over(current, max_load)
+
     attempts_left -= 1
     var changed = current
     layer = choose_layer(job, score, edit rng)
@@ -78,13 +90,21 @@ pub fn improve(job: Job, draft: [Trip], max_load: Int, max_age: Int, effort: Int
 // The search also wanders in layers that weren't in trouble. This puts each layer back as it was
 // drafted, if the limits can be met without its changes.
 fn undo_needless_changes(job: Job, draft: [Trip], improved: [Trip], limits: Limits) -> List<Trip> {
+  proved require is_draft(job, draft, limits.max_age), is_draft(job, improved, limits.max_age)
+  claim is_draft(job, result, limits.max_age)
+
   var trips = copy improved
   for layer in 0..job.layers.size {
+    invariant is_draft(job, trips, limits.max_age)
+
     (from, to) = layer_range(trips, layer)
     (draft_from, draft_to) = layer_range(draft, layer)
     if trips[from..to] == draft[draft_from..draft_to] { continue }
 
     var undone = trips[..from] + draft[draft_from..draft_to] + trips[to..]
+    proof drafts.layer_replaced(
+      job, trips, from, to, draft, draft_from, draft_to, limits.max_age, layer,
+    )
     reassign(job, edit undone, limits.max_age)
     if timing.fits(job, undone, limits) { trips = undone }
   }
@@ -94,6 +114,9 @@ fn undo_needless_changes(job: Job, draft: [Trip], improved: [Trip], limits: Limi
 
 // Where a layer's trips begin, and where the next layer's do.
 fn layer_range(trips: [Trip], layer: Size) -> (Size, Size) {
+  proved require is_in_layer_order(trips)
+  claim is_layer_range(trips, layer, result.0, result.1)
+
   (
     trips.partition_point(trip => trip.layer < layer),
     trips.partition_point(trip => trip.layer <= layer),
@@ -113,10 +136,15 @@ fn change(
   job: Job,
   edit trips: List<Trip>,
   layer: Size,
-  max_load: Int,
+  max_load: Volume,
   max_age: Int,
   edit rng: Rng,
 ) -> Bool {
+  proved require layer < job.layers.size, can_stay_fresh_up_to(job, max_load, max_age)
+  proved require is_draft(job, trips, max_age), has_no_load_over(trips, max_load)
+  claim is_draft(job, trips, max_age) and has_no_load_over(trips, max_load)
+  claim result or trips == old trips
+
   (first, end) = layer_range(trips, layer)
   from = rng.between(first, end - 1)
   to = rng.between(first, end - 1)
@@ -156,11 +184,23 @@ fn change(
     :redraft => {
       left = trips[from..end].sum(trip => Int(trip.volume))
       start = trips[..from] + [Trip { ..trips[from], volume: min(truck_room, left), truck }]
+      proof drafts.range_volume(trips, layer, first, end, from)
+      proof drafts.restarted(job, trips, max_age, from, start[from])
       last_layer = min(layer + rng.below(3), job.layers.size - 1)
       sizing = Sizing.all[rng.below(Sizing.all.size)]
       redrafted =
         dispatch.complete(job, start, last_layer, sizing, max_load, max_age) else return false
-      trips = redrafted + trips[layer_range(trips, last_layer).1..]
+      (_, rest) = layer_range(trips, last_layer)
+      proof drafts.joined_at_layer(
+        job,
+        redrafted,
+        trips,
+        max_age,
+        last_layer + 1,
+        rest,
+        job.layers.size,
+      )
+      trips = redrafted + trips[rest..]
     }
   }
 
@@ -179,8 +219,14 @@ fn choose_amount(most: Int, edit rng: Rng) -> Int {
 // A change upsets the trucks' rotation. This gives each trip the first free point, and the first
 // truck back among those of the size that it had.
 fn reassign(job: Job, edit trips: [Trip], max_age: Int) {
+  proved require is_draft(job, trips, max_age)
+  claim is_draft(job, trips, max_age) and has_same_loads(trips, old trips)
+
   var board = Board(job, max_age)
   for edit trip in trips {
+    invariant board.is_for(job) and has_same_loads(trips, old trips)
+    invariant every each in trips { is_allowed(job, each, max_age) }
+
     capacity = job.trucks[trip.truck].capacity
     for index, truck in job.trucks {
       is_sooner = (board.back_at(index), index) < (board.back_at(trip.truck), Int(trip.truck))
@@ -189,5 +235,11 @@ fn reassign(job: Job, edit trips: [Trip], max_age: Int) {
 
     trip.point = board.first_free_point()
     _ = board.send(job, trip)
+  }
+
+  prove every layer in 0..job.layers.size {
+    volume_for(trips, layer) == volume_for(old trips, layer)
+  } by {
+    drafts.same_loads_same_volumes(trips, old trips, layer)
   }
 }

@@ -2,6 +2,7 @@
 import ./bisect
 import ./board { Trip, least_age }
 import ./dispatch { Sizing }
+import ./drafts { is_draft, smaller_loads_stay_fresh }
 import ./improve
 import ./job { Job, Volume }
 import ./timetable { Load }
@@ -41,6 +42,7 @@ fn search(job: Job, max_load: Volume, effort: Int) -> Verdict? {
   claim if result is some(found) { found.job == job and waits_only_for_plant(found.loads) }
 
   max_age = max(job.max_age, least_age(job, max_load))
+  proof smaller_loads_stay_fresh(job, max_load, max_age)
   drafts = Sizing.all.filter_map(sizing => dispatch.draft(job, sizing, max_load, max_age))
 
   // Of the drafts that work, the first has the fullest trucks.
@@ -60,6 +62,8 @@ fn search(job: Job, max_load: Volume, effort: Int) -> Verdict? {
 fn total(overruns: [Overrun]) -> Int { overruns.sum(overrun => overrun.seconds) }
 
 fn schedule(job: Job, trips: [Trip], max_age: Int) -> Verdict {
+  proved require is_draft(job, trips, max_age)
+
   var loads = if fits(job, trips, max_age, job.max_uncovered) {
     with_most_margin(job, trips, max_age)
   } else {

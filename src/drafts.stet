@@ -1,0 +1,74 @@
+// What every step of the search keeps true of its trips. Only claims use this.
+part proofs/drafts
+
+import ./board { Trip, least_age, useful_points }
+import ./job { Job, Volume }
+
+// The trips fill every layer exactly, from the bottom up, with loads that can stay fresh.
+pub spec fn is_draft(job: Job, trips: [Trip], max_age: Int) -> Bool {
+  is_draft_of_layers(job, trips, max_age, job.layers.size)
+}
+
+// The same, for just the lowest `count` layers.
+pub spec fn is_draft_of_layers(job: Job, trips: [Trip], max_age: Int, count: Int) -> Bool {
+  0 <= count <= job.layers.size
+    and (every trip in trips { is_allowed(job, trip, max_age) and trip.layer < count })
+    and is_in_layer_order(trips)
+    and every layer in 0..count { volume_for(trips, layer) == job.layers[layer] }
+}
+
+// The trips could go on to become a draft.
+pub spec fn is_start_of_draft(job: Job, trips: [Trip], max_age: Int) -> Bool {
+  every at, trip in trips { can_follow(job, trips[..at], trip, max_age) }
+}
+
+// The layers below the trip's are full, and its own has room for it.
+pub spec fn can_follow(job: Job, sent: [Trip], trip: Trip, max_age: Int) -> Bool {
+  is_allowed(job, trip, max_age)
+    and (every layer in 0..trip.layer { volume_for(sent, layer) == job.layers[layer] })
+    and volume_for(sent, trip.layer) + trip.volume <= job.layers[trip.layer]
+}
+
+pub spec fn is_allowed(job: Job, trip: Trip, max_age: Int) -> Bool {
+  trip.layer < job.layers.size
+    and trip.point < useful_points(job)
+    and trip.truck < job.trucks.size
+    and trip.volume <= job.trucks[trip.truck].capacity
+    and can_stay_fresh(job, trip.volume, max_age)
+}
+
+pub spec fn can_stay_fresh(job: Job, volume: Int, max_age: Int) -> Bool {
+  opaque
+  1 <= volume <= 100_000_000 and least_age(job, volume) <= max_age
+}
+
+pub spec fn can_stay_fresh_up_to(job: Job, max_load: Volume, max_age: Int) -> Bool {
+  every volume in 1..max_load + 1 { can_stay_fresh(job, volume, max_age) }
+}
+
+pub spec fn has_no_load_over(trips: [Trip], max_load: Int) -> Bool {
+  every trip in trips { trip.volume <= max_load }
+}
+
+pub spec fn is_in_layer_order(trips: [Trip]) -> Bool {
+  every later in 0..trips.size {
+    every earlier in 0..later { trips[earlier].layer <= trips[later].layer }
+  }
+}
+
+pub spec fn volume_for(trips: [Trip], layer: Int) -> Int {
+  trips.sum(trip => if trip.layer == layer { trip.volume } else { 0 })
+}
+
+// The trips before `first` are for lower layers, and those from `end` on are for higher ones.
+pub spec fn is_layer_range(trips: [Trip], layer: Int, first: Int, end: Int) -> Bool {
+  0 <= first <= end <= trips.size and every at, trip in trips {
+    (at < first) == (trip.layer < layer) and (at < end) == (trip.layer <= layer)
+  }
+}
+
+// The same loads in the same order, whatever their trucks and points.
+pub spec fn has_same_loads(a: [Trip], b: [Trip]) -> Bool {
+  a.size == b.size
+    and every at in 0..a.size { a[at].layer == b[at].layer and a[at].volume == b[at].volume }
+}
