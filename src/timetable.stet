@@ -71,7 +71,7 @@ pub spec fn is_sound(job: Job, loads: [Load]) -> Bool {
 }
 
 pub fn passes_check(job: Job, loads: [Load]) -> Bool {
-  claim if result { is_sound(job, loads) }
+  claim result == is_sound(job, loads)
 
   loads.all(load => check_trip(job, load))
     and check_turns(job, loads)
@@ -80,7 +80,7 @@ pub fn passes_check(job: Job, loads: [Load]) -> Bool {
 }
 
 fn check_trip(job: Job, load: Load) -> Bool {
-  claim if result { is_possible(job, load) }
+  claim result == is_possible(job, load)
 
   load.layer < job.layers.size
     and load.point < job.points
@@ -95,7 +95,8 @@ fn check_trip(job: Job, load: Load) -> Bool {
 }
 
 fn check_turns(job: Job, loads: [Load]) -> Bool {
-  claim if result { is_one_at_a_time(loads) }
+  proved require every load in loads { is_possible(job, load) }
+  claim result == is_one_at_a_time(loads)
 
   var plant_free = 0
   var truck_free = List.filled(job.trucks.size, 0), point_free = List.filled(job.points, 0)
@@ -106,6 +107,13 @@ fn check_turns(job: Job, loads: [Load]) -> Bool {
         and done.back <= truck_free[done.truck]
         and done.point < point_free.size
         and done.unload_end <= point_free[done.point]
+    }
+
+    invariant if is_one_at_a_time(loads) {
+      every later in at..loads.size {
+        max(plant_free, truck_free[loads[later].truck]) <= loads[later].batch_start
+          and point_free[loads[later].point] <= loads[later].unload_start
+      }
     }
 
     if load.batch_start < max(plant_free, truck_free[load.truck]) { return false }
@@ -119,7 +127,8 @@ fn check_turns(job: Job, loads: [Load]) -> Bool {
 }
 
 fn check_layer_order(loads: [Load]) -> Bool {
-  claim if result { is_bottom_up(loads) }
+  proved require every load in loads { load.unload_start >= 0 }
+  claim result == is_bottom_up(loads)
 
   var layer = 0, below_end = 0, latest_end = 0
   for at, load in loads {
@@ -127,6 +136,14 @@ fn check_layer_order(loads: [Load]) -> Bool {
       done.layer <= layer
         and done.unload_end <= latest_end
         and (done.layer == layer or done.unload_end <= below_end)
+    }
+
+    invariant if is_bottom_up(loads) {
+      every later in at..loads.size {
+        layer <= loads[later].layer
+          and below_end <= loads[later].unload_start
+          and (layer == loads[later].layer or latest_end <= loads[later].unload_start)
+      }
     }
 
     if load.layer > layer { below_end = latest_end }
@@ -139,9 +156,7 @@ fn check_layer_order(loads: [Load]) -> Bool {
 }
 
 fn check_volumes(job: Job, loads: [Load]) -> Bool {
-  claim if result {
-    every layer in 0..job.layers.size { volume_in(loads, layer) == job.layers[layer] }
-  }
+  claim result == every layer in 0..job.layers.size { volume_in(loads, layer) == job.layers[layer] }
 
   var poured = List.filled(job.layers.size, 0)
   for at, load in loads {
