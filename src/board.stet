@@ -1,7 +1,8 @@
 // The dispatcher's board: when the plant, each truck and each point will next be free, as loads
 // are sent out one after another.
+import ./drafts { is_allowed, is_run_of, has_no_delay }
 import ./job { Job, Volume }
-import ./timetable { Load }
+import ./timetable { Load, is_clear_of, is_laid_after }
 
 // A load that has no times yet.
 pub data Trip { layer: Size, volume: Volume, truck: Size, point: Size }
@@ -11,25 +12,39 @@ pub data Time { at: Int = 0, held_by: Size? = none }
 
 fn Time.plus(self, seconds: Int) -> Time { Time { ..self, at: @at + seconds } }
 
+pub fn Time.minus(self, seconds: Int) -> Time { Time { ..self, at: @at - seconds } }
+
 fn later(a: Time, b: Time) -> Time {
   if b.at > a.at { b } else { a }
 }
 
 pub type Board {
-  max_age: Int,
+  pub readonly max_age: Int,
   plant_free: Time = Time {},
   truck_free: List<Time>,
   point_free: List<Time>,
-  layer: Size = 0,
+  pub readonly layer: Size = 0,
   below_end: Time = Time {},
   pub readonly layer_end: Time = Time {},
 }
+  claim @plant_free.at >= 0 and 0 <= @below_end.at <= @layer_end.at
 
 // Points beyond one for each truck could never all be busy.
 pub fn useful_points(job: Job) -> Size { min(job.points, job.trucks.size) }
 
 pub spec fn Board.is_for(self, job: Job) -> Bool {
   @truck_free.size == job.trucks.size and @point_free.size == useful_points(job)
+}
+
+// Whatever is sent from now on will keep out of this load's way.
+pub spec fn Board.is_past(self, done: Load) -> Bool {
+  done.batch_end <= @plant_free.at
+    and done.truck < @truck_free.size
+    and done.back <= @truck_free[done.truck].at
+    and done.point < @point_free.size
+    and done.unload_end <= @point_free[done.point].at
+    and done.unload_end <= @layer_end.at
+    and (done.layer == @layer or (done.layer < @layer and done.unload_end <= @below_end.at))
 }
 
 pub fn Board.new(job: Job, max_age: Int) -> Board {
@@ -61,6 +76,17 @@ pub fn Board.needs_truck_at(self, job: Job, volume: Volume) -> Int {
 // the order of their layers.
 pub fn Board.send(edit self, job: Job, trip: Trip, hold: Int = 0) -> Load {
   require least_age(job, trip.volume) <= @max_age
+  proved require @is_for(job), is_allowed(job, trip, @max_age), trip.layer >= @layer
+  claim @is_for(job) and @max_age == old @max_age and @layer == trip.layer
+  claim is_run_of(job, trip, result) and has_no_delay(job, result)
+  claim result.unload_start >= hold and result.unload_end - result.batch_start <= @max_age
+  claim @layer_end.at == max(old @layer_end.at, result.unload_end)
+  claim @is_past(result)
+  claim every done: Load {
+    if (old self).is_past(done) {
+      @is_past(done) and is_clear_of(done, result) and is_laid_after(done, result)
+    }
+  }
 
   if trip.layer != @layer {
     @layer = trip.layer
@@ -76,7 +102,7 @@ pub fn Board.send(edit self, job: Job, trip: Trip, hold: Int = 0) -> Load {
   unload_end = unload_start.plus(unloading)
 
   // A load that would go stale in line is batched later instead.
-  batch_start = later(could_batch, unload_end.plus(-@max_age))
+  batch_start = later(could_batch, unload_end.minus(@max_age))
 
   @plant_free = batch_start.plus(batching)
   @truck_free[trip.truck] = unload_end.plus(job.to_plant)

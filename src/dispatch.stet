@@ -28,11 +28,12 @@ pub fn largest_fresh_load(job: Job) -> Volume? {
 
 // Returns none if the pour would take more than `max_loads`.
 pub fn draft(job: Job, sizing: Sizing, max_load: Volume, max_age: Int) -> List<Trip>? {
-  proved require can_stay_fresh_up_to(job, max_load, max_age)
+  require least_age(job, max_load) <= max_age
   claim if result is some(trips) {
     is_draft(job, trips, max_age) and has_no_load_over(trips, max_load)
   }
 
+  proof drafts.smaller_loads_stay_fresh(job, max_load, max_age)
   complete(job, [], job.layers.size - 1, sizing, max_load, max_age)
 }
 
@@ -53,14 +54,16 @@ pub fn complete(
 
   var board = Board(job, max_age), trips = List<Trip>()
   for layer in 0..last_layer + 1 {
-    invariant board.is_for(job) and has_no_load_over(trips, max_load)
+    invariant board.is_for(job) and board.max_age == max_age and board.layer <= layer
+    invariant has_no_load_over(trips, max_load)
     invariant is_draft_of_layers(job, trips, max_age, layer)
     invariant every above in layer..job.layers.size { volume_for(trips, above) == 0 }
     invariant trips.size > start.size or trips == start[..trips.size]
 
     var left: Int = job.layers[layer], sent = 0
     while left > 0 {
-      invariant board.is_for(job) and has_no_load_over(trips, max_load)
+      invariant board.is_for(job) and board.max_age == max_age and board.layer <= layer
+      invariant has_no_load_over(trips, max_load)
       invariant every done in trips { is_allowed(job, done, max_age) and done.layer <= layer }
       invariant is_in_layer_order(trips)
       invariant every below in 0..layer { volume_for(trips, below) == job.layers[below] }

@@ -1,8 +1,9 @@
-// What every step of the search keeps true of its trips. Only claims use this.
+// What every step of the search keeps true of its trips and their times. Only claims use this.
 part proofs/drafts
 
 import ./board { Trip, least_age, useful_points }
 import ./job { Job, Volume }
+import ./timetable { Load, is_bottom_up, is_one_at_a_time, is_sound, volume_in }
 
 // The trips fill every layer exactly, from the bottom up, with loads that can stay fresh.
 pub spec fn is_draft(job: Job, trips: [Trip], max_age: Int) -> Bool {
@@ -71,4 +72,32 @@ pub spec fn is_layer_range(trips: [Trip], layer: Int, first: Int, end: Int) -> B
 pub spec fn has_same_loads(a: [Trip], b: [Trip]) -> Bool {
   a.size == b.size
     and every at in 0..a.size { a[at].layer == b[at].layer and a[at].volume == b[at].volume }
+}
+
+// The loads are these trips in this order, at times when they could really be driven and poured.
+pub spec fn is_timing_of(job: Job, trips: [Trip], loads: [Load]) -> Bool {
+  loads.size == trips.size
+    and (every at in 0..loads.size { is_run_of(job, trips[at], loads[at]) })
+    and is_one_at_a_time(loads)
+    and is_bottom_up(loads)
+}
+
+pub spec fn is_run_of(job: Job, trip: Trip, load: Load) -> Bool {
+  load.layer == trip.layer
+    and load.volume == trip.volume
+    and load.truck == trip.truck
+    and load.point == trip.point
+    and 0 <= load.batch_start < load.batch_end
+    and load.batch_end >= load.batch_start + job.batching_time(load.volume)
+    and load.batch_end + job.to_site <= load.arrival <= load.unload_start < load.unload_end
+    and load.unload_end >= load.unload_start + job.unloading_time(load.volume)
+    and load.back >= load.unload_end + job.to_plant
+}
+
+// No stage takes longer than it has to, so none can hide a wait in line.
+pub spec fn has_no_delay(job: Job, load: Load) -> Bool {
+  load.batch_end == load.batch_start + job.batching_time(load.volume)
+    and load.arrival == load.batch_end + job.to_site
+    and load.unload_end == load.unload_start + job.unloading_time(load.volume)
+    and load.back == load.unload_end + job.to_plant
 }

@@ -9,7 +9,7 @@ import ./drafts {
   is_layer_range, volume_for,
 }
 import ./job { Job, Volume }
-import ./timing { Limits }
+import ./timing { Limits, Lineup }
 
 // How well a sequence of trips does. Every layer can be covered in `worst` seconds, and those below
 // `stuck` in a second less. Without `stuck`, mending one of several equally bad layers wouldn't
@@ -23,19 +23,14 @@ fn Score.limits(self, job: Job, max_age: Int) -> Limits {
   Limits { max_age, max_uncovered }
 }
 
-fn Score.is_met(self, job: Job, trips: [Trip], max_age: Int) -> Bool {
-  timing.fits(job, trips, @limits(job, max_age))
-}
+fn Score.is_met(self, lineup: Lineup) -> Bool { lineup.fits(@limits(lineup.job, lineup.max_age)) }
 
-fn measure(job: Job, trips: [Trip], max_age: Int) -> Score {
-  claim result.stuck + 1 < job.layers.size
+fn measure(lineup: Lineup) -> Score {
+  claim result.stuck + 1 < lineup.job.layers.size
 
-  worst = timing.least_uncovered(job, trips, max_age)
-  too_far = bisect.least(
-    0,
-    job.layers.size - 1,
-    stuck => not Score { worst, stuck }.is_met(job, trips, max_age),
-  )
+  worst = lineup.least_uncovered()
+  too_far =
+    bisect.least(0, lineup.job.layers.size - 1, stuck => not Score { worst, stuck }.is_met(lineup))
 
   Score { worst, stuck: too_far - 1 }
 }
@@ -60,7 +55,7 @@ pub fn improve(job: Job, draft: [Trip], max_load: Volume, max_age: Int, effort: 
 
   attempt_cost = draft.size * (effort_to_time_a_trip + job.trucks.size + useful_points(job))
   var attempts_left = min(effort / attempt_cost, max_attempts)
-  var best = copy draft, current = copy draft, score = measure(job, draft, max_age)
+  var best = copy draft, current = copy draft, score = measure(Lineup(job, draft, max_age))
   var rng = random.new(1)
   while attempts_left > 0 and score.worst > job.max_uncovered {
     invariant is_draft(job, best, max_age) and score.stuck + 1 < job.layers.size
@@ -72,9 +67,10 @@ pub fn improve(job: Job, draft: [Trip], max_load: Volume, max_age: Int, effort: 
     if not change(job, edit changed, layer, max_load, max_age, edit rng) { continue }
 
     reassign(job, edit changed, max_age)
-    if not score.is_met(job, changed, max_age) { continue }
-    if Score { ..score, stuck: score.stuck + 1 }.is_met(job, changed, max_age) {
-      score = measure(job, changed, max_age)
+    lineup = Lineup(job, changed, max_age)
+    if not score.is_met(lineup) { continue }
+    if Score { ..score, stuck: score.stuck + 1 }.is_met(lineup) {
+      score = measure(lineup)
       attempts_left -= attempts_per_measure
       best = changed
     } else if changed.size < best.size {
@@ -106,7 +102,7 @@ fn undo_needless_changes(job: Job, draft: [Trip], improved: [Trip], limits: Limi
       job, trips, from, to, draft, draft_from, draft_to, limits.max_age, layer,
     )
     reassign(job, edit undone, limits.max_age)
-    if timing.fits(job, undone, limits) { trips = undone }
+    if Lineup(job, undone, limits.max_age).fits(limits) { trips = undone }
   }
 
   trips
@@ -223,8 +219,9 @@ fn reassign(job: Job, edit trips: [Trip], max_age: Int) {
   claim is_draft(job, trips, max_age) and has_same_loads(trips, old trips)
 
   var board = Board(job, max_age)
-  for edit trip in trips {
-    invariant board.is_for(job) and has_same_loads(trips, old trips)
+  for at, edit trip in trips {
+    invariant board.is_for(job) and board.max_age == max_age and has_same_loads(trips, old trips)
+    invariant every later in at..trips.size { board.layer <= trips[later].layer }
     invariant every each in trips { is_allowed(job, each, max_age) }
 
     capacity = job.trucks[trip.truck].capacity

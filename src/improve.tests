@@ -25,8 +25,8 @@ test "mends a draft that sends the wrong truck first" {
 
   limits = Limits(job, job.max_age, job.max_uncovered)
   trips = improved(job, 1_000_000)
-  expect not timing.fits(job, full_draft(job), limits)
-  expect timing.fits(job, trips, limits)
+  expect not Lineup(job, full_draft(job), job.max_age).fits(limits)
+  expect Lineup(job, trips, job.max_age).fits(limits)
   expect trips.map(trip => (Int(trip.layer), Int(trip.volume)))
     == [(0, 1), (0, 2), (0, 1), (1, 2), (2, 1), (3, 1)]
 }
@@ -35,10 +35,10 @@ test "never makes a draft worse, or unsound" (seed: u64) {
   drawn = random_job(seed)
   job = Job { ..drawn, layers: drawn.layers + [10], max_age: 200, max_uncovered: 0 }
   trips = improved(job, 200_000)
-  worst = timing.least_uncovered(job, trips, 200)
-  expect worst <= timing.least_uncovered(job, full_draft(job), 200)
+  worst = Lineup(job, trips, 200).least_uncovered()
+  expect worst <= Lineup(job, full_draft(job), 200).least_uncovered()
 
-  loads = timing.earliest(job, trips, Limits(job, 200, worst)) else panic("that limit fits")
+  loads = Lineup(job, trips, 200).earliest(Limits(job, 200, worst)) else panic("that limit fits")
   expect Verdict(Job { ..job, max_uncovered: worst }, loads).is_workable()
 }
 
@@ -55,8 +55,8 @@ fn best_by_brute_force(
   }
 
   if left == 0 {
-    is_better = timing.fits(job, trips, Limits(job, job.max_age, bound - 1))
-    return if is_better { timing.least_uncovered(job, trips, job.max_age) } else { bound }
+    is_better = Lineup(job, trips, job.max_age).fits(Limits(job, job.max_age, bound - 1))
+    return if is_better { Lineup(job, trips, job.max_age).least_uncovered() } else { bound }
   }
 
   var best = bound
@@ -89,5 +89,5 @@ test "does as well as brute force on tiny pours" {
   var none_yet = List<Trip>()
   best = best_by_brute_force(job, edit none_yet, 0, layers[0], 10_000)
   trips = improved(Job { ..job, max_uncovered: best }, 2_000_000)
-  expect timing.least_uncovered(job, trips, job.max_age) == best
+  expect Lineup(job, trips, job.max_age).least_uncovered() == best
 }

@@ -2,17 +2,17 @@
 import ./bisect
 import ./board { Trip, least_age }
 import ./dispatch { Sizing }
-import ./drafts { is_draft, smaller_loads_stay_fresh }
+import ./drafts { has_no_delay, is_draft, is_timing_of, smaller_loads_stay_fresh }
 import ./improve
 import ./job { Job, Volume }
 import ./timetable { Load }
-import ./timing { Limits, waits_only_for_plant }
+import ./timing { Limits, Lineup, waits_only_for_plant }
 import ./verdict { Overrun, Verdict }
 
 pub data TooManyLoads {}
 
 pub fn plan(job: Job, effort: Int = improve.default_effort) -> Verdict {
-  claim if succeeds { result.job == job and waits_only_for_plant(result.loads) }
+  claim if succeeds { result.job == job and wastes_no_time(job, result.loads) }
 
   largest = dispatch.largest_load(job)
   fresh_load = dispatch.largest_fresh_load(job)
@@ -23,6 +23,12 @@ pub fn plan(job: Job, effort: Int = improve.default_effort) -> Verdict {
   // minutes too old tell the dispatcher more than tiny ones that leave a layer open for hours.
   full = search(job, largest, effort) else fail TooManyLoads {}
   if fresh is some(found) { closer(found, full) } else { full }
+}
+
+// Each stage of a trip takes just the time that the job gives it, and a truck stands in line only
+// where the plant has to work ahead.
+spec fn wastes_no_time(job: Job, loads: [Load]) -> Bool {
+  (every load in loads { has_no_delay(job, load) }) and waits_only_for_plant(loads)
 }
 
 // The one that misses by less, or the first if they tie.
@@ -39,15 +45,16 @@ fn closer(take first: Verdict, take second: Verdict) -> Verdict {
 // Tries loads of up to `max_load`, and stretches the age limit only if that size needs it. Returns
 // none if there would be too many of them.
 fn search(job: Job, max_load: Volume, effort: Int) -> Verdict? {
-  claim if result is some(found) { found.job == job and waits_only_for_plant(found.loads) }
+  claim if result is some(found) { found.job == job and wastes_no_time(job, found.loads) }
 
   max_age = max(job.max_age, least_age(job, max_load))
   proof smaller_loads_stay_fresh(job, max_load, max_age)
   drafts = Sizing.all.filter_map(sizing => dispatch.draft(job, sizing, max_load, max_age))
 
   // Of the drafts that work, the first has the fullest trucks.
-  draft =
-    try drafts.min_by(trips => max(timing.least_uncovered(job, trips, max_age), job.max_uncovered))
+  draft = try drafts.min_by(
+    trips => max(Lineup(job, trips, max_age).least_uncovered(), job.max_uncovered)
+  )
   drafted = schedule(job, draft, max_age)
   if drafted.cold_layers.is_empty() { return drafted }
 
@@ -63,26 +70,33 @@ fn total(overruns: [Overrun]) -> Int { overruns.sum(overrun => overrun.seconds) 
 
 fn schedule(job: Job, trips: [Trip], max_age: Int) -> Verdict {
   proved require is_draft(job, trips, max_age)
+  claim result.job == job and wastes_no_time(job, result.loads)
 
-  var loads = if fits(job, trips, max_age, job.max_uncovered) {
-    with_most_margin(job, trips, max_age)
+  oldest = trips.map(trip => least_age(job, trip.volume)).max() else panic("a pour has a load")
+  lineup = Lineup(job, trips, oldest)
+  limits = if fits(lineup, max_age, job.max_uncovered) {
+    with_most_margin(lineup, max_age)
   } else {
-    with_least_overrun(job, trips, max_age)
+    with_least_overrun(Lineup(job, trips, max_age))
   }
 
+  var loads = lineup.earliest(limits) else panic("those limits were found to fit")
   timing.batch_just_in_time(edit loads)
+  prove is_timing_of(job, trips, loads)
+  proof drafts.timing_is_sound(job, trips, max_age, loads)
   Verdict(job, loads)
 }
 
-// The earliest times often sit right on a limit, where a red light would ruin the pour. These stay
-// as far inside both limits as the trips allow.
-fn with_most_margin(job: Job, trips: [Trip], max_age: Int) -> List<Load> {
-  oldest = trips.map(trip => least_age(job, trip.volume)).max() else panic("a pour has a load")
+// The earliest times often sit right on a limit, where a red light would ruin the pour. These
+// limits are as far inside the job's as the trips allow.
+fn with_most_margin(lineup: Lineup, max_age: Int) -> Limits {
+  job = lineup.job
+  oldest = lineup.max_age
   widest = max(max_age, job.max_uncovered)
   too_wide = bisect.least(
     1,
     widest + 1,
-    margin => not fits(job, trips, max(max_age - margin, oldest), job.max_uncovered - margin),
+    margin => not fits(lineup, max(max_age - margin, oldest), job.max_uncovered - margin),
   )
 
   margin = too_wide - 1
@@ -90,38 +104,37 @@ fn with_most_margin(job: Job, trips: [Trip], max_age: Int) -> List<Load> {
 
   // Both can't come down any further together, but one of them may still be able to alone.
   if age > oldest {
-    if fits(job, trips, age - 1, uncovered) {
-      age = bisect.least(oldest, age - 1, limit => fits(job, trips, limit, uncovered))
+    if fits(lineup, age - 1, uncovered) {
+      age = bisect.least(oldest, age - 1, limit => fits(lineup, limit, uncovered))
     } else {
-      uncovered = bisect.least(0, uncovered, limit => fits(job, trips, age, limit))
+      uncovered = bisect.least(0, uncovered, limit => fits(lineup, age, limit))
     }
   }
 
-  timing.earliest(job, trips, Limits(job, age, uncovered))
-    else panic("those limits were found to fit")
+  Limits(job, age, uncovered)
 }
 
-fn fits(job: Job, trips: [Trip], max_age: Int, max_uncovered: Int) -> Bool {
-  timing.fits(job, trips, Limits(job, max_age, max_uncovered))
+fn fits(lineup: Lineup, max_age: Int, max_uncovered: Int) -> Bool {
+  lineup.fits(Limits(lineup.job, max_age, max_uncovered))
 }
 
 // Makes the worst overrun as small as the trips allow. Without making that worse, it then clears
 // each layer that it can, so that none is blamed needlessly, and trims the overruns that are left.
-fn with_least_overrun(job: Job, trips: [Trip], max_age: Int) -> List<Load> {
-  worst = timing.least_uncovered(job, trips, max_age)
-  var limits = Limits(job, max_age, worst)
+fn with_least_overrun(lineup: Lineup) -> Limits {
+  job = lineup.job
+  var limits = Limits(job, lineup.max_age, lineup.least_uncovered())
   for layer in 0..limits.max_uncovered.size {
     cleared = limits.for_layer(layer, job.max_uncovered)
-    if timing.fits(job, trips, cleared) { limits = cleared }
+    if lineup.fits(cleared) { limits = cleared }
   }
 
   for layer in 0..limits.max_uncovered.size {
     limits.max_uncovered[layer] = bisect.least(
       job.max_uncovered,
       limits.max_uncovered[layer],
-      limit => timing.fits(job, trips, limits.for_layer(layer, limit)),
+      limit => lineup.fits(limits.for_layer(layer, limit)),
     )
   }
 
-  timing.earliest(job, trips, limits) else panic("those limits were found to fit")
+  limits
 }

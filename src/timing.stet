@@ -5,8 +5,9 @@
 // can pay to hold that back until more trucks have come round.
 import ./bisect
 import ./board { Board, Time, Trip }
+import ./drafts { has_no_delay, is_draft, is_run_of, is_timing_of }
 import ./job { Job }
-import ./timetable { Load }
+import ./timetable { Load, is_bottom_up, is_one_at_a_time }
 
 // What the search is aiming for, which may be tighter or looser than the job's own limits.
 pub data Limits {
@@ -24,45 +25,86 @@ pub fn Limits.for_layer(self, layer: Size, max_uncovered: Int) -> Limits {
   changed
 }
 
-pub fn fits(job: Job, trips: [Trip], limits: Limits) -> Bool {
-  earliest(job, trips, limits) is not none
+// A draft that's proved to be whole, with no load that has to get older than `max_age`. Nothing
+// else can be timed.
+pub type Lineup {
+  pub readonly job: read Job,
+  pub readonly trips: [Trip],
+  pub readonly max_age: Int,
 }
+  claim is_draft(@job, @trips, @max_age)
+
+pub fn Lineup.new(job: Job, trips: [Trip], max_age: Int) -> Lineup {
+  proved require is_draft(job, trips, max_age)
+
+  Lineup { job, trips, max_age }
+}
+
+pub fn Lineup.fits(self, limits: Limits) -> Bool { @earliest(limits) is not none }
 
 // The tightest limit on being uncovered that these trips can meet for every layer.
-pub fn least_uncovered(job: Job, trips: [Trip], max_age: Int) -> Int {
+pub fn Lineup.least_uncovered(self) -> Int {
   // Without any holds, no layer is uncovered for longer than the whole pour takes.
-  var board = Board(job, max_age)
-  for trip in trips { _ = board.send(job, trip) }
-  bisect.least(0, board.layer_end.at, limit => fits(job, trips, Limits(job, max_age, limit)))
+  unheld = send_all(@job, @trips, @max_age, List.filled(@job.layers.size, Time {}))
+  end = unheld.ends[@job.layers.size - 1].at
+  bisect.least(0, end, limit => @fits(Limits(@job, @max_age, limit)))
 }
 
-// The earliest times that meet the limits, or none if no times do. Each trip has to be small
-// enough to stay fresh when it doesn't wait.
-pub fn earliest(job: Job, trips: [Trip], limits: Limits) -> List<Load>? {
-  var holds = List.filled(job.layers.size, Time {})
+// The earliest times that meet the limits, or none if no times do.
+pub fn Lineup.earliest(self, limits: Limits) -> List<Load>? {
+  require limits.max_age >= @max_age, limits.max_uncovered.size == @job.layers.size - 1
+  claim if result is some(loads) {
+    is_timing_of(@job, @trips, loads) and every load in loads { has_no_delay(@job, load) }
+  }
+
+  var holds = List.filled(@job.layers.size, Time {})
   loop {
-    var board = Board(job, limits.max_age), loads = List<Load>()
-    var starts = List.filled(job.layers.size, Int.max_value())
-    var ends = List.filled(job.layers.size, Time {})
-    for trip in trips {
-      load = board.send(job, trip, holds[trip.layer].at)
-      starts[trip.layer] = min(starts[trip.layer], load.unload_start)
-      ends[trip.layer] = board.layer_end
-      loads.push(load)
-    }
-
-    var is_covered = true
-    for layer, limit in limits.max_uncovered {
-      covered = ends[layer + 1]
-      if covered.at - starts[layer] > limit {
-        holds[layer] = Time { at: covered.at - limit, held_by: covered.held_by }
-        is_covered = false
-      }
-    }
-
-    if is_covered { return loads }
+    var pass = send_all(@job, @trips, limits.max_age, holds)
+    if not raise_holds(edit holds, pass, limits.max_uncovered) { return take pass.loads }
     if has_cycle(holds) { return none }
   }
+}
+
+// Times for the trips, with when each layer gets its first concrete and when it's finished.
+data Pass { loads: List<Load>, starts: List<Int>, ends: List<Time> }
+
+// Sends each trip out as early as it can go, but starts no layer before its hold.
+fn send_all(job: Job, trips: [Trip], max_age: Int, holds: [Time]) -> Pass {
+  proved require is_draft(job, trips, max_age)
+  claim is_timing_of(job, trips, result.loads)
+    and every load in result.loads { has_no_delay(job, load) }
+
+  var board = Board(job, max_age), loads = List<Load>()
+  var starts = List.filled(job.layers.size, Int.max_value())
+  var ends = List.filled(job.layers.size, Time {})
+  for at, trip in trips {
+    invariant board.is_for(job) and board.max_age == max_age
+    invariant every later in at..trips.size { board.layer <= trips[later].layer }
+    invariant is_timing_of(job, trips[..at], loads)
+    invariant every load in loads { board.is_past(load) and has_no_delay(job, load) }
+
+    load = board.send(job, trip, holds[trip.layer].at)
+    starts[trip.layer] = min(starts[trip.layer], load.unload_start)
+    ends[trip.layer] = board.layer_end
+    loads.push(load)
+  }
+
+  Pass { loads, starts, ends }
+}
+
+// Holds back each layer that lay uncovered for too long in the pass, by as much as it was over.
+// Returns whether there were any.
+fn raise_holds(edit holds: [Time], pass: Pass, max_uncovered: [Int]) -> Bool {
+  var is_raised = false
+  for layer, limit in max_uncovered {
+    needed = pass.ends[layer + 1].minus(limit)
+    if needed.at > pass.starts[layer] {
+      holds[layer] = needed
+      is_raised = true
+    }
+  }
+
+  is_raised
 }
 
 // Whether some layer's hold is caused, through others, by itself. Holding it for longer would then
@@ -84,9 +126,12 @@ fn has_cycle(holds: [Time]) -> Bool {
 // Batches each load as late as its unloading allows, so that trucks wait empty at the plant and not
 // full on site. A line remains only where the plant has to work ahead.
 pub fn batch_just_in_time(edit loads: [Load]) {
+  proved require is_batched_in_turn(loads)
+  claim is_batched_in_turn(loads) and is_batched_later(old loads, loads)
   claim waits_only_for_plant(loads)
 
   for index in reverse 0..loads.size {
+    invariant is_batched_in_turn(loads) and is_batched_later(old loads, loads)
     invariant every done in index..loads.size { is_batched_late(loads, done) }
 
     var delay = loads[index].unload_start - loads[index].arrival
@@ -112,4 +157,29 @@ spec fn is_batched_late(loads: [Load], index: Int) -> Bool {
 
   loads[index].arrival == loads[index].unload_start
     or (index + 1 < loads.size and loads[index].batch_end == loads[index + 1].batch_start)
+}
+
+spec fn is_batched_in_turn(loads: [Load]) -> Bool {
+  (every load in loads {
+    0 <= load.batch_start < load.batch_end <= load.arrival <= load.unload_start
+  })
+    and every later in 0..loads.size {
+      every earlier in 0..later { loads[earlier].batch_end <= loads[later].batch_start }
+    }
+}
+
+// Each load's batching and its drive out have moved later together, and nothing else has changed.
+spec fn is_batched_later(before: [Load], after: [Load]) -> Bool {
+  after.size == before.size and every at, load in after {
+    delay = load.batch_start - before[at].batch_start
+    delay >= 0
+      and load.batch_end == before[at].batch_end + delay
+      and load.arrival == before[at].arrival + delay
+      and load == Load {
+        ..before[at],
+        batch_start: load.batch_start,
+        batch_end: load.batch_end,
+        arrival: load.arrival,
+      }
+  }
 }

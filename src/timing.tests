@@ -10,19 +10,21 @@ const small_trips: List<Trip> = [full_trip(0, 0), full_trip(0, 1), full_trip(1, 
 
 test "finds the times that were worked out by hand, and none for a second less" {
   job = small_job()
-  expect earliest(job, small_trips, Limits(job, 70, 95)) == small_timetable()
-  expect earliest(job, small_trips, Limits(job, 70, 94)) is none
+  lineup = Lineup(job, small_trips, 70)
+  expect lineup.earliest(Limits(job, 70, 95)) == small_timetable()
+  expect lineup.earliest(Limits(job, 70, 94)) is none
 }
 
 test "holds back a layer's first concrete until the next truck is near" {
   // The plant takes 100 s for a load, so the first truck has to wait 80 s for the second.
   job = Job { ..small_job(), layers: [10, 10], batching_rate: 360 }
   trips = [full_trip(0, 0), full_trip(1, 1)]
-  loads = earliest(job, trips, Limits(job, 230, 40)) else panic("there are times")
+  lineup = Lineup(job, trips, 150)
+  loads = lineup.earliest(Limits(job, 230, 40)) else panic("there are times")
   expect loads.map(load => (load.arrival, load.unload_start)) == [(130, 210), (230, 230)]
 
   // That wait mustn't make the load stale.
-  expect earliest(job, trips, Limits(job, 229, 40)) is none
+  expect lineup.earliest(Limits(job, 229, 40)) is none
 }
 
 test "a truck waits at the plant and not in line" {
@@ -60,7 +62,7 @@ test "agrees with a plain solver on both sides of the tightest limit" (seed: u64
   var too_tight = 0, enough = 1024
   while too_tight + 1 < enough {
     job.max_uncovered = (too_tight + enough) / 2
-    found = earliest(job, trips, Limits(job, job.max_age, job.max_uncovered))
+    found = Lineup(job, trips, job.max_age).earliest(Limits(job, job.max_age, job.max_uncovered))
     expect found.map(loads => loads.flat_map(load => [load.batch_start, load.unload_start]))
       == model_times(job, trips, job.max_age, job.max_uncovered)
     if found is some(loads) {

@@ -69,8 +69,10 @@ pub spec fn names_each_once(overruns: [Overrun]) -> Bool {
   }
 }
 
-// Only a bug in the search can produce loads that fail the check.
+// Every caller has to prove that its loads will pass the check. It still runs, as a last defense
+// for a build that wasn't proved.
 pub fn Verdict.new(job: Job, take loads: List<Load>) -> Verdict {
+  proved require is_sound(job, loads)
   claim result.job == job and result.loads == old loads
 
   if not passes_check(job, loads) { panic("the search made an impossible timetable") }

@@ -130,3 +130,26 @@ pub proof fn range_volume(trips: [Trip], layer: Int, first: Int, end: Int, at: I
 
   split_volume(trips[at..], end - at, layer)
 }
+
+// Any timing of a draft keeps every rule but the two time limits.
+pub proof fn timing_is_sound(job: Job, trips: [Trip], max_age: Int, loads: [Load]) {
+  require is_draft(job, trips, max_age), is_timing_of(job, trips, loads)
+  claim is_sound(job, loads)
+
+  prove every layer in 0..job.layers.size { volume_in(loads, layer) == job.layers[layer] } by {
+    loads_carry_the_volumes(trips, loads, layer)
+  }
+}
+
+proof fn loads_carry_the_volumes(trips: [Trip], loads: [Load], layer: Int) {
+  require loads.size == trips.size
+  require every at, load in loads {
+    load.layer == trips[at].layer and load.volume == trips[at].volume
+  }
+
+  claim volume_in(loads, layer) == volume_for(trips, layer)
+
+  if trips.size > 0 {
+    loads_carry_the_volumes(trips[..trips.size - 1], loads[..loads.size - 1], layer)
+  }
+}
