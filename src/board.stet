@@ -10,12 +10,24 @@ pub data Trip { layer: Size, volume: Volume, truck: Size, point: Size }
 // `held_by` is the layer whose delayed start makes this time as late as it is, if there is one.
 pub data Time { at: Int = 0, held_by: Size? = none }
 
+pub spec fn Time.is_for(self, job: Job) -> Bool {
+  @at >= 0 and if @held_by is some(layer) { layer < job.layers.size } else { true }
+}
+
 fn Time.plus(self, seconds: Int) -> Time { Time { ..self, at: @at + seconds } }
 
 pub fn Time.minus(self, seconds: Int) -> Time { Time { ..self, at: @at - seconds } }
 
 fn later(a: Time, b: Time) -> Time {
   if b.at > a.at { b } else { a }
+}
+
+// By how much some other timing of the same trips starts each layer after its hold.
+pub spec data Slack { by_layer: List<Int> }
+
+// The least that this time can be in that other timing, since it's a fixed wait after a hold.
+pub spec fn Time.under(self, slack: Slack) -> Int {
+  @at + if @held_by is some(layer) { slack.by_layer.get(layer) else 0 } else { 0 }
 }
 
 pub type Board {
@@ -33,7 +45,13 @@ pub type Board {
 pub fn useful_points(job: Job) -> Size { min(job.points, job.trucks.size) }
 
 pub spec fn Board.is_for(self, job: Job) -> Bool {
-  @truck_free.size == job.trucks.size and @point_free.size == useful_points(job)
+  @truck_free.size == job.trucks.size
+    and @point_free.size == useful_points(job)
+    and @plant_free.is_for(job)
+    and @below_end.is_for(job)
+    and @layer_end.is_for(job)
+    and (every time in @truck_free { time.is_for(job) })
+    and every time in @point_free { time.is_for(job) }
 }
 
 // Whatever is sent from now on will keep out of this load's way.
@@ -45,6 +63,18 @@ pub spec fn Board.is_past(self, done: Load) -> Bool {
     and done.unload_end <= @point_free[done.point].at
     and done.unload_end <= @layer_end.at
     and (done.layer == @layer or (done.layer < @layer and done.unload_end <= @below_end.at))
+}
+
+// Nothing on the board would hold up this load of another timing.
+pub spec fn Board.is_ready_for(self, rival: Load, slack: Slack) -> Bool {
+  @plant_free.under(slack) <= rival.batch_start
+    and rival.truck < @truck_free.size
+    and @truck_free[rival.truck].under(slack) <= rival.batch_start
+    and rival.point < @point_free.size
+    and @point_free[rival.point].under(slack) <= rival.unload_start
+    and @below_end.under(slack) <= rival.unload_start
+    and (rival.layer == @layer
+      or (rival.layer > @layer and @layer_end.under(slack) <= rival.unload_start))
 }
 
 pub fn Board.new(job: Job, max_age: Int) -> Board {
@@ -81,10 +111,31 @@ pub fn Board.send(edit self, job: Job, trip: Trip, hold: Int = 0) -> Load {
   claim is_run_of(job, trip, result) and has_no_delay(job, result)
   claim result.unload_start >= hold and result.unload_end - result.batch_start <= @max_age
   claim @layer_end.at == max(old @layer_end.at, result.unload_end)
-  claim @is_past(result)
+  claim @layer_end.is_for(job) and @is_past(result)
   claim every done: Load {
     if (old self).is_past(done) {
       @is_past(done) and is_clear_of(done, result) and is_laid_after(done, result)
+    }
+  }
+
+  // No other timing can do better: if the board was ready for its run of this trip, it's still
+  // ready for the loads that come after that.
+  claim every slack: Slack {
+    every rival: Load {
+      if (old self).is_ready_for(rival, slack)
+          and is_run_of(job, trip, rival)
+          and rival.unload_end - rival.batch_start <= @max_age
+          and Time { at: hold, held_by: trip.layer }.under(slack) <= rival.unload_start {
+        (@layer_end.under(slack) <= rival.unload_end
+            or (@layer_end == old @layer_end and trip.layer == old @layer))
+          and every next: Load {
+            if (old self).is_ready_for(next, slack)
+                and is_clear_of(rival, next)
+                and is_laid_after(rival, next) {
+              @is_ready_for(next, slack)
+            }
+          }
+      }
     }
   }
 

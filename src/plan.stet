@@ -12,6 +12,7 @@ import ./verdict { Overrun, Verdict }
 pub data TooManyLoads {}
 
 pub fn plan(job: Job, effort: Int = improve.default_effort) -> Verdict {
+  claim terminates
   claim if succeeds { result.job == job and wastes_no_time(job, result.loads) }
 
   largest = dispatch.largest_load(job)

@@ -12,6 +12,7 @@ const load_alignments: List<Align> = [:right, :right, :left, :right, :left, :lef
 const layer_alignments: List<Align> = [:right, :right]
 
 pub fn render(verdict: Verdict) -> Text {
+  claim terminates
   claim result.starts_with("Workable: ") == verdict.is_workable()
   claim result.starts_with("No workable schedule was found.") == not verdict.is_workable()
 

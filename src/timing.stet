@@ -3,8 +3,10 @@
 //
 // Pouring as early as possible isn't enough. A layer's clock starts with its first concrete, so it
 // can pay to hold that back until more trucks have come round.
+part proofs/timing
+
 import ./bisect
-import ./board { Board, Time, Trip }
+import ./board { Board, Slack, Time, Trip }
 import ./drafts { has_no_delay, is_draft, is_run_of, is_timing_of }
 import ./job { Job }
 import ./timetable { Load, is_bottom_up, is_one_at_a_time }
@@ -53,26 +55,63 @@ pub fn Lineup.least_uncovered(self) -> Int {
 // The earliest times that meet the limits, or none if no times do.
 pub fn Lineup.earliest(self, limits: Limits) -> List<Load>? {
   require limits.max_age >= @max_age, limits.max_uncovered.size == @job.layers.size - 1
+  claim terminates
   claim if result is some(loads) {
     is_timing_of(@job, @trips, loads) and every load in loads { has_no_delay(@job, load) }
   }
 
   var holds = List.filled(@job.layers.size, Time {})
+  var pass = send_all(@job, @trips, limits.max_age, holds)
+  spec unheld = pass.loads
+  spec step = longest_step(unheld, limits.max_uncovered)
   loop {
-    var pass = send_all(@job, @trips, limits.max_age, holds)
+    invariant holds.size == @job.layers.size and every hold in holds { hold.is_for(@job) }
+    invariant is_pass_of(@job, @trips, limits.max_age, holds, pass)
+    invariant rises_in_steps(holds, step)
+    invariant holds.sum(hold => hold.at) <= holds.size * ceiling(holds.size, step)
+    decreases holds.size * ceiling(holds.size, step) - holds.sum(hold => hold.at)
+
+    spec before = holds
     if not raise_holds(edit holds, pass, limits.max_uncovered) { return take pass.loads }
+    prove is_rival(@job, @trips, limits.max_age, before, unheld_rival(unheld, before))
+    proof still_rises_in_steps(unheld, before, holds, pass.ends, limits.max_uncovered)
     if has_cycle(holds) { return none }
+
+    proof ranked_holds_have_a_ceiling(holds, step)
+    pass = send_all(@job, @trips, limits.max_age, holds)
   }
 }
 
 // Times for the trips, with when each layer gets its first concrete and when it's finished.
 data Pass { loads: List<Load>, starts: List<Int>, ends: List<Time> }
 
+spec fn is_pass_of(job: Job, trips: [Trip], max_age: Int, holds: [Time], pass: Pass) -> Bool {
+  is_timing_of(job, trips, pass.loads)
+    and pass.starts.size == pass.ends.size == holds.size == job.layers.size
+    and (every load in pass.loads { is_counted(job, max_age, pass.starts, pass.ends, load) })
+    and (every layer, end in pass.ends {
+      end.is_for(job) and pass.starts[layer] >= holds[layer].at
+    })
+    // No other timing can finish a layer sooner.
+    and every rival: Rival {
+      if is_rival(job, trips, max_age, holds, rival) {
+        every layer, end in pass.ends { ends_no_sooner(rival, layer, end) }
+      }
+    }
+}
+
+spec fn is_counted(job: Job, max_age: Int, starts: [Int], ends: [Time], load: Load) -> Bool {
+  has_no_delay(job, load)
+    and load.unload_end - load.batch_start <= max_age
+    and load.layer < starts.size == ends.size
+    and starts[load.layer] <= load.unload_start
+    and load.unload_end <= ends[load.layer].at
+}
+
 // Sends each trip out as early as it can go, but starts no layer before its hold.
 fn send_all(job: Job, trips: [Trip], max_age: Int, holds: [Time]) -> Pass {
-  proved require is_draft(job, trips, max_age)
-  claim is_timing_of(job, trips, result.loads)
-    and every load in result.loads { has_no_delay(job, load) }
+  proved require is_draft(job, trips, max_age), holds.size == job.layers.size
+  claim is_pass_of(job, trips, max_age, holds, result)
 
   var board = Board(job, max_age), loads = List<Load>()
   var starts = List.filled(job.layers.size, Int.max_value())
@@ -81,7 +120,21 @@ fn send_all(job: Job, trips: [Trip], max_age: Int, holds: [Time]) -> Pass {
     invariant board.is_for(job) and board.max_age == max_age
     invariant every later in at..trips.size { board.layer <= trips[later].layer }
     invariant is_timing_of(job, trips[..at], loads)
-    invariant every load in loads { board.is_past(load) and has_no_delay(job, load) }
+    invariant every load in loads {
+      board.is_past(load) and is_counted(job, max_age, starts, ends, load)
+    }
+
+    invariant every layer, end in ends { end.is_for(job) and starts[layer] >= holds[layer].at }
+    invariant board.layer < ends.size and ends[board.layer] == board.layer_end
+    invariant if at == 0 { board.layer_end == Time {} } else { board.layer == trips[at - 1].layer }
+    invariant every rival: Rival {
+      if is_rival(job, trips, max_age, holds, rival) {
+        (every later in at..trips.size { board.is_ready_for(rival.loads[later], rival.slack) })
+          and every done in 0..at {
+            ends_no_sooner(rival, trips[done].layer, ends[trips[done].layer])
+          }
+      }
+    }
 
     load = board.send(job, trip, holds[trip.layer].at)
     starts[trip.layer] = min(starts[trip.layer], load.unload_start)
@@ -89,14 +142,26 @@ fn send_all(job: Job, trips: [Trip], max_age: Int, holds: [Time]) -> Pass {
     loads.push(load)
   }
 
+  proof drafts.every_layer_has_a_trip(job, trips, max_age)
   Pass { loads, starts, ends }
 }
 
 // Holds back each layer that lay uncovered for too long in the pass, by as much as it was over.
 // Returns whether there were any.
 fn raise_holds(edit holds: [Time], pass: Pass, max_uncovered: [Int]) -> Bool {
+  proved require holds.size == pass.starts.size == pass.ends.size == max_uncovered.size + 1
+  proved require every layer, hold in holds { hold.at <= pass.starts[layer] }
+  claim is_raised_from(old holds, holds, pass.ends, max_uncovered)
+  claim if result {
+    holds.sum(hold => hold.at) > (old holds).sum(hold => hold.at)
+  }
+
   var is_raised = false
   for layer, limit in max_uncovered {
+    invariant is_raised_from(old holds, holds, pass.ends, max_uncovered)
+    invariant every above in layer..holds.size { holds[above] == (old holds)[above] }
+    invariant holds.sum(hold => hold.at) >= (old holds).sum(hold => hold.at) + Int(is_raised)
+
     needed = pass.ends[layer + 1].minus(limit)
     if needed.at > pass.starts[layer] {
       holds[layer] = needed
@@ -110,16 +175,59 @@ fn raise_holds(edit holds: [Time], pass: Pass, max_uncovered: [Int]) -> Bool {
 // Whether some layer's hold is caused, through others, by itself. Holding it for longer would then
 // only delay its cover by as much again, forever.
 fn has_cycle(holds: [Time]) -> Bool {
+  proved require every hold in holds {
+    if hold.held_by is some(cause) { cause < holds.size }
+  }
+
+  claim terminates
+  claim result or any ranking: Ranking { is_ranking(holds, ranking) }
+
+  // Each walk ranks its layers above those of the walks before it, and in falling order.
+  spec var ranks = holds.map(_ => 0)
   var reached_from: List<Int?> = List.filled(holds.size, none)
   for first in 0..holds.size {
+    invariant ranks.size == holds.size
+    invariant every layer in 0..first { reached_from[layer] is not none }
+    invariant every layer, walk in reached_from {
+      if walk is some(from) {
+        from < first and is_walked(holds, reached_from, ranks, layer, first * (holds.size + 1))
+      }
+    }
+
+    spec floor = first * (holds.size + 1)
+    spec earlier = reached_from
+    prove floor + holds.size < top_rank(holds.size)
     var layer = first
     while reached_from[layer] is none {
+      invariant ranks.size == holds.size and 0 <= layer < holds.size
+      invariant reached_from[first] is not none or layer == first
+      invariant reached_from[layer] != first
+      invariant every other, walk in earlier {
+        if walk is not none {
+          reached_from[other] == walk and is_walked(holds, earlier, ranks, other, floor)
+        } else {
+          reached_from[other] is none or reached_from[other] == first
+        }
+      }
+
+      invariant every other, walk in reached_from {
+        if walk == first {
+          floor + unreached(reached_from) < ranks[other] <= floor + holds.size
+            and holds[other].held_by is some(cause)
+            and (cause == layer or (reached_from[cause] == first and ranks[cause] < ranks[other]))
+        }
+      }
+
+      decreases unreached(reached_from)
+
+      spec ranks = ranks.with_item_at(layer, floor + unreached(reached_from))
       reached_from[layer] = first
       layer = holds[layer].held_by else break
       if reached_from[layer] == first { return true }
     }
   }
 
+  prove is_ranking(holds, Ranking { ranks })
   false
 }
 

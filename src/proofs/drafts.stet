@@ -153,3 +153,16 @@ proof fn loads_carry_the_volumes(trips: [Trip], loads: [Load], layer: Int) {
     loads_carry_the_volumes(trips[..trips.size - 1], loads[..loads.size - 1], layer)
   }
 }
+
+pub proof fn every_layer_has_a_trip(job: Job, trips: [Trip], max_age: Int) {
+  require is_draft(job, trips, max_age)
+  claim every layer in 0..job.layers.size {
+    any trip in trips { trip.layer == layer }
+  }
+
+  prove every layer in 0..job.layers.size {
+    any trip in trips { trip.layer == layer }
+  } by {
+    split_volume(trips, 0, layer)
+  }
+}
