@@ -27,6 +27,21 @@ pub fn Limits.for_layer(self, layer: Size, max_uncovered: Int) -> Limits {
   changed
 }
 
+pub spec fn meets(loads: [Load], limits: Limits) -> Bool {
+  (every load in loads { load.unload_end - load.batch_start <= limits.max_age })
+    and every below in loads {
+      every above in loads {
+        if above.layer == below.layer + 1 and below.layer < limits.max_uncovered.size {
+          above.unload_end - below.unload_start <= limits.max_uncovered[below.layer]
+        }
+      }
+    }
+}
+
+pub spec fn can_meet(job: Job, trips: [Trip], limits: Limits) -> Bool {
+  any loads: List<Load> { is_timing_of(job, trips, loads) and meets(loads, limits) }
+}
+
 // A draft that's proved to be whole, with no load that has to get older than `max_age`. Nothing
 // else can be timed.
 pub type Lineup {
@@ -56,15 +71,22 @@ pub fn Lineup.least_uncovered(self) -> Int {
 pub fn Lineup.earliest(self, limits: Limits) -> List<Load>? {
   require limits.max_age >= @max_age, limits.max_uncovered.size == @job.layers.size - 1
   claim terminates
+  claim if result is none { not can_meet(@job, @trips, limits) }
   claim if result is some(loads) {
-    is_timing_of(@job, @trips, loads) and every load in loads { has_no_delay(@job, load) }
+    is_timing_of(@job, @trips, loads)
+      and meets(loads, limits)
+      and every load in loads { has_no_delay(@job, load) }
   }
 
   var holds = List.filled(@job.layers.size, Time {})
   var pass = send_all(@job, @trips, limits.max_age, holds)
   spec unheld = pass.loads
   spec step = longest_step(unheld, limits.max_uncovered)
+  spec var round = 1, raised_in = holds.map(_ => 0)
+  proof no_holds_are_needed(@job, @trips, limits, holds, raised_in)
   loop {
+    invariant raised_in.size == holds.size and every earlier in raised_in { earlier < round }
+    invariant is_needed_by_every_timing(@job, @trips, limits, holds, raised_in)
     invariant holds.size == @job.layers.size and every hold in holds { hold.is_for(@job) }
     invariant is_pass_of(@job, @trips, limits.max_age, holds, pass)
     invariant rises_in_steps(holds, step)
@@ -75,7 +97,13 @@ pub fn Lineup.earliest(self, limits: Limits) -> List<Load>? {
     if not raise_holds(edit holds, pass, limits.max_uncovered) { return take pass.loads }
     prove is_rival(@job, @trips, limits.max_age, before, unheld_rival(unheld, before))
     proof still_rises_in_steps(unheld, before, holds, pass.ends, limits.max_uncovered)
-    if has_cycle(holds) { return none }
+    proof raised_holds_are_needed(@job, @trips, limits, before, holds, pass, raised_in, round)
+    spec raised_in = with_round(raised_in, round, before, holds)
+    spec round += 1
+    if has_cycle(holds) {
+      proof a_cycle_rules_out_every_timing(@job, @trips, limits, holds, raised_in)
+      return none
+    }
 
     proof ranked_holds_have_a_ceiling(holds, step)
     pass = send_all(@job, @trips, limits.max_age, holds)
@@ -151,6 +179,8 @@ fn send_all(job: Job, trips: [Trip], max_age: Int, holds: [Time]) -> Pass {
 fn raise_holds(edit holds: [Time], pass: Pass, max_uncovered: [Int]) -> Bool {
   proved require holds.size == pass.starts.size == pass.ends.size == max_uncovered.size + 1
   proved require every layer, hold in holds { hold.at <= pass.starts[layer] }
+  claim result
+    or every layer, limit in max_uncovered { pass.ends[layer + 1].at - pass.starts[layer] <= limit }
   claim is_raised_from(old holds, holds, pass.ends, max_uncovered)
   claim if result {
     holds.sum(hold => hold.at) > (old holds).sum(hold => hold.at)
@@ -180,6 +210,10 @@ fn has_cycle(holds: [Time]) -> Bool {
   }
 
   claim terminates
+  claim if result {
+    any members: List<Bool> { is_cycle(holds, members) }
+  }
+
   claim result or any ranking: Ranking { is_ranking(holds, ranking) }
 
   // Each walk ranks its layers above those of the walks before it, and in falling order.
@@ -223,7 +257,10 @@ fn has_cycle(holds: [Time]) -> Bool {
       spec ranks = ranks.with_item_at(layer, floor + unreached(reached_from))
       reached_from[layer] = first
       layer = holds[layer].held_by else break
-      if reached_from[layer] == first { return true }
+      if reached_from[layer] == first {
+        prove is_cycle(holds, reached_from.map(walk => walk == first))
+        return true
+      }
     }
   }
 

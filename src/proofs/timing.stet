@@ -1,7 +1,11 @@
-// Why the rounds of `Lineup.earliest` come to an end.
+// Why the rounds of `Lineup.earliest` come to an end, and why it's right to give up at a cycle.
 //
 // Each round raises a hold. A hold is never more than one step above the hold that caused it, so
 // unless they cause each other in a cycle, none can rise above a ceiling.
+//
+// Any times that meet the limits start each layer some slack after its hold. A layer has at least
+// the slack of the one that caused its hold, and if it has no more, it was raised in a later round.
+// That can't be so all the way round a cycle.
 part of timing
 
 // Another timing of the same trips, which starts each layer at least `slack` after its hold.
@@ -140,3 +144,186 @@ spec fn is_walked(
 }
 
 spec fn unreached(reached_from: [Int?]) -> Int { reached_from.count(walk => walk is none) }
+
+// Each of the members' holds is caused by another member.
+spec fn is_cycle(holds: [Time], members: [Bool]) -> Bool {
+  members.size == holds.size
+    and (any is_member in members { is_member })
+    and every layer, hold in holds {
+      if members[layer] {
+        hold.held_by is some(cause) and cause < holds.size and members[cause]
+      }
+    }
+}
+
+// When the layer gets its first concrete, or 0 if it has no loads.
+spec fn first_concrete(loads: [Load], layer: Int) -> Int {
+  opaque
+
+  claim every load in loads {
+    if load.layer == layer { result <= load.unload_start }
+  }
+
+  claim (any load in loads { load.layer == layer and load.unload_start == result })
+    or (result == 0 and every load in loads { load.layer != layer })
+
+  last = loads.last() else return 0
+  earlier = loads[..loads.size - 1]
+  if last.layer != layer { return first_concrete(earlier, layer) }
+  if every load in earlier { load.layer != layer } { return last.unload_start }
+  min(first_concrete(earlier, layer), last.unload_start)
+}
+
+spec fn slack_of(loads: [Load], holds: [Time]) -> List<Int> {
+  opaque
+
+  claim result.size == holds.size
+  claim every layer in 0..holds.size {
+    result[layer] == first_concrete(loads, layer) - holds[layer].at
+  }
+
+  range_list(0, holds.size).map(layer => first_concrete(loads, layer) - holds[layer].at)
+}
+
+// `raised_in` has the round in which each hold was last raised.
+spec fn falls_toward_causes(holds: [Time], slack: [Int], raised_in: [Int]) -> Bool {
+  slack.size == raised_in.size == holds.size and every layer, hold in holds {
+    slack[layer] >= 0
+      and raised_in[layer] >= 0
+      and if hold.held_by is some(cause) {
+        cause < holds.size
+          and (slack[cause] < slack[layer]
+            or (slack[cause] == slack[layer] and raised_in[cause] < raised_in[layer]))
+      } else {
+        true
+      }
+  }
+}
+
+spec fn is_needed_by_every_timing(
+  job: Job,
+  trips: [Trip],
+  limits: Limits,
+  holds: [Time],
+  raised_in: [Int],
+) -> Bool {
+  opaque
+  every loads: List<Load> {
+    if is_timing_of(job, trips, loads) and meets(loads, limits) {
+      falls_toward_causes(holds, slack_of(loads, holds), raised_in)
+    }
+  }
+}
+
+spec fn with_round(raised_in: [Int], round: Int, before: [Time], after: [Time]) -> List<Int> {
+  opaque
+
+  require raised_in.size == before.size == after.size
+  claim result.size == raised_in.size
+  claim every layer in 0..result.size {
+    result[layer] == if after[layer] == before[layer] { raised_in[layer] } else { round }
+  }
+
+  range_list(0, raised_in.size)
+    .map(layer => if after[layer] == before[layer] { raised_in[layer] } else { round })
+}
+
+proof fn no_holds_are_needed(
+  job: Job,
+  trips: [Trip],
+  limits: Limits,
+  holds: [Time],
+  raised_in: [Int],
+) {
+  require raised_in.size == holds.size, every round in raised_in { round == 0 }
+  require every hold in holds { hold == Time {} }
+  claim is_needed_by_every_timing(job, trips, limits, holds, raised_in)
+}
+
+proof fn raised_holds_are_needed(
+  job: Job,
+  trips: [Trip],
+  limits: Limits,
+  before: [Time],
+  after: [Time],
+  pass: Pass,
+  raised_in: [Int],
+  round: Int,
+) {
+  require every earlier in raised_in { earlier < round }
+  require is_draft(job, trips, limits.max_age), raised_in.size == before.size
+  require is_pass_of(job, trips, limits.max_age, before, pass)
+  require is_raised_from(before, after, pass.ends, limits.max_uncovered)
+  require is_needed_by_every_timing(job, trips, limits, before, raised_in)
+  claim is_needed_by_every_timing(
+    job,
+    trips,
+    limits,
+    after,
+    with_round(raised_in, round, before, after),
+  )
+
+  drafts.every_layer_has_a_trip(job, trips, limits.max_age)
+  prove every loads: List<Load> {
+    if is_timing_of(job, trips, loads) and meets(loads, limits) {
+      falls_toward_causes(
+        after,
+        slack_of(loads, after),
+        with_round(raised_in, round, before, after),
+      )
+    }
+  } by {
+    rival = Rival { loads, slack: Slack { by_layer: slack_of(loads, before) } }
+    prove falls_toward_causes(before, slack_of(loads, before), raised_in)
+    prove is_rival(job, trips, limits.max_age, before, rival)
+    prove every layer in 0..limits.max_uncovered.size {
+      pass.ends[layer + 1].under(rival.slack) - limits.max_uncovered[layer]
+        <= first_concrete(loads, layer)
+    } by {
+      prove ends_no_sooner(rival, layer + 1, pass.ends[layer + 1])
+      prove any load in loads { load.layer == layer }
+    }
+  }
+}
+
+proof fn a_cycle_rules_out_every_timing(
+  job: Job,
+  trips: [Trip],
+  limits: Limits,
+  holds: [Time],
+  raised_in: [Int],
+) {
+  require is_needed_by_every_timing(job, trips, limits, holds, raised_in)
+  require any members: List<Bool> { is_cycle(holds, members) }
+  claim not can_meet(job, trips, limits)
+
+  prove every loads: List<Load> {
+    not falls_toward_causes(holds, slack_of(loads, holds), raised_in)
+  } by {
+    prove every members: List<Bool> {
+      if is_cycle(holds, members) {
+        not falls_toward_causes(holds, slack_of(loads, holds), raised_in)
+      }
+    } by {
+      if members.find(true) is some(layer) {
+        nothing_falls_round_a_cycle(holds, members, slack_of(loads, holds), raised_in, layer)
+      }
+    }
+  }
+}
+
+proof fn nothing_falls_round_a_cycle(
+  holds: [Time],
+  members: [Bool],
+  slack: [Int],
+  raised_in: [Int],
+  layer: Int,
+) {
+  require is_cycle(holds, members), 0 <= layer < holds.size, members[layer]
+  claim not falls_toward_causes(holds, slack, raised_in)
+  decreases (max(slack.get(layer) else 0, 0), max(raised_in.get(layer) else 0, 0))
+
+  if falls_toward_causes(holds, slack, raised_in) and holds[layer].held_by is some(cause) {
+    nothing_falls_round_a_cycle(holds, members, slack, raised_in, cause)
+  }
+}
