@@ -1,19 +1,22 @@
 // Searches for a workable timetable, or else the one that comes closest.
+part proofs/plan
+
 import ./bisect
 import ./board { Trip, least_age }
 import ./dispatch { Sizing }
 import ./drafts { has_no_delay, is_draft, is_timing_of, smaller_loads_stay_fresh }
 import ./improve
 import ./job { Job, Volume }
+import ./margins { has_no_free_gain, has_widest_margin, is_inside, is_retiming, is_tight_at }
 import ./timetable { Load }
-import ./timing { Limits, Lineup, waits_only_for_plant }
+import ./timing { Limits, Lineup, can_meet, can_stay_inside, meets, waits_only_for_plant }
 import ./verdict { Overrun, Verdict }
 
 pub data TooManyLoads {}
 
 pub fn plan(job: Job, effort: Int = improve.default_effort) -> Verdict {
   claim terminates
-  claim if succeeds { result.job == job and wastes_no_time(job, result.loads) }
+  claim if succeeds { result.job == job and is_well_timed(result) }
 
   largest = dispatch.largest_load(job)
   fresh_load = dispatch.largest_fresh_load(job)
@@ -26,10 +29,17 @@ pub fn plan(job: Job, effort: Int = improve.default_effort) -> Verdict {
   if fresh is some(found) { closer(found, full) } else { full }
 }
 
-// Each stage of a trip takes just the time that the job gives it, and a truck stands in line only
-// where the plant has to work ahead.
-spec fn wastes_no_time(job: Job, loads: [Load]) -> Bool {
-  (every load in loads { has_no_delay(job, load) }) and waits_only_for_plant(loads)
+// No stage of a trip takes longer than the job says, a truck stands in line only where the plant
+// has to work ahead, and no other times for the same loads would stay further inside the limits.
+spec fn is_well_timed(verdict: Verdict) -> Bool {
+  (every load in verdict.loads { has_no_delay(verdict.job, load) })
+    and waits_only_for_plant(verdict.loads)
+    and has_widest_margin(verdict.job, verdict.loads)
+    and if is_inside(verdict.loads, verdict.job.max_age, verdict.job.max_uncovered) {
+      has_no_free_gain(verdict.job, verdict.loads)
+    } else {
+      true
+    }
 }
 
 // The one that misses by less, or the first if they tie.
@@ -46,7 +56,7 @@ fn closer(take first: Verdict, take second: Verdict) -> Verdict {
 // Tries loads of up to `max_load`, and stretches the age limit only if that size needs it. Returns
 // none if there would be too many of them.
 fn search(job: Job, max_load: Volume, effort: Int) -> Verdict? {
-  claim if result is some(found) { found.job == job and wastes_no_time(job, found.loads) }
+  claim if result is some(found) { found.job == job and is_well_timed(found) }
 
   max_age = max(job.max_age, least_age(job, max_load))
   proof smaller_loads_stay_fresh(job, max_load, max_age)
@@ -71,52 +81,78 @@ fn total(overruns: [Overrun]) -> Int { overruns.sum(overrun => overrun.seconds) 
 
 fn schedule(job: Job, trips: [Trip], max_age: Int) -> Verdict {
   proved require is_draft(job, trips, max_age)
-  claim result.job == job and wastes_no_time(job, result.loads)
+  claim result.job == job and is_well_timed(result)
 
   oldest = trips.map(trip => least_age(job, trip.volume)).max() else panic("a pour has a load")
   lineup = Lineup(job, trips, oldest)
-  limits = if fits(lineup, max_age, job.max_uncovered) {
+
+  // The trips may turn out not to need the extra age that the search allowed them.
+  limits = if oldest <= job.max_age and lineup.fits_inside(job.max_age, job.max_uncovered) {
+    with_most_margin(lineup, job.max_age)
+  } else if max_age > job.max_age and lineup.fits_inside(max_age, job.max_uncovered) {
     with_most_margin(lineup, max_age)
   } else {
     with_least_overrun(Lineup(job, trips, max_age))
+  }
+
+  prove if can_stay_inside(job, trips, job.max_age, job.max_uncovered) {
+    is_tightest(job, trips, job.max_age, limits)
+  } by {
+    least_age_is_a_floor(job, trips, oldest)
   }
 
   var loads = lineup.earliest(limits) else panic("those limits were found to fit")
   timing.batch_just_in_time(edit loads)
   prove is_timing_of(job, trips, loads)
   proof drafts.timing_is_sound(job, trips, max_age, loads)
+  prove meets(loads, limits)
+  proof timed_at_its_best(job, trips, oldest, limits, loads)
   Verdict(job, loads)
 }
 
 // The earliest times often sit right on a limit, where a red light would ruin the pour. These
 // limits are as far inside the job's as the trips allow.
 fn with_most_margin(lineup: Lineup, max_age: Int) -> Limits {
+  proved require any trip in lineup.trips { least_age(lineup.job, trip.volume) == lineup.max_age }
+  proved require max_age >= lineup.max_age,
+    can_stay_inside(lineup.job, lineup.trips, max_age, lineup.job.max_uncovered)
+  claim is_tightest(lineup.job, lineup.trips, max_age, result)
+
   job = lineup.job
   oldest = lineup.max_age
   widest = max(max_age, job.max_uncovered)
   too_wide = bisect.least(
     1,
     widest + 1,
-    margin => not fits(lineup, max(max_age - margin, oldest), job.max_uncovered - margin),
+    margin => not lineup.fits_inside(max(max_age - margin, oldest), job.max_uncovered - margin),
   )
 
   margin = too_wide - 1
   var age = max(max_age - margin, oldest), uncovered = job.max_uncovered - margin
 
+  proof least_age_is_a_floor(job, lineup.trips, oldest)
+  proof no_cover_is_instant(job, lineup.trips, oldest, age, uncovered)
+  prove can_stay_inside(job, lineup.trips, age, uncovered)
+  prove not can_stay_inside(job, lineup.trips, max_age - margin - 1, uncovered - 1)
+  prove job.layers.size == 1
+    or not can_stay_inside(job, lineup.trips, age, uncovered - 1)
+    or age > oldest
+
   // Both can't come down any further together, but one of them may still be able to alone.
   if age > oldest {
-    if fits(lineup, age - 1, uncovered) {
-      age = bisect.least(oldest, age - 1, limit => fits(lineup, limit, uncovered))
-    } else {
-      uncovered = bisect.least(0, uncovered, limit => fits(lineup, age, limit))
+    if lineup.fits_inside(age - 1, uncovered) {
+      age = bisect.least(oldest, age - 1, limit => lineup.fits_inside(limit, uncovered))
+    } else if uncovered > 0 {
+      uncovered = bisect.least(0, uncovered, limit => lineup.fits_inside(age, limit))
     }
   }
 
+  prove can_stay_inside(job, lineup.trips, age, uncovered)
+  prove not can_stay_inside(job, lineup.trips, age - 1, uncovered)
+  proof no_cover_is_instant(job, lineup.trips, oldest, age, uncovered - 1)
+  prove job.layers.size == 1 or not can_stay_inside(job, lineup.trips, age, uncovered - 1)
+  prove is_tightest_at(job, lineup.trips, max_age, age, uncovered)
   Limits(job, age, uncovered)
-}
-
-fn fits(lineup: Lineup, max_age: Int, max_uncovered: Int) -> Bool {
-  lineup.fits(Limits(lineup.job, max_age, max_uncovered))
 }
 
 // Makes the worst overrun as small as the trips allow. Without making that worse, it then clears

@@ -51,6 +51,21 @@ test "a workable timetable keeps clear of both limits" {
   expect verdict.loads[0].age() == 180 and uncovered_times(verdict.spans) == [90]
 }
 
+test "loads that can be workable aren't let go stale because the search allowed more age" {
+  job = Job {
+    ..small_job(),
+    layers: [10, 10],
+    batching_rate: 360,
+    max_age: 200,
+    max_uncovered: 110,
+  }
+
+  trips = [0, 1].map(layer => Trip { layer, volume: 10, truck: layer, point: 0 })
+  verdict = schedule(job, trips, 400)
+  expect verdict.is_workable()
+  expect_most_margin(verdict)
+}
+
 test "any job gets a checked timetable, and a roomy one gets a workable one" (seed: u64) {
   job = random_job(seed)
   expect quick_plan(job).loads.sum(load => Int(load.volume))

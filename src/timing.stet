@@ -9,6 +9,7 @@ import ./bisect
 import ./board { Board, Slack, Time, Trip }
 import ./drafts { has_no_delay, is_draft, is_run_of, is_timing_of }
 import ./job { Job }
+import ./margins { is_inside }
 import ./timetable { Load, is_bottom_up, is_one_at_a_time }
 
 // What the search is aiming for, which may be tighter or looser than the job's own limits.
@@ -42,6 +43,13 @@ pub spec fn can_meet(job: Job, trips: [Trip], limits: Limits) -> Bool {
   any loads: List<Load> { is_timing_of(job, trips, loads) and meets(loads, limits) }
 }
 
+pub spec fn can_stay_inside(job: Job, trips: [Trip], max_age: Int, max_uncovered: Int) -> Bool {
+  opaque
+  any loads: List<Load> {
+    is_timing_of(job, trips, loads) and is_inside(loads, max_age, max_uncovered)
+  }
+}
+
 // A draft that's proved to be whole, with no load that has to get older than `max_age`. Nothing
 // else can be timed.
 pub type Lineup {
@@ -57,14 +65,32 @@ pub fn Lineup.new(job: Job, trips: [Trip], max_age: Int) -> Lineup {
   Lineup { job, trips, max_age }
 }
 
-pub fn Lineup.fits(self, limits: Limits) -> Bool { @earliest(limits) is not none }
+pub fn Lineup.fits(self, limits: Limits) -> Bool {
+  claim result == can_meet(@job, @trips, limits)
+
+  @earliest(limits) is not none
+}
+
+// The same, with one limit for every layer.
+pub fn Lineup.fits_inside(self, max_age: Int, max_uncovered: Int) -> Bool {
+  claim result == can_stay_inside(@job, @trips, max_age, max_uncovered)
+
+  limits = Limits(@job, max_age, max_uncovered)
+  proof one_limit_for_all(@job, @trips, @max_age, limits, max_uncovered)
+  @fits(limits)
+}
 
 // The tightest limit on being uncovered that these trips can meet for every layer.
 pub fn Lineup.least_uncovered(self) -> Int {
+  claim result >= 0 and can_stay_inside(@job, @trips, @max_age, result)
+  claim result == 0 or not can_stay_inside(@job, @trips, @max_age, result - 1)
+
   // Without any holds, no layer is uncovered for longer than the whole pour takes.
   unheld = send_all(@job, @trips, @max_age, List.filled(@job.layers.size, Time {}))
   end = unheld.ends[@job.layers.size - 1].at
-  bisect.least(0, end, limit => @fits(Limits(@job, @max_age, limit)))
+  proof drafts.every_layer_has_a_trip(@job, @trips, @max_age)
+  prove is_inside(unheld.loads, @max_age, end)
+  bisect.least(0, end, limit => @fits_inside(@max_age, limit))
 }
 
 // The earliest times that meet the limits, or none if no times do.

@@ -327,3 +327,41 @@ proof fn nothing_falls_round_a_cycle(
     nothing_falls_round_a_cycle(holds, members, slack, raised_in, cause)
   }
 }
+
+pub proof fn one_limit_for_all(
+  job: Job,
+  trips: [Trip],
+  oldest: Int,
+  limits: Limits,
+  max_uncovered: Int,
+) {
+  require is_draft(job, trips, oldest), limits.max_uncovered.size == job.layers.size - 1
+  require every limit in limits.max_uncovered { limit == max_uncovered }
+  claim can_meet(job, trips, limits) == can_stay_inside(job, trips, limits.max_age, max_uncovered)
+
+  prove every loads: List<Load> {
+    if is_timing_of(job, trips, loads) {
+      meets(loads, limits) == is_inside(loads, limits.max_age, max_uncovered)
+    }
+  }
+}
+
+// Raising a limit never makes the trips stop fitting, and a lone layer has no cover limit.
+pub proof fn looser_limits_fit(
+  job: Job,
+  trips: [Trip],
+  oldest: Int,
+  age: Int,
+  uncovered: Int,
+  looser_age: Int,
+  looser_uncovered: Int,
+) {
+  about is_draft(job, trips, oldest),
+    can_stay_inside(job, trips, age, uncovered),
+    can_stay_inside(job, trips, looser_age, looser_uncovered)
+
+  require is_draft(job, trips, oldest), can_stay_inside(job, trips, age, uncovered)
+  require looser_age >= age, looser_uncovered >= uncovered or job.layers.size == 1
+
+  claim can_stay_inside(job, trips, looser_age, looser_uncovered)
+}

@@ -1,0 +1,52 @@
+// What it means for a timetable to stay as far inside both limits as it can. Only claims use this.
+import ./job { Job }
+import ./timetable { Load, is_sound }
+
+// No load gets older than `age`, and no layer lies uncovered for longer than `uncovered`.
+pub spec fn is_inside(loads: [Load], age: Int, uncovered: Int) -> Bool {
+  (every load in loads { load.unload_end - load.batch_start <= age }) and every below in loads {
+    every above in loads {
+      if above.layer == below.layer + 1 { above.unload_end - below.unload_start <= uncovered }
+    }
+  }
+}
+
+// The same loads could be batched in the same order, and driven and poured, at the other's times.
+pub spec fn is_retiming(job: Job, loads: [Load], other: [Load]) -> Bool {
+  is_sound(job, other) and other.size == loads.size and every at, load in loads {
+    other[at].layer == load.layer
+      and other[at].volume == load.volume
+      and other[at].truck == load.truck
+      and other[at].point == load.point
+  }
+}
+
+// If other times would keep some margin from both limits, these keep it too. With a margin of 0,
+// that says that loads aren't given up on if any times would make them workable.
+pub spec fn has_widest_margin(job: Job, loads: [Load]) -> Bool {
+  every other: List<Load> {
+    every margin: Size {
+      if is_retiming(job, loads, other)
+          and is_inside(other, job.max_age - margin, job.max_uncovered - margin) {
+        is_inside(loads, job.max_age - margin, job.max_uncovered - margin)
+      }
+    }
+  }
+}
+
+// No other times make the oldest load fresher, or the slowest cover quicker, at no cost to the
+// other.
+pub spec fn has_no_free_gain(job: Job, loads: [Load]) -> Bool {
+  any age: Int {
+    any uncovered: Int { is_tight_at(job, loads, age, uncovered) }
+  }
+}
+
+pub spec fn is_tight_at(job: Job, loads: [Load], age: Int, uncovered: Int) -> Bool {
+  is_inside(loads, age, uncovered) and every other: List<Load> {
+    if is_retiming(job, loads, other) {
+      not is_inside(other, age - 1, uncovered)
+        and (job.layers.size == 1 or not is_inside(other, age, uncovered - 1))
+    }
+  }
+}
