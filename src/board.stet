@@ -14,7 +14,7 @@ pub spec fn Time.is_for(self, job: Job) -> Bool {
   @at >= 0 and if @held_by is some(layer) { layer < job.layers.size } else { true }
 }
 
-fn Time.plus(self, seconds: Int) -> Time { Time { ..self, at: @at + seconds } }
+pub fn Time.plus(self, seconds: Int) -> Time { Time { ..self, at: @at + seconds } }
 
 pub fn Time.minus(self, seconds: Int) -> Time { Time { ..self, at: @at - seconds } }
 
@@ -39,6 +39,7 @@ pub type Board {
   below_end: Time = Time {},
   pub readonly layer_end: Time = Time {},
 }
+  claim @point_free.size > 0
   claim @plant_free.at >= 0 and 0 <= @below_end.at <= @layer_end.at
 
 // Points beyond one for each truck could never all be busy.
@@ -93,6 +94,8 @@ pub fn least_age(job: Job, volume: Volume) -> Int {
 pub fn Board.back_at(self, truck: Size) -> Int { @truck_free[truck].at }
 
 pub fn Board.first_free_point(self) -> Size {
+  claim never panics
+
   @point_free.find_min_by(free => free.at) else panic("a job has a point")
 }
 
@@ -107,6 +110,7 @@ pub fn Board.needs_truck_at(self, job: Job, volume: Volume) -> Int {
 pub fn Board.send(edit self, job: Job, trip: Trip, hold: Int = 0) -> Load {
   require least_age(job, trip.volume) <= @max_age
   proved require @is_for(job), is_allowed(job, trip, @max_age), trip.layer >= @layer
+  claim never panics except [Time.plus, Time.minus]
   claim @is_for(job) and @max_age == old @max_age and @layer == trip.layer
   claim is_run_of(job, trip, result) and has_no_delay(job, result)
   claim result.unload_start >= hold and result.unload_end - result.batch_start <= @max_age
@@ -167,7 +171,7 @@ pub fn Board.send(edit self, job: Job, trip: Trip, hold: Int = 0) -> Load {
     point: trip.point,
     batch_start: batch_start.at,
     batch_end: @plant_free.at,
-    arrival: @plant_free.at + job.to_site,
+    arrival: @plant_free.plus(job.to_site).at,
     unload_start: unload_start.at,
     unload_end: unload_end.at,
     back: @truck_free[trip.truck].at,

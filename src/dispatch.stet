@@ -1,6 +1,6 @@
 // Cuts the layers into loads and gives each a truck and a point, by a dispatcher's rules of thumb.
 import ./bisect
-import ./board { Board, Trip, least_age, useful_points }
+import ./board { Board, Time, Trip, least_age, useful_points }
 import ./drafts {
   can_follow, can_stay_fresh_up_to, has_no_load_over, is_allowed, is_draft, is_draft_of_layers,
   is_in_layer_order, is_start_of_draft, volume_for,
@@ -29,6 +29,8 @@ pub fn largest_fresh_load(job: Job) -> Volume? {
 // Returns none if the pour would take more than `max_loads`.
 pub fn draft(job: Job, sizing: Sizing, max_load: Volume, max_age: Int) -> List<Trip>? {
   require least_age(job, max_load) <= max_age
+  claim never panics except [Time.plus, Time.minus]
+  claim if result is some(trips) { trips.size <= max_loads }
   claim if result is some(trips) {
     is_draft(job, trips, max_age) and has_no_load_over(trips, max_load)
   }
@@ -48,6 +50,8 @@ pub fn complete(
 ) -> List<Trip>? {
   proved require last_layer < job.layers.size, can_stay_fresh_up_to(job, max_load, max_age)
   proved require is_start_of_draft(job, start, max_age), has_no_load_over(start, max_load)
+  claim never panics except [Time.plus, Time.minus]
+  claim if result is some(trips) { trips.size <= max_loads }
   claim if result is some(trips) {
     is_draft_of_layers(job, trips, max_age, last_layer + 1) and has_no_load_over(trips, max_load)
   }
@@ -55,7 +59,7 @@ pub fn complete(
   var board = Board(job, max_age), trips = List<Trip>()
   for layer in 0..last_layer + 1 {
     invariant board.is_for(job) and board.max_age == max_age and board.layer <= layer
-    invariant has_no_load_over(trips, max_load)
+    invariant has_no_load_over(trips, max_load) and trips.size <= max_loads
     invariant is_draft_of_layers(job, trips, max_age, layer)
     invariant every above in layer..job.layers.size { volume_for(trips, above) == 0 }
     invariant trips.size > start.size or trips == start[..trips.size]
@@ -63,9 +67,9 @@ pub fn complete(
     var left: Int = job.layers[layer], sent = 0
     while left > 0 {
       invariant board.is_for(job) and board.max_age == max_age and board.layer <= layer
-      invariant has_no_load_over(trips, max_load)
+      invariant has_no_load_over(trips, max_load) and trips.size <= max_loads
       invariant every done in trips { is_allowed(job, done, max_age) and done.layer <= layer }
-      invariant is_in_layer_order(trips)
+      invariant is_in_layer_order(trips) and 0 <= sent <= trips.size
       invariant every below in 0..layer { volume_for(trips, below) == job.layers[below] }
       invariant left >= 0 and volume_for(trips, layer) + left == job.layers[layer]
       invariant every above in layer + 1..job.layers.size { volume_for(trips, above) == 0 }
@@ -100,6 +104,9 @@ fn wanted_volume(job: Job, sizing: Sizing, left: Volume, sent: Size, max_load: V
 }
 
 fn next_trip(job: Job, board: Board, layer: Size, wanted: Volume) -> Trip {
+  proved require board.is_for(job)
+  claim never panics
+
   truck = choose_truck(job, board, wanted)
   volume = min(wanted, job.trucks[truck].capacity)
   Trip { layer, volume, truck, point: board.first_free_point() }
@@ -108,6 +115,10 @@ fn next_trip(job: Job, board: Board, layer: Size, wanted: Volume) -> Trip {
 // Of the trucks that are back in time, the one that carries most of what's wanted, and then the
 // one that has stood longest. If none is in time, the first one back.
 fn choose_truck(job: Job, board: Board, wanted: Volume) -> Size {
+  proved require board.is_for(job)
+  claim never panics
+  claim result < job.trucks.size
+
   needed_at = board.needs_truck_at(job, wanted)
   var best = 0, best_rank = (Int.max_value(), 0, 0)
   for index, truck in job.trucks {

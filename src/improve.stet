@@ -2,19 +2,21 @@
 // those that are no worse. The seed is fixed, so a job always gets the same answer.
 import random { Rng }
 import ./bisect
-import ./board { Board, Trip, useful_points }
-import ./dispatch { Sizing }
+import ./board { Board, Time, Trip, useful_points }
+import ./dispatch { Sizing, max_loads }
 import ./drafts {
   can_stay_fresh_up_to, has_no_load_over, has_same_loads, is_allowed, is_draft, is_in_layer_order,
   is_layer_range, volume_for,
 }
 import ./job { Job, Volume }
-import ./timing { Limits, Lineup }
+import ./timing { Limits, Lineup, can_meet }
+
+type NonNegative = Int where it >= 0
 
 // How well a sequence of trips does. Every layer can be covered in `worst` seconds, and those below
 // `stuck` in a second less. Without `stuck`, mending one of several equally bad layers wouldn't
 // count as progress.
-data Score { worst: Int, stuck: Size }
+data Score { worst: NonNegative, stuck: Size }
 
 fn Score.limits(self, job: Job, max_age: Int) -> Limits {
   max_uncovered =
@@ -26,9 +28,13 @@ fn Score.limits(self, job: Job, max_age: Int) -> Limits {
 fn Score.is_met(self, lineup: Lineup) -> Bool { lineup.fits(@limits(lineup.job, lineup.max_age)) }
 
 fn measure(lineup: Lineup) -> Score {
+  proved require lineup.job.layers.size > 1
+  claim never panics except [Time.plus, Time.minus]
   claim result.stuck + 1 < lineup.job.layers.size
 
   worst = lineup.least_uncovered()
+  spec loosest = Score { worst, stuck: 0 }.limits(lineup.job, lineup.max_age)
+  proof timing.one_limit_for_all(lineup.job, lineup.trips, lineup.max_age, loosest, worst)
   too_far =
     bisect.least(0, lineup.job.layers.size - 1, stuck => not Score { worst, stuck }.is_met(lineup))
 
@@ -51,13 +57,18 @@ pub fn improve(job: Job, draft: [Trip], max_load: Volume, max_age: Int, effort: 
   require job.layers.size > 1
   proved require is_draft(job, draft, max_age), has_no_load_over(draft, max_load)
   proved require can_stay_fresh_up_to(job, max_load, max_age)
-  claim is_draft(job, result, max_age)
+  proved require draft.size <= max_loads
+  claim never panics except [Time.plus, Time.minus]
+  claim is_draft(job, result, max_age) and result.size <= max_loads
 
-  attempt_cost = draft.size * (effort_to_time_a_trip + job.trucks.size + useful_points(job))
-  var attempts_left = min(effort / attempt_cost, max_attempts)
+  proof drafts.every_layer_has_a_trip(job, draft, max_age)
+  prove any trip in draft { trip.layer == 0 }
+  trip_cost = effort_to_time_a_trip + job.trucks.size + useful_points(job)
+  var attempts_left = min(effort / trip_cost / draft.size, max_attempts)
   var best = copy draft, current = copy draft, score = measure(Lineup(job, draft, max_age))
   var rng = random.new(1)
   while attempts_left > 0 and score.worst > job.max_uncovered {
+    invariant best.size <= max_loads and current.size <= max_loads
     invariant is_draft(job, best, max_age) and score.stuck + 1 < job.layers.size
     invariant is_draft(job, current, max_age) and has_no_load_over(current, max_load)
 
@@ -65,6 +76,7 @@ pub fn improve(job: Job, draft: [Trip], max_load: Volume, max_age: Int, effort: 
     var changed = current
     layer = choose_layer(job, score, edit rng)
     if not change(job, edit changed, layer, max_load, max_age, edit rng) { continue }
+    if changed.size > max_loads { continue }
 
     reassign(job, edit changed, max_age)
     lineup = Lineup(job, changed, max_age)
@@ -87,17 +99,22 @@ pub fn improve(job: Job, draft: [Trip], max_load: Volume, max_age: Int, effort: 
 // drafted, if the limits can be met without its changes.
 fn undo_needless_changes(job: Job, draft: [Trip], improved: [Trip], limits: Limits) -> List<Trip> {
   proved require is_draft(job, draft, limits.max_age), is_draft(job, improved, limits.max_age)
-  claim is_draft(job, result, limits.max_age)
+  proved require draft.size <= max_loads, improved.size <= max_loads
+  proved require limits.max_uncovered.size == job.layers.size - 1
+  claim never panics except [Time.plus, Time.minus]
+  claim is_draft(job, result, limits.max_age) and result.size <= max_loads
 
   var trips = copy improved
   for layer in 0..job.layers.size {
-    invariant is_draft(job, trips, limits.max_age)
+    invariant is_draft(job, trips, limits.max_age) and trips.size <= max_loads
 
     (from, to) = layer_range(trips, layer)
     (draft_from, draft_to) = layer_range(draft, layer)
     if trips[from..to] == draft[draft_from..draft_to] { continue }
 
     var undone = trips[..from] + draft[draft_from..draft_to] + trips[to..]
+    if undone.size > max_loads { continue }
+
     proof drafts.layer_replaced(
       job, trips, from, to, draft, draft_from, draft_to, limits.max_age, layer,
     )
@@ -121,6 +138,10 @@ fn layer_range(trips: [Trip], layer: Size) -> (Size, Size) {
 
 // Mostly the layer that's stuck or the one that covers it, but any can tie up their trucks.
 fn choose_layer(job: Job, score: Score, edit rng: Rng) -> Size {
+  proved require score.stuck + 1 < job.layers.size
+  claim never panics
+  claim result < job.layers.size
+
   if rng.below(4) > 0 { score.stuck + rng.below(2) } else { rng.below(job.layers.size) }
 }
 
@@ -138,10 +159,14 @@ fn change(
 ) -> Bool {
   proved require layer < job.layers.size, can_stay_fresh_up_to(job, max_load, max_age)
   proved require is_draft(job, trips, max_age), has_no_load_over(trips, max_load)
+  proved require trips.size <= max_loads
+  claim never panics except [Time.plus, Time.minus]
   claim is_draft(job, trips, max_age) and has_no_load_over(trips, max_load)
   claim result or trips == old trips
 
   (first, end) = layer_range(trips, layer)
+  proof drafts.every_layer_has_a_trip(job, trips, max_age)
+  prove first < end
   from = rng.between(first, end - 1)
   to = rng.between(first, end - 1)
   truck = rng.below(job.trucks.size)
@@ -178,7 +203,7 @@ fn change(
     }
     // Sends another truck, and drafts afresh from there. Some gains need that many changes at once.
     :redraft => {
-      left = trips[from..end].sum(trip => Int(trip.volume))
+      left = total_volume(trips[from..end])
       start = trips[..from] + [Trip { ..trips[from], volume: min(truck_room, left), truck }]
       proof drafts.range_volume(trips, layer, first, end, from)
       proof drafts.restarted(job, trips, max_age, from, start[from])
@@ -203,8 +228,19 @@ fn change(
   true
 }
 
+fn total_volume(trips: [Trip]) -> Int {
+  proved require trips.size <= max_loads
+  claim never panics
+  claim result == trips.sum(trip => Int(trip.volume))
+
+  trips.sum(trip => Int(trip.volume))
+}
+
 // From 1 to `most`: all of it, a large part or a small part.
-fn choose_amount(most: Int, edit rng: Rng) -> Int {
+fn choose_amount(most: Volume, edit rng: Rng) -> Int {
+  claim never panics
+  claim 1 <= result <= most
+
   match rng.below(3) {
     0 => most
     1 => rng.between(1, most)
@@ -216,6 +252,7 @@ fn choose_amount(most: Int, edit rng: Rng) -> Int {
 // truck back among those of the size that it had.
 fn reassign(job: Job, edit trips: [Trip], max_age: Int) {
   proved require is_draft(job, trips, max_age)
+  claim never panics except [Time.plus, Time.minus]
   claim is_draft(job, trips, max_age) and has_same_loads(trips, old trips)
 
   var board = Board(job, max_age)

@@ -2,9 +2,9 @@
 part proofs/plan
 
 import ./bisect
-import ./board { Trip, least_age }
-import ./dispatch { Sizing }
-import ./drafts { has_no_delay, is_draft, is_timing_of, smaller_loads_stay_fresh }
+import ./board { Time, Trip, least_age }
+import ./dispatch { Sizing, max_loads }
+import ./drafts { has_no_delay, has_no_load_over, is_draft, is_timing_of, smaller_loads_stay_fresh }
 import ./improve
 import ./job { Job, Volume }
 import ./margins { has_no_free_gain, has_widest_margin, is_inside, is_retiming, is_tight_at }
@@ -14,9 +14,15 @@ import ./verdict { Overrun, Verdict }
 
 pub data TooManyLoads {}
 
+// The largest load, at the slowest rates and on the longest road, doesn't get this old.
+const longest_age = 1 << 41
+
 pub fn plan(job: Job, effort: Int = improve.default_effort) -> Verdict {
+  // It always answers. The exception is a time that overflows 64 bits.
   claim terminates
+  claim never panics except [Time.plus, Time.minus]
   claim if succeeds { result.job == job and is_well_timed(result) }
+  claim if succeeds { result.loads.size <= max_loads }
 
   largest = dispatch.largest_load(job)
   fresh_load = dispatch.largest_fresh_load(job)
@@ -56,11 +62,22 @@ fn closer(take first: Verdict, take second: Verdict) -> Verdict {
 // Tries loads of up to `max_load`, and stretches the age limit only if that size needs it. Returns
 // none if there would be too many of them.
 fn search(job: Job, max_load: Volume, effort: Int) -> Verdict? {
+  claim never panics except [Time.plus, Time.minus]
   claim if result is some(found) { found.job == job and is_well_timed(found) }
+  claim if result is some(found) { found.loads.size <= max_loads }
 
   max_age = max(job.max_age, least_age(job, max_load))
   proof smaller_loads_stay_fresh(job, max_load, max_age)
-  drafts = Sizing.all.filter_map(sizing => dispatch.draft(job, sizing, max_load, max_age))
+  var drafts = List<List<Trip>>()
+  for sizing in Sizing.all {
+    invariant every trips in drafts {
+      is_draft(job, trips, max_age)
+        and has_no_load_over(trips, max_load)
+        and trips.size <= max_loads
+    }
+
+    if dispatch.draft(job, sizing, max_load, max_age) is some(trips) { drafts.push(trips) }
+  }
 
   // Of the drafts that work, the first has the fullest trucks.
   draft = try drafts.min_by(
@@ -69,6 +86,7 @@ fn search(job: Job, max_load: Volume, effort: Int) -> Verdict? {
   drafted = schedule(job, draft, max_age)
   if drafted.cold_layers.is_empty() { return drafted }
 
+  prove drafted.cold_layers[0].index + 1 < job.layers.size
   reworked = improve.improve(job, draft, max_load, max_age, effort)
   if reworked == draft { return drafted }
 
@@ -77,11 +95,16 @@ fn search(job: Job, max_load: Volume, effort: Int) -> Verdict? {
   if total(improved.cold_layers) < total(drafted.cold_layers) { improved } else { drafted }
 }
 
-fn total(overruns: [Overrun]) -> Int { overruns.sum(overrun => overrun.seconds) }
+fn total(overruns: [Overrun]) -> i128 {
+  claim never panics
+
+  overruns.sum(overrun => i128(overrun.seconds))
+}
 
 fn schedule(job: Job, trips: [Trip], max_age: Int) -> Verdict {
-  proved require is_draft(job, trips, max_age)
-  claim result.job == job and is_well_timed(result)
+  proved require is_draft(job, trips, max_age), job.max_age <= max_age <= longest_age
+  claim never panics except [Time.plus, Time.minus]
+  claim result.job == job and is_well_timed(result) and result.loads.size == trips.size
 
   oldest = trips.map(trip => least_age(job, trip.volume)).max() else panic("a pour has a load")
   lineup = Lineup(job, trips, oldest)
@@ -114,8 +137,9 @@ fn schedule(job: Job, trips: [Trip], max_age: Int) -> Verdict {
 // limits are as far inside the job's as the trips allow.
 fn with_most_margin(lineup: Lineup, max_age: Int) -> Limits {
   proved require any trip in lineup.trips { least_age(lineup.job, trip.volume) == lineup.max_age }
-  proved require max_age >= lineup.max_age,
+  proved require lineup.max_age <= max_age <= longest_age,
     can_stay_inside(lineup.job, lineup.trips, max_age, lineup.job.max_uncovered)
+  claim never panics except [Time.plus, Time.minus]
   claim is_tightest(lineup.job, lineup.trips, max_age, result)
 
   job = lineup.job
@@ -158,14 +182,32 @@ fn with_most_margin(lineup: Lineup, max_age: Int) -> Limits {
 // Makes the worst overrun as small as the trips allow. Without making that worse, it then clears
 // each layer that it can, so that none is blamed needlessly, and trims the overruns that are left.
 fn with_least_overrun(lineup: Lineup) -> Limits {
+  proved require not can_stay_inside(
+    lineup.job, lineup.trips, lineup.max_age, lineup.job.max_uncovered,
+  )
+  claim never panics except [Time.plus, Time.minus]
+  claim result.max_age == lineup.max_age and result.max_uncovered.size == lineup.job.layers.size - 1
+  claim can_meet(lineup.job, lineup.trips, result)
+
   job = lineup.job
-  var limits = Limits(job, lineup.max_age, lineup.least_uncovered())
-  for layer in 0..limits.max_uncovered.size {
+  worst = lineup.least_uncovered()
+  var limits = Limits(job, lineup.max_age, worst)
+  proof timing.one_limit_for_all(job, lineup.trips, lineup.max_age, limits, worst)
+  prove worst > job.max_uncovered
+  for layer in 0..job.layers.size - 1 {
+    invariant limits.max_age == lineup.max_age and limits.max_uncovered.size == job.layers.size - 1
+    invariant can_meet(job, lineup.trips, limits)
+    invariant every limit in limits.max_uncovered { limit >= job.max_uncovered }
+
     cleared = limits.for_layer(layer, job.max_uncovered)
     if lineup.fits(cleared) { limits = cleared }
   }
 
-  for layer in 0..limits.max_uncovered.size {
+  for layer in 0..job.layers.size - 1 {
+    invariant limits.max_age == lineup.max_age and limits.max_uncovered.size == job.layers.size - 1
+    invariant can_meet(job, lineup.trips, limits)
+    invariant every limit in limits.max_uncovered { limit >= job.max_uncovered }
+
     limits.max_uncovered[layer] = bisect.least(
       job.max_uncovered,
       limits.max_uncovered[layer],

@@ -156,14 +156,32 @@ fn check_layer_order(loads: [Load]) -> Bool {
 }
 
 fn check_volumes(job: Job, loads: [Load]) -> Bool {
+  proved require every load in loads { load.layer < job.layers.size }
+  claim never panics
   claim result == every layer in 0..job.layers.size { volume_in(loads, layer) == job.layers[layer] }
 
   var poured = List.filled(job.layers.size, 0)
   for at, load in loads {
     invariant every layer in 0..poured.size { poured[layer] == volume_in(loads[..at], layer) }
+    invariant every volume in poured { volume >= 0 }
 
+    prove volume_in(loads, load.layer) >= poured[load.layer] + load.volume
+    if load.volume > job.layers[load.layer] - poured[load.layer] { return false }
     poured[load.layer] += load.volume
   }
 
   poured == job.layers
+}
+
+pub proof fn every_layer_has_a_load(job: Job, loads: [Load]) {
+  require is_sound(job, loads)
+  claim every layer in 0..job.layers.size {
+    any load in loads { load.layer == layer }
+  }
+
+  prove every layer in 0..job.layers.size {
+    any load in loads { load.layer == layer }
+  } by {
+    prove volume_in(loads, layer) > 0
+  }
 }

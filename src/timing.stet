@@ -66,6 +66,8 @@ pub fn Lineup.new(job: Job, trips: [Trip], max_age: Int) -> Lineup {
 }
 
 pub fn Lineup.fits(self, limits: Limits) -> Bool {
+  require limits.max_age >= @max_age, limits.max_uncovered.size == @job.layers.size - 1
+  claim never panics except [Time.plus, Time.minus]
   claim result == can_meet(@job, @trips, limits)
 
   @earliest(limits) is not none
@@ -73,6 +75,8 @@ pub fn Lineup.fits(self, limits: Limits) -> Bool {
 
 // The same, with one limit for every layer.
 pub fn Lineup.fits_inside(self, max_age: Int, max_uncovered: Int) -> Bool {
+  require max_age >= @max_age
+  claim never panics except [Time.plus, Time.minus]
   claim result == can_stay_inside(@job, @trips, max_age, max_uncovered)
 
   limits = Limits(@job, max_age, max_uncovered)
@@ -82,6 +86,7 @@ pub fn Lineup.fits_inside(self, max_age: Int, max_uncovered: Int) -> Bool {
 
 // The tightest limit on being uncovered that these trips can meet for every layer.
 pub fn Lineup.least_uncovered(self) -> Int {
+  claim never panics except [Time.plus, Time.minus]
   claim result >= 0 and can_stay_inside(@job, @trips, @max_age, result)
   claim result == 0 or not can_stay_inside(@job, @trips, @max_age, result - 1)
 
@@ -97,6 +102,7 @@ pub fn Lineup.least_uncovered(self) -> Int {
 pub fn Lineup.earliest(self, limits: Limits) -> List<Load>? {
   require limits.max_age >= @max_age, limits.max_uncovered.size == @job.layers.size - 1
   claim terminates
+  claim never panics except [Time.plus, Time.minus]
   claim if result is none { not can_meet(@job, @trips, limits) }
   claim if result is some(loads) {
     is_timing_of(@job, @trips, loads)
@@ -165,6 +171,7 @@ spec fn is_counted(job: Job, max_age: Int, starts: [Int], ends: [Time], load: Lo
 // Sends each trip out as early as it can go, but starts no layer before its hold.
 fn send_all(job: Job, trips: [Trip], max_age: Int, holds: [Time]) -> Pass {
   proved require is_draft(job, trips, max_age), holds.size == job.layers.size
+  claim never panics except [Time.plus, Time.minus]
   claim is_pass_of(job, trips, max_age, holds, result)
 
   var board = Board(job, max_age), loads = List<Load>()
@@ -300,6 +307,7 @@ pub fn batch_just_in_time(edit loads: [Load]) {
   proved require is_batched_in_turn(loads)
   claim is_batched_in_turn(loads) and is_batched_later(old loads, loads)
   claim waits_only_for_plant(loads)
+  claim never panics
 
   for index in reverse 0..loads.size {
     invariant is_batched_in_turn(loads) and is_batched_later(old loads, loads)

@@ -1,5 +1,5 @@
 // Judges a timetable by the two time limits, and says what misses them and by how much.
-import ./job { Job }
+import ./job { Job, Seconds }
 import ./timetable { Load, is_sound, passes_check }
 
 // From a layer's first concrete until its last.
@@ -73,10 +73,13 @@ pub spec fn names_each_once(overruns: [Overrun]) -> Bool {
 // for a build that wasn't proved.
 pub fn Verdict.new(job: Job, take loads: List<Load>) -> Verdict {
   proved require is_sound(job, loads)
+  claim never panics
   claim result.job == job and result.loads == old loads
 
   if not passes_check(job, loads) { panic("the search made an impossible timetable") }
+  proof timetable.every_layer_has_a_load(job, loads)
   spans = layer_spans(loads, job.layers.size)
+  prove every span in spans { span.start >= 0 and span.end >= 0 }
   stale_loads = overruns(loads.map(load => load.age()), job.max_age)
   cold_layers = overruns(uncovered_times(spans), job.max_uncovered)
   Verdict { job, loads, spans, stale_loads, cold_layers }
@@ -108,7 +111,7 @@ pub fn Verdict.worst_overrun(self) -> Int {
       and load.unload_end <= @spans[load.layer].end
   }
 
-  worst = (@stale_loads + @cold_layers).map(overrun => overrun.seconds).max() else 0
+  worst = max(largest(@stale_loads), largest(@cold_layers))
   prove every overrun in @cold_layers { overrun.seconds <= worst }
   prove every layer in 0..@spans.size - 1 {
     @spans[layer + 1].end - @spans[layer].start <= @job.max_uncovered + worst
@@ -116,6 +119,8 @@ pub fn Verdict.worst_overrun(self) -> Int {
 
   worst
 }
+
+fn largest(overruns: [Overrun]) -> Int { overruns.map(overrun => overrun.seconds).max() else 0 }
 
 pub spec fn is_all_fresh(job: Job, loads: [Load]) -> Bool {
   every load in loads { load.unload_end <= load.batch_start + job.max_age }
@@ -145,8 +150,13 @@ pub spec fn is_within(job: Job, loads: [Load], allowance: Int) -> Bool {
     }
 }
 
-// Every layer has to have a load.
 fn layer_spans(loads: [Load], layer_count: Size) -> List<Span> {
+  proved require every load in loads { load.layer < layer_count }
+  proved require every layer in 0..layer_count {
+    any load in loads { load.layer == layer }
+  }
+
+  claim never panics
   claim result.size == layer_count
   claim every layer in 0..layer_count { is_span_of(loads, layer, result[layer]) }
 
@@ -171,10 +181,13 @@ fn layer_spans(loads: [Load], layer_count: Size) -> List<Span> {
 
 // For each layer but the top one, the time from its first concrete until the next one is finished.
 pub fn uncovered_times(spans: [Span]) -> List<Int> {
+  proved require spans.size > 0, every span in spans { span.start >= 0 and span.end >= 0 }
+  claim never panics
+
   List.filled_by(spans.size - 1, layer => spans[layer + 1].end - spans[layer].start)
 }
 
-fn overruns(times: [Int], limit: Int) -> List<Overrun> {
+fn overruns(times: [Int], limit: Seconds) -> List<Overrun> {
   claim every index in 0..times.size {
     if times[index] > limit {
       any overrun in result { overrun.index == index }

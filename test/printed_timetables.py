@@ -241,6 +241,11 @@ assert check(pour([0.01], [0.01], 1_000_000, 1_000_000, 1, 0.1, 0, out=0, back=0
 assert check(pour([300.05, 299.95], [7.65], 60.5, 40.25, 1, 90.5, 6000.1, start="22:30"))
 assert not check(pour([8.5, 8.5], [7.65, 7.65], 60, 40, 2, 24.9, 120))
 
+# The largest numbers that a file may hold. No proof rules out that a time overflows.
+most = 1_000_000
+assert not check(pour([most] * 30, [most] * 3, 0.01, 0.01, most, 0, 0, out=most, back=most))
+assert check(pour([most] * 30, [most] * 3, most, most, most, most, most, out=0, back=0))
+
 # Each kind of line was met, or its check above would have been idle.
 for part in "+1d", "+3d", "  Load 1 (", "  Layer 1 fails", "only allows", "No load can", "1 load,":
     assert any(part in output for output in outputs), part
