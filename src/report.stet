@@ -13,6 +13,7 @@ const layer_alignments: List<Align> = [:right, :right]
 
 pub fn render(verdict: Verdict) -> Text {
   claim terminates
+  claim never panics except [clock]  // Adding the start to a time could overflow it.
   claim result.starts_with("Workable: ") == verdict.is_workable()
   claim result.starts_with("No workable schedule was found.") == not verdict.is_workable()
 
