@@ -16,6 +16,8 @@ pub type Sizing =
 
 // The largest load that the trucks and the layers allow.
 pub fn largest_load(job: Job) -> Volume {
+  claim fills_trucks(job, :full, result)
+
   capacity = job.trucks.map(truck => truck.capacity).max() else panic("a job has a truck")
   min(capacity, job.layers.max() else panic("a job has a layer"))
 }
@@ -26,9 +28,31 @@ pub fn largest_fresh_load(job: Job) -> Volume? {
   Volume.of(stale - 1)
 }
 
+// Even if each layer ended with a part load, the rest of `max_loads` in the smallest truck wouldn't
+// carry the whole pour.
+pub spec fn is_huge(job: Job) -> Bool {
+  (max_loads - job.layers.size) * smallest_capacity(job) < job.layers.sum()
+}
+
+spec fn smallest_capacity(job: Job) -> Int {
+  opaque
+
+  claim result >= 1 and every truck in job.trucks { result <= truck.capacity }
+
+  job.trucks.map(truck => Int(truck.capacity)).min() else 1
+}
+
+// Each load fills its truck, unless it finishes its layer.
+pub spec fn fills_trucks(job: Job, sizing: Sizing, max_load: Int) -> Bool {
+  sizing is :full
+    and ((every truck in job.trucks { truck.capacity <= max_load })
+      or every volume in job.layers { volume <= max_load })
+}
+
 // Returns none if the pour would take more than `max_loads`.
 pub fn draft(job: Job, sizing: Sizing, max_load: Volume, max_age: Int) -> List<Trip>? {
   require least_age(job, max_load) <= max_age
+  claim if result is none and fills_trucks(job, sizing, max_load) { is_huge(job) }
   claim never panics except [Time.plus, Time.minus]
   claim if result is some(trips) { trips.size <= max_loads }
   claim if result is some(trips) {
@@ -50,6 +74,10 @@ pub fn complete(
 ) -> List<Trip>? {
   proved require last_layer < job.layers.size, can_stay_fresh_up_to(job, max_load, max_age)
   proved require is_start_of_draft(job, start, max_age), has_no_load_over(start, max_load)
+  claim if result is none and start.is_empty() and fills_trucks(job, sizing, max_load) {
+    is_huge(job)
+  }
+
   claim never panics except [Time.plus, Time.minus]
   claim if result is some(trips) { trips.size <= max_loads }
   claim if result is some(trips) {
@@ -61,6 +89,10 @@ pub fn complete(
     invariant board.is_for(job) and board.max_age == max_age and board.layer <= layer
     invariant has_no_load_over(trips, max_load) and trips.size <= max_loads
     invariant is_draft_of_layers(job, trips, max_age, layer)
+    invariant if start.is_empty() and fills_trucks(job, sizing, max_load) {
+      (trips.size - layer) * smallest_capacity(job) <= job.layers[..layer].sum()
+    }
+
     invariant every above in layer..job.layers.size { volume_for(trips, above) == 0 }
     invariant trips.size > start.size or trips == start[..trips.size]
 
@@ -69,12 +101,18 @@ pub fn complete(
       invariant board.is_for(job) and board.max_age == max_age and board.layer <= layer
       invariant has_no_load_over(trips, max_load) and trips.size <= max_loads
       invariant every done in trips { is_allowed(job, done, max_age) and done.layer <= layer }
+      invariant if start.is_empty() and fills_trucks(job, sizing, max_load) {
+        (trips.size - layer - Int(left == 0)) * smallest_capacity(job)
+          <= job.layers[..layer + 1].sum() - left
+      }
+
       invariant is_in_layer_order(trips) and 0 <= sent <= trips.size
       invariant every below in 0..layer { volume_for(trips, below) == job.layers[below] }
       invariant left >= 0 and volume_for(trips, layer) + left == job.layers[layer]
       invariant every above in layer + 1..job.layers.size { volume_for(trips, above) == 0 }
       invariant trips.size > start.size or trips == start[..trips.size]
 
+      prove job.layers[..layer + 1].sum() <= job.layers.sum()
       if trips.size == max_loads { return none }
       trip = start.get(trips.size)
         else next_trip(job, board, layer, wanted_volume(job, sizing, left, sent, max_load))

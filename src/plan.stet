@@ -3,7 +3,7 @@ part proofs/plan
 
 import ./bisect
 import ./board { Time, Trip, least_age }
-import ./dispatch { Sizing, max_loads }
+import ./dispatch { Sizing, fills_trucks, is_huge, max_loads }
 import ./drafts { has_no_delay, has_no_load_over, is_draft, is_timing_of, smaller_loads_stay_fresh }
 import ./improve
 import ./job { Job, Volume }
@@ -22,7 +22,7 @@ pub fn plan(job: Job, effort: Int = improve.default_effort) -> Verdict {
   claim terminates
   claim never panics except [Time.plus, Time.minus]
   claim if succeeds { result.job == job and is_well_timed(result) }
-  claim if succeeds { result.loads.size <= max_loads }
+  claim if succeeds { result.loads.size <= max_loads } else { is_huge(job) }
 
   largest = dispatch.largest_load(job)
   fresh_load = dispatch.largest_fresh_load(job)
@@ -65,11 +65,16 @@ fn search(job: Job, max_load: Volume, effort: Int) -> Verdict? {
   claim never panics except [Time.plus, Time.minus]
   claim if result is some(found) { found.job == job and is_well_timed(found) }
   claim if result is some(found) { found.loads.size <= max_loads }
+  claim if result is none and fills_trucks(job, :full, max_load) { is_huge(job) }
 
   max_age = max(job.max_age, least_age(job, max_load))
   proof smaller_loads_stay_fresh(job, max_load, max_age)
   var drafts = List<List<Trip>>()
-  for sizing in Sizing.all {
+  for at, sizing in Sizing.all {
+    invariant if at > 0 and drafts.is_empty() and fills_trucks(job, :full, max_load) {
+      is_huge(job)
+    }
+
     invariant every trips in drafts {
       is_draft(job, trips, max_age)
         and has_no_load_over(trips, max_load)
