@@ -175,6 +175,7 @@ fn send_all(job: Job, trips: [Trip], max_age: Int, holds: [Time]) -> Pass {
   claim is_pass_of(job, trips, max_age, holds, result)
 
   var board = Board(job, max_age), loads = List<Load>()
+  loads.reserve(trips.size)
   var starts = List.filled(job.layers.size, Int.max_value())
   var ends = List.filled(job.layers.size, Time {})
   for at, trip in trips {
