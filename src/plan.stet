@@ -17,7 +17,8 @@ pub data TooManyLoads {}
 // The largest load, at the slowest rates and on the longest road, doesn't get this old.
 const longest_age = 1 << 41
 
-pub fn plan(job: Job, effort: Int = improve.default_effort) -> Verdict {
+// It reads no clock and draws no random seed, so a job always gets the same answer.
+pub fn plan(job: Job, effort: Int = improve.default_effort) -> Verdict uses nothing {
   // It always answers. The exception is a time that overflows 64 bits.
   claim terminates
   claim never panics except [Time.plus, Time.minus]

@@ -9,6 +9,7 @@ import os
 import random
 import re
 import subprocess
+from concurrent.futures import ThreadPoolExecutor
 from fractions import Fraction
 
 
@@ -198,13 +199,18 @@ def check(job):
     return result.returncode == 0
 
 
+def check_all(jobs):
+    with ThreadPoolExecutor(4) as pool:
+        return list(pool.map(check, jobs))
+
+
 # About the largest continuous pour that has been made, with enough trucks and with too few.
 assert check(pour([500] * 40, [8, 9, 10] * 60, 900, 60, 16, 90, 120))
 assert not check(pour([500] * 40, [8, 9, 10] * 10, 900, 60, 16, 90, 120))
 
 rng = random.Random(1)
-outcomes = [
-    check(pour(
+outcomes = check_all(
+    pour(
         layers=[rng.randint(5, 60) for _ in range(rng.randint(1, 6))],
         capacities=[rng.choice([6, 8, 10]) for _ in range(rng.randint(1, 10))],
         batching=rng.choice([25, 60, 90]),
@@ -213,14 +219,14 @@ outcomes = [
         age=rng.choice([30, 45, 90]),
         uncovered=rng.choice([90, 150, 240]),
         out=rng.randint(5, 35),
-    ))
+    )
     for _ in range(40)
-]
+)
 assert True in outcomes and False in outcomes
 
 # Pours with decimals in every field that allows them, which start at any time of day.
-outcomes = [
-    check(pour(
+outcomes = check_all(
+    pour(
         layers=[rng.randint(1, 4000) / 100 for _ in range(rng.randint(1, 5))],
         capacities=[rng.choice([5.75, 7.65, 9.05]) for _ in range(rng.randint(1, 10))],
         batching=rng.randint(2000, 9000) / 100,
@@ -231,9 +237,9 @@ outcomes = [
         out=rng.randint(0, 300) / 10,
         back=rng.randint(0, 300) / 10,
         start=f"{rng.randrange(24):02}:{rng.randrange(60):02}" + rng.choice(["", ":07"]),
-    ))
+    )
     for _ in range(40)
-]
+)
 assert True in outcomes and False in outcomes
 
 # The smallest pour, one that goes on for days, and one whose road alone is over the age limit.

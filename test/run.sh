@@ -34,5 +34,10 @@ expect_text err 'over 1,000,000 loads'
 expect_exit 2 "$PROGRAM" missing
 expect_text err 'no such file or folder'
 
+if [ -w /dev/full ]; then
+  expect_exit 3 sh -c '"$PROGRAM" "$1" > /dev/full' sh "$examples/footing.json"
+  expect_text err 'output was lost'
+fi
+
 expect_exit 0 "$PROGRAM" --help
 expect_text out usage
