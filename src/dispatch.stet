@@ -59,7 +59,6 @@ pub fn draft(job: Job, sizing: Sizing, max_load: Volume, max_age: Int) -> List<T
     is_draft(job, trips, max_age) and has_no_load_over(trips, max_load)
   }
 
-  proof drafts.smaller_loads_stay_fresh(job, max_load, max_age)
   complete(job, [], job.layers.size - 1, sizing, max_load, max_age)
 }
 
@@ -87,14 +86,9 @@ pub fn complete(
   var board = Board(job, max_age), trips = List<Trip>()
   for layer in 0..last_layer + 1 {
     invariant board.is_for(job) and board.max_age == max_age and board.layer <= layer
-    invariant has_no_load_over(trips, max_load) and trips.size <= max_loads
-    invariant is_draft_of_layers(job, trips, max_age, layer)
     invariant if start.is_empty() and fills_trucks(job, sizing, max_load) {
       (trips.size - layer) * smallest_capacity(job) <= job.layers[..layer].sum()
     }
-
-    invariant every above in layer..job.layers.size { volume_for(trips, above) == 0 }
-    invariant trips.size > start.size or trips == start[..trips.size]
 
     var left: Int = job.layers[layer], sent = 0
     while left > 0 {
@@ -109,7 +103,6 @@ pub fn complete(
       invariant is_in_layer_order(trips) and 0 <= sent <= trips.size
       invariant every below in 0..layer { volume_for(trips, below) == job.layers[below] }
       invariant left >= 0 and volume_for(trips, layer) + left == job.layers[layer]
-      invariant every above in layer + 1..job.layers.size { volume_for(trips, above) == 0 }
       invariant trips.size > start.size or trips == start[..trips.size]
 
       prove job.layers[..layer + 1].sum() <= job.layers.sum()

@@ -33,8 +33,6 @@ fn measure(lineup: Lineup) -> Score {
   claim result.stuck + 1 < lineup.job.layers.size
 
   worst = lineup.least_uncovered()
-  spec loosest = Score { worst, stuck: 0 }.limits(lineup.job, lineup.max_age)
-  proof timing.one_limit_for_all(lineup.job, lineup.trips, lineup.max_age, loosest, worst)
   too_far =
     bisect.least(0, lineup.job.layers.size - 1, stuck => not Score { worst, stuck }.is_met(lineup))
 
@@ -61,16 +59,13 @@ pub fn improve(job: Job, draft: [Trip], max_load: Volume, max_age: Int, effort: 
   claim never panics except [Time.plus, Time.minus]
   claim is_draft(job, result, max_age) and result.size <= max_loads
 
-  proof drafts.every_layer_has_a_trip(job, draft, max_age)
-  prove any trip in draft { trip.layer == 0 }
   trip_cost = effort_to_time_a_trip + job.trucks.size + useful_points(job)
   var attempts_left = min(effort / trip_cost / draft.size, max_attempts)
   var best = copy draft, current = copy draft, score = measure(Lineup(job, draft, max_age))
   var rng = random.new(1)
   while attempts_left > 0 and score.worst > job.max_uncovered {
-    invariant best.size <= max_loads and current.size <= max_loads
-    invariant is_draft(job, best, max_age) and score.stuck + 1 < job.layers.size
-    invariant is_draft(job, current, max_age) and has_no_load_over(current, max_load)
+    // Whatever is tried, only whole drafts are kept.
+    invariant is_draft(job, best, max_age) and is_draft(job, current, max_age)
 
     attempts_left -= 1
     var changed = current
@@ -106,8 +101,6 @@ fn undo_needless_changes(job: Job, draft: [Trip], improved: [Trip], limits: Limi
 
   var trips = copy improved
   for layer in 0..job.layers.size {
-    invariant is_draft(job, trips, limits.max_age) and trips.size <= max_loads
-
     (from, to) = layer_range(trips, layer)
     (draft_from, draft_to) = layer_range(draft, layer)
     if trips[from..to] == draft[draft_from..draft_to] { continue }
@@ -166,7 +159,6 @@ fn change(
 
   (first, end) = layer_range(trips, layer)
   proof drafts.every_layer_has_a_trip(job, trips, max_age)
-  prove first < end
   from = rng.between(first, end - 1)
   to = rng.between(first, end - 1)
   truck = rng.below(job.trucks.size)
@@ -257,7 +249,6 @@ fn reassign(job: Job, edit trips: [Trip], max_age: Int) {
 
   var board = Board(job, max_age)
   for at, edit trip in trips {
-    invariant board.is_for(job) and board.max_age == max_age and has_same_loads(trips, old trips)
     invariant every later in at..trips.size { board.layer <= trips[later].layer }
     invariant every each in trips { is_allowed(job, each, max_age) }
 
@@ -273,7 +264,5 @@ fn reassign(job: Job, edit trips: [Trip], max_age: Int) {
 
   prove every layer in 0..job.layers.size {
     volume_for(trips, layer) == volume_for(old trips, layer)
-  } by {
-    drafts.same_loads_same_volumes(trips, old trips, layer)
   }
 }

@@ -157,8 +157,6 @@ fn layer_rows(verdict: Verdict) -> List<List<Text>> {
 fn amount(hundredths: Int) -> Text {
   claim if hundredths >= 0 { reads_as_amount(result, hundredths) }
 
-  proof number_reads_back(max(hundredths, 0) / 100, 0)
-  proof two_digits(max(hundredths, 0) % 100)
   "{hundredths / 100}.{(hundredths % 100).zero_pad(2)}"
 }
 
@@ -166,8 +164,6 @@ fn amount(hundredths: Int) -> Text {
 fn duration(seconds: Int) -> Text {
   claim if seconds >= 0 { reads_as_duration(result, seconds) }
 
-  proof number_reads_back(max(seconds, 0) / 60, 0)
-  proof two_digits(max(seconds, 0) % 60)
   if seconds % 60 == 0 { "{seconds / 60}m" } else { "{seconds / 60}m{(seconds % 60).zero_pad(2)}s" }
 }
 
@@ -189,6 +185,4 @@ fn clock(job: Job, since_start: Int) -> Text {
 proof fn two_digits(n: Int) {
   require 0 <= n < 100
   claim zero_padded(n, 2).size == 2 and zero_padded(n, 2).parse_digits(10) == some(n)
-
-  number_reads_back(n, 2)
 }

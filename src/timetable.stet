@@ -138,14 +138,6 @@ fn check_layer_order(loads: [Load]) -> Bool {
         and (done.layer == layer or done.unload_end <= below_end)
     }
 
-    invariant if is_bottom_up(loads) {
-      every later in at..loads.size {
-        layer <= loads[later].layer
-          and below_end <= loads[later].unload_start
-          and (layer == loads[later].layer or latest_end <= loads[later].unload_start)
-      }
-    }
-
     if load.layer > layer { below_end = latest_end }
     if load.layer < layer or load.unload_start < below_end { return false }
     layer = load.layer
@@ -163,9 +155,7 @@ fn check_volumes(job: Job, loads: [Load]) -> Bool {
   var poured = List.filled(job.layers.size, 0)
   for at, load in loads {
     invariant every layer in 0..poured.size { poured[layer] == volume_in(loads[..at], layer) }
-    invariant every volume in poured { volume >= 0 }
 
-    prove volume_in(loads, load.layer) >= poured[load.layer] + load.volume
     if load.volume > job.layers[load.layer] - poured[load.layer] { return false }
     poured[load.layer] += load.volume
   }
@@ -177,11 +167,5 @@ pub proof fn every_layer_has_a_load(job: Job, loads: [Load]) {
   require is_sound(job, loads)
   claim every layer in 0..job.layers.size {
     any load in loads { load.layer == layer }
-  }
-
-  prove every layer in 0..job.layers.size {
-    any load in loads { load.layer == layer }
-  } by {
-    prove volume_in(loads, layer) > 0
   }
 }

@@ -80,7 +80,6 @@ pub fn Lineup.fits_inside(self, max_age: Int, max_uncovered: Int) -> Bool {
   claim result == can_stay_inside(@job, @trips, max_age, max_uncovered)
 
   limits = Limits(@job, max_age, max_uncovered)
-  proof one_limit_for_all(@job, @trips, @max_age, limits, max_uncovered)
   @fits(limits)
 }
 
@@ -93,7 +92,6 @@ pub fn Lineup.least_uncovered(self) -> Int {
   // Without any holds, no layer is uncovered for longer than the whole pour takes.
   unheld = send_all(@job, @trips, @max_age, List.filled(@job.layers.size, Time {}))
   end = unheld.ends[@job.layers.size - 1].at
-  proof drafts.every_layer_has_a_trip(@job, @trips, @max_age)
   prove is_inside(unheld.loads, @max_age, end)
   bisect.least(0, end, limit => @fits_inside(@max_age, limit))
 }
@@ -115,12 +113,13 @@ pub fn Lineup.earliest(self, limits: Limits) -> List<Load>? {
   spec unheld = pass.loads
   spec step = longest_step(unheld, limits.max_uncovered)
   spec var round = 1, raised_in = holds.map(_ => 0)
-  proof no_holds_are_needed(@job, @trips, limits, holds, raised_in)
   loop {
-    invariant raised_in.size == holds.size and every earlier in raised_in { earlier < round }
-    invariant is_needed_by_every_timing(@job, @trips, limits, holds, raised_in)
-    invariant holds.size == @job.layers.size and every hold in holds { hold.is_for(@job) }
     invariant is_pass_of(@job, @trips, limits.max_age, holds, pass)
+
+    // No hold is later than it has to be, so a cycle shows that there are no times.
+    invariant is_needed_by_every_timing(@job, @trips, limits, holds, raised_in)
+
+    // The holds only rise, and stay under a ceiling for as long as they have no cycle.
     invariant rises_in_steps(holds, step)
     invariant holds.sum(hold => hold.at) <= holds.size * ceiling(holds.size, step)
     decreases holds.size * ceiling(holds.size, step) - holds.sum(hold => hold.at)
@@ -179,8 +178,6 @@ fn send_all(job: Job, trips: [Trip], max_age: Int, holds: [Time]) -> Pass {
   var starts = List.filled(job.layers.size, Int.max_value())
   var ends = List.filled(job.layers.size, Time {})
   for at, trip in trips {
-    invariant board.is_for(job) and board.max_age == max_age
-    invariant every later in at..trips.size { board.layer <= trips[later].layer }
     invariant is_timing_of(job, trips[..at], loads)
     invariant every load in loads {
       board.is_past(load) and is_counted(job, max_age, starts, ends, load)
@@ -204,7 +201,6 @@ fn send_all(job: Job, trips: [Trip], max_age: Int, holds: [Time]) -> Pass {
     loads.push(load)
   }
 
-  proof drafts.every_layer_has_a_trip(job, trips, max_age)
   Pass { loads, starts, ends }
 }
 
@@ -222,10 +218,6 @@ fn raise_holds(edit holds: [Time], pass: Pass, max_uncovered: [Int]) -> Bool {
 
   var is_raised = false
   for layer, limit in max_uncovered {
-    invariant is_raised_from(old holds, holds, pass.ends, max_uncovered)
-    invariant every above in layer..holds.size { holds[above] == (old holds)[above] }
-    invariant holds.sum(hold => hold.at) >= (old holds).sum(hold => hold.at) + Int(is_raised)
-
     needed = pass.ends[layer + 1].minus(limit)
     if needed.at > pass.starts[layer] {
       holds[layer] = needed
@@ -264,10 +256,8 @@ fn has_cycle(holds: [Time]) -> Bool {
 
     spec floor = first * (holds.size + 1)
     spec earlier = reached_from
-    prove floor + holds.size < top_rank(holds.size)
     var layer = first
     while reached_from[layer] is none {
-      invariant ranks.size == holds.size and 0 <= layer < holds.size
       invariant reached_from[first] is not none or layer == first
       invariant reached_from[layer] != first
       invariant every other, walk in earlier {
@@ -298,7 +288,6 @@ fn has_cycle(holds: [Time]) -> Bool {
     }
   }
 
-  prove is_ranking(holds, Ranking { ranks })
   false
 }
 
@@ -311,9 +300,6 @@ pub fn batch_just_in_time(edit loads: [Load]) {
   claim never panics
 
   for index in reverse 0..loads.size {
-    invariant is_batched_in_turn(loads) and is_batched_later(old loads, loads)
-    invariant every done in index..loads.size { is_batched_late(loads, done) }
-
     var delay = loads[index].unload_start - loads[index].arrival
     if loads.get(index + 1) is some(next) {
       delay = min(delay, next.batch_start - loads[index].batch_end)

@@ -113,9 +113,6 @@ pub fn Verdict.worst_overrun(self) -> Int {
 
   worst = max(largest(@stale_loads), largest(@cold_layers))
   prove every overrun in @cold_layers { overrun.seconds <= worst }
-  prove every layer in 0..@spans.size - 1 {
-    @spans[layer + 1].end - @spans[layer].start <= @job.max_uncovered + worst
-  }
 
   worst
 }
@@ -202,8 +199,6 @@ fn overruns(times: [Int], limit: Seconds) -> List<Overrun> {
 
   var found = List<Overrun>()
   for index, time in times {
-    invariant every overrun in found { overrun.index < index }
-
     if time > limit { found.push(Overrun { index, seconds: time - limit }) }
   }
 

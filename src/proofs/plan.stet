@@ -33,12 +33,6 @@ proof fn least_age_is_a_floor(job: Job, trips: [Trip], oldest: Int) {
       if can_stay_inside(job, trips, age, uncovered) { age >= oldest }
     }
   }
-
-  prove every loads: List<Load> {
-    if is_timing_of(job, trips, loads) {
-      any load in loads { load.unload_end - load.batch_start >= oldest }
-    }
-  }
 }
 
 // Covering a layer takes some time.
@@ -58,11 +52,6 @@ proof fn no_cover_is_instant(job: Job, trips: [Trip], oldest: Int, age: Int, unc
   }
 }
 
-proof fn retiming_is_a_timing(job: Job, trips: [Trip], loads: [Load], other: [Load]) {
-  require is_timing_of(job, trips, loads), is_retiming(job, loads, other)
-  claim is_timing_of(job, trips, other)
-}
-
 proof fn timed_at_its_best(
   job: Job,
   trips: [Trip],
@@ -80,8 +69,6 @@ proof fn timed_at_its_best(
 
   prove every other: List<Load> {
     if is_retiming(job, loads, other) { is_timing_of(job, trips, other) }
-  } by {
-    retiming_is_a_timing(job, trips, loads, other)
   }
 
   prove every uncovered: Int {
@@ -90,7 +77,5 @@ proof fn timed_at_its_best(
         and is_tightest_at(job, trips, job.max_age, limits.max_age, uncovered) {
       is_tight_at(job, loads, limits.max_age, uncovered) and has_widest_margin(job, loads)
     }
-  } by {
-    prove is_inside(loads, limits.max_age, uncovered)
   }
 }

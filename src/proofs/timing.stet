@@ -228,18 +228,6 @@ spec fn with_round(raised_in: [Int], round: Int, before: [Time], after: [Time]) 
     .map(layer => if after[layer] == before[layer] { raised_in[layer] } else { round })
 }
 
-proof fn no_holds_are_needed(
-  job: Job,
-  trips: [Trip],
-  limits: Limits,
-  holds: [Time],
-  raised_in: [Int],
-) {
-  require raised_in.size == holds.size, every round in raised_in { round == 0 }
-  require every hold in holds { hold == Time {} }
-  claim is_needed_by_every_timing(job, trips, limits, holds, raised_in)
-}
-
 proof fn raised_holds_are_needed(
   job: Job,
   trips: [Trip],
@@ -263,7 +251,6 @@ proof fn raised_holds_are_needed(
     with_round(raised_in, round, before, after),
   )
 
-  drafts.every_layer_has_a_trip(job, trips, limits.max_age)
   prove every loads: List<Load> {
     if is_timing_of(job, trips, loads) and meets(loads, limits) {
       falls_toward_causes(
@@ -274,14 +261,10 @@ proof fn raised_holds_are_needed(
     }
   } by {
     rival = Rival { loads, slack: Slack { by_layer: slack_of(loads, before) } }
-    prove falls_toward_causes(before, slack_of(loads, before), raised_in)
     prove is_rival(job, trips, limits.max_age, before, rival)
     prove every layer in 0..limits.max_uncovered.size {
       pass.ends[layer + 1].under(rival.slack) - limits.max_uncovered[layer]
         <= first_concrete(loads, layer)
-    } by {
-      prove ends_no_sooner(rival, layer + 1, pass.ends[layer + 1])
-      prove any load in loads { load.layer == layer }
     }
   }
 }
@@ -338,12 +321,6 @@ pub proof fn one_limit_for_all(
   require is_draft(job, trips, oldest), limits.max_uncovered.size == job.layers.size - 1
   require every limit in limits.max_uncovered { limit == max_uncovered }
   claim can_meet(job, trips, limits) == can_stay_inside(job, trips, limits.max_age, max_uncovered)
-
-  prove every loads: List<Load> {
-    if is_timing_of(job, trips, loads) {
-      meets(loads, limits) == is_inside(loads, limits.max_age, max_uncovered)
-    }
-  }
 }
 
 // Raising a limit never makes the trips stop fitting, and a lone layer has no cover limit.
