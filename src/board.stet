@@ -1,6 +1,6 @@
 // The dispatcher's board: when the plant, each truck and each point will next be free, as loads
 // are sent out one after another.
-import ./drafts { is_allowed, is_run_of, has_no_delay }
+import ./drafts { has_no_delay, is_allowed, is_run_of }
 import ./job { Job, Volume }
 import ./timetable { Load, is_clear_of, is_laid_after }
 

@@ -3,7 +3,7 @@ part proofs/drafts
 
 import ./board { Trip, least_age, useful_points }
 import ./job { Job, Volume }
-import ./timetable { Load, is_bottom_up, is_one_at_a_time, is_sound, volume_in }
+import ./timetable { Load, is_bottom_up, is_one_at_a_time, is_sound }
 
 // The trips fill every layer exactly, from the bottom up, with loads that can stay fresh.
 pub spec fn is_draft(job: Job, trips: [Trip], max_age: Int) -> Bool {

@@ -9,14 +9,14 @@ import ./drafts {
   is_layer_range, volume_for,
 }
 import ./job { Job, Volume }
-import ./timing { Limits, Lineup, can_meet }
+import ./timing { Limits, Lineup }
 
-type NonNegative = Int where it >= 0
+type CoverTime = Int where it >= 0
 
 // How well a sequence of trips does. Every layer can be covered in `worst` seconds, and those below
 // `stuck` in a second less. Without `stuck`, mending one of several equally bad layers wouldn't
 // count as progress.
-data Score { worst: NonNegative, stuck: Size }
+data Score { worst: CoverTime, stuck: Size }
 
 fn Score.limits(self, job: Job, max_age: Int) -> Limits {
   max_uncovered =

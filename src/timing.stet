@@ -7,10 +7,10 @@ part proofs/timing
 
 import ./bisect
 import ./board { Board, Slack, Time, Trip }
-import ./drafts { has_no_delay, is_draft, is_run_of, is_timing_of }
+import ./drafts { has_no_delay, is_draft, is_timing_of }
 import ./job { Job }
 import ./margins { is_inside }
-import ./timetable { Load, is_bottom_up, is_one_at_a_time }
+import ./timetable { Load }
 
 // What the search is aiming for, which may be tighter or looser than the job's own limits.
 pub data Limits {
@@ -39,10 +39,12 @@ pub spec fn meets(loads: [Load], limits: Limits) -> Bool {
     }
 }
 
+// Some times for the trips meet the limits.
 pub spec fn can_meet(job: Job, trips: [Trip], limits: Limits) -> Bool {
   any loads: List<Load> { is_timing_of(job, trips, loads) and meets(loads, limits) }
 }
 
+// The same, with one limit for every layer.
 pub spec fn can_stay_inside(job: Job, trips: [Trip], max_age: Int, max_uncovered: Int) -> Bool {
   opaque
   any loads: List<Load> {
@@ -79,8 +81,7 @@ pub fn Lineup.fits_inside(self, max_age: Int, max_uncovered: Int) -> Bool {
   claim never panics except [Time.plus, Time.minus]
   claim result == can_stay_inside(@job, @trips, max_age, max_uncovered)
 
-  limits = Limits(@job, max_age, max_uncovered)
-  @fits(limits)
+  @fits(Limits(@job, max_age, max_uncovered))
 }
 
 // The tightest limit on being uncovered that these trips can meet for every layer.
@@ -143,29 +144,6 @@ pub fn Lineup.earliest(self, limits: Limits) -> List<Load>? {
 
 // Times for the trips, with when each layer gets its first concrete and when it's finished.
 data Pass { loads: List<Load>, starts: List<Int>, ends: List<Time> }
-
-spec fn is_pass_of(job: Job, trips: [Trip], max_age: Int, holds: [Time], pass: Pass) -> Bool {
-  is_timing_of(job, trips, pass.loads)
-    and pass.starts.size == pass.ends.size == holds.size == job.layers.size
-    and (every load in pass.loads { is_counted(job, max_age, pass.starts, pass.ends, load) })
-    and (every layer, end in pass.ends {
-      end.is_for(job) and pass.starts[layer] >= holds[layer].at
-    })
-    // No other timing can finish a layer sooner.
-    and every rival: Rival {
-      if is_rival(job, trips, max_age, holds, rival) {
-        every layer, end in pass.ends { ends_no_sooner(rival, layer, end) }
-      }
-    }
-}
-
-spec fn is_counted(job: Job, max_age: Int, starts: [Int], ends: [Time], load: Load) -> Bool {
-  has_no_delay(job, load)
-    and load.unload_end - load.batch_start <= max_age
-    and load.layer < starts.size == ends.size
-    and starts[load.layer] <= load.unload_start
-    and load.unload_end <= ends[load.layer].at
-}
 
 // Sends each trip out as early as it can go, but starts no layer before its hold.
 fn send_all(job: Job, trips: [Trip], max_age: Int, holds: [Time]) -> Pass {
@@ -246,36 +224,13 @@ fn has_cycle(holds: [Time]) -> Bool {
   spec var ranks = holds.map(_ => 0)
   var reached_from: List<Int?> = List.filled(holds.size, none)
   for first in 0..holds.size {
-    invariant ranks.size == holds.size
-    invariant every layer in 0..first { reached_from[layer] is not none }
-    invariant every layer, walk in reached_from {
-      if walk is some(from) {
-        from < first and is_walked(holds, reached_from, ranks, layer, first * (holds.size + 1))
-      }
-    }
+    invariant has_walked_up_to(holds, reached_from, ranks, first)
 
     spec floor = first * (holds.size + 1)
     spec earlier = reached_from
     var layer = first
     while reached_from[layer] is none {
-      invariant reached_from[first] is not none or layer == first
-      invariant reached_from[layer] != first
-      invariant every other, walk in earlier {
-        if walk is not none {
-          reached_from[other] == walk and is_walked(holds, earlier, ranks, other, floor)
-        } else {
-          reached_from[other] is none or reached_from[other] == first
-        }
-      }
-
-      invariant every other, walk in reached_from {
-        if walk == first {
-          floor + unreached(reached_from) < ranks[other] <= floor + holds.size
-            and holds[other].held_by is some(cause)
-            and (cause == layer or (reached_from[cause] == first and ranks[cause] < ranks[other]))
-        }
-      }
-
+      invariant is_mid_walk(holds, earlier, reached_from, ranks, first, layer)
       decreases unreached(reached_from)
 
       spec ranks = ranks.with_item_at(layer, floor + unreached(reached_from))
@@ -323,29 +278,4 @@ spec fn is_batched_late(loads: [Load], index: Int) -> Bool {
 
   loads[index].arrival == loads[index].unload_start
     or (index + 1 < loads.size and loads[index].batch_end == loads[index + 1].batch_start)
-}
-
-spec fn is_batched_in_turn(loads: [Load]) -> Bool {
-  (every load in loads {
-    0 <= load.batch_start < load.batch_end <= load.arrival <= load.unload_start
-  })
-    and every later in 0..loads.size {
-      every earlier in 0..later { loads[earlier].batch_end <= loads[later].batch_start }
-    }
-}
-
-// Each load's batching and its drive out have moved later together, and nothing else has changed.
-spec fn is_batched_later(before: [Load], after: [Load]) -> Bool {
-  after.size == before.size and every at, load in after {
-    delay = load.batch_start - before[at].batch_start
-    delay >= 0
-      and load.batch_end == before[at].batch_end + delay
-      and load.arrival == before[at].arrival + delay
-      and load == Load {
-        ..before[at],
-        batch_start: load.batch_start,
-        batch_end: load.batch_end,
-        arrival: load.arrival,
-      }
-  }
 }

@@ -8,6 +8,30 @@
 // That can't be so all the way round a cycle.
 part of timing
 
+// What `send_all` returns for these holds.
+spec fn is_pass_of(job: Job, trips: [Trip], max_age: Int, holds: [Time], pass: Pass) -> Bool {
+  is_timing_of(job, trips, pass.loads)
+    and pass.starts.size == pass.ends.size == holds.size == job.layers.size
+    and (every load in pass.loads { is_counted(job, max_age, pass.starts, pass.ends, load) })
+    and (every layer, end in pass.ends {
+      end.is_for(job) and pass.starts[layer] >= holds[layer].at
+    })
+    // No other timing can finish a layer sooner.
+    and every rival: Rival {
+      if is_rival(job, trips, max_age, holds, rival) {
+        every layer, end in pass.ends { ends_no_sooner(rival, layer, end) }
+      }
+    }
+}
+
+spec fn is_counted(job: Job, max_age: Int, starts: [Int], ends: [Time], load: Load) -> Bool {
+  has_no_delay(job, load)
+    and load.unload_end - load.batch_start <= max_age
+    and load.layer < starts.size == ends.size
+    and starts[load.layer] <= load.unload_start
+    and load.unload_end <= ends[load.layer].at
+}
+
 // Another timing of the same trips, which starts each layer at least `slack` after its hold.
 spec data Rival { loads: List<Load>, slack: Slack }
 
@@ -141,6 +165,50 @@ spec fn is_walked(
     and is_ranked(holds, ranks, layer)
     and ranks[layer] < limit
     and if holds[layer].held_by is some(cause) { reached_from[cause] is not none } else { true }
+}
+
+// The walks of `has_cycle` from the layers below `first` are over.
+spec fn has_walked_up_to(holds: [Time], reached_from: [Int?], ranks: [Int], first: Int) -> Bool {
+  ranks.size == holds.size == reached_from.size
+    and first <= holds.size
+    and (every layer in 0..first { reached_from[layer] is not none })
+    and every layer, walk in reached_from {
+      if walk is some(from) {
+        from < first and is_walked(holds, reached_from, ranks, layer, first * (holds.size + 1))
+      }
+    }
+}
+
+// The walk from `first` has come to `layer`, and has left the `earlier` walks as they were.
+spec fn is_mid_walk(
+  holds: [Time],
+  earlier: [Int?],
+  reached_from: [Int?],
+  ranks: [Int],
+  first: Int,
+  layer: Int,
+) -> Bool {
+  floor = first * (holds.size + 1)
+  ranks.size == holds.size == reached_from.size == earlier.size
+    and 0 <= first < holds.size
+    and 0 <= layer < holds.size
+    and (reached_from[first] is not none or layer == first)
+    and reached_from[layer] != first
+    and (every other, walk in earlier {
+      if walk is not none {
+        reached_from[other] == walk and is_walked(holds, earlier, ranks, other, floor)
+      } else {
+        reached_from[other] is none or reached_from[other] == first
+      }
+    })
+    and every other, walk in reached_from {
+      if walk == first {
+        floor + unreached(reached_from) < ranks[other] <= floor + holds.size
+          and holds[other].held_by is some(cause)
+          and cause < holds.size
+          and (cause == layer or (reached_from[cause] == first and ranks[cause] < ranks[other]))
+      }
+    }
 }
 
 spec fn unreached(reached_from: [Int?]) -> Int { reached_from.count(walk => walk is none) }
@@ -341,4 +409,30 @@ pub proof fn looser_limits_fit(
   require looser_age >= age, looser_uncovered >= uncovered or job.layers.size == 1
 
   claim can_stay_inside(job, trips, looser_age, looser_uncovered)
+}
+
+// What `batch_just_in_time` needs, and keeps true.
+spec fn is_batched_in_turn(loads: [Load]) -> Bool {
+  (every load in loads {
+    0 <= load.batch_start < load.batch_end <= load.arrival <= load.unload_start
+  })
+    and every later in 0..loads.size {
+      every earlier in 0..later { loads[earlier].batch_end <= loads[later].batch_start }
+    }
+}
+
+// Each load's batching and its drive out have moved later together, and nothing else has changed.
+spec fn is_batched_later(before: [Load], after: [Load]) -> Bool {
+  after.size == before.size and every at, load in after {
+    delay = load.batch_start - before[at].batch_start
+    delay >= 0
+      and load.batch_end == before[at].batch_end + delay
+      and load.arrival == before[at].arrival + delay
+      and load == Load {
+        ..before[at],
+        batch_start: load.batch_start,
+        batch_end: load.batch_end,
+        arrival: load.arrival,
+      }
+  }
 }
