@@ -29,8 +29,9 @@
 - Full trucks are preferred. Trucks go part full if a full load would go stale, or if that gets a
   layer covered in time.
 - For the loads that it chose, a workable timetable stays as far inside both limits as it can, even
-  if the pour ends later for it. Trucks wait empty at the plant, and stand in line only where the
-  plant has to work ahead.
+  if the pour ends later for it. The margin from the nearer limit comes first, and the other is then
+  made as wide as that allows.
+- Trucks wait empty at the plant, and stand in line only where the plant has to work ahead.
 - The closest failing schedule keeps the worst overrun small. If the age limit cuts the loads down,
   it's either fresh part loads or stale full ones, whichever misses by less.
 - If full loads can meet the age limit, raising the cover limit by the worst reported overrun makes

@@ -54,18 +54,49 @@ A pour of 2,000 loads in 40 layers takes a second or less. Reporting a failure g
 hundreds of layers: 1,000 failing layers took about 45 seconds.
 
 ## What's proved, and what's tested
-**Checked on every run,** by a check that's proved to let nothing else through (src/timetable.stet).
-If the search ever broke one of these, the program would stop without printing a timetable.
+The proofs start at the pour as it was read from the file, and end at the text that's handed to
+standard output.
+
+**Every timetable can be driven and poured** (src/timetable.stet). The search is proved to make
+no other kind, and each one is also checked on every run.
 - The plant, each truck and each unloading point handle one load at a time.
 - Each layer gets exactly its volume, from the bottom up, and no truck is overfilled.
 - Nothing is batched, driven or unloaded faster than the input allows.
 
-**Proved** (src/verdict.stet):
+**The verdict is right** (src/verdict.stet).
 - A timetable is judged workable exactly when every load is discharged within the age limit and
   every layer is covered in time.
-- The loads and layers that are judged to fail are exactly those over a limit, and each overrun is
-  exact.
+- The loads and layers that are judged to fail are exactly those over a limit. Each is named once,
+  and its overrun is exact. So is the worst overrun, which decides between fresh part loads and
+  stale full ones.
 
-**Only tested:** reading the file, printing the verdict, the exit codes, and how good the search is.
-The times are compared with a plain solver, the search with brute force on tiny pours, and the
-printed output with a separate checker.
+**The times are the best for the loads that were chosen** (src/plan.stet, src/margins.stet). That
+means the same volumes, trucks and points, batched in the same order.
+- If any times would make those loads workable, the timetable is workable.
+- No other times stay further from the nearer limit than a workable timetable's do. Nor could its
+  oldest load be fresher without a slower cover, or its slowest cover quicker without an older load.
+- No stage of a trip takes longer than the input says. A truck stands in line only if the plant went
+  straight on from its load to the next.
+
+**It answers** (src/plan.stet, src/report.stet).
+- The search and the wording of the report always end. The proof doesn't say how soon.
+- Neither can panic, unless a time overflows 64 bits or memory runs out.
+- No timetable has over 1,000,000 loads. A pour is refused as too large only if the smallest truck
+  couldn't carry it in that many, less one for each layer.
+
+**What's printed follows the verdict** (src/main.stet, src/report.stet, src/reading.stet).
+- The output begins with "Workable" and the exit code is 0 exactly when the timetable is workable.
+  Otherwise it begins with "No workable schedule", and the code is 1. The exceptions are help, input
+  that can't be used (2, with no output) and lost output (3).
+- Each load and layer that fails gets a line with its number and its overrun, and no other does.
+- Each cell of both tables reads back as the checked timetable's figure.
+
+**Only tested:**
+- Reading the file, including its units, its limits and the refusal of duplicate truck names.
+- The tables' headings and alignment, the figures in a workable heading, the rest of a failure's
+  line, and the note on load sizes. test/printed_timetables.py checks every printed line against
+  the input, and shares no code with the program.
+- How well the loads are chosen, which is compared with brute force on tiny pours. That includes
+  the preference for full trucks, how close a failing schedule comes, and that raising the cover
+  limit by the reported overrun helps.
+- That no time overflows, which is tried with the largest numbers that a file may hold.
