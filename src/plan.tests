@@ -140,3 +140,22 @@ test "a load isn't left older than it need be because the cover can't improve" {
   expect_most_margin(verdict)
   expect_most_margin(quick_plan(random_job(11_795_773_596_076_043_093)))
 }
+
+test "a slow plant works ahead into the small trucks as well as the large" {
+  // Two layers take 90 minutes to mix, so most of the fleet has to be loaded before one begins.
+  job = Job {
+    layers: List.filled(21, 30_000),
+    trucks: fleet(List.filled(63, 800)),
+    batching_rate: 40_000,
+    unloading_rate: 6000,
+    points: 16,
+    to_site: 12 * 60,
+    to_plant: 13 * 60,
+    max_age: 90 * 60,
+    max_uncovered: 70 * 60,
+  }
+
+  expect quick_plan(job).is_workable()
+  mixed = fleet(List.filled_by(63, at => if at < 36 { 800 } else { 1000 }))
+  expect quick_plan(Job { ..job, trucks: mixed }).worst_overrun() == 0
+}
