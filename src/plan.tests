@@ -1,3 +1,4 @@
+import random
 import ./model { model_times }
 import ./samples { fleet, random_job, small_job }
 import ./verdict { uncovered_times }
@@ -158,4 +159,25 @@ test "a slow plant works ahead into the small trucks as well as the large" {
   expect quick_plan(job).is_workable()
   mixed = fleet(List.filled_by(63, at => if at < 36 { 800 } else { 1000 }))
   expect quick_plan(Job { ..job, trucks: mixed }).worst_overrun() == 0
+}
+
+// Larger trucks could carry the very same loads. The search isn't exhaustive, so it may lose the
+// time that one large load takes to batch and unload, but no more.
+test "swapping some trucks for larger ones makes no more than a near miss" {
+  var rng = random.new(u64(each(0..20)))
+  job = Job {
+    layers: List.filled(rng.between(3, 8), rng.between(15_000, 50_000)),
+    trucks: fleet(List.filled(rng.between(30, 70), 600)),
+    batching_rate: rng.between(15_000, 40_000),
+    unloading_rate: rng.between(3000, 6000),
+    points: rng.between(3, 16),
+    to_site: rng.between(300, 1200),
+    to_plant: rng.between(300, 1200),
+    max_age: 90 * 60,
+    max_uncovered: 0,
+  }
+
+  mixed = fleet(job.trucks.map(_ => 600 + 200 * rng.below(3)))
+  lost = quick_plan(Job { ..job, trucks: mixed }).worst_overrun() - quick_plan(job).worst_overrun()
+  expect lost <= job.batching_time(1000) + job.unloading_time(1000)
 }
