@@ -14,6 +14,21 @@ pub type Sizing =
   | full  // Fill each truck, and leave the remainder to the layer's last one.
   | even  // Share each layer out, so that all the points finish it together.
 
+// Which truck goes, if several are back in time.
+pub type Priority =
+  | largest     // The one that carries most of what's wanted, which takes the fewest loads.
+  | first_back  // They all take turns, so a slow plant can work ahead into the whole fleet.
+
+pub data Rule { sizing: Sizing, priority: Priority }
+
+// In order of preference, with the fullest trucks first.
+pub const rules: List<Rule> = [
+  Rule { sizing: :full, priority: :largest },
+  Rule { sizing: :full, priority: :first_back },
+  Rule { sizing: :even, priority: :largest },
+  Rule { sizing: :even, priority: :first_back },
+]
+
 // The largest load that the trucks and the layers allow.
 pub fn largest_load(job: Job) -> Volume {
   claim fills_trucks(job, :full, result)
@@ -50,16 +65,16 @@ pub spec fn fills_trucks(job: Job, sizing: Sizing, max_load: Int) -> Bool {
 }
 
 // Returns none if the pour would take more than `max_loads`.
-pub fn draft(job: Job, sizing: Sizing, max_load: Volume, max_age: Int) -> List<Trip>? {
+pub fn draft(job: Job, rule: Rule, max_load: Volume, max_age: Int) -> List<Trip>? {
   require least_age(job, max_load) <= max_age
-  claim if result is none and fills_trucks(job, sizing, max_load) { is_huge(job) }
+  claim if result is none and fills_trucks(job, rule.sizing, max_load) { is_huge(job) }
   claim never panics except [Time.plus, Time.minus]
   claim if result is some(trips) { trips.size <= max_loads }
   claim if result is some(trips) {
     is_draft(job, trips, max_age) and has_no_load_over(trips, max_load)
   }
 
-  complete(job, [], job.layers.size - 1, sizing, max_load, max_age)
+  complete(job, [], job.layers.size - 1, rule, max_load, max_age)
 }
 
 // The same, but it goes on from the trips in `start`, and stops once `last_layer` is full.
@@ -67,13 +82,13 @@ pub fn complete(
   job: Job,
   start: [Trip],
   last_layer: Size,
-  sizing: Sizing,
+  rule: Rule,
   max_load: Volume,
   max_age: Int,
 ) -> List<Trip>? {
   proved require last_layer < job.layers.size, can_stay_fresh_up_to(job, max_load, max_age)
   proved require is_start_of_draft(job, start, max_age), has_no_load_over(start, max_load)
-  claim if result is none and start.is_empty() and fills_trucks(job, sizing, max_load) {
+  claim if result is none and start.is_empty() and fills_trucks(job, rule.sizing, max_load) {
     is_huge(job)
   }
 
@@ -86,7 +101,7 @@ pub fn complete(
   var board = Board(job, max_age), trips = List<Trip>()
   for layer in 0..last_layer + 1 {
     invariant board.is_for(job) and board.max_age == max_age and board.layer <= layer
-    invariant if start.is_empty() and fills_trucks(job, sizing, max_load) {
+    invariant if start.is_empty() and fills_trucks(job, rule.sizing, max_load) {
       (trips.size - layer) * smallest_capacity(job) <= job.layers[..layer].sum()
     }
 
@@ -95,7 +110,7 @@ pub fn complete(
       invariant board.is_for(job) and board.max_age == max_age and board.layer <= layer
       invariant has_no_load_over(trips, max_load) and trips.size <= max_loads
       invariant every done in trips { is_allowed(job, done, max_age) and done.layer <= layer }
-      invariant if start.is_empty() and fills_trucks(job, sizing, max_load) {
+      invariant if start.is_empty() and fills_trucks(job, rule.sizing, max_load) {
         (trips.size - layer - Int(left == 0)) * smallest_capacity(job)
           <= job.layers[..layer + 1].sum() - left
       }
@@ -107,8 +122,13 @@ pub fn complete(
 
       prove job.layers[..layer + 1].sum() <= job.layers.sum()
       if trips.size == max_loads { return none }
-      trip = start.get(trips.size)
-        else next_trip(job, board, layer, wanted_volume(job, sizing, left, sent, max_load))
+      trip = start.get(trips.size) else next_trip(
+        job,
+        board,
+        rule.priority,
+        layer,
+        wanted_volume(job, rule.sizing, left, sent, max_load),
+      )
       prove can_follow(job, trips, trip, max_age)
       prove trip.layer == layer
       _ = board.send(job, trip)
@@ -134,18 +154,18 @@ fn wanted_volume(job: Job, sizing: Sizing, left: Volume, sent: Size, max_load: V
   }
 }
 
-fn next_trip(job: Job, board: Board, layer: Size, wanted: Volume) -> Trip {
+fn next_trip(job: Job, board: Board, priority: Priority, layer: Size, wanted: Volume) -> Trip {
   proved require board.is_for(job)
   claim never panics
 
-  truck = choose_truck(job, board, wanted)
+  truck = choose_truck(job, board, priority, wanted)
   volume = min(wanted, job.trucks[truck].capacity)
   Trip { layer, volume, truck, point: board.first_free_point() }
 }
 
-// Of the trucks that are back in time, the one that carries most of what's wanted, and then the
-// one that has stood longest. If none is in time, the first one back.
-fn choose_truck(job: Job, board: Board, wanted: Volume) -> Size {
+// Of the trucks that are back in time, the one with priority, and then the one that has stood
+// longest. If none is in time, the first one back.
+fn choose_truck(job: Job, board: Board, priority: Priority, wanted: Volume) -> Size {
   proved require board.is_for(job)
   claim never panics
   claim result < job.trucks.size
@@ -154,7 +174,11 @@ fn choose_truck(job: Job, board: Board, wanted: Volume) -> Size {
   var best = 0, best_rank = (Int.max_value(), 0, 0)
   for index, truck in job.trucks {
     back = board.back_at(index)
-    rank = (max(back, needed_at), -min(truck.capacity, wanted), back)
+    rank = match priority {
+      :largest => (max(back, needed_at), -min(truck.capacity, wanted), back)
+      :first_back => (back, 0, 0)
+    }
+
     if rank < best_rank {
       best = index
       best_rank = rank

@@ -1,8 +1,9 @@
 import ./samples { fleet, small_job }
 
 // Each trip's volume, truck and point.
-fn drafted(job: Job, sizing: Sizing) -> List<(Int, Int, Int)> {
-  trips = draft(job, sizing, largest_load(job), 1000) else panic("the job is small")
+fn drafted(job: Job, sizing: Sizing, priority: Priority = :largest) -> List<(Int, Int, Int)> {
+  rule = Rule { sizing, priority }
+  trips = draft(job, rule, largest_load(job), 1000) else panic("the job is small")
   trips.map(trip => (Int(trip.volume), Int(trip.truck), Int(trip.point)))
 }
 
@@ -19,6 +20,11 @@ test "even loads give each point the same share" {
 test "a small truck goes only when no large one is back in time" {
   job = Job { ..small_job(), layers: [24], trucks: fleet([4, 10, 10]) }
   expect drafted(job, :full) == [(10, 1, 0), (10, 2, 0), (4, 0, 0)]
+}
+
+test "with priority for the first one back, a small truck takes its turn" {
+  job = Job { ..small_job(), layers: [24], trucks: fleet([4, 10, 10]) }
+  expect drafted(job, :full, :first_back) == [(4, 0, 0), (10, 1, 0), (10, 2, 0)]
 }
 
 test "the age limit caps a load's size" {

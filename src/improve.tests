@@ -4,7 +4,8 @@ import ./samples { fleet, random_job, small_job }
 import ./verdict { Verdict }
 
 fn full_draft(job: Job) -> List<Trip> {
-  dispatch.draft(job, :full, dispatch.largest_load(job), job.max_age) else panic("the job is small")
+  rule = Rule { sizing: :full, priority: :largest }
+  dispatch.draft(job, rule, dispatch.largest_load(job), job.max_age) else panic("the job is small")
 }
 
 fn improved(job: Job, effort: Int) -> List<Trip> {

@@ -3,7 +3,7 @@ part proofs/plan
 
 import ./bisect
 import ./board { Time, Trip, least_age }
-import ./dispatch { Sizing, fills_trucks, is_huge, max_loads }
+import ./dispatch { fills_trucks, is_huge, max_loads }
 import ./drafts { has_no_delay, has_no_load_over, is_draft, is_timing_of, smaller_loads_stay_fresh }
 import ./improve
 import ./job { Job, Volume }
@@ -71,7 +71,7 @@ fn search(job: Job, max_load: Volume, effort: Int) -> Verdict? {
   max_age = max(job.max_age, least_age(job, max_load))
   proof smaller_loads_stay_fresh(job, max_load, max_age)
   var drafts = List<List<Trip>>()
-  for at, sizing in Sizing.all {
+  for at, rule in dispatch.rules {
     invariant if at > 0 and drafts.is_empty() and fills_trucks(job, :full, max_load) {
       is_huge(job)
     }
@@ -82,7 +82,7 @@ fn search(job: Job, max_load: Volume, effort: Int) -> Verdict? {
         and trips.size <= max_loads
     }
 
-    if dispatch.draft(job, sizing, max_load, max_age) is some(trips) { drafts.push(trips) }
+    if dispatch.draft(job, rule, max_load, max_age) is some(trips) { drafts.push(trips) }
   }
 
   // Of the drafts that work, the first has the fullest trucks.
