@@ -181,3 +181,20 @@ test "swapping some trucks for larger ones makes no more than a near miss" {
   lost = quick_plan(Job { ..job, trucks: mixed }).worst_overrun() - quick_plan(job).worst_overrun()
   expect lost <= job.batching_time(1000) + job.unloading_time(1000)
 }
+
+test "the closest schedule isn't passed over because its lesser overruns add up to more" {
+  job = Job {
+    layers: [2000, 1400, 1200, 1900, 1300, 1700, 1100],
+    trucks: fleet([800, 800, 800]),
+    batching_rate: 3000,
+    unloading_rate: 3000,
+    points: 1,
+    to_site: 25 * 60,
+    to_plant: 30 * 60,
+    max_age: 90 * 60,
+    max_uncovered: 106 * 60,
+  }
+
+  expect plan(job, effort: 10_000_000).is_workable()
+  expect plan(Job { ..job, max_uncovered: 90 * 60 }, effort: 10_000_000).worst_overrun() <= 16 * 60
+}
