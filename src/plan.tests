@@ -198,3 +198,23 @@ test "the closest schedule isn't passed over because its lesser overruns add up 
   expect plan(job, effort: 10_000_000).is_workable()
   expect plan(Job { ..job, max_uncovered: 90 * 60 }, effort: 10_000_000).worst_overrun() <= 16 * 60
 }
+
+test "raising the cover limit by a minute less than the reported overrun isn't enough" (seed: u64) {
+  var rng = random.new(seed)
+  job = Job {
+    layers: List.filled_by(rng.between(3, 8), _ => rng.between(1000, 3000)),
+    trucks: fleet(List.filled_by(rng.between(2, 5), _ => 600 + 200 * rng.below(3))),
+    batching_rate: rng.between(3000, 9000),
+    unloading_rate: rng.between(2000, 6000),
+    points: rng.between(1, 2),
+    to_site: rng.between(600, 1800),
+    to_plant: rng.between(600, 1800),
+    max_age: 90 * 60,
+    max_uncovered: rng.between(1800, 5400),
+  }
+
+  almost = job.max_uncovered + quick_plan(job).worst_overrun() - 60
+  if almost > job.max_uncovered {
+    expect not quick_plan(Job { ..job, max_uncovered: almost }).is_workable()
+  }
+}
