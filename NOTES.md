@@ -32,10 +32,11 @@
   if the pour ends later for it. The margin from the nearer limit comes first, and the other is then
   made as wide as that allows.
 - Trucks wait empty at the plant, and stand in line only where the plant has to work ahead.
-- The closest failing schedule keeps the worst overrun small. If the age limit cuts the loads down,
-  it's either fresh part loads or stale full ones, whichever misses by less.
+- The closest failing schedule has the least worst overrun that was found, to within a minute. If
+  the age limit cuts the loads down, it's either fresh part loads or stale full ones, whichever
+  misses by less.
 - If full loads can meet the age limit, raising the cover limit by the worst reported overrun makes
-  the pour workable.
+  the pour workable, and raising it by a minute less doesn't.
 - The same input always gives the same output.
 - Truck names that differ only in case or in surrounding spaces are refused as duplicates.
 - No number in the file may be above 1,000,000, which keeps the arithmetic from overflowing.

@@ -96,8 +96,11 @@ fn search(job: Job, max_load: Volume, effort: Int) -> Verdict? {
   reworked = improve.improve(job, draft, max_load, max_age, effort)
   if reworked == draft { return drafted }
 
-  // A rework that still fails may have put a sound layer over to gain seconds on a hopeless one.
+  // A rework that still fails may have put a sound layer over to gain seconds on a hopeless one. So
+  // the worst overrun decides only if the two differ by a minute or more.
   improved = schedule(job, reworked, max_age)
+  gain = drafted.worst_overrun() - improved.worst_overrun()
+  if gain.abs() >= 60 { return closer(drafted, improved) }
   if total(improved.cold_layers) < total(drafted.cold_layers) { improved } else { drafted }
 }
 
