@@ -4,6 +4,7 @@ import json
 import os
 import random
 import subprocess
+from concurrent.futures import ThreadPoolExecutor
 
 # Many times what a pour should take, so that a slow machine passes.
 TIME_LIMIT = 60
@@ -29,3 +30,18 @@ def check(layers, capacities, batching, uncovered):
 rng = random.Random(1)
 uneven = [rng.randint(10, 40) for _ in range(1000)]
 check(uneven, [8, 8, 6], batching=60, uncovered=60)
+
+# Each shape of tower, held up by its plant and then by its trucks.
+under_a_slab = [20] * 999 + [200]
+tapering = [30 - i // 50 for i in range(1000)]
+with ThreadPoolExecutor(4) as pool:
+    runs = [
+        pool.submit(check, layers, capacities, batching, uncovered=75)
+        for layers in ([20] * 1000, uneven, under_a_slab, tapering, tapering[::-1])
+        for capacities, batching in (([8] * 6, 20), ([8] * 3, 60))
+    ]
+    for run in runs:
+        run.result()
+
+# The time isn't saved by blaming sound layers. Only those just under the slab have to fail.
+assert check(under_a_slab, [8] * 6, batching=20, uncovered=90) <= 5
