@@ -35,6 +35,9 @@
 - The closest failing schedule has the least worst overrun that was found, to within a minute. If
   the age limit cuts the loads down, it's either fresh part loads or stale full ones, whichever
   misses by less.
+- A failing schedule's other layers are brought inside the limit, or near it, from the bottom up.
+  That work is limited to some seconds, so with many hundreds of layers the upper ones may miss by
+  more than they have to. The worst overrun is no larger for it.
 - If full loads can meet the age limit, raising the cover limit by the worst reported overrun makes
   the pour workable, and raising it by a minute less doesn't.
 - The same input always gives the same output.

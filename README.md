@@ -50,8 +50,8 @@ exactly (src/timing.stet). If a layer can't be covered in time, it tries other l
 for about a second (src/improve.stet). That isn't exhaustive, so a near miss doesn't show that no
 schedule exists.
 
-A pour of 2,000 loads in 40 layers takes a second or less. Reporting a failure gets slow with many
-hundreds of layers: 1,000 failing layers took about 45 seconds.
+A pour of 2,000 loads in 40 layers takes about a second if it fails. A failing one of 1,000 layers,
+or of nearly a million loads, can take 15 seconds or so.
 
 ## What's proved, and what's tested
 The proofs start at the pour as it was read from the file, and end at the text that's handed to

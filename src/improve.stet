@@ -45,6 +45,7 @@ pub const default_effort = 400_000_000
 const max_attempts = 200_000
 const effort_to_time_a_trip = 40
 const attempts_per_measure = 20
+const passes_per_attempt = 8
 
 // A change that gains nothing may add this many loads, in case the next change does gain.
 const spare_loads = 2
@@ -75,10 +76,13 @@ pub fn improve(job: Job, draft: [Trip], max_load: Volume, max_age: Int, effort: 
 
     reassign(job, edit changed, max_age)
     lineup = Lineup(job, changed, max_age)
-    if not score.is_met(lineup) { continue }
+    solution = lineup.solve(score.limits(job, max_age))
+    extra_attempts = Int(solution.passes) / passes_per_attempt
+    attempts_left -= extra_attempts
+    if solution.loads is none { continue }
     if Score { ..score, stuck: score.stuck + 1 }.is_met(lineup) {
       score = measure(lineup)
-      attempts_left -= attempts_per_measure
+      attempts_left -= attempts_per_measure * (1 + extra_attempts)
       best = changed
     } else if changed.size < best.size {
       best = changed

@@ -203,26 +203,78 @@ fn with_least_overrun(lineup: Lineup) -> Limits {
   var limits = Limits(job, lineup.max_age, worst)
   proof timing.one_limit_for_all(job, lineup.trips, lineup.max_age, limits, worst)
   prove worst > job.max_uncovered
-  for layer in 0..job.layers.size - 1 {
-    invariant limits.max_age == lineup.max_age and limits.max_uncovered.size == job.layers.size - 1
-    invariant can_meet(job, lineup.trips, limits)
-    invariant every limit in limits.max_uncovered { limit >= job.max_uncovered }
+  clear_layers(lineup, edit limits)
+  trim_overruns(lineup, edit limits)
+  limits
+}
 
-    cleared = limits.for_layer(layer, job.max_uncovered)
-    if lineup.fits(cleared) { limits = cleared }
+// The trips can meet the limits, which ask no more of any layer than the job does.
+spec fn is_fallback(lineup: Lineup, limits: Limits) -> Bool {
+  limits.max_age == lineup.max_age
+    and limits.max_uncovered.size == lineup.job.layers.size - 1
+    and can_meet(lineup.job, lineup.trips, limits)
+    and every limit in limits.max_uncovered { limit >= lineup.job.max_uncovered }
+}
+
+// Clearing and trimming stop once they've timed this many trips. 50 million take about a second.
+const clearing_effort = 250_000_000
+const trimming_effort = 50_000_000
+
+// Whether the trips can meet the limits. Each trip that it times is taken off `effort_left`.
+fn try_limits(lineup: Lineup, limits: Limits, edit effort_left: Size) -> Bool {
+  solution = lineup.solve(limits)
+  effort_left = Size.of(effort_left - i128(solution.passes) * lineup.trips.size) else 0
+  solution.loads is not none
+}
+
+// From the bottom up, gives the job's own limit to each layer that can meet it. To save work where
+// most can, it tries a run of layers at once, and a longer one after each success.
+fn clear_layers(lineup: Lineup, edit limits: Limits) {
+  proved require is_fallback(lineup, limits)
+  claim never panics except [Time.plus, Time.minus]
+  claim is_fallback(lineup, limits)
+
+  top = lineup.job.layers.size - 1
+  var first = 0, run = 1, effort_left: Size = clearing_effort
+  while first < top and effort_left > 0 {
+    invariant is_fallback(lineup, limits) and first >= 0 and run >= 1
+    decreases (top - first, run)
+
+    run = min(run, top - first)
+    cleared = limits.for_layers(first, first + run, lineup.job.max_uncovered)
+    if try_limits(lineup, cleared, edit effort_left) {
+      limits = cleared
+      first += run
+      run *= 2
+    } else if run > 1 {
+      run /= 2
+    } else {
+      first += 1
+    }
   }
+}
 
+// From the bottom up, gives each layer that's over the least limit that it can meet.
+fn trim_overruns(lineup: Lineup, edit limits: Limits) {
+  proved require is_fallback(lineup, limits)
+  claim never panics except [Time.plus, Time.minus]
+  claim is_fallback(lineup, limits)
+
+  job = lineup.job
+  var effort_left: Size = trimming_effort
   for layer in 0..job.layers.size - 1 {
-    invariant limits.max_age == lineup.max_age and limits.max_uncovered.size == job.layers.size - 1
-    invariant can_meet(job, lineup.trips, limits)
-    invariant every limit in limits.max_uncovered { limit >= job.max_uncovered }
+    invariant is_fallback(lineup, limits)
 
-    limits.max_uncovered[layer] = bisect.least(
+    if effort_left == 0 { return }
+    if limits.max_uncovered[layer] == job.max_uncovered { continue }
+    least = bisect.least(
       job.max_uncovered,
       limits.max_uncovered[layer],
-      limit => lineup.fits(limits.for_layer(layer, limit)),
+      limit => try_limits(lineup, limits.for_layers(layer, layer + 1, limit), edit effort_left),
     )
-  }
 
-  limits
+    // A proof can't follow the answers of a closure that edits, so this asks once more.
+    trimmed = limits.for_layers(layer, layer + 1, least)
+    if try_limits(lineup, trimmed, edit effort_left) { limits = trimmed }
+  }
 }

@@ -22,9 +22,10 @@ pub fn Limits.new(job: Job, max_age: Int, max_uncovered: Int) -> Limits {
   Limits { max_age, max_uncovered: List.filled(job.layers.size - 1, max_uncovered) }
 }
 
-pub fn Limits.for_layer(self, layer: Size, max_uncovered: Int) -> Limits {
+// Changes the limit of the layers from `first` up to, but not including, `end`.
+pub fn Limits.for_layers(self, first: Size, end: Size, max_uncovered: Int) -> Limits {
   var changed = self
-  changed.max_uncovered[layer] = max_uncovered
+  for layer in first..end { changed.max_uncovered[layer] = max_uncovered }
   changed
 }
 
@@ -98,19 +99,26 @@ pub fn Lineup.least_uncovered(self) -> Int {
 }
 
 // The earliest times that meet the limits, or none if no times do.
-pub fn Lineup.earliest(self, limits: Limits) -> List<Load>? {
+pub fn Lineup.earliest(self, limits: Limits) -> List<Load>? { @solve(limits).loads }
+
+// Each pass times every trip. A few are usually enough, but where each layer's hold delays the
+// next, it takes one for each layer.
+pub data Solution { loads: List<Load>?, passes: u32 }
+
+// Like `earliest`, for a caller that has to limit its work.
+pub fn Lineup.solve(self, limits: Limits) -> Solution {
   require limits.max_age >= @max_age, limits.max_uncovered.size == @job.layers.size - 1
   claim terminates
   claim never panics except [Time.plus, Time.minus]
-  claim if result is none { not can_meet(@job, @trips, limits) }
-  claim if result is some(loads) {
+  claim if result.loads is none { not can_meet(@job, @trips, limits) }
+  claim if result.loads is some(loads) {
     is_timing_of(@job, @trips, loads)
       and meets(loads, limits)
       and every load in loads { has_no_delay(@job, load) }
   }
 
   var holds = List.filled(@job.layers.size, Time {})
-  var pass = send_all(@job, @trips, limits.max_age, holds)
+  var pass = send_all(@job, @trips, limits.max_age, holds), passes = u32(1)
   spec unheld = pass.loads
   spec step = longest_step(unheld, limits.max_uncovered)
   spec var round = 1, raised_in = holds.map(_ => 0)
@@ -126,7 +134,10 @@ pub fn Lineup.earliest(self, limits: Limits) -> List<Load>? {
     decreases holds.size * ceiling(holds.size, step) - holds.sum(hold => hold.at)
 
     spec before = holds
-    if not raise_holds(edit holds, pass, limits.max_uncovered) { return take pass.loads }
+    if not raise_holds(edit holds, pass, limits.max_uncovered) {
+      return Solution { loads: take pass.loads, passes }
+    }
+
     prove is_rival(@job, @trips, limits.max_age, before, unheld_rival(unheld, before))
     proof still_rises_in_steps(unheld, before, holds, pass.ends, limits.max_uncovered)
     proof raised_holds_are_needed(@job, @trips, limits, before, holds, pass, raised_in, round)
@@ -134,11 +145,12 @@ pub fn Lineup.earliest(self, limits: Limits) -> List<Load>? {
     spec round += 1
     if has_cycle(holds) {
       proof a_cycle_rules_out_every_timing(@job, @trips, limits, holds, raised_in)
-      return none
+      return Solution { loads: none, passes }
     }
 
     proof ranked_holds_have_a_ceiling(holds, step)
     pass = send_all(@job, @trips, limits.max_age, holds)
+    passes = passes.saturating_add(1)
   }
 }
 

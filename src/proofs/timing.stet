@@ -1,4 +1,4 @@
-// Why the rounds of `Lineup.earliest` come to an end, and why it's right to give up at a cycle.
+// Why the rounds of `Lineup.solve` come to an end, and why it's right to give up at a cycle.
 //
 // Each round raises a hold. A hold is never more than one step above the hold that caused it, so
 // unless they cause each other in a cycle, none can rise above a ceiling.
