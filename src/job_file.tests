@@ -44,3 +44,9 @@ test complaint {
   `"batching_per_hour": 60,`, ""        => `"batching_per_hour": is needed`
   "06:00", "25:00"                      => `"start": must be a time of day, such as 09:30`
 }
+
+test "a character that can't be seen doesn't make a name" {
+  expect complaint("T4", `T1\u200e`).starts_with("two trucks are named")
+  expect complaint("T4", `T1\u200b`).starts_with("two trucks are named")
+  expect complaint("T4", `\u200b`) == `"trucks[3].name": can't be blank`
+}
