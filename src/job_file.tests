@@ -50,3 +50,38 @@ test "a character that can't be seen doesn't make a name" {
   expect complaint("T4", `T1\u200b`).starts_with("two trucks are named")
   expect complaint("T4", `\u200b`) == `"trucks[3].name": can't be blank`
 }
+
+// What a reader sees of a name in a table.
+fn as_seen(name: Text) -> List<Char> {
+  unicode.format_table([[name]], []).char_list().filter(c => unicode.char_width(c) > 0)
+}
+
+// As JSON: nothing, controls, direction marks, invisible characters, and what a control prints as.
+const oddities: List<Text> = [
+  "",
+  `\t`,
+  `\u0000`,
+  `\u001b`,
+  `\u2028`,
+  `\u200e`,
+  `\u061c`,
+  `\u202e`,
+  `\u200b`,
+  `\u2060`,
+  `\ufe0f`,
+  `\ufeff`,
+  `\ufffd`,
+]
+
+test "trucks are accepted only if a reader can tell their names apart" {
+  first = oddities[each(0..oddities.size)]
+  second = oddities[each(0..oddities.size)]
+  number = each(1, 9)
+  source = footing.replace("T1", "T{first}1").replace("T4", "T{second}{number}")
+  job = parse(source) catch _ {
+    expect number == 1
+    return
+  }
+
+  expect as_seen(job.trucks[0].name) != as_seen(job.trucks[3].name)
+}
