@@ -6,7 +6,7 @@ import ./job { Job, PointCount, Seconds, Truck }
 
 type Amount = Decimal(2) where 0 < it <= 1_000_000, "must be above 0, and at most 1000000"
 type Minutes = Decimal(1) where 0 <= it <= 1_000_000, "must be from 0 to 1000000"
-type Name = Text where not unicode.trim(it).is_empty(), "can't be blank"
+type Name = Text where not unicode.trim(legible(it)).is_empty(), "can't be blank"
 type ClockTime = time.TimeOfDay where it.ms == 0, "must be a whole second"
 type LayerEntries = List<Amount> where it.size > 0, "needs at least one layer"
 type TruckEntries = List<TruckEntry> where it.size > 0, "needs at least one truck"
@@ -33,13 +33,24 @@ pub data InvalidJob { message: Text }
 // A tenth of a minute is six seconds.
 fn seconds(minutes: Minutes) -> Seconds { minutes.units * 6 }
 
+// Leaves out the characters that a table shows as nothing, or as U+FFFD.
+fn legible(name: Str) -> Text {
+  var text = ""
+  for c in name.chars {
+    if unicode.is_default_ignorable(c) or c.is_unsafe_to_print() or c == '\u{fffd}' { continue }
+    text.push_char(c)
+  }
+
+  text
+}
+
 pub fn parse(source: [u8]) -> Job {
   file = json.decode_strict<JobFile>(source) catch e { fail InvalidJob { message: "{e}" } }
 
   // A driver who saw their name on two overlapping loads couldn't tell which was theirs.
   var names = Set<Text>()
   for truck in file.trucks {
-    if not names.add(unicode.name_key(truck.name)) {
+    if not names.add(unicode.name_key(legible(truck.name))) {
       fail InvalidJob { message: "two trucks are named \"{truck.name}\"" }
     }
   }
