@@ -25,7 +25,7 @@ If it finds no workable schedule, it says what fails, and shows the closest one.
       Layer 2 fails by 4m: it takes 134m to be covered by layer 3 (limit 130m).
 
 It exits with 0 if the schedule is workable, 1 if it isn't, 2 for input that can't be used, and 3 if
-output was lost.
+output was lost. A pipe that's closed early, as by `| head`, ends it with 141.
 
 ## The input
 A JSON file like [examples/footing.json](examples/footing.json), or the same on standard input.
@@ -48,7 +48,7 @@ one.
 It drafts the loads by a dispatcher's rules of thumb (src/dispatch.stet), and solves for their times
 exactly (src/timing.stet). If a layer can't be covered in time, it tries other load sizes and trucks
 for about a second (src/improve.stet). That isn't exhaustive, so a near miss doesn't show that no
-schedule exists.
+schedule exists. On large pours it has been seen to fall 5 minutes short.
 
 A pour of 2,000 loads in 40 layers takes about a second if it fails. A failing one of 1,000 layers,
 or of nearly a million loads, can take 15 seconds or so.
@@ -67,8 +67,8 @@ no other kind, and each one is also checked on every run.
 - A timetable is judged workable exactly when every load is discharged within the age limit and
   every layer is covered in time.
 - The loads and layers that are judged to fail are exactly those over a limit. Each is named once,
-  and its overrun is exact. So is the worst overrun, which decides between fresh part loads and
-  stale full ones.
+  and its overrun is exact for the timetable that's shown. It isn't proved that other loads would
+  fail too.
 
 **The times are the best for the loads that were chosen** (src/plan.stet, src/margins.stet). That
 means the same volumes, trucks and points, batched in the same order.
@@ -87,7 +87,7 @@ means the same volumes, trucks and points, batched in the same order.
 **What's printed follows the verdict** (src/main.stet, src/report.stet, src/reading.stet).
 - The output begins with "Workable" and the exit code is 0 exactly when the timetable is workable.
   Otherwise it begins with "No workable schedule", and the code is 1. The exceptions are help, input
-  that can't be used (2, with no output) and lost output (3).
+  that can't be used (2, with no output), lost output (3) and a closed pipe.
 - Each load and layer that fails gets a line with its number and its overrun, and no other does.
 - Each cell of both tables reads back as the checked timetable's figure.
 
@@ -96,7 +96,9 @@ means the same volumes, trucks and points, batched in the same order.
 - The tables' headings and alignment, the figures in a workable heading, the rest of a failure's
   line, and the note on load sizes. test/printed_timetables.py checks every printed line against
   the input, and shares no code with the program.
-- How well the loads are chosen, which is compared with brute force on tiny pours. That includes
-  the preference for full trucks, how close a failing schedule comes, and that raising the cover
-  limit by the reported overrun helps.
+- How well the loads are chosen, including the preference for full trucks. Tiny pours are compared
+  with brute force, and large ones with the same pour in smaller trucks.
+- Which failing schedule is shown as the closest, that it blames no layer needlessly, and that
+  raising the cover limit by its overrun helps.
+- That an answer comes in seconds, which is tried with 1,000 layers.
 - That no time overflows, which is tried with the largest numbers that a file may hold.
