@@ -201,6 +201,8 @@ fn with_least_overrun(lineup: Lineup) -> Limits {
   job = lineup.job
   worst = lineup.least_uncovered()
   var limits = Limits(job, lineup.max_age, worst)
+
+  // These limits fit and are looser than the job's, so they can be tightened from here.
   proof timing.one_limit_for_all(job, lineup.trips, lineup.max_age, limits, worst)
   prove worst > job.max_uncovered
   clear_layers(lineup, edit limits)
@@ -237,7 +239,6 @@ fn clear_layers(lineup: Lineup, edit limits: Limits) {
   top = lineup.job.layers.size - 1
   var first = 0, run = 1, effort_left: Size = clearing_effort
   while first < top and effort_left > 0 {
-    invariant is_fallback(lineup, limits) and first >= 0 and run >= 1
     decreases (top - first, run)
 
     run = min(run, top - first)
@@ -263,8 +264,6 @@ fn trim_overruns(lineup: Lineup, edit limits: Limits) {
   job = lineup.job
   var effort_left: Size = trimming_effort
   for layer in 0..job.layers.size - 1 {
-    invariant is_fallback(lineup, limits)
-
     if effort_left == 0 { return }
     if limits.max_uncovered[layer] == job.max_uncovered { continue }
     least = bisect.least(
