@@ -51,6 +51,11 @@ test "a character that can't be seen doesn't make a name" {
   expect complaint("T4", `\u200b`) == `"trucks[3].name": can't be blank`
 }
 
+test "a no-break space doesn't make a name" {
+  source = footing.replace("T1", "Truck 1").replace("T4", `Truck\u00a01`)
+  expect parse(source) fails InvalidJob { message: "two trucks are named \"Truck\u{a0}1\"" }
+}
+
 // What a reader sees of a name in a table.
 fn as_seen(name: Text) -> List<Char> {
   unicode.format_table([[name]], []).char_list().filter(c => unicode.char_width(c) > 0)
