@@ -90,3 +90,31 @@ test "trucks are accepted only if a reader can tell their names apart" {
 
   expect as_seen(job.trucks[0].name) != as_seen(job.trucks[3].name)
 }
+
+// Every kind of space that Unicode has.
+fn spaces() -> List<Char> {
+  var found = List<Char>()
+  for code in 0..=0xffff {
+    if Char.of(u32(code)) is some(c) and c.is_space() and not c.is_unsafe_to_print() {
+      found.push(c)
+    }
+  }
+
+  found
+}
+
+test "names are told apart by their words, whatever spaces are between them" {
+  all = spaces()
+  for first in all {
+    for second in all {
+      for gap in ["{second}", "{first}{second}"] {
+        source = footing.replace("T1", "Truck{first}1")
+        expect parse(source.replace("T4", "Truck{gap}1")) fails InvalidJob {
+          message: "two trucks are named \"Truck{gap}1\"",
+        }
+
+        expect parse(source.replace("T4", "Truck{gap}4")).trucks[3].name == "Truck{gap}4"
+      }
+    }
+  }
+}
