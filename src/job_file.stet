@@ -6,7 +6,7 @@ import ./job { Job, PointCount, Seconds, Truck }
 
 type Amount = Decimal(2) where 0 < it <= 1_000_000, "must be above 0, and at most 1000000"
 type Minutes = Decimal(1) where 0 <= it <= 1_000_000, "must be from 0 to 1000000"
-type Name = Text where not unicode.trim(legible(it)).is_empty(), "can't be blank"
+type Name = Text where not legible(it).is_empty(), "can't be blank"
 type ClockTime = time.TimeOfDay where it.ms == 0, "must be a whole second"
 type LayerEntries = List<Amount> where it.size > 0, "needs at least one layer"
 type TruckEntries = List<TruckEntry> where it.size > 0, "needs at least one truck"
@@ -33,7 +33,8 @@ pub data InvalidJob { message: Text }
 // A tenth of a minute is six seconds.
 fn seconds(minutes: Minutes) -> Seconds { minutes.units * 6 }
 
-// Leaves out the characters that a table shows as nothing, or as U+FFFD.
+// Leaves out the characters that a table shows as nothing, or as U+FFFD, and puts one plain space
+// between the words that are left.
 fn legible(name: Str) -> Text {
   var text = ""
   for c in name.chars {
@@ -41,7 +42,7 @@ fn legible(name: Str) -> Text {
     text.push_char(c)
   }
 
-  text
+  unicode.words(text).join(" ")
 }
 
 pub fn parse(source: [u8]) -> Job {
