@@ -7,6 +7,8 @@ I read the spec, the code and the claims, and ran the built program on:
   should never do much better.
 - Pours of up to 5,000 layers, and ones whose age limit cuts them into 800,000 loads.
 - A folder, a link, a pipe, its own output, a closed pipe and a full disk.
+- After the fixes, 400 more pours, with each failing one rerun at limits around its overrun, and 32
+  towers. With four running at once, 1,000 layers took up to 21 s, and 3,000 up to 35 s.
 
 I saw no panic. The bugs were all in what the claims leave free: which loads are chosen, which
 failure is shown, how long that takes, and reading the file.
@@ -20,7 +22,8 @@ back; age and cover limits.
    Another pour lost 35 minutes that way.
 2. **One truck could be listed twice.** With an invisible character, such as U+200E, after the
    second "T1", both were scheduled, and both were shown as T1. That should be refused as a
-   duplicate. A name of only such characters wasn't refused as blank.
+   duplicate. A name of only such characters wasn't refused as blank. A no-break space in
+   "Truck 1" made a second truck too.
 3. **The "closest" schedule wasn't the closest found.** 20, 14, 12, 19, 13, 17, 11; 3×8; 30, 30; 1;
    25, 30; 90, 90 failed by 20m21s, though a limit 16 minutes longer was workable. Of 304 failing
    pours, 80 were overstated, by up to 23 minutes.
@@ -44,3 +47,6 @@ back; age and cover limits.
 5. **Two of the open questions in NOTES.md matter in practice.** 3×4; 1×8; 60, 40; 1; 25, 20; 90, 50
    sends a half-full truck for each layer, since layers can't share a load. Layers of 8.02 in trucks
    of 8 send a truck out with 0.02.
+6. **Should look-alike letters make duplicate names?** "T1" with a Latin T and with a Cyrillic one
+   are two trucks that look the same in the timetable. Refusing them would take a table of such
+   letters, or a rule that all names use one alphabet.
