@@ -43,7 +43,7 @@
 - The same input always gives the same output.
 - Truck names that differ only in case, surrounding spaces, the kind or number of spaces between
   words, or invisible or control characters are refused as duplicates. A name with nothing else in
-  it is refused as blank. Look-alike letters, such as a Latin and a Cyrillic T, make different names.
+  it is refused as blank. Look-alike letters, such as a Latin and a Cyrillic T, count as different.
 - No number in the file may be above 1,000,000, which keeps the arithmetic from overflowing.
   Schedules of over 1,000,000 loads aren't tried, and a pour that needs more even with full trucks
   is refused.
