@@ -1,5 +1,5 @@
-// A plain solver for the times of given trips. It's written from the spec's rules, and shares no
-// code with the search.
+// Plain solvers for the times of given trips, and for splitting a layer. They're written from the
+// spec's rules, and share no code with the search.
 import ./board { Trip }
 import ./job { Job }
 
@@ -43,4 +43,17 @@ pub fn model_times(job: Job, trips: [Trip], max_age: Int, max_uncovered: Int) ->
   }
 
   if gaps.all(rule => times[rule.to] >= times[rule.from] + rule.gap) { times } else { none }
+}
+
+// Whether loads from `least` to `most` can add up to the volume, by listing every total they reach.
+pub fn model_can_split(volume: Int, least: Int, most: Int) -> Bool {
+  var is_reached = List.filled(volume + 1, false)
+  is_reached[0] = true
+  for total in 1..=volume {
+    for load in least..=min(most, total) {
+      if is_reached[total - load] { is_reached[total] = true }
+    }
+  }
+
+  is_reached[volume]
 }
