@@ -6,6 +6,7 @@ import ./drafts {
   is_in_layer_order, is_start_of_draft, volume_for,
 }
 import ./job { Job, Volume }
+import ./split { LoadRange }
 
 // Far beyond any real pour. It keeps a slip in the units from using up the machine's memory.
 pub const max_loads = 1_000_000
@@ -64,7 +65,8 @@ pub spec fn fills_trucks(job: Job, sizing: Sizing, max_load: Int) -> Bool {
       or every volume in job.layers { volume <= max_load })
 }
 
-// Returns none if the pour would take more than `max_loads`.
+// Returns none if the pour would take more than `max_loads`, or if a layer can't be split into
+// loads from the job's smallest up to `max_load`.
 pub fn draft(job: Job, rule: Rule, max_load: Volume, max_age: Int) -> List<Trip>? {
   require least_age(job, max_load) <= max_age
   claim if result is none and fills_trucks(job, rule.sizing, max_load) { is_huge(job) }
@@ -98,6 +100,7 @@ pub fn complete(
     is_draft_of_layers(job, trips, max_age, last_layer + 1) and has_no_load_over(trips, max_load)
   }
 
+  range = LoadRange { least: job.min_load, most: max_load }
   var board = Board(job, max_age), trips = List<Trip>()
   for layer in 0..last_layer + 1 {
     invariant board.is_for(job) and board.max_age == max_age and board.layer <= layer
@@ -121,12 +124,14 @@ pub fn complete(
       invariant trips.size > start.size or trips == start[..trips.size]
 
       prove job.layers[..layer + 1].sum() <= job.layers.sum()
-      if trips.size == max_loads { return none }
-      trip = start.get(trips.size) else next_trip(
+      if trips.size == max_loads or not range.can_split(left) { return none }
+      trip = start.get(trips.size) else try next_trip(
         job,
         board,
         rule.priority,
         layer,
+        range,
+        left,
         wanted_volume(job, rule.sizing, left, sent, max_load),
       )
       prove can_follow(job, trips, trip, max_age)
@@ -143,43 +148,63 @@ pub fn complete(
 
 // For a layer that has had `sent` loads and still needs `left`.
 fn wanted_volume(job: Job, sizing: Sizing, left: Volume, sent: Size, max_load: Volume) -> Volume {
+  proved require job.min_load <= left
   claim result <= min(left, max_load)
 
   match sizing {
     :full => min(left, max_load)
     :even => {
       layer_loads = (sent + left.ceil_div(max_load)).round_up(useful_points(job))
-      left.ceil_div(layer_loads - sent)
+      shares = min(layer_loads - sent, left / job.min_load)
+      min(left.ceil_div(shares), max_load)
     }
   }
 }
 
-fn next_trip(job: Job, board: Board, priority: Priority, layer: Size, wanted: Volume) -> Trip {
-  proved require board.is_for(job)
+// Carries as much of what's wanted as leaves a remainder that the range can split.
+fn next_trip(
+  job: Job,
+  board: Board,
+  priority: Priority,
+  layer: Size,
+  range: LoadRange,
+  left: Volume,
+  wanted: Volume,
+) -> Trip? {
+  proved require board.is_for(job), range.least <= range.most
   claim never panics
 
-  truck = choose_truck(job, board, priority, wanted)
-  volume = min(wanted, job.trucks[truck].capacity)
+  useful = LoadRange {
+    least: range.smallest_load(left),
+    most: try range.largest_load(left, wanted),
+  }
+
+  truck = try choose_truck(job, board, priority, useful)
+  volume = try range.largest_load(left, min(wanted, job.trucks[truck].capacity))
   Trip { layer, volume, truck, point: board.first_free_point() }
 }
 
 // Of the trucks that are back in time, the one with priority, and then the one that has stood
-// longest. If none is in time, the first one back.
-fn choose_truck(job: Job, board: Board, priority: Priority, wanted: Volume) -> Size {
+// longest. If none is in time, the first one back. Trucks too small for a useful load are left out.
+fn choose_truck(job: Job, board: Board, priority: Priority, useful: LoadRange) -> Size? {
   proved require board.is_for(job)
   claim never panics
-  claim result < job.trucks.size
+  claim match result {
+    some(index) => index < job.trucks.size and job.trucks[index].capacity >= useful.least
+    none => every truck in job.trucks { truck.capacity < useful.least }
+  }
 
-  needed_at = board.needs_truck_at(job, wanted)
-  var best = 0, best_rank = (Int.max_value(), 0, 0)
+  needed_at = board.needs_truck_at(job, useful.most)
+  var best = try job.trucks.find_where(truck => truck.capacity >= useful.least)
+  var best_rank = (Int.max_value(), 0, 0)
   for index, truck in job.trucks {
     back = board.back_at(index)
     rank = match priority {
-      :largest => (max(back, needed_at), -min(truck.capacity, wanted), back)
+      :largest => (max(back, needed_at), -min(truck.capacity, useful.most), back)
       :first_back => (back, 0, 0)
     }
 
-    if rank < best_rank {
+    if rank < best_rank and truck.capacity >= useful.least {
       best = index
       best_rank = rank
     }

@@ -34,3 +34,20 @@ test "the age limit caps a load's size" {
   expect largest_fresh_load(Job { ..small_job(), max_age: 33 }) == 1
   expect largest_fresh_load(Job { ..small_job(), max_age: 32 }) is none
 }
+
+test "a remainder that's too small is made up from as few loads as it takes" {
+  expect drafted(Job { ..small_job(), layers: [31], min_load: 3 }, :full).map(trip => trip.0)
+    == [10, 10, 8, 3]
+  expect drafted(Job { ..small_job(), layers: [31], min_load: 7 }, :full).map(trip => trip.0)
+    == [10, 7, 7, 7]
+}
+
+test "even loads leave a point without its share sooner than go under the smallest load" {
+  job = Job { ..small_job(), layers: [24], points: 2, min_load: 7 }
+  expect drafted(job, :even).map(trip => trip.0) == [8, 8, 8]
+}
+
+test "a small truck misses its turn if the rest couldn't be split after its load" {
+  job = Job { ..small_job(), layers: [17, 16], trucks: fleet([6, 10]), min_load: 6 }
+  expect drafted(job, :full, :first_back) == [(10, 1, 0), (7, 1, 0), (6, 0, 0), (10, 1, 0)]
+}

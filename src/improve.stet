@@ -9,6 +9,7 @@ import ./drafts {
   is_layer_range, volume_for,
 }
 import ./job { Job, Volume }
+import ./split { LoadRange }
 import ./timing { Limits, Lineup }
 
 type CoverTime = Int where it >= 0
@@ -170,7 +171,7 @@ fn change(
   volume = trips[from].volume
 
   // Without a floor, the search sends trucks out with a bucketful to gain a second.
-  smallest = max_load.ceil_div(10)
+  smallest = max(max_load.ceil_div(10), job.min_load)
 
   match Change.all[rng.below(Change.all.size)] {
     :move_volume => {
@@ -200,7 +201,9 @@ fn change(
     // Sends another truck, and drafts afresh from there. Some gains need that many changes at once.
     :redraft => {
       left = total_volume(trips[from..end])
-      start = trips[..from] + [Trip { ..trips[from], volume: min(truck_room, left), truck }]
+      range = LoadRange { least: job.min_load, most: max_load }
+      carried = range.largest_load(left, truck_room) else return false
+      start = trips[..from] + [Trip { ..trips[from], volume: carried, truck }]
       proof drafts.range_volume(trips, layer, first, end, from)
       proof drafts.restarted(job, trips, max_age, from, start[from])
       last_layer = min(layer + rng.below(3), job.layers.size - 1)

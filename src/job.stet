@@ -24,7 +24,8 @@ pub data Job {
   to_plant: Seconds,
   max_age: Seconds,
   max_uncovered: Seconds,
-  start: Seconds = 0,  // Since midnight. Every other time is counted from here.
+  min_load: Volume = 1,  // The least that the plant will batch.
+  start: Seconds = 0,    // Since midnight. Every other time is counted from here.
 }
 
 // Rounds up to a whole second, so that a timetable never asks for more than the rate allows.

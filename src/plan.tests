@@ -1,6 +1,6 @@
 import random
-import ./model { model_times }
-import ./samples { fleet, random_job, small_job }
+import ./model { model_can_split, model_times }
+import ./samples { fleet, random_job, random_job_with_minimum, small_job }
 import ./verdict { uncovered_times }
 
 // A short search is plenty for jobs this small.
@@ -216,5 +216,37 @@ test "raising the cover limit by a minute less than the reported overrun isn't e
   almost = job.max_uncovered + quick_plan(job).worst_overrun() - 60
   if almost > job.max_uncovered {
     expect not quick_plan(Job { ..job, max_uncovered: almost }).is_workable()
+  }
+}
+
+test "no load is under the smallest, and each layer still gets its volume" (seed: u64) {
+  job = random_job_with_minimum(seed)
+  loads = quick_plan(job).loads
+  expect loads.all(load => load.volume >= job.min_load)
+  for layer, volume in job.layers {
+    expect loads.filter(load => load.layer == layer).sum(load => Int(load.volume)) == volume
+  }
+
+  expect quick_plan(Job { ..job, max_age: 200, max_uncovered: 100_000 }).is_workable()
+}
+
+test "one layer is workable exactly when it can be split into fresh loads" {
+  min_load = each(1..=6)
+  fresh = each(1..=10)
+  trucks = fleet(each([10], [6, 10], [10, 7, 6]))
+  for volume in 1..=32 {
+    if not model_can_split(volume, min_load, 10) { continue }
+
+    // A load takes 30 s on the road, and 3 s for each unit of volume.
+    job = Job {
+      ..small_job(),
+      layers: [volume],
+      trucks,
+      points: 3,
+      max_age: 30 + 3 * fresh,
+      min_load,
+    }
+
+    expect quick_plan(job).is_workable() == model_can_split(volume, min_load, fresh)
   }
 }

@@ -59,3 +59,20 @@ pub fn random_job(seed: u64) -> Job {
     max_uncovered: rng.between(0, 300),
   }
 }
+
+// The same with a smallest load. Each layer is a sum of loads that its trucks could carry.
+pub fn random_job_with_minimum(seed: u64) -> Job {
+  var rng = random.new(~seed)
+  job = random_job(seed)
+  capacities = job.trucks.map(truck => truck.capacity).sorted()
+  min_load = rng.between(1, capacities[0])
+  var layers = List<Volume>()
+  for _ in job.layers {
+    count = rng.between(1, 4)
+    layers.push(
+      List.filled_by(count, _ => rng.between(min_load, capacities[capacities.size - 1])).sum()
+    )
+  }
+
+  Job { ..job, layers, min_load }
+}

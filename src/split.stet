@@ -23,9 +23,10 @@ pub fn LoadRange.can_split(self, volume: Remainder) -> Bool {
   volume.ceil_div(@most) * @least <= volume
 }
 
-// The smallest load in any split of the volume, if it has one.
-pub fn LoadRange.smallest_load(self, volume: Volume) -> Int {
-  claim if @can_split(volume) { @least <= result <= min(volume, @most) }
+// The smallest load in any split of the volume.
+pub fn LoadRange.smallest_load(self, volume: Volume) -> Volume {
+  proved require @can_split(volume)
+  claim @least <= result <= min(volume, @most)
 
   other_loads = volume / @least - 1
   max(@least, volume - other_loads * @most)

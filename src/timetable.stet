@@ -19,12 +19,13 @@ pub data Load {
 
 pub fn Load.age(self) -> Int { @unload_end - @batch_start }
 
-// The load fits its truck, and no part of its trip is faster than the job allows.
+// The load is large enough to mix and fits its truck, and no part of its trip is faster than the
+// job allows.
 pub spec fn is_possible(job: Job, load: Load) -> Bool {
   load.layer < job.layers.size
     and load.point < job.points
     and load.truck < job.trucks.size
-    and load.volume <= job.trucks[load.truck].capacity
+    and job.min_load <= load.volume <= job.trucks[load.truck].capacity
     and 0 <= load.batch_start < load.batch_end
     and (load.batch_end - load.batch_start) * job.batching_rate >= load.volume * 3600
     and load.arrival >= load.batch_end + job.to_site
@@ -85,7 +86,7 @@ fn check_trip(job: Job, load: Load) -> Bool {
   load.layer < job.layers.size
     and load.point < job.points
     and load.truck < job.trucks.size
-    and load.volume <= job.trucks[load.truck].capacity
+    and job.min_load <= load.volume <= job.trucks[load.truck].capacity
     and load.batch_start >= 0
     and load.batch_end >= load.batch_start + job.batching_time(load.volume)
     and load.arrival >= load.batch_end + job.to_site

@@ -46,3 +46,8 @@ test "a wrong volume, an overfilled truck or a missing one is refused" {
   expect not passes_check(Job { ..small_job(), trucks: fleet([10, 9]) }, loads)
   expect not passes_check(Job { ..small_job(), trucks: fleet([10]) }, loads)
 }
+
+test "a load that's too small to mix is refused" {
+  expect passes_check(Job { ..small_job(), min_load: 10 }, small_timetable())
+  expect not passes_check(Job { ..small_job(), min_load: 11 }, small_timetable())
+}
