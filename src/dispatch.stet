@@ -34,14 +34,13 @@ pub const rules: List<Rule> = [
 pub fn largest_load(job: Job) -> Volume {
   claim fills_trucks(job, :full, result)
 
-  capacity = job.trucks.map(truck => truck.capacity).max() else panic("a job has a truck")
-  min(capacity, job.layers.max() else panic("a job has a layer"))
+  min(job.largest_capacity(), job.layers.max() else panic("a job has a layer"))
 }
 
-// The largest load that can also meet the age limit, or none if no load can.
+// The largest load that can also meet the age limit, or none if even the smallest can't.
 pub fn largest_fresh_load(job: Job) -> Volume? {
   stale = bisect.least(1, largest_load(job) + 1, volume => least_age(job, volume) > job.max_age)
-  Volume.of(stale - 1)
+  if stale > job.min_load { stale - 1 } else { none }
 }
 
 // Even if each layer ended with a part load, the rest of `max_loads` in the smallest truck wouldn't

@@ -28,6 +28,13 @@ pub data Job {
   start: Seconds = 0,    // Since midnight. Every other time is counted from here.
 }
 
+pub fn Job.largest_capacity(self) -> Volume {
+  claim every truck in @trucks { truck.capacity <= result }
+  claim any truck in @trucks { truck.capacity == result }
+
+  @trucks.map(truck => truck.capacity).max() else panic("a job has a truck")
+}
+
 // Rounds up to a whole second, so that a timetable never asks for more than the rate allows.
 fn seconds_to_move(volume: Volume, rate: Rate) -> Int {
   claim (result - 1) * rate < volume * 3600 <= result * rate

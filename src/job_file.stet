@@ -24,6 +24,7 @@ data JobFile {
   minutes_to_plant: Minutes,
   max_load_age_minutes: Minutes,
   max_uncovered_minutes: Minutes,
+  min_load: Amount = 0.01,
 }
 
 JobFile is Json
@@ -66,6 +67,7 @@ pub fn parse(source: [u8]) -> Job {
     to_plant: seconds(file.minutes_to_plant),
     max_age: seconds(file.max_load_age_minutes),
     max_uncovered: seconds(file.max_uncovered_minutes),
+    min_load: file.min_load.units,
     start: if file.start is some(start) { start.ms_since_midnight() / 1000 } else { 0 },
   }
 }

@@ -31,6 +31,16 @@ test "the start and the number of points may be left out" {
   expect job.start == 0 and job.points == 1
 }
 
+test "the smallest load is read like any other volume" {
+  with_min_load = `"min_load": LOAD, "start"`
+  expect parse(footing).min_load == 1
+  expect parse(footing.replace(`"start"`, with_min_load.replace("LOAD", "4.01"))).min_load == 401
+  expect complaint(`"start"`, with_min_load.replace("LOAD", each("0", "-1", "1000000.01")))
+    == `"min_load": must be above 0, and at most 1000000`
+  expect complaint(`"start"`, with_min_load.replace("LOAD", "4.005"))
+    == `"min_load": must have at most 2 digits after the point`
+}
+
 test complaint {
   "18.5", "0"                           => `"layers[2]": must be above 0, and at most 1000000`
   "18.5", "18.505"                      => `"layers[2]": must have at most 2 digits after the point`

@@ -5,7 +5,6 @@
 import cli
 import io
 import system
-import ./dispatch
 import ./job_file
 import ./plan
 import ./report
@@ -60,10 +59,7 @@ fn main() -> u8 {
   options = cli.read<Options>("pour") catch e { return cli.report(e) }
   input = read_input(options.file) catch e { return report_error(2, "{e}") }
   job = job_file.parse(input) catch e { return report_error(2, e.message) }
-  verdict = plan.plan(job) catch _ {
-    limit = dispatch.max_loads.with_commas()
-    return report_error(2, "this pour would take over {limit} loads, so check its volumes")
-  }
+  verdict = plan.plan(job) catch e { return report_error(2, report.reason(job, e)) }
 
   output = report.render(verdict)
   io.with_stdout(add => add(output)) catch e { return report_error(3, "output was lost: {e}") }

@@ -8,11 +8,10 @@ import ./drafts { has_no_delay, has_no_load_over, is_draft, is_timing_of, smalle
 import ./improve
 import ./job { Job, Volume }
 import ./margins { has_no_free_gain, has_widest_margin, is_inside, is_retiming, is_tight_at }
+import ./refusal { Refusal, first_misfit, suits_min_load }
 import ./timetable { Load }
 import ./timing { Limits, Lineup, can_meet, can_stay_inside, meets, waits_only_for_plant }
 import ./verdict { Overrun, Verdict }
-
-pub data TooManyLoads {}
 
 // The largest load, at the slowest rates and on the longest road, doesn't get this old.
 const longest_age = 1 << 41
@@ -23,7 +22,13 @@ pub fn plan(job: Job, effort: Int = improve.default_effort) -> Verdict uses noth
   claim terminates
   claim never panics except [Time.plus, Time.minus]
   claim if succeeds { result.job == job and is_well_timed(result) }
-  claim if succeeds { result.loads.size <= max_loads } else { is_huge(job) }
+  claim if succeeds {
+    result.loads.size <= max_loads
+  } else {
+    is_huge(job) or not suits_min_load(job)
+  }
+
+  if first_misfit(job) is some(misfit) { fail misfit }
 
   largest = dispatch.largest_load(job)
   fresh_load = dispatch.largest_fresh_load(job)
@@ -32,7 +37,7 @@ pub fn plan(job: Job, effort: Int = improve.default_effort) -> Verdict uses noth
 
   // The age limit has cut the loads down, so it may be the real trouble. Full loads that are five
   // minutes too old tell the dispatcher more than tiny ones that leave a layer open for hours.
-  full = search(job, largest, effort) else fail TooManyLoads {}
+  full = search(job, largest, effort) else fail Refusal.too_many_loads
   if fresh is some(found) { closer(found, full) } else { full }
 }
 

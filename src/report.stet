@@ -5,6 +5,7 @@ import ./board { least_age }
 import ./dispatch
 import ./job { Job }
 import ./reading { reads_as_amount, reads_as_clock, reads_as_duration, shows_layer, shows_load }
+import ./refusal { Refusal }
 import ./timetable { Load, is_possible }
 import ./verdict { Overrun, Verdict, uncovered_times }
 
@@ -91,11 +92,29 @@ fn cold_layer(job: Job, overrun: Overrun) -> Text {
 // Says so if the age limit keeps the trucks from going full.
 fn size_note(job: Job) -> Text {
   match dispatch.largest_fresh_load(job) {
-    none =>
-      "No load can meet the age limit: even the smallest takes {duration(least_age(job, 1))}.\n"
+    none => {
+      age = duration(least_age(job, job.min_load))
+      "No load can meet the age limit: even the smallest takes {age}.\n"
+    }
     some(volume) if volume < dispatch.largest_load(job) =>
       "The age limit only allows loads of up to {amount(volume)}.\n"
     else => ""
+  }
+}
+
+// Why the job has no timetable. This names a layer by its place in the file, counting from 0.
+pub fn reason(job: Job, refused: Refusal) -> Text {
+  min_load = "min_load ({amount(job.min_load)})"
+  match refused {
+    :small_truck(at) => {
+      truck = job.trucks[at]
+      "{min_load} is more than truck \"{truck.name}\" holds ({amount(truck.capacity)})"
+    }
+    :unsplittable_layer(at) =>
+      "\"layers[{at}]\": {amount(job.layers[at])} can't be split into loads from {min_load}"
+        + " up to the largest truck's capacity ({amount(job.largest_capacity())})"
+    :too_many_loads =>
+      "this pour would take over {dispatch.max_loads.with_commas()} loads, so check its volumes"
   }
 }
 

@@ -34,6 +34,13 @@ test "says when the age limit cuts the loads down" {
     == "No load can meet the age limit: even the smallest takes 0m33s.\n"
 }
 
+test "the note on the age limit speaks of the job's smallest load" {
+  job = Job { ..small_job(), min_load: 5 }
+  expect size_note(Job { ..job, max_age: 45 }) == "The age limit only allows loads of up to 0.05.\n"
+  expect size_note(Job { ..job, max_age: 44 })
+    == "No load can meet the age limit: even the smallest takes 0m45s.\n"
+}
+
 test "a time past midnight shows its day" {
   job = Job { ..small_job(), start: 23 * 3600 }
   expect clock(job, 3599) == "23:59:59"

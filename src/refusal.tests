@@ -1,0 +1,13 @@
+import ./samples { fleet, small_job }
+
+test "the first small truck is named, ahead of any layer" {
+  job = Job { ..small_job(), layers: [1], trucks: fleet([10, 5, 4, 3]), min_load: 5 }
+  expect first_misfit(job) == Refusal.small_truck(2)
+}
+
+test "the lowest layer that the largest truck can't split is named" {
+  job = Job { ..small_job(), layers: [16, 5, 10], trucks: fleet([6, 8]), min_load: 5 }
+  expect first_misfit(job) is none
+  expect first_misfit(Job { ..job, layers: [16, 9, 4] }) == Refusal.unsplittable_layer(1)
+  expect first_misfit(Job { ..job, layers: [4] }) == Refusal.unsplittable_layer(0)
+}
