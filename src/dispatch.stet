@@ -6,6 +6,7 @@ import ./drafts {
   is_in_layer_order, is_start_of_draft, volume_for,
 }
 import ./job { Job, Volume }
+import ./refusal { suits_min_load }
 import ./split { LoadRange }
 
 // Far beyond any real pour. It keeps a slip in the units from using up the machine's memory.
@@ -32,12 +33,21 @@ pub const rules: List<Rule> = [
 
 // The largest load that the trucks and the layers allow.
 pub fn largest_load(job: Job) -> Volume {
-  claim fills_trucks(job, :full, result)
-
   min(job.largest_capacity(), job.layers.max() else panic("a job has a layer"))
 }
 
-// The largest load that can also meet the age limit, or none if even the smallest can't.
+// The largest load that a layer can really be given, since it has to leave enough for the others.
+pub fn fullest_load(job: Job) -> Volume {
+  proved require suits_min_load(job)
+  claim fills_trucks(job, :full, result)
+
+  range = LoadRange { least: job.min_load, most: job.largest_capacity() }
+  loads =
+    job.layers.map(volume => range.largest_load(volume, range.most) else panic("it can be split"))
+  loads.max() else panic("a job has a layer")
+}
+
+// The largest load that can meet the age limit, or none if even the smallest can't.
 pub fn largest_fresh_load(job: Job) -> Volume? {
   stale = bisect.least(1, largest_load(job) + 1, volume => least_age(job, volume) > job.max_age)
   if stale > job.min_load { stale - 1 } else { none }

@@ -30,14 +30,14 @@ pub fn plan(job: Job, effort: Int = improve.default_effort) -> Verdict uses noth
 
   if first_misfit(job) is some(misfit) { fail misfit }
 
-  largest = dispatch.largest_load(job)
-  fresh_load = dispatch.largest_fresh_load(job)
+  fullest = dispatch.fullest_load(job)
+  fresh_load = dispatch.largest_fresh_load(job).map(volume => min(volume, fullest))
   fresh = if fresh_load is some(volume) { search(job, volume, effort) } else { none }
-  if fresh is some(found) and (found.is_workable() or fresh_load == largest) { return found }
+  if fresh is some(found) and (found.is_workable() or fresh_load == fullest) { return found }
 
   // The age limit has cut the loads down, so it may be the real trouble. Full loads that are five
   // minutes too old tell the dispatcher more than tiny ones that leave a layer open for hours.
-  full = search(job, largest, effort) else fail Refusal.too_many_loads
+  full = search(job, fullest, effort) else fail Refusal.too_many_loads
   if fresh is some(found) { closer(found, full) } else { full }
 }
 

@@ -250,3 +250,17 @@ test "one layer is workable exactly when it can be split into fresh loads" {
     expect quick_plan(job).is_workable() == model_can_split(volume, min_load, fresh)
   }
 }
+
+test "loads don't go stale in line because a truck that no layer can fill would" {
+  // Each layer has to go as two loads of 6, which take 102 s. A full truck would take 150 s.
+  job = Job {
+    ..small_job(),
+    layers: [12, 12],
+    trucks: fleet([10, 10, 10, 10]),
+    batching_rate: 360,
+    min_load: 6,
+  }
+
+  expect quick_plan(Job { ..job, max_age: 100, max_uncovered: 192 }).worst_overrun() == 2
+  expect quick_plan(Job { ..job, max_age: 102, max_uncovered: 100 }).stale_loads.is_empty()
+}
