@@ -21,15 +21,30 @@ pub type Priority =
   | largest     // The one that carries most of what's wanted, which takes the fewest loads.
   | first_back  // They all take turns, so a slow plant can work ahead into the whole fleet.
 
-pub data Rule { sizing: Sizing, priority: Priority }
+// Which trucks have to be able to finish the layer after each load.
+pub type Finishers =
+  | large  // The largest. That allows the fullest loads, but the layer may have to wait for one.
+  | small  // The smallest that could before it, so that none loses its turn.
+
+pub data Rule { sizing: Sizing, priority: Priority, finishers: Finishers = :large }
 
 // In order of preference, with the fullest trucks first.
-pub const rules: List<Rule> = [
+const basic_rules: List<Rule> = [
   Rule { sizing: :full, priority: :largest },
   Rule { sizing: :full, priority: :first_back },
   Rule { sizing: :even, priority: :largest },
   Rule { sizing: :even, priority: :first_back },
 ]
+
+// The rules that are worth trying for this job, in order of preference.
+pub fn rules(job: Job) -> List<Rule> {
+  claim never panics
+  claim result.size > 0 and result[0] == Rule { sizing: :full, priority: :largest }
+
+  // A truck that holds this much can finish any layer, so the finishers make no difference.
+  if job.trucks.all(truck => truck.capacity >= 2 * job.min_load - 1) { return basic_rules }
+  basic_rules + basic_rules.map(rule => Rule { ..rule, finishers: :small })
+}
 
 // The largest load that the trucks and the layers allow.
 pub fn largest_load(job: Job) -> Volume {
@@ -139,7 +154,7 @@ pub fn complete(
         board,
         rule.priority,
         layer,
-        range,
+        finishing_range(job, rule.finishers, range, left),
         left,
         wanted_volume(job, rule.sizing, left, sent, max_load),
       )
@@ -168,6 +183,24 @@ fn wanted_volume(job: Job, sizing: Sizing, left: Volume, sent: Size, max_load: V
       min(left.ceil_div(shares), max_load)
     }
   }
+}
+
+// Narrows the range to the loads that the finishers can carry.
+fn finishing_range(job: Job, finishers: Finishers, range: LoadRange, left: Volume) -> LoadRange {
+  proved require range.can_split(left)
+  claim never panics
+  claim result.can_split(left) and result.least == range.least and result.most <= range.most
+  claim finishers is :small or result == range
+
+  if finishers is :large { return range }
+
+  var narrowest = range
+  for truck in job.trucks {
+    narrower = LoadRange { ..range, most: truck.capacity }
+    if narrower.most < narrowest.most and narrower.can_split(left) { narrowest = narrower }
+  }
+
+  narrowest
 }
 
 // Carries as much of what's wanted as leaves a remainder that the range can split.

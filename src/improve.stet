@@ -3,7 +3,7 @@
 import random { Rng }
 import ./bisect
 import ./board { Board, Time, Trip, useful_points }
-import ./dispatch { Rule, Sizing, max_loads }
+import ./dispatch { max_loads }
 import ./drafts {
   can_stay_fresh_up_to, has_no_load_over, has_same_loads, is_allowed, is_draft, is_in_layer_order,
   is_layer_range, volume_for,
@@ -207,7 +207,8 @@ fn change(
       proof drafts.range_volume(trips, layer, first, end, from)
       proof drafts.restarted(job, trips, max_age, from, start[from])
       last_layer = min(layer + rng.below(3), job.layers.size - 1)
-      rule = Rule { sizing: Sizing.all[rng.below(Sizing.all.size)], priority: :largest }
+      rules = dispatch.rules(job).filter(each_rule => each_rule.priority is :largest)
+      rule = rules[rng.below(rules.size)]
       redrafted =
         dispatch.complete(job, start, last_layer, rule, max_load, max_age) else return false
       (_, rest) = layer_range(trips, last_layer)

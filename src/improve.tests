@@ -1,4 +1,4 @@
-import ./dispatch
+import ./dispatch { Rule }
 import ./job { Volume }
 import ./samples { fleet, random_job, small_job }
 import ./verdict { Verdict }
@@ -62,7 +62,7 @@ fn best_by_brute_force(
 
   var best = bound
   for index, truck in job.trucks {
-    for volume in 1..=min(left, truck.capacity) {
+    for volume in job.min_load..=min(left, truck.capacity) {
       for point in 0..job.points {
         trips.push(Trip { layer, volume, truck: index, point })
         best = best_by_brute_force(job, edit trips, layer, left - volume, best)
@@ -91,4 +91,27 @@ test "does as well as brute force on tiny pours" {
   best = best_by_brute_force(job, edit none_yet, 0, layers[0], 10_000)
   trips = improved(Job { ..job, max_uncovered: best }, 2_000_000)
   expect Lineup(job, trips, job.max_age).least_uncovered() == best
+}
+
+// Loads at the minimum can't trade volume, so a gain may need several trucks changed at once. The
+// search can miss that, as it does by 10 s for the last of these pours.
+test "comes close to brute force with a smallest load" {
+  set_time_limit(120s)
+  layers: List<Volume> = each([9, 9], [10, 7], [6, 3, 10])
+  job = Job {
+    ..small_job(),
+    layers,
+    trucks: fleet([5, each(3, 4)]),
+    batching_rate: each(360, 1440),
+    unloading_rate: 720,
+    points: each(1, 2),
+    max_age: 150,
+    min_load: 3,
+  }
+
+  var none_yet = List<Trip>()
+  best = best_by_brute_force(job, edit none_yet, 0, layers[0], 10_000)
+  trips = improved(Job { ..job, max_uncovered: best }, 2_000_000)
+  lost = Lineup(job, trips, job.max_age).least_uncovered() - best
+  expect 0 <= lost <= job.unloading_time(job.min_load)
 }

@@ -76,7 +76,7 @@ fn search(job: Job, max_load: Volume, effort: Int) -> Verdict? {
   max_age = max(job.max_age, least_age(job, max_load))
   proof smaller_loads_stay_fresh(job, max_load, max_age)
   var drafts = List<List<Trip>>()
-  for at, rule in dispatch.rules {
+  for at, rule in dispatch.rules(job) {
     invariant if at > 0 and drafts.is_empty() and fills_trucks(job, :full, max_load) {
       is_huge(job)
     }

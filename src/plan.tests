@@ -264,3 +264,25 @@ test "loads don't go stale in line because a truck that no layer can fill would"
   expect quick_plan(Job { ..job, max_age: 100, max_uncovered: 192 }).worst_overrun() == 2
   expect quick_plan(Job { ..job, max_age: 102, max_uncovered: 100 }).stale_loads.is_empty()
 }
+
+test "a layer doesn't wait for the one large truck to bring its remainder" {
+  // After 6 and 6, only the large truck could bring the 8 that's left of 20, and after its 10, only
+  // it could bring the rest of 18.
+  job = Job {
+    layers: List.filled_by(60, at => if at % 2 == 0 { 2000 } else { 1800 }),
+    trucks: fleet(List.filled(16, 600)),
+    batching_rate: 20_000,
+    unloading_rate: 6000,
+    points: 1,
+    to_site: 25 * 60,
+    to_plant: 25 * 60,
+    max_age: 90 * 60,
+    max_uncovered: 40 * 60,
+    min_load: 500,
+  }
+
+  expect quick_plan(job).is_workable()
+  large = each(0, 15)
+  mixed = fleet(List.filled_by(16, at => if at == large { 1000 } else { 600 }))
+  expect quick_plan(Job { ..job, trucks: mixed }).worst_overrun() == 0
+}
