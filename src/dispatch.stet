@@ -7,7 +7,7 @@ import ./drafts {
 }
 import ./job { Job, Volume }
 import ./refusal { suits_min_load }
-import ./split { LoadRange }
+import ./split { LoadRange, most_loads }
 
 // Far beyond any real pour. It keeps a slip in the units from using up the machine's memory.
 pub const max_loads = 1_000_000
@@ -28,9 +28,11 @@ pub type Finishers =
 
 pub data Rule { sizing: Sizing, priority: Priority, finishers: Finishers = :large }
 
+pub const fullest_rule = Rule { sizing: :full, priority: :largest }
+
 // In order of preference, with the fullest trucks first.
 const basic_rules: List<Rule> = [
-  Rule { sizing: :full, priority: :largest },
+  fullest_rule,
   Rule { sizing: :full, priority: :first_back },
   Rule { sizing: :even, priority: :largest },
   Rule { sizing: :even, priority: :first_back },
@@ -39,9 +41,9 @@ const basic_rules: List<Rule> = [
 // The rules that are worth trying for this job, in order of preference.
 pub fn rules(job: Job) -> List<Rule> {
   claim never panics
-  claim result.size > 0 and result[0] == Rule { sizing: :full, priority: :largest }
+  claim result.size > 0 and result[0] == fullest_rule
 
-  // A truck that holds this much can finish any layer, so the finishers make no difference.
+  // Loads of up to this much can split any layer, so the finishers make no difference.
   if job.trucks.all(truck => truck.capacity >= 2 * job.min_load - 1) { return basic_rules }
   basic_rules + basic_rules.map(rule => Rule { ..rule, finishers: :small })
 }
@@ -54,12 +56,25 @@ pub fn largest_load(job: Job) -> Volume {
 // The largest load that a layer can really be given, since it has to leave enough for the others.
 pub fn fullest_load(job: Job) -> Volume {
   proved require suits_min_load(job)
-  claim fills_trucks(job, :full, result)
+  claim fills_trucks(job, fullest_rule, result)
 
   range = LoadRange { least: job.min_load, most: job.largest_capacity() }
+  prove every volume in job.layers { range.can_split(volume) } by {
+    split.can_split_is_exact(range, volume)
+  }
+
   loads =
     job.layers.map(volume => range.largest_load(volume, range.most) else panic("it can be split"))
-  loads.max() else panic("a job has a layer")
+  fullest = loads.max() else panic("a job has a layer")
+  prove every at, volume in job.layers {
+    LoadRange { ..range, most: fullest }.can_split(volume)
+      and (most_full_loads(job, fullest, volume) - 1) * smallest_capacity(job) <= volume
+  } by {
+    prove loads[at] <= fullest
+    split.capped_at_largest(range, volume, fullest, smallest_capacity(job))
+  }
+
+  fullest
 }
 
 // The largest load that can meet the age limit, or none if even the smallest can't.
@@ -74,26 +89,34 @@ pub spec fn is_huge(job: Job) -> Bool {
   (max_loads - job.layers.size) * smallest_capacity(job) < job.layers.sum()
 }
 
-spec fn smallest_capacity(job: Job) -> Int {
+spec fn smallest_capacity(job: Job) -> Volume {
   opaque
 
-  claim result >= 1 and every truck in job.trucks { result <= truck.capacity }
+  claim every truck in job.trucks { result <= truck.capacity }
 
-  job.trucks.map(truck => Int(truck.capacity)).min() else 1
+  job.trucks.map(truck => truck.capacity).min() else 1
 }
 
-// Each load fills its truck, unless it finishes its layer.
-pub spec fn fills_trucks(job: Job, sizing: Sizing, max_load: Int) -> Bool {
-  sizing is :full
-    and ((every truck in job.trucks { truck.capacity <= max_load })
-      or every volume in job.layers { volume <= max_load })
+// Each layer can be split, and takes no more loads than if all but one filled the smallest truck.
+pub spec fn fills_trucks(job: Job, rule: Rule, max_load: Volume) -> Bool {
+  rule.sizing is :full
+    and rule.finishers is :large
+    and max_load <= job.largest_capacity()
+    and every volume in job.layers {
+      LoadRange { least: job.min_load, most: max_load }.can_split(volume)
+        and (most_full_loads(job, max_load, volume) - 1) * smallest_capacity(job) <= volume
+    }
+}
+
+spec fn most_full_loads(job: Job, max_load: Volume, volume: Int) -> Int {
+  most_loads(volume, job.min_load, min(smallest_capacity(job), max_load))
 }
 
 // Returns none if the pour would take more than `max_loads`, or if a layer can't be split into
 // loads from the job's smallest up to `max_load`.
 pub fn draft(job: Job, rule: Rule, max_load: Volume, max_age: Int) -> List<Trip>? {
   require least_age(job, max_load) <= max_age
-  claim if result is none and fills_trucks(job, rule.sizing, max_load) { is_huge(job) }
+  claim if result is none and fills_trucks(job, rule, max_load) { is_huge(job) }
   claim never panics except [Time.plus, Time.minus]
   claim if result is some(trips) { trips.size <= max_loads }
   claim if result is some(trips) {
@@ -114,7 +137,7 @@ pub fn complete(
 ) -> List<Trip>? {
   proved require last_layer < job.layers.size, can_stay_fresh_up_to(job, max_load, max_age)
   proved require is_start_of_draft(job, start, max_age), has_no_load_over(start, max_load)
-  claim if result is none and start.is_empty() and fills_trucks(job, rule.sizing, max_load) {
+  claim if result is none and start.is_empty() and fills_trucks(job, rule, max_load) {
     is_huge(job)
   }
 
@@ -128,7 +151,7 @@ pub fn complete(
   var board = Board(job, max_age), trips = List<Trip>()
   for layer in 0..last_layer + 1 {
     invariant board.is_for(job) and board.max_age == max_age and board.layer <= layer
-    invariant if start.is_empty() and fills_trucks(job, rule.sizing, max_load) {
+    invariant if start.is_empty() and fills_trucks(job, rule, max_load) {
       (trips.size - layer) * smallest_capacity(job) <= job.layers[..layer].sum()
     }
 
@@ -137,9 +160,13 @@ pub fn complete(
       invariant board.is_for(job) and board.max_age == max_age and board.layer <= layer
       invariant has_no_load_over(trips, max_load) and trips.size <= max_loads
       invariant every done in trips { is_allowed(job, done, max_age) and done.layer <= layer }
-      invariant if start.is_empty() and fills_trucks(job, rule.sizing, max_load) {
-        (trips.size - layer - Int(left == 0)) * smallest_capacity(job)
-          <= job.layers[..layer + 1].sum() - left
+      invariant if start.is_empty() and fills_trucks(job, rule, max_load) {
+        (trips.size + most_full_loads(job, max_load, left) - layer - 1) * smallest_capacity(job)
+          <= job.layers[..layer + 1].sum()
+      }
+
+      invariant if start.is_empty() and fills_trucks(job, rule, max_load) {
+        left >= 0 and range.can_split(left)
       }
 
       invariant is_in_layer_order(trips) and 0 <= sent <= trips.size
@@ -158,6 +185,13 @@ pub fn complete(
         left,
         wanted_volume(job, rule.sizing, left, sent, max_load),
       )
+      prove if start.is_empty() and fills_trucks(job, rule, max_load) {
+        most_full_loads(job, max_load, left - trip.volume) < most_full_loads(job, max_load, left)
+      } by {
+        room = min(min(left, max_load), job.trucks[trip.truck].capacity)
+        split.one_load_fewer(range, left, room, min(smallest_capacity(job), max_load))
+      }
+
       prove can_follow(job, trips, trip, max_age)
       prove trip.layer == layer
       _ = board.send(job, trip)
@@ -213,8 +247,18 @@ fn next_trip(
   left: Volume,
   wanted: Volume,
 ) -> Trip? {
-  proved require board.is_for(job), range.least <= range.most
+  proved require board.is_for(job), range.can_split(left)
   claim never panics
+  claim if result is some(trip) {
+    trip.layer == layer
+      and trip.point < useful_points(job)
+      and trip.truck < job.trucks.size
+      and range.largest_load(left, min(wanted, job.trucks[trip.truck].capacity)) == trip.volume
+  }
+
+  claim if range.most <= job.largest_capacity() and wanted >= min(left, range.most) {
+    result is not none
+  }
 
   useful = LoadRange {
     least: range.smallest_load(left),

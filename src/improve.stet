@@ -201,13 +201,15 @@ fn change(
     // Sends another truck, and drafts afresh from there. Some gains need that many changes at once.
     :redraft => {
       left = total_volume(trips[from..end])
+      proof drafts.range_volume(trips, layer, first, end, from)
+      prove job.min_load <= volume <= left <= job.layers[layer]
       range = LoadRange { least: job.min_load, most: max_load }
       carried = range.largest_load(left, truck_room) else return false
       start = trips[..from] + [Trip { ..trips[from], volume: carried, truck }]
-      proof drafts.range_volume(trips, layer, first, end, from)
       proof drafts.restarted(job, trips, max_age, from, start[from])
       last_layer = min(layer + rng.below(3), job.layers.size - 1)
       rules = dispatch.rules(job).filter(each_rule => each_rule.priority is :largest)
+      prove dispatch.rules(job)[0].priority is :largest
       rule = rules[rng.below(rules.size)]
       redrafted =
         dispatch.complete(job, start, last_layer, rule, max_load, max_age) else return false

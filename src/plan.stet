@@ -3,13 +3,13 @@ part proofs/plan
 
 import ./bisect
 import ./board { Time, Trip, least_age }
-import ./dispatch { fills_trucks, is_huge, max_loads }
+import ./dispatch { fills_trucks, fullest_rule, is_huge, max_loads }
 import ./drafts { has_no_delay, has_no_load_over, is_draft, is_timing_of, smaller_loads_stay_fresh }
 import ./improve
 import ./job { Job, Volume }
 import ./margins { has_no_free_gain, has_widest_margin, is_inside, is_retiming, is_tight_at }
-import ./refusal { Refusal, first_misfit, suits_min_load }
-import ./timetable { Load }
+import ./refusal { Refusal, first_misfit, is_first_misfit, suits_min_load }
+import ./timetable { Load, volume_in }
 import ./timing { Limits, Lineup, can_meet, can_stay_inside, meets, waits_only_for_plant }
 import ./verdict { Overrun, Verdict }
 
@@ -22,10 +22,21 @@ pub fn plan(job: Job, effort: Int = improve.default_effort) -> Verdict uses noth
   claim terminates
   claim never panics except [Time.plus, Time.minus]
   claim if succeeds { result.job == job and is_well_timed(result) }
+  claim if succeeds { result.loads.size <= max_loads and suits_min_load(job) }
+
+  // A pour is refused only for a reason that's true of it.
+  claim if fails Refusal(reason) {
+    if reason is :too_many_loads {
+      is_huge(job) and suits_min_load(job)
+    } else {
+      is_first_misfit(job, reason)
+    }
+  }
+
+  // No truck goes out with too little to mix, and no concrete is added or left out to manage that.
   claim if succeeds {
-    result.loads.size <= max_loads
-  } else {
-    is_huge(job) or not suits_min_load(job)
+    (every load in result.loads { load.volume >= job.min_load })
+      and every layer, volume in job.layers { volume_in(result.loads, layer) == volume }
   }
 
   if first_misfit(job) is some(misfit) { fail misfit }
@@ -71,13 +82,13 @@ fn search(job: Job, max_load: Volume, effort: Int) -> Verdict? {
   claim never panics except [Time.plus, Time.minus]
   claim if result is some(found) { found.job == job and is_well_timed(found) }
   claim if result is some(found) { found.loads.size <= max_loads }
-  claim if result is none and fills_trucks(job, :full, max_load) { is_huge(job) }
+  claim if result is none and fills_trucks(job, fullest_rule, max_load) { is_huge(job) }
 
   max_age = max(job.max_age, least_age(job, max_load))
   proof smaller_loads_stay_fresh(job, max_load, max_age)
   var drafts = List<List<Trip>>()
   for at, rule in dispatch.rules(job) {
-    invariant if at > 0 and drafts.is_empty() and fills_trucks(job, :full, max_load) {
+    invariant if at > 0 and drafts.is_empty() and fills_trucks(job, fullest_rule, max_load) {
       is_huge(job)
     }
 

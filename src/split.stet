@@ -72,3 +72,34 @@ spec fn shared_out(volume: Int, count: Int, least: Int, most: Int) -> List<Int> 
   load = max(least, volume - (count - 1) * most)
   shared_out(volume - load, count - 1, least, most) + [load]
 }
+
+// The volume takes no more loads than this, if each is the largest in a room of `capacity` or more.
+pub spec fn most_loads(volume: Int, least: Volume, capacity: Volume) -> Int {
+  opaque
+
+  claim if volume >= 0 { result >= 0 }
+  claim if volume >= least { result >= 1 }
+
+  min(volume.ceil_div(capacity), volume / least)
+}
+
+// A load either fills its room, or leaves loads of exactly the least and no more of them.
+pub proof fn one_load_fewer(range: LoadRange, volume: Volume, room: Volume, capacity: Volume) {
+  require range.least <= range.most, capacity <= range.most, room >= min(volume, capacity)
+  claim if range.largest_load(volume, room) is some(load) {
+    most_loads(volume - load, range.least, capacity) < most_loads(volume, range.least, capacity)
+  }
+}
+
+// Capping the loads at the largest that the volume can be given costs it nothing.
+pub proof fn capped_at_largest(range: LoadRange, volume: Volume, cap: Volume, capacity: Volume) {
+  require range.least <= range.most, cap <= range.most, capacity <= range.most
+  require range.largest_load(volume, range.most) is some(load) and load <= cap
+  claim LoadRange { ..range, most: cap }.can_split(volume)
+  claim (most_loads(volume, range.least, min(capacity, cap)) - 1) * capacity <= volume
+
+  count = volume.ceil_div(range.most)
+  prove max(volume - range.most, 0).ceil_div(range.most) == count - 1
+  prove count * range.least <= volume <= count * cap
+  prove volume.ceil_div(cap) <= count
+}
