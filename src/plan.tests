@@ -286,3 +286,15 @@ test "a layer doesn't wait for the one large truck to bring its remainder" {
   mixed = fleet(List.filled_by(16, at => if at == large { 1000 } else { 600 }))
   expect quick_plan(Job { ..job, trucks: mixed }).worst_overrun() == 0
 }
+
+test "full trucks are still preferred with a smallest load" {
+  job = Job {
+    ..small_job(),
+    layers: [2405],
+    trucks: fleet([800, 800]),
+    max_age: 5400,
+    min_load: 200,
+  }
+
+  expect quick_plan(job).loads.map(load => load.volume) == [800, 800, 605, 200]
+}

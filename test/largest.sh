@@ -1,10 +1,12 @@
 #!/bin/sh
-# Schedules the most loads that are allowed.
+# Schedules the most loads that are allowed, with and without a smallest load.
 set -eu
 
 trucks=$(seq -s, -f '{"name": "T%g", "capacity": 8}' 50)
-"$PROGRAM" > out <<END
+for min_load in "" '"min_load": 7.99,'; do
+  "$PROGRAM" > out <<END
 {
+  $min_load
   "layers": [1000000, 1000000, 1000000, 1000000, 1000000, 1000000, 1000000, 1000000],
   "trucks": [$trucks],
   "batching_per_hour": 900, "unloading_per_hour": 60, "unloading_points": 16,
@@ -12,4 +14,5 @@ trucks=$(seq -s, -f '{"name": "T%g", "capacity": 8}' 50)
   "max_load_age_minutes": 90, "max_uncovered_minutes": 1000000
 }
 END
-head -n 1 out | grep -q '^Workable: 1,000,000 loads'
+  head -n 1 out | grep -q '^Workable: 1,000,000 loads'
+done

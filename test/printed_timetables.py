@@ -13,6 +13,7 @@ from concurrent.futures import ThreadPoolExecutor
 from fractions import Fraction
 
 
+HUNDREDTH = Fraction("0.01")
 LOAD_COLUMNS = "Load Layer Truck Volume Batch Leave Arrive Point Unload Empty Return Age".split()
 LAYER_COLUMNS = ["Layer", "Volume", "Start", "Finish", "Covered in"]
 
@@ -60,6 +61,10 @@ def time_for(volume, per_hour):
     return math.ceil(volume * 3600 / Fraction(per_hour))
 
 
+def min_load(job):
+    return job.get("min_load", HUNDREDTH)
+
+
 def check_loads(job, table):
     capacity = {truck["name"]: truck["capacity"] for truck in job["trucks"]}
     loads, busy = rows(table, LOAD_COLUMNS), {}
@@ -67,7 +72,7 @@ def check_loads(job, table):
         for column in "Batch", "Leave", "Arrive", "Unload", "Empty", "Return":
             load[column] = seconds(load[column])
         volume = load["Volume"] = amount(load["Volume"])
-        assert 0 < volume <= capacity[load["Truck"]], load
+        assert min_load(job) <= volume <= capacity[load["Truck"]], load
         assert 1 <= int(load["Point"]) <= job["unloading_points"], load
         assert 1 <= int(load["Layer"]) <= len(job["layers"]), load
         assert load["Leave"] - load["Batch"] == time_for(volume, job["batching_per_hour"]), load
@@ -152,7 +157,7 @@ def check_size_note(job, lines):
         moving = time_for(volume, job["batching_per_hour"]) + time_for(volume, job["unloading_per_hour"])
         return moving + job["minutes_to_site"] * 60
 
-    limit, smallest = job["max_load_age_minutes"] * 60, Fraction("0.01")
+    limit, smallest = job["max_load_age_minutes"] * 60, min_load(job)
     largest = min(max(job["layers"]), max(truck["capacity"] for truck in job["trucks"]))
     if least_age(largest) <= limit:
         assert lines == []
@@ -162,7 +167,7 @@ def check_size_note(job, lines):
     else:
         [line] = lines
         volume = amount(re.fullmatch(r"The age limit only allows loads of up to (.*)\.", line)[1])
-        assert least_age(volume) <= limit < least_age(volume + smallest)
+        assert least_age(volume) <= limit < least_age(volume + HUNDREDTH)
 
 
 def check_output(job, result):
@@ -240,6 +245,28 @@ outcomes = check_all(
     )
     for _ in range(40)
 )
+assert True in outcomes and False in outcomes
+
+
+def pour_with_min_load():
+    """Each layer is a sum of loads that could be sent, so the pour mustn't be refused."""
+    capacities = [rng.choice([575, 600, 765, 1000]) for _ in range(rng.randint(1, 8))]
+    least = rng.randint(100, min(capacities))
+    sizes = [least, max(capacities), rng.randint(least, max(capacities))]
+    return pour(
+        layers=[sum(rng.choices(sizes, k=rng.randint(1, 5))) / 100 for _ in range(rng.randint(1, 5))],
+        capacities=[capacity / 100 for capacity in capacities],
+        batching=rng.choice([25, 60, 90]),
+        unloading=rng.choice([20, 35, 50]),
+        points=rng.randint(1, 3),
+        age=rng.choice([30, 45, 90]),
+        uncovered=rng.choice([90, 150, 240]),
+        out=rng.randint(5, 35),
+        min_load=least / 100,
+    )
+
+
+outcomes = check_all(pour_with_min_load() for _ in range(40))
 assert True in outcomes and False in outcomes
 
 # The smallest pour, one that goes on for days, and one whose road alone is over the age limit.
