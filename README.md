@@ -42,7 +42,16 @@ one.
 | `minutes_to_site`, `minutes_to_plant` | The drive out, and the drive back |
 | `max_load_age_minutes` | From the start of a load's batching until it's fully discharged |
 | `max_uncovered_minutes` | From a layer's first concrete until the layer above is finished |
+| `min_load` | The smallest volume that the plant will batch. Optional, and 0.01 by default |
 | `start` | When the plant can begin, such as `"06:00"`. Optional, and midnight by default |
+
+**Put your safety margin into the two limits.** The search may stop at the first loads that work,
+even if they have only seconds to spare.
+
+No load is under `min_load`. A small remainder is made up from its layer's other loads, so 24.05 in
+trucks of 8 with a minimum of 2 goes as 8, 8, 6.05 and 2. The file is refused if a truck holds less
+than `min_load`, or if a layer can't be split into loads from `min_load` up to the largest truck's
+capacity. That message counts layers from 0, so `layers[1]` is the second.
 
 ## How it searches
 It drafts the loads by a dispatcher's rules of thumb (src/dispatch.stet), and solves for their times
@@ -61,6 +70,7 @@ standard output.
 no other kind, and each one is also checked on every run.
 - The plant, each truck and each unloading point handle one load at a time.
 - Each layer gets exactly its volume, from the bottom up, and no truck is overfilled.
+- No load is under `min_load`, whether the timetable is workable or only the closest.
 - Nothing is batched, driven or unloaded faster than the input allows.
 
 **The verdict is right** (src/verdict.stet).
@@ -78,11 +88,14 @@ means the same volumes, trucks and points, batched in the same order.
 - No stage of a trip takes longer than the input says. A truck stands in line only if the plant went
   straight on from its load to the next.
 
-**It answers** (src/plan.stet, src/report.stet).
+**It answers** (src/plan.stet, src/refusal.stet, src/report.stet).
 - The search and the wording of the report always end. The proof doesn't say how soon.
 - Neither can panic, unless a time overflows 64 bits or memory runs out.
 - No timetable has over 1,000,000 loads. A pour is refused as too large only if the smallest truck
   couldn't carry it in that many, less one for each layer.
+- A pour is refused over `min_load` exactly when a truck holds less, or no loads from `min_load` up
+  to the largest capacity add up to some layer. The refusal is for the first such truck, or else the
+  lowest such layer.
 
 **What's printed follows the verdict** (src/main.stet, src/report.stet, src/reading.stet).
 - The output begins with "Workable" and the exit code is 0 exactly when the timetable is workable.
@@ -93,6 +106,8 @@ means the same volumes, trucks and points, batched in the same order.
 
 **Only tested:**
 - Reading the file, including its units, its limits and the refusal of duplicate truck names.
+- The wording of a refusal.
+- That a pour of one layer is workable whenever it can be split into fresh loads.
 - The tables' headings and alignment, the figures in a workable heading, the rest of a failure's
   line, and the note on load sizes. test/printed_timetables.py checks every printed line against
   the input, and shares no code with the program.

@@ -31,6 +31,8 @@ back; age and cover limits.
    90, 60 took 188 s. It now takes 5 s.
 
 ### For the owner to decide
+These have since been answered, by `min_load` and the rules in NOTES.md.
+
 1. **Should the search go on for a safer margin?** It stops at the first loads that work, and the
    proved margin is only the best for those loads. 53, 41, 43, 46, 55, 33, 47, 33, 32; 8×4 and 6×9;
    200, 40; 4; 25, 25; 60, 75 is covered with 24 seconds to spare, though the search can find loads
