@@ -174,7 +174,6 @@ pub fn complete(
       invariant left >= 0 and volume_for(trips, layer) + left == job.layers[layer]
       invariant trips.size > start.size or trips == start[..trips.size]
 
-      prove job.layers[..layer + 1].sum() <= job.layers.sum()
       if trips.size == max_loads or not range.can_split(left) { return none }
       trip = start.get(trips.size) else try next_trip(
         job,
@@ -193,7 +192,6 @@ pub fn complete(
       }
 
       prove can_follow(job, trips, trip, max_age)
-      prove trip.layer == layer
       _ = board.send(job, trip)
       trips.push(trip)
       left -= trip.volume

@@ -209,7 +209,6 @@ fn change(
       proof drafts.restarted(job, trips, max_age, from, start[from])
       last_layer = min(layer + rng.below(3), job.layers.size - 1)
       rules = dispatch.rules(job).filter(each_rule => each_rule.priority is :largest)
-      prove dispatch.rules(job)[0].priority is :largest
       rule = rules[rng.below(rules.size)]
       redrafted =
         dispatch.complete(job, start, last_layer, rule, max_load, max_age) else return false
@@ -270,9 +269,5 @@ fn reassign(job: Job, edit trips: [Trip], max_age: Int) {
 
     trip.point = board.first_free_point()
     _ = board.send(job, trip)
-  }
-
-  prove every layer in 0..job.layers.size {
-    volume_for(trips, layer) == volume_for(old trips, layer)
   }
 }

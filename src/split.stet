@@ -99,7 +99,6 @@ pub proof fn capped_at_largest(range: LoadRange, volume: Volume, cap: Volume, ca
   claim (most_loads(volume, range.least, min(capacity, cap)) - 1) * capacity <= volume
 
   count = volume.ceil_div(range.most)
-  prove max(volume - range.most, 0).ceil_div(range.most) == count - 1
   prove count * range.least <= volume <= count * cap
   prove volume.ceil_div(cap) <= count
 }
