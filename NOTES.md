@@ -1,19 +1,24 @@
 # Notes
 
 ## Open questions about the spec
-None.
+- Should a truck in service that holds less than `min_load` be refused when no concrete is lacking?
+  It is, as in any other pour, though it would get no load.
+- Should an `available_from` before `start`, or a `due` before its `batch`, be refused? It may be a
+  forgotten `+1d`. The ticket lists no such refusal, so it counts as a time that has passed.
 
 ## Rules that must always hold
 1. Every load is fully discharged within the age limit, counting its time in line.
 2. Every layer but the top one is covered in time, from its first concrete until the layer above
    is finished.
-3. No truck, unloading point or plant handles two loads at once.
+3. No truck or unloading point handles two loads at once, and no new load shares the plant.
 4. Every layer gets exactly its volume, from the bottom up, and no truck is overfilled.
-5. Nothing in the timetable is faster than the rates and travel times that I gave.
-6. A timetable that breaks a limit is never called workable. I'm told which load or layer fails,
-   and by how much.
-7. No truck is ever sent with less than my smallest load, `min_load`, even in a failing schedule.
-8. A layer is never refused as impossible to split when it can be split.
+5. Nothing that's planned is faster than the rates and travel times that I gave. My record may be.
+6. A pour is never called workable if any load or layer, past or planned, breaks a limit. I'm told
+   which load or layer fails, and by how much.
+7. No new load is under my smallest load, `min_load`, even in a failing schedule.
+8. A layer is never refused as impossible to split when what it lacks can be split.
+9. Replanning never changes what I recorded, and never plans to batch or unload before `now`.
+10. No new load goes to a truck that's out of service, not yet available or not yet back.
 
 ## Other rules
 - A load's age counts from the start of its batching.
@@ -28,11 +33,14 @@ None.
   layer covered in time.
 - Without `min_load`, a load can be as small as 0.01. A load of exactly `min_load` is allowed.
 - A remainder under `min_load` is made up from its layer's other loads, never by extra concrete.
-- The first truck that holds less than `min_load` is refused as bad input. If there's none, so is
-  the lowest layer that can't be split into loads from `min_load` up to the largest truck's capacity.
-- A layer that can only be split with a load that goes stale gives a failing schedule. A pour of one
-  layer that can be split into fresh loads is workable, within the limit on the number of loads.
-- "No load can meet the age limit" speaks of a load of `min_load`.
+- The first truck in service that holds less than `min_load` is refused as bad input. If there's
+  none, so is the lowest layer whose lack can't be split into loads from `min_load` up to the largest
+  capacity in service.
+- A layer that can only be split with a load that goes stale gives a failing schedule. With nothing
+  sent, a pour of one layer that can be split into fresh loads is workable, within the limit on the
+  number of loads.
+- "No load can meet the age limit" speaks of a load of `min_load`. If nothing is lacking, there's no
+  note on load sizes.
 - The search may stop at the first loads that work, and may narrowly miss a schedule that exists.
 - For the loads that it chose, a workable timetable stays as far inside both limits as it can, even
   if the pour ends later for it. The margin from the nearer limit comes first, and the other is then
@@ -45,12 +53,17 @@ None.
 - A failing schedule's other layers are brought inside the limit, or near it, from the bottom up.
   That work is limited to some seconds, so with many hundreds of layers the upper ones may miss by
   more than they have to. The worst overrun is no larger for it.
-- If full loads can meet the age limit, raising the cover limit by the worst reported overrun makes
-  the pour workable, and raising it by a minute less doesn't.
+- If full loads and sent ones can meet the age limit, and no settled layer fails, raising the cover
+  limit by the worst reported overrun makes the pour workable, and a minute less doesn't.
+- A load on its way holds the plant for its usual batching time, and arrives at the usual time or at
+  `due`, whichever is later. At each point, such loads unload as listed, ahead of new ones.
+- A load on its way that can't be fresh is still poured in the closest schedule. Other loads may get
+  as old as it only as far as that lessens the worst overrun.
+- A sent load's Return is its Empty plus the drive back, even if the record has its truck back sooner.
 - The same input always gives the same output.
 - Truck names that differ only in case, surrounding spaces, the kind or number of spaces between
   words, or invisible or control characters are refused as duplicates. A name with nothing else in
   it is refused as blank. Look-alike letters, such as a Latin and a Cyrillic T, count as different.
-- No number in the file may be above 1,000,000, which keeps the arithmetic from overflowing.
-  Schedules of over 1,000,000 loads aren't tried, and a pour that needs more even with full trucks
-  is refused.
+- No number in the file may be above 1,000,000, not even a time's days, which keeps the arithmetic
+  from overflowing. Schedules of over 1,000,000 loads, sent ones included, aren't tried, and a pour
+  that needs more even with full trucks is refused.
