@@ -32,7 +32,7 @@ pub spec fn Time.under(self, slack: Slack) -> Int {
 
 pub type Board {
   pub readonly max_age: Int,
-  plant_free: Time = Time {},
+  plant_free: Time,
   truck_free: List<Time>,
   point_free: List<Time>,
   pub readonly layer: Size = 0,
@@ -49,9 +49,12 @@ pub spec fn Board.is_for(self, job: Job) -> Bool {
   @truck_free.size == job.trucks.size
     and @point_free.size == useful_points(job)
     and @plant_free.is_for(job)
+    and @plant_free.at >= job.now
     and @below_end.is_for(job)
     and @layer_end.is_for(job)
-    and (every time in @truck_free { time.is_for(job) })
+    and (every truck, time in @truck_free {
+      time.is_for(job) and time.at >= job.trucks[truck].available_from
+    })
     and every time in @point_free { time.is_for(job) }
 }
 
@@ -81,7 +84,8 @@ pub spec fn Board.is_ready_for(self, rival: Load, slack: Slack) -> Bool {
 pub fn Board.new(job: Job, max_age: Int) -> Board {
   Board {
     max_age,
-    truck_free: List.filled(job.trucks.size, Time {}),
+    plant_free: Time { at: job.now },
+    truck_free: job.trucks.map(truck => Time { at: max(truck.available_from, 0) }),
     point_free: List.filled(useful_points(job), Time {}),
   }
 }

@@ -87,7 +87,9 @@ pub spec fn is_run_of(job: Job, trip: Trip, load: Load) -> Bool {
     and load.volume == trip.volume
     and load.truck == trip.truck
     and load.point == trip.point
-    and 0 <= load.batch_start < load.batch_end
+    and load.truck < job.trucks.size
+    and job.trucks[load.truck].available_from <= load.batch_start
+    and job.now <= load.batch_start < load.batch_end
     and load.batch_end >= load.batch_start + job.batching_time(load.volume)
     and load.batch_end + job.to_site <= load.arrival <= load.unload_start < load.unload_end
     and load.unload_end >= load.unload_start + job.unloading_time(load.volume)

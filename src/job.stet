@@ -9,8 +9,16 @@ pub type Rate = Int where 1 <= it <= 100_000_000
 pub type Seconds = Int where 0 <= it <= 60_000_000
 pub type PointCount = Int where 1 <= it <= 1_000_000
 
-pub data Truck { name: Text, capacity: Volume }
+// Seconds from the job's start, for any time on its first day or up to a million days later.
+pub type Instant = Int where -86_400 < it < 86_400 * 1_000_001
 
+pub data Truck {
+  name: Text,
+  capacity: Volume,
+  available_from: Instant = 0,  // It takes no new load before this.
+}
+
+pub type Now = Instant where it >= 0
 pub type Layers = List<Volume> where it.size > 0
 pub type Fleet = List<Truck> where it.size > 0
 
@@ -26,6 +34,7 @@ pub data Job {
   max_uncovered: Seconds,
   min_load: Volume = 1,  // The least that the plant will batch.
   start: Seconds = 0,    // Since midnight. Every other time is counted from here.
+  now: Now = 0,          // No batching or unloading is planned to begin before this.
 }
 
 pub fn Job.largest_capacity(self) -> Volume {

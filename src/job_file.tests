@@ -128,3 +128,29 @@ test "names are told apart by their words, whatever spaces are between them" {
     }
   }
 }
+
+// The example with some more fields.
+fn with_fields(fields: Str) -> Text { footing.replace(`"start"`, "{fields}, \"start\"") }
+
+test "later times are counted from the start" {
+  expect parse(with_fields(`"now": "06:00"`)).now == 0
+  expect parse(with_fields(`"now": "07:00:05"`)).now == 3605
+  expect parse(with_fields(`"now": "05:00+2d"`)).now == 47 * 3600
+
+  job = parse(footing.replace(`"T4"`, `"T4", "available_from": "05:59"`))
+  expect job.trucks.map(truck => truck.available_from) == [0, 0, 0, -60]
+}
+
+test "now can't be before the start" {
+  expect parse(with_fields(`"now": "05:59:59"`)) fails InvalidJob {
+    message: `"now": is before start`,
+  }
+}
+
+test "a time that's written in another way is refused" {
+  written =
+    each("", "24:00", "07:00:00.5", "07:00+", "07:00+d", "07:00+1", "07:00+-1d", "07:00+1000001d")
+  expect parse(with_fields("\"now\": \"{written}\"")) fails InvalidJob {
+    message: `"now": must be a time, such as 09:30, 09:30:15 or 09:30+1d`,
+  }
+}

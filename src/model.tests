@@ -35,7 +35,7 @@ pub fn model_times(job: Job, trips: [Trip], max_age: Int, max_uncovered: Int) ->
     }
   }
 
-  var times = List.filled(2 * trips.size, 0)
+  var times = trips.flat_map(trip => [max(job.now, job.trucks[trip.truck].available_from), 0])
   for _ in 0..=times.size {
     for rule in gaps {
       times[rule.to] = max(times[rule.to], times[rule.from] + rule.gap)

@@ -298,3 +298,15 @@ test "full trucks are still preferred with a smallest load" {
 
   expect quick_plan(job).loads.map(load => load.volume) == [800, 800, 605, 200]
 }
+
+test "nothing is batched before now, or into a truck that isn't available yet" {
+  var job = Job { ..small_job(), layers: [20], now: 100 }
+  job.trucks[0].available_from = 150
+  expect quick_plan(job).loads.map(load => (Int(load.truck), load.batch_start))
+    == [(1, 100), (0, 150)]
+
+  // The pour doesn't wait for a truck if another is back sooner.
+  job.trucks[0].available_from = 500
+  expect quick_plan(job).loads.map(load => (Int(load.truck), load.batch_start))
+    == [(1, 100), (1, 175)]
+}

@@ -19,14 +19,15 @@ pub data Load {
 
 pub fn Load.age(self) -> Int { @unload_end - @batch_start }
 
-// The load is large enough to mix and fits its truck, and no part of its trip is faster than the
-// job allows.
+// The load is large enough to mix and fits its truck, and no part of its trip is sooner or faster
+// than the job allows.
 pub spec fn is_possible(job: Job, load: Load) -> Bool {
   load.layer < job.layers.size
     and load.point < job.points
     and load.truck < job.trucks.size
     and job.min_load <= load.volume <= job.trucks[load.truck].capacity
-    and 0 <= load.batch_start < load.batch_end
+    and job.trucks[load.truck].available_from <= load.batch_start
+    and job.now <= load.batch_start < load.batch_end
     and (load.batch_end - load.batch_start) * job.batching_rate >= load.volume * 3600
     and load.arrival >= load.batch_end + job.to_site
     and load.arrival <= load.unload_start < load.unload_end
@@ -87,7 +88,7 @@ fn check_trip(job: Job, load: Load) -> Bool {
     and load.point < job.points
     and load.truck < job.trucks.size
     and job.min_load <= load.volume <= job.trucks[load.truck].capacity
-    and load.batch_start >= 0
+    and load.batch_start >= max(job.now, job.trucks[load.truck].available_from)
     and load.batch_end >= load.batch_start + job.batching_time(load.volume)
     and load.arrival >= load.batch_end + job.to_site
     and load.unload_start >= load.arrival

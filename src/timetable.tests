@@ -51,3 +51,13 @@ test "a load that's too small to mix is refused" {
   expect passes_check(Job { ..small_job(), min_load: 10 }, small_timetable())
   expect not passes_check(Job { ..small_job(), min_load: 11 }, small_timetable())
 }
+
+test "a load that's batched before now, or before its truck is available, is refused" {
+  expect not passes_check(Job { ..small_job(), now: 1 }, small_timetable())
+
+  var job = small_job()
+  job.trucks[1].available_from = 10
+  expect passes_check(job, small_timetable())
+  job.trucks[1].available_from = 11
+  expect not passes_check(job, small_timetable())
+}
