@@ -5,7 +5,7 @@ import ./drafts {
   can_follow, can_stay_fresh_up_to, has_no_load_over, is_allowed, is_draft, is_draft_of_layers,
   is_in_layer_order, is_start_of_draft, volume_for,
 }
-import ./job { Job, Volume }
+import ./job { Job, PointCount, Volume }
 import ./refusal { suits_min_load }
 import ./split { LoadRange, most_loads }
 
@@ -44,7 +44,10 @@ pub fn rules(job: Job) -> List<Rule> {
   claim result.size > 0 and result[0] == fullest_rule
 
   // Loads of up to this much can split any layer, so the finishers make no difference.
-  if job.trucks.all(truck => truck.capacity >= 2 * job.min_load - 1) { return basic_rules }
+  if job.trucks.all(truck => not truck.is_in_service or truck.capacity >= 2 * job.min_load - 1) {
+    return basic_rules
+  }
+
   basic_rules + basic_rules.map(rule => Rule { ..rule, finishers: :small })
 }
 
@@ -89,12 +92,15 @@ pub spec fn is_huge(job: Job) -> Bool {
   (max_loads - job.layers.size) * smallest_capacity(job) < job.layers.sum()
 }
 
+// Of the trucks in service.
 spec fn smallest_capacity(job: Job) -> Volume {
   opaque
 
-  claim every truck in job.trucks { result <= truck.capacity }
+  claim every truck in job.trucks {
+    if truck.is_in_service { result <= truck.capacity }
+  }
 
-  job.trucks.map(truck => truck.capacity).min() else 1
+  job.trucks.filter(truck => truck.is_in_service).map(truck => truck.capacity).min() else 1
 }
 
 // Each layer can be split, and takes no more loads than if all but one filled the smallest truck.
@@ -148,6 +154,7 @@ pub fn complete(
   }
 
   range = LoadRange { least: job.min_load, most: max_load }
+  busy_points = min(job.points, job.trucks.count(truck => truck.is_in_service))
   var board = Board(job, max_age), trips = List<Trip>()
   for layer in 0..last_layer + 1 {
     invariant board.is_for(job) and board.max_age == max_age and board.layer <= layer
@@ -174,7 +181,7 @@ pub fn complete(
       invariant left >= 0 and volume_for(trips, layer) + left == job.layers[layer]
       invariant trips.size > start.size or trips == start[..trips.size]
 
-      if trips.size == max_loads or not range.can_split(left) { return none }
+      if trips.size == max_loads or busy_points == 0 or not range.can_split(left) { return none }
       trip = start.get(trips.size) else try next_trip(
         job,
         board,
@@ -182,7 +189,7 @@ pub fn complete(
         layer,
         finishing_range(job, rule.finishers, range, left),
         left,
-        wanted_volume(job, rule.sizing, left, sent, max_load),
+        wanted_volume(job, rule.sizing, left, sent, max_load, busy_points),
       )
       prove if start.is_empty() and fills_trucks(job, rule, max_load) {
         most_full_loads(job, max_load, left - trip.volume) < most_full_loads(job, max_load, left)
@@ -202,15 +209,23 @@ pub fn complete(
   trips
 }
 
-// For a layer that has had `sent` loads and still needs `left`.
-fn wanted_volume(job: Job, sizing: Sizing, left: Volume, sent: Size, max_load: Volume) -> Volume {
+// For a layer that has had `sent` loads and still needs `left`, if the trucks can keep this many
+// points busy.
+fn wanted_volume(
+  job: Job,
+  sizing: Sizing,
+  left: Volume,
+  sent: Size,
+  max_load: Volume,
+  points: PointCount,
+) -> Volume {
   proved require job.min_load <= left
   claim result <= min(left, max_load)
 
   match sizing {
     :full => min(left, max_load)
     :even => {
-      layer_loads = (sent + left.ceil_div(max_load)).round_up(useful_points(job))
+      layer_loads = (sent + left.ceil_div(max_load)).round_up(points)
       shares = min(layer_loads - sent, left / job.min_load)
       min(left.ceil_div(shares), max_load)
     }
@@ -228,6 +243,7 @@ fn finishing_range(job: Job, finishers: Finishers, range: LoadRange, left: Volum
 
   var narrowest = range
   for truck in job.trucks {
+    if not truck.is_in_service { continue }
     narrower = LoadRange { ..range, most: truck.capacity }
     if narrower.most < narrowest.most and narrower.can_split(left) { narrowest = narrower }
   }
@@ -251,6 +267,7 @@ fn next_trip(
     trip.layer == layer
       and trip.point < useful_points(job)
       and trip.truck < job.trucks.size
+      and job.trucks[trip.truck].is_in_service
       and range.largest_load(left, min(wanted, job.trucks[trip.truck].capacity)) == trip.volume
   }
 
@@ -269,17 +286,17 @@ fn next_trip(
 }
 
 // Of the trucks that are back in time, the one with priority, and then the one that has stood
-// longest. If none is in time, the first one back. Trucks too small for a useful load are left out.
+// longest. If none is in time, the first one back. A truck must have room for a useful load.
 fn choose_truck(job: Job, board: Board, priority: Priority, useful: LoadRange) -> Size? {
   proved require board.is_for(job)
   claim never panics
   claim match result {
-    some(index) => index < job.trucks.size and job.trucks[index].capacity >= useful.least
-    none => every truck in job.trucks { truck.capacity < useful.least }
+    some(index) => index < job.trucks.size and job.trucks[index].room() >= useful.least
+    none => every truck in job.trucks { truck.room() < useful.least }
   }
 
   needed_at = board.needs_truck_at(job, useful.most)
-  var best = try job.trucks.find_where(truck => truck.capacity >= useful.least)
+  var best = try job.trucks.find_where(truck => truck.room() >= useful.least)
   var best_rank = (Int.max_value(), 0, 0)
   for index, truck in job.trucks {
     back = board.back_at(index)
@@ -288,7 +305,7 @@ fn choose_truck(job: Job, board: Board, priority: Priority, useful: LoadRange) -
       :first_back => (back, 0, 0)
     }
 
-    if rank < best_rank and truck.capacity >= useful.least {
+    if rank < best_rank and truck.room() >= useful.least {
       best = index
       best_rank = rank
     }

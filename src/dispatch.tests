@@ -1,4 +1,4 @@
-import ./samples { fleet, small_job }
+import ./samples { fleet, out_of_service, small_job }
 
 // Each trip's volume, truck and point.
 fn drafted(job: Job, sizing: Sizing, priority: Priority = :largest) -> List<(Int, Int, Int)> {
@@ -50,4 +50,10 @@ test "even loads leave a point without its share sooner than go under the smalle
 test "a small truck misses its turn if the rest couldn't be split after its load" {
   job = Job { ..small_job(), layers: [17, 16], trucks: fleet([6, 10]), min_load: 6 }
   expect drafted(job, :full, :first_back) == [(10, 1, 0), (7, 1, 0), (6, 0, 0), (10, 1, 0)]
+}
+
+test "a truck that's out of service gets no load, and has no say in their sizes" {
+  job = Job { ..small_job(), layers: [24], trucks: fleet([20, 10]), points: 2 }
+  expect drafted(out_of_service(job, [0]), :even).map(trip => (trip.0, trip.1))
+    == [(8, 1), (8, 1), (8, 1)]
 }

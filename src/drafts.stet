@@ -34,7 +34,7 @@ pub spec fn is_allowed(job: Job, trip: Trip, max_age: Int) -> Bool {
   trip.layer < job.layers.size
     and trip.point < useful_points(job)
     and trip.truck < job.trucks.size
-    and job.min_load <= trip.volume <= job.trucks[trip.truck].capacity
+    and job.min_load <= trip.volume <= job.trucks[trip.truck].room()
     and can_stay_fresh(job, trip.volume, max_age)
 }
 

@@ -167,7 +167,7 @@ fn change(
   from = rng.between(first, end - 1)
   to = rng.between(first, end - 1)
   truck = rng.below(job.trucks.size)
-  truck_room = min(job.trucks[truck].capacity, max_load)
+  truck_room = min(job.trucks[truck].room(), max_load)
   volume = trips[from].volume
 
   // Without a floor, the search sends trucks out with a bucketful to gain a second.
@@ -200,6 +200,7 @@ fn change(
     }
     // Sends another truck, and drafts afresh from there. Some gains need that many changes at once.
     :redraft => {
+      if truck_room == 0 { return false }
       left = total_volume(trips[from..end])
       proof drafts.range_volume(trips, layer, first, end, from)
       prove job.min_load <= volume <= left <= job.layers[layer]
@@ -264,7 +265,7 @@ fn reassign(job: Job, edit trips: [Trip], max_age: Int) {
     capacity = job.trucks[trip.truck].capacity
     for index, truck in job.trucks {
       is_sooner = (board.back_at(index), index) < (board.back_at(trip.truck), Int(trip.truck))
-      if truck.capacity == capacity and is_sooner { trip.truck = index }
+      if truck.room() == capacity and is_sooner { trip.truck = index }
     }
 
     trip.point = board.first_free_point()

@@ -4,6 +4,9 @@
 // and only keep the arithmetic from overflowing.
 pub type Volume = Int where 1 <= it <= 100_000_000
 
+// A volume that may be nothing, such as what a layer still needs.
+pub type Remainder = Int where 0 <= it <= 100_000_000
+
 // Hundredths of the user's unit per hour.
 pub type Rate = Int where 1 <= it <= 100_000_000
 pub type Seconds = Int where 0 <= it <= 60_000_000
@@ -16,6 +19,12 @@ pub data Truck {
   name: Text,
   capacity: Volume,
   available_from: Instant = 0,  // It takes no new load before this.
+  is_in_service: Bool = true,
+}
+
+// The most that it can take as a new load.
+pub fn Truck.room(self) -> Remainder {
+  if @is_in_service { @capacity } else { 0 }
 }
 
 pub type Now = Instant where it >= 0
@@ -37,11 +46,12 @@ pub data Job {
   now: Now = 0,          // No batching or unloading is planned to begin before this.
 }
 
-pub fn Job.largest_capacity(self) -> Volume {
-  claim every truck in @trucks { truck.capacity <= result }
-  claim any truck in @trucks { truck.capacity == result }
+// Of the trucks in service. It's 0 if there are none.
+pub fn Job.largest_capacity(self) -> Remainder {
+  claim every truck in @trucks { truck.room() <= result }
+  claim any truck in @trucks { truck.room() == result }
 
-  @trucks.map(truck => truck.capacity).max() else panic("a job has a truck")
+  @trucks.map(truck => truck.room()).max() else panic("a job has a truck")
 }
 
 // Rounds up to a whole second, so that a timetable never asks for more than the rate allows.

@@ -38,7 +38,12 @@ fn PourTime.since(self, start: ClockTime) -> Instant {
 
 fn since_midnight(clock: ClockTime) -> Seconds { clock.ms_since_midnight() / 1000 }
 
-data TruckEntry { name: Name, capacity: Amount, available_from: PourTime? = none }
+data TruckEntry {
+  name: Name,
+  capacity: Amount,
+  available_from: PourTime? = none,
+  out_of_service: Bool = false,
+}
 
 data JobFile {
   start: ClockTime? = none,
@@ -95,6 +100,7 @@ pub fn parse(source: [u8]) -> Job {
       name: truck.name,
       capacity: truck.capacity.units,
       available_from: truck.available_from?.since(start) else 0,
+      is_in_service: not truck.out_of_service,
     }),
     batching_rate: file.batching_per_hour.units,
     unloading_rate: file.unloading_per_hour.units,

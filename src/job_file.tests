@@ -154,3 +154,10 @@ test "a time that's written in another way is refused" {
     message: `"now": must be a time, such as 09:30, 09:30:15 or 09:30+1d`,
   }
 }
+
+test "a truck is in service unless the file says otherwise" {
+  source = footing
+    .replace(`"T3"`, `"T3", "out_of_service": false`)
+    .replace(`"T4"`, `"T4", "out_of_service": true`)
+  expect parse(source).trucks.map(truck => truck.is_in_service) == [true, true, true, false]
+}

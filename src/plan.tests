@@ -1,6 +1,6 @@
 import random
 import ./model { model_can_split, model_times }
-import ./samples { fleet, random_job, random_job_with_minimum, small_job }
+import ./samples { fleet, out_of_service, random_job, random_job_with_minimum, small_job }
 import ./verdict { uncovered_times }
 
 // A short search is plenty for jobs this small.
@@ -309,4 +309,10 @@ test "nothing is batched before now, or into a truck that isn't available yet" {
   job.trucks[0].available_from = 500
   expect quick_plan(job).loads.map(load => (Int(load.truck), load.batch_start))
     == [(1, 100), (1, 175)]
+}
+
+test "reworking a draft never turns to a truck that's out of service" (seed: u64) {
+  drawn = random_job_with_minimum(seed)
+  job = Job { ..drawn, trucks: fleet([1, 10]) + drawn.trucks, max_uncovered: 0 }
+  expect quick_plan(out_of_service(job, [0, 1])).loads.all(load => load.truck >= 2)
 }

@@ -1,29 +1,40 @@
 // Why a pour that was read may get no timetable at all.
-import ./job { Job }
+import ./job { Job, Truck }
 import ./split { LoadRange, has_split }
 
-pub type Refusal = small_truck(Size) | unsplittable_layer(Size) | too_many_loads
+pub type Refusal = no_truck | small_truck(Size) | unsplittable_layer(Size) | too_many_loads
 
 // No list of loads, from the smallest up to the largest truck's capacity, adds up to the volume.
 spec fn is_unsplittable(job: Job, volume: Int) -> Bool {
   not has_split(volume, job.min_load, job.largest_capacity())
 }
 
+spec fn has_a_truck(job: Job) -> Bool {
+  any truck in job.trucks { truck.is_in_service }
+}
+
+spec fn is_too_small(job: Job, truck: Truck) -> Bool {
+  truck.is_in_service and truck.capacity < job.min_load
+}
+
 spec fn has_no_small_truck(job: Job) -> Bool {
-  every truck in job.trucks { truck.capacity >= job.min_load }
+  every truck in job.trucks { not is_too_small(job, truck) }
 }
 
 pub spec fn suits_min_load(job: Job) -> Bool {
   has_no_small_truck(job) and every volume in job.layers { not is_unsplittable(job, volume) }
 }
 
-// It names the first truck that's too small or, if there's none, the lowest layer with no split.
+// Having no truck comes first. Then it names the first truck that's too small or, if there's none,
+// the lowest layer with no split.
 pub spec fn is_first_misfit(job: Job, refusal: Refusal) -> Bool {
   match refusal {
+    :no_truck => not has_a_truck(job)
     :small_truck(at) => at < job.trucks.size
-      and job.trucks[at].capacity < job.min_load
-      and every earlier in 0..at { job.trucks[earlier].capacity >= job.min_load }
-    :unsplittable_layer(at) => has_no_small_truck(job)
+      and is_too_small(job, job.trucks[at])
+      and every earlier in 0..at { not is_too_small(job, job.trucks[earlier]) }
+    :unsplittable_layer(at) => has_a_truck(job)
+      and has_no_small_truck(job)
       and at < job.layers.size
       and is_unsplittable(job, job.layers[at])
       and every lower in 0..at { not is_unsplittable(job, job.layers[lower]) }
@@ -31,13 +42,15 @@ pub spec fn is_first_misfit(job: Job, refusal: Refusal) -> Bool {
   }
 }
 
-// The truck or the layer that rules out the job's smallest load, if one does.
+// Why the trucks in service can't bring the layers in loads that are large enough, if they can't.
 pub fn first_misfit(job: Job) -> Refusal? {
   claim never panics
   claim (result is none) == suits_min_load(job)
   claim if result is some(refusal) { is_first_misfit(job, refusal) }
 
-  if job.trucks.find_where(truck => truck.capacity < job.min_load) is some(at) {
+  if job.largest_capacity() == 0 { return Refusal.no_truck }
+  if job.trucks.find_where(truck => truck.is_in_service and truck.capacity < job.min_load)
+      is some(at) {
     return Refusal.small_truck(at)
   }
 

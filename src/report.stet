@@ -106,6 +106,7 @@ fn size_note(job: Job) -> Text {
 pub fn reason(job: Job, refused: Refusal) -> Text {
   min_load = "min_load ({amount(job.min_load)})"
   match refused {
+    :no_truck => "concrete is lacking, but every truck is out_of_service"
     :small_truck(at) => {
       truck = job.trucks[at]
       "{min_load} is more than truck \"{truck.name}\" holds ({amount(truck.capacity)})"

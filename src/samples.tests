@@ -22,6 +22,11 @@ pub fn small_job() -> Job {
   }
 }
 
+pub fn out_of_service(take job: Job, trucks: [Int]) -> Job {
+  for truck in trucks { job.trucks[truck].is_in_service = false }
+  job
+}
+
 // A full load of the small job.
 pub fn full_load(layer: Size, truck: Size, batch_start: Int, unload_start: Int) -> Load {
   Load {

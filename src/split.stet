@@ -2,12 +2,9 @@
 //
 // n loads can carry anything from n times the least to n times the most. There can be gaps between
 // those ranges: loads of 5 to 6 can carry 10 to 12, or 15 to 18, but not 13.
-import ./job { Volume }
+import ./job { Remainder, Volume }
 
 pub data LoadRange { least: Volume, most: Volume }
-
-// What a layer still needs.
-type Remainder = Int where 0 <= it <= 100_000_000
 
 pub spec fn is_split_of(loads: [Int], volume: Int, least: Int, most: Int) -> Bool {
   loads.sum() == volume and every load in loads { least <= load <= most }

@@ -25,6 +25,7 @@ pub spec fn is_possible(job: Job, load: Load) -> Bool {
   load.layer < job.layers.size
     and load.point < job.points
     and load.truck < job.trucks.size
+    and job.trucks[load.truck].is_in_service
     and job.min_load <= load.volume <= job.trucks[load.truck].capacity
     and job.trucks[load.truck].available_from <= load.batch_start
     and job.now <= load.batch_start < load.batch_end
@@ -87,6 +88,7 @@ fn check_trip(job: Job, load: Load) -> Bool {
   load.layer < job.layers.size
     and load.point < job.points
     and load.truck < job.trucks.size
+    and job.trucks[load.truck].is_in_service
     and job.min_load <= load.volume <= job.trucks[load.truck].capacity
     and load.batch_start >= max(job.now, job.trucks[load.truck].available_from)
     and load.batch_end >= load.batch_start + job.batching_time(load.volume)

@@ -1,4 +1,4 @@
-import ./samples { fleet, full_load, small_job, small_timetable }
+import ./samples { fleet, full_load, out_of_service, small_job, small_timetable }
 
 test "a timetable with no second to spare passes" {
   expect passes_check(small_job(), small_timetable())
@@ -60,4 +60,8 @@ test "a load that's batched before now, or before its truck is available, is ref
   expect passes_check(job, small_timetable())
   job.trucks[1].available_from = 11
   expect not passes_check(job, small_timetable())
+}
+
+test "a load for a truck that's out of service is refused" {
+  expect not passes_check(out_of_service(small_job(), [1]), small_timetable())
 }
