@@ -27,6 +27,17 @@ pub fn Truck.room(self) -> Remainder {
   if @is_in_service { @capacity } else { 0 }
 }
 
+// A load whose batching has begun, as the dispatcher recorded it. Its truck, layer and point count
+// from 0.
+pub data Sent { layer: Size, volume: Volume, truck: Size, batch: Instant, progress: Progress }
+
+pub type Progress = on_its_way(due: Instant) | placed(Placing)
+pub data Placing { point: Size, unload: Instant, empty: Instant }
+
+pub spec fn sent_volume(loads: [Sent], layer: Int) -> Int {
+  loads.sum(sent => if sent.layer == layer { sent.volume } else { 0 })
+}
+
 pub type Now = Instant where it >= 0
 pub type Layers = List<Volume> where it.size > 0
 pub type Fleet = List<Truck> where it.size > 0
@@ -44,6 +55,7 @@ pub data Job {
   min_load: Volume = 1,  // The least that the plant will batch.
   start: Seconds = 0,    // Since midnight. Every other time is counted from here.
   now: Now = 0,          // No batching or unloading is planned to begin before this.
+  sent: List<Sent> = [],
 }
 
 // Of the trucks in service. It's 0 if there are none.

@@ -1,6 +1,6 @@
 // Jobs and timetables that the tests of several modules share.
 import random
-import ./job { Job, Truck, Volume }
+import ./job { Instant, Job, Placing, Sent, Truck, Volume }
 import ./timetable { Load }
 
 pub fn fleet(capacities: [Volume]) -> List<Truck> {
@@ -25,6 +25,22 @@ pub fn small_job() -> Job {
 pub fn out_of_service(take job: Job, trucks: [Int]) -> Job {
   for truck in trucks { job.trucks[truck].is_in_service = false }
   job
+}
+
+// Full loads in the small job's record.
+pub fn on_its_way(layer: Size, truck: Size, batch: Instant, due: Instant = 0) -> Sent {
+  Sent { layer, volume: 10, truck, batch, progress: :on_its_way(due) }
+}
+
+pub fn placed(
+  layer: Size,
+  truck: Size,
+  batch: Instant,
+  unload: Instant,
+  empty: Instant,
+  point: Size = 0,
+) -> Sent {
+  Sent { layer, volume: 10, truck, batch, progress: :placed(Placing { point, unload, empty }) }
 }
 
 // A full load of the small job.

@@ -1,0 +1,41 @@
+// The periods for which some trucks, or some points, are taken. They may be booked in any order.
+import sorted { SortedMap }
+
+// From `start` until, but not including, `end`.
+pub data Booking { owner: Int, start: Int, end: Int }
+
+pub spec fn clashes(a: Booking, b: Booking) -> Bool {
+  a.owner == b.owner and a.start < b.end and b.start < a.end
+}
+
+// Each booking's start, by its owner and its end.
+pub type Bookings { starts: SortedMap<(Int, Int), Int> }
+
+pub fn Bookings.new() -> Bookings { Bookings { starts: SortedMap.new() } }
+
+// Returns false, and books nothing, if the owner is already taken for some of that time.
+pub fn Bookings.book(edit self, wanted: Booking) -> Bool {
+  proved require wanted.start < wanted.end
+
+  // An owner's bookings don't overlap, so the next one to end is also the next to start.
+  var later = @starts.iter().greater_than((wanted.owner, wanted.start))
+  if later.next() is some(next) and next.key.0 == wanted.owner and next.value < wanted.end {
+    return false
+  }
+
+  _ = @starts.put((wanted.owner, wanted.end), wanted.start)
+  true
+}
+
+test "a booking is refused exactly when it shares a second with an earlier one" (
+  drawn: List<(u8, u8, u8)>,
+) {
+  var bookings = Bookings(), taken = Set<(Int, Int)>()
+  for (a, b, c) in drawn {
+    wanted = Booking { owner: a % 2, start: b % 20, end: b % 20 + 1 + c % 5 }
+    seconds = List.filled_by(wanted.end - wanted.start, at => (wanted.owner, wanted.start + at))
+    is_free = seconds.all(second => not taken.has(second))
+    expect bookings.book(wanted) == is_free
+    if is_free { taken.extend(seconds) }
+  }
+}

@@ -1,0 +1,138 @@
+// Checks that the dispatcher's record of the sent loads doesn't contradict itself or the job. It's
+// taken as fact otherwise, however fast or small its loads were.
+import ./bookings { Booking, Bookings }
+import ./job { Job, Sent, sent_volume }
+
+pub table Fault      | message: Str {
+  unknown_truck      | "no truck has exactly that name"
+  unknown_layer      | "there is no such layer"
+  unknown_point      | "there is no such unloading point"
+  overfills_truck    | "its volume is more than its truck holds"
+  overfills_layer    | "its volume is more than its layer lacks"
+  lower_layer_short  | "a lower layer is still short"
+  batch_before_start | "its batch is before start"
+  batch_after_now    | "its batch is after now"
+  unload_too_soon    | "its unload isn't after its batch"
+  empty_too_soon     | "its empty isn't after its unload"
+  unload_after_now   | "its unload is after now"
+  point_taken        | "its point has another load at the same time"
+  truck_taken        | "its truck has another load at the same time"
+  below_unfinished   | "it began to unload before the layer below was finished"
+}
+
+pub data WrongLoad { index: Size, fault: Fault }
+
+pub spec fn is_consistent(job: Job) -> Bool {
+  every at in 0..job.sent.size { is_right(job, at) }
+}
+
+// The sent load is right by itself, and beside those before it.
+pub spec fn is_right(job: Job, at: Int) -> Bool {
+  require 0 <= at < job.sent.size
+
+  sent = job.sent[at]
+  is_right_alone(job, sent)
+    and sent_volume(job.sent[..at], sent.layer) + sent.volume <= job.layers[sent.layer]
+    and (every lower in 0..sent.layer { sent_volume(job.sent[..at], lower) == job.layers[lower] })
+    and every earlier in 0..at { is_right_beside(job.sent[earlier], sent) }
+}
+
+pub spec fn is_right_alone(job: Job, sent: Sent) -> Bool {
+  sent.truck < job.trucks.size
+    and sent.layer < job.layers.size
+    and sent.volume <= job.trucks[sent.truck].capacity
+    and 0 <= sent.batch <= job.now
+    and if sent.progress is :placed(placed) {
+      placed.point < job.points
+        and sent.batch < placed.unload < placed.empty
+        and placed.unload <= job.now
+    } else {
+      true
+    }
+}
+
+pub spec fn is_right_beside(earlier: Sent, later: Sent) -> Bool {
+  (earlier.truck != later.truck
+      or is_empty_by(earlier, later.batch)
+      or is_empty_by(later, earlier.batch))
+    and not shares_point(earlier, later)
+    and if later.progress is :placed(placed) and earlier.layer < later.layer {
+      is_empty_by(earlier, placed.unload)
+    } else {
+      true
+    }
+}
+
+spec fn is_empty_by(sent: Sent, time: Int) -> Bool {
+  sent.progress is :placed(placed) and placed.empty <= time
+}
+
+spec fn shares_point(one: Sent, other: Sent) -> Bool {
+  one.progress is :placed(a)
+    and other.progress is :placed(b)
+    and a.point == b.point
+    and a.unload < b.empty
+    and b.unload < a.empty
+}
+
+pub fn first_wrong_load(job: Job) -> WrongLoad? {
+  claim (result is none) == is_consistent(job)
+  claim if result is some(wrong) {
+    wrong.index < job.sent.size
+      and not is_right(job, wrong.index)
+      and every earlier in 0..wrong.index { is_right(job, earlier) }
+  }
+
+  var trucks = Bookings(), points = Bookings()
+  var layer = 0, poured = 0  // The lowest layer that's short, and what it has had.
+  var below_end = 0, latest_end = 0
+  for index, sent in job.sent {
+    if own_fault(job, sent) is some(fault) { return WrongLoad { index, fault } }
+    if sent.layer > layer { return WrongLoad { index, fault: :lower_layer_short } }
+    if sent.layer < layer or sent.volume > job.layers[layer] - poured {
+      return WrongLoad { index, fault: :overfills_layer }
+    }
+
+    // A load on its way keeps its truck, and its layer unfinished, past any time in the record.
+    end: Int = if sent.progress is :placed(placed) { placed.empty } else { Int.max_value() }
+    if sent.progress is :placed(placed)
+        and not points.book(Booking { owner: placed.point, start: placed.unload, end }) {
+      return WrongLoad { index, fault: :point_taken }
+    }
+
+    if not trucks.book(Booking { owner: sent.truck, start: sent.batch, end }) {
+      return WrongLoad { index, fault: :truck_taken }
+    }
+
+    if sent.progress is :placed(placed) and placed.unload < below_end {
+      return WrongLoad { index, fault: :below_unfinished }
+    }
+
+    latest_end = max(latest_end, end)
+    poured += sent.volume
+    if poured == job.layers[layer] {
+      layer += 1
+      poured = 0
+      below_end = latest_end
+    }
+  }
+
+  none
+}
+
+fn own_fault(job: Job, sent: Sent) -> Fault? {
+  claim (result is none) == is_right_alone(job, sent)
+
+  if sent.truck >= job.trucks.size { return :unknown_truck }
+  if sent.layer >= job.layers.size { return :unknown_layer }
+  if sent.volume > job.trucks[sent.truck].capacity { return :overfills_truck }
+  if sent.batch < 0 { return :batch_before_start }
+  if sent.batch > job.now { return :batch_after_now }
+
+  :placed(placed) = sent.progress else return none
+  if placed.point >= job.points { return :unknown_point }
+  if placed.unload <= sent.batch { return :unload_too_soon }
+  if placed.empty <= placed.unload { return :empty_too_soon }
+  if placed.unload > job.now { return :unload_after_now }
+  none
+}
