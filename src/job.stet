@@ -66,6 +66,33 @@ pub fn Job.largest_capacity(self) -> Remainder {
   @trucks.map(truck => truck.room()).max() else panic("a job has a truck")
 }
 
+// No placed load holds the point after this time.
+pub spec fn is_vacated(job: Job, point: Int, time: Int) -> Bool {
+  every sent in job.sent {
+    if sent.progress is :placed(placed) and placed.point == point { placed.empty <= time }
+  }
+}
+
+// When the placed loads have left each of the first `count` points.
+pub fn Job.vacated_at(self, count: Size) -> List<Int> {
+  claim never panics
+  claim result.size == count
+  claim every point, time in result {
+    time >= 0
+      and is_vacated(self, point, time)
+      and (time == 0 or not is_vacated(self, point, time - 1))
+  }
+
+  var times = List.filled(count, 0)
+  for sent in @sent {
+    if sent.progress is :placed(placed) and placed.point < count {
+      times[placed.point] = max(times[placed.point], placed.empty)
+    }
+  }
+
+  times
+}
+
 // Rounds up to a whole second, so that a timetable never asks for more than the rate allows.
 fn seconds_to_move(volume: Volume, rate: Rate) -> Int {
   claim (result - 1) * rate < volume * 3600 <= result * rate

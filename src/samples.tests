@@ -65,6 +65,27 @@ pub fn small_timetable() -> List<Load> {
   [full_load(0, 0, 0, 40), full_load(0, 1, 10, 60), full_load(1, 0, 75, 115)]
 }
 
+// The small job at 50 s. Its first load is late, and the second went ahead at more than its rates.
+pub fn small_replan() -> Job {
+  Job { ..small_job(), now: 50, sent: [on_its_way(0, 0, 5, due: 55), placed(0, 1, 0, 20, 30)] }
+}
+
+// Its earliest times, in which layer 1 is uncovered from 20 s to 110 s.
+pub fn replanned_timetable() -> List<Load> {
+  [
+    Load { ..full_load(0, 0, 5, 55), status: :on_its_way, arrival: 55 },
+    Load {
+      ..full_load(0, 1, 0, 20),
+      status: :placed,
+      batch_end: 0,
+      arrival: 20,
+      unload_end: 30,
+      back: 45,
+    },
+    full_load(1, 1, 50, 90),
+  ]
+}
+
 // A job of a few loads, in which any of the plant, the trucks and the points may be the bottleneck.
 pub fn random_job(seed: u64) -> Job {
   var rng = random.new(seed)

@@ -1,14 +1,19 @@
 // A timetable's loads, and the check that they could really be driven and poured. The search may
 // propose anything, since this check is proved against the rules as the spec functions state them.
-import ./job { Job, Volume }
+import ./job { Job, Volume, is_vacated }
+
+// A load is either new in this timetable, or one that the job records as sent.
+pub type Status = new | on_its_way | placed
 
 // One truck's round trip. Layers, trucks and points count from 0, and times are seconds from the
 // job's start. The truck is filled as its load is batched, and waits in line once it has arrived.
+// A placed load has no recorded time at the plant or in line, so those stages are empty.
 pub data Load {
   layer: Size,
   volume: Volume,
   truck: Size,
   point: Size,
+  status: Status = :new,
   batch_start: Int,
   batch_end: Int,
   arrival: Int,
@@ -19,24 +24,53 @@ pub data Load {
 
 pub fn Load.age(self) -> Int { @unload_end - @batch_start }
 
-// The load is large enough to mix and fits its truck, and no part of its trip is sooner or faster
-// than the job allows.
+// The sent loads come first, as they were listed, and all the others are new.
+pub spec fn keeps_record(job: Job, loads: [Load]) -> Bool {
+  loads.size >= job.sent.size and every at, load in loads { is_as_recorded(job, at, load) }
+}
+
+pub spec fn is_as_recorded(job: Job, at: Int, load: Load) -> Bool {
+  if not (0 <= at < job.sent.size) { return load.status is :new }
+
+  sent = job.sent[at]
+  load.layer == sent.layer
+    and load.volume == sent.volume
+    and load.truck == sent.truck
+    and load.batch_start == sent.batch
+    and match sent.progress {
+      :on_its_way(due) => load.status is :on_its_way and load.arrival >= due
+      :placed(placed) => load.status is :placed
+        and load.point == placed.point
+        and load.unload_start == placed.unload
+        and load.unload_end == placed.empty
+    }
+}
+
+// The load fits its truck, and no part of its trip that's planned is sooner or faster than the job
+// allows.
 pub spec fn is_possible(job: Job, load: Load) -> Bool {
   load.layer < job.layers.size
     and load.point < job.points
     and load.truck < job.trucks.size
-    and job.trucks[load.truck].is_in_service
-    and job.min_load <= load.volume <= job.trucks[load.truck].capacity
-    and job.trucks[load.truck].available_from <= load.batch_start
-    and job.now <= load.batch_start < load.batch_end
-    and (load.batch_end - load.batch_start) * job.batching_rate >= load.volume * 3600
-    and load.arrival >= load.batch_end + job.to_site
-    and load.arrival <= load.unload_start < load.unload_end
-    and (load.unload_end - load.unload_start) * job.unloading_rate >= load.volume * 3600
+    and load.volume <= job.trucks[load.truck].capacity
+    and 0 <= load.batch_start <= load.batch_end <= load.arrival <= load.unload_start
+    and load.unload_start < load.unload_end
     and load.back >= load.unload_end + job.to_plant
+    and (load.status is :placed
+      or ((load.batch_end - load.batch_start) * job.batching_rate >= load.volume * 3600
+        and load.arrival >= load.batch_end + job.to_site
+        and load.unload_start >= job.now
+        and is_vacated(job, load.point, load.unload_start)
+        and (load.unload_end - load.unload_start) * job.unloading_rate >= load.volume * 3600))
+    and (load.status is not :new
+      or (load.volume >= job.min_load
+        and job.trucks[load.truck].is_in_service
+        and load.batch_start >= job.trucks[load.truck].available_from
+        and load.batch_start >= job.now))
 }
 
-// The plant, each truck and each point finish with one load before they begin another.
+// The plant, each truck and each point finish with one load before they're planned to begin
+// another.
 pub spec fn is_one_at_a_time(loads: [Load]) -> Bool {
   every later in 0..loads.size {
     every earlier in 0..later { is_clear_of(loads[earlier], loads[later]) }
@@ -44,9 +78,14 @@ pub spec fn is_one_at_a_time(loads: [Load]) -> Bool {
 }
 
 pub spec fn is_clear_of(earlier: Load, later: Load) -> Bool {
-  earlier.batch_end <= later.batch_start
-    and (earlier.truck != later.truck or earlier.back <= later.batch_start)
-    and (earlier.point != later.point or earlier.unload_end <= later.unload_start)
+  (later.status is not :new
+      or (earlier.batch_end <= later.batch_start
+        and (earlier.truck != later.truck or earlier.back <= later.batch_start)))
+    // Placed loads are listed in any order, and `is_possible` keeps the others behind them.
+    and (earlier.status is :placed
+      or later.status is :placed
+      or earlier.point != later.point
+      or earlier.unload_end <= later.unload_start)
 }
 
 // Nothing is poured on a layer until it's finished.
@@ -67,7 +106,8 @@ pub spec fn volume_in(loads: [Load], layer: Int) -> Int {
 
 // Every rule but the two time limits.
 pub spec fn is_sound(job: Job, loads: [Load]) -> Bool {
-  (every load in loads { is_possible(job, load) })
+  keeps_record(job, loads)
+    and (every load in loads { is_possible(job, load) })
     and is_one_at_a_time(loads)
     and is_bottom_up(loads)
     and (every layer in 0..job.layers.size { volume_in(loads, layer) == job.layers[layer] })
@@ -76,26 +116,58 @@ pub spec fn is_sound(job: Job, loads: [Load]) -> Bool {
 pub fn passes_check(job: Job, loads: [Load]) -> Bool {
   claim result == is_sound(job, loads)
 
-  loads.all(load => check_trip(job, load))
+  vacated_at = job.vacated_at(job.points)
+  check_record(job, loads)
+    and loads.all(load => check_trip(job, vacated_at, load))
     and check_turns(job, loads)
     and check_layer_order(loads)
     and check_volumes(job, loads)
 }
 
-fn check_trip(job: Job, load: Load) -> Bool {
+fn check_record(job: Job, loads: [Load]) -> Bool {
+  claim result == keeps_record(job, loads)
+
+  for at, load in loads {
+    if not check_entry(job, at, load) { return false }
+  }
+
+  loads.size >= job.sent.size
+}
+
+fn check_entry(job: Job, at: Size, load: Load) -> Bool {
+  claim result == is_as_recorded(job, at, load)
+
+  sent = job.sent.get(at) else return load.status is :new
+  (load.layer, load.volume, load.truck) == (sent.layer, sent.volume, sent.truck)
+    and load.batch_start == sent.batch
+    and match sent.progress {
+      :on_its_way(due) => load.status is :on_its_way and load.arrival >= due
+      :placed(placed) => load.status is :placed
+        and load.point == placed.point
+        and load.unload_start == placed.unload
+        and load.unload_end == placed.empty
+    }
+}
+
+fn check_trip(job: Job, vacated_at: [Int], load: Load) -> Bool {
+  proved require vacated_at == job.vacated_at(job.points)
   claim result == is_possible(job, load)
 
+  truck = job.trucks.get(load.truck) else return false
   load.layer < job.layers.size
     and load.point < job.points
-    and load.truck < job.trucks.size
-    and job.trucks[load.truck].is_in_service
-    and job.min_load <= load.volume <= job.trucks[load.truck].capacity
-    and load.batch_start >= max(job.now, job.trucks[load.truck].available_from)
-    and load.batch_end >= load.batch_start + job.batching_time(load.volume)
-    and load.arrival >= load.batch_end + job.to_site
-    and load.unload_start >= load.arrival
-    and load.unload_end >= load.unload_start + job.unloading_time(load.volume)
+    and load.volume <= truck.capacity
+    and 0 <= load.batch_start <= load.batch_end <= load.arrival <= load.unload_start
+    and load.unload_start < load.unload_end
     and load.back >= load.unload_end + job.to_plant
+    and (load.status is :placed
+      or (load.batch_end >= load.batch_start + job.batching_time(load.volume)
+        and load.arrival >= load.batch_end + job.to_site
+        and load.unload_start >= max(job.now, vacated_at[load.point])
+        and load.unload_end >= load.unload_start + job.unloading_time(load.volume)))
+    and (load.status is not :new
+      or (job.min_load <= load.volume <= truck.room()
+        and load.batch_start >= max(job.now, truck.available_from)))
 }
 
 fn check_turns(job: Job, loads: [Load]) -> Bool {
@@ -110,20 +182,25 @@ fn check_turns(job: Job, loads: [Load]) -> Bool {
         and done.truck < truck_free.size
         and done.back <= truck_free[done.truck]
         and done.point < point_free.size
-        and done.unload_end <= point_free[done.point]
+        and (done.status is :placed or done.unload_end <= point_free[done.point])
     }
 
     invariant if is_one_at_a_time(loads) {
       every later in at..loads.size {
-        max(plant_free, truck_free[loads[later].truck]) <= loads[later].batch_start
-          and point_free[loads[later].point] <= loads[later].unload_start
+        next = loads[later]
+        (next.status is not :new or max(plant_free, truck_free[next.truck]) <= next.batch_start)
+          and (next.status is :placed or point_free[next.point] <= next.unload_start)
       }
     }
 
-    if load.batch_start < max(plant_free, truck_free[load.truck]) { return false }
-    if load.unload_start < point_free[load.point] { return false }
+    if load.status is :new and load.batch_start < max(plant_free, truck_free[load.truck]) {
+      return false
+    }
+
     plant_free = max(plant_free, load.batch_end)
     truck_free[load.truck] = max(truck_free[load.truck], load.back)
+    if load.status is :placed { continue }
+    if load.unload_start < point_free[load.point] { return false }
     point_free[load.point] = max(point_free[load.point], load.unload_end)
   }
 

@@ -1,4 +1,7 @@
-import ./samples { fleet, full_load, out_of_service, small_job, small_timetable }
+import ./samples {
+  fleet, full_load, out_of_service, placed, replanned_timetable, small_job, small_replan,
+  small_timetable,
+}
 
 test "a timetable with no second to spare passes" {
   expect passes_check(small_job(), small_timetable())
@@ -64,4 +67,34 @@ test "a load that's batched before now, or before its truck is available, is ref
 
 test "a load for a truck that's out of service is refused" {
   expect not passes_check(out_of_service(small_job(), [1]), small_timetable())
+}
+
+test "the record passes, though it's faster than the rates or its truck is out of service" {
+  expect passes_check(small_replan(), replanned_timetable())
+  expect passes_check(out_of_service(small_replan(), [0]), replanned_timetable())
+}
+
+test "a timetable that departs from the record is refused" {
+  var loads = replanned_timetable()
+  match each(0..7) {
+    0 => loads[0].batch_start -= 1
+    1 => loads[0].arrival -= 1
+    2 => loads[0].unload_end -= 1
+    3 => loads[0].status = :placed
+    4 => loads[1].unload_start += 1
+    5 => loads[1].unload_end -= 1
+    else => loads[2].status = :on_its_way
+  }
+
+  expect not passes_check(small_replan(), loads)
+}
+
+test "a load on its way waits for now, and for a placed load that's listed after it" {
+  var job = Job { ..small_replan(), layers: [20] }, loads = copy replanned_timetable()[..2]
+  time = each(55, 56)
+  expect passes_check(Job { ..job, now: time }, loads) == (time == 55)
+
+  job.sent[1] = placed(0, 1, 0, 20, time)
+  loads[1] = Load { ..loads[1], unload_end: time, back: time + 15 }
+  expect passes_check(job, loads) == (time == 55)
 }
