@@ -66,6 +66,48 @@ pub fn Job.largest_capacity(self) -> Remainder {
   @trucks.map(truck => truck.room()).max() else panic("a job has a truck")
 }
 
+// What new loads have to bring to each layer, if anything.
+pub fn Job.lacking(self) -> List<Remainder> {
+  claim never panics
+  claim result.size == @layers.size
+  claim every layer, volume in result {
+    volume == max(@layers[layer] - sent_volume(@sent, layer), 0)
+  }
+
+  var lacking: List<Remainder> = @layers.map(volume => Remainder(volume))
+  for sent in @sent {
+    if edit lacking.get(sent.layer) is some(volume) { volume = max(volume - sent.volume, 0) }
+  }
+
+  lacking
+}
+
+// The whole layer above is placed, so nothing that's planned can change when this one is covered.
+pub spec fn is_settled(job: Job, layer: Int) -> Bool {
+  opaque
+  0 <= layer < job.layers.size - 1
+    and sent_volume(job.sent, layer + 1) >= job.layers[layer + 1]
+    and every sent in job.sent {
+      if sent.layer == layer + 1 { sent.progress is :placed(_) }
+    }
+}
+
+// For each layer but the top one.
+pub fn Job.settled_layers(self) -> List<Bool> {
+  claim never panics
+  claim result.size == @layers.size - 1
+  claim every layer, settled in result { settled == is_settled(self, layer) }
+
+  var is_placed = @lacking().map(volume => volume == 0)
+  for sent in @sent {
+    if sent.progress is :on_its_way(_) and sent.layer < is_placed.size {
+      is_placed[sent.layer] = false
+    }
+  }
+
+  copy is_placed[1..]
+}
+
 // No placed load holds the point after this time.
 pub spec fn is_vacated(job: Job, point: Int, time: Int) -> Bool {
   every sent in job.sent {

@@ -12,8 +12,12 @@ pub spec fn shows_load(row: [Text], job: Job, index: Int, load: Load) -> Bool {
     and row[2] == job.trucks[load.truck].name
     and reads_as_amount(row[3], load.volume)
     and reads_as_clock(row[4], job.start + load.batch_start)
-    and reads_as_clock(row[5], job.start + load.batch_end)
-    and reads_as_clock(row[6], job.start + load.arrival)
+    and (if load.status is :new {
+      reads_as_clock(row[5], job.start + load.batch_end)
+        and reads_as_clock(row[6], job.start + load.arrival)
+    } else {
+      row[5] == "-" and row[6] == "-"
+    })
     and reads_as_number(row[7], load.point + 1)
     and reads_as_clock(row[8], job.start + load.unload_start)
     and reads_as_clock(row[9], job.start + load.unload_end)

@@ -7,7 +7,7 @@ import ./job { Job }
 import ./reading { reads_as_amount, reads_as_clock, reads_as_duration, shows_layer, shows_load }
 import ./refusal { Refusal }
 import ./timetable { Load, is_possible }
-import ./verdict { Overrun, Verdict, uncovered_times }
+import ./verdict { Overrun, Verdict, is_within, uncovered_times }
 
 const load_alignments: List<Align> = [:right, :right, :left, :right, :left, :left, :left, :right]
 const layer_alignments: List<Align> = [:right, :right]
@@ -54,6 +54,7 @@ fn success(verdict: Verdict) -> Text {
 
 const failure_line = "No workable schedule was found. In the closest one:\n"
 const warning = "\nThat schedule follows. DO NOT POUR FROM IT.\n"
+const go_ahead = "\nThose failures can't be undone. The rest of this schedule meets both limits.\n"
 
 fn failure(verdict: Verdict) -> Text {
   // Each load and layer that fails gets a line, and no other does.
@@ -62,12 +63,12 @@ fn failure(verdict: Verdict) -> Text {
       + verdict.stale_loads.flat_map(overrun => stale_load(verdict, overrun).bytes)
       + verdict.cold_layers.flat_map(overrun => cold_layer(verdict.job, overrun).bytes)
       + size_note(verdict.job).bytes
-      + warning.bytes
+      + (if is_within(verdict.job, verdict.loads, 0) { go_ahead } else { warning }).bytes
 
   var text: Text = failure_line
   for overrun in verdict.stale_loads { text.add(stale_load(verdict, overrun)) }
   for overrun in verdict.cold_layers { text.add(cold_layer(verdict.job, overrun)) }
-  text + size_note(verdict.job) + warning
+  text + size_note(verdict.job) + if verdict.can_go_on() { go_ahead } else { warning }
 }
 
 fn stale_load(verdict: Verdict, overrun: Overrun) -> Text {
@@ -141,8 +142,8 @@ fn load_row(job: Job, index: Size, load: Load) -> List<Text> {
     job.trucks[load.truck].name,
     amount(load.volume),
     clock(job, load.batch_start),
-    clock(job, load.batch_end),
-    clock(job, load.arrival),
+    if load.status is :new { clock(job, load.batch_end) } else { "-" },
+    if load.status is :new { clock(job, load.arrival) } else { "-" },
     "{load.point + 1}",
     clock(job, load.unload_start),
     clock(job, load.unload_end),

@@ -1,5 +1,7 @@
 import ./job { Truck }
-import ./samples { full_load, small_job, small_timetable }
+import ./samples {
+  full_load, placed, replanned_timetable, small_job, small_replan, small_timetable,
+}
 
 test "a failure names each load and layer, and how far over it is" {
   job = Job { ..small_job(), max_age: 65, max_uncovered: 30 }
@@ -45,4 +47,20 @@ test "a time past midnight shows its day" {
   job = Job { ..small_job(), start: 23 * 3600 }
   expect clock(job, 3599) == "23:59:59"
   expect clock(job, 3600) == "00:00:00+1d"
+}
+
+test "a sent load has no time under Leave or Arrive" {
+  rows = load_rows(Verdict(small_replan(), replanned_timetable()))
+  expect rows.map(row => row[5..7].join(" ")) == ["Leave Arrive", "- -", "- -", "00:01:00 00:01:30"]
+}
+
+test "the pour is told to go on only if every failure is settled" {
+  job = Job { ..small_job(), now: 60, sent: [placed(0, 0, 0, 40, 60), placed(0, 1, 10, 60, 80)] }
+  var loads = small_timetable()
+  for edit load in loads[..2] { load.status = :placed }
+
+  max_age = each(59, 60)
+  text = render(Verdict(Job { ..job, max_age }, loads))
+  expect text.contains("DO NOT POUR FROM IT") == (max_age == 59)
+  expect text.contains("Those failures can't be undone.") == (max_age == 60)
 }

@@ -1,5 +1,5 @@
 // Judges a timetable by the two time limits, and says what misses them and by how much.
-import ./job { Job, Seconds }
+import ./job { Job, Seconds, is_settled }
 import ./timetable { Load, is_sound, passes_check }
 
 // From a layer's first concrete until its last.
@@ -98,12 +98,20 @@ pub fn Verdict.is_workable(self) -> Bool {
   @stale_loads.is_empty() and @cold_layers.is_empty()
 }
 
-// In seconds. It's 0 for a workable timetable.
+// The layers that fail and aren't settled.
+pub fn Verdict.open_cold_layers(self) -> List<Overrun> {
+  claim never panics
+
+  settled = @job.settled_layers()
+  @cold_layers.filter(overrun => not settled[overrun.index])
+}
+
+// In seconds, among the loads and layers that aren't settled. It's 0 for a workable timetable.
 pub fn Verdict.worst_overrun(self) -> Int {
   // It's the least that both limits would have to be raised by for these loads to meet them.
   claim result >= 0 and is_within(@job, @loads, result)
   claim result == 0 or not is_within(@job, @loads, result - 1)
-  claim (result == 0) == @is_workable()
+  claim if @is_workable() { result == 0 } else { result > 0 or @job.sent.size > 0 }
 
   prove every load in @loads {
     load.layer < @spans.size
@@ -111,10 +119,20 @@ pub fn Verdict.worst_overrun(self) -> Int {
       and load.unload_end <= @spans[load.layer].end
   }
 
-  worst = max(largest(@stale_loads), largest(@cold_layers))
-  prove every overrun in @cold_layers { overrun.seconds <= worst }
+  stale_loads = @stale_loads.filter(overrun => @loads[overrun.index].status is not :placed)
+  worst = max(largest(stale_loads), largest(@open_cold_layers()))
+  prove every overrun in @cold_layers {
+    overrun.seconds <= worst or is_settled(@job, overrun.index)
+  }
 
   worst
+}
+
+// Any failures are settled, so the rest of the timetable is fit to pour from.
+pub fn Verdict.can_go_on(self) -> Bool {
+  claim result == is_within(@job, @loads, 0)
+
+  @worst_overrun() == 0
 }
 
 fn largest(overruns: [Overrun]) -> Int { overruns.map(overrun => overrun.seconds).max() else 0 }
@@ -133,14 +151,14 @@ pub spec fn has_no_cold_joint(job: Job, loads: [Load]) -> Bool {
   }
 }
 
-// No load and no layer goes over its limit by more than `allowance` seconds.
+// No load and no layer goes over its limit by more than `allowance` seconds, unless it's settled.
 pub spec fn is_within(job: Job, loads: [Load], allowance: Int) -> Bool {
   (every load in loads {
-    load.unload_end <= load.batch_start + job.max_age + allowance
+    load.status is :placed or load.unload_end <= load.batch_start + job.max_age + allowance
   })
     and every below in loads {
       every above in loads {
-        if above.layer == below.layer + 1 {
+        if above.layer == below.layer + 1 and not is_settled(job, below.layer) {
           above.unload_end <= below.unload_start + job.max_uncovered + allowance
         }
       }

@@ -1,4 +1,6 @@
-import ./samples { full_load, small_job, small_timetable }
+import ./samples {
+  full_load, placed, replanned_timetable, small_job, small_replan, small_timetable,
+}
 
 test "finishing exactly on both limits is workable" {
   verdict = Verdict(small_job(), small_timetable())
@@ -36,4 +38,32 @@ test "the worst overrun is a load's or a layer's, whichever is larger" {
   expect verdict.stale_loads.map(overrun => overrun.seconds) == [2, 12, 2]
   expect verdict.worst_overrun() == 12
   expect Verdict(Job { ..verdict.job, max_uncovered: 80 }, small_timetable()).worst_overrun() == 15
+}
+
+test "a placed load can fail, but has no say in the worst overrun" {
+  job = Job {
+    ..small_job(),
+    max_age: 59,
+    now: 60,
+    sent: [placed(0, 0, 0, 40, 60), placed(0, 1, 10, 60, 80)],
+  }
+
+  var loads = small_timetable()
+  for edit load in loads[..2] { load.status = :placed }
+  expect Verdict(job, loads).worst_overrun() == 1
+
+  verdict = Verdict(Job { ..job, max_age: 60 }, loads)
+  expect verdict.stale_loads == [Overrun { index: 1, seconds: 10 }]
+  expect verdict.can_go_on() and not verdict.is_workable()
+}
+
+test "a layer is settled only once the whole layer above is placed" {
+  expect Verdict(Job { ..small_replan(), max_uncovered: 83 }, replanned_timetable()).worst_overrun()
+    == 7
+
+  sent = [placed(0, 0, 0, 40, 60), placed(0, 1, 10, 60, 80), placed(1, 0, 75, 115, 135)]
+  job = Job { ..small_job(), max_uncovered: 90, now: 115, sent }
+  verdict = Verdict(job, small_timetable().map(load => Load { ..load, status: :placed }))
+  expect verdict.cold_layers == [Overrun { index: 0, seconds: 5 }]
+  expect verdict.can_go_on() and not verdict.is_workable()
 }
