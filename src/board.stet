@@ -1,8 +1,9 @@
 // The dispatcher's board: when the plant, each truck and each point will next be free, as loads
 // are sent out one after another.
-import ./drafts { has_no_delay, is_allowed, is_run_of }
-import ./job { Job, Volume }
-import ./timetable { Load, is_clear_of, is_laid_after }
+import ./drafts { has_no_delay, is_allowed, is_run_of, is_trip_of }
+import ./job { Job, Volume, is_vacated }
+import ./record { is_consistent, is_right_alone }
+import ./timetable { Load, is_as_recorded, is_clear_of, is_laid_after }
 
 // A load that has no times yet.
 pub data Trip { layer: Size, volume: Volume, truck: Size, point: Size }
@@ -55,7 +56,7 @@ pub spec fn Board.is_for(self, job: Job) -> Bool {
     and (every truck, time in @truck_free {
       time.is_for(job) and time.at >= job.trucks[truck].available_from
     })
-    and every time in @point_free { time.is_for(job) }
+    and every point, time in @point_free { time.is_for(job) and is_vacated(job, point, time.at) }
 }
 
 // Whatever is sent from now on will keep out of this load's way.
@@ -63,31 +64,55 @@ pub spec fn Board.is_past(self, done: Load) -> Bool {
   done.batch_end <= @plant_free.at
     and done.truck < @truck_free.size
     and done.back <= @truck_free[done.truck].at
-    and done.point < @point_free.size
-    and done.unload_end <= @point_free[done.point].at
+    and (done.status is :placed
+      or (done.point < @point_free.size and done.unload_end <= @point_free[done.point].at))
     and done.unload_end <= @layer_end.at
     and (done.layer == @layer or (done.layer < @layer and done.unload_end <= @below_end.at))
 }
 
 // Nothing on the board would hold up this load of another timing.
 pub spec fn Board.is_ready_for(self, rival: Load, slack: Slack) -> Bool {
-  @plant_free.under(slack) <= rival.batch_start
-    and rival.truck < @truck_free.size
-    and @truck_free[rival.truck].under(slack) <= rival.batch_start
-    and rival.point < @point_free.size
-    and @point_free[rival.point].under(slack) <= rival.unload_start
+  (rival.status is not :new
+      or (@plant_free.under(slack) <= rival.batch_start
+        and rival.truck < @truck_free.size
+        and @truck_free[rival.truck].under(slack) <= rival.batch_start))
+    and (rival.status is :placed
+      or (rival.point < @point_free.size
+        and @point_free[rival.point].under(slack) <= rival.unload_start))
     and @below_end.under(slack) <= rival.unload_start
     and (rival.layer == @layer
       or (rival.layer > @layer and @layer_end.under(slack) <= rival.unload_start))
 }
 
+// Placed loads hold their points from the outset, since they may be listed after one on its way.
 pub fn Board.new(job: Job, max_age: Int) -> Board {
   Board {
     max_age,
     plant_free: Time { at: job.now },
     truck_free: job.trucks.map(truck => Time { at: max(truck.available_from, 0) }),
-    point_free: List.filled(useful_points(job), Time {}),
+    point_free: job.vacated_at(useful_points(job)).map(at => Time { at }),
   }
+}
+
+// The board once the job's sent loads are on it, and their trips. Each load on its way is given the
+// first free point.
+pub fn resume(job: Job, max_age: Int) -> (Board, List<Trip>) {
+  proved require is_consistent(job)
+  claim never panics except [Time.plus, Time.minus]
+  claim result.0.is_for(job) and result.0.max_age == max_age
+  claim every layer, volume in job.lacking() { volume == 0 or result.0.layer <= layer }
+  claim result.1.size == job.sent.size
+  claim every at, trip in result.1 { is_trip_of(job, job.sent[at], trip) }
+
+  var board = Board(job, max_age), trips = List<Trip>()
+  for at, sent in job.sent {
+    point = if sent.progress is :placed(placed) { placed.point } else { board.first_free_point() }
+    trip = Trip { layer: sent.layer, volume: sent.volume, truck: sent.truck, point }
+    _ = board.receive(job, at, trip)
+    trips.push(trip)
+  }
+
+  (board, trips)
 }
 
 // The age of a load that doesn't wait in line at all.
@@ -116,7 +141,7 @@ pub fn Board.send(edit self, job: Job, trip: Trip, hold: Int = 0) -> Load {
   proved require @is_for(job), is_allowed(job, trip, @max_age), trip.layer >= @layer
   claim never panics except [Time.plus, Time.minus]
   claim @is_for(job) and @max_age == old @max_age and @layer == trip.layer
-  claim is_run_of(job, trip, result) and has_no_delay(job, result)
+  claim is_run_of(job, trip, result) and has_no_delay(job, result) and result.status is :new
   claim result.unload_start >= hold and result.unload_end - result.batch_start <= @max_age
   claim @layer_end.at == max(old @layer_end.at, result.unload_end)
   claim @layer_end.is_for(job) and @is_past(result)
@@ -132,6 +157,7 @@ pub fn Board.send(edit self, job: Job, trip: Trip, hold: Int = 0) -> Load {
     every rival: Load {
       if (old self).is_ready_for(rival, slack)
           and is_run_of(job, trip, rival)
+          and rival.status is :new
           and rival.unload_end - rival.batch_start <= @max_age
           and Time { at: hold, held_by: trip.layer }.under(slack) <= rival.unload_start {
         (@layer_end.under(slack) <= rival.unload_end
@@ -179,5 +205,88 @@ pub fn Board.send(edit self, job: Job, trip: Trip, hold: Int = 0) -> Load {
     unload_start: unload_start.at,
     unload_end: unload_end.at,
     back: @truck_free[trip.truck].at,
+  }
+}
+
+// Like `send`, for the trip of the job's sent load at `index`. A placed load keeps its times. One
+// on its way unloads as early as it can, but not before `hold`, however old that makes it.
+pub fn Board.receive(edit self, job: Job, index: Size, trip: Trip, hold: Int = 0) -> Load {
+  proved require @is_for(job), index < job.sent.size, trip.layer >= @layer
+  proved require is_right_alone(job, job.sent[index]), is_trip_of(job, job.sent[index], trip)
+  claim never panics except [Time.plus, Time.minus]
+  claim @is_for(job) and @max_age == old @max_age and @layer == trip.layer
+  claim is_run_of(job, trip, result) and has_no_delay(job, result)
+  claim is_as_recorded(job, index, result)
+  claim result.status is :placed or result.unload_start >= hold
+  claim @layer_end.at == max(old @layer_end.at, result.unload_end)
+  claim @layer_end.is_for(job) and @is_past(result)
+  claim every done: Load {
+    if (old self).is_past(done) {
+      @is_past(done)
+        and is_clear_of(done, result)
+        and (result.status is :placed or is_laid_after(done, result))
+    }
+  }
+
+  claim every slack: Slack {
+    every rival: Load {
+      if (old self).is_ready_for(rival, slack)
+          and is_run_of(job, trip, rival)
+          and is_as_recorded(job, index, rival)
+          and Time { at: hold, held_by: trip.layer }.under(slack) <= rival.unload_start {
+        (@layer_end.under(slack) <= rival.unload_end
+            or (@layer_end == old @layer_end and trip.layer == old @layer))
+          and every next: Load {
+            if (old self).is_ready_for(next, slack)
+                and is_clear_of(rival, next)
+                and is_laid_after(rival, next) {
+              @is_ready_for(next, slack)
+            }
+          }
+      }
+    }
+  }
+
+  if trip.layer != @layer {
+    @layer = trip.layer
+    @below_end = @layer_end
+  }
+
+  sent = job.sent[index]
+  var batch_end = Int(sent.batch), arrival = 0, unload_start = Time {}, unload_end = Time {}
+  match sent.progress {
+    :placed(placed) => {
+      arrival = placed.unload
+      unload_start.at = placed.unload
+      unload_end.at = placed.empty
+    }
+    :on_its_way(due) => {
+      batch_end += job.batching_time(trip.volume)
+      arrival = max(batch_end + job.to_site, due)
+      site_ready = later(@point_free[trip.point], @below_end)
+      could_unload = later(Time { at: max(arrival, job.now) }, site_ready)
+      unload_start = later(could_unload, Time { at: hold, held_by: trip.layer })
+      unload_end = unload_start.plus(job.unloading_time(trip.volume))
+      @point_free[trip.point] = unload_end
+    }
+  }
+
+  back = unload_end.plus(job.to_plant)
+  @plant_free = later(@plant_free, Time { at: batch_end })
+  @truck_free[trip.truck] = later(@truck_free[trip.truck], back)
+  @layer_end = later(@layer_end, unload_end)
+
+  Load {
+    layer: trip.layer,
+    volume: trip.volume,
+    truck: trip.truck,
+    point: trip.point,
+    status: if sent.progress is :placed(_) { :placed } else { :on_its_way },
+    batch_start: sent.batch,
+    batch_end,
+    arrival,
+    unload_start: unload_start.at,
+    unload_end: unload_end.at,
+    back: back.at,
   }
 }

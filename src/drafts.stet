@@ -2,10 +2,37 @@
 part proofs/drafts
 
 import ./board { Trip, least_age, useful_points }
-import ./job { Job, Volume }
-import ./timetable { Load, is_bottom_up, is_one_at_a_time, is_sound }
+import ./job { Job, Sent, Volume, is_vacated }
+import ./record { is_consistent }
+import ./timetable { Load, is_bottom_up, is_one_at_a_time, is_sound, keeps_record }
 
-// The trips fill every layer exactly, from the bottom up, with loads that can stay fresh.
+// A trip for each sent load, and then a draft of the rest.
+pub spec fn is_lineup(job: Job, trips: [Trip], max_age: Int) -> Bool {
+  is_consistent(job)
+    and trips.size >= job.sent.size
+    and (every at, trip in trips {
+      if at < job.sent.size {
+        is_trip_of(job, job.sent[at], trip)
+      } else {
+        is_allowed(job, trip, max_age)
+      }
+    })
+    and is_in_layer_order(trips)
+    and every layer, volume in job.layers { volume_for(trips, layer) == volume }
+}
+
+pub spec fn is_trip_of(job: Job, sent: Sent, trip: Trip) -> Bool {
+  trip.layer == sent.layer
+    and trip.volume == sent.volume
+    and trip.truck == sent.truck
+    and if sent.progress is :placed(placed) {
+      trip.point == placed.point
+    } else {
+      trip.point < useful_points(job)
+    }
+}
+
+// The trips bring exactly what each layer lacks, from the bottom up, in loads that can stay fresh.
 pub spec fn is_draft(job: Job, trips: [Trip], max_age: Int) -> Bool {
   is_draft_of_layers(job, trips, max_age, job.layers.size)
 }
@@ -15,7 +42,7 @@ pub spec fn is_draft_of_layers(job: Job, trips: [Trip], max_age: Int, count: Int
   0 <= count <= job.layers.size
     and (every trip in trips { is_allowed(job, trip, max_age) and trip.layer < count })
     and is_in_layer_order(trips)
-    and every layer in 0..count { volume_for(trips, layer) == job.layers[layer] }
+    and every layer in 0..count { volume_for(trips, layer) == job.lacking()[layer] }
 }
 
 // The trips could go on to become a draft.
@@ -24,14 +51,15 @@ pub spec fn is_start_of_draft(job: Job, trips: [Trip], max_age: Int) -> Bool {
 }
 
 // The layers below the trip's are full, and its own has room for it.
-pub spec fn can_follow(job: Job, sent: [Trip], trip: Trip, max_age: Int) -> Bool {
+pub spec fn can_follow(job: Job, earlier: [Trip], trip: Trip, max_age: Int) -> Bool {
   is_allowed(job, trip, max_age)
-    and (every layer in 0..trip.layer { volume_for(sent, layer) == job.layers[layer] })
-    and volume_for(sent, trip.layer) + trip.volume <= job.layers[trip.layer]
+    and (every layer in 0..trip.layer { volume_for(earlier, layer) == job.lacking()[layer] })
+    and volume_for(earlier, trip.layer) + trip.volume <= job.lacking()[trip.layer]
 }
 
 pub spec fn is_allowed(job: Job, trip: Trip, max_age: Int) -> Bool {
   trip.layer < job.layers.size
+    and job.lacking()[trip.layer] > 0
     and trip.point < useful_points(job)
     and trip.truck < job.trucks.size
     and job.min_load <= trip.volume <= job.trucks[trip.truck].room()
@@ -78,6 +106,7 @@ pub spec fn has_same_loads(a: [Trip], b: [Trip]) -> Bool {
 pub spec fn is_timing_of(job: Job, trips: [Trip], loads: [Load]) -> Bool {
   loads.size == trips.size
     and (every at in 0..loads.size { is_run_of(job, trips[at], loads[at]) })
+    and keeps_record(job, loads)
     and is_one_at_a_time(loads)
     and is_bottom_up(loads)
 }
@@ -88,18 +117,24 @@ pub spec fn is_run_of(job: Job, trip: Trip, load: Load) -> Bool {
     and load.truck == trip.truck
     and load.point == trip.point
     and load.truck < job.trucks.size
-    and job.trucks[load.truck].available_from <= load.batch_start
-    and job.now <= load.batch_start < load.batch_end
-    and load.batch_end >= load.batch_start + job.batching_time(load.volume)
-    and load.batch_end + job.to_site <= load.arrival <= load.unload_start < load.unload_end
-    and load.unload_end >= load.unload_start + job.unloading_time(load.volume)
+    and 0 <= load.batch_start <= load.batch_end <= load.arrival <= load.unload_start
+    and load.unload_start < load.unload_end
     and load.back >= load.unload_end + job.to_plant
+    and (load.status is :placed
+      or (load.batch_end >= load.batch_start + job.batching_time(load.volume)
+        and load.arrival >= load.batch_end + job.to_site
+        and load.unload_start >= job.now
+        and is_vacated(job, load.point, load.unload_start)
+        and load.unload_end >= load.unload_start + job.unloading_time(load.volume)))
+    and (load.status is not :new
+      or load.batch_start >= max(job.now, job.trucks[load.truck].available_from))
 }
 
-// No stage takes longer than it has to, so none can hide a wait in line.
+// No planned stage takes longer than it has to, so none can hide a wait in line.
 pub spec fn has_no_delay(job: Job, load: Load) -> Bool {
-  load.batch_end == load.batch_start + job.batching_time(load.volume)
-    and load.arrival == load.batch_end + job.to_site
-    and load.unload_end == load.unload_start + job.unloading_time(load.volume)
-    and load.back == load.unload_end + job.to_plant
+  load.back == load.unload_end + job.to_plant
+    and (load.status is :placed
+      or (load.batch_end == load.batch_start + job.batching_time(load.volume)
+        and load.unload_end == load.unload_start + job.unloading_time(load.volume)))
+    and (load.status is not :new or load.arrival == load.batch_end + job.to_site)
 }

@@ -1,14 +1,28 @@
 // What it means for a timetable to stay as far inside both limits as it can. Only claims use this.
-import ./job { Job }
+import ./job { Job, is_settled }
 import ./timetable { Load, is_sound }
 
-// No load gets older than `age`, and no layer lies uncovered for longer than `uncovered`.
-pub spec fn is_inside(loads: [Load], age: Int, uncovered: Int) -> Bool {
-  (every load in loads { load.unload_end - load.batch_start <= age }) and every below in loads {
+// No load gets older than `age`, and no layer lies uncovered for longer than `uncovered`, unless
+// it's settled.
+pub spec fn is_inside(job: Job, loads: [Load], age: Int, uncovered: Int) -> Bool {
+  (every load in loads {
+    load.status is :placed or load.unload_end - load.batch_start <= age
+  }) and is_covered_in(job, loads, uncovered)
+}
+
+pub spec fn is_covered_in(job: Job, loads: [Load], uncovered: Int) -> Bool {
+  every below in loads {
     every above in loads {
-      if above.layer == below.layer + 1 { above.unload_end - below.unload_start <= uncovered }
+      if above.layer == below.layer + 1 and not is_settled(job, below.layer) {
+        above.unload_end - below.unload_start <= uncovered
+      }
     }
   }
+}
+
+// Some layer has yet to be covered.
+pub spec fn has_open_layer(job: Job) -> Bool {
+  any layer in 0..job.layers.size - 1 { not is_settled(job, layer) }
 }
 
 // The same loads could be batched in the same order, and driven and poured, at the other's times.
@@ -27,8 +41,8 @@ pub spec fn has_widest_margin(job: Job, loads: [Load]) -> Bool {
   every other: List<Load> {
     every margin: Size {
       if is_retiming(job, loads, other)
-          and is_inside(other, job.max_age - margin, job.max_uncovered - margin) {
-        is_inside(loads, job.max_age - margin, job.max_uncovered - margin)
+          and is_inside(job, other, job.max_age - margin, job.max_uncovered - margin) {
+        is_inside(job, loads, job.max_age - margin, job.max_uncovered - margin)
       }
     }
   }
@@ -43,10 +57,10 @@ pub spec fn has_no_free_gain(job: Job, loads: [Load]) -> Bool {
 }
 
 pub spec fn is_tight_at(job: Job, loads: [Load], age: Int, uncovered: Int) -> Bool {
-  is_inside(loads, age, uncovered) and every other: List<Load> {
+  is_inside(job, loads, age, uncovered) and every other: List<Load> {
     if is_retiming(job, loads, other) {
-      not is_inside(other, age - 1, uncovered)
-        and (job.layers.size == 1 or not is_inside(other, age, uncovered - 1))
+      not is_inside(job, other, age - 1, uncovered)
+        and (not has_open_layer(job) or not is_inside(job, other, age, uncovered - 1))
     }
   }
 }

@@ -58,7 +58,7 @@ spec fn is_well_timed(verdict: Verdict) -> Bool {
   (every load in verdict.loads { has_no_delay(verdict.job, load) })
     and waits_only_for_plant(verdict.loads)
     and has_widest_margin(verdict.job, verdict.loads)
-    and if is_inside(verdict.loads, verdict.job.max_age, verdict.job.max_uncovered) {
+    and if is_inside(verdict.job, verdict.loads, verdict.job.max_age, verdict.job.max_uncovered) {
       has_no_free_gain(verdict.job, verdict.loads)
     } else {
       true
@@ -153,7 +153,7 @@ fn schedule(job: Job, trips: [Trip], max_age: Int) -> Verdict {
   timing.batch_just_in_time(edit loads)
   prove is_timing_of(job, trips, loads)
   proof drafts.timing_is_sound(job, trips, max_age, loads)
-  prove meets(loads, limits)
+  prove meets(job, lineup.trips, loads, limits)
   proof timed_at_its_best(job, trips, oldest, limits, loads)
   Verdict(job, loads)
 }

@@ -1,6 +1,6 @@
 // Jobs and timetables that the tests of several modules share.
 import random
-import ./job { Instant, Job, Placing, Sent, Truck, Volume }
+import ./job { Instant, Job, Placing, Progress, Sent, Truck, Volume }
 import ./timetable { Load }
 
 pub fn fleet(capacities: [Volume]) -> List<Truck> {
@@ -117,4 +117,50 @@ pub fn random_job_with_minimum(seed: u64) -> Job {
   }
 
   Job { ..job, layers, min_load }
+}
+
+// A random job that's under way. Its record takes no notice of the rates and the travel times, and
+// its first truck is always in service.
+pub fn random_replan(seed: u64) -> Job {
+  var rng = random.new(~seed), job = random_job(seed)
+  job.max_age += rng.between(0, 150)
+  for index, edit truck in job.trucks {
+    truck.is_in_service = index == 0 or rng.below(4) > 0
+    if rng.below(4) == 0 { truck.available_from = rng.between(0, 300) }
+  }
+
+  var truck_free = job.trucks.map(_ => 0), point_free = List.filled(job.points, 0)
+  for _ in 0..rng.between(1, 10) {
+    layer = job.lacking().find_where(volume => volume > 0) else break
+    truck = rng.below(job.trucks.size)
+    on_the_road = job.sent.filter(sent => sent.progress is :on_its_way(_))
+    if on_the_road.any(sent => sent.truck == truck) { continue }
+
+    volume = min(job.lacking()[layer], rng.between(3, job.trucks[truck].capacity))
+    batch = max(truck_free[truck], job.now + rng.between(-40, 10))
+    var progress = Progress.on_its_way(batch + rng.between(0, 80))
+    job.now = max(job.now, batch)
+    if rng.below(3) > 0 and on_the_road.all(sent => sent.layer == layer) {
+      point = rng.below(job.points)
+      var unload = max(batch + rng.between(1, 60), point_free[point])
+      for below in job.sent {
+        if below.layer < layer and below.progress is :placed(done) {
+          unload = max(unload, done.empty)
+        }
+      }
+
+      empty = unload + rng.between(1, 40)
+      progress = :placed(Placing { point, unload, empty })
+      truck_free[truck] = empty
+      point_free[point] = empty
+      job.now = max(job.now, unload)
+    }
+
+    // Within a layer, the loads are listed in any order.
+    at = rng.between(job.sent.count(sent => sent.layer < layer), job.sent.size)
+    job.sent.insert(at, Sent { layer, volume, truck, batch, progress })
+  }
+
+  job.now += rng.between(0, 20)
+  job
 }

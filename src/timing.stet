@@ -7,9 +7,10 @@ part proofs/timing
 
 import ./bisect
 import ./board { Board, Slack, Time, Trip }
-import ./drafts { has_no_delay, is_draft, is_timing_of }
-import ./job { Job }
-import ./margins { is_inside }
+import ./drafts { has_no_delay, is_draft, is_lineup, is_timing_of }
+import ./job { Job, is_settled }
+import ./margins { is_covered_in }
+import ./record { is_consistent }
 import ./timetable { Load }
 
 // What the search is aiming for, which may be tighter or looser than the job's own limits.
@@ -29,43 +30,90 @@ pub fn Limits.for_layers(self, first: Size, end: Size, max_uncovered: Int) -> Li
   changed
 }
 
-pub spec fn meets(loads: [Load], limits: Limits) -> Bool {
-  (every load in loads { load.unload_end - load.batch_start <= limits.max_age })
-    and every below in loads {
-      every above in loads {
-        if above.layer == below.layer + 1 and below.layer < limits.max_uncovered.size {
-          above.unload_end - below.unload_start <= limits.max_uncovered[below.layer]
-        }
+// What's settled needn't meet the limits, since no times could help it.
+pub spec fn meets(job: Job, trips: [Trip], loads: [Load], limits: Limits) -> Bool {
+  are_kept_fresh(job, trips, loads, limits.max_age) and every below in loads {
+    every above in loads {
+      if above.layer == below.layer + 1
+          and below.layer < limits.max_uncovered.size
+          and not is_settled(job, below.layer) {
+        above.unload_end - below.unload_start <= limits.max_uncovered[below.layer]
       }
     }
+  }
+}
+
+// A load on its way may go over the limit only if no times would have it empty any sooner.
+pub spec fn are_kept_fresh(job: Job, trips: [Trip], loads: [Load], max_age: Int) -> Bool {
+  every at, load in loads {
+    load.status is :placed
+      or load.unload_end - load.batch_start <= max_age
+      or (load.status is :on_its_way and is_soonest(job, trips, at, load.unload_end))
+  }
+}
+
+pub spec fn is_soonest(job: Job, trips: [Trip], at: Int, end: Int) -> Bool {
+  opaque
+  every other: List<Load> {
+    if is_timing_of(job, trips, other) { 0 <= at < other.size and end <= other[at].unload_end }
+  }
 }
 
 // Some times for the trips meet the limits.
 pub spec fn can_meet(job: Job, trips: [Trip], limits: Limits) -> Bool {
-  any loads: List<Load> { is_timing_of(job, trips, loads) and meets(loads, limits) }
+  any loads: List<Load> {
+    is_timing_of(job, trips, loads) and meets(job, trips, loads, limits)
+  }
 }
 
 // The same, with one limit for every layer.
 pub spec fn can_stay_inside(job: Job, trips: [Trip], max_age: Int, max_uncovered: Int) -> Bool {
   opaque
   any loads: List<Load> {
-    is_timing_of(job, trips, loads) and is_inside(loads, max_age, max_uncovered)
+    is_timing_of(job, trips, loads)
+      and are_kept_fresh(job, trips, loads, max_age)
+      and is_covered_in(job, loads, max_uncovered)
   }
 }
 
-// A draft that's proved to be whole, with no load that has to get older than `max_age`. Nothing
-// else can be timed.
+// The sent loads and then a draft that's proved to be whole, with no new load that has to get older
+// than `max_age`. Nothing else can be timed.
 pub type Lineup {
   pub readonly job: read Job,
-  pub readonly trips: [Trip],
+  pub readonly trips: List<Trip>,
   pub readonly max_age: Int,
 }
-  claim is_draft(@job, @trips, @max_age)
+  claim is_lineup(@job, @trips, @max_age)
 
-pub fn Lineup.new(job: Job, trips: [Trip], max_age: Int) -> Lineup {
-  proved require is_draft(job, trips, max_age)
+pub fn Lineup.new(job: Job, draft: [Trip], max_age: Int) -> Lineup {
+  proved require is_consistent(job), is_draft(job, draft, max_age)
+  claim never panics except [Time.plus, Time.minus]
+  claim result.job == job and result.max_age == max_age
+  claim result.trips.size == job.sent.size + draft.size and result.trips[job.sent.size..] == draft
 
-  Lineup { job, trips, max_age }
+  (_, sent) = board.resume(job, max_age)
+  Lineup { job, trips: sent + draft, max_age }
+}
+
+// The same trips, with a higher limit on their age.
+pub fn Lineup.allowing(self, max_age: Int) -> Lineup {
+  proved require max_age >= @max_age
+
+  Lineup { job: @job, trips: @trips, max_age }
+}
+
+// The least limit, from `max_age` up, that all the loads on their way can meet.
+pub fn Lineup.least_age_limit(self) -> Int {
+  claim never panics except [Time.plus, Time.minus]
+  claim result >= @max_age
+
+  unheld = send_all(@job, @trips, @max_age, List.filled(@job.layers.size, Time {}))
+  var oldest = @max_age
+  for load in unheld.loads {
+    if load.status is :on_its_way { oldest = max(oldest, load.age()) }
+  }
+
+  oldest
 }
 
 pub fn Lineup.fits(self, limits: Limits) -> Bool {
@@ -94,7 +142,7 @@ pub fn Lineup.least_uncovered(self) -> Int {
   // Without any holds, no layer is uncovered for longer than the whole pour takes.
   unheld = send_all(@job, @trips, @max_age, List.filled(@job.layers.size, Time {}))
   end = unheld.ends[@job.layers.size - 1].at
-  prove is_inside(unheld.loads, @max_age, end)
+  prove is_covered_in(@job, unheld.loads, end)
   bisect.least(0, end, limit => @fits_inside(@max_age, limit))
 }
 
@@ -113,12 +161,14 @@ pub fn Lineup.solve(self, limits: Limits) -> Solution {
   claim if result.loads is none { not can_meet(@job, @trips, limits) }
   claim if result.loads is some(loads) {
     is_timing_of(@job, @trips, loads)
-      and meets(loads, limits)
+      and meets(@job, @trips, loads, limits)
       and every load in loads { has_no_delay(@job, load) }
   }
 
   var holds = List.filled(@job.layers.size, Time {})
   var pass = send_all(@job, @trips, limits.max_age, holds), passes = u32(1)
+  settled = @job.settled_layers()
+  soonest = pass.loads[..@job.sent.size].map(load => load.unload_end)
   spec unheld = pass.loads
   spec step = longest_step(unheld, limits.max_uncovered)
   spec var round = 1, raised_in = holds.map(_ => 0)
@@ -134,7 +184,7 @@ pub fn Lineup.solve(self, limits: Limits) -> Solution {
     decreases holds.size * ceiling(holds.size, step) - holds.sum(hold => hold.at)
 
     spec before = holds
-    if not raise_holds(edit holds, pass, limits.max_uncovered) {
+    if not raise_holds(edit holds, pass, limits.max_uncovered, settled) {
       return Solution { loads: take pass.loads, passes }
     }
 
@@ -148,10 +198,30 @@ pub fn Lineup.solve(self, limits: Limits) -> Solution {
       return Solution { loads: none, passes }
     }
 
+    // The holds never come down again, so one that the record rules out ends the search too.
+    if holds_back_placed_load(@job, holds) { return Solution { loads: none, passes } }
+
     proof ranked_holds_have_a_ceiling(holds, step)
     pass = send_all(@job, @trips, limits.max_age, holds)
     passes = passes.saturating_add(1)
+    if spoils_sent_load(pass.loads, soonest, limits.max_age) {
+      return Solution { loads: none, passes }
+    }
   }
+}
+
+fn holds_back_placed_load(job: Job, holds: [Time]) -> Bool {
+  job.sent.any(sent => sent.progress is :placed(placed) and placed.unload < holds[sent.layer].at)
+}
+
+// Whether a sent load is too old, and is empty later than its `soonest` time. Unlike a new load, it
+// can't be batched later instead.
+fn spoils_sent_load(loads: [Load], soonest: [Int], max_age: Int) -> Bool {
+  for at, end in soonest {
+    if loads[at].unload_end > end and loads[at].age() > max_age { return true }
+  }
+
+  false
 }
 
 // Times for the trips, with when each layer gets its first concrete and when it's finished.
@@ -159,7 +229,7 @@ data Pass { loads: List<Load>, starts: List<Int>, ends: List<Time> }
 
 // Sends each trip out as early as it can go, but starts no layer before its hold.
 fn send_all(job: Job, trips: [Trip], max_age: Int, holds: [Time]) -> Pass {
-  proved require is_draft(job, trips, max_age), holds.size == job.layers.size
+  proved require is_lineup(job, trips, max_age), holds.size == job.layers.size
   claim never panics except [Time.plus, Time.minus]
   claim is_pass_of(job, trips, max_age, holds, result)
 
@@ -185,7 +255,13 @@ fn send_all(job: Job, trips: [Trip], max_age: Int, holds: [Time]) -> Pass {
       }
     }
 
-    load = board.send(job, trip, holds[trip.layer].at)
+    hold = holds[trip.layer].at
+    load = if at < job.sent.size {
+      board.receive(job, at, trip, hold)
+    } else {
+      board.send(job, trip, hold)
+    }
+
     starts[trip.layer] = min(starts[trip.layer], load.unload_start)
     ends[trip.layer] = board.layer_end
     loads.push(load)
@@ -194,13 +270,16 @@ fn send_all(job: Job, trips: [Trip], max_age: Int, holds: [Time]) -> Pass {
   Pass { loads, starts, ends }
 }
 
-// Holds back each layer that lay uncovered for too long in the pass, by as much as it was over.
-// Returns whether there were any.
-fn raise_holds(edit holds: [Time], pass: Pass, max_uncovered: [Int]) -> Bool {
+// Holds back each layer that lay uncovered for too long in the pass, by as much as it was over,
+// unless it's settled. Returns whether there were any.
+fn raise_holds(edit holds: [Time], pass: Pass, max_uncovered: [Int], settled: [Bool]) -> Bool {
+  proved require settled.size == max_uncovered.size
   proved require holds.size == pass.starts.size == pass.ends.size == max_uncovered.size + 1
   proved require every layer, hold in holds { hold.at <= pass.starts[layer] }
-  claim result
-    or every layer, limit in max_uncovered { pass.ends[layer + 1].at - pass.starts[layer] <= limit }
+  claim result or every layer, limit in max_uncovered {
+    settled[layer] or pass.ends[layer + 1].at - pass.starts[layer] <= limit
+  }
+
   claim is_raised_from(old holds, holds, pass.ends, max_uncovered)
   claim if result {
     holds.sum(hold => hold.at) > (old holds).sum(hold => hold.at)
@@ -209,7 +288,7 @@ fn raise_holds(edit holds: [Time], pass: Pass, max_uncovered: [Int]) -> Bool {
   var is_raised = false
   for layer, limit in max_uncovered {
     needed = pass.ends[layer + 1].minus(limit)
-    if needed.at > pass.starts[layer] {
+    if needed.at > pass.starts[layer] and not settled[layer] {
       holds[layer] = needed
       is_raised = true
     }

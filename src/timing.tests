@@ -1,7 +1,10 @@
 import random
 import ./job { Volume }
 import ./model { model_times }
-import ./samples { fleet, full_load, small_job, small_timetable }
+import ./samples {
+  fleet, full_load, on_its_way, random_replan, replanned_timetable, small_job, small_replan,
+  small_timetable,
+}
 import ./verdict { Verdict }
 
 fn full_trip(layer: Size, truck: Size) -> Trip { Trip { layer, volume: 10, truck, point: 0 } }
@@ -82,4 +85,50 @@ test "a truck stands in line if the plant needs the time for the next load" {
   batch_just_in_time(edit loads)
   expect loads.map(load => (load.batch_start, load.unload_start - load.arrival))
     == [(10, 5), (20, 0)]
+}
+
+test "a layer that has begun can't be held back" {
+  job = small_replan()
+  lineup = Lineup(job, [full_trip(1, 1)], 70)
+  expect lineup.earliest(Limits(job, 70, 90)) == replanned_timetable()
+  expect lineup.earliest(Limits(job, 1000, 89)) is none
+}
+
+test "a load on its way is held back, but not until it's stale" {
+  job = Job { ..small_job(), layers: [10, 10], batching_rate: 360, sent: [on_its_way(0, 0, 0)] }
+  lineup = Lineup(job, [full_trip(1, 1)], 150)
+  loads = lineup.earliest(Limits(job, 230, 40)) else panic("there are times")
+  expect loads.map(load => (load.batch_start, load.unload_start)) == [(0, 210), (100, 230)]
+  expect lineup.earliest(Limits(job, 229, 40)) is none
+}
+
+test "a load on its way that can't be fresh is timed, but not held back" {
+  job = Job { ..small_job(), layers: [10, 10], now: 100, sent: [on_its_way(0, 0, 0)] }
+  lineup = Lineup(job, [full_trip(1, 1)], 70)
+  expect lineup.least_age_limit() == 120
+  expect lineup.least_uncovered() == 60 and lineup.allowing(125).least_uncovered() == 55
+}
+
+test "agrees with a plain solver on a pour that's under way" (seed: u64) {
+  job = random_replan(seed)
+  expect record.first_wrong_load(job) is none
+
+  var rng = random.new(seed), draft = List<Trip>()
+  for layer, lacking in job.lacking() {
+    for poured in 0..lacking by 4 {
+      drawn = rng.below(job.trucks.size)
+      truck = if job.trucks[drawn].is_in_service { drawn } else { 0 }
+      point = rng.below(board.useful_points(job))
+      draft.push(Trip { layer, volume: min(lacking - poured, 4), truck, point })
+    }
+  }
+
+  fresh = Lineup(job, draft, board.least_age(job, 4))
+  lineup = fresh.allowing(fresh.least_age_limit() + rng.between(0, 40))
+  tightest = lineup.least_uncovered()
+  for limit in [tightest - 1, tightest, tightest + 10] {
+    found = lineup.earliest(Limits(job, lineup.max_age, limit))
+    expect found.map(loads => loads.flat_map(load => [load.batch_start, load.unload_start]))
+      == model_times(job, lineup.trips, lineup.max_age, limit)
+  }
 }

@@ -59,13 +59,15 @@ proof fn timed_at_its_best(
   limits: Limits,
   loads: List<Load>,
 ) {
-  require is_draft(job, trips, oldest), is_timing_of(job, trips, loads), meets(loads, limits)
+  require is_draft(job, trips, oldest),
+    is_timing_of(job, trips, loads),
+    meets(job, trips, loads, limits)
   require if can_stay_inside(job, trips, job.max_age, job.max_uncovered) {
     is_tightest(job, trips, job.max_age, limits)
   }
 
   claim has_widest_margin(job, loads)
-  claim if is_inside(loads, job.max_age, job.max_uncovered) { has_no_free_gain(job, loads) }
+  claim if is_inside(job, loads, job.max_age, job.max_uncovered) { has_no_free_gain(job, loads) }
 
   prove every other: List<Load> {
     if is_retiming(job, loads, other) { is_timing_of(job, trips, other) }

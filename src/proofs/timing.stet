@@ -277,7 +277,7 @@ spec fn is_needed_by_every_timing(
 ) -> Bool {
   opaque
   every loads: List<Load> {
-    if is_timing_of(job, trips, loads) and meets(loads, limits) {
+    if is_timing_of(job, trips, loads) and meets(job, trips, loads, limits) {
       falls_toward_causes(holds, slack_of(loads, holds), raised_in)
     }
   }
@@ -307,7 +307,7 @@ proof fn raised_holds_are_needed(
   round: Int,
 ) {
   require every earlier in raised_in { earlier < round }
-  require is_draft(job, trips, limits.max_age), raised_in.size == before.size
+  require is_lineup(job, trips, limits.max_age), raised_in.size == before.size
   require is_pass_of(job, trips, limits.max_age, before, pass)
   require is_raised_from(before, after, pass.ends, limits.max_uncovered)
   require is_needed_by_every_timing(job, trips, limits, before, raised_in)
@@ -320,7 +320,7 @@ proof fn raised_holds_are_needed(
   )
 
   prove every loads: List<Load> {
-    if is_timing_of(job, trips, loads) and meets(loads, limits) {
+    if is_timing_of(job, trips, loads) and meets(job, trips, loads, limits) {
       falls_toward_causes(
         after,
         slack_of(loads, after),
@@ -386,7 +386,7 @@ pub proof fn one_limit_for_all(
   limits: Limits,
   max_uncovered: Int,
 ) {
-  require is_draft(job, trips, oldest), limits.max_uncovered.size == job.layers.size - 1
+  require is_lineup(job, trips, oldest), limits.max_uncovered.size == job.layers.size - 1
   require every limit in limits.max_uncovered { limit == max_uncovered }
   claim can_meet(job, trips, limits) == can_stay_inside(job, trips, limits.max_age, max_uncovered)
 }
@@ -401,11 +401,11 @@ pub proof fn looser_limits_fit(
   looser_age: Int,
   looser_uncovered: Int,
 ) {
-  about is_draft(job, trips, oldest),
+  about is_lineup(job, trips, oldest),
     can_stay_inside(job, trips, age, uncovered),
     can_stay_inside(job, trips, looser_age, looser_uncovered)
 
-  require is_draft(job, trips, oldest), can_stay_inside(job, trips, age, uncovered)
+  require is_lineup(job, trips, oldest), can_stay_inside(job, trips, age, uncovered)
   require looser_age >= age, looser_uncovered >= uncovered or job.layers.size == 1
 
   claim can_stay_inside(job, trips, looser_age, looser_uncovered)
