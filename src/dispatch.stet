@@ -1,16 +1,19 @@
 // Cuts the layers into loads and gives each a truck and a point, by a dispatcher's rules of thumb.
 import ./bisect
-import ./board { Board, Time, Trip, least_age, useful_points }
+import ./board { Board, Time, Trip, least_age, resume, useful_points }
 import ./drafts {
   can_follow, can_stay_fresh_up_to, has_no_load_over, is_allowed, is_draft, is_draft_of_layers,
   is_in_layer_order, is_start_of_draft, volume_for,
 }
-import ./job { Job, PointCount, Volume }
+import ./job { Job, PointCount, Remainder, Volume }
+import ./record { is_consistent }
 import ./refusal { suits_min_load }
 import ./split { LoadRange, most_loads }
 
 // Far beyond any real pour. It keeps a slip in the units from using up the machine's memory.
 pub const max_loads = 1_000_000
+
+pub fn max_new_loads(job: Job) -> Int { max_loads - job.sent.size }
 
 pub type Sizing =
   | full  // Fill each truck, and leave the remainder to the layer's last one.
@@ -51,30 +54,42 @@ pub fn rules(job: Job) -> List<Rule> {
   basic_rules + basic_rules.map(rule => Rule { ..rule, finishers: :small })
 }
 
-// The largest load that the trucks and the layers allow.
-pub fn largest_load(job: Job) -> Volume {
-  min(job.largest_capacity(), job.layers.max() else panic("a job has a layer"))
+// The largest load that the trucks and the layers allow. It's 0 if nothing is lacking.
+pub fn largest_load(job: Job) -> Remainder {
+  min(job.largest_capacity(), job.lacking().max() else panic("a job has a layer"))
 }
 
 // The largest load that a layer can really be given, since it has to leave enough for the others.
-pub fn fullest_load(job: Job) -> Volume {
+// It's none if nothing is lacking.
+pub fn fullest_load(job: Job) -> Volume? {
   proved require suits_min_load(job)
-  claim fills_trucks(job, fullest_rule, result)
+  claim match result {
+    some(fullest) => fills_trucks(job, fullest_rule, fullest)
+    none => every volume in job.lacking() { volume == 0 }
+  }
+
+  lacking = job.lacking()
+  if lacking.all(volume => volume == 0) { return none }
 
   range = LoadRange { least: job.min_load, most: job.largest_capacity() }
-  prove every volume in job.layers { range.can_split(volume) } by {
+  prove every volume in lacking { range.can_split(volume) } by {
     split.can_split_is_exact(range, volume)
   }
 
-  loads =
-    job.layers.map(volume => range.largest_load(volume, range.most) else panic("it can be split"))
-  fullest = loads.max() else panic("a job has a layer")
-  prove every at, volume in job.layers {
+  loads = lacking.map(volume => {
+    if volume == 0 { return 0 }
+    Int(range.largest_load(volume, range.most) else panic("it can be split"))
+  })
+
+  fullest: Volume = loads.max() else panic("a job has a layer")
+  prove every at, volume in lacking {
     LoadRange { ..range, most: fullest }.can_split(volume)
       and (most_full_loads(job, fullest, volume) - 1) * smallest_capacity(job) <= volume
   } by {
     prove loads[at] <= fullest
-    split.capped_at_largest(range, volume, fullest, smallest_capacity(job))
+    if volume > 0 {
+      split.capped_at_largest(range, volume, fullest, smallest_capacity(job))
+    }
   }
 
   fullest
@@ -87,9 +102,9 @@ pub fn largest_fresh_load(job: Job) -> Volume? {
 }
 
 // Even if each layer ended with a part load, the rest of `max_loads` in the smallest truck wouldn't
-// carry the whole pour.
+// carry what's lacking.
 pub spec fn is_huge(job: Job) -> Bool {
-  (max_loads - job.layers.size) * smallest_capacity(job) < job.layers.sum()
+  (max_new_loads(job) - job.layers.size) * smallest_capacity(job) < job.lacking().sum()
 }
 
 // Of the trucks in service.
@@ -108,7 +123,7 @@ pub spec fn fills_trucks(job: Job, rule: Rule, max_load: Volume) -> Bool {
   rule.sizing is :full
     and rule.finishers is :large
     and max_load <= job.largest_capacity()
-    and every volume in job.layers {
+    and every volume in job.lacking() {
       LoadRange { least: job.min_load, most: max_load }.can_split(volume)
         and (most_full_loads(job, max_load, volume) - 1) * smallest_capacity(job) <= volume
     }
@@ -118,13 +133,14 @@ spec fn most_full_loads(job: Job, max_load: Volume, volume: Int) -> Int {
   most_loads(volume, job.min_load, min(smallest_capacity(job), max_load))
 }
 
-// Returns none if the pour would take more than `max_loads`, or if a layer can't be split into
-// loads from the job's smallest up to `max_load`.
+// The new loads. Returns none if the pour would take more than `max_loads`, or if what a layer
+// lacks can't be split into loads from the job's smallest up to `max_load`.
 pub fn draft(job: Job, rule: Rule, max_load: Volume, max_age: Int) -> List<Trip>? {
   require least_age(job, max_load) <= max_age
+  proved require is_consistent(job), job.sent.size <= max_loads
   claim if result is none and fills_trucks(job, rule, max_load) { is_huge(job) }
   claim never panics except [Time.plus, Time.minus]
-  claim if result is some(trips) { trips.size <= max_loads }
+  claim if result is some(trips) { trips.size <= max_new_loads(job) }
   claim if result is some(trips) {
     is_draft(job, trips, max_age) and has_no_load_over(trips, max_load)
   }
@@ -141,6 +157,7 @@ pub fn complete(
   max_load: Volume,
   max_age: Int,
 ) -> List<Trip>? {
+  proved require is_consistent(job), job.sent.size <= max_loads
   proved require last_layer < job.layers.size, can_stay_fresh_up_to(job, max_load, max_age)
   proved require is_start_of_draft(job, start, max_age), has_no_load_over(start, max_load)
   claim if result is none and start.is_empty() and fills_trucks(job, rule, max_load) {
@@ -148,28 +165,33 @@ pub fn complete(
   }
 
   claim never panics except [Time.plus, Time.minus]
-  claim if result is some(trips) { trips.size <= max_loads }
+  claim if result is some(trips) { trips.size <= max_new_loads(job) }
   claim if result is some(trips) {
     is_draft_of_layers(job, trips, max_age, last_layer + 1) and has_no_load_over(trips, max_load)
   }
 
   range = LoadRange { least: job.min_load, most: max_load }
   busy_points = min(job.points, job.trucks.count(truck => truck.is_in_service))
-  var board = Board(job, max_age), trips = List<Trip>()
+  lacking = job.lacking()
+  var board = resume(job, max_age).0, trips = List<Trip>()
   for layer in 0..last_layer + 1 {
-    invariant board.is_for(job) and board.max_age == max_age and board.layer <= layer
+    invariant board.is_for(job)
+      and board.max_age == max_age
+      and every upper in layer..lacking.size { lacking[upper] == 0 or board.layer <= upper }
     invariant if start.is_empty() and fills_trucks(job, rule, max_load) {
-      (trips.size - layer) * smallest_capacity(job) <= job.layers[..layer].sum()
+      (trips.size - layer) * smallest_capacity(job) <= lacking[..layer].sum()
     }
 
-    var left: Int = job.layers[layer], sent = 0
+    var left: Int = lacking[layer], sent = 0
     while left > 0 {
-      invariant board.is_for(job) and board.max_age == max_age and board.layer <= layer
-      invariant has_no_load_over(trips, max_load) and trips.size <= max_loads
+      invariant board.is_for(job)
+        and board.max_age == max_age
+        and every upper in layer..lacking.size { lacking[upper] == 0 or board.layer <= upper }
+      invariant has_no_load_over(trips, max_load) and trips.size <= max_new_loads(job)
       invariant every done in trips { is_allowed(job, done, max_age) and done.layer <= layer }
       invariant if start.is_empty() and fills_trucks(job, rule, max_load) {
         (trips.size + most_full_loads(job, max_load, left) - layer - 1) * smallest_capacity(job)
-          <= job.layers[..layer + 1].sum()
+          <= lacking[..layer + 1].sum()
       }
 
       invariant if start.is_empty() and fills_trucks(job, rule, max_load) {
@@ -177,11 +199,14 @@ pub fn complete(
       }
 
       invariant is_in_layer_order(trips) and 0 <= sent <= trips.size
-      invariant every below in 0..layer { volume_for(trips, below) == job.layers[below] }
-      invariant left >= 0 and volume_for(trips, layer) + left == job.layers[layer]
+      invariant every below in 0..layer { volume_for(trips, below) == lacking[below] }
+      invariant left >= 0 and volume_for(trips, layer) + left == lacking[layer]
       invariant trips.size > start.size or trips == start[..trips.size]
 
-      if trips.size == max_loads or busy_points == 0 or not range.can_split(left) { return none }
+      if trips.size == max_new_loads(job) or busy_points == 0 or not range.can_split(left) {
+        return none
+      }
+
       trip = start.get(trips.size) else try next_trip(
         job,
         board,

@@ -2,13 +2,14 @@
 // those that are no worse. The seed is fixed, so a job always gets the same answer.
 import random { Rng }
 import ./bisect
-import ./board { Board, Time, Trip, useful_points }
-import ./dispatch { max_loads }
+import ./board { Time, Trip, resume, useful_points }
+import ./dispatch { max_loads, max_new_loads }
 import ./drafts {
   can_stay_fresh_up_to, has_no_load_over, has_same_loads, is_allowed, is_draft, is_in_layer_order,
   is_layer_range, volume_for,
 }
 import ./job { Job, Volume }
+import ./record { is_consistent }
 import ./split { LoadRange }
 import ./timing { Limits, Lineup }
 
@@ -54,15 +55,17 @@ const spare_loads = 2
 // Stops as soon as the job's cover limit is met. The limit has no other say in what's tried, so a
 // rerun with the limit raised by the reported overrun is sure to succeed.
 pub fn improve(job: Job, draft: [Trip], max_load: Volume, max_age: Int, effort: Int) -> List<Trip> {
-  require job.layers.size > 1
-  proved require is_draft(job, draft, max_age), has_no_load_over(draft, max_load)
+  require job.layers.size > 1, draft.size > 0
+  proved require is_consistent(job),
+    is_draft(job, draft, max_age),
+    has_no_load_over(draft, max_load)
   proved require can_stay_fresh_up_to(job, max_load, max_age)
-  proved require draft.size <= max_loads
+  proved require draft.size <= max_new_loads(job)
   claim never panics except [Time.plus, Time.minus]
-  claim is_draft(job, result, max_age) and result.size <= max_loads
+  claim is_draft(job, result, max_age) and result.size <= max_new_loads(job)
 
   trip_cost = effort_to_time_a_trip + job.trucks.size + useful_points(job)
-  var attempts_left = min(effort / trip_cost / draft.size, max_attempts)
+  var attempts_left = min(effort / trip_cost / (job.sent.size + draft.size), max_attempts)
   var best = copy draft, current = copy draft, score = measure(Lineup(job, draft, max_age))
   var rng = random.new(1)
   while attempts_left > 0 and score.worst > job.max_uncovered {
@@ -73,7 +76,7 @@ pub fn improve(job: Job, draft: [Trip], max_load: Volume, max_age: Int, effort: 
     var changed = current
     layer = choose_layer(job, score, edit rng)
     if not change(job, edit changed, layer, max_load, max_age, edit rng) { continue }
-    if changed.size > max_loads { continue }
+    if changed.size > max_new_loads(job) { continue }
 
     reassign(job, edit changed, max_age)
     lineup = Lineup(job, changed, max_age)
@@ -99,10 +102,10 @@ pub fn improve(job: Job, draft: [Trip], max_load: Volume, max_age: Int, effort: 
 // drafted, if the limits can be met without its changes.
 fn undo_needless_changes(job: Job, draft: [Trip], improved: [Trip], limits: Limits) -> List<Trip> {
   proved require is_draft(job, draft, limits.max_age), is_draft(job, improved, limits.max_age)
-  proved require draft.size <= max_loads, improved.size <= max_loads
-  proved require limits.max_uncovered.size == job.layers.size - 1
+  proved require draft.size <= max_new_loads(job), improved.size <= max_new_loads(job)
+  proved require is_consistent(job), limits.max_uncovered.size == job.layers.size - 1
   claim never panics except [Time.plus, Time.minus]
-  claim is_draft(job, result, limits.max_age) and result.size <= max_loads
+  claim is_draft(job, result, limits.max_age) and result.size <= max_new_loads(job)
 
   var trips = copy improved
   for layer in 0..job.layers.size {
@@ -111,7 +114,7 @@ fn undo_needless_changes(job: Job, draft: [Trip], improved: [Trip], limits: Limi
     if trips[from..to] == draft[draft_from..draft_to] { continue }
 
     var undone = trips[..from] + draft[draft_from..draft_to] + trips[to..]
-    if undone.size > max_loads { continue }
+    if undone.size > max_new_loads(job) { continue }
 
     proof drafts.layer_replaced(
       job, trips, from, to, draft, draft_from, draft_to, limits.max_age, layer,
@@ -157,13 +160,13 @@ fn change(
 ) -> Bool {
   proved require layer < job.layers.size, can_stay_fresh_up_to(job, max_load, max_age)
   proved require is_draft(job, trips, max_age), has_no_load_over(trips, max_load)
-  proved require trips.size <= max_loads
+  proved require is_consistent(job), trips.size <= max_new_loads(job)
   claim never panics except [Time.plus, Time.minus]
   claim is_draft(job, trips, max_age) and has_no_load_over(trips, max_load)
   claim result or trips == old trips
 
   (first, end) = layer_range(trips, layer)
-  proof drafts.every_layer_has_a_trip(job, trips, max_age)
+  if first == end { return false }  // The whole layer has been sent.
   from = rng.between(first, end - 1)
   to = rng.between(first, end - 1)
   truck = rng.below(job.trucks.size)
@@ -203,7 +206,7 @@ fn change(
       if truck_room == 0 { return false }
       left = total_volume(trips[from..end])
       proof drafts.range_volume(trips, layer, first, end, from)
-      prove job.min_load <= volume <= left <= job.layers[layer]
+      prove job.min_load <= volume <= left <= job.lacking()[layer]
       range = LoadRange { least: job.min_load, most: max_load }
       carried = range.largest_load(left, truck_room) else return false
       start = trips[..from] + [Trip { ..trips[from], volume: carried, truck }]
@@ -253,11 +256,11 @@ fn choose_amount(most: Volume, edit rng: Rng) -> Int {
 // A change upsets the trucks' rotation. This gives each trip the first free point, and the first
 // truck back among those of the size that it had.
 fn reassign(job: Job, edit trips: [Trip], max_age: Int) {
-  proved require is_draft(job, trips, max_age)
+  proved require is_consistent(job), is_draft(job, trips, max_age)
   claim never panics except [Time.plus, Time.minus]
   claim is_draft(job, trips, max_age) and has_same_loads(trips, old trips)
 
-  var board = Board(job, max_age)
+  var board = resume(job, max_age).0
   for at, edit trip in trips {
     invariant every later in at..trips.size { board.layer <= trips[later].layer }
     invariant every each in trips { is_allowed(job, each, max_age) }

@@ -3,11 +3,12 @@ part proofs/plan
 
 import ./bisect
 import ./board { Time, Trip, least_age }
-import ./dispatch { fills_trucks, fullest_rule, is_huge, max_loads }
+import ./dispatch { fills_trucks, fullest_rule, is_huge, max_loads, max_new_loads }
 import ./drafts { has_no_delay, has_no_load_over, is_draft, is_timing_of, smaller_loads_stay_fresh }
 import ./improve
 import ./job { Job, Volume }
 import ./margins { has_no_free_gain, has_widest_margin, is_inside, is_retiming, is_tight_at }
+import ./record { is_consistent }
 import ./refusal { Refusal, first_misfit, is_first_misfit, suits_min_load }
 import ./timetable { Load, volume_in }
 import ./timing { Limits, Lineup, can_meet, can_stay_inside, meets, waits_only_for_plant }
@@ -18,6 +19,8 @@ const longest_age = 1 << 41
 
 // It reads no clock and draws no random seed, so a job always gets the same answer.
 pub fn plan(job: Job, effort: Int = improve.default_effort) -> Verdict uses nothing {
+  proved require is_consistent(job)
+
   // It always answers. The exception is a time that overflows 64 bits.
   claim terminates
   claim never panics except [Time.plus, Time.minus]
@@ -33,18 +36,19 @@ pub fn plan(job: Job, effort: Int = improve.default_effort) -> Verdict uses noth
     }
   }
 
-  // No truck goes out with too little to mix, and no concrete is added or left out to manage that.
+  // No new load has too little to mix, and no concrete is added or left out to manage that.
   claim if succeeds {
-    (every load in result.loads { load.volume >= job.min_load })
+    (every load in result.loads[job.sent.size..] { load.volume >= job.min_load })
       and every layer, volume in job.layers { volume_in(result.loads, layer) == volume }
   }
 
   if first_misfit(job) is some(misfit) { fail misfit }
+  if job.sent.size > max_loads { fail Refusal.too_many_loads }
 
-  fullest = dispatch.fullest_load(job)
+  fullest = dispatch.fullest_load(job) else return schedule(job, [], job.max_age)
   fresh_load = dispatch.largest_fresh_load(job).map(volume => min(volume, fullest))
   fresh = if fresh_load is some(volume) { search(job, volume, effort) } else { none }
-  if fresh is some(found) and (found.is_workable() or fresh_load == fullest) { return found }
+  if fresh is some(found) and (found.can_go_on() or fresh_load == fullest) { return found }
 
   // The age limit has cut the loads down, so it may be the real trouble. Full loads that are five
   // minutes too old tell the dispatcher more than tiny ones that leave a layer open for hours.
@@ -71,7 +75,7 @@ fn closer(take first: Verdict, take second: Verdict) -> Verdict {
   claim result.worst_overrun() == min((old first).worst_overrun(), (old second).worst_overrun())
 
   // A timetable that works is never passed over for one that doesn't.
-  claim if (old first).is_workable() or (old second).is_workable() { result.is_workable() }
+  claim if (old first).can_go_on() or (old second).can_go_on() { result.can_go_on() }
 
   if first.worst_overrun() <= second.worst_overrun() { first } else { second }
 }
@@ -79,6 +83,7 @@ fn closer(take first: Verdict, take second: Verdict) -> Verdict {
 // Tries loads of up to `max_load`, and stretches the age limit only if that size needs it. Returns
 // none if there would be too many of them.
 fn search(job: Job, max_load: Volume, effort: Int) -> Verdict? {
+  proved require is_consistent(job), job.sent.size <= max_loads
   claim never panics except [Time.plus, Time.minus]
   claim if result is some(found) { found.job == job and is_well_timed(found) }
   claim if result is some(found) { found.loads.size <= max_loads }
@@ -95,7 +100,7 @@ fn search(job: Job, max_load: Volume, effort: Int) -> Verdict? {
     invariant every trips in drafts {
       is_draft(job, trips, max_age)
         and has_no_load_over(trips, max_load)
-        and trips.size <= max_loads
+        and trips.size <= max_new_loads(job)
     }
 
     if dispatch.draft(job, rule, max_load, max_age) is some(trips) { drafts.push(trips) }
@@ -106,7 +111,7 @@ fn search(job: Job, max_load: Volume, effort: Int) -> Verdict? {
     trips => max(Lineup(job, trips, max_age).least_uncovered(), job.max_uncovered)
   )
   drafted = schedule(job, draft, max_age)
-  if drafted.cold_layers.is_empty() { return drafted }
+  if drafted.open_cold_layers().is_empty() or draft.is_empty() { return drafted }
 
   prove drafted.cold_layers[0].index + 1 < job.layers.size
   reworked = improve.improve(job, draft, max_load, max_age, effort)
@@ -126,49 +131,59 @@ fn total(overruns: [Overrun]) -> i128 {
   overruns.sum(overrun => i128(overrun.seconds))
 }
 
-fn schedule(job: Job, trips: [Trip], max_age: Int) -> Verdict {
-  proved require is_draft(job, trips, max_age), job.max_age <= max_age <= longest_age
+fn schedule(job: Job, draft: [Trip], max_age: Int) -> Verdict {
+  proved require is_consistent(job), is_draft(job, draft, max_age)
+  proved require job.max_age <= max_age <= longest_age
   claim never panics except [Time.plus, Time.minus]
-  claim result.job == job and is_well_timed(result) and result.loads.size == trips.size
+  claim result.job == job and is_well_timed(result)
+  claim result.loads.size == job.sent.size + draft.size
 
-  oldest = trips.map(trip => least_age(job, trip.volume)).max() else panic("a pour has a load")
-  lineup = Lineup(job, trips, oldest)
+  oldest_new = draft.map(trip => least_age(job, trip.volume)).max() else 0
+  lineup = Lineup(job, draft, oldest_new)
+  oldest = lineup.least_age_limit()
 
   // The trips may turn out not to need the extra age that the search allowed them.
   limits = if oldest <= job.max_age and lineup.fits_inside(job.max_age, job.max_uncovered) {
-    with_most_margin(lineup, job.max_age)
-  } else if max_age > job.max_age and lineup.fits_inside(max_age, job.max_uncovered) {
-    with_most_margin(lineup, max_age)
+    with_most_margin(lineup, oldest, job.max_age)
+  } else if max(oldest, max_age) > job.max_age and lineup.fits_inside(max_age, job.max_uncovered) {
+    with_most_margin(lineup, oldest_new, max_age)
   } else {
-    with_least_overrun(Lineup(job, trips, max_age))
-  }
-
-  prove if can_stay_inside(job, trips, job.max_age, job.max_uncovered) {
-    is_tightest(job, trips, job.max_age, limits)
-  } by {
-    least_age_is_a_floor(job, trips, oldest)
+    with_least_overrun(lineup.allowing(closest_age(lineup, oldest, max_age)))
   }
 
   var loads = lineup.earliest(limits) else panic("those limits were found to fit")
   timing.batch_just_in_time(edit loads)
-  prove is_timing_of(job, trips, loads)
-  proof drafts.timing_is_sound(job, trips, max_age, loads)
+  prove is_timing_of(job, lineup.trips, loads)
+  proof drafts.timing_is_sound(job, lineup.trips, oldest_new, loads)
   prove meets(job, lineup.trips, loads, limits)
-  proof timed_at_its_best(job, trips, oldest, limits, loads)
+  proof timed_at_its_best(job, lineup.trips, oldest, limits, loads)
   Verdict(job, loads)
 }
 
+// A load on its way may have to get `oldest`, which is over `max_age`. The others may then go over
+// too, but no further than it takes to make the worst overrun least.
+fn closest_age(lineup: Lineup, oldest: Int, max_age: Int) -> Int {
+  proved require 0 <= lineup.max_age <= max_age
+  claim never panics except [Time.plus, Time.minus]
+  claim result >= max_age
+
+  if oldest <= max_age { return max_age }
+
+  job = lineup.job
+  equally_late = Time { at: oldest }.plus(job.max_uncovered - job.max_age).at
+  uncovered = max(lineup.allowing(oldest).least_uncovered(), equally_late)
+  bisect.least(max_age, oldest, age => lineup.fits_inside(age, uncovered))
+}
+
 // The earliest times often sit right on a limit, where a red light would ruin the pour. These
-// limits are as far inside the job's as the trips allow.
-fn with_most_margin(lineup: Lineup, max_age: Int) -> Limits {
-  proved require any trip in lineup.trips { least_age(lineup.job, trip.volume) == lineup.max_age }
-  proved require lineup.max_age <= max_age <= longest_age,
+// limits are as far inside the job's as the trips allow, with an age of no less than `oldest`.
+fn with_most_margin(lineup: Lineup, oldest: Int, max_age: Int) -> Limits {
+  proved require 0 <= lineup.max_age <= oldest <= max_age <= longest_age,
     can_stay_inside(lineup.job, lineup.trips, max_age, lineup.job.max_uncovered)
   claim never panics except [Time.plus, Time.minus]
   claim is_tightest(lineup.job, lineup.trips, max_age, result)
 
   job = lineup.job
-  oldest = lineup.max_age
   widest = max(max_age, job.max_uncovered)
   too_wide = bisect.least(
     1,
@@ -207,20 +222,16 @@ fn with_most_margin(lineup: Lineup, max_age: Int) -> Limits {
 // Makes the worst overrun as small as the trips allow. Without making that worse, it then clears
 // each layer that it can, so that none is blamed needlessly, and trims the overruns that are left.
 fn with_least_overrun(lineup: Lineup) -> Limits {
-  proved require not can_stay_inside(
-    lineup.job, lineup.trips, lineup.max_age, lineup.job.max_uncovered,
-  )
   claim never panics except [Time.plus, Time.minus]
   claim result.max_age == lineup.max_age and result.max_uncovered.size == lineup.job.layers.size - 1
   claim can_meet(lineup.job, lineup.trips, result)
 
   job = lineup.job
-  worst = lineup.least_uncovered()
+  worst = max(lineup.least_uncovered(), job.max_uncovered)
   var limits = Limits(job, lineup.max_age, worst)
 
-  // These limits fit and are looser than the job's, so they can be tightened from here.
+  // These limits fit and are no tighter than the job's, so they can be tightened from here.
   proof timing.one_limit_for_all(job, lineup.trips, lineup.max_age, limits, worst)
-  prove worst > job.max_uncovered
   clear_layers(lineup, edit limits)
   trim_overruns(lineup, edit limits)
   limits

@@ -1,6 +1,10 @@
 import random
-import ./model { model_can_split, model_times }
-import ./samples { fleet, out_of_service, random_job, random_job_with_minimum, small_job }
+import ./job { Sent }
+import ./model { model_can_split, model_is_settled, model_times }
+import ./samples {
+  fleet, on_its_way, out_of_service, placed, random_job, random_job_with_minimum, random_replan,
+  small_job,
+}
 import ./verdict { uncovered_times }
 
 // A short search is plenty for jobs this small.
@@ -95,8 +99,14 @@ fn can_be_timed(verdict: Verdict, max_age: Int, max_uncovered: Int) -> Bool {
 
 fn expect_most_margin(verdict: Verdict) {
   job = verdict.job
-  oldest = verdict.loads.map(load => load.age()).max() else panic("a pour has a load")
-  slowest = uncovered_times(verdict.spans).max() else {
+  planned = verdict.loads.filter(load => load.status is not :placed)
+  oldest = planned.map(load => load.age()).max() else return
+  var open_times = List<Int>()
+  for layer, time in uncovered_times(verdict.spans) {
+    if not model_is_settled(job, layer) { open_times.push(time) }
+  }
+
+  slowest = open_times.max() else {
     expect not can_be_timed(verdict, oldest - 1, 0)
     return
   }
@@ -315,4 +325,71 @@ test "reworking a draft never turns to a truck that's out of service" (seed: u64
   drawn = random_job_with_minimum(seed)
   job = Job { ..drawn, trucks: fleet([1, 10]) + drawn.trucks, max_uncovered: 0 }
   expect quick_plan(out_of_service(job, [0, 1])).loads.all(load => load.truck >= 2)
+}
+
+test "a replan goes on whenever its loads can, and with the most margin" (seed: u64) {
+  job = random_replan(seed)
+  verdict = quick_plan(job)
+  expect verdict.can_go_on() == can_be_timed(verdict, job.max_age, job.max_uncovered)
+  if verdict.can_go_on() { expect_most_margin(verdict) }
+
+  // That leaves no margin from the cover limit, so the holds matter.
+  tight = quick_plan(Job { ..job, max_uncovered: job.max_uncovered + verdict.worst_overrun() })
+  if tight.can_go_on() { expect_most_margin(tight) }
+}
+
+test "settled failures cost the rest of the pour none of its margin" {
+  // Unheld, load 3 is 150 s old and its layer lies for 220 s. A hold trades one for the other.
+  job = Job {
+    ..small_job(),
+    layers: [10, 10, 10, 20],
+    trucks: fleet([10, 10, 10, 10]),
+    batching_rate: 360,
+    max_age: 200,
+    max_uncovered: 230,
+    now: 1000,
+    sent: [placed(0, 0, 0, 500, 520), placed(1, 1, 0, 1000, 1010)],
+  }
+
+  verdict = quick_plan(job)
+  expect verdict.can_go_on() and not verdict.is_workable()
+  expect verdict.loads.map(load => load.age()) == [520, 1010, 170, 150, 150]
+  expect uncovered_times(verdict.spans) == [510, 170, 200]
+}
+
+test "a load that's bound to be stale spoils others only to lessen the worst overrun" {
+  // Load 1 is 30 s over. Layer 3 lies for 220 s, less whatever its first load is held for.
+  job = Job {
+    ..small_job(),
+    layers: [10, 1, 10, 20],
+    trucks: fleet([10, 10, 10, 10]),
+    batching_rate: 360,
+    max_age: 150,
+    min_load: 10,
+    now: 160,
+    sent: [on_its_way(0, 0, 0), Sent { ..on_its_way(1, 1, 159), volume: 1 }],
+  }
+
+  (max_uncovered, third_age) = each((220, 150), (190, 150), (180, 160), (100, 180))
+  verdict = quick_plan(Job { ..job, max_uncovered })
+  expect verdict.loads[0].age() == 180 and verdict.loads[2].age() == third_age
+}
+
+test "a sent load may be under the smallest, and the rest is split without it" {
+  sent = [Sent { ..placed(0, 0, 0, 10, 20), volume: 1 }]
+  job = Job { ..small_job(), layers: [13], min_load: 6, now: 10, sent }
+  expect quick_plan(job).loads.map(load => load.volume) == [1, 6, 6]
+}
+
+test "a load on its way holds the plant, but a placed one has left it" {
+  job = Job { ..small_job(), layers: [20], points: 2, now: 5 }
+  expect quick_plan(Job { ..job, sent: [on_its_way(0, 0, 0)] }).loads[1].batch_start == 10
+  expect quick_plan(Job { ..job, sent: [placed(0, 0, 0, 1, 2)] }).loads[1].batch_start == 5
+}
+
+test "with nothing lacking, the loads on their way are planned without a truck in service" {
+  sent = [placed(0, 0, 0, 10, 500, point: 4), on_its_way(0, 1, 0)]
+  job = Job { ..small_job(), layers: [20], points: 5, now: 10, sent }
+  loads = quick_plan(out_of_service(job, [0, 1])).loads
+  expect loads.map(load => (Int(load.point), load.unload_start)) == [(4, 10), (0, 40)]
 }

@@ -1,4 +1,4 @@
-import ./samples { fleet, out_of_service, small_job }
+import ./samples { fleet, on_its_way, out_of_service, small_job }
 
 test "the first small truck is named, ahead of any layer" {
   job = Job { ..small_job(), layers: [1], trucks: fleet([10, 5, 4, 3]), min_load: 5 }
@@ -17,4 +17,12 @@ test "the refusals go by the trucks in service" {
   expect first_misfit(out_of_service(job, [2])) is none
   expect first_misfit(out_of_service(job, [0, 2])) == Refusal.unsplittable_layer(0)
   expect first_misfit(out_of_service(job, [0, 1, 2])) == Refusal.no_truck
+}
+
+test "the refusals go by what each layer lacks" {
+  job = Job { ..small_job(), layers: [10, 14], min_load: 5, sent: [on_its_way(0, 0, 0)] }
+  expect first_misfit(job) is none
+  expect first_misfit(Job { ..job, layers: [14, 10] }) == Refusal.unsplittable_layer(0)
+  expect first_misfit(out_of_service(job, [0, 1])) == Refusal.no_truck
+  expect first_misfit(out_of_service(Job { ..job, layers: [10] }, [0, 1])) is none
 }

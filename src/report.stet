@@ -92,12 +92,15 @@ fn cold_layer(job: Job, overrun: Overrun) -> Text {
 
 // Says so if the age limit keeps the trucks from going full.
 fn size_note(job: Job) -> Text {
+  largest = dispatch.largest_load(job)
+  if largest == 0 { return "" }
+
   match dispatch.largest_fresh_load(job) {
     none => {
       age = duration(least_age(job, job.min_load))
       "No load can meet the age limit: even the smallest takes {age}.\n"
     }
-    some(volume) if volume < dispatch.largest_load(job) =>
+    some(volume) if volume < largest =>
       "The age limit only allows loads of up to {amount(volume)}.\n"
     else => ""
   }
@@ -112,9 +115,17 @@ pub fn reason(job: Job, refused: Refusal) -> Text {
       truck = job.trucks[at]
       "{min_load} is more than truck \"{truck.name}\" holds ({amount(truck.capacity)})"
     }
-    :unsplittable_layer(at) =>
-      "\"layers[{at}]\": {amount(job.layers[at])} can't be split into loads from {min_load}"
+    :unsplittable_layer(at) => {
+      lacking = job.lacking()[at]
+      volume = if lacking < job.layers[at] {
+        "the {amount(lacking)} that it lacks"
+      } else {
+        amount(lacking)
+      }
+
+      "\"layers[{at}]\": {volume} can't be split into loads from {min_load}"
         + " up to the largest truck's capacity ({amount(job.largest_capacity())})"
+    }
     :too_many_loads =>
       "this pour would take over {dispatch.max_loads.with_commas()} loads, so check its volumes"
   }

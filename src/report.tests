@@ -64,3 +64,11 @@ test "the pour is told to go on only if every failure is settled" {
   expect text.contains("DO NOT POUR FROM IT") == (max_age == 59)
   expect text.contains("Those failures can't be undone.") == (max_age == 60)
 }
+
+test "the note on the age limit goes by what's lacking" {
+  job = Job { ..small_job(), max_age: 45, now: 10, sent: [placed(0, 0, 0, 10, 20)] }
+  expect size_note(Job { ..job, layers: [16] })
+    == "The age limit only allows loads of up to 0.05.\n"
+  expect size_note(Job { ..job, layers: [15] }) == ""
+  expect size_note(Job { ..job, layers: [10], max_age: 30 }) == ""
+}

@@ -45,7 +45,7 @@ pub fn LoadRange.largest_load(self, volume: Volume, room: Volume) -> Volume? {
 }
 
 // `can_split` is true exactly when some list of loads would do.
-pub proof fn can_split_is_exact(range: LoadRange, volume: Volume) {
+pub proof fn can_split_is_exact(range: LoadRange, volume: Remainder) {
   claim range.can_split(volume) == has_split(volume, range.least, range.most)
 
   prove every loads: List<Int> {

@@ -337,8 +337,8 @@ fn has_cycle(holds: [Time]) -> Bool {
   false
 }
 
-// Batches each load as late as its unloading allows, so that trucks wait empty at the plant and not
-// full on site. A line remains only where the plant has to work ahead.
+// Batches each new load as late as its unloading allows, so that trucks wait empty at the plant and
+// not full on site. A line remains only where the plant has to work ahead.
 pub fn batch_just_in_time(edit loads: [Load]) {
   proved require is_batched_in_turn(loads)
   claim is_batched_in_turn(loads) and is_batched_later(old loads, loads)
@@ -346,6 +346,7 @@ pub fn batch_just_in_time(edit loads: [Load]) {
   claim never panics
 
   for index in reverse 0..loads.size {
+    if loads[index].status is not :new { continue }
     var delay = loads[index].unload_start - loads[index].arrival
     if loads.get(index + 1) is some(next) {
       delay = min(delay, next.batch_start - loads[index].batch_end)
@@ -358,7 +359,7 @@ pub fn batch_just_in_time(edit loads: [Load]) {
   }
 }
 
-// A truck stands in line only if the plant needed the very next second for the next load. So the
+// A new load stands in line only if the plant needed the very next second for the next load. So the
 // last load never does.
 pub spec fn waits_only_for_plant(loads: [Load]) -> Bool {
   every index in 0..loads.size { is_batched_late(loads, index) }
@@ -367,6 +368,7 @@ pub spec fn waits_only_for_plant(loads: [Load]) -> Bool {
 spec fn is_batched_late(loads: [Load], index: Int) -> Bool {
   require 0 <= index < loads.size
 
-  loads[index].arrival == loads[index].unload_start
+  loads[index].status is not :new
+    or loads[index].arrival == loads[index].unload_start
     or (index + 1 < loads.size and loads[index].batch_end == loads[index + 1].batch_start)
 }
