@@ -2,7 +2,8 @@
 import json { Json }
 import time
 import unicode
-import ./job { Instant, Job, Now, PointCount, Seconds, Truck }
+import ./job { Instant, Job, Now, Placing, PointCount, Progress, Seconds, Sent, Truck }
+import ./record { Fault, first_wrong_load, is_consistent }
 
 type Amount = Decimal(2) where 0 < it <= 1_000_000, "must be above 0, and at most 1000000"
 type Minutes = Decimal(1) where 0 <= it <= 1_000_000, "must be from 0 to 1000000"
@@ -45,6 +46,19 @@ data TruckEntry {
   out_of_service: Bool = false,
 }
 
+data SentEntry {
+  truck: Text,
+  layer: Int,
+  volume: Amount,
+  batch: PourTime,
+  due: PourTime? = none,
+  unload: PourTime? = none,
+  empty: PourTime? = none,
+  point: Int? = none,
+}
+
+SentEntry is Json
+
 data JobFile {
   start: ClockTime? = none,
   layers: LayerEntries,
@@ -58,6 +72,7 @@ data JobFile {
   max_uncovered_minutes: Minutes,
   min_load: Amount = 0.01,
   now: PourTime? = none,
+  sent: List<json.RawJson>? = none,  // These are read one by one, to name the first that's wrong.
 }
 
 JobFile is Json
@@ -80,6 +95,8 @@ fn legible(name: Str) -> Text {
 }
 
 pub fn parse(source: [u8]) -> Job {
+  claim if succeeds { is_consistent(result) }
+
   file = json.decode_strict<JobFile>(source) catch e { fail InvalidJob { message: "{e}" } }
 
   // A driver who saw their name on two overlapping loads couldn't tell which was theirs.
@@ -94,7 +111,11 @@ pub fn parse(source: [u8]) -> Job {
   now = Now.of(file.now?.since(start) else 0)
     else fail InvalidJob { message: `"now": is before start` }
 
-  Job {
+  if file.now is none and file.sent is not none {
+    fail InvalidJob { message: `"now": is needed when sent is given` }
+  }
+
+  var job = Job {
     layers: file.layers.map(volume => volume.units),
     trucks: file.trucks.map(truck => Truck {
       name: truck.name,
@@ -113,4 +134,75 @@ pub fn parse(source: [u8]) -> Job {
     start: since_midnight(start),
     now,
   }
+
+  read_record(edit job, file.sent else [], start)
+  job
+}
+
+fn read_record(edit job: Job, entries: [json.RawJson], start: ClockTime) {
+  claim if succeeds { is_consistent(job) }
+
+  var trucks = Map<Text, Size>(), unreadable: InvalidJob? = none
+  for index, truck in job.trucks { trucks[truck.name] = index }
+  for index, entry in entries {
+    sent = read_sent(entry, trucks, start) catch e {
+      unreadable = wrong_load(index, e.message)
+      break
+    }
+
+    job.sent.push(sent)
+  }
+
+  if first_wrong_load(job) is some(wrong) { fail wrong_load(wrong.index, wrong.fault.message) }
+  if unreadable is some(invalid) { fail invalid }
+}
+
+fn wrong_load(index: Int, reason: Str) -> InvalidJob {
+  InvalidJob { message: "\"sent[{index}]\": {reason}" }
+}
+
+fn read_sent(source: json.RawJson, trucks: Map<Text, Size>, start: ClockTime) -> Sent {
+  entry = decode_entry(source.text())
+  Sent {
+    truck: trucks.get(entry.truck) else fail InvalidJob { message: Fault.unknown_truck.message },
+    layer: from_zero(entry.layer, :unknown_layer),
+    volume: entry.volume.units,
+    batch: entry.batch.since(start),
+    progress: read_progress(entry, start),
+  }
+}
+
+fn decode_entry(text: Str) -> SentEntry {
+  json.decode_strict<SentEntry>(text) catch e {
+    // The library's message for an unknown field has a line number, which would count from the
+    // entry and not from the top of the file.
+    is_unknown_field = json.try_decode<SentEntry>(text) is not none
+    fail InvalidJob {
+      message: if is_unknown_field { "\"{e.path}\": isn't allowed here" } else { "{e}" },
+    }
+  }
+}
+
+fn read_progress(entry: SentEntry, start: ClockTime) -> Progress {
+  match (entry.unload, entry.empty) {
+    (some(unload), some(empty)) => {
+      if entry.due is not none { fail InvalidJob { message: "a placed load can't have due" } }
+      point = from_zero(entry.point else 1, :unknown_point)
+      :placed(Placing { point, unload: unload.since(start), empty: empty.since(start) })
+    }
+    (none, none) => {
+      if entry.point is not none {
+        fail InvalidJob { message: "a load on its way can't have a point" }
+      }
+
+      :on_its_way(entry.due?.since(start) else 0)
+    }
+    else => fail InvalidJob { message: "a placed load needs both unload and empty" }
+  }
+}
+
+// The file counts layers and points from 1.
+fn from_zero(number: Int, fault: Fault) -> Size {
+  if not (1 <= number <= Size.largest()) { fail InvalidJob { message: fault.message } }
+  number - 1
 }

@@ -161,3 +161,70 @@ test "a truck is in service unless the file says otherwise" {
     .replace(`"T4"`, `"T4", "out_of_service": true`)
   expect parse(source).trucks.map(truck => truck.is_in_service) == [true, true, true, false]
 }
+
+fn with_sent(loads: [Str]) -> Text {
+  with_fields(`"now": "07:00", "sent": [LOADS]`.replace("LOADS", loads.join(", ")))
+}
+
+const sent_load: Str = `{"truck": "T2", "layer": 1, "volume": 7.5, "batch": "06:01"}`
+
+test "reads the sent loads" {
+  on_its_way = sent_load.replace("}", `, "due": "06:00+1d"}`)
+  placed = sent_load.replace(`"T2"`, `"T3", "unload": "06:02", "empty": "06:03"`)
+  first = Sent { layer: 0, volume: 750, truck: 1, batch: 60, progress: :on_its_way(86_400) }
+  expect parse(with_sent([on_its_way, placed])).sent == [
+    first,
+    Sent { ..first, truck: 2, progress: :placed(Placing { point: 0, unload: 120, empty: 180 }) },
+  ]
+}
+
+// What's wrong with the sent load once `from` has been replaced by `to`.
+fn sent_complaint(from: Str, to: Str) -> Text {
+  _ = parse(with_sent([sent_load.replace(from, to)])) catch e {
+    return e.message.strip_prefix(`"sent[0]": `) else "unnamed"
+  }
+
+  "accepted"
+}
+
+test sent_complaint {
+  "T2", "t2"                  => "no truck has exactly that name"
+  ": 1,", ": 0,"              => "there is no such layer"
+  ": 1,", ": 4,"              => "there is no such layer"
+  "7.5", "8.01"               => "its volume is more than its truck holds"
+  "7.5", "0"                  => `"volume": must be above 0, and at most 1000000`
+  "06:01", "05:59"            => "its batch is before start"
+  `"layer": 1,`, ""           => `"layer": is needed`
+  "}", `, "dew": "06:30"}`    => `"dew": isn't allowed here`
+  "}", `, "unload": "06:30"}` => "a placed load needs both unload and empty"
+  "}", `, "empty": "06:30"}`  => "a placed load needs both unload and empty"
+  "}", `, "point": 1}`        => "a load on its way can't have a point"
+}
+
+test "a placed load has a known point, and isn't due" {
+  placed = `, "unload": "06:30", "empty": "06:40", `
+  expect sent_complaint("}", placed + `"point": 1}`) == "accepted"
+  expect sent_complaint("}", placed + `"due": "06:30"}`) == "a placed load can't have due"
+  expect sent_complaint("}", placed + each(`"point": 0}`, `"point": 2}`))
+    == "there is no such unloading point"
+}
+
+test "now is named first, and then the first sent load that's wrong in any way" {
+  expect parse(with_fields(each(`"sent": []`, `"sent": [{}]`))) fails InvalidJob {
+    message: `"now": is needed when sent is given`,
+  }
+
+  expect parse(with_sent([sent_load, sent_load, `{}`])) fails InvalidJob {
+    message: `"sent[1]": its truck has another load at the same time`,
+  }
+
+  expect parse(with_sent([sent_load, "7", sent_load])) fails InvalidJob {
+    message: `"sent[1]": must be an object`,
+  }
+}
+
+test "a field that's given twice in a sent load spoils the whole file" {
+  expect parse(with_sent([sent_load.replace("}", `, "layer": 2}`)])) fails InvalidJob {
+    message: "has a duplicate key in an object",
+  }
+}

@@ -194,3 +194,234 @@ test "a truck that can't hold the smallest load is refused" with scenarios {
   stderr = "pour: min_load (4.00) is more than truck \"Mini\" holds (3.00)\n"
   expect_run(input, CommandResult { exit_code: 2, stderr })
 }
+
+// The fields, with the rates and the limit on age that the replans below share.
+fn replan_file(fields: Str) -> Text {
+  """
+    \{
+      "batching_per_hour": 60, "unloading_per_hour": 40, "max_load_age_minutes": 90,
+      "minutes_to_site": 20, "minutes_to_plant": 15, {fields}
+    }
+    """
+}
+
+test "a pour goes on without the truck that broke down" with scenarios {
+  input = replan_file("""
+    "layers": [16, 16], "unloading_points": 1, "max_uncovered_minutes": 150,
+    "start": "06:00", "now": "07:05",
+    "trucks": [
+      \{"name": "T1", "capacity": 8},
+      \{"name": "T2", "capacity": 8, "out_of_service": true}
+    ],
+    "sent": [
+      \{"truck": "T1", "layer": 1, "volume": 8, "batch": "06:00",
+        "unload": "06:25", "empty": "06:35"},
+      \{"truck": "T2", "layer": 1, "volume": 8, "batch": "06:12",
+        "unload": "06:45", "empty": "07:00"}
+    ]
+    """)
+  stdout = """
+    Workable: 4 loads, and the pour is finished at 08:40:00.
+    The oldest load is 48m old (limit 90m).
+    The slowest layer is covered in 135m (limit 150m).
+
+    Load  Layer  Truck  Volume  Batch     Leave     Arrive    Point  Unload    Empty     Return    Age
+       1      1  T1       8.00  06:00:00  -         -             1  06:25:00  06:35:00  06:50:00  35m
+       2      1  T2       8.00  06:12:00  -         -             1  06:45:00  07:00:00  07:15:00  48m
+       3      2  T1       8.00  07:05:00  07:13:00  07:33:00      1  07:33:00  07:45:00  08:00:00  40m
+       4      2  T1       8.00  08:00:00  08:08:00  08:28:00      1  08:28:00  08:40:00  08:55:00  40m
+
+    Layer  Volume  Start     Finish    Covered in
+        1   16.00  06:25:00  07:00:00  135m
+        2   16.00  07:33:00  08:40:00  (top layer)
+
+    """
+  expect_run(input, CommandResult { exit_code: 0, stdout })
+}
+
+test "a replan counts a layer's time from its recorded first concrete" with scenarios {
+  input = replan_file("""
+    "layers": [16, 16], "unloading_points": 1, "max_uncovered_minutes": 120,
+    "start": "06:00", "now": "07:05",
+    "trucks": [
+      \{"name": "T1", "capacity": 8},
+      \{"name": "T2", "capacity": 8, "out_of_service": true}
+    ],
+    "sent": [
+      \{"truck": "T1", "layer": 1, "volume": 8, "batch": "06:00",
+        "unload": "06:25", "empty": "06:35"},
+      \{"truck": "T2", "layer": 1, "volume": 8, "batch": "06:12",
+        "unload": "06:45", "empty": "07:00"}
+    ]
+    """)
+  stdout = """
+    No workable schedule was found. In the closest one:
+      Layer 1 fails by 15m: it takes 135m to be covered by layer 2 (limit 120m).
+
+    That schedule follows. DO NOT POUR FROM IT.
+
+    Load  Layer  Truck  Volume  Batch     Leave     Arrive    Point  Unload    Empty     Return    Age
+       1      1  T1       8.00  06:00:00  -         -             1  06:25:00  06:35:00  06:50:00  35m
+       2      1  T2       8.00  06:12:00  -         -             1  06:45:00  07:00:00  07:15:00  48m
+       3      2  T1       8.00  07:05:00  07:13:00  07:33:00      1  07:33:00  07:45:00  08:00:00  40m
+       4      2  T1       8.00  08:00:00  08:08:00  08:28:00      1  08:28:00  08:40:00  08:55:00  40m
+
+    Layer  Volume  Start     Finish    Covered in
+        1   16.00  06:25:00  07:00:00  135m
+        2   16.00  07:33:00  08:40:00  (top layer)
+
+    """
+  expect_run(input, CommandResult { exit_code: 1, stdout })
+}
+
+test "new loads follow a load that's due late" with scenarios {
+  input = replan_file("""
+    "layers": [16, 8], "unloading_points": 1, "max_uncovered_minutes": 120,
+    "start": "06:00", "now": "06:35",
+    "trucks": [\{"name": "T1", "capacity": 8}, \{"name": "T2", "capacity": 8}],
+    "sent": [
+      \{"truck": "T1", "layer": 1, "volume": 8, "batch": "06:00",
+        "unload": "06:30", "empty": "06:44"},
+      \{"truck": "T2", "layer": 1, "volume": 8, "batch": "06:12", "due": "07:30"}
+    ]
+    """)
+  stdout = """
+    Workable: 3 loads, and the pour is finished at 07:54:00.
+    The oldest load is 90m old (limit 90m).
+    The slowest layer is covered in 84m (limit 120m).
+
+    Load  Layer  Truck  Volume  Batch     Leave     Arrive    Point  Unload    Empty     Return    Age
+       1      1  T1       8.00  06:00:00  -         -             1  06:30:00  06:44:00  06:59:00  44m
+       2      1  T2       8.00  06:12:00  -         -             1  07:30:00  07:42:00  07:57:00  90m
+       3      2  T1       8.00  07:14:00  07:22:00  07:42:00      1  07:42:00  07:54:00  08:09:00  40m
+
+    Layer  Volume  Start     Finish    Covered in
+        1   16.00  06:30:00  07:42:00  84m
+        2    8.00  07:42:00  07:54:00  (top layer)
+
+    """
+  expect_run(input, CommandResult { exit_code: 0, stdout })
+}
+
+test "a load on its way can go stale before now, past midnight" with scenarios {
+  input = replan_file("""
+    "layers": [8, 8], "unloading_points": 1, "max_uncovered_minutes": 120,
+    "start": "23:00", "now": "00:30+1d",
+    "trucks": [\{"name": "T1", "capacity": 8}],
+    "sent": [
+      \{"truck": "T1", "layer": 1, "volume": 8, "batch": "23:10"}
+    ]
+    """)
+  stdout = """
+    No workable schedule was found. In the closest one:
+      Load 1 (truck T1, layer 1) fails by 2m: it is 92m old when discharged (limit 90m).
+
+    That schedule follows. DO NOT POUR FROM IT.
+
+    Load  Layer  Truck  Volume  Batch        Leave        Arrive       Point  Unload       Empty        Return       Age
+       1      1  T1       8.00  23:10:00     -            -                1  00:30:00+1d  00:42:00+1d  00:57:00+1d  92m
+       2      2  T1       8.00  00:57:00+1d  01:05:00+1d  01:25:00+1d      1  01:25:00+1d  01:37:00+1d  01:52:00+1d  40m
+
+    Layer  Volume  Start        Finish       Covered in
+        1    8.00  00:30:00+1d  00:42:00+1d  67m
+        2    8.00  01:25:00+1d  01:37:00+1d  (top layer)
+
+    """
+  expect_run(input, CommandResult { exit_code: 1, stdout })
+}
+
+test "a pour whose only failure is settled must go on" with scenarios {
+  input = replan_file("""
+    "layers": [8, 8], "unloading_points": 1, "max_uncovered_minutes": 120,
+    "start": "06:00", "now": "07:40",
+    "trucks": [\{"name": "T1", "capacity": 8, "available_from": "08:15"}],
+    "sent": [
+      \{"truck": "T1", "layer": 1, "volume": 8, "batch": "06:00",
+        "unload": "07:25", "empty": "07:35"}
+    ]
+    """)
+  stdout = """
+    No workable schedule was found. In the closest one:
+      Load 1 (truck T1, layer 1) fails by 5m: it is 95m old when discharged (limit 90m).
+
+    Those failures can't be undone. The rest of this schedule meets both limits.
+
+    Load  Layer  Truck  Volume  Batch     Leave     Arrive    Point  Unload    Empty     Return    Age
+       1      1  T1       8.00  06:00:00  -         -             1  07:25:00  07:35:00  07:50:00  95m
+       2      2  T1       8.00  08:15:00  08:23:00  08:43:00      1  08:43:00  08:55:00  09:10:00  40m
+
+    Layer  Volume  Start     Finish    Covered in
+        1    8.00  07:25:00  07:35:00  90m
+        2    8.00  08:43:00  08:55:00  (top layer)
+
+    """
+  expect_run(input, CommandResult { exit_code: 1, stdout })
+}
+
+test "a record that's fast, small and complete is judged as it stands" with scenarios {
+  input = replan_file("""
+    "layers": [9, 8], "unloading_points": 2, "max_uncovered_minutes": 120, "min_load": 2,
+    "start": "06:00", "now": "08:00",
+    "trucks": [\{"name": "T1", "capacity": 8}, \{"name": "T2", "capacity": 8}],
+    "sent": [
+      \{"truck": "T1", "layer": 1, "volume": 8, "batch": "06:00",
+        "unload": "06:31", "empty": "06:42", "point": 2},
+      \{"truck": "T2", "layer": 1, "volume": 1, "batch": "06:07",
+        "unload": "06:30", "empty": "06:32:30"},
+      \{"truck": "T2", "layer": 2, "volume": 8, "batch": "06:45",
+        "unload": "07:12", "empty": "07:25"}
+    ]
+    """)
+  stdout = """
+    Workable: 3 loads, and the pour is finished at 07:25:00.
+    The oldest load is 42m old (limit 90m).
+    The slowest layer is covered in 55m (limit 120m).
+
+    Load  Layer  Truck  Volume  Batch     Leave  Arrive  Point  Unload    Empty     Return    Age
+       1      1  T1       8.00  06:00:00  -      -           2  06:31:00  06:42:00  06:57:00  42m
+       2      1  T2       1.00  06:07:00  -      -           1  06:30:00  06:32:30  06:47:30  25m30s
+       3      2  T2       8.00  06:45:00  -      -           1  07:12:00  07:25:00  07:40:00  40m
+
+    Layer  Volume  Start     Finish    Covered in
+        1    9.00  06:30:00  06:42:00  55m
+        2    8.00  07:12:00  07:25:00  (top layer)
+
+    """
+  expect_run(input, CommandResult { exit_code: 0, stdout })
+}
+
+test "a truck can't have two loads on their way" with scenarios {
+  input = replan_file("""
+    "layers": [24], "unloading_points": 1, "max_uncovered_minutes": 120,
+    "start": "06:00", "now": "06:30",
+    "trucks": [\{"name": "T1", "capacity": 8}, \{"name": "T2", "capacity": 8}],
+    "sent": [
+      \{"truck": "T1", "layer": 1, "volume": 8, "batch": "06:00"},
+      \{"truck": "T1", "layer": 1, "volume": 8, "batch": "06:12"}
+    ]
+    """)
+  stderr = "pour: \"sent[1]\": its truck has another load at the same time\n"
+  expect_run(input, CommandResult { exit_code: 2, stderr })
+}
+
+test "what a layer lacks is refused if it's too small to mix" with scenarios {
+  input = replan_file("""
+    "layers": [17], "unloading_points": 1, "max_uncovered_minutes": 120, "min_load": 2,
+    "start": "06:00", "now": "06:30",
+    "trucks": [\{"name": "T1", "capacity": 8}, \{"name": "T2", "capacity": 8}],
+    "sent": [
+      \{"truck": "T1", "layer": 1, "volume": 8, "batch": "06:00"},
+      \{"truck": "T2", "layer": 1, "volume": 8, "batch": "06:12"}
+    ]
+    """)
+  stderr = "pour: \"layers[0]\": the 1.00 that it lacks can't be split into loads from"
+    + " min_load (2.00) up to the largest truck's capacity (8.00)\n"
+  expect_run(input, CommandResult { exit_code: 2, stderr })
+}
+
+test "concrete that's lacking with no truck in service is refused, ahead of min_load"
+    with scenarios {
+  input = pour_file("1", [("T1", 8)], min_load: "2").replace(`"T1"`, `"T1", "out_of_service": true`)
+  stderr = "pour: concrete is lacking, but every truck is out_of_service\n"
+  expect_run(input, CommandResult { exit_code: 2, stderr })
+}
