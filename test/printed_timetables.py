@@ -11,11 +11,14 @@ import re
 import subprocess
 from concurrent.futures import ThreadPoolExecutor
 from fractions import Fraction
+from itertools import zip_longest
 
 
 HUNDREDTH = Fraction("0.01")
 LOAD_COLUMNS = "Load Layer Truck Volume Batch Leave Arrive Point Unload Empty Return Age".split()
 LAYER_COLUMNS = ["Layer", "Volume", "Start", "Finish", "Covered in"]
+WARNING = "That schedule follows. DO NOT POUR FROM IT."
+GO_AHEAD = "Those failures can't be undone. The rest of this schedule meets both limits."
 
 
 def pour(layers, capacities, batching, unloading, points, age, uncovered, out=25, back=20, **more):
@@ -65,35 +68,75 @@ def min_load(job):
     return job.get("min_load", HUNDREDTH)
 
 
+def file_time(text):
+    """A time in the input may leave out its seconds."""
+    return seconds(text if text.count(":") == 2 else text[:5] + ":00" + text[5:])
+
+
+def volumes_left(job, sent):
+    left = list(job["layers"])
+    for entry in sent:
+        left[entry["layer"] - 1] -= entry["volume"]
+    return left
+
+
+def check_sent(job, entry, load):
+    """Also fills in the times that aren't printed."""
+    assert (load["Truck"], int(load["Layer"])) == (entry["truck"], entry["layer"]), load
+    assert (load["Volume"], load["Batch"]) == (entry["volume"], file_time(entry["batch"])), load
+    assert load["Leave"] == load["Arrive"] == "-", load
+    if "unload" in entry:
+        assert (load["Unload"], load["Empty"]) == (file_time(entry["unload"]), file_time(entry["empty"]))
+        assert int(load["Point"]) == entry.get("point", 1), load
+        load["Leave"] = load["Batch"]
+    else:
+        load["Leave"] = load["Batch"] + time_for(load["Volume"], job["batching_per_hour"])
+        load["Arrive"] = load["Leave"] + job["minutes_to_site"] * 60
+        assert load["Unload"] >= file_time(entry.get("due", "00:00")), load
+
+
 def check_loads(job, table):
-    capacity = {truck["name"]: truck["capacity"] for truck in job["trucks"]}
-    loads, busy = rows(table, LOAD_COLUMNS), {}
-    for load in loads:
-        for column in "Batch", "Leave", "Arrive", "Unload", "Empty", "Return":
+    trucks = {truck["name"]: truck for truck in job["trucks"]}
+    now = file_time(job.get("now", job.get("start", "00:00")))
+    plant_free = now
+    truck_free = {name: file_time(truck.get("available_from", "00:00")) for name, truck in trucks.items()}
+    loads, sent, busy = rows(table, LOAD_COLUMNS), job.get("sent", []), {}
+    for load, entry in zip_longest(loads, sent):
+        for column in "Batch", "Unload", "Empty", "Return":
             load[column] = seconds(load[column])
         volume = load["Volume"] = amount(load["Volume"])
-        assert min_load(job) <= volume <= capacity[load["Truck"]], load
+        truck = trucks[load["Truck"]]
+        if entry:
+            check_sent(job, entry, load)
+        else:
+            load["Leave"], load["Arrive"] = seconds(load["Leave"]), seconds(load["Arrive"])
+            assert volume >= min_load(job) and not truck.get("out_of_service"), load
+            assert load["Batch"] >= max(plant_free, truck_free[load["Truck"]]), load
+
+        load["is_placed"] = bool(entry) and "unload" in entry
+        if not load["is_placed"]:
+            assert load["Leave"] - load["Batch"] == time_for(volume, job["batching_per_hour"]), load
+            assert load["Empty"] - load["Unload"] == time_for(volume, job["unloading_per_hour"]), load
+            assert load["Leave"] + job["minutes_to_site"] * 60 == load["Arrive"] <= load["Unload"], load
+            assert load["Unload"] >= now, load
+
+        assert volume <= truck["capacity"], load
         assert 1 <= int(load["Point"]) <= job["unloading_points"], load
         assert 1 <= int(load["Layer"]) <= len(job["layers"]), load
-        assert load["Leave"] - load["Batch"] == time_for(volume, job["batching_per_hour"]), load
-        assert load["Empty"] - load["Unload"] == time_for(volume, job["unloading_per_hour"]), load
-        assert load["Leave"] + job["minutes_to_site"] * 60 == load["Arrive"] <= load["Unload"], load
         assert load["Empty"] + job["minutes_to_plant"] * 60 == load["Return"], load
         assert load["Age"] == duration(load["Empty"] - load["Batch"]), load
-        busy.setdefault("plant", []).append((load["Batch"], load["Leave"]))
-        busy.setdefault(load["Truck"], []).append((load["Batch"], load["Return"]))
+        plant_free = max(plant_free, load["Leave"])
+        truck_free[load["Truck"]] = max(truck_free[load["Truck"]], load["Return"])
         busy.setdefault(load["Point"], []).append((load["Unload"], load["Empty"]))
 
-    for user, periods in busy.items():
+    for point, periods in busy.items():
         periods.sort()
-        assert all(a[1] <= b[0] for a, b in zip(periods, periods[1:])), user
+        assert all(a[1] <= b[0] for a, b in zip(periods, periods[1:])), point
 
-    # A truck stands in line only if the plant went straight on to another load.
-    batch_starts = {load["Batch"] for load in loads}
-    assert all(load["Arrive"] == load["Unload"] or load["Leave"] in batch_starts for load in loads)
-
-    start = job.get("start", "00:00")
-    assert busy["plant"][0][0] >= seconds(start if start.count(":") == 2 else start + ":00")
+    # A new load stands in line only if the plant went straight on to another.
+    new = loads[len(sent) :]
+    batch_starts = {load["Batch"] for load in new}
+    assert all(load["Arrive"] == load["Unload"] or load["Leave"] in batch_starts for load in new)
     return loads
 
 
@@ -136,6 +179,16 @@ def failure_lines(job, loads, uncovered):
             )
 
 
+def has_unsettled_failure(job, loads, uncovered):
+    unplaced = volumes_left(job, [entry for entry in job.get("sent", []) if "unload" in entry])
+    ages = [load["Empty"] - load["Batch"] for load in loads if not load["is_placed"]]
+    covers = [time for time, above in zip(uncovered, unplaced[1:]) if above]
+    return (
+        max(ages, default=0) > job["max_load_age_minutes"] * 60
+        or max(covers, default=0) > job["max_uncovered_minutes"] * 60
+    )
+
+
 def check_success(job, loads, uncovered, lines):
     """Returns the lines that follow the figures."""
     count, end = re.fullmatch(r"Workable: (.*), and the pour is finished at (.*)\.", lines[0]).groups()
@@ -158,8 +211,9 @@ def check_size_note(job, lines):
         return moving + job["minutes_to_site"] * 60
 
     limit, smallest = job["max_load_age_minutes"] * 60, min_load(job)
-    largest = min(max(job["layers"]), max(truck["capacity"] for truck in job["trucks"]))
-    if least_age(largest) <= limit:
+    capacities = [truck["capacity"] for truck in job["trucks"] if not truck.get("out_of_service")]
+    lacking = max(volumes_left(job, job.get("sent", [])))
+    if not lacking or least_age(min(lacking, max(capacities))) <= limit:
         assert lines == []
     elif least_age(smallest) > limit:
         time = duration(least_age(smallest))
@@ -180,7 +234,8 @@ def check_output(job, result):
     if failures:
         expected = ["No workable schedule was found. In the closest one:", *failures]
         assert lines[: len(expected)] == expected
-        assert (result.returncode, warning) == (1, ["That schedule follows. DO NOT POUR FROM IT."])
+        assert result.returncode == 1
+        assert warning == [WARNING if has_unsettled_failure(job, loads, uncovered) else GO_AHEAD]
         check_size_note(job, lines[len(expected) :])
     else:
         assert (result.returncode, warning) == (0, [])
@@ -190,8 +245,7 @@ def check_output(job, result):
 outputs = []
 
 
-def check(job):
-    """Returns whether the job was workable."""
+def run_and_check(job):
     text = json.dumps(job)
     result = subprocess.run([os.environ["PROGRAM"]], input=text, text=True, capture_output=True)
     try:
@@ -201,7 +255,12 @@ def check(job):
         raise
 
     outputs.append(result.stdout)
-    return result.returncode == 0
+    return result
+
+
+def check(job):
+    """Returns whether the job was workable."""
+    return run_and_check(job).returncode == 0
 
 
 def check_all(jobs):
@@ -269,6 +328,61 @@ def pour_with_min_load():
 outcomes = check_all(pour_with_min_load() for _ in range(40))
 assert True in outcomes and False in outcomes
 
+
+def clock(time):
+    days, rest = divmod(time, 86400)
+    return f"{rest // 3600:02}:{rest // 60 % 60:02}:{rest % 60:02}" + (f"+{days}d" if days else "")
+
+
+def under_way(job, output):
+    """The job at a random time, if its timetable has been followed until then."""
+    loads = rows(output.split("\n\n")[-2], LOAD_COLUMNS)
+    now, sent = rng.randint(seconds(loads[0]["Batch"]), seconds(loads[-1]["Empty"])), []
+    for load in loads:
+        entry = {"truck": load["Truck"], "layer": int(load["Layer"]), "volume": float(load["Volume"])}
+        if seconds(load["Unload"]) <= now:
+            entry.update(unload=load["Unload"], empty=load["Empty"], point=int(load["Point"]))
+        if seconds(load["Batch"]) <= now:
+            sent.append({**entry, "batch": load["Batch"]})
+    return {**job, "now": clock(now), "sent": sent}
+
+
+def with_mishaps(job):
+    job, now = json.loads(json.dumps(job)), seconds(job["now"])
+    job["now"] = clock(now + rng.choice([0, 0, 600, 3600]))
+    for truck in job["trucks"][1:]:
+        truck.update(rng.choice([{}, {"out_of_service": True}, {"available_from": clock(now + 1800)}]))
+    for entry in job["sent"]:
+        if "unload" not in entry and rng.random() < 0.3:
+            entry["due"] = clock(now + rng.randint(0, 3600))
+
+    # The first load may turn out to have been batched long before.
+    if rng.random() < 0.4:
+        job["start"] = job["sent"][0]["batch"] = "20:00"
+    return job
+
+
+# A workable pour that has gone to plan is still workable. One that hasn't may end in any way.
+on_time = []
+for _ in range(12):
+    job = pour(
+        layers=[rng.randint(1, 4) * 8 for _ in range(rng.randint(1, 5))],
+        capacities=[8] * rng.randint(4, 8),
+        batching=rng.choice([40, 60, 90]),
+        unloading=rng.choice([35, 50]),
+        points=rng.randint(1, 3),
+        age=90,
+        uncovered=150,
+        start="22:30",
+    )
+    result = run_and_check(job)
+    assert result.returncode == 0
+    on_time += [under_way(job, result.stdout) for _ in range(4)]
+
+assert all(check_all(on_time))
+outcomes = check_all(map(with_mishaps, on_time))
+assert True in outcomes and False in outcomes
+
 # The smallest pour, one that goes on for days, and one whose road alone is over the age limit.
 assert check(pour([0.01], [0.01], 1_000_000, 1_000_000, 1, 0.1, 0, out=0, back=0, start="23:59:59"))
 assert check(pour([300.05, 299.95], [7.65], 60.5, 40.25, 1, 90.5, 6000.1, start="22:30"))
@@ -278,7 +392,11 @@ assert not check(pour([8.5, 8.5], [7.65, 7.65], 60, 40, 2, 24.9, 120))
 most = 1_000_000
 assert not check(pour([most] * 30, [most] * 3, 0.01, 0.01, most, 0, 0, out=most, back=most))
 assert check(pour([most] * 30, [most] * 3, most, most, most, most, most, out=0, back=0))
+last = f"23:59:59+{most}d"
+late = [{"truck": "T0", "layer": 1, "volume": most, "batch": "00:00", "due": last}]
+assert not check(pour([most] * 30, [most] * 3, 0.01, 0.01, most, 0, 0, most, most, now=last, sent=late))
 
 # Each kind of line was met, or its check above would have been idle.
-for part in "+1d", "+3d", "  Load 1 (", "  Layer 1 fails", "only allows", "No load can", "1 load,":
+parts = "+1d", "+3d", "  Load 1 (", "  Layer 1 fails", "only allows", "No load can", "1 load,"
+for part in *parts, GO_AHEAD:
     assert any(part in output for output in outputs), part
