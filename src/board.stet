@@ -86,11 +86,18 @@ pub spec fn Board.is_ready_for(self, rival: Load, slack: Slack) -> Bool {
 
 // Placed loads hold their points from the outset, since they may be listed after one on its way.
 pub fn Board.new(job: Job, max_age: Int) -> Board {
+  var point_free = List.filled(useful_points(job), Time {})
+  for sent in job.sent {
+    if sent.progress is :placed(placed) and placed.point < point_free.size {
+      point_free[placed.point] = later(point_free[placed.point], Time { at: placed.empty })
+    }
+  }
+
   Board {
     max_age,
     plant_free: Time { at: job.now },
     truck_free: job.trucks.map(truck => Time { at: max(truck.available_from, 0) }),
-    point_free: job.vacated_at(useful_points(job)).map(at => Time { at }),
+    point_free,
   }
 }
 

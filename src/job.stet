@@ -92,11 +92,13 @@ pub spec fn is_settled(job: Job, layer: Int) -> Bool {
     }
 }
 
-// For each layer but the top one.
-pub fn Job.settled_layers(self) -> List<Bool> {
+pub fn Job.settled_layers(self) -> Set<Int> {
   claim never panics
-  claim result.size == @layers.size - 1
-  claim every layer, settled in result { settled == is_settled(self, layer) }
+  claim every layer in 0..@layers.size { result.has(layer) == is_settled(self, layer) }
+
+  // The search asks for each draft that it times, so a new pour is answered at once.
+  var settled = Set<Int>()
+  if @sent.is_empty() { return settled }
 
   var is_placed = @lacking().map(volume => volume == 0)
   for sent in @sent {
@@ -105,7 +107,11 @@ pub fn Job.settled_layers(self) -> List<Bool> {
     }
   }
 
-  copy is_placed[1..]
+  for layer in 0..@layers.size - 1 {
+    if is_placed[layer + 1] { settled.add(layer) }
+  }
+
+  settled
 }
 
 // No placed load holds the point after this time.
@@ -113,26 +119,6 @@ pub spec fn is_vacated(job: Job, point: Int, time: Int) -> Bool {
   every sent in job.sent {
     if sent.progress is :placed(placed) and placed.point == point { placed.empty <= time }
   }
-}
-
-// When the placed loads have left each of the first `count` points.
-pub fn Job.vacated_at(self, count: Size) -> List<Int> {
-  claim never panics
-  claim result.size == count
-  claim every point, time in result {
-    time >= 0
-      and is_vacated(self, point, time)
-      and (time == 0 or not is_vacated(self, point, time - 1))
-  }
-
-  var times = List.filled(count, 0)
-  for sent in @sent {
-    if sent.progress is :placed(placed) and placed.point < count {
-      times[placed.point] = max(times[placed.point], placed.empty)
-    }
-  }
-
-  times
 }
 
 // Rounds up to a whole second, so that a timetable never asks for more than the rate allows.

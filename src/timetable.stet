@@ -116,7 +116,7 @@ pub spec fn is_sound(job: Job, loads: [Load]) -> Bool {
 pub fn passes_check(job: Job, loads: [Load]) -> Bool {
   claim result == is_sound(job, loads)
 
-  vacated_at = job.vacated_at(job.points)
+  vacated_at = vacating_times(job)
   check_record(job, loads)
     and loads.all(load => check_trip(job, vacated_at, load))
     and check_turns(job, loads)
@@ -149,8 +149,28 @@ fn check_entry(job: Job, at: Size, load: Load) -> Bool {
     }
 }
 
+// When the placed loads have left each point.
+fn vacating_times(job: Job) -> List<Int> {
+  claim never panics
+  claim result.size == job.points
+  claim every point, time in result {
+    time >= 0
+      and is_vacated(job, point, time)
+      and (time == 0 or not is_vacated(job, point, time - 1))
+  }
+
+  var times = List.filled(job.points, 0)
+  for sent in job.sent {
+    if sent.progress is :placed(placed) and placed.point < job.points {
+      times[placed.point] = max(times[placed.point], placed.empty)
+    }
+  }
+
+  times
+}
+
 fn check_trip(job: Job, vacated_at: [Int], load: Load) -> Bool {
-  proved require vacated_at == job.vacated_at(job.points)
+  proved require vacated_at == vacating_times(job)
   claim result == is_possible(job, load)
 
   truck = job.trucks.get(load.truck) else return false

@@ -91,8 +91,9 @@ pub fn Lineup.new(job: Job, draft: [Trip], max_age: Int) -> Lineup {
   claim result.job == job and result.max_age == max_age
   claim result.trips.size == job.sent.size + draft.size and result.trips[job.sent.size..] == draft
 
-  (_, sent) = board.resume(job, max_age)
-  Lineup { job, trips: sent + draft, max_age }
+  // Setting up a board would be a good part of the work of timing a small pour.
+  trips = if job.sent.is_empty() { copy draft } else { board.resume(job, max_age).1 + draft }
+  Lineup { job, trips, max_age }
 }
 
 // The same trips, with a higher limit on their age.
@@ -272,12 +273,11 @@ fn send_all(job: Job, trips: [Trip], max_age: Int, holds: [Time]) -> Pass {
 
 // Holds back each layer that lay uncovered for too long in the pass, by as much as it was over,
 // unless it's settled. Returns whether there were any.
-fn raise_holds(edit holds: [Time], pass: Pass, max_uncovered: [Int], settled: [Bool]) -> Bool {
-  proved require settled.size == max_uncovered.size
+fn raise_holds(edit holds: [Time], pass: Pass, max_uncovered: [Int], settled: Set<Int>) -> Bool {
   proved require holds.size == pass.starts.size == pass.ends.size == max_uncovered.size + 1
   proved require every layer, hold in holds { hold.at <= pass.starts[layer] }
   claim result or every layer, limit in max_uncovered {
-    settled[layer] or pass.ends[layer + 1].at - pass.starts[layer] <= limit
+    settled.has(layer) or pass.ends[layer + 1].at - pass.starts[layer] <= limit
   }
 
   claim is_raised_from(old holds, holds, pass.ends, max_uncovered)
@@ -288,7 +288,7 @@ fn raise_holds(edit holds: [Time], pass: Pass, max_uncovered: [Int], settled: [B
   var is_raised = false
   for layer, limit in max_uncovered {
     needed = pass.ends[layer + 1].minus(limit)
-    if needed.at > pass.starts[layer] and not settled[layer] {
+    if needed.at > pass.starts[layer] and not settled.has(layer) {
       holds[layer] = needed
       is_raised = true
     }

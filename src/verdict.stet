@@ -103,7 +103,7 @@ pub fn Verdict.open_cold_layers(self) -> List<Overrun> {
   claim never panics
 
   settled = @job.settled_layers()
-  @cold_layers.filter(overrun => not settled[overrun.index])
+  @cold_layers.filter(overrun => not settled.has(overrun.index))
 }
 
 // In seconds, among the loads and layers that aren't settled. It's 0 for a workable timetable.
