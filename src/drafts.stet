@@ -4,7 +4,7 @@ part proofs/drafts
 import ./board { Trip, least_age, useful_points }
 import ./job { Job, Sent, Volume, is_vacated }
 import ./record { is_consistent }
-import ./timetable { Load, is_bottom_up, is_one_at_a_time, is_sound, keeps_record }
+import ./timetable { Load, is_as_recorded, is_bottom_up, is_one_at_a_time, is_sound }
 
 // A trip for each sent load, and then a draft of the rest.
 pub spec fn is_lineup(job: Job, trips: [Trip], max_age: Int) -> Bool {
@@ -106,7 +106,7 @@ pub spec fn has_same_loads(a: [Trip], b: [Trip]) -> Bool {
 pub spec fn is_timing_of(job: Job, trips: [Trip], loads: [Load]) -> Bool {
   loads.size == trips.size
     and (every at in 0..loads.size { is_run_of(job, trips[at], loads[at]) })
-    and keeps_record(job, loads)
+    and (every at, load in loads { is_as_recorded(job, at, load) })
     and is_one_at_a_time(loads)
     and is_bottom_up(loads)
 }

@@ -228,47 +228,47 @@ fn spoils_sent_load(loads: [Load], soonest: [Int], max_age: Int) -> Bool {
 // Times for the trips, with when each layer gets its first concrete and when it's finished.
 data Pass { loads: List<Load>, starts: List<Int>, ends: List<Time> }
 
+fn Pass.add(edit self, load: Load, layer_end: Time) {
+  @starts[load.layer] = min(@starts[load.layer], load.unload_start)
+  @ends[load.layer] = layer_end
+  @loads.push(load)
+}
+
 // Sends each trip out as early as it can go, but starts no layer before its hold.
 fn send_all(job: Job, trips: [Trip], max_age: Int, holds: [Time]) -> Pass {
-  proved require is_lineup(job, trips, max_age), holds.size == job.layers.size
+  proved require is_lineup(job, trips, max_age), spares_placed_loads(job, holds)
   claim never panics except [Time.plus, Time.minus]
   claim is_pass_of(job, trips, max_age, holds, result)
 
-  var board = Board(job, max_age), loads = List<Load>()
-  loads.reserve(trips.size)
-  var starts = List.filled(job.layers.size, Int.max_value())
-  var ends = List.filled(job.layers.size, Time {})
-  for at, trip in trips {
-    invariant is_timing_of(job, trips[..at], loads)
-    invariant every load in loads {
-      board.is_past(load) and is_counted(job, max_age, starts, ends, load)
-    }
-
-    invariant every layer, end in ends { end.is_for(job) and starts[layer] >= holds[layer].at }
-    invariant board.layer < ends.size and ends[board.layer] == board.layer_end
-    invariant if at == 0 { board.layer_end == Time {} } else { board.layer == trips[at - 1].layer }
-    invariant every rival: Rival {
-      if is_rival(job, trips, max_age, holds, rival) {
-        (every later in at..trips.size { board.is_ready_for(rival.loads[later], rival.slack) })
-          and every done in 0..at {
-            ends_no_sooner(rival, trips[done].layer, ends[trips[done].layer])
-          }
-      }
-    }
-
-    hold = holds[trip.layer].at
-    load = if at < job.sent.size {
-      board.receive(job, at, trip, hold)
-    } else {
-      board.send(job, trip, hold)
-    }
-
-    starts[trip.layer] = min(starts[trip.layer], load.unload_start)
-    ends[trip.layer] = board.layer_end
-    loads.push(load)
+  var board = Board(job, max_age)
+  var pass = Pass {
+    loads: [],
+    starts: List.filled(job.layers.size, Int.max_value()),
+    ends: List.filled(job.layers.size, Time {}),
   }
 
-  Pass { loads, starts, ends }
+  pass.loads.reserve(trips.size)
+  for at in 0..job.sent.size {
+    invariant pass.loads.size == at and is_partial_pass(job, trips, max_age, holds, board, pass)
+    invariant every rival: Rival {
+      if keeps_holds(job, trips, holds, rival) { is_level_with(rival, trips, board, pass) }
+    }
+
+    load = board.receive(job, at, trips[at], holds[trips[at].layer].at)
+    pass.add(load, board.layer_end)
+  }
+
+  for at in job.sent.size..trips.size {
+    invariant pass.loads.size == at and is_partial_pass(job, trips, max_age, holds, board, pass)
+    invariant every rival: Rival {
+      if is_rival(job, trips, max_age, holds, rival) { is_level_with(rival, trips, board, pass) }
+    }
+
+    load = board.send(job, trips[at], holds[trips[at].layer].at)
+    pass.add(load, board.layer_end)
+  }
+
+  pass
 }
 
 // Holds back each layer that lay uncovered for too long in the pass, by as much as it was over,

@@ -24,9 +24,64 @@ spec fn is_pass_of(job: Job, trips: [Trip], max_age: Int, holds: [Time], pass: P
     }
 }
 
+// No layer is held back past a load that's already placed in it.
+spec fn spares_placed_loads(job: Job, holds: [Time]) -> Bool {
+  holds.size == job.layers.size and every sent in job.sent {
+    sent.layer < holds.size
+      and if sent.progress is :placed(placed) {
+        holds[sent.layer].at <= placed.unload
+      } else {
+        true
+      }
+  }
+}
+
+// The pass has times for the first trips, and they're all on the board.
+spec fn is_partial_pass(
+  job: Job,
+  trips: [Trip],
+  max_age: Int,
+  holds: [Time],
+  board: Board,
+  pass: Pass,
+) -> Bool {
+  done = pass.loads.size
+  done <= trips.size
+    and is_timing_of(job, trips[..done], pass.loads)
+    and board.is_for(job)
+    and board.max_age == max_age
+    and pass.ends.size == pass.starts.size == holds.size
+    and board.layer < holds.size
+    and (every load in pass.loads {
+      board.is_past(load) and is_counted(job, max_age, pass.starts, pass.ends, load)
+    })
+    and (every layer, end in pass.ends {
+      end.is_for(job) and pass.starts[layer] >= holds[layer].at
+    })
+    and pass.ends[board.layer] == board.layer_end
+    and if done == 0 {
+      board.layer == 0 and board.layer_end == Time {}
+    } else {
+      board.layer == trips[done - 1].layer
+    }
+}
+
+// So far the rival has finished no layer sooner, and the board would hold up none of its other
+// loads.
+spec fn is_level_with(rival: Rival, trips: [Trip], board: Board, pass: Pass) -> Bool {
+  pass.loads.size <= trips.size == rival.loads.size
+    and (every later in pass.loads.size..trips.size {
+      board.is_ready_for(rival.loads[later], rival.slack)
+    })
+    and every done in 0..pass.loads.size {
+      trips[done].layer < pass.ends.size
+        and ends_no_sooner(rival, trips[done].layer, pass.ends[trips[done].layer])
+    }
+}
+
 spec fn is_counted(job: Job, max_age: Int, starts: [Int], ends: [Time], load: Load) -> Bool {
   has_no_delay(job, load)
-    and load.unload_end - load.batch_start <= max_age
+    and (load.status is not :new or load.unload_end - load.batch_start <= max_age)
     and load.layer < starts.size == ends.size
     and starts[load.layer] <= load.unload_start
     and load.unload_end <= ends[load.layer].at
@@ -36,9 +91,14 @@ spec fn is_counted(job: Job, max_age: Int, starts: [Int], ends: [Time], load: Lo
 spec data Rival { loads: List<Load>, slack: Slack }
 
 spec fn is_rival(job: Job, trips: [Trip], max_age: Int, holds: [Time], rival: Rival) -> Bool {
+  keeps_holds(job, trips, holds, rival) and every load in rival.loads {
+    load.status is not :new or load.unload_end - load.batch_start <= max_age
+  }
+}
+
+spec fn keeps_holds(job: Job, trips: [Trip], holds: [Time], rival: Rival) -> Bool {
   is_timing_of(job, trips, rival.loads) and every load in rival.loads {
-    load.unload_end - load.batch_start <= max_age
-      and load.layer < holds.size
+    load.layer < holds.size
       and Time { at: holds[load.layer].at, held_by: load.layer }.under(rival.slack)
         <= load.unload_start
   }
