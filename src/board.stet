@@ -86,8 +86,34 @@ pub spec fn Board.is_ready_for(self, rival: Load, slack: Slack) -> Bool {
 
 // Placed loads hold their points from the outset, since they may be listed after one on its way.
 pub fn Board.new(job: Job, max_age: Int) -> Board {
+  claim never panics
+  claim result.is_for(job) and result.max_age == max_age
+  claim result.layer == 0 and result.layer_end == Time {}
+  claim every slack: Slack {
+    every trip: Trip {
+      every rival: Load {
+        if is_run_of(job, trip, rival)
+            and (rival.status is :placed or trip.point < useful_points(job)) {
+          result.is_ready_for(rival, slack)
+        }
+      }
+    }
+  }
+
   var point_free = List.filled(useful_points(job), Time {})
-  for sent in job.sent {
+  for at, sent in job.sent {
+    invariant every point, time in point_free {
+      time.held_by is none
+        and time.at >= 0
+        and (time.at == 0 or not is_vacated(job, point, time.at - 1))
+    }
+
+    invariant every done in job.sent[..at] {
+      if done.progress is :placed(placed) and placed.point < point_free.size {
+        placed.empty <= point_free[placed.point].at
+      }
+    }
+
     if sent.progress is :placed(placed) and placed.point < point_free.size {
       point_free[placed.point] = later(point_free[placed.point], Time { at: placed.empty })
     }
@@ -105,14 +131,19 @@ pub fn Board.new(job: Job, max_age: Int) -> Board {
 // first free point.
 pub fn resume(job: Job, max_age: Int) -> (Board, List<Trip>) {
   proved require is_consistent(job)
-  claim never panics except [Time.plus, Time.minus]
+  claim never panics except [Time.plus]
   claim result.0.is_for(job) and result.0.max_age == max_age
   claim every layer, volume in job.lacking() { volume == 0 or result.0.layer <= layer }
   claim result.1.size == job.sent.size
   claim every at, trip in result.1 { is_trip_of(job, job.sent[at], trip) }
 
+  proof record.is_sent_from_the_bottom_up(job)
   var board = Board(job, max_age), trips = List<Trip>()
   for at, sent in job.sent {
+    invariant board.is_for(job) and board.max_age == max_age and trips.size == at
+    invariant board.layer == if at == 0 { 0 } else { job.sent[at - 1].layer }
+    invariant every done, trip in trips { is_trip_of(job, job.sent[done], trip) }
+
     point = if sent.progress is :placed(placed) { placed.point } else { board.first_free_point() }
     trip = Trip { layer: sent.layer, volume: sent.volume, truck: sent.truck, point }
     _ = board.receive(job, at, trip)
@@ -220,7 +251,7 @@ pub fn Board.send(edit self, job: Job, trip: Trip, hold: Int = 0) -> Load {
 pub fn Board.receive(edit self, job: Job, index: Size, trip: Trip, hold: Int = 0) -> Load {
   proved require @is_for(job), index < job.sent.size, trip.layer >= @layer
   proved require is_right_alone(job, job.sent[index]), is_trip_of(job, job.sent[index], trip)
-  claim never panics except [Time.plus, Time.minus]
+  claim never panics except [Time.plus]
   claim @is_for(job) and @max_age == old @max_age and @layer == trip.layer
   claim is_run_of(job, trip, result) and has_no_delay(job, result)
   claim is_as_recorded(job, index, result)
@@ -241,7 +272,8 @@ pub fn Board.receive(edit self, job: Job, index: Size, trip: Trip, hold: Int = 0
           and is_run_of(job, trip, rival)
           and is_as_recorded(job, index, rival)
           and Time { at: hold, held_by: trip.layer }.under(slack) <= rival.unload_start {
-        (@layer_end.under(slack) <= rival.unload_end
+        (slack.by_layer.size > 0 or result.unload_end <= rival.unload_end)
+          and (@layer_end.under(slack) <= rival.unload_end
             or (@layer_end == old @layer_end and trip.layer == old @layer))
           and every next: Load {
             if (old self).is_ready_for(next, slack)

@@ -10,16 +10,41 @@ pub spec fn clashes(a: Booking, b: Booking) -> Bool {
 
 // Each booking's start, by its owner and its end.
 pub type Bookings { starts: SortedMap<(Int, Int), Int> }
+  claim @starts.is_valid()
+  claim every held: Booking {
+    if @has(held) { held.start < held.end }
+  }
+  claim every a: Booking {
+    every b: Booking {
+      if @has(a) and @has(b) and clashes(a, b) { a == b }
+    }
+  }
 
-pub fn Bookings.new() -> Bookings { Bookings { starts: SortedMap.new() } }
+pub spec fn Bookings.has(self, booking: Booking) -> Bool {
+  any entry in @starts.entries() {
+    entry.key.0 == booking.owner and entry.key.1 == booking.end and entry.value == booking.start
+  }
+}
+
+pub fn Bookings.new() -> Bookings {
+  claim every booking: Booking { not result.has(booking) }
+
+  Bookings { starts: SortedMap.new() }
+}
 
 // Returns false, and books nothing, if the owner is already taken for some of that time.
 pub fn Bookings.book(edit self, wanted: Booking) -> Bool {
   proved require wanted.start < wanted.end
+  claim result == every held: Booking { not ((old self).has(held) and clashes(held, wanted)) }
+  claim every held: Booking {
+    @has(held) == ((old self).has(held) or (result and held == wanted))
+  }
 
   // An owner's bookings don't overlap, so the next one to end is also the next to start.
   var later = @starts.iter().greater_than((wanted.owner, wanted.start))
   if later.next() is some(next) and next.key.0 == wanted.owner and next.value < wanted.end {
+    spec held = Booking { owner: next.key.0, start: next.value, end: next.key.1 }
+    prove @has(held) and clashes(held, wanted)
     return false
   }
 

@@ -2,7 +2,7 @@
 part proofs/drafts
 
 import ./board { Trip, least_age, useful_points }
-import ./job { Job, Sent, Volume, is_vacated }
+import ./job { Job, Sent, Volume, is_vacated, sent_volume }
 import ./record { is_consistent }
 import ./timetable { Load, is_as_recorded, is_bottom_up, is_one_at_a_time, is_sound }
 

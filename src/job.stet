@@ -101,13 +101,23 @@ pub fn Job.settled_layers(self) -> Set<Int> {
   if @sent.is_empty() { return settled }
 
   var is_placed = @lacking().map(volume => volume == 0)
-  for sent in @sent {
+  for at, sent in @sent {
+    invariant every layer, placed in is_placed {
+      placed
+        == (@lacking()[layer] == 0
+          and every done in @sent[..at] { done.layer != layer or done.progress is :placed(_) })
+    }
+
     if sent.progress is :on_its_way(_) and sent.layer < is_placed.size {
       is_placed[sent.layer] = false
     }
   }
 
   for layer in 0..@layers.size - 1 {
+    invariant every other in 0..@layers.size {
+      settled.has(other) == (other < layer and is_placed[other + 1])
+    }
+
     if is_placed[layer + 1] { settled.add(layer) }
   }
 

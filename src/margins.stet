@@ -20,6 +20,10 @@ pub spec fn is_covered_in(job: Job, loads: [Load], uncovered: Int) -> Bool {
   }
 }
 
+pub spec fn are_all_placed(loads: [Load]) -> Bool {
+  every load in loads { load.status is :placed }
+}
+
 // Some layer has yet to be covered.
 pub spec fn has_open_layer(job: Job) -> Bool {
   any layer in 0..job.layers.size - 1 { not is_settled(job, layer) }
@@ -49,9 +53,9 @@ pub spec fn has_widest_margin(job: Job, loads: [Load]) -> Bool {
 }
 
 // No other times make the oldest load fresher, or the slowest cover quicker, at no cost to the
-// other.
+// other. If every load is placed, there are no times to choose.
 pub spec fn has_no_free_gain(job: Job, loads: [Load]) -> Bool {
-  any age: Int {
+  are_all_placed(loads) or any age: Int {
     any uncovered: Int { is_tight_at(job, loads, age, uncovered) }
   }
 }

@@ -4,14 +4,23 @@ part proofs/plan
 import ./bisect
 import ./board { Time, Trip, least_age }
 import ./dispatch { fills_trucks, fullest_rule, is_huge, max_loads, max_new_loads }
-import ./drafts { has_no_delay, has_no_load_over, is_draft, is_timing_of, smaller_loads_stay_fresh }
+import ./drafts {
+  has_no_delay, has_no_load_over, is_draft, is_lineup, is_timing_of, smaller_loads_stay_fresh,
+}
+import ./harms { books_nothing_twice, loads_only_ready_trucks, plans_nothing_past, repeats_record }
 import ./improve
-import ./job { Job, Volume }
-import ./margins { has_no_free_gain, has_widest_margin, is_inside, is_retiming, is_tight_at }
+import ./job { Job, Volume, is_settled }
+import ./margins {
+  are_all_placed, has_no_free_gain, has_open_layer, has_widest_margin, is_inside, is_retiming,
+  is_tight_at,
+}
 import ./record { is_consistent }
 import ./refusal { Refusal, first_misfit, is_first_misfit, suits_min_load }
 import ./timetable { Load, volume_in }
-import ./timing { Limits, Lineup, can_meet, can_stay_inside, meets, waits_only_for_plant }
+import ./timing {
+  Limits, Lineup, are_kept_fresh, arrive_within, can_meet, can_stay_inside, meets,
+  waits_only_for_plant,
+}
 import ./verdict { Overrun, Verdict }
 
 // The largest load, at the slowest rates and on the longest road, doesn't get this old.
@@ -40,6 +49,17 @@ pub fn plan(job: Job, effort: Int = improve.default_effort) -> Verdict uses noth
   claim if succeeds {
     (every load in result.loads[job.sent.size..] { load.volume >= job.min_load })
       and every layer, volume in job.layers { volume_in(result.loads, layer) == volume }
+  }
+
+  // The record isn't changed, nothing is planned for the past, and no truck or point is given a
+  // load that it can't take.
+  claim if succeeds {
+    repeats_record(job, result.loads)
+      and plans_nothing_past(job, result.loads)
+      and loads_only_ready_trucks(job, result.loads)
+      and books_nothing_twice(result.loads)
+  } by {
+    if succeeds { harms.sound_timetable_does_none(job, result.loads) }
   }
 
   if first_misfit(job) is some(misfit) { fail misfit }
@@ -141,6 +161,7 @@ fn schedule(job: Job, draft: [Trip], max_age: Int) -> Verdict {
   oldest_new = draft.map(trip => least_age(job, trip.volume)).max() else 0
   lineup = Lineup(job, draft, oldest_new)
   oldest = lineup.least_age_limit()
+  prove is_age_floor(job, lineup.trips, oldest)
 
   // The trips may turn out not to need the extra age that the search allowed them.
   limits = if oldest <= job.max_age and lineup.fits_inside(job.max_age, job.max_uncovered) {
@@ -181,7 +202,7 @@ fn with_most_margin(lineup: Lineup, oldest: Int, max_age: Int) -> Limits {
   proved require 0 <= lineup.max_age <= oldest <= max_age <= longest_age,
     can_stay_inside(lineup.job, lineup.trips, max_age, lineup.job.max_uncovered)
   claim never panics except [Time.plus, Time.minus]
-  claim is_tightest(lineup.job, lineup.trips, max_age, result)
+  claim is_tightest(lineup.job, lineup.trips, oldest, max_age, result)
 
   job = lineup.job
   widest = max(max_age, job.max_uncovered)
@@ -194,11 +215,10 @@ fn with_most_margin(lineup: Lineup, oldest: Int, max_age: Int) -> Limits {
   margin = too_wide - 1
   var age = max(max_age - margin, oldest), uncovered = job.max_uncovered - margin
 
-  proof least_age_is_a_floor(job, lineup.trips, oldest)
-  proof no_cover_is_instant(job, lineup.trips, oldest, age, uncovered)
+  proof no_cover_is_instant(job, lineup.trips, lineup.max_age, age, uncovered)
   prove can_stay_inside(job, lineup.trips, age, uncovered)
-  prove not can_stay_inside(job, lineup.trips, max_age - margin - 1, uncovered - 1)
-  prove job.layers.size == 1
+  prove age == oldest or not can_stay_inside(job, lineup.trips, age - 1, uncovered - 1)
+  prove not has_open_layer(job)
     or not can_stay_inside(job, lineup.trips, age, uncovered - 1)
     or age > oldest
 
@@ -212,10 +232,10 @@ fn with_most_margin(lineup: Lineup, oldest: Int, max_age: Int) -> Limits {
   }
 
   prove can_stay_inside(job, lineup.trips, age, uncovered)
-  prove not can_stay_inside(job, lineup.trips, age - 1, uncovered)
-  proof no_cover_is_instant(job, lineup.trips, oldest, age, uncovered - 1)
-  prove job.layers.size == 1 or not can_stay_inside(job, lineup.trips, age, uncovered - 1)
-  prove is_tightest_at(job, lineup.trips, max_age, age, uncovered)
+  prove age == oldest or not can_stay_inside(job, lineup.trips, age - 1, uncovered)
+  proof no_cover_is_instant(job, lineup.trips, lineup.max_age, age, uncovered - 1)
+  prove not has_open_layer(job) or not can_stay_inside(job, lineup.trips, age, uncovered - 1)
+  prove is_tightest_at(job, lineup.trips, oldest, max_age, age, uncovered)
   Limits(job, age, uncovered)
 }
 

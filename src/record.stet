@@ -1,6 +1,6 @@
 // Checks that the dispatcher's record of the sent loads doesn't contradict itself or the job. It's
 // taken as fact otherwise, however fast or small its loads were.
-import ./bookings { Booking, Bookings }
+import ./bookings { Booking, Bookings, clashes }
 import ./job { Job, Sent, sent_volume }
 
 pub table Fault      | message: Str {
@@ -23,6 +23,7 @@ pub table Fault      | message: Str {
 pub data WrongLoad { index: Size, fault: Fault }
 
 pub spec fn is_consistent(job: Job) -> Bool {
+  opaque
   every at in 0..job.sent.size { is_right(job, at) }
 }
 
@@ -87,28 +88,47 @@ pub fn first_wrong_load(job: Job) -> WrongLoad? {
   var layer = 0, poured = 0  // The lowest layer that's short, and what it has had.
   var below_end = 0, latest_end = 0
   for index, sent in job.sent {
+    invariant every earlier in 0..index { is_right(job, earlier) }
+    invariant is_filled_to(job, job.sent[..index], layer, poured)
+    invariant is_end_below(job.sent[..index], layer, below_end)
+    invariant is_end_below(job.sent[..index], layer + 1, latest_end)
+    invariant every earlier in 0..index { job.sent[earlier].layer <= layer }
+    invariant every held: Booking {
+      trucks.has(held) == any earlier in 0..index { truck_booking(job.sent[earlier]) == held }
+    }
+
+    invariant every held: Booking {
+      points.has(held) == any earlier in 0..index { point_booking(job.sent[earlier]) == held }
+    }
+
     if own_fault(job, sent) is some(fault) { return WrongLoad { index, fault } }
     if sent.layer > layer { return WrongLoad { index, fault: :lower_layer_short } }
     if sent.layer < layer or sent.volume > job.layers[layer] - poured {
       return WrongLoad { index, fault: :overfills_layer }
     }
 
-    // A load on its way keeps its truck, and its layer unfinished, past any time in the record.
-    end: Int = if sent.progress is :placed(placed) { placed.empty } else { Int.max_value() }
-    if sent.progress is :placed(placed)
-        and not points.book(Booking { owner: placed.point, start: placed.unload, end }) {
+    prove every earlier in 0..index {
+      trucks.has(truck_booking(job.sent[earlier]))
+        and if point_booking(job.sent[earlier]) is some(held) { points.has(held) } else { true }
+    }
+
+    if point_booking(sent) is some(wanted) and not points.book(wanted) {
       return WrongLoad { index, fault: :point_taken }
     }
 
-    if not trucks.book(Booking { owner: sent.truck, start: sent.batch, end }) {
-      return WrongLoad { index, fault: :truck_taken }
-    }
-
+    if not trucks.book(truck_booking(sent)) { return WrongLoad { index, fault: :truck_taken } }
     if sent.progress is :placed(placed) and placed.unload < below_end {
       return WrongLoad { index, fault: :below_unfinished }
     }
 
-    latest_end = max(latest_end, end)
+    prove every earlier in 0..index { not shares_point(job.sent[earlier], sent) }
+    prove every earlier in 0..index {
+      not clashes(truck_booking(job.sent[earlier]), truck_booking(sent))
+    }
+
+    prove every earlier in 0..index { is_right_beside(job.sent[earlier], sent) }
+    prove is_right(job, index)
+    latest_end = max(latest_end, end_of(sent))
     poured += sent.volume
     if poured == job.layers[layer] {
       layer += 1
@@ -118,6 +138,37 @@ pub fn first_wrong_load(job: Job) -> WrongLoad? {
   }
 
   none
+}
+
+// The layers below `layer` are full, it has had `poured`, and those above have had nothing.
+spec fn is_filled_to(job: Job, loads: [Sent], layer: Int, poured: Int) -> Bool {
+  0 <= layer <= job.layers.size
+    and 0 <= poured
+    and (layer == job.layers.size or poured < job.layers[layer])
+    and every other, volume in job.layers {
+      sent_volume(loads, other)
+        == if other < layer { volume } else if other == layer { poured } else { 0 }
+    }
+}
+
+// The last of the loads below the layer is empty at `end`, which is 0 if there are none.
+spec fn is_end_below(loads: [Sent], layer: Int, end: Int) -> Bool {
+  (every sent in loads { sent.layer >= layer or end_of(sent) <= end })
+    and (end == 0 or any sent in loads { sent.layer < layer and end_of(sent) == end })
+}
+
+// A load on its way keeps its truck, and its layer unfinished, past any time in the record.
+fn end_of(sent: Sent) -> Int {
+  if sent.progress is :placed(placed) { placed.empty } else { Int.max_value() }
+}
+
+fn truck_booking(sent: Sent) -> Booking {
+  Booking { owner: sent.truck, start: sent.batch, end: end_of(sent) }
+}
+
+fn point_booking(sent: Sent) -> Booking? {
+  :placed(placed) = sent.progress else return none
+  Booking { owner: placed.point, start: placed.unload, end: placed.empty }
 }
 
 fn own_fault(job: Job, sent: Sent) -> Fault? {
@@ -135,4 +186,47 @@ fn own_fault(job: Job, sent: Sent) -> Fault? {
   if placed.empty <= placed.unload { return :empty_too_soon }
   if placed.unload > job.now { return :unload_after_now }
   none
+}
+
+// What the search relies on.
+pub proof fn is_sent_from_the_bottom_up(job: Job) {
+  require is_consistent(job)
+  claim every sent in job.sent { is_right_alone(job, sent) }
+  claim every layer, volume in job.layers {
+    sent_volume(job.sent, layer) + job.lacking()[layer] == volume
+  }
+
+  claim every sent in job.sent {
+    every lower in 0..sent.layer { job.lacking()[lower] == 0 }
+  }
+
+  claim every later in 0..job.sent.size {
+    every earlier in 0..later {
+      job.sent[earlier].layer <= job.sent[later].layer
+        and is_right_beside(job.sent[earlier], job.sent[later])
+    }
+  }
+
+  first_loads_fill_in_order(job, job.sent.size)
+}
+
+proof fn first_loads_fill_in_order(job: Job, count: Int) {
+  require is_consistent(job), 0 <= count <= job.sent.size
+  claim every layer, volume in job.layers { 0 <= sent_volume(job.sent[..count], layer) <= volume }
+  claim every at in 0..count {
+    every lower in 0..job.sent[at].layer {
+      lower < job.layers.size and sent_volume(job.sent[..count], lower) == job.layers[lower]
+    }
+  }
+
+  claim every later in 0..count {
+    every earlier in 0..later { job.sent[earlier].layer <= job.sent[later].layer }
+  }
+
+  decreases count
+
+  if count > 0 {
+    first_loads_fill_in_order(job, count - 1)
+    prove is_right(job, count - 1)
+  }
 }

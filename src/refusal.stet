@@ -38,7 +38,7 @@ pub spec fn is_first_misfit(job: Job, refusal: Refusal) -> Bool {
       and has_no_small_truck(job)
       and at < job.layers.size
       and is_unsplittable(job, job.lacking()[at])
-      and every lower in 0..at { not is_unsplittable(job, job.layers[lower]) }
+      and every lower in 0..at { not is_unsplittable(job, job.lacking()[lower]) }
     :too_many_loads => false
   }
 }

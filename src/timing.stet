@@ -9,7 +9,7 @@ import ./bisect
 import ./board { Board, Slack, Time, Trip }
 import ./drafts { has_no_delay, is_draft, is_lineup, is_timing_of }
 import ./job { Job, is_settled }
-import ./margins { is_covered_in }
+import ./margins { has_open_layer, is_covered_in }
 import ./record { is_consistent }
 import ./timetable { Load }
 
@@ -87,12 +87,14 @@ pub type Lineup {
 
 pub fn Lineup.new(job: Job, draft: [Trip], max_age: Int) -> Lineup {
   proved require is_consistent(job), is_draft(job, draft, max_age)
-  claim never panics except [Time.plus, Time.minus]
+  claim never panics except [Time.plus]
   claim result.job == job and result.max_age == max_age
   claim result.trips.size == job.sent.size + draft.size and result.trips[job.sent.size..] == draft
 
   // Setting up a board would be a good part of the work of timing a small pour.
   trips = if job.sent.is_empty() { copy draft } else { board.resume(job, max_age).1 + draft }
+  proof drafts.draft_follows_sent(job, trips[..job.sent.size], draft, max_age)
+  prove trips == trips[..job.sent.size] + draft
   Lineup { job, trips, max_age }
 }
 
@@ -103,14 +105,33 @@ pub fn Lineup.allowing(self, max_age: Int) -> Lineup {
   Lineup { job: @job, trips: @trips, max_age }
 }
 
+// No load on its way gets older than `age`.
+pub spec fn arrive_within(loads: [Load], age: Int) -> Bool {
+  every load in loads {
+    load.status is not :on_its_way or load.unload_end - load.batch_start <= age
+  }
+}
+
 // The least limit, from `max_age` up, that all the loads on their way can meet.
 pub fn Lineup.least_age_limit(self) -> Int {
   claim never panics except [Time.plus, Time.minus]
   claim result >= @max_age
+  claim any loads: List<Load> {
+    is_timing_of(@job, @trips, loads) and arrive_within(loads, result)
+  }
 
+  claim result == @max_age or every loads: List<Load> {
+    not (is_timing_of(@job, @trips, loads) and arrive_within(loads, result - 1))
+  }
+
+  proof record.is_sent_from_the_bottom_up(@job)
   unheld = send_all(@job, @trips, @max_age, List.filled(@job.layers.size, Time {}))
+  proof unheld_loads_are_soonest(@job, @trips, List.filled(@job.layers.size, Time {}), unheld.loads)
   var oldest = @max_age
-  for load in unheld.loads {
+  for at, load in unheld.loads {
+    invariant oldest >= @max_age and arrive_within(unheld.loads[..at], oldest)
+    invariant oldest == @max_age or not arrive_within(unheld.loads, oldest - 1)
+
     if load.status is :on_its_way { oldest = max(oldest, load.age()) }
   }
 
@@ -141,8 +162,11 @@ pub fn Lineup.least_uncovered(self) -> Int {
   claim result == 0 or not can_stay_inside(@job, @trips, @max_age, result - 1)
 
   // Without any holds, no layer is uncovered for longer than the whole pour takes.
+  proof record.is_sent_from_the_bottom_up(@job)
   unheld = send_all(@job, @trips, @max_age, List.filled(@job.layers.size, Time {}))
   end = unheld.ends[@job.layers.size - 1].at
+  proof unheld_loads_are_soonest(@job, @trips, List.filled(@job.layers.size, Time {}), unheld.loads)
+  prove are_kept_fresh(@job, @trips, unheld.loads, @max_age)
   prove is_covered_in(@job, unheld.loads, end)
   bisect.least(0, end, limit => @fits_inside(@max_age, limit))
 }
@@ -166,15 +190,18 @@ pub fn Lineup.solve(self, limits: Limits) -> Solution {
       and every load in loads { has_no_delay(@job, load) }
   }
 
+  proof record.is_sent_from_the_bottom_up(@job)
   var holds = List.filled(@job.layers.size, Time {})
   var pass = send_all(@job, @trips, limits.max_age, holds), passes = u32(1)
   settled = @job.settled_layers()
   soonest = pass.loads[..@job.sent.size].map(load => load.unload_end)
+  proof unheld_loads_are_soonest(@job, @trips, holds, pass.loads)
   spec unheld = pass.loads
   spec step = longest_step(unheld, limits.max_uncovered)
   spec var round = 1, raised_in = holds.map(_ => 0)
   loop {
     invariant is_pass_of(@job, @trips, limits.max_age, holds, pass)
+    invariant are_kept_fresh(@job, @trips, pass.loads, limits.max_age)
 
     // No hold is later than it has to be, so a cycle shows that there are no times.
     invariant is_needed_by_every_timing(@job, @trips, limits, holds, raised_in)
@@ -200,24 +227,41 @@ pub fn Lineup.solve(self, limits: Limits) -> Solution {
     }
 
     // The holds never come down again, so one that the record rules out ends the search too.
-    if holds_back_placed_load(@job, holds) { return Solution { loads: none, passes } }
+    if holds_back_placed_load(@job, holds) {
+      proof every_timing_keeps_needed_holds(@job, @trips, limits, holds, raised_in)
+      return Solution { loads: none, passes }
+    }
 
     proof ranked_holds_have_a_ceiling(holds, step)
     pass = send_all(@job, @trips, limits.max_age, holds)
     passes = passes.saturating_add(1)
     if spoils_sent_load(pass.loads, soonest, limits.max_age) {
+      proof every_timing_keeps_needed_holds(@job, @trips, limits, holds, raised_in)
+      proof a_spoiled_load_rules_out_every_timing(@job, @trips, limits, holds, pass.loads, unheld)
       return Solution { loads: none, passes }
     }
   }
 }
 
 fn holds_back_placed_load(job: Job, holds: [Time]) -> Bool {
+  proved require is_consistent(job), holds.size == job.layers.size
+  claim never panics
+  claim result == not spares_placed_loads(job, holds)
+
+  proof record.is_sent_from_the_bottom_up(job)
   job.sent.any(sent => sent.progress is :placed(placed) and placed.unload < holds[sent.layer].at)
 }
 
 // Whether a sent load is too old, and is empty later than its `soonest` time. Unlike a new load, it
 // can't be batched later instead.
 fn spoils_sent_load(loads: [Load], soonest: [Int], max_age: Int) -> Bool {
+  proved require soonest.size <= loads.size,
+    every load in loads { 0 <= load.batch_start < load.unload_end }
+  claim never panics
+  claim result == any at, end in soonest {
+    loads[at].unload_end > max(end, loads[at].batch_start + max_age)
+  }
+
   for at, end in soonest {
     if loads[at].unload_end > end and loads[at].age() > max_age { return true }
   }
@@ -240,6 +284,7 @@ fn send_all(job: Job, trips: [Trip], max_age: Int, holds: [Time]) -> Pass {
   claim never panics except [Time.plus, Time.minus]
   claim is_pass_of(job, trips, max_age, holds, result)
 
+  proof record.is_sent_from_the_bottom_up(job)
   var board = Board(job, max_age)
   var pass = Pass {
     loads: [],
@@ -254,6 +299,8 @@ fn send_all(job: Job, trips: [Trip], max_age: Int, holds: [Time]) -> Pass {
       if keeps_holds(job, trips, holds, rival) { is_level_with(rival, trips, board, pass) }
     }
 
+    invariant are_soonest_after(job, trips, holds, pass.loads, at)
+
     load = board.receive(job, at, trips[at], holds[trips[at].layer].at)
     pass.add(load, board.layer_end)
   }
@@ -263,6 +310,8 @@ fn send_all(job: Job, trips: [Trip], max_age: Int, holds: [Time]) -> Pass {
     invariant every rival: Rival {
       if is_rival(job, trips, max_age, holds, rival) { is_level_with(rival, trips, board, pass) }
     }
+
+    invariant are_soonest_after(job, trips, holds, pass.loads, job.sent.size)
 
     load = board.send(job, trips[at], holds[trips[at].layer].at)
     pass.add(load, board.layer_end)
@@ -281,6 +330,10 @@ fn raise_holds(edit holds: [Time], pass: Pass, max_uncovered: [Int], settled: Se
   }
 
   claim is_raised_from(old holds, holds, pass.ends, max_uncovered)
+  claim every layer, hold in holds {
+    if settled.has(layer) { hold == (old holds)[layer] }
+  }
+
   claim if result {
     holds.sum(hold => hold.at) > (old holds).sum(hold => hold.at)
   }

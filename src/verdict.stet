@@ -98,9 +98,28 @@ pub fn Verdict.is_workable(self) -> Bool {
   @stale_loads.is_empty() and @cold_layers.is_empty()
 }
 
-// The layers that fail and aren't settled.
+// The loads that fail and aren't settled.
+fn Verdict.open_stale_loads(self) -> List<Overrun> {
+  claim never panics
+  claim every overrun in result {
+    @stale_loads.has(overrun) and @loads[overrun.index].status is not :placed
+  }
+
+  claim every overrun in @stale_loads {
+    result.has(overrun) or @loads[overrun.index].status is :placed
+  }
+
+  @stale_loads.filter(overrun => @loads[overrun.index].status is not :placed)
+}
+
+// The same for layers.
 pub fn Verdict.open_cold_layers(self) -> List<Overrun> {
   claim never panics
+  claim every overrun in result {
+    @cold_layers.has(overrun) and not is_settled(@job, overrun.index)
+  }
+
+  claim every overrun in @cold_layers { result.has(overrun) or is_settled(@job, overrun.index) }
 
   settled = @job.settled_layers()
   @cold_layers.filter(overrun => not settled.has(overrun.index))
@@ -119,8 +138,9 @@ pub fn Verdict.worst_overrun(self) -> Int {
       and load.unload_end <= @spans[load.layer].end
   }
 
-  stale_loads = @stale_loads.filter(overrun => @loads[overrun.index].status is not :placed)
-  worst = max(largest(stale_loads), largest(@open_cold_layers()))
+  prove every overrun in @open_stale_loads() { not is_within(@job, @loads, overrun.seconds - 1) }
+  prove every overrun in @open_cold_layers() { not is_within(@job, @loads, overrun.seconds - 1) }
+  worst = max(largest(@open_stale_loads()), largest(@open_cold_layers()))
   prove every overrun in @cold_layers {
     overrun.seconds <= worst or is_settled(@job, overrun.index)
   }

@@ -1,51 +1,74 @@
 // Why times that meet the tightest limits stay as far inside the job's as any times can.
 part of plan
 
-// The trips can meet the limits. They can't meet either one a second tighter, or both with a wider
-// margin below `max_age` and the job's cover limit.
-spec fn is_tightest(job: Job, trips: [Trip], max_age: Int, limits: Limits) -> Bool {
+// The trips can meet the limits. Without going below `oldest`, they can't meet either one a second
+// tighter, or both with a wider margin below `max_age` and the job's cover limit.
+spec fn is_tightest(job: Job, trips: [Trip], oldest: Int, max_age: Int, limits: Limits) -> Bool {
   limits.max_uncovered.size == job.layers.size - 1 and any uncovered: Int {
     (every limit in limits.max_uncovered { limit == uncovered })
-      and is_tightest_at(job, trips, max_age, limits.max_age, uncovered)
+      and is_tightest_at(job, trips, oldest, max_age, limits.max_age, uncovered)
   }
 }
 
-spec fn is_tightest_at(job: Job, trips: [Trip], max_age: Int, age: Int, uncovered: Int) -> Bool {
-  margin = if job.layers.size == 1 {
-    max_age - age
-  } else {
+spec fn is_tightest_at(
+  job: Job,
+  trips: [Trip],
+  oldest: Int,
+  max_age: Int,
+  age: Int,
+  uncovered: Int,
+) -> Bool {
+  margin = if has_open_layer(job) {
     min(max_age - age, job.max_uncovered - uncovered)
+  } else {
+    max_age - age
   }
 
   margin >= 0
+    and age >= oldest
     and can_stay_inside(job, trips, age, uncovered)
-    and not can_stay_inside(job, trips, age - 1, uncovered)
-    and (job.layers.size == 1 or not can_stay_inside(job, trips, age, uncovered - 1))
-    and not can_stay_inside(job, trips, max_age - margin - 1, job.max_uncovered - margin - 1)
+    and (age == oldest or not can_stay_inside(job, trips, age - 1, uncovered))
+    and not (has_open_layer(job) and can_stay_inside(job, trips, age, uncovered - 1))
+    and (max_age - margin == oldest
+      or not can_stay_inside(job, trips, max_age - margin - 1, job.max_uncovered - margin - 1))
 }
 
-// No load is fresher than one that doesn't wait at all.
-proof fn least_age_is_a_floor(job: Job, trips: [Trip], oldest: Int) {
-  require any trip in trips { least_age(job, trip.volume) == oldest }
-  claim oldest > 0
-  claim every age: Int {
-    every uncovered: Int {
-      if can_stay_inside(job, trips, age, uncovered) { age >= oldest }
+// Unless all are placed, some load has to get as old as `oldest`. None on its way has to get older.
+spec fn is_age_floor(job: Job, trips: [Trip], oldest: Int) -> Bool {
+  (any loads: List<Load> {
+    is_timing_of(job, trips, loads) and arrive_within(loads, oldest)
+  })
+    and every loads: List<Load> {
+      if is_timing_of(job, trips, loads) and not are_all_placed(loads) {
+        any load in loads {
+          load.status is not :placed and load.unload_end - load.batch_start >= oldest
+        }
+      }
     }
+}
+
+// From the floor up, no load on its way is let off the age limit.
+proof fn nothing_is_excused(job: Job, trips: [Trip], oldest: Int, age: Int, loads: List<Load>) {
+  require is_age_floor(job, trips, oldest), age >= oldest
+  require is_timing_of(job, trips, loads), are_kept_fresh(job, trips, loads, age)
+  claim every load in loads {
+    load.status is :placed or load.unload_end - load.batch_start <= age
   }
 }
 
 // Covering a layer takes some time.
 proof fn no_cover_is_instant(job: Job, trips: [Trip], oldest: Int, age: Int, uncovered: Int) {
-  require is_draft(job, trips, oldest)
-  claim if job.layers.size > 1 and can_stay_inside(job, trips, age, uncovered) { uncovered > 0 }
+  require is_lineup(job, trips, oldest)
+  claim if has_open_layer(job) and can_stay_inside(job, trips, age, uncovered) { uncovered > 0 }
 
   drafts.every_layer_has_a_trip(job, trips, oldest)
   prove every loads: List<Load> {
-    if job.layers.size > 1 and is_timing_of(job, trips, loads) {
+    if has_open_layer(job) and is_timing_of(job, trips, loads) {
       any below in loads {
         any above in loads {
-          above.layer == below.layer + 1 and above.unload_end > below.unload_start
+          above.layer == below.layer + 1
+            and not is_settled(job, below.layer)
+            and above.unload_end > below.unload_start
         }
       }
     }
@@ -59,11 +82,12 @@ proof fn timed_at_its_best(
   limits: Limits,
   loads: List<Load>,
 ) {
-  require is_draft(job, trips, oldest),
+  require is_age_floor(job, trips, oldest)
+  require is_lineup(job, trips, oldest),
     is_timing_of(job, trips, loads),
     meets(job, trips, loads, limits)
-  require if can_stay_inside(job, trips, job.max_age, job.max_uncovered) {
-    is_tightest(job, trips, job.max_age, limits)
+  require if oldest <= job.max_age and can_stay_inside(job, trips, job.max_age, job.max_uncovered) {
+    is_tightest(job, trips, oldest, job.max_age, limits)
   }
 
   claim has_widest_margin(job, loads)
@@ -76,8 +100,13 @@ proof fn timed_at_its_best(
   prove every uncovered: Int {
     if limits.max_uncovered.size == job.layers.size - 1
         and (every limit in limits.max_uncovered { limit == uncovered })
-        and is_tightest_at(job, trips, job.max_age, limits.max_age, uncovered) {
-      is_tight_at(job, loads, limits.max_age, uncovered) and has_widest_margin(job, loads)
+        and is_tightest_at(job, trips, oldest, job.max_age, limits.max_age, uncovered) {
+      (are_all_placed(loads) or is_tight_at(job, loads, limits.max_age, uncovered))
+        and has_widest_margin(job, loads)
+    }
+  } by {
+    if limits.max_age >= oldest {
+      nothing_is_excused(job, trips, oldest, limits.max_age, loads)
     }
   }
 }

@@ -16,12 +16,94 @@ spec fn is_pass_of(job: Job, trips: [Trip], max_age: Int, holds: [Time], pass: P
     and (every layer, end in pass.ends {
       end.is_for(job) and pass.starts[layer] >= holds[layer].at
     })
+    and are_soonest_after(job, trips, holds, pass.loads, job.sent.size)
     // No other timing can finish a layer sooner.
     and every rival: Rival {
       if is_rival(job, trips, max_age, holds, rival) {
         every layer, end in pass.ends { ends_no_sooner(rival, layer, end) }
       }
     }
+}
+
+spec fn starts_after(loads: [Load], holds: [Time]) -> Bool {
+  every load in loads {
+    load.layer < holds.size and holds[load.layer].at <= load.unload_start
+  }
+}
+
+// No timing that keeps the holds has any of the first `count` loads empty sooner.
+spec fn are_soonest_after(
+  job: Job,
+  trips: [Trip],
+  holds: [Time],
+  loads: [Load],
+  count: Int,
+) -> Bool {
+  count <= loads.size and count <= trips.size and every rival: Rival {
+    if keeps_holds(job, trips, holds, rival) and rival.slack.by_layer.size == 0 {
+      every at in 0..count { loads[at].unload_end <= rival.loads[at].unload_end }
+    }
+  }
+}
+
+spec fn without_slack(loads: [Load]) -> Rival { Rival { loads, slack: Slack { by_layer: [] } } }
+
+proof fn unheld_loads_are_soonest(job: Job, trips: [Trip], holds: [Time], loads: [Load]) {
+  require is_timing_of(job, trips, loads), every load in loads { load.layer < holds.size }
+  require (every hold in holds { hold.at == 0 }),
+    are_soonest_after(job, trips, holds, loads, job.sent.size)
+  claim every at in 0..job.sent.size { is_soonest(job, trips, at, loads[at].unload_end) }
+
+  prove every other: List<Load> {
+    if is_timing_of(job, trips, other) { keeps_holds(job, trips, holds, without_slack(other)) }
+  }
+}
+
+proof fn every_timing_keeps_needed_holds(
+  job: Job,
+  trips: [Trip],
+  limits: Limits,
+  holds: [Time],
+  raised_in: [Int],
+) {
+  require is_needed_by_every_timing(job, trips, limits, holds, raised_in)
+  require every trip in trips { trip.layer < holds.size }
+  claim every loads: List<Load> {
+    if is_timing_of(job, trips, loads) and meets(job, trips, loads, limits) {
+      starts_after(loads, holds)
+    }
+  }
+}
+
+proof fn a_spoiled_load_rules_out_every_timing(
+  job: Job,
+  trips: [Trip],
+  limits: Limits,
+  holds: [Time],
+  held: [Load],
+  unheld: List<Load>,
+) {
+  require is_timing_of(job, trips, held), is_timing_of(job, trips, unheld)
+  require are_soonest_after(job, trips, holds, held, job.sent.size)
+  require any at in 0..job.sent.size {
+    held[at].unload_end > max(unheld[at].unload_end, held[at].batch_start + limits.max_age)
+  }
+
+  require every loads: List<Load> {
+    if is_timing_of(job, trips, loads) and meets(job, trips, loads, limits) {
+      starts_after(loads, holds)
+    }
+  }
+
+  claim not can_meet(job, trips, limits)
+
+  prove every loads: List<Load> {
+    if is_timing_of(job, trips, loads) and starts_after(loads, holds) {
+      not are_kept_fresh(job, trips, loads, limits.max_age)
+    }
+  } by {
+    prove keeps_holds(job, trips, holds, without_slack(loads))
+  }
 }
 
 // No layer is held back past a load that's already placed in it.
@@ -370,6 +452,10 @@ proof fn raised_holds_are_needed(
   require is_lineup(job, trips, limits.max_age), raised_in.size == before.size
   require is_pass_of(job, trips, limits.max_age, before, pass)
   require is_raised_from(before, after, pass.ends, limits.max_uncovered)
+  require every layer, hold in after {
+    if is_settled(job, layer) { hold == before[layer] }
+  }
+
   require is_needed_by_every_timing(job, trips, limits, before, raised_in)
   claim is_needed_by_every_timing(
     job,
@@ -391,8 +477,9 @@ proof fn raised_holds_are_needed(
     rival = Rival { loads, slack: Slack { by_layer: slack_of(loads, before) } }
     prove is_rival(job, trips, limits.max_age, before, rival)
     prove every layer in 0..limits.max_uncovered.size {
-      pass.ends[layer + 1].under(rival.slack) - limits.max_uncovered[layer]
-        <= first_concrete(loads, layer)
+      is_settled(job, layer)
+        or pass.ends[layer + 1].under(rival.slack) - limits.max_uncovered[layer]
+          <= first_concrete(loads, layer)
     }
   }
 }
@@ -451,7 +538,7 @@ pub proof fn one_limit_for_all(
   claim can_meet(job, trips, limits) == can_stay_inside(job, trips, limits.max_age, max_uncovered)
 }
 
-// Raising a limit never makes the trips stop fitting, and a lone layer has no cover limit.
+// Raising a limit never makes the trips stop fitting, and the cover limit binds only open layers.
 pub proof fn looser_limits_fit(
   job: Job,
   trips: [Trip],
@@ -466,7 +553,7 @@ pub proof fn looser_limits_fit(
     can_stay_inside(job, trips, looser_age, looser_uncovered)
 
   require is_lineup(job, trips, oldest), can_stay_inside(job, trips, age, uncovered)
-  require looser_age >= age, looser_uncovered >= uncovered or job.layers.size == 1
+  require looser_age >= age, looser_uncovered >= uncovered or not has_open_layer(job)
 
   claim can_stay_inside(job, trips, looser_age, looser_uncovered)
 }
@@ -474,18 +561,25 @@ pub proof fn looser_limits_fit(
 // What `batch_just_in_time` needs, and keeps true.
 spec fn is_batched_in_turn(loads: [Load]) -> Bool {
   (every load in loads {
-    0 <= load.batch_start < load.batch_end <= load.arrival <= load.unload_start
+    0 <= load.batch_start <= load.batch_end <= load.arrival <= load.unload_start
   })
     and every later in 0..loads.size {
-      every earlier in 0..later { loads[earlier].batch_end <= loads[later].batch_start }
+      every earlier in 0..later {
+        if loads[later].status is :new {
+          loads[earlier].batch_end <= loads[later].batch_start
+        } else {
+          loads[earlier].status is not :new
+        }
+      }
     }
 }
 
-// Each load's batching and its drive out have moved later together, and nothing else has changed.
+// Each new load's batching and its drive out have moved later together, and nothing else has.
 spec fn is_batched_later(before: [Load], after: [Load]) -> Bool {
   after.size == before.size and every at, load in after {
     delay = load.batch_start - before[at].batch_start
     delay >= 0
+      and (delay == 0 or load.status is :new)
       and load.batch_end == before[at].batch_end + delay
       and load.arrival == before[at].arrival + delay
       and load == Load {
