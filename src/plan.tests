@@ -393,3 +393,9 @@ test "with nothing lacking, the loads on their way are planned without a truck i
   loads = quick_plan(out_of_service(job, [0, 1])).loads
   expect loads.map(load => (Int(load.point), load.unload_start)) == [(4, 10), (0, 40)]
 }
+
+test "raising the cover limit by a replan's overrun lets it go on" (seed: u64) {
+  job = Job { ..random_replan(seed), max_age: 2000 }
+  overrun = quick_plan(job).worst_overrun()
+  expect quick_plan(Job { ..job, max_uncovered: job.max_uncovered + overrun }).can_go_on()
+}
