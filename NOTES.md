@@ -34,8 +34,8 @@
 - Without `min_load`, a load can be as small as 0.01. A load of exactly `min_load` is allowed.
 - A remainder under `min_load` is made up from its layer's other loads, never by extra concrete.
 - The first truck in service that holds less than `min_load` is refused as bad input. If there's
-  none, so is the lowest layer whose lack can't be split into loads from `min_load` up to the largest
-  capacity in service.
+  none, so is the lowest layer whose lack can't be split into loads from `min_load` up to the
+  largest capacity in service.
 - A layer that can only be split with a load that goes stale gives a failing schedule. With nothing
   sent, a pour of one layer that can be split into fresh loads is workable, within the limit on the
   number of loads.
@@ -57,9 +57,9 @@
   limit by the worst reported overrun makes the pour workable, and a minute less doesn't.
 - A load on its way holds the plant for its usual batching time, and arrives at the usual time or at
   `due`, whichever is later. At each point, such loads unload as listed, ahead of new ones.
-- A load on its way that can't be fresh is still poured in the closest schedule. Other loads may get
-  as old as it only as far as that lessens the worst overrun.
-- A sent load's Return is its Empty plus the drive back, even if the record has its truck back sooner.
+- A load on its way that can't be fresh is still poured in the closest schedule. The age that other
+  loads may reach rises toward its age only as far as that lessens the worst overrun.
+- A sent load's Return is its Empty plus the drive back, even if its truck was back sooner.
 - The same input always gives the same output.
 - Truck names that differ only in case, surrounding spaces, the kind or number of spaces between
   words, or invisible or control characters are refused as duplicates. A name with nothing else in

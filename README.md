@@ -53,6 +53,39 @@ trucks of 8 with a minimum of 2 goes as 8, 8, 6.05 and 2. The file is refused if
 than `min_load`, or if a layer can't be split into loads from `min_load` up to the largest truck's
 capacity. That message counts layers from 0, so `layers[1]` is the second.
 
+## Replanning a pour that is under way
+Keep the file as it was, and add what has happened, as in
+[examples/breakdown.json](examples/breakdown.json). Times are written like `start`, with `+1d` and
+so on for later days, as in `"00:30+1d"`.
+
+| Field | Meaning |
+|-|-|
+| `now` | No batching or unloading is planned to begin before it. Needed if `sent` is given |
+| `sent` | The loads whose batching has begun, lowest layer first. Leave out dumped loads |
+| A truck's `available_from` | It takes no new load before then |
+| A truck's `out_of_service` | If `true`, it takes no new load at all |
+
+A truck's two fields work with or without `now`.
+
+Each sent load has `truck` (its exact name), `layer` (from 1), `volume` and `batch`.
+- A *placed* load has begun to unload. It also has `unload`, `empty` (which may be an estimate, after
+  `now`) and `point` (1 by default).
+- Any other is *on its way*, and may have `due`, its earliest arrival. Its point and unloading time
+  are planned. These loads take their turns as listed, ahead of new ones, so **within a layer, list
+  a delayed load last**.
+
+The record is taken as fact, even if it's faster than your rates or under `min_load`. New loads bring
+what each layer lacks, and the refusals over `min_load` go by that and by the trucks in service. A
+record that contradicts itself or the pour is refused, and the message names the first wrong load,
+as `sent[1]` for the second.
+
+The heading, both tables and both limits cover the whole pour. Sent loads come first, with `-` under
+Leave and Arrive. A placed load is *settled*, and so is a layer once the whole layer above is placed.
+A settled failure is reported like any other, with exit 1, but has no say in the margins or in which
+schedule is closest. If every failure is settled, "DO NOT POUR FROM IT" gives way to:
+
+    Those failures can't be undone. The rest of this schedule meets both limits.
+
 ## How it searches
 It drafts the loads by a dispatcher's rules of thumb (src/dispatch.stet), and solves for their times
 exactly (src/timing.stet). If a layer can't be covered in time, it tries other load sizes and trucks
@@ -68,45 +101,57 @@ standard output.
 
 **Every timetable can be driven and poured** (src/timetable.stet). The search is proved to make
 no other kind, and each one is also checked on every run.
-- The plant, each truck and each unloading point handle one load at a time.
+- Each truck and each unloading point handle one load at a time, and no new load shares the plant.
 - Each layer gets exactly its volume, from the bottom up, and no truck is overfilled.
-- No load is under `min_load`, whether the timetable is workable or only the closest.
-- Nothing is batched, driven or unloaded faster than the input allows.
+- No new load is under `min_load`, whether the timetable is workable or only the closest.
+- Nothing but a placed load is batched, driven or unloaded faster than the input allows.
+
+**A replan keeps to what has happened** (src/harms.stet, src/record.stet).
+- The sent loads come first, as they were recorded, and none unloads before it's due.
+- No new load is batched before `now`, and only a placed load begins to unload before it.
+- No new load goes to a truck that's out of service, not yet available or not yet back.
+- Of the sent loads that could be read, the one that's refused is the first to contradict the pour
+  or the loads before it. If none does, none of them is refused.
 
 **The verdict is right** (src/verdict.stet).
 - A timetable is judged workable exactly when every load is discharged within the age limit and
-  every layer is covered in time.
+  every layer is covered in time, whether it's settled or not.
 - The loads and layers that are judged to fail are exactly those over a limit. Each is named once,
   and its overrun is exact for the timetable that's shown. It isn't proved that other loads would
   fail too.
 
 **The times are the best for the loads that were chosen** (src/plan.stet, src/margins.stet). That
-means the same volumes, trucks and points, batched in the same order.
-- If any times would make those loads workable, the timetable is workable.
+means the same volumes, trucks and points, batched in the same order. Only the loads and layers that
+aren't settled count here.
+- If any times would keep those loads within both limits, the timetable does.
 - No other times stay further from the nearer limit than a workable timetable's do. Nor could its
   oldest load be fresher without a slower cover, or its slowest cover quicker without an older load.
-- No stage of a trip takes longer than the input says. A truck stands in line only if the plant went
-  straight on from its load to the next.
+- No stage of a new load's trip takes longer than the input says. It stands in line only if the
+  plant went straight on from it to the next.
 
 **It answers** (src/plan.stet, src/refusal.stet, src/report.stet).
 - The search and the wording of the report always end. The proof doesn't say how soon.
 - Neither can panic, unless a time overflows 64 bits or memory runs out.
 - No timetable has over 1,000,000 loads. A pour is refused as too large only if the smallest truck
-  couldn't carry it in that many, less one for each layer.
-- A pour is refused over `min_load` exactly when a truck holds less, or no loads from `min_load` up
-  to the largest capacity add up to some layer. The refusal is for the first such truck, or else the
-  lowest such layer.
+  in service couldn't carry what's lacking in that many, less one for each layer and each sent load.
+- It's refused over `out_of_service` exactly when concrete is lacking and no truck is in service.
+- Otherwise it's refused over `min_load` exactly when a truck in service holds less, or no loads from
+  `min_load` up to the largest capacity in service add up to what some layer lacks. The refusal is
+  for the first such truck, or else the lowest such layer.
 
 **What's printed follows the verdict** (src/main.stet, src/report.stet, src/reading.stet).
 - The output begins with "Workable" and the exit code is 0 exactly when the timetable is workable.
   Otherwise it begins with "No workable schedule", and the code is 1. The exceptions are help, input
   that can't be used (2, with no output), lost output (3) and a closed pipe.
 - Each load and layer that fails gets a line with its number and its overrun, and no other does.
-- Each cell of both tables reads back as the checked timetable's figure.
+- A failing schedule says that the rest meets both limits exactly when every failure is settled, and
+  otherwise says not to pour from it.
+- Each cell of both tables reads back as the checked timetable's figure, apart from a sent load's `-`.
 
 **Only tested:**
 - Reading the file, including its units, its limits and the refusal of duplicate truck names.
-- The wording of a refusal.
+- The refusals over `now`, and over a sent load's fields or its truck's name.
+- The wording of a refusal, including the reason that it gives for a sent load.
 - That a pour of one layer is workable whenever it can be split into fresh loads.
 - The tables' headings and alignment, the figures in a workable heading, the rest of a failure's
   line, and the note on load sizes. test/printed_timetables.py checks every printed line against

@@ -27,6 +27,9 @@ diff "$expected/footing.txt" out
 expect_exit 1 "$PROGRAM" "$examples/short-of-trucks.json"
 diff "$expected/short-of-trucks.txt" out
 
+expect_exit 0 "$PROGRAM" "$examples/breakdown.json"
+diff "$expected/breakdown.txt" out
+
 sed 's/"capacity": [0-9]*/"capacity": 0.01/; s/18.5/20000/' "$examples/footing.json" > tiny.json
 expect_exit 2 "$PROGRAM" tiny.json
 expect_text err 'over 1,000,000 loads'
