@@ -63,12 +63,19 @@ fn failure(verdict: Verdict) -> Text {
       + verdict.stale_loads.flat_map(overrun => stale_load(verdict, overrun).bytes)
       + verdict.cold_layers.flat_map(overrun => cold_layer(verdict.job, overrun).bytes)
       + size_note(verdict.job).bytes
-      + (if is_within(verdict.job, verdict.loads, 0) { go_ahead } else { warning }).bytes
+      + advice(verdict).bytes
 
   var text: Text = failure_line
   for overrun in verdict.stale_loads { text.add(stale_load(verdict, overrun)) }
   for overrun in verdict.cold_layers { text.add(cold_layer(verdict.job, overrun)) }
-  text + size_note(verdict.job) + if verdict.can_go_on() { go_ahead } else { warning }
+  text + size_note(verdict.job) + advice(verdict)
+}
+
+// Whether to pour from a schedule that fails.
+fn advice(verdict: Verdict) -> Text {
+  claim result == if is_within(verdict.job, verdict.loads, 0) { go_ahead } else { warning }
+
+  if verdict.can_go_on() { go_ahead } else { warning }
 }
 
 fn stale_load(verdict: Verdict, overrun: Overrun) -> Text {
