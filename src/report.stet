@@ -99,6 +99,8 @@ fn cold_layer(job: Job, overrun: Overrun) -> Text {
 
 // Says so if the age limit keeps the trucks from going full.
 fn size_note(job: Job) -> Text {
+  claim if (every volume in job.lacking() { volume == 0 }) { result.is_empty() }
+
   largest = dispatch.largest_load(job)
   if largest == 0 { return "" }
 
