@@ -101,19 +101,7 @@ pub fn Board.new(job: Job, max_age: Int) -> Board {
   }
 
   var point_free = List.filled(useful_points(job), Time {})
-  for at, sent in job.sent {
-    invariant every point, time in point_free {
-      time.held_by is none
-        and time.at >= 0
-        and (time.at == 0 or not is_vacated(job, point, time.at - 1))
-    }
-
-    invariant every done in job.sent[..at] {
-      if done.progress is :placed(placed) and placed.point < point_free.size {
-        placed.empty <= point_free[placed.point].at
-      }
-    }
-
+  for sent in job.sent {
     if sent.progress is :placed(placed) and placed.point < point_free.size {
       point_free[placed.point] = later(point_free[placed.point], Time { at: placed.empty })
     }
@@ -142,7 +130,6 @@ pub fn resume(job: Job, max_age: Int) -> (Board, List<Trip>) {
   for at, sent in job.sent {
     invariant board.is_for(job) and board.max_age == max_age and trips.size == at
     invariant board.layer == if at == 0 { 0 } else { job.sent[at - 1].layer }
-    invariant every done, trip in trips { is_trip_of(job, job.sent[done], trip) }
 
     point = if sent.progress is :placed(placed) { placed.point } else { board.first_free_point() }
     trip = Trip { layer: sent.layer, volume: sent.volume, truck: sent.truck, point }

@@ -57,6 +57,4 @@ pub proof fn sound_timetable_does_none(job: Job, loads: [Load]) {
   require is_consistent(job), is_sound(job, loads)
   claim repeats_record(job, loads) and plans_nothing_past(job, loads)
   claim loads_only_ready_trucks(job, loads) and books_nothing_twice(loads)
-
-  record.is_sent_from_the_bottom_up(job)
 }

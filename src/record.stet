@@ -126,8 +126,6 @@ pub fn first_wrong_load(job: Job) -> WrongLoad? {
       not clashes(truck_booking(job.sent[earlier]), truck_booking(sent))
     }
 
-    prove every earlier in 0..index { is_right_beside(job.sent[earlier], sent) }
-    prove is_right(job, index)
     latest_end = max(latest_end, end_of(sent))
     poured += sent.volume
     if poured == job.layers[layer] {
@@ -225,8 +223,5 @@ proof fn first_loads_fill_in_order(job: Job, count: Int) {
 
   decreases count
 
-  if count > 0 {
-    first_loads_fill_in_order(job, count - 1)
-    prove is_right(job, count - 1)
-  }
+  if count > 0 { first_loads_fill_in_order(job, count - 1) }
 }

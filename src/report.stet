@@ -68,6 +68,12 @@ fn failure(verdict: Verdict) -> Text {
   var text: Text = failure_line
   for overrun in verdict.stale_loads { text.add(stale_load(verdict, overrun)) }
   for overrun in verdict.cold_layers { text.add(cold_layer(verdict.job, overrun)) }
+
+  // This speeds the proof up.
+  prove text
+    == failure_line.bytes
+      + verdict.stale_loads.flat_map(overrun => stale_load(verdict, overrun).bytes)
+      + verdict.cold_layers.flat_map(overrun => cold_layer(verdict.job, overrun).bytes)
   text + size_note(verdict.job) + advice(verdict)
 }
 

@@ -124,7 +124,6 @@ pub fn Lineup.least_age_limit(self) -> Int {
     not (is_timing_of(@job, @trips, loads) and arrive_within(loads, result - 1))
   }
 
-  proof record.is_sent_from_the_bottom_up(@job)
   unheld = send_all(@job, @trips, @max_age, List.filled(@job.layers.size, Time {}))
   proof unheld_loads_are_soonest(@job, @trips, List.filled(@job.layers.size, Time {}), unheld.loads)
   var oldest = @max_age
@@ -190,7 +189,6 @@ pub fn Lineup.solve(self, limits: Limits) -> Solution {
       and every load in loads { has_no_delay(@job, load) }
   }
 
-  proof record.is_sent_from_the_bottom_up(@job)
   var holds = List.filled(@job.layers.size, Time {})
   var pass = send_all(@job, @trips, limits.max_age, holds), passes = u32(1)
   settled = @job.settled_layers()
@@ -200,6 +198,7 @@ pub fn Lineup.solve(self, limits: Limits) -> Solution {
   spec step = longest_step(unheld, limits.max_uncovered)
   spec var round = 1, raised_in = holds.map(_ => 0)
   loop {
+    // Each pass is a timing that keeps the holds and the age limit, so only a cover can be late.
     invariant is_pass_of(@job, @trips, limits.max_age, holds, pass)
     invariant are_kept_fresh(@job, @trips, pass.loads, limits.max_age)
 
@@ -216,7 +215,6 @@ pub fn Lineup.solve(self, limits: Limits) -> Solution {
       return Solution { loads: take pass.loads, passes }
     }
 
-    prove is_rival(@job, @trips, limits.max_age, before, unheld_rival(unheld, before))
     proof still_rises_in_steps(unheld, before, holds, pass.ends, limits.max_uncovered)
     proof raised_holds_are_needed(@job, @trips, limits, before, holds, pass, raised_in, round)
     spec raised_in = with_round(raised_in, round, before, holds)
@@ -248,7 +246,6 @@ fn holds_back_placed_load(job: Job, holds: [Time]) -> Bool {
   claim never panics
   claim result == not spares_placed_loads(job, holds)
 
-  proof record.is_sent_from_the_bottom_up(job)
   job.sent.any(sent => sent.progress is :placed(placed) and placed.unload < holds[sent.layer].at)
 }
 
@@ -310,8 +307,6 @@ fn send_all(job: Job, trips: [Trip], max_age: Int, holds: [Time]) -> Pass {
     invariant every rival: Rival {
       if is_rival(job, trips, max_age, holds, rival) { is_level_with(rival, trips, board, pass) }
     }
-
-    invariant are_soonest_after(job, trips, holds, pass.loads, job.sent.size)
 
     load = board.send(job, trips[at], holds[trips[at].layer].at)
     pass.add(load, board.layer_end)

@@ -138,8 +138,6 @@ pub fn Verdict.worst_overrun(self) -> Int {
       and load.unload_end <= @spans[load.layer].end
   }
 
-  prove every overrun in @open_stale_loads() { not is_within(@job, @loads, overrun.seconds - 1) }
-  prove every overrun in @open_cold_layers() { not is_within(@job, @loads, overrun.seconds - 1) }
   worst = max(largest(@open_stale_loads()), largest(@open_cold_layers()))
   prove every overrun in @cold_layers {
     overrun.seconds <= worst or is_settled(@job, overrun.index)

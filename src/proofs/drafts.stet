@@ -79,21 +79,12 @@ pub proof fn draft_follows_sent(job: Job, sent: [Trip], draft: [Trip], max_age: 
   claim is_lineup(job, sent + draft, max_age)
 
   record.is_sent_from_the_bottom_up(job)
-  prove every layer in 0..job.layers.size {
-    volume_for(sent, layer) == sent_volume(job.sent, layer)
-  }
-
-  prove every earlier in sent {
-    every later in draft { earlier.layer <= later.layer }
-  }
 }
 
 // Any timing of a lineup keeps every rule but the two time limits.
 pub proof fn timing_is_sound(job: Job, trips: [Trip], max_age: Int, loads: [Load]) {
   require is_lineup(job, trips, max_age), is_timing_of(job, trips, loads)
   claim is_sound(job, loads)
-
-  record.is_sent_from_the_bottom_up(job)
 }
 
 pub proof fn every_layer_has_a_trip(job: Job, trips: [Trip], max_age: Int) {

@@ -62,17 +62,6 @@ proof fn no_cover_is_instant(job: Job, trips: [Trip], oldest: Int, age: Int, unc
   claim if has_open_layer(job) and can_stay_inside(job, trips, age, uncovered) { uncovered > 0 }
 
   drafts.every_layer_has_a_trip(job, trips, oldest)
-  prove every loads: List<Load> {
-    if has_open_layer(job) and is_timing_of(job, trips, loads) {
-      any below in loads {
-        any above in loads {
-          above.layer == below.layer + 1
-            and not is_settled(job, below.layer)
-            and above.unload_end > below.unload_start
-        }
-      }
-    }
-  }
 }
 
 proof fn timed_at_its_best(
