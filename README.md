@@ -68,21 +68,21 @@ so on for later days, as in `"00:30+1d"`.
 A truck's two fields work with or without `now`.
 
 Each sent load has `truck` (its exact name), `layer` (from 1), `volume` and `batch`.
-- A *placed* load has begun to unload. It also has `unload`, `empty` (which may be an estimate, after
-  `now`) and `point` (1 by default).
+- A *placed* load has begun to unload. It also has `unload`, `empty` (which may be an estimate,
+  after `now`) and `point` (1 by default).
 - Any other is *on its way*, and may have `due`, its earliest arrival. Its point and unloading time
   are planned. These loads take their turns as listed, ahead of new ones, so **within a layer, list
   a delayed load last**.
 
-The record is taken as fact, even if it's faster than your rates or under `min_load`. New loads bring
-what each layer lacks, and the refusals over `min_load` go by that and by the trucks in service. A
-record that contradicts itself or the pour is refused, and the message names the first wrong load,
-as `sent[1]` for the second.
+The record is taken as fact, even if it's faster than your rates or under `min_load`. New loads
+bring what each layer lacks, and the refusals over `min_load` go by that and by the trucks in
+service. A record that contradicts itself or the pour is refused, and the message names the first
+wrong load, as `sent[1]` for the second.
 
 The heading, both tables and both limits cover the whole pour. Sent loads come first, with `-` under
 Leave and Arrive. A placed load is *settled*, and so is a layer once the whole layer above is placed.
-A settled failure is reported like any other, with exit 1, but has no say in the margins or in which
-schedule is closest. If every failure is settled, "DO NOT POUR FROM IT" gives way to:
+A settled failure is reported like any other, with exit 1, but has no say in the margins or in
+which schedule is closest. If every failure is settled, "DO NOT POUR FROM IT" gives way to:
 
     Those failures can't be undone. The rest of this schedule meets both limits.
 
@@ -135,9 +135,9 @@ aren't settled count here.
 - No timetable has over 1,000,000 loads. A pour is refused as too large only if the smallest truck
   in service couldn't carry what's lacking in that many, less one for each layer and each sent load.
 - It's refused over `out_of_service` exactly when concrete is lacking and no truck is in service.
-- Otherwise it's refused over `min_load` exactly when a truck in service holds less, or no loads from
-  `min_load` up to the largest capacity in service add up to what some layer lacks. The refusal is
-  for the first such truck, or else the lowest such layer.
+- Otherwise it's refused over `min_load` exactly when a truck in service holds less, or no loads
+  from `min_load` up to the largest capacity in service add up to what some layer lacks. The refusal
+  is for the first such truck, or else the lowest such layer.
 
 **What's printed follows the verdict** (src/main.stet, src/report.stet, src/reading.stet).
 - The output begins with "Workable" and the exit code is 0 exactly when the timetable is workable.
@@ -146,7 +146,7 @@ aren't settled count here.
 - Each load and layer that fails gets a line with its number and its overrun, and no other does.
 - A failing schedule says that the rest meets both limits exactly when every failure is settled, and
   otherwise says not to pour from it.
-- Each cell of both tables reads back as the checked timetable's figure, apart from a sent load's `-`.
+- Each cell of both tables reads back as the checked timetable's figure, or is a sent load's `-`.
 
 **Only tested:**
 - Reading the file, including its units, its limits and the refusal of duplicate truck names.
