@@ -110,8 +110,8 @@ no other kind, and each one is also checked on every run.
 - The sent loads come first, as they were recorded, and none unloads before it's due.
 - No new load is batched before `now`, and only a placed load begins to unload before it.
 - No new load goes to a truck that's out of service, not yet available or not yet back.
-- Of the sent loads that could be read, the one that's refused is the first to contradict the pour
-  or the loads before it. If none does, none of them is refused.
+- No pour is planned from a record that contradicts itself or the pour. The check finds the first
+  wrong load, and none in a sound record. Naming that load in the message is only tested.
 
 **The verdict is right** (src/verdict.stet).
 - A timetable is judged workable exactly when every load is discharged within the age limit and
