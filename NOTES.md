@@ -1,10 +1,9 @@
 # Notes
 
 ## Open questions about the spec
-- Should a truck in service that holds less than `min_load` be refused when no concrete is lacking?
-  It is, as in any other pour, though it would get no load.
-- Should an `available_from` before `start`, or a `due` before its `batch`, be refused? It may be a
-  forgotten `+1d`. The ticket lists no such refusal, so it counts as a time that has passed.
+- Should a driver get a sheet from a schedule that says "DO NOT POUR FROM IT"? The ticket wants the
+  sheet alone on standard output, so it's printed, and looks like any other. The failures and that
+  warning go to standard error, with exit 1, so whatever sends the sheet has to check for that.
 
 ## Rules that must always hold
 1. Every load is fully discharged within the age limit, counting its time in line.
@@ -14,11 +13,13 @@
 4. Every layer gets exactly its volume, from the bottom up, and no truck is overfilled.
 5. Nothing that's planned is faster than the rates and travel times that I gave. My record may be.
 6. A pour is never called workable if any load or layer, past or planned, breaks a limit. I'm told
-   which load or layer fails, and by how much.
+   which load or layer fails, and by how much, even if I only asked for a driver's sheet.
 7. No new load is under my smallest load, `min_load`, even in a failing schedule.
 8. A layer is never refused as impossible to split when what it lacks can be split.
 9. Replanning never changes what I recorded, and never plans to batch or unload before `now`.
 10. No new load goes to a truck that's out of service, not yet available or not yet back.
+11. A driver's sheet agrees with the full timetable, misses none of its truck's coming loads, and
+    shows no other truck's.
 
 ## Other rules
 - A load's age counts from the start of its batching.
@@ -33,9 +34,9 @@
   layer covered in time.
 - Without `min_load`, a load can be as small as 0.01. A load of exactly `min_load` is allowed.
 - A remainder under `min_load` is made up from its layer's other loads, never by extra concrete.
-- The first truck in service that holds less than `min_load` is refused as bad input. If there's
-  none, so is the lowest layer whose lack can't be split into loads from `min_load` up to the
-  largest capacity in service.
+- The first truck in service that holds less than `min_load` is refused as bad input, even if
+  nothing is lacking. If there's none, so is the lowest layer whose lack can't be split into loads
+  from `min_load` up to the largest capacity in service.
 - A layer that can only be split with a load that goes stale gives a failing schedule. With nothing
   sent, a pour of one layer that can be split into fresh loads is workable, within the limit on the
   number of loads.
@@ -60,6 +61,11 @@
 - A load on its way that can't be fresh is still poured in the closest schedule. The age that other
   loads may reach rises toward its age only as far as that lessens the worst overrun.
 - A sent load's Return is its Empty plus the drive back, even if its truck was back sooner.
+- The first truck whose `available_from` is before `start` is refused, even if it's out of service.
+  That comes after the refusals over `now`, and before those over sent loads. A `due` before its
+  `batch` makes a wrong sent load. Equal times are allowed.
+- A `--truck` name that no truck has is refused once the file has been read, before any planning.
+- A sheet's exit code is the whole pour's, even if its own truck's loads are fine or it has none.
 - The same input always gives the same output.
 - Truck names that differ only in case, surrounding spaces, the kind or number of spaces between
   words, or invisible or control characters are refused as duplicates. A name with nothing else in
