@@ -110,7 +110,7 @@ pub fn Board.new(job: Job, max_age: Int) -> Board {
   Board {
     max_age,
     plant_free: Time { at: job.now },
-    truck_free: job.trucks.map(truck => Time { at: max(truck.available_from, 0) }),
+    truck_free: job.trucks.map(truck => Time { at: truck.available_from }),
     point_free,
   }
 }

@@ -15,10 +15,13 @@ pub type PointCount = Int where 1 <= it <= 1_000_000
 // Seconds from the job's start, for any time on its first day or up to a million days later.
 pub type Instant = Int where -86_400 < it < 86_400 * 1_000_001
 
+// The same, for a time that isn't before the start.
+pub type Elapsed = Instant where it >= 0
+
 pub data Truck {
   name: Text,
   capacity: Volume,
-  available_from: Instant = 0,  // It takes no new load before this.
+  available_from: Elapsed = 0,  // It takes no new load before this.
   is_in_service: Bool = true,
 }
 
@@ -38,7 +41,6 @@ pub spec fn sent_volume(loads: [Sent], layer: Int) -> Int {
   loads.sum(sent => if sent.layer == layer { sent.volume } else { 0 })
 }
 
-pub type Now = Instant where it >= 0
 pub type Layers = List<Volume> where it.size > 0
 pub type Fleet = List<Truck> where it.size > 0
 
@@ -54,7 +56,7 @@ pub data Job {
   max_uncovered: Seconds,
   min_load: Volume = 1,  // The least that the plant will batch.
   start: Seconds = 0,    // Since midnight. Every other time is counted from here.
-  now: Now = 0,          // No batching or unloading is planned to begin before this.
+  now: Elapsed = 0,      // No batching or unloading is planned to begin before this.
   sent: List<Sent> = [],
 }
 

@@ -2,7 +2,7 @@
 import json { Json }
 import time
 import unicode
-import ./job { Instant, Job, Now, Placing, PointCount, Progress, Seconds, Sent, Truck }
+import ./job { Elapsed, Instant, Job, Placing, PointCount, Progress, Seconds, Sent, Truck }
 import ./record { Fault, first_wrong_load, is_consistent }
 
 type Amount = Decimal(2) where 0 < it <= 1_000_000, "must be above 0, and at most 1000000"
@@ -108,7 +108,7 @@ pub fn parse(source: [u8]) -> Job {
   }
 
   start = file.start else time.TimeOfDay.from_ms_since_midnight(0)
-  now = Now.of(file.now?.since(start) else 0)
+  now = Elapsed.of(file.now?.since(start) else 0)
     else fail InvalidJob { message: `"now": is before start` }
 
   if file.now is none and file.sent is not none {
@@ -117,12 +117,7 @@ pub fn parse(source: [u8]) -> Job {
 
   var job = Job {
     layers: file.layers.map(volume => volume.units),
-    trucks: file.trucks.map(truck => Truck {
-      name: truck.name,
-      capacity: truck.capacity.units,
-      available_from: truck.available_from?.since(start) else 0,
-      is_in_service: not truck.out_of_service,
-    }),
+    trucks: List.filled_by(file.trucks.size, at => read_truck(file.trucks[at], at, start)),
     batching_rate: file.batching_per_hour.units,
     unloading_rate: file.unloading_per_hour.units,
     points: file.unloading_points,
@@ -137,6 +132,20 @@ pub fn parse(source: [u8]) -> Job {
 
   read_record(edit job, file.sent else [], start)
   job
+}
+
+fn read_truck(entry: TruckEntry, index: Int, start: ClockTime) -> Truck {
+  // An earlier time is likely to be a forgotten +1d, so it isn't taken as one that has passed.
+  available_from = Elapsed.of(entry.available_from?.since(start) else 0) else fail InvalidJob {
+    message: "\"trucks[{index}].available_from\": is before start, for truck \"{entry.name}\"",
+  }
+
+  Truck {
+    name: entry.name,
+    capacity: entry.capacity.units,
+    available_from,
+    is_in_service: not entry.out_of_service,
+  }
 }
 
 fn read_record(edit job: Job, entries: [json.RawJson], start: ClockTime) {

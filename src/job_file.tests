@@ -137,8 +137,15 @@ test "later times are counted from the start" {
   expect parse(with_fields(`"now": "07:00:05"`)).now == 3605
   expect parse(with_fields(`"now": "05:00+2d"`)).now == 47 * 3600
 
-  job = parse(footing.replace(`"T4"`, `"T4", "available_from": "05:59"`))
-  expect job.trucks.map(truck => truck.available_from) == [0, 0, 0, -60]
+  job = parse(footing.replace(`"T4"`, `"T4", "available_from": "05:59+1d"`))
+  expect job.trucks.map(truck => truck.available_from) == [0, 0, 0, 86_340]
+}
+
+test "no truck is available before the start, even if it's out of service" {
+  truck = each(`"T4"`, `"T4", "out_of_service": true`)
+  expect complaint(`"T4"`, truck + `, "available_from": "06:00"`) == "accepted"
+  expect complaint(`"T4"`, truck + `, "available_from": "05:59:59"`)
+    == `"trucks[3].available_from": is before start, for truck "T4"`
 }
 
 test "now can't be before the start" {
@@ -220,6 +227,19 @@ test "now is named first, and then the first sent load that's wrong in any way" 
 
   expect parse(with_sent([sent_load, "7", sent_load])) fails InvalidJob {
     message: `"sent[1]": must be an object`,
+  }
+}
+
+test "the first truck that's available too soon is named after now, and before any sent load" {
+  early = footing.replace(`"capacity": 8`, `"capacity": 8, "available_from": "01:00"`)
+  cases: List<(Str, Text)> = [
+    (`"now": "05:00"`, `"now": is before start`),
+    (`"sent": []`, `"now": is needed when sent is given`),
+    (`"now": "07:00", "sent": [{}]`, `"trucks[0].available_from": is before start, for truck "T1"`),
+  ]
+
+  for (fields, message) in cases {
+    expect parse(early.replace(`"start"`, "{fields}, \"start\"")) fails InvalidJob { message }
   }
 }
 

@@ -425,3 +425,16 @@ test "concrete that's lacking with no truck in service is refused, ahead of min_
   stderr = "pour: concrete is lacking, but every truck is out_of_service\n"
   expect_run(input, CommandResult { exit_code: 2, stderr })
 }
+
+test "an available_from that forgets its +1d is refused" with scenarios {
+  input = replan_file("""
+    "layers": [16, 16], "unloading_points": 1, "max_uncovered_minutes": 120, "start": "22:00",
+    "trucks": [
+      \{"name": "T1", "capacity": 8},
+      \{"name": "T2", "capacity": 8},
+      \{"name": "T3", "capacity": 8, "available_from": "01:00"}
+    ]
+    """)
+  stderr = "pour: \"trucks[2].available_from\": is before start, for truck \"T3\"\n"
+  expect_run(input, CommandResult { exit_code: 2, stderr })
+}
