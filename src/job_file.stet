@@ -204,7 +204,8 @@ fn read_progress(entry: SentEntry, start: ClockTime) -> Progress {
         fail InvalidJob { message: "a load on its way can't have a point" }
       }
 
-      :on_its_way(entry.due?.since(start) else 0)
+      // With no due, all that's known is that it can't arrive before it was batched.
+      :on_its_way((entry.due else entry.batch).since(start))
     }
     else => fail InvalidJob { message: "a placed load needs both unload and empty" }
   }

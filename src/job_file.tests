@@ -201,6 +201,8 @@ test sent_complaint {
   "7.5", "8.01"               => "its volume is more than its truck holds"
   "7.5", "0"                  => `"volume": must be above 0, and at most 1000000`
   "06:01", "05:59"            => "its batch is before start"
+  "}", `, "due": "06:00:59"}` => "its due is before its batch"
+  "}", `, "due": "06:01"}`    => "accepted"
   `"layer": 1,`, ""           => `"layer": is needed`
   "}", `, "dew": "06:30"}`    => `"dew": isn't allowed here`
   "}", `, "unload": "06:30"}` => "a placed load needs both unload and empty"
@@ -223,6 +225,10 @@ test "now is named first, and then the first sent load that's wrong in any way" 
 
   expect parse(with_sent([sent_load, sent_load, `{}`])) fails InvalidJob {
     message: `"sent[1]": its truck has another load at the same time`,
+  }
+
+  expect parse(with_sent([sent_load.replace("}", `, "due": "06:00"}`), `{}`])) fails InvalidJob {
+    message: `"sent[0]": its due is before its batch`,
   }
 
   expect parse(with_sent([sent_load, "7", sent_load])) fails InvalidJob {

@@ -438,3 +438,18 @@ test "an available_from that forgets its +1d is refused" with scenarios {
   stderr = "pour: \"trucks[2].available_from\": is before start, for truck \"T3\"\n"
   expect_run(input, CommandResult { exit_code: 2, stderr })
 }
+
+test "a due that forgets its +1d is refused" with scenarios {
+  input = replan_file("""
+    "layers": [16, 16], "unloading_points": 1, "max_uncovered_minutes": 180,
+    "start": "23:00", "now": "23:55",
+    "trucks": [\{"name": "T1", "capacity": 8}, \{"name": "T2", "capacity": 8}],
+    "sent": [
+      \{"truck": "T1", "layer": 1, "volume": 8, "batch": "23:00",
+        "unload": "23:28", "empty": "23:40"},
+      \{"truck": "T2", "layer": 1, "volume": 8, "batch": "23:30", "due": "00:20"}
+    ]
+    """)
+  stderr = "pour: \"sent[1]\": its due is before its batch\n"
+  expect_run(input, CommandResult { exit_code: 2, stderr })
+}

@@ -12,6 +12,7 @@ pub table Fault      | message: Str {
   lower_layer_short  | "a lower layer is still short"
   batch_before_start | "its batch is before start"
   batch_after_now    | "its batch is after now"
+  due_too_soon       | "its due is before its batch"
   unload_too_soon    | "its unload isn't after its batch"
   empty_too_soon     | "its empty isn't after its unload"
   unload_after_now   | "its unload is after now"
@@ -43,12 +44,11 @@ pub spec fn is_right_alone(job: Job, sent: Sent) -> Bool {
     and sent.layer < job.layers.size
     and sent.volume <= job.trucks[sent.truck].capacity
     and 0 <= sent.batch <= job.now
-    and if sent.progress is :placed(placed) {
-      placed.point < job.points
+    and match sent.progress {
+      :on_its_way(due) => sent.batch <= due
+      :placed(placed) => placed.point < job.points
         and sent.batch < placed.unload < placed.empty
         and placed.unload <= job.now
-    } else {
-      true
     }
 }
 
@@ -177,6 +177,7 @@ fn own_fault(job: Job, sent: Sent) -> Fault? {
   if sent.volume > job.trucks[sent.truck].capacity { return :overfills_truck }
   if sent.batch < 0 { return :batch_before_start }
   if sent.batch > job.now { return :batch_after_now }
+  if sent.progress is :on_its_way(due) and due < sent.batch { return :due_too_soon }
 
   :placed(placed) = sent.progress else return none
   if placed.point >= job.points { return :unknown_point }

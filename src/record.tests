@@ -15,6 +15,7 @@ test "a load that's wrong by itself is named" {
   expect last_fault([Sent { ..on_its_way(0, 0, 0), volume: 11 }]) == :overfills_truck
   expect last_fault([on_its_way(0, 0, -1)]) == :batch_before_start
   expect last_fault([on_its_way(0, 0, 101)]) == :batch_after_now
+  expect last_fault([on_its_way(0, 0, 5, due: 4)]) == :due_too_soon
   expect last_fault([placed(0, 0, 5, 5, 6)]) == :unload_too_soon
   expect last_fault([placed(0, 0, 5, 6, 6)]) == :empty_too_soon
   expect last_fault([placed(0, 0, 5, 101, 102)]) == :unload_after_now

@@ -28,8 +28,8 @@ pub fn out_of_service(take job: Job, trucks: [Int]) -> Job {
 }
 
 // Full loads in the small job's record.
-pub fn on_its_way(layer: Size, truck: Size, batch: Instant, due: Instant = 0) -> Sent {
-  Sent { layer, volume: 10, truck, batch, progress: :on_its_way(due) }
+pub fn on_its_way(layer: Size, truck: Size, batch: Instant, due: Instant? = none) -> Sent {
+  Sent { layer, volume: 10, truck, batch, progress: :on_its_way(due else batch) }
 }
 
 pub fn placed(
