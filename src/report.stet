@@ -1,4 +1,4 @@
-// Words a verdict for the dispatcher. Loads, layers and points count from 1 here.
+// Words a verdict for the dispatcher or a driver. Loads, layers and points count from 1 here.
 import printf
 import unicode { Align }
 import ./board { least_age }
@@ -11,6 +11,7 @@ import ./verdict { Overrun, Verdict, is_within, uncovered_times }
 
 const load_alignments: List<Align> = [:right, :right, :left, :right, :left, :left, :left, :right]
 const layer_alignments: List<Align> = [:right, :right]
+const sheet_alignments: List<Align> = [:right, :right, :right, :left, :left, :left, :right]
 
 pub fn render(verdict: Verdict) -> Text {
   claim terminates
@@ -199,6 +200,52 @@ fn layer_rows(verdict: Verdict) -> List<List<Text>> {
   }
 
   rows
+}
+
+// What the driver of the truck with this exact name has still to do.
+pub fn sheet(verdict: Verdict, truck: Str) -> Text {
+  name = printf.replace_control_chars(truck)
+  rows = sheet_rows(verdict, truck)
+  if rows.size == 1 { return "Truck {name}: no loads.\n" }
+
+  count = (rows.size - 1).with_noun("load", "loads")
+  "Truck {name}: {count}.\n\n{unicode.format_table(rows, sheet_alignments)}"
+}
+
+// The headings, and then a row for each of the truck's coming loads.
+fn sheet_rows(verdict: Verdict, truck: Str) -> List<List<Text>> {
+  var rows: List<List<Text>> = [
+    [
+      "Load", "Layer", "Volume", "Batch", "Leave", "Arrive", "Point", "Unload", "Empty", "Return",
+      "Empty by",
+    ],
+  ]
+
+  for index in coming_loads(verdict, truck) {
+    rows.push(sheet_row(verdict.job, index, verdict.loads[index]))
+  }
+
+  rows
+}
+
+// The indexes of the truck's loads that are on their way or new.
+fn coming_loads(verdict: Verdict, truck: Str) -> List<Size> {
+  var indexes = List<Size>()
+  for index, load in verdict.loads {
+    if load.status is not :placed and verdict.job.trucks[load.truck].name == truck {
+      indexes.push(index)
+    }
+  }
+
+  indexes
+}
+
+// The timetable's row without its Truck, and with "Empty by" in place of its Age.
+fn sheet_row(job: Job, index: Size, load: Load) -> List<Text> {
+  var row = load_row(job, index, load)
+  row[11] = clock(job, load.batch_start + job.max_age)
+  _ = row.remove(2)
+  row
 }
 
 fn amount(hundredths: Int) -> Text {

@@ -25,7 +25,9 @@ test "the table shows a truck's wait in line" {
 test "a truck's name can't forge a line" {
   truck = Truck { name: "x\nWorkable", capacity: 10 }
   job = Job { ..small_job(), layers: [10], trucks: [truck], max_age: 59 }
-  expect not render(Verdict(job, [full_load(0, 0, 0, 40)])).contains("\nWorkable")
+  verdict = Verdict(job, [full_load(0, 0, 0, 40)])
+  expect not render(verdict).contains("\nWorkable")
+  expect sheet(verdict, truck.name).starts_with("Truck x\u{fffd}Workable: 1 load.\n")
 }
 
 test "says when the age limit cuts the loads down" {
@@ -71,4 +73,27 @@ test "the note on the age limit goes by what's lacking" {
     == "The age limit only allows loads of up to 0.05.\n"
   expect size_note(Job { ..job, layers: [15] }) == ""
   expect size_note(Job { ..job, layers: [10], max_age: 30 }) == ""
+}
+
+test "a sheet has its truck's loads, under the timetable's numbers" {
+  expect sheet(Verdict(small_job(), small_timetable()), "T1") == """
+    Truck T1: 2 loads.
+
+    Load  Layer  Volume  Batch     Leave     Arrive    Point  Unload    Empty     Return    Empty by
+       1      1    0.10  00:00:00  00:00:10  00:00:40      1  00:00:40  00:01:00  00:01:15  00:01:10
+       3      2    0.10  00:01:15  00:01:25  00:01:55      1  00:01:55  00:02:15  00:02:30  00:02:25
+
+    """
+}
+
+test "a sheet has loads on their way, and no placed ones" {
+  verdict = Verdict(small_replan(), replanned_timetable())
+  expect coming_loads(verdict, "T1") == [0]
+  expect coming_loads(verdict, "T2") == [2]
+}
+
+test "a truck whose loads are all placed has no loads, even while it unloads" {
+  job = Job { ..small_job(), layers: [10], now: 50, sent: [placed(0, 0, 0, 40, 60)] }
+  verdict = Verdict(job, [Load { ..full_load(0, 0, 0, 40), status: :placed }])
+  expect sheet(verdict, "T1") == "Truck T1: no loads.\n"
 }
