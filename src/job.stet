@@ -60,6 +60,8 @@ pub data Job {
   sent: List<Sent> = [],
 }
 
+pub fn Job.has_truck(self, name: Str) -> Bool { @trucks.any(truck => truck.name == name) }
+
 // Of the trucks in service. It's 0 if there are none.
 pub fn Job.largest_capacity(self) -> Remainder {
   claim every truck in @trucks { truck.room() <= result }

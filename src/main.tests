@@ -60,8 +60,8 @@ fn pour_file(
     """
 }
 
-fn expect_run(input: Str, expected: CommandResult) {
-  with_tool(() => { expect run_command("", input: input) == expected })
+fn expect_run(input: Str, expected: CommandResult, arguments: Str = "") {
+  with_tool(() => { expect run_command(arguments, input: input) == expected })
 }
 
 test "a remainder is made up to exactly the smallest load" with scenarios {
@@ -436,7 +436,7 @@ test "an available_from that forgets its +1d is refused" with scenarios {
     ]
     """)
   stderr = "pour: \"trucks[2].available_from\": is before start, for truck \"T3\"\n"
-  expect_run(input, CommandResult { exit_code: 2, stderr })
+  expect_run(input, CommandResult { exit_code: 2, stderr }, each("", "--truck T1"))
 }
 
 test "a due that forgets its +1d is refused" with scenarios {
@@ -451,5 +451,114 @@ test "a due that forgets its +1d is refused" with scenarios {
     ]
     """)
   stderr = "pour: \"sent[1]\": its due is before its batch\n"
-  expect_run(input, CommandResult { exit_code: 2, stderr })
+  expect_run(input, CommandResult { exit_code: 2, stderr }, each("", "--truck T1"))
+}
+
+fn two_truck_file() -> Text {
+  pour_file("16, 16", [("T1", 8), ("T2", 8)], min_load: "0.01")
+}
+
+test "a driver's sheet has that truck's loads and nothing else" with scenarios {
+  stdout = """
+    Truck T2: 2 loads.
+
+    Load  Layer  Volume  Batch     Leave     Arrive    Point  Unload    Empty     Return    Empty by
+       2      1    8.00  06:12:00  06:20:00  06:40:00      1  06:40:00  06:52:00  07:07:00  07:42:00
+       4      2    8.00  07:07:00  07:15:00  07:35:00      1  07:35:00  07:47:00  08:02:00  08:37:00
+
+    """
+  with_tool(() => {
+    scenarios.write_file("pour.json", two_truck_file())
+    expect run_command("--truck T2 pour.json") == CommandResult { stdout }
+  })
+}
+
+test "a truck's name may have a space, or begin with a dash" with scenarios {
+  name = each("Big Red", "-north")
+  input = pour_file("16", [("T1", 8), (name, 8)], min_load: "0.01", age: "60")
+    .replace(`"unloading_points": 1`, `"unloading_points": 2`)
+  stdout = """
+    Truck {name}: 1 load.
+
+    Load  Layer  Volume  Batch     Leave     Arrive    Point  Unload    Empty     Return    Empty by
+       2      1    8.00  06:08:00  06:16:00  06:36:00      2  06:36:00  06:48:00  07:03:00  07:08:00
+
+    """
+  expect_run(input, CommandResult { stdout }, "--truck '{name}'")
+}
+
+test "a truck with no loads gets one line" with scenarios {
+  input = pour_file("16, 16", [("T1", 8), ("T2", 8), ("T3", 8)], min_load: "0.01")
+    .replace(`"T3"`, `"T3", "out_of_service": true`)
+  expect_run(input, CommandResult { stdout: "Truck T3: no loads.\n" }, "--truck T3")
+}
+
+test "a replanned sheet leaves out placed loads, and goes past midnight" with scenarios {
+  input = replan_file("""
+    "layers": [16, 8], "unloading_points": 1, "max_uncovered_minutes": 240,
+    "start": "22:30", "now": "23:50",
+    "trucks": [\{"name": "T1", "capacity": 8}],
+    "sent": [
+      \{"truck": "T1", "layer": 1, "volume": 8, "batch": "22:30",
+        "unload": "22:58", "empty": "23:10"},
+      \{"truck": "T1", "layer": 1, "volume": 8, "batch": "23:30", "due": "00:10+1d"}
+    ]
+    """)
+  stdout = """
+    Truck T1: 2 loads.
+
+    Load  Layer  Volume  Batch        Leave        Arrive       Point  Unload       Empty        Return       Empty by
+       2      1    8.00  23:30:00     -            -                1  00:10:00+1d  00:22:00+1d  00:37:00+1d  01:00:00+1d
+       3      2    8.00  00:37:00+1d  00:45:00+1d  01:05:00+1d      1  01:05:00+1d  01:17:00+1d  01:32:00+1d  02:07:00+1d
+
+    """
+  expect_run(input, CommandResult { stdout }, "--truck T1")
+}
+
+test "a sheet has no note on load sizes, and equal times aren't refused" with scenarios {
+  input = replan_file("""
+    "layers": [18], "unloading_points": 1, "max_uncovered_minutes": 120,
+    "start": "06:00", "now": "06:05",
+    "trucks": [\{"name": "T1", "capacity": 8, "available_from": "06:00"}],
+    "sent": [\{"truck": "T1", "layer": 1, "volume": 6, "batch": "06:00", "due": "06:00"}]
+    """)
+    .replace(`age_minutes": 90`, `age_minutes": 35`)
+  stdout = """
+    Truck T1: 3 loads.
+
+    Load  Layer  Volume  Batch     Leave     Arrive    Point  Unload    Empty     Return    Empty by
+       1      1    6.00  06:00:00  -         -             1  06:26:00  06:35:00  06:50:00  06:35:00
+       2      1    6.00  06:50:00  06:56:00  07:16:00      1  07:16:00  07:25:00  07:40:00  07:25:00
+       3      1    6.00  07:40:00  07:46:00  08:06:00      1  08:06:00  08:15:00  08:30:00  08:15:00
+
+    """
+  expect_run(input, CommandResult { stdout }, "--truck T1")
+}
+
+test "a name that isn't exactly a truck's is refused" with scenarios {
+  name = each("t2", "T2 ", "T", "")
+  stderr = "pour: no truck is named \"{name}\"\n"
+  expect_run(two_truck_file(), CommandResult { exit_code: 2, stderr }, "--truck '{name}'")
+}
+
+test "with a sheet, the pour's failures go to standard error, whoever's they are" with scenarios {
+  input = pour_file("8", [("T1", 8), ("T2", 8)], min_load: "4.01", age: "35")
+  stderr = """
+    No workable schedule was found. In the closest one:
+      Load 1 (truck T1, layer 1) fails by 5m: it is 40m old when discharged (limit 35m).
+    The age limit only allows loads of up to 6.00.
+
+    That schedule follows. DO NOT POUR FROM IT.
+
+    """
+  stdout = """
+    Truck T1: 1 load.
+
+    Load  Layer  Volume  Batch     Leave     Arrive    Point  Unload    Empty     Return    Empty by
+       1      1    8.00  06:00:00  06:08:00  06:28:00      1  06:28:00  06:40:00  06:55:00  06:35:00
+
+    """
+  failing = CommandResult { exit_code: 1, stdout, stderr }
+  expect_run(input, failing, "--truck T1")
+  expect_run(input, CommandResult { ..failing, stdout: "Truck T2: no loads.\n" }, "--truck T2")
 }

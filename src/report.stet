@@ -57,7 +57,7 @@ const failure_line = "No workable schedule was found. In the closest one:\n"
 const warning = "\nThat schedule follows. DO NOT POUR FROM IT.\n"
 const go_ahead = "\nThose failures can't be undone. The rest of this schedule meets both limits.\n"
 
-fn failure(verdict: Verdict) -> Text {
+pub fn failure(verdict: Verdict) -> Text {
   // Each load and layer that fails gets a line, and no other does.
   claim result
     == failure_line.bytes
