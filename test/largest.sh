@@ -16,3 +16,15 @@ for min_load in "" '"min_load": 7.99,'; do
 END
   head -n 1 out | grep -q '^Workable: 1,000,000 loads'
 done
+
+# The longest sheet, of a truck that carries them all.
+"$PROGRAM" --truck T1 > out <<END
+{
+  "layers": [1000000], "trucks": [{"name": "T1", "capacity": 1}],
+  "batching_per_hour": 900, "unloading_per_hour": 60,
+  "minutes_to_site": 25, "minutes_to_plant": 20,
+  "max_load_age_minutes": 90, "max_uncovered_minutes": 120
+}
+END
+head -n 1 out | grep -qx 'Truck T1: 1,000,000 loads\.'
+[ "$(wc -l < out)" -eq 1000003 ]

@@ -16,6 +16,7 @@ from itertools import zip_longest
 
 HUNDREDTH = Fraction("0.01")
 LOAD_COLUMNS = "Load Layer Truck Volume Batch Leave Arrive Point Unload Empty Return Age".split()
+SHEET_COLUMNS = [*"Load Layer Volume Batch Leave Arrive Point Unload Empty Return".split(), "Empty by"]
 LAYER_COLUMNS = ["Layer", "Volume", "Start", "Finish", "Covered in"]
 WARNING = "That schedule follows. DO NOT POUR FROM IT."
 GO_AHEAD = "Those failures can't be undone. The rest of this schedule meets both limits."
@@ -52,9 +53,18 @@ def amount(text):
     return Fraction(text)
 
 
+def clock(time):
+    days, rest = divmod(time, 86400)
+    return f"{rest // 3600:02}:{rest // 60 % 60:02}:{rest % 60:02}" + (f"+{days}d" if days else "")
+
+
+def split_table(table):
+    return [re.split(" {2,}", line.strip()) for line in table.splitlines()]
+
+
 def rows(table, columns):
     """The rows have to be numbered from 1."""
-    headings, *cells = [re.split(" {2,}", line.strip()) for line in table.splitlines()]
+    headings, *cells = split_table(table)
     assert headings == columns, headings
     assert [row[0] for row in cells] == [str(n + 1) for n in range(len(cells))], table
     return [dict(zip(columns, row, strict=True)) for row in cells]
@@ -242,19 +252,43 @@ def check_output(job, result):
         check_size_note(job, check_success(job, loads, uncovered, lines))
 
 
-outputs = []
+def check_sheet(job, full, name, sheet):
+    """Compares a run with --truck to the run without it."""
+    *heading, load_table, _ = full.stdout.split("\n\n")
+    assert sheet.returncode == full.returncode
+    assert sheet.stderr == ("\n\n".join(heading) + "\n" if full.returncode else "")
+
+    expected = []
+    for load, entry in zip_longest(rows(load_table, LOAD_COLUMNS), job.get("sent", []), fillvalue={}):
+        if load["Truck"] == name and "unload" not in entry:
+            load["Empty by"] = clock(seconds(load["Batch"]) + int(job["max_load_age_minutes"] * 60))
+            expected.append([load[column] for column in SHEET_COLUMNS])
+
+    if expected:
+        title, table = sheet.stdout.split("\n\n")
+        assert title == f"Truck {name}: {len(expected):,} load{'' if len(expected) == 1 else 's'}."
+        assert split_table(table) == [SHEET_COLUMNS, *expected]
+    else:
+        assert sheet.stdout == f"Truck {name}: no loads.\n"
+
+
+def run(text, *args):
+    return subprocess.run([os.environ["PROGRAM"], *args], input=text, text=True, capture_output=True)
+
+
+runs = []
 
 
 def run_and_check(job):
     text = json.dumps(job)
-    result = subprocess.run([os.environ["PROGRAM"]], input=text, text=True, capture_output=True)
+    result = run(text)
     try:
         check_output(json.loads(text, parse_float=Fraction), result)
     except Exception:
         print(text, result.stderr, result.stdout[:3000], sep="\n")
         raise
 
-    outputs.append(result.stdout)
+    runs.append((text, result))
     return result
 
 
@@ -329,11 +363,6 @@ outcomes = check_all(pour_with_min_load() for _ in range(40))
 assert True in outcomes and False in outcomes
 
 
-def clock(time):
-    days, rest = divmod(time, 86400)
-    return f"{rest // 3600:02}:{rest // 60 % 60:02}:{rest % 60:02}" + (f"+{days}d" if days else "")
-
-
 def under_way(job, output):
     """The job at a random time, if its timetable has been followed until then."""
     loads = rows(output.split("\n\n")[-2], LOAD_COLUMNS)
@@ -396,7 +425,23 @@ last = f"23:59:59+{most}d"
 late = [{"truck": "T0", "layer": 1, "volume": most, "batch": "00:00", "due": last}]
 assert not check(pour([most] * 30, [most] * 3, 0.01, 0.01, most, 0, 0, most, most, now=last, sent=late))
 
+# A sheet for each pour. It's planned again, and a failing one is slow, so only some of those get one.
+runs.sort(key=lambda each: each[0])  # The threads ended in any order.
+workable, failing = ([each for each in runs if each[1].returncode == code] for code in (0, 1))
+outputs = [result.stdout for _, result in runs]
+for text, full in workable + failing[::6]:
+    job = json.loads(text, parse_float=Fraction)
+    name = rng.choice(job["trucks"])["name"]
+    sheet = run(text, "--truck", name)
+    try:
+        check_sheet(job, full, name, sheet)
+    except Exception:
+        print(text, name, sheet.stderr, sheet.stdout[:3000], sep="\n")
+        raise
+
+    outputs.append(sheet.stdout)
+
 # Each kind of line was met, or its check above would have been idle.
 parts = "+1d", "+3d", "  Load 1 (", "  Layer 1 fails", "only allows", "No load can", "1 load,"
-for part in *parts, GO_AHEAD:
+for part in *parts, GO_AHEAD, ": no loads.", ": 1 load.", ": 2 loads.":
     assert any(part in output for output in outputs), part
