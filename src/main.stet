@@ -48,6 +48,15 @@ fn main() -> u8 {
     }
   }
 
+  // A sheet is never printed from a failing timetable until the dispatcher has been told what
+  // fails.
+  claim before io.with_stdout(_) {
+    (any cli.read<Options>(_) returned options { options.truck is none })
+      or any plan.plan(_, _) returned verdict {
+        verdict.is_workable() or io.print_error(report.failure(verdict).trim_end()) called
+      }
+  }
+
   claim (result == 3) == io.with_stdout failed _
   claim before cli.report(_) { cli.read<Options> failed _ }
 

@@ -1,5 +1,5 @@
-// How a dispatcher reads the printed tables. Only claims use this, and it shares no code with the
-// report that it judges.
+// How a dispatcher or a driver reads the printed tables. Only claims use this, and it shares no
+// code with the report that it judges.
 import ./job { Job }
 import ./timetable { Load }
 import ./verdict { Span }
@@ -23,6 +23,24 @@ pub spec fn shows_load(row: [Text], job: Job, index: Int, load: Load) -> Bool {
     and reads_as_clock(row[9], job.start + load.unload_end)
     and reads_as_clock(row[10], job.start + load.back)
     and reads_as_duration(row[11], load.unload_end - load.batch_start)
+}
+
+// The named truck has the load, and the record doesn't have it as placed.
+pub spec fn is_coming(job: Job, loads: [Load], index: Int, truck: Str) -> Bool {
+  0 <= index < loads.size
+    and loads[index].truck < job.trucks.size
+    and job.trucks[loads[index].truck].name == truck
+    and (index >= job.sent.size or job.sent[index].progress is :on_its_way(_))
+}
+
+// A sheet's row has the cells of the timetable's, but for Truck and Age, and then the last moment
+// at which the load is fresh.
+pub spec fn agrees_with(row: [Text], full_row: [Text], job: Job, load: Load) -> Bool {
+  row.size == 11
+    and full_row.size == 12
+    and (every column in 0..2 { row[column] == full_row[column] })
+    and (every column in 2..10 { row[column] == full_row[column + 1] })
+    and reads_as_clock(row[10], job.start + load.batch_start + job.max_age)
 }
 
 pub spec fn shows_layer(row: [Text], job: Job, spans: [Span], layer: Int) -> Bool {

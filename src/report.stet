@@ -4,7 +4,10 @@ import unicode { Align }
 import ./board { least_age }
 import ./dispatch
 import ./job { Job }
-import ./reading { reads_as_amount, reads_as_clock, reads_as_duration, shows_layer, shows_load }
+import ./reading {
+  agrees_with, is_coming, reads_as_amount, reads_as_clock, reads_as_duration, shows_layer,
+  shows_load,
+}
 import ./refusal { Refusal }
 import ./timetable { Load, is_possible }
 import ./verdict { Overrun, Verdict, is_within, uncovered_times }
@@ -151,6 +154,10 @@ pub fn reason(job: Job, refused: Refusal) -> Text {
 fn load_rows(verdict: Verdict) -> List<List<Text>> {
   claim result.size == verdict.loads.size + 1
   claim every index, load in verdict.loads {
+    result[index + 1] == load_row(verdict.job, index, load)
+  }
+
+  claim every index, load in verdict.loads {
     shows_load(result[index + 1], verdict.job, index, load)
   }
 
@@ -204,6 +211,24 @@ fn layer_rows(verdict: Verdict) -> List<List<Text>> {
 
 // What the driver of the truck with this exact name has still to do.
 pub fn sheet(verdict: Verdict, truck: Str) -> Text {
+  claim terminates
+  claim never panics except [clock, last_fresh_time]  // Each adds to a time, which could overflow.
+
+  // It's the count and the rows, and nothing else.
+  claim {
+    loads = coming_loads(verdict, truck).size
+    title = "Truck {printf.replace_control_chars(truck)}: ".bytes
+    result
+      == if loads == 0 {
+        title + "no loads.\n"
+      } else {
+        title
+          + loads.with_noun("load", "loads").bytes
+          + ".\n\n"
+          + unicode.format_table(sheet_rows(verdict, truck), sheet_alignments).bytes
+      }
+  }
+
   name = printf.replace_control_chars(truck)
   rows = sheet_rows(verdict, truck)
   if rows.size == 1 { return "Truck {name}: no loads.\n" }
@@ -214,6 +239,11 @@ pub fn sheet(verdict: Verdict, truck: Str) -> Text {
 
 // The headings, and then a row for each of the truck's coming loads.
 fn sheet_rows(verdict: Verdict, truck: Str) -> List<List<Text>> {
+  claim result.size == coming_loads(verdict, truck).size + 1
+  claim every at, index in coming_loads(verdict, truck) {
+    agrees_with(result[at + 1], load_rows(verdict)[index + 1], verdict.job, verdict.loads[index])
+  }
+
   var rows: List<List<Text>> = [
     [
       "Load", "Layer", "Volume", "Batch", "Leave", "Arrive", "Point", "Unload", "Empty", "Return",
@@ -222,6 +252,7 @@ fn sheet_rows(verdict: Verdict, truck: Str) -> List<List<Text>> {
   ]
 
   for index in coming_loads(verdict, truck) {
+    prove is_possible(verdict.job, verdict.loads[index])
     rows.push(sheet_row(verdict.job, index, verdict.loads[index]))
   }
 
@@ -230,6 +261,16 @@ fn sheet_rows(verdict: Verdict, truck: Str) -> List<List<Text>> {
 
 // The indexes of the truck's loads that are on their way or new.
 fn coming_loads(verdict: Verdict, truck: Str) -> List<Size> {
+  // No driver misses a load, or is sent for another's or for one that's been placed.
+  claim every index in 0..verdict.loads.size {
+    if is_coming(verdict.job, verdict.loads, index, truck) { result.has(index) }
+  }
+
+  claim every index in result { is_coming(verdict.job, verdict.loads, index, truck) }
+  claim every later in 0..result.size {
+    every earlier in 0..later { result[earlier] < result[later] }
+  }
+
   var indexes = List<Size>()
   for index, load in verdict.loads {
     if load.status is not :placed and verdict.job.trucks[load.truck].name == truck {
@@ -242,11 +283,17 @@ fn coming_loads(verdict: Verdict, truck: Str) -> List<Size> {
 
 // The timetable's row without its Truck, and with "Empty by" in place of its Age.
 fn sheet_row(job: Job, index: Size, load: Load) -> List<Text> {
+  proved require is_possible(job, load)
+  claim never panics except [clock, last_fresh_time]
+  claim agrees_with(result, load_row(job, index, load), job, load)
+
   var row = load_row(job, index, load)
-  row[11] = clock(job, load.batch_start + job.max_age)
+  row[11] = clock(job, last_fresh_time(job, load))
   _ = row.remove(2)
   row
 }
+
+fn last_fresh_time(job: Job, load: Load) -> Int { load.batch_start + job.max_age }
 
 fn amount(hundredths: Int) -> Text {
   claim if hundredths >= 0 { reads_as_amount(result, hundredths) }
