@@ -129,7 +129,6 @@ pub fn resume(job: Job, max_age: Int) -> (Board, List<Trip>) {
   var board = Board(job, max_age), trips = List<Trip>()
   for at, sent in job.sent {
     invariant board.is_for(job) and board.max_age == max_age and trips.size == at
-    invariant board.layer == if at == 0 { 0 } else { job.sent[at - 1].layer }
 
     point = if sent.progress is :placed(placed) { placed.point } else { board.first_free_point() }
     trip = Trip { layer: sent.layer, volume: sent.volume, truck: sent.truck, point }

@@ -88,6 +88,7 @@ pub fn first_wrong_load(job: Job) -> WrongLoad? {
   var layer = 0, poured = 0  // The lowest layer that's short, and what it has had.
   var below_end = 0, latest_end = 0
   for index, sent in job.sent {
+    // Every load so far is right, so one that's returned is the first that's wrong.
     invariant every earlier in 0..index { is_right(job, earlier) }
     invariant is_filled_to(job, job.sent[..index], layer, poured)
     invariant is_end_below(job.sent[..index], layer, below_end)
@@ -121,6 +122,7 @@ pub fn first_wrong_load(job: Job) -> WrongLoad? {
       return WrongLoad { index, fault: :below_unfinished }
     }
 
+    // Its bookings were accepted, so it clashes with no earlier load.
     prove every earlier in 0..index { not shares_point(job.sent[earlier], sent) }
     prove every earlier in 0..index {
       not clashes(truck_booking(job.sent[earlier]), truck_booking(sent))

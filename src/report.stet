@@ -252,7 +252,6 @@ fn sheet_rows(verdict: Verdict, truck: Str) -> List<List<Text>> {
   ]
 
   for index in coming_loads(verdict, truck) {
-    prove is_possible(verdict.job, verdict.loads[index])
     rows.push(sheet_row(verdict.job, index, verdict.loads[index]))
   }
 

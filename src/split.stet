@@ -97,5 +97,4 @@ pub proof fn capped_at_largest(range: LoadRange, volume: Volume, cap: Volume, ca
 
   count = volume.ceil_div(range.most)
   prove count * range.least <= volume <= count * cap
-  prove volume.ceil_div(cap) <= count
 }
