@@ -65,7 +65,8 @@ so on for later days, as in `"00:30+1d"`.
 | A truck's `available_from` | It takes no new load before then |
 | A truck's `out_of_service` | If `true`, it takes no new load at all |
 
-A truck's two fields work with or without `now`.
+A truck's two fields work with or without `now`. An `available_from` before `start`, or a `due`
+before its `batch`, is refused, since it's likely to be a forgotten `+1d`.
 
 Each sent load has `truck` (its exact name), `layer` (from 1), `volume` and `batch`.
 - A *placed* load has begun to unload. It also has `unload`, `empty` (which may be an estimate,
@@ -86,6 +87,23 @@ which schedule is closest. If every failure is settled, "DO NOT POUR FROM IT" gi
 
     Those failures can't be undone. The rest of this schedule meets both limits.
 
+## A driver's sheet
+`--truck NAME` plans the same pour, and prints only the loads of that truck that are on their way or
+new. `tmp/pour --truck T3 examples/breakdown.json` prints:
+
+    Truck T3: 2 loads.
+
+    Load  Layer  Volume  Batch     Leave     Arrive    Point  Unload    Empty     Return    Empty by
+       3      1    8.00  06:24:00  -         -             1  07:00:00  07:12:00  07:27:00  07:54:00
+       7      2    2.00  07:30:00  07:32:00  07:52:00      1  07:52:00  07:55:00  08:10:00  09:00:00
+
+The numbers and figures are the full timetable's, and "Empty by" is Batch plus the age limit. With
+no such loads, the sheet is `Truck T3: no loads.` A name that isn't exactly a truck's is refused.
+
+**Check the exit code before you send a sheet.** If the schedule fails, the sheet is still printed,
+and doesn't say so. The code is then 1, and what fails goes to standard error, with "DO NOT POUR
+FROM IT" unless every failure is settled.
+
 ## How it searches
 It drafts the loads by a dispatcher's rules of thumb (src/dispatch.stet), and solves for their times
 exactly (src/timing.stet). If a layer can't be covered in time, it tries other load sizes and trucks
@@ -97,7 +115,7 @@ or of nearly a million loads, can take 15 seconds or so.
 
 ## What's proved, and what's tested
 The proofs start at the pour as it was read from the file, and end at the text that's handed to
-standard output.
+standard output or standard error.
 
 **Every timetable can be driven and poured** (src/timetable.stet). The search is proved to make
 no other kind, and each one is also checked on every run.
@@ -110,8 +128,9 @@ no other kind, and each one is also checked on every run.
 - The sent loads come first, as they were recorded, and none unloads before it's due.
 - No new load is batched before `now`, and only a placed load begins to unload before it.
 - No new load goes to a truck that's out of service, not yet available or not yet back.
-- No pour is planned from a record that contradicts itself or the pour. The check finds the first
-  wrong load, and none in a sound record. Naming that load in the message is only tested.
+- No pour is planned from a record that contradicts itself or the pour, as by a `due` before its
+  `batch`. The check finds the first wrong load, and none in a sound record. Naming that load in
+  the message is only tested.
 
 **The verdict is right** (src/verdict.stet).
 - A timetable is judged workable exactly when every load is discharged within the age limit and
@@ -140,17 +159,28 @@ aren't settled count here.
   is for the first such truck, or else the lowest such layer.
 
 **What's printed follows the verdict** (src/main.stet, src/report.stet, src/reading.stet).
-- The output begins with "Workable" and the exit code is 0 exactly when the timetable is workable.
-  Otherwise it begins with "No workable schedule", and the code is 1. The exceptions are help, input
+- The exit code is 0 exactly when the timetable is workable, and otherwise 1. Without `--truck`, the
+  output begins with "Workable" or "No workable schedule" to match. The exceptions are help, input
   that can't be used (2, with no output), lost output (3) and a closed pipe.
 - Each load and layer that fails gets a line with its number and its overrun, and no other does.
 - A failing schedule says that the rest meets both limits exactly when every failure is settled, and
   otherwise says not to pour from it.
 - Each cell of both tables reads back as the checked timetable's figure, or is a sent load's `-`.
 
+**A driver's sheet agrees with the timetable** (src/report.stet, src/reading.stet, src/main.stet).
+- It has a row for each of the named truck's loads that isn't placed, once and in the timetable's
+  order, and for no other load. Its first line counts them, and nothing else is printed but the
+  table's headings.
+- Each cell is the same as in the full timetable, and "Empty by" reads back as Batch plus the age
+  limit.
+- A name is refused exactly when no truck has it, if the file could be read.
+- If the timetable fails, its failures and its advice are handed to standard error before the sheet
+  is printed.
+
 **Only tested:**
 - Reading the file, including its units, its limits and the refusal of duplicate truck names.
-- The refusals over `now`, and over a sent load's fields or its truck's name.
+- The refusals over `now`, over `available_from`, and over a sent load's fields or its truck's name,
+  and the order that they come in.
 - The wording of a refusal, including the reason that it gives for a sent load.
 - That a pour of one layer is workable whenever it can be split into fresh loads.
 - The tables' headings and alignment, the figures in a workable heading, the rest of a failure's
