@@ -52,3 +52,77 @@ These have since been answered, by `min_load` and the rules in NOTES.md.
 6. **Should look-alike letters make duplicate names?** "T1" with a Latin T and with a Cyrillic one
    are two trucks that look the same in the timetable. Refusing them would take a table of such
    letters, or a rule that all names use one alphabet.
+
+## 2027-01-07: review after `min_load`, replanning and drivers' sheets
+I read the spec, the tickets, the code and the claims, and ran the built program on:
+- Some 15,000 random pours, most with a tight cover limit. They were replanned on time and after
+  mishaps, or rerun with a spare or late truck, a lower `min_load` or a longer age limit. Each
+  timetable, and some 400 sheets, went through the checker in test/printed_timetables.py.
+- About 80 odd files and `--truck` names, a link, a folder, its own output, and a full or closed
+  output.
+- Pours of up to 1,000 layers or 600,000 m³, each replanned early and late. The slowest took 21 s.
+
+I saw no panic, no impossible timetable, and no sheet that disagreed with its timetable. Where only
+layers failed in a replan, raising the cover limit by the reported overrun always made it workable.
+
+Pours are given as in the review above, and all start at 06:00. Trucks are T0, T1 and so on. A
+placed load is given as: truck, layer, volume, batch, unload, empty, point.
+
+### Bugs, worst first
+1. **A truck that isn't available yet holds up a pour that doesn't need it, or makes it fail.** In
+   each case the pour is workable until one more truck is listed, with `available_from`. The
+   timetable without that truck is still possible, so the answer should be about as good.
+   - 13; 4×6; 60, 40; 1; 20, 15; 90, 120, with `min_load` 4, is finished at 06:44:30. Add a truck of
+     10 from 14:00. Now the first load is empty at 06:35 and the second begins at 14:27, so **the
+     concrete lies for nearly eight hours, and it's called "Workable"**, with no warning.
+   - With layers 13, 12 instead, it's finished at 07:22:30. With that truck, nothing is batched
+     until 13:52.
+   - It needs no `min_load`. 23, 33, 38; 6, 8, 8, 8; 120, 60; 2; 13, 6; 90, 68 is finished at
+     07:53:30. Add a truck of 12 from `06:00+1d`, and the whole pour moves to the next morning. Of
+     1,015 tight pours given a late truck, 53 ended over two hours later.
+   - 22, 45, 21; 6, 8, 6; 90, 30; 3; 35, 21; 90, 255, with `min_load` 5, `now` 08:25 and the placed
+     loads below, is workable with 7m20s to spare. Add a truck of 12 from `06:00+1d`, and it says
+     "Layer 2 fails by 22m20s" and "DO NOT POUR FROM IT", though that truck gets no load. That's no
+     narrow miss. Marking the truck `out_of_service` makes it workable again.
+
+         T1, 1, 8, 06:00, 06:40, 06:56, 1
+         T0, 1, 6, 06:05, 06:44, 06:56, 2
+         T1, 1, 8, 07:17, 07:57, 08:13, 1
+         T2, 2, 6, 07:30, 08:13, 08:25, 1
+         T0, 2, 6, 07:34, 08:13, 08:25, 2
+
+2. **After one cold joint that can't be avoided, a replan plans more that can be.** Take 10, 24, 24,
+   24; 10, 10, 10, 6, 6; 60, 20; 3; 20, 15; 90, 90, with `min_load` 2. The plant stops after one
+   placed load (T0, 1, 10, 06:00, 06:28, 06:40, 1), and `now` is 08:00. Layer 1 is lost, and fails
+   by 56m22s. But the program also has layer 2 fail by 6m12s, and layer 3 by 14m. Only layer 1
+   should fail, since NOTES.md says that the other layers are brought inside the limit, or near it.
+   They can be: record its own loads 2 to 6 as placed, with `now` 08:44:02, and it covers layers 2
+   and 3 in 89m57s, with layer 1 no worse. I saw this in 17 of 244 such stops.
+3. **A sent load's `"layer": 1.0` is refused for a false reason.** Put that in the first sent load
+   of examples/breakdown.json. It should say that the layer must be a whole number without a point,
+   as it does for `"unloading_points": 1.0`. It says `"sent[0]": "layer": isn't allowed here`,
+   though the field is required. `"point": 1.0` gets the same words, and a dispatcher who obeys them
+   and removes the field has the load recorded at point 1, whichever point it was at.
+
+### For the owner to decide
+1. **Should a failing schedule's sheet say so?** This is the open question in NOTES.md. With
+   `--truck T1`, examples/short-of-trucks.json gives the driver four ordinary-looking loads that end
+   in a cold joint. Only standard error and the exit code tell.
+2. **Should new loads go ahead of a delayed one?** Take 40, 16; 7×8; 60, 40; 1; 20, 15; 90, 120 at
+   06:30, with one placed load (T0, 1, 8, 06:00, 06:28, 06:40, 1), and T1's, batched at 06:12, due
+   at 07:25. The site stands idle for 45 minutes, and layer 1 fails by 9m. Unloading two new loads
+   meanwhile would cover it in 105m. No order of `sent` gets that.
+3. **Should loads on their way be reordered?** In 16; 2×8 and the rest as above, list a load that's
+   batched at 06:08 and due at 07:20 before one that's batched at 06:00. The second waits behind it,
+   and fails by 14m. Listed the other way, the pour is workable. README.md says to list a delayed
+   load last, but the output gives no hint.
+4. **Should more forgotten `+1d`s be caught?** At `now` 23:00, a truck that's available from
+   `"06:30"`, meaning tomorrow, isn't before `start`. So it's taken as available, and its driver's
+   sheet has a load that night. A time that has passed can also be honest, so this may want a note
+   and not a refusal.
+5. **Should a pour of one layer have a limit on its gaps?** It has no cover limit, so any wait
+   between its loads is "Workable", whether from bug 1 or from a real breakdown.
+6. **Is 10 minutes a narrow miss?** 29, 31, 15, 29; 6, 9, 6; 120, 30; 2; 13, 30; 90, 157 is workable
+   with `min_load` 5, but fails by 10m with 4, which allows the same loads. And of some 5,000
+   replans of workable pours that had gone exactly to plan, 10 said "DO NOT POUR FROM IT", by up to
+   3m34s.
