@@ -136,23 +136,24 @@ no other kind, and each one is also checked on every run.
 - A timetable is judged workable exactly when every load is discharged within the age limit and
   every layer is covered in time, whether it's settled or not.
 - The loads and layers that are judged to fail are exactly those over a limit. Each is named once,
-  and its overrun is exact for the timetable that's shown. It isn't proved that other loads would
-  fail too.
+  and its overrun is exact for the timetable that's shown. It isn't proved that the pour would
+  also fail with a different choice of loads.
 
-**The times are the best for the loads that were chosen** (src/plan.stet, src/margins.stet). That
-means the same volumes, trucks and points, batched in the same order. Only the loads and layers that
-aren't settled count here.
+**The times are the safest for the loads that were chosen** (src/plan.stet, src/margins.stet). That
+means the same volumes, trucks and points, in the same order at the plant and at each point. So
+letting another load unload ahead of a delayed one may do better. It isn't proved that the pour
+starts or ends as early as it could. Only the loads and layers that aren't settled count here.
 - If any times would keep those loads within both limits, the timetable does.
 - No other times stay further from the nearer limit than a workable timetable's do. Nor could its
   oldest load be fresher without a slower cover, or its slowest cover quicker without an older load.
-- No stage of a new load's trip takes longer than the input says. It stands in line only if the
-  plant went straight on from it to the next.
+- No stage of a new load's trip takes longer than the input says. It stands in line only if
+  batching it any later would hold up the next load at the plant.
 
 **It answers** (src/plan.stet, src/refusal.stet, src/report.stet).
 - The search and the wording of the report always end. The proof doesn't say how soon.
 - Neither can panic, unless a time overflows 64 bits or memory runs out.
-- No timetable has over 1,000,000 loads. A pour is refused as too large only if the smallest truck
-  in service couldn't carry what's lacking in that many, less one for each layer and each sent load.
+- No timetable has over 1,000,000 loads. A pour is refused as too large only if it could need more,
+  counting the sent loads, what's lacking in the smallest truck in service, and one more per layer.
 - It's refused over `out_of_service` exactly when concrete is lacking and no truck is in service.
 - Otherwise it's refused over `min_load` exactly when a truck in service holds less, or no loads
   from `min_load` up to the largest capacity in service add up to what some layer lacks. The refusal
@@ -186,9 +187,13 @@ aren't settled count here.
 - The tables' headings and alignment, the figures in a workable heading, the rest of a failure's
   line, and the note on load sizes. test/printed_timetables.py checks every printed line against
   the input, and shares no code with the program.
+- That a run with `--truck` plans the same timetable as a run without it. The proof compares a sheet
+  with the timetable from its own run.
 - How well the loads are chosen, including the preference for full trucks. Tiny pours are compared
   with brute force, and large ones with the same pour in smaller trucks.
-- Which failing schedule is shown as the closest, that it blames no layer needlessly, and that
-  raising the cover limit by its overrun helps.
+- Which failing schedule is shown as the closest, and that raising the cover limit by its overrun
+  helps.
+- That a failing schedule blames no layer that other times for its loads would save. A different
+  choice of loads may still save some.
 - That an answer comes in seconds, which is tried with 1,000 layers.
 - That no time overflows, which is tried with the largest numbers that a file may hold.
