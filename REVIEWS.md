@@ -126,3 +126,80 @@ placed load is given as: truck, layer, volume, batch, unload, empty, point.
    with `min_load` 5, but fails by 10m with 4, which allows the same loads. And of some 5,000
    replans of workable pours that had gone exactly to plan, 10 said "DO NOT POUR FROM IT", by up to
    3m34s.
+
+## 2027-01-07: second review, of delays and of how much the search misses
+The program hasn't changed since the review above, so its three bugs stand. I looked elsewhere, and
+ran the built program on:
+- Some 2,000 replans, most with several points, in which loads were delayed or slow to unload. Their
+  timetables went through the checker in test/printed_timetables.py. A further setback never made a
+  failing one miss by less.
+- 761 failing replans and 174 failing new pours, each compared with a separate search that I wrote.
+  It beat the new pours by under 3 minutes, but seven replans by 5 to 13.
+- Some 600 tight, workable pours, each rerun four times: with faster rates, shorter drives, a larger
+  or extra truck, an extra point, or the trucks in another order. 27 of the reruns failed, by at
+  most 3m23s, which I take for narrow misses.
+- About 100 odd times, numbers, nulls, doubled keys and truck names.
+- 2,000 trucks of mixed sizes, a million points, 50,000 sent loads, and very deep nesting. The
+  slowest large pour took 10 s.
+
+I saw no panic, no impossible timetable, and no pour that was wrongly called workable.
+
+Pours and placed loads are given as above, and all start at 06:00. A load on its way is given as:
+truck, layer, volume, batch, and any `due`.
+
+### Bugs, worst first
+1. **README.md's instruction to "list a delayed load last" can spoil that load.** Take 24; 3×8;
+   60, 20; 1; 20, 15; 90, 120. Its loads are batched as planned, and at `now` 06:50 the first is
+   running 27 minutes late. Listed as README.md says, in bold, that's:
+
+       T1, 1, 8, 06:24
+       T2, 1, 8, 06:48
+       T0, 1, 8, 06:00, due 06:55
+
+   T0 is kept waiting on site until 07:40, behind a truck that arrives 21 minutes after it. The
+   program says that it "fails by 34m", and "DO NOT POUR FROM IT". A dispatcher who follows the
+   instructions should be told that the pour is workable: with T0 listed first it is, and no load is
+   over 79m old. Of 183 random replans where the instruction differed from the order of arrival, it
+   made seven fail, and saved one. Question 3 above has the opposite case.
+2. **Two delayed loads hold up both points, and fail a replan that one free point would save.** Take
+   64, 16; 8×8; 60, 20; 2; 20, 15; 120, 155 at `now` 06:30, with:
+
+       T0, 1, 8, 06:00, 06:28, 06:52, 1
+       T1, 1, 8, 06:08, due 07:20
+       T2, 1, 8, 06:24, due 07:44
+
+   The program sends T1 to point 2 and T2 to point 1, and batches nothing until 07:16, with five
+   trucks at the plant. It says "Layer 1 fails by 17m" and "DO NOT POUR FROM IT". That's no narrow
+   miss, and the pour is workable. Unload T1 and T2 at point 1 when they're due, and add these full
+   loads, written like placed ones. Layer 1 is then covered in 152m, and the test's checker accepts
+   the loads.
+
+       T3, 1, 8, 06:32, 07:00, 07:24, 2
+       T4, 1, 8, 06:56, 07:24, 07:48, 2
+       T5, 1, 8, 07:20, 07:48, 08:12, 2
+       T6, 1, 8, 07:36, 08:08, 08:32, 1
+       T7, 1, 8, 07:44, 08:12, 08:36, 2
+       T0, 2, 8, 08:00, 08:36, 09:00, 1
+       T3, 2, 8, 08:08, 08:36, 09:00, 2
+
+   Unlike question 2 above, this keeps the rule in NOTES.md: at each point, the loads on their way
+   unload as listed, ahead of new ones. The dispatcher can't ask for it, since a load on its way
+   can't be given a `point`.
+3. **A doubled field in a sent load is refused without saying where.** In examples/breakdown.json,
+   add `"due": "07:10"` after the `due` that's there, as a dispatcher might for a new estimate. The
+   message should name `sent[2]`, as for any other wrong sent load. A truck's doubled field gets
+   `"trucks[0].out_of_service": appears twice`. Here the whole message is `pour: has a duplicate key
+   in an object`, with no load, field or line, in a record that may have hundreds of loads.
+
+### For the owner to decide
+1. **How is a pour replanned if a load is lost while the next layer's is on its way?** In 20, 16;
+   5×8; 60, 40; 1; 20, 15; 90, 120, T2 has the last 4 of layer 1, and T3 has 8 for layer 2 from
+   06:30. T2 breaks down, and at 06:41 its load is left out, as README.md says. The file is refused:
+   "a lower layer is still short". With T3's load moved to layer 1, "its volume is more than its
+   layer lacks". Your ticket asks for both refusals, but no true record then gets a plan, just when
+   one is most needed. Leaving T3's load out too forgets concrete that's on the road.
+2. **Should one layer that can't go in fresh loads make the other layers' loads stale?** 24, 13, 24;
+   8×8; 60, 20; 2; 30, 15; 55, 200, with `min_load` 5, reports seven loads that fail by 7m, in all
+   three layers. Only the 13 is at fault, and nothing says so: with 12 there, or an age limit of 56,
+   the pour is workable. NOTES.md lets the search skip the sizes between fresh and full, but the
+   other two layers need only fresh loads.
