@@ -249,8 +249,13 @@ test "the first truck that's available too soon is named after now, and before a
   }
 }
 
-test "a field that's given twice in a sent load spoils the whole file" {
-  expect parse(with_sent([sent_load.replace("}", `, "layer": 2}`)])) fails InvalidJob {
-    message: "has a duplicate key in an object",
-  }
+test "a field that's given twice in a sent load is named with its load" {
+  expect sent_complaint("}", `, "layer": 2}`) == `"layer": appears twice`
+}
+
+test "a layer or a point has to be written without a point" {
+  placed = `, "unload": "06:30", "empty": "06:40", "point": NUMBER}`
+  expect sent_complaint(": 1,", ": 1.0,") == `"layer": must be a whole number, without a point`
+  expect sent_complaint("}", placed.replace("NUMBER", each("1.0", "2.0")))
+    == `"point": must be a whole number, without a point`
 }
