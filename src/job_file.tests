@@ -259,3 +259,55 @@ test "a layer or a point has to be written without a point" {
   expect sent_complaint("}", placed.replace("NUMBER", each("1.0", "2.0")))
     == `"point": must be a whole number, without a point`
 }
+
+const placed_fields: List<(Text, Text)> = [
+  ("truck", `"T2"`),
+  ("layer", "1"),
+  ("volume", "7.5"),
+  ("batch", `"06:01"`),
+  ("unload", `"06:30"`),
+  ("empty", `"06:40"`),
+  ("point", "1"),
+]
+
+// As JSON. Some suit a field, and some would suit a less strict reader.
+const odd_values: List<Text> = [
+  "1",
+  "1.0",
+  "-0.0",
+  "1.5",
+  "1e0",
+  "1e30",
+  "null",
+  "true",
+  `"1"`,
+  `"06:30"`,
+  `"\ud800"`,
+  "[]",
+  `{"a": 1, "a": 2}`,
+]
+
+test "a sent load that can't be read is named, with what's true of its first wrong field" {
+  var fields = copy placed_fields
+  at = each(0..fields.size)
+  known = fields[at].0
+  value = odd_values[each(0..odd_values.size)]
+
+  // The odd value is the field's own, or a second one, or comes under a misspelled name.
+  mistake = each("value", "doubled", "misspelled")
+  name = if mistake == "misspelled" { known + "s" } else { known }
+  if mistake == "doubled" { fields.push((name, value)) } else { fields[at] = (name, value) }
+
+  entry = "\{\n" + fields.map(((key, written)) => "\"{key}\": {written}").join(",\n") + "}"
+  _ = parse(with_sent([sent_load.replace("T2", "T1"), entry])) catch e {
+    reason = e.message.strip_prefix(`"sent[1]": `) else panic("no load is named in: {e.message}")
+    if mistake == "doubled" { expect reason == "\"{name}\": appears twice" }
+
+    // Only a field that a load can't have is one to remove.
+    expect reason.contains("allowed") == (mistake == "misspelled")
+    if mistake == "misspelled" { expect reason == "\"{name}\": isn't allowed here" }
+    return
+  }
+
+  expect mistake == "value"
+}
