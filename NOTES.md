@@ -20,6 +20,7 @@
 10. No new load goes to a truck that's out of service, not yet available or not yet back.
 11. A driver's sheet agrees with the full timetable, misses none of its truck's coming loads, and
     shows no other truck's.
+12. A refusal over a sent load names it, and gives the true reason.
 
 ## Other rules
 - A load's age counts from the start of its batching.
@@ -64,6 +65,8 @@
 - The first truck whose `available_from` is before `start` is refused, even if it's out of service.
   That comes after the refusals over `now`, and before those over sent loads. A `due` before its
   `batch` makes a wrong sent load. Equal times are allowed.
+- A sent load's `layer` and `point` are written without a point, so `1.0` is refused. A field that's
+  given twice makes a wrong sent load too. A file that isn't JSON in UTF-8 is refused as a whole.
 - A `--truck` name that no truck has is refused once the file has been read, before any planning.
 - A sheet's exit code is the whole pour's, even if its own truck's loads are fine or it has none.
 - The same input always gives the same output.

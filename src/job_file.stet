@@ -97,7 +97,7 @@ fn legible(name: Str) -> Text {
 pub fn parse(source: [u8]) -> Job {
   claim if succeeds { is_consistent(result) }
 
-  file = json.decode_strict<JobFile>(source) catch e { fail InvalidJob { message: "{e}" } }
+  file = decode_file(source) catch e { fail InvalidJob { message: "{e}" } }
 
   // A driver who saw their name on two overlapping loads couldn't tell which was theirs.
   var names = Set<Text>()
@@ -132,6 +132,15 @@ pub fn parse(source: [u8]) -> Job {
 
   read_record(edit job, file.sent else [], start)
   job
+}
+
+fn decode_file(source: [u8]) -> JobFile {
+  json.decode_strict<JobFile>(source) catch e {
+    // The library checks the sent loads for doubled fields last, and doesn't say where it found
+    // one. That load will be refused by name when it's read.
+    if e.cause is not :duplicate_name or not e.path.is_empty() { fail e }
+    json.decode<JobFile>(source)
+  }
 }
 
 fn read_truck(entry: TruckEntry, index: Int, start: ClockTime) -> Truck {
@@ -185,9 +194,13 @@ fn decode_entry(text: Str) -> SentEntry {
   json.decode_strict<SentEntry>(text) catch e {
     // The library's message for an unknown field has a line number, which would count from the
     // entry and not from the top of the file.
-    is_unknown_field = json.try_decode<SentEntry>(text) is not none
+    is_unknown_field = "{e.reason}".contains("isn't allowed here")
     fail InvalidJob {
-      message: if is_unknown_field { "\"{e.path}\": isn't allowed here" } else { "{e}" },
+      message: if is_unknown_field {
+        "\"{e.path}\": isn't allowed here"
+      } else {
+        e.public_message()
+      },
     }
   }
 }
