@@ -2,8 +2,8 @@ import random
 import ./job { Sent }
 import ./model { model_can_split, model_is_settled, model_times }
 import ./samples {
-  fleet, on_its_way, out_of_service, placed, random_job, random_job_with_minimum, random_replan,
-  small_job,
+  fleet, minutes, real_job, real_placed, on_its_way, out_of_service, placed, random_job,
+  random_job_with_minimum, random_replan, small_job,
 }
 import ./verdict { uncovered_times }
 
@@ -398,4 +398,24 @@ test "raising the cover limit by a replan's overrun lets it go on" (seed: u64) {
   job = Job { ..random_replan(seed), max_age: 2000 }
   overrun = quick_plan(job).worst_overrun()
   expect quick_plan(Job { ..job, max_uncovered: job.max_uncovered + overrun }).can_go_on()
+}
+
+test "a layer that's lost when the plant stops costs none of the others" {
+  job = Job {
+    ..real_job([8, 16, 24], [8, 10, 6], unloading_per_hour: 30, points: 3, uncovered_minutes: 90),
+    now: minutes(120),
+    sent: [real_placed(0, 8, 0, 30, 50)],
+  }
+
+  expect plan(job).cold_layers == [Overrun { index: 0, seconds: minutes(42) + 46 }]
+
+  // These others can be covered with only seconds to spare.
+  tight = Job {
+    ..real_job([10, 24, 24, 24], [10, 10, 10, 6, 6], 20, points: 3, uncovered_minutes: 90),
+    min_load: 200,
+    now: minutes(120),
+    sent: [real_placed(0, 10, 0, 28, 40)],
+  }
+
+  expect plan(tight).cold_layers == [Overrun { index: 0, seconds: minutes(56) + 22 }]
 }

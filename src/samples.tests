@@ -22,6 +22,35 @@ pub fn small_job() -> Job {
   }
 }
 
+pub fn minutes(count: Int) -> Int { count * 60 }
+
+// A pour of real size, in whole units. The plant mixes 60 an hour, the drives take 20 minutes out
+// and 15 back, and a load keeps for 90.
+pub fn real_job(
+  layers: [Int],
+  capacities: [Int],
+  unloading_per_hour: Int,
+  points: Int,
+  uncovered_minutes: Int,
+) -> Job {
+  Job {
+    layers: layers.map(volume => Volume(volume * 100)),
+    trucks: fleet(capacities.map(capacity => Volume(capacity * 100))),
+    batching_rate: 6000,
+    unloading_rate: unloading_per_hour * 100,
+    points,
+    to_site: minutes(20),
+    to_plant: minutes(15),
+    max_age: minutes(90),
+    max_uncovered: minutes(uncovered_minutes),
+  }
+}
+
+// Loads in the bottom layer of a real job's record, with their times in minutes.
+pub fn real_placed(truck: Size, volume: Int, batch: Int, unload: Int, empty: Int) -> Sent {
+  Sent { ..placed(0, truck, minutes(batch), minutes(unload), minutes(empty)), volume: volume * 100 }
+}
+
 pub fn out_of_service(take job: Job, trucks: [Int]) -> Job {
   for truck in trucks { job.trucks[truck].is_in_service = false }
   job
