@@ -1,5 +1,5 @@
 import random
-import ./job { Sent }
+import ./job { Placing, Sent }
 import ./model { model_can_split, model_is_settled, model_times }
 import ./samples {
   fleet, minutes, real_job, real_placed, on_its_way, out_of_service, placed, random_job,
@@ -418,4 +418,42 @@ test "a layer that's lost when the plant stops costs none of the others" {
   }
 
   expect plan(tight).cold_layers == [Overrun { index: 0, seconds: minutes(56) + 22 }]
+}
+
+// The job once the timetable has been followed until every load up to this layer has begun to
+// unload.
+fn placed_up_to(verdict: Verdict, layer: Int) -> Job {
+  done = verdict.loads.filter(load => load.layer <= layer)
+  sent = done.map(load => Sent {
+    layer: load.layer,
+    volume: load.volume,
+    truck: load.truck,
+    batch: load.batch_start,
+    progress: :placed(Placing {
+      point: load.point,
+      unload: load.unload_start,
+      empty: load.unload_end,
+    }),
+  })
+
+  Job { ..verdict.job, sent, now: done.map(load => load.unload_start).max() else 0 }
+}
+
+// Once the lost layer is settled, the others have the whole search to themselves. What it finds
+// then could have been planned from the first.
+test "no layer fails that a replan could save once the lost one is settled" {
+  set_time_limit(120s)
+  var rng = random.new(u64(each(0..40)))
+  layers = [8] + List.filled_by(rng.between(2, 4), _ => rng.between(10, 30))
+  capacities = [8] + List.filled_by(rng.between(2, 5), _ => 6 + 2 * rng.below(3))
+  job = Job {
+    ..real_job(layers, capacities, rng.between(20, 40), rng.between(1, 3), rng.between(80, 120)),
+    now: minutes(300),
+    sent: [real_placed(0, 8, 0, 30, 50)],
+  }
+
+  verdict = plan(job, effort: 10_000_000)
+  if plan(placed_up_to(verdict, 1), effort: 10_000_000).can_go_on() {
+    expect verdict.cold_layers.map(overrun => overrun.index) == [0]
+  }
 }
