@@ -52,9 +52,10 @@
   the age limit cuts the loads down, it's either fresh part loads or stale full ones, whichever
   misses by less. It needn't try the sizes between. Where full loads are already stale, it may keep
   a smaller one in line until that's stale too.
-- A failing schedule's other layers are brought inside the limit, or near it, from the bottom up.
-  That work is limited to some seconds, so with many hundreds of layers the upper ones may miss by
-  more than they have to. The worst overrun is no larger for it.
+- A failing schedule's other layers are brought inside the limit, or near it, by other loads as well
+  as other times. The worst overrun stays as it is, even if a larger one would save another layer.
+  That work is limited to some seconds, so where hundreds of layers fail, or the pour has many
+  thousands of loads, some may miss by more than they have to.
 - If full loads and sent ones can meet the age limit, and no settled layer fails, raising the cover
   limit by the worst reported overrun makes the pour workable, and a minute less doesn't.
 - A load on its way holds the plant for its usual batching time, and arrives at the usual time or at

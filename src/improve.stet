@@ -3,15 +3,16 @@
 import random { Rng }
 import ./bisect
 import ./board { Time, Trip, resume, useful_points }
-import ./dispatch { max_loads, max_new_loads }
+import ./dispatch { Rule, max_loads, max_new_loads }
 import ./drafts {
   can_stay_fresh_up_to, has_no_load_over, has_same_loads, is_allowed, is_draft, is_in_layer_order,
-  is_layer_range, volume_for,
+  is_layer_range, is_start_of_draft, volume_for,
 }
 import ./job { Job, Volume }
 import ./record { is_consistent }
 import ./split { LoadRange }
 import ./timing { Limits, Lineup }
+import ./verdict { Verdict }
 
 type CoverTime = Int where it >= 0
 
@@ -63,9 +64,9 @@ pub fn improve(job: Job, draft: [Trip], max_load: Volume, max_age: Int, effort: 
   proved require draft.size <= max_new_loads(job)
   claim never panics except [Time.plus, Time.minus]
   claim is_draft(job, result, max_age) and result.size <= max_new_loads(job)
+  claim has_no_load_over(result, max_load)
 
-  trip_cost = effort_to_time_a_trip + job.trucks.size + useful_points(job)
-  var attempts_left = min(effort / trip_cost / (job.sent.size + draft.size), max_attempts)
+  var attempts_left = attempts_for(job, draft, effort)
   var best = copy draft, current = copy draft, score = measure(Lineup(job, draft, max_age))
   var rng = random.new(1)
   while attempts_left > 0 and score.worst > job.max_uncovered {
@@ -74,7 +75,7 @@ pub fn improve(job: Job, draft: [Trip], max_load: Volume, max_age: Int, effort: 
 
     attempts_left -= 1
     var changed = current
-    layer = choose_layer(job, score, edit rng)
+    layer = choose_layer(job, score.stuck, edit rng)
     if not change(job, edit changed, layer, max_load, max_age, edit rng) { continue }
     if changed.size > max_new_loads(job) { continue }
 
@@ -96,6 +97,151 @@ pub fn improve(job: Job, draft: [Trip], max_load: Volume, max_age: Int, effort: 
   }
 
   undo_needless_changes(job, draft, best, Limits(job, max_age, max(score.worst, job.max_uncovered)))
+}
+
+fn attempts_for(job: Job, draft: [Trip], effort: Int) -> Int {
+  proved require draft.size > 0
+
+  trip_cost = effort_to_time_a_trip + job.trucks.size + useful_points(job)
+  min(effort / trip_cost / (job.sent.size + draft.size), max_attempts)
+}
+
+// With fewer attempts than this for each failing layer, little is saved for the time that it takes.
+const least_attempts_per_layer = 5
+
+// `improve` lets every layer be as late as the worst. This goes on from its draft, which `verdict`
+// has timed, and brings the others toward the cover limit without making any layer later.
+//
+// It leaves the worst overrun as it is. A rerun with the limit raised by a smaller one might not
+// find these loads again.
+pub fn spare_other_layers(
+  verdict: Verdict,
+  draft: [Trip],
+  max_load: Volume,
+  max_age: Int,
+  effort: Int,
+) -> List<Trip> {
+  proved require is_consistent(verdict.job), can_stay_fresh_up_to(verdict.job, max_load, max_age)
+  proved require is_draft(verdict.job, draft, max_age), has_no_load_over(draft, max_load)
+  proved require 0 < draft.size <= max_new_loads(verdict.job)
+  claim never panics except [Time.plus, Time.minus]
+  claim is_draft(verdict.job, result, max_age) and result.size <= max_new_loads(verdict.job)
+
+  job = verdict.job
+  var failing = verdict.open_cold_layers(), limits = Limits(job, max_age, job.max_uncovered)
+  for overrun in failing { limits.max_uncovered[overrun.index] += overrun.seconds }
+  lost = failing.remove(failing.find_max_by(overrun => overrun.seconds) else return copy draft)
+  worst = limits.max_uncovered[lost.index]
+
+  var attempts_left = attempts_for(job, draft, effort) / 2
+  if attempts_left < failing.size * least_attempts_per_layer { return copy draft }
+
+  var best = copy draft, current = copy draft, rng = random.new(1)
+  while attempts_left > 0 and not failing.is_empty() {
+    invariant is_draft(job, best, max_age) and is_draft(job, current, max_age)
+
+    attempts_left -= 1
+    chosen = rng.below(failing.size)
+    layer = failing[chosen].index
+    var changed = current
+    is_changed = if rng.below(8) == 0 {
+      redraft_around(job, edit changed, layer, max_load, max_age, edit rng)
+    } else {
+      change(job, edit changed, choose_layer(job, layer, edit rng), max_load, max_age, edit rng)
+    }
+
+    if not is_changed or changed.size > max_new_loads(job) { continue }
+
+    reassign(job, edit changed, max_age)
+    lineup = Lineup(job, changed, max_age)
+    solution = lineup.solve(limits)
+    extra_attempts = Int(solution.passes) / passes_per_attempt
+    attempts_left -= extra_attempts
+    if solution.loads is none or lineup.fits_inside(max_age, worst - 1) { continue }
+    if tighten(lineup, edit limits, layer) {
+      attempts_left -= attempts_per_measure / 2 * (1 + extra_attempts)
+      if limits.max_uncovered[layer] == job.max_uncovered { _ = failing.remove(chosen) }
+      best = changed
+    } else if changed.size < best.size {
+      best = changed
+    }
+
+    if changed.size <= best.size + spare_loads { current = changed }
+  }
+
+  undo_needless_changes(job, draft, best, limits)
+}
+
+// Gives the layer the least limit that it can meet, down to the job's. Returns whether that's less
+// than it had.
+fn tighten(lineup: Lineup, edit limits: Limits, layer: Size) -> Bool {
+  proved require limits.max_age == lineup.max_age
+  proved require layer < limits.max_uncovered.size == lineup.job.layers.size - 1
+  claim never panics except [Time.plus, Time.minus]
+  claim limits.max_age == lineup.max_age and limits.max_uncovered.size == lineup.job.layers.size - 1
+
+  had = limits.max_uncovered[layer]
+  if had <= lineup.job.max_uncovered { return false }
+  if not lineup.fits(limits.for_layers(layer, layer + 1, had - 1)) { return false }
+
+  least = bisect.least(
+    lineup.job.max_uncovered,
+    had - 1,
+    limit => lineup.fits(limits.for_layers(layer, layer + 1, limit)),
+  )
+
+  limits.max_uncovered[layer] = least
+  true
+}
+
+// Drafts a run of layers afresh by any rule, since the one that suited the worst layer may not suit
+// them. The run includes the layer that covers this one.
+fn redraft_around(
+  job: Job,
+  edit trips: List<Trip>,
+  layer: Size,
+  max_load: Volume,
+  max_age: Int,
+  edit rng: Rng,
+) -> Bool {
+  proved require layer + 1 < job.layers.size, can_stay_fresh_up_to(job, max_load, max_age)
+  proved require is_draft(job, trips, max_age), has_no_load_over(trips, max_load)
+  proved require is_consistent(job), trips.size <= max_new_loads(job)
+  claim never panics except [Time.plus, Time.minus]
+  claim is_draft(job, trips, max_age) and has_no_load_over(trips, max_load)
+
+  (kept, _) = layer_range(trips, rng.between(0, layer + 1))
+  last_layer = rng.between(layer + 1, job.layers.size - 1)
+  rules = dispatch.rules(job)
+  rule = rules[rng.below(rules.size)]
+  trips =
+    redrafted(job, trips, trips[..kept], last_layer, rule, max_load, max_age) else return false
+  true
+}
+
+// The rule goes on from `start` until `last_layer` is full, and the layers above keep their trips.
+fn redrafted(
+  job: Job,
+  trips: [Trip],
+  start: [Trip],
+  last_layer: Size,
+  rule: Rule,
+  max_load: Volume,
+  max_age: Int,
+) -> List<Trip>? {
+  proved require last_layer < job.layers.size, can_stay_fresh_up_to(job, max_load, max_age)
+  proved require is_draft(job, trips, max_age), has_no_load_over(trips, max_load)
+  proved require is_start_of_draft(job, start, max_age), has_no_load_over(start, max_load)
+  proved require is_consistent(job), job.sent.size <= max_loads
+  claim never panics except [Time.plus, Time.minus]
+  claim if result is some(all) {
+    is_draft(job, all, max_age) and has_no_load_over(all, max_load)
+  }
+
+  lower = try dispatch.complete(job, start, last_layer, rule, max_load, max_age)
+  (_, rest) = layer_range(trips, last_layer)
+  proof drafts.joined_at_layer(job, lower, trips, max_age, last_layer + 1, rest, job.layers.size)
+  lower + trips[rest..]
 }
 
 // The search also wanders in layers that weren't in trouble. This puts each layer back as it was
@@ -138,12 +284,12 @@ fn layer_range(trips: [Trip], layer: Size) -> (Size, Size) {
 }
 
 // Mostly the layer that's stuck or the one that covers it, but any can tie up their trucks.
-fn choose_layer(job: Job, score: Score, edit rng: Rng) -> Size {
-  proved require score.stuck + 1 < job.layers.size
+fn choose_layer(job: Job, stuck: Size, edit rng: Rng) -> Size {
+  proved require stuck + 1 < job.layers.size
   claim never panics
   claim result < job.layers.size
 
-  if rng.below(4) > 0 { score.stuck + rng.below(2) } else { rng.below(job.layers.size) }
+  if rng.below(4) > 0 { stuck + rng.below(2) } else { rng.below(job.layers.size) }
 }
 
 type Change = move_volume | add_load | change_truck | swap_loads | redraft
@@ -214,19 +360,7 @@ fn change(
       last_layer = min(layer + rng.below(3), job.layers.size - 1)
       rules = dispatch.rules(job).filter(each_rule => each_rule.priority is :largest)
       rule = rules[rng.below(rules.size)]
-      redrafted =
-        dispatch.complete(job, start, last_layer, rule, max_load, max_age) else return false
-      (_, rest) = layer_range(trips, last_layer)
-      proof drafts.joined_at_layer(
-        job,
-        redrafted,
-        trips,
-        max_age,
-        last_layer + 1,
-        rest,
-        job.layers.size,
-      )
-      trips = redrafted + trips[rest..]
+      trips = redrafted(job, trips, start, last_layer, rule, max_load, max_age) else return false
     }
   }
 

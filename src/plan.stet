@@ -135,14 +135,34 @@ fn search(job: Job, max_load: Volume, effort: Int) -> Verdict? {
 
   prove drafted.cold_layers[0].index + 1 < job.layers.size
   reworked = improve.improve(job, draft, max_load, max_age, effort)
-  if reworked == draft { return drafted }
+  var closest = drafted, trips = draft
+  if reworked != draft {
+    // A rework that still fails may have put a sound layer over to gain seconds on a hopeless one.
+    // So the worst overrun decides only if the two differ by a minute or more.
+    improved = schedule(job, reworked, max_age)
+    gain = closest.worst_overrun() - improved.worst_overrun()
+    if gain >= 60 or (gain > -60 and total(improved.cold_layers) < total(closest.cold_layers)) {
+      closest = improved
+      trips = reworked
+    }
+  }
 
-  // A rework that still fails may have put a sound layer over to gain seconds on a hopeless one. So
-  // the worst overrun decides only if the two differ by a minute or more.
-  improved = schedule(job, reworked, max_age)
-  gain = drafted.worst_overrun() - improved.worst_overrun()
-  if gain.abs() >= 60 { return closer(drafted, improved) }
-  if total(improved.cold_layers) < total(drafted.cold_layers) { improved } else { drafted }
+  sparing = improve.spare_other_layers(closest, trips, max_load, max_age, effort)
+  if sparing == trips { return closest }
+
+  spared = schedule(job, sparing, max_age)
+  if spared.worst_overrun() == closest.worst_overrun() and harm(spared) < harm(closest) {
+    spared
+  } else {
+    closest
+  }
+}
+
+// Ranks timetables by their worst overrun, then by how many loads and layers fail, and then by how
+// much they fail in all.
+fn harm(verdict: Verdict) -> (Int, Int, i128) {
+  failures = verdict.stale_loads + verdict.cold_layers
+  (verdict.worst_overrun(), failures.size, total(failures))
 }
 
 fn total(overruns: [Overrun]) -> i128 {
