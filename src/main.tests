@@ -562,3 +562,53 @@ test "with a sheet, the pour's failures go to standard error, whoever's they are
   expect_run(input, failing, "--truck T1")
   expect_run(input, CommandResult { ..failing, stdout: "Truck T2: no loads.\n" }, "--truck T2")
 }
+
+test "a delayed load that's listed last unloads first if it would spoil" with scenarios {
+  input = replan_file("""
+    "layers": [24], "unloading_points": 1, "max_uncovered_minutes": 120,
+    "start": "06:00", "now": "06:50",
+    "trucks": [
+      \{"name": "T0", "capacity": 8}, \{"name": "T1", "capacity": 8}, \{"name": "T2", "capacity": 8}
+    ],
+    "sent": [
+      \{"truck": "T1", "layer": 1, "volume": 8, "batch": "06:24"},
+      \{"truck": "T2", "layer": 1, "volume": 8, "batch": "06:48"},
+      \{"truck": "T0", "layer": 1, "volume": 8, "batch": "06:00", "due": "06:55"}
+    ]
+    """)
+    .replace(`"unloading_per_hour": 40`, `"unloading_per_hour": 20`)
+  stdout = """
+    Workable: 3 loads, and the pour is finished at 08:07:00.
+    The oldest load is 79m old (limit 90m).
+
+    Load  Layer  Truck  Volume  Batch     Leave  Arrive  Point  Unload    Empty     Return    Age
+       1      1  T1       8.00  06:24:00  -      -           1  07:19:00  07:43:00  07:58:00  79m
+       2      1  T2       8.00  06:48:00  -      -           1  07:43:00  08:07:00  08:22:00  79m
+       3      1  T0       8.00  06:00:00  -      -           1  06:55:00  07:19:00  07:34:00  79m
+
+    Layer  Volume  Start     Finish    Covered in
+        1   24.00  06:55:00  08:07:00  (top layer)
+
+    """
+  expect_run(input, CommandResult { stdout })
+}
+
+test "a load doesn't spoil behind a delayed one, and keeps its number on its sheet" with scenarios {
+  input = replan_file("""
+    "layers": [16], "unloading_points": 1, "max_uncovered_minutes": 120,
+    "start": "06:00", "now": "06:30",
+    "trucks": [\{"name": "T0", "capacity": 8}, \{"name": "T1", "capacity": 8}],
+    "sent": [
+      \{"truck": "T0", "layer": 1, "volume": 8, "batch": "06:00", "due": "07:18"},
+      \{"truck": "T1", "layer": 1, "volume": 8, "batch": "06:08"}
+    ]
+    """)
+  stdout = """
+    Truck T1: 1 load.
+
+    Load  Layer  Volume  Batch     Leave  Arrive  Point  Unload    Empty     Return    Empty by
+       2      1    8.00  06:08:00  -      -           1  06:36:00  06:48:00  07:03:00  07:38:00
+
+    """
+  expect_run(input, CommandResult { stdout }, "--truck T1")
+}
