@@ -2,8 +2,8 @@ import random
 import ./job { Placing, Sent }
 import ./model { model_can_split, model_is_settled, model_times }
 import ./samples {
-  fleet, minutes, real_job, real_placed, on_its_way, out_of_service, placed, random_job,
-  random_job_with_minimum, random_replan, small_job,
+  fleet, random_delays, minutes, real_job, real_placed, on_its_way, out_of_service, placed,
+  random_job, random_job_with_minimum, random_replan, small_job,
 }
 import ./verdict { uncovered_times }
 
@@ -456,4 +456,18 @@ test "no layer fails that a replan could save once the lost one is settled" {
   if plan(placed_up_to(verdict, 1), effort: 10_000_000).can_go_on() {
     expect verdict.cold_layers.map(overrun => overrun.index) == [0]
   }
+}
+
+fn arrival_of(job: Job, sent: Sent) -> Int {
+  :on_its_way(due) = sent.progress else return 0
+  max(sent.batch + job.batching_time(sent.volume) + job.to_site, due)
+}
+
+test "no listing does worse than oldest first, or by arrival" (seed: u64) {
+  job = each(random_replan(seed), random_delays(seed))
+  oldest_first = job.sent.sorted_by(sent => (sent.layer, sent.batch))
+  by_arrival = job.sent.sorted_by(sent => (sent.layer, arrival_of(job, sent)))
+  worst = quick_plan(job).worst_overrun()
+  expect worst <= quick_plan(Job { ..job, sent: oldest_first }).worst_overrun()
+  expect worst <= quick_plan(Job { ..job, sent: by_arrival }).worst_overrun()
 }

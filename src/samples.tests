@@ -193,3 +193,25 @@ pub fn random_replan(seed: u64) -> Job {
   job.now += rng.between(0, 20)
   job
 }
+
+// A replan of real size with several loads on their way, of which some are delayed. They're listed
+// in any order within a layer, and their times often tie.
+pub fn random_delays(seed: u64) -> Job {
+  var rng = random.new(seed)
+  count = rng.between(2, 5)
+  layers = [8 * rng.between(2, 8)] + List.filled_by(rng.below(3), _ => rng.between(8, 24))
+  capacities = List.filled(count + rng.between(1, 4), 8)
+  var job =
+    real_job(layers, capacities, 10 * rng.between(2, 4), rng.between(1, 3), rng.between(60, 200))
+  job.max_age = minutes(rng.between(80, 130))
+  job.now = minutes(40)
+  for truck in 0..=count {
+    layer = job.lacking().find_where(volume => volume > 0) else break
+    batch = minutes(10 * rng.below(5))
+    due = if rng.below(2) == 0 { batch } else { minutes(10 * rng.between(5, 10)) }
+    sent = Sent { ..on_its_way(layer, truck, batch, due), volume: min(job.lacking()[layer], 800) }
+    job.sent.push(if truck == 0 { real_placed(0, 8, 0, 28, 45) } else { sent })
+  }
+
+  job
+}
