@@ -9,7 +9,8 @@
 1. Every load is fully discharged within the age limit, counting its time in line.
 2. Every layer but the top one is covered in time, from its first concrete until the layer above
    is finished.
-3. No truck or unloading point handles two loads at once, and no new load shares the plant.
+3. No truck or unloading point handles two loads at once, in whatever order they unload, and no new
+   load shares the plant.
 4. Every layer gets exactly its volume, from the bottom up, and no truck is overfilled.
 5. Nothing that's planned is faster than the rates and travel times that I gave. My record may be.
 6. A pour is never called workable if any load or layer, past or planned, breaks a limit. I'm told
@@ -56,10 +57,14 @@
   as other times. The worst overrun stays as it is, even if a larger one would save another layer.
   That work is limited to some seconds, so where hundreds of layers fail, or the pour has many
   thousands of loads, some may miss by more than they have to.
-- If full loads and sent ones can meet the age limit, and no settled layer fails, raising the cover
-  limit by the worst reported overrun makes the pour workable, and a minute less doesn't.
+- If full loads can meet the age limit, and no load or settled layer fails, raising the cover limit
+  by the worst reported overrun makes the pour workable, and a minute less doesn't.
 - A load on its way holds the plant for its usual batching time, and arrives at the usual time or at
-  `due`, whichever is later. At each point, such loads unload as listed, ahead of new ones.
+  `due`, whichever is later. At each point, such loads unload ahead of new ones.
+- Loads on their way unload as listed unless that has an overrun. They may then go oldest first or by
+  arrival within their layer, and the worst overrun is no larger than with either listing. Of two
+  schedules with the same worst overrun, the one with fewer failures is closer, and then the one
+  with less overrun in all.
 - A load on its way that can't be fresh is still poured in the closest schedule. The age that other
   loads may reach rises toward its age only as far as that lessens the worst overrun.
 - A sent load's Return is its Empty plus the drive back, even if its truck was back sooner.

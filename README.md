@@ -72,8 +72,8 @@ Each sent load has `truck` (its exact name), `layer` (from 1), `volume` and `bat
 - A *placed* load has begun to unload. It also has `unload`, `empty` (which may be an estimate,
   after `now`) and `point` (1 by default).
 - Any other is *on its way*, and may have `due`, its earliest arrival. Its point and unloading time
-  are planned. These loads take their turns as listed, ahead of new ones, so **within a layer, list
-  a delayed load last**.
+  are planned. These loads take their turns as listed. If that breaks a limit, they're also tried
+  oldest first and by arrival, within their layer. They're always numbered and printed as listed.
 
 The record is taken as fact, even if it's faster than your rates or under `min_load`. New loads
 bring what each layer lacks, and the refusals over `min_load` go by that and by the trucks in

@@ -4,7 +4,7 @@ part proofs/drafts
 import ./board { Trip, least_age, useful_points }
 import ./job { Job, Sent, Volume, is_vacated, sent_volume }
 import ./record { is_consistent }
-import ./timetable { Load, is_as_recorded, is_bottom_up, is_one_at_a_time, is_sound }
+import ./timetable { Load, is_as_recorded, is_bottom_up, is_clear_of, is_sound }
 
 // A trip for each sent load, and then a draft of the rest.
 pub spec fn is_lineup(job: Job, trips: [Trip], max_age: Int) -> Bool {
@@ -107,8 +107,15 @@ pub spec fn is_timing_of(job: Job, trips: [Trip], loads: [Load]) -> Bool {
   loads.size == trips.size
     and (every at in 0..loads.size { is_run_of(job, trips[at], loads[at]) })
     and (every at, load in loads { is_as_recorded(job, at, load) })
-    and is_one_at_a_time(loads)
+    and is_in_turn(loads)
     and is_bottom_up(loads)
+}
+
+// No load passes one that's listed before it.
+pub spec fn is_in_turn(loads: [Load]) -> Bool {
+  every later in 0..loads.size {
+    every earlier in 0..later { is_clear_of(loads[earlier], loads[later]) }
+  }
 }
 
 pub spec fn is_run_of(job: Job, trip: Trip, load: Load) -> Bool {

@@ -1,6 +1,22 @@
 // What it means for a timetable to stay as far inside both limits as it can. Only claims use this.
+import ./drafts { has_no_delay }
 import ./job { Job, is_settled }
-import ./timetable { Load, is_sound }
+import ./timetable { Load, is_sound, unloads_before }
+import ./timing { waits_only_for_plant }
+import ./verdict { Verdict }
+
+// No stage of a trip takes longer than the job says, a truck stands in line only where the plant
+// has to work ahead, and no other times for the same loads would stay further inside the limits.
+pub spec fn is_well_timed(verdict: Verdict) -> Bool {
+  (every load in verdict.loads { has_no_delay(verdict.job, load) })
+    and waits_only_for_plant(verdict.loads)
+    and has_widest_margin(verdict.job, verdict.loads)
+    and if is_inside(verdict.job, verdict.loads, verdict.job.max_age, verdict.job.max_uncovered) {
+      has_no_free_gain(verdict.job, verdict.loads)
+    } else {
+      true
+    }
+}
 
 // No load gets older than `age`, and no layer lies uncovered for longer than `uncovered`, unless
 // it's settled.
@@ -29,13 +45,20 @@ pub spec fn has_open_layer(job: Job) -> Bool {
   any layer in 0..job.layers.size - 1 { not is_settled(job, layer) }
 }
 
-// The same loads could be batched in the same order, and driven and poured, at the other's times.
+// The same loads could be batched and unloaded in the same order at the other's times.
 pub spec fn is_retiming(job: Job, loads: [Load], other: [Load]) -> Bool {
   is_sound(job, other) and other.size == loads.size and every at, load in loads {
     other[at].layer == load.layer
       and other[at].volume == load.volume
       and other[at].truck == load.truck
       and other[at].point == load.point
+      and every next_at, next in loads {
+        if load.status is :on_its_way
+            and next.status is :on_its_way
+            and unloads_before(load, next) {
+          unloads_before(other[at], other[next_at])
+        }
+      }
   }
 }
 

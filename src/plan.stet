@@ -4,23 +4,19 @@ part proofs/plan
 import ./bisect
 import ./board { Time, Trip, least_age }
 import ./dispatch { fills_trucks, fullest_rule, is_huge, max_loads, max_new_loads }
-import ./drafts {
-  has_no_delay, has_no_load_over, is_draft, is_lineup, is_timing_of, smaller_loads_stay_fresh,
-}
+import ./drafts { has_no_load_over, is_draft, is_lineup, is_timing_of, smaller_loads_stay_fresh }
 import ./harms { books_nothing_twice, loads_only_ready_trucks, plans_nothing_past, repeats_record }
 import ./improve
 import ./job { Job, Volume, is_settled }
 import ./margins {
   are_all_placed, has_no_free_gain, has_open_layer, has_widest_margin, is_inside, is_retiming,
-  is_tight_at,
+  is_tight_at, is_well_timed,
 }
 import ./record { is_consistent }
 import ./refusal { Refusal, first_misfit, is_first_misfit, suits_min_load }
+import ./relisting
 import ./timetable { Load, volume_in }
-import ./timing {
-  Limits, Lineup, are_kept_fresh, arrive_within, can_meet, can_stay_inside, meets,
-  waits_only_for_plant,
-}
+import ./timing { Limits, Lineup, are_kept_fresh, arrive_within, can_meet, can_stay_inside, meets }
 import ./verdict { Overrun, Verdict }
 
 // The largest load, at the slowest rates and on the longest road, doesn't get this old.
@@ -65,6 +61,41 @@ pub fn plan(job: Job, effort: Int = improve.default_effort) -> Verdict uses noth
   if first_misfit(job) is some(misfit) { fail misfit }
   if job.sent.size > max_loads { fail Refusal.too_many_loads }
 
+  in_best_order(job, effort) else fail Refusal.too_many_loads
+}
+
+// What every stage of the search says of its answer.
+spec fn is_answer(job: Job, verdict: Verdict) -> Bool {
+  verdict.job == job and is_well_timed(verdict) and verdict.loads.size <= max_loads
+}
+
+spec fn can_be_planned(job: Job) -> Bool {
+  is_consistent(job) and suits_min_load(job) and job.sent.size <= max_loads
+}
+
+// The loads on their way unload as they're listed, unless another order does less harm.
+fn in_best_order(job: Job, effort: Int) -> Verdict? {
+  proved require can_be_planned(job)
+  claim never panics except [Time.plus, Time.minus]
+  claim if result is some(found) { is_answer(job, found) } else { is_huge(job) }
+
+  var best = try in_best_sizes(job, effort)
+  if best.can_go_on() { return best }
+  for order in relisting.other_orders(job) {
+    found = in_best_sizes(relisting.relisted(job, order), effort) else continue
+    if harm(found) < harm(best) { best = relisting.as_listed(job, order, found) }
+    if best.can_go_on() { break }
+  }
+
+  best
+}
+
+// Returns none if there would be too many loads.
+fn in_best_sizes(job: Job, effort: Int) -> Verdict? {
+  proved require can_be_planned(job)
+  claim never panics except [Time.plus, Time.minus]
+  claim if result is some(found) { is_answer(job, found) } else { is_huge(job) }
+
   fullest = dispatch.fullest_load(job) else return schedule(job, [], job.max_age)
   fresh_load = dispatch.largest_fresh_load(job).map(volume => min(volume, fullest))
   fresh = if fresh_load is some(volume) { search(job, volume, effort) } else { none }
@@ -72,21 +103,8 @@ pub fn plan(job: Job, effort: Int = improve.default_effort) -> Verdict uses noth
 
   // The age limit has cut the loads down, so it may be the real trouble. Full loads that are five
   // minutes too old tell the dispatcher more than tiny ones that leave a layer open for hours.
-  full = search(job, fullest, effort) else fail Refusal.too_many_loads
+  full = try search(job, fullest, effort)
   if fresh is some(found) { closer(found, full) } else { full }
-}
-
-// No stage of a trip takes longer than the job says, a truck stands in line only where the plant
-// has to work ahead, and no other times for the same loads would stay further inside the limits.
-spec fn is_well_timed(verdict: Verdict) -> Bool {
-  (every load in verdict.loads { has_no_delay(verdict.job, load) })
-    and waits_only_for_plant(verdict.loads)
-    and has_widest_margin(verdict.job, verdict.loads)
-    and if is_inside(verdict.job, verdict.loads, verdict.job.max_age, verdict.job.max_uncovered) {
-      has_no_free_gain(verdict.job, verdict.loads)
-    } else {
-      true
-    }
 }
 
 // The one that misses by less, or the first if they tie.
@@ -105,8 +123,7 @@ fn closer(take first: Verdict, take second: Verdict) -> Verdict {
 fn search(job: Job, max_load: Volume, effort: Int) -> Verdict? {
   proved require is_consistent(job), job.sent.size <= max_loads
   claim never panics except [Time.plus, Time.minus]
-  claim if result is some(found) { found.job == job and is_well_timed(found) }
-  claim if result is some(found) { found.loads.size <= max_loads }
+  claim if result is some(found) { is_answer(job, found) }
   claim if result is none and fills_trucks(job, fullest_rule, max_load) { is_huge(job) }
 
   max_age = max(job.max_age, least_age(job, max_load))

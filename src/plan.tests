@@ -87,14 +87,19 @@ test "raising the cover limit by the reported overrun makes the job workable" (s
 
 // Whether the plain solver can time the same loads, in the same order, within these limits.
 fn can_be_timed(verdict: Verdict, max_age: Int, max_uncovered: Int) -> Bool {
-  trips = verdict.loads.map(load => Trip {
+  // It unloads the sent loads as they're listed, so they're listed as the timetable unloads them.
+  listed = verdict.job.sent
+  order = List.filled_by(listed.size, at => at).sorted_by(at => verdict.loads[at].unload_start)
+  loads = order.map(at => verdict.loads[at]) + verdict.loads[listed.size..]
+  trips = loads.map(load => Trip {
     layer: load.layer,
     volume: load.volume,
     truck: load.truck,
     point: load.point,
   })
 
-  model_times(verdict.job, trips, max_age, max_uncovered) is not none
+  job = Job { ..verdict.job, sent: order.map(at => listed[at]) }
+  model_times(job, trips, max_age, max_uncovered) is not none
 }
 
 fn expect_most_margin(verdict: Verdict) {

@@ -1,5 +1,6 @@
 // A timetable's loads, and the check that they could really be driven and poured. The search may
 // propose anything, since this check is proved against the rules as the spec functions state them.
+import ./bookings { Booking, Bookings }
 import ./job { Job, Volume, is_vacated }
 
 // A load is either new in this timetable, or one that the job records as sent.
@@ -70,11 +71,21 @@ pub spec fn is_possible(job: Job, load: Load) -> Bool {
 }
 
 // The plant, each truck and each point finish with one load before they're planned to begin
-// another.
+// another. Only a load on its way may pass one that's listed before it.
 pub spec fn is_one_at_a_time(loads: [Load]) -> Bool {
   every later in 0..loads.size {
-    every earlier in 0..later { is_clear_of(loads[earlier], loads[later]) }
+    every earlier in 0..later {
+      is_clear_of(loads[earlier], loads[later]) or passes(loads[later], loads[earlier])
+    }
   }
+}
+
+spec fn passes(later: Load, earlier: Load) -> Bool {
+  later.status is :on_its_way and earlier.status is :on_its_way and unloads_before(later, earlier)
+}
+
+pub spec fn unloads_before(first: Load, second: Load) -> Bool {
+  first.point == second.point and first.unload_end <= second.unload_start
 }
 
 pub spec fn is_clear_of(earlier: Load, later: Load) -> Bool {
@@ -191,10 +202,10 @@ fn check_trip(job: Job, vacated_at: [Int], load: Load) -> Bool {
 }
 
 fn check_turns(job: Job, loads: [Load]) -> Bool {
-  proved require every load in loads { is_possible(job, load) }
+  proved require keeps_record(job, loads), every load in loads { is_possible(job, load) }
   claim result == is_one_at_a_time(loads)
 
-  var plant_free = 0
+  var plant_free = 0, on_their_way = Bookings()
   var truck_free = List.filled(job.trucks.size, 0), point_free = List.filled(job.points, 0)
   for at, load in loads {
     invariant every done in loads[..at] {
@@ -208,8 +219,9 @@ fn check_turns(job: Job, loads: [Load]) -> Bool {
     invariant if is_one_at_a_time(loads) {
       every later in at..loads.size {
         next = loads[later]
-        (next.status is not :new or max(plant_free, truck_free[next.truck]) <= next.batch_start)
-          and (next.status is :placed or point_free[next.point] <= next.unload_start)
+        next.status is not :new
+          or (max(plant_free, truck_free[next.truck]) <= next.batch_start
+            and point_free[next.point] <= next.unload_start)
       }
     }
 
@@ -220,11 +232,21 @@ fn check_turns(job: Job, loads: [Load]) -> Bool {
     plant_free = max(plant_free, load.batch_end)
     truck_free[load.truck] = max(truck_free[load.truck], load.back)
     if load.status is :placed { continue }
-    if load.unload_start < point_free[load.point] { return false }
+    is_point_free = if load.status is :new {
+      load.unload_start >= point_free[load.point]
+    } else {
+      on_their_way.book(turn_at_point(load))
+    }
+
+    if not is_point_free { return false }
     point_free[load.point] = max(point_free[load.point], load.unload_end)
   }
 
   true
+}
+
+fn turn_at_point(load: Load) -> Booking {
+  Booking { owner: load.point, start: load.unload_start, end: load.unload_end }
 }
 
 fn check_layer_order(loads: [Load]) -> Bool {

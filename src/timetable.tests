@@ -1,6 +1,6 @@
 import ./samples {
-  fleet, full_load, out_of_service, placed, replanned_timetable, small_job, small_replan,
-  small_timetable,
+  fleet, full_load, on_its_way, out_of_service, placed, replanned_timetable, small_job,
+  small_replan, small_timetable,
 }
 
 test "a timetable with no second to spare passes" {
@@ -97,4 +97,19 @@ test "a load on its way waits for now, and for a placed load that's listed after
   job.sent[1] = placed(0, 1, 0, 20, time)
   loads[1] = Load { ..loads[1], unload_end: time, back: time + 15 }
   expect passes_check(job, loads) == (time == 55)
+}
+
+test "loads on their way take a point in either order, but not together" {
+  job = Job { ..small_job(), layers: [20], sent: [on_its_way(0, 0, 0), on_its_way(0, 1, 0)] }
+  start = each(40, 41, 79, 80)
+  loads = [full_load(0, 0, 0, 60), full_load(0, 1, 0, start)]
+  expect passes_check(job, loads.map(load => Load { ..load, status: :on_its_way }))
+    == (start is 40 | 80)
+}
+
+test "a new load doesn't pass one that's on its way" {
+  job = Job { ..small_job(), layers: [20], sent: [on_its_way(0, 0, 0)] }
+  delayed = Load { ..full_load(0, 0, 0, 100), status: :on_its_way }
+  expect passes_check(job, [delayed, full_load(0, 1, 10, 120)])
+  expect not passes_check(job, [delayed, full_load(0, 1, 10, 50)])
 }
