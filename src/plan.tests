@@ -2,8 +2,8 @@ import random
 import ./job { Placing, Sent }
 import ./model { model_can_split, model_is_settled, model_times }
 import ./samples {
-  fleet, random_delays, minutes, real_job, real_placed, on_its_way, out_of_service, placed,
-  random_job, random_job_with_minimum, random_replan, small_job,
+  fleet, random_delays, minutes, real_job, real_on_its_way, real_placed, on_its_way, out_of_service,
+  placed, random_job, random_job_with_minimum, random_replan, small_job,
 }
 import ./verdict { uncovered_times }
 
@@ -475,4 +475,21 @@ test "no listing does worse than oldest first, or by arrival" (seed: u64) {
   worst = quick_plan(job).worst_overrun()
   expect worst <= quick_plan(Job { ..job, sent: oldest_first }).worst_overrun()
   expect worst <= quick_plan(Job { ..job, sent: by_arrival }).worst_overrun()
+}
+
+test "two delayed loads share a point, so that new loads can use the other" {
+  job = Job {
+    ..real_job([64, 16], List.filled(8, 8), 20, points: 2, uncovered_minutes: 155),
+    max_age: minutes(120),
+    now: minutes(30),
+    sent: [
+      real_placed(0, 8, 0, 28, 52),
+      real_on_its_way(1, 8, 8, 80),
+      real_on_its_way(2, 8, 24, 104),
+    ],
+  }
+
+  verdict = quick_plan(job)
+  expect verdict.is_workable() and verdict.loads[1].point == verdict.loads[2].point
+  expect uncovered_times(verdict.spans) == [minutes(152)]
 }

@@ -51,6 +51,10 @@ pub fn real_placed(truck: Size, volume: Int, batch: Int, unload: Int, empty: Int
   Sent { ..placed(0, truck, minutes(batch), minutes(unload), minutes(empty)), volume: volume * 100 }
 }
 
+pub fn real_on_its_way(truck: Size, volume: Int, batch: Int, due: Int) -> Sent {
+  Sent { ..on_its_way(0, truck, minutes(batch), minutes(due)), volume: volume * 100 }
+}
+
 pub fn out_of_service(take job: Job, trucks: [Int]) -> Job {
   for truck in trucks { job.trucks[truck].is_in_service = false }
   job
