@@ -493,3 +493,57 @@ test "two delayed loads share a point, so that new loads can use the other" {
   expect verdict.is_workable() and verdict.loads[1].point == verdict.loads[2].point
   expect uncovered_times(verdict.spans) == [minutes(152)]
 }
+
+// Goes on from the sent loads' trips with full loads, each by the truck and to the point that the
+// plain solver can unload it soonest at. Returns how long the bottom layer lies uncovered, or none
+// if a load goes stale.
+fn plain_cover(job: Job, sent: [Trip]) -> Int? {
+  var trips = copy sent
+  for layer, lacking in job.lacking() {
+    for _ in 0..lacking / 800 {
+      var choices = List<(Int, Size, Size)>()
+      for truck in 0..job.trucks.size {
+        for point in 0..job.points {
+          longer = trips + [Trip { layer, volume: 800, truck, point }]
+          times = try model_times(job, longer, job.max_age, minutes(1000))
+          choices.push((times[times.size - 1], truck, point))
+        }
+      }
+
+      (_, truck, point) = try choices.min()
+      trips.push(Trip { layer, volume: 800, truck, point })
+    }
+  }
+
+  times = try model_times(job, trips, job.max_age, minutes(1000))
+  (try times.max()) + job.unloading_time(800) - times[1]
+}
+
+test "no points for the delayed loads would let a plain dispatcher do much better" {
+  set_time_limit(120s)
+  var rng = random.new(u64(each(0..30)))
+  var job = Job {
+    ..real_job([8 * rng.between(6, 8), 16], List.filled(7, 8), 20, rng.between(2, 3), 0),
+    max_age: minutes(140),
+    now: minutes(30),
+    sent: [real_placed(0, 8, 0, 28, 52)],
+  }
+
+  for truck in 1..=rng.between(1, 3) {
+    job.sent.push(real_on_its_way(truck, 8, 8 * truck, rng.between(40, 110)))
+  }
+
+  found = quick_plan(job).worst_overrun()
+
+  // Each number's digits are a point for each sent load. The first one's has to be 0.
+  for number in 0..job.points.pow(job.sent.size) by job.points {
+    trips = List.filled_by(job.sent.size, at => Trip {
+      layer: 0,
+      volume: 800,
+      truck: at,
+      point: number / job.points.pow(at) % job.points,
+    })
+
+    if plain_cover(job, trips) is some(cover) { expect found <= cover + minutes(3) }
+  }
+}
