@@ -61,6 +61,8 @@
   by the worst reported overrun makes the pour workable, and a minute less doesn't.
 - A load on its way holds the plant for its usual batching time, and arrives at the usual time or at
   `due`, whichever is later. At each point, such loads unload ahead of new ones.
+- A load on its way takes the first free point. If that has an overrun and a load is delayed, they
+  may share points, and stand in line for that while they stay fresh, to leave others to new loads.
 - Loads on their way unload as listed unless that has an overrun. They may then go oldest first or by
   arrival within their layer, and the worst overrun is no larger than with either listing. Of two
   schedules with the same worst overrun, the one with fewer failures is closer, and then the one

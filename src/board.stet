@@ -1,7 +1,7 @@
 // The dispatcher's board: when the plant, each truck and each point will next be free, as loads
 // are sent out one after another.
 import ./drafts { has_no_delay, is_allowed, is_run_of, is_trip_of }
-import ./job { Job, Volume, is_vacated }
+import ./job { Instant, Job, Sent, Volume, is_vacated }
 import ./record { is_consistent, is_right_alone }
 import ./timetable { Load, is_as_recorded, is_clear_of, is_laid_after }
 
@@ -115,8 +115,7 @@ pub fn Board.new(job: Job, max_age: Int) -> Board {
   }
 }
 
-// The board once the job's sent loads are on it, and their trips. Each load on its way is given the
-// first free point.
+// The board once the job's sent loads are on it, and their trips.
 pub fn resume(job: Job, max_age: Int) -> (Board, List<Trip>) {
   proved require is_consistent(job)
   claim never panics except [Time.plus]
@@ -130,7 +129,11 @@ pub fn resume(job: Job, max_age: Int) -> (Board, List<Trip>) {
   for at, sent in job.sent {
     invariant board.is_for(job) and board.max_age == max_age and trips.size == at
 
-    point = if sent.progress is :placed(placed) { placed.point } else { board.first_free_point() }
+    point = match sent.progress {
+      :placed(placed) => placed.point
+      :on_its_way(due) => board.point_for(job, sent, due)
+    }
+
     trip = Trip { layer: sent.layer, volume: sent.volume, truck: sent.truck, point }
     _ = board.receive(job, at, trip)
     trips.push(trip)
@@ -150,6 +153,25 @@ pub fn Board.first_free_point(self) -> Size {
   claim never panics
 
   @point_free.find_min_by(free => free.at) else panic("a job has a point")
+}
+
+// New loads never pass one that's on its way, so a delayed load holds up its point until it comes.
+// That wastes least at the point that's free last, among those that it can wait for and stay fresh.
+fn Board.point_for(self, job: Job, sent: Sent, due: Instant) -> Size {
+  claim never panics
+  claim result < @point_free.size
+
+  var best = @first_free_point()
+  patience = job.patience else return best
+  unloading = job.unloading_time(sent.volume)
+  ready = max(max(job.usual_arrival(sent), due), job.now)
+  fresh_until = max(ready, sent.batch + job.max_age - unloading)
+  latest = min(ready + unloading * patience / 4, fresh_until)
+  for point, free in @point_free {
+    if @point_free[best].at < free.at <= latest { best = point }
+  }
+
+  best
 }
 
 // The latest that a truck can be back to batch this volume without leaving the site idle.

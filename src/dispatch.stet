@@ -5,7 +5,7 @@ import ./drafts {
   can_follow, can_stay_fresh_up_to, has_no_load_over, is_allowed, is_draft, is_draft_of_layers,
   is_in_layer_order, is_start_of_draft, volume_for,
 }
-import ./job { Job, PointCount, Remainder, Volume }
+import ./job { Job, Patience, PointCount, Remainder, Volume }
 import ./record { is_consistent }
 import ./refusal { suits_min_load }
 import ./split { LoadRange, most_loads }
@@ -52,6 +52,28 @@ pub fn rules(job: Job) -> List<Rule> {
   }
 
   basic_rules + basic_rules.map(rule => Rule { ..rule, finishers: :small })
+}
+
+const patiences: List<Patience> = [0, 1, 2, 4, 8, 16]
+
+// The patiences that are worth trying for this job. Each gives the loads on their way other points.
+pub fn useful_patiences(job: Job) -> List<Patience> {
+  proved require is_consistent(job)
+  claim never panics except [Time.plus]
+
+  var useful = List<Patience>()
+  if job.points == 1 or not job.has_delayed_load() { return useful }
+
+  var tried: List<List<Trip>> = [resume(job, job.max_age).1], patient = copy job
+  for patience in patiences {
+    patient.patience = patience
+    trips = resume(patient, job.max_age).1
+    if tried.has(trips) { continue }
+    tried.push(trips)
+    useful.push(patience)
+  }
+
+  useful
 }
 
 // The largest load that the trucks and the layers allow. It's 0 if nothing is lacking.

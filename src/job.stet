@@ -58,7 +58,12 @@ pub data Job {
   start: Seconds = 0,    // Since midnight. Every other time is counted from here.
   now: Elapsed = 0,      // No batching or unloading is planned to begin before this.
   sent: List<Sent> = [],
+  patience: Patience? = none,  // The search sets this. The file never does.
 }
+
+// How long a load on its way may stand in line so that another point stays free for new loads, in
+// quarters of its own unloading time. With none, it takes the first free point.
+pub type Patience = u8
 
 pub fn Job.has_truck(self, name: Str) -> Bool { @trucks.any(truck => truck.name == name) }
 
@@ -145,6 +150,15 @@ fn seconds_to_move(volume: Volume, rate: Rate) -> Int {
 pub fn Job.batching_time(self, volume: Volume) -> Int { seconds_to_move(volume, @batching_rate) }
 
 pub fn Job.unloading_time(self, volume: Volume) -> Int { seconds_to_move(volume, @unloading_rate) }
+
+// When a sent load arrives if it isn't delayed.
+pub fn Job.usual_arrival(self, sent: Sent) -> Int {
+  sent.batch + @batching_time(sent.volume) + @to_site
+}
+
+pub fn Job.has_delayed_load(self) -> Bool {
+  @sent.any(sent => sent.progress is :on_its_way(due) and due > @usual_arrival(sent))
+}
 
 test seconds_to_move {
   800, 6000      => 480

@@ -79,11 +79,32 @@ fn in_best_order(job: Job, effort: Int) -> Verdict? {
   claim never panics except [Time.plus, Time.minus]
   claim if result is some(found) { is_answer(job, found) } else { is_huge(job) }
 
-  var best = try in_best_sizes(job, effort)
+  var best = try at_best_points(job, effort)
   if best.can_go_on() { return best }
   for order in relisting.other_orders(job) {
-    found = in_best_sizes(relisting.relisted(job, order), effort) else continue
+    found = at_best_points(relisting.relisted(job, order), effort) else continue
     if harm(found) < harm(best) { best = relisting.as_listed(job, order, found) }
+    if best.can_go_on() { break }
+  }
+
+  best
+}
+
+// Each load on its way takes the first free point, unless sharing points does less harm.
+fn at_best_points(job: Job, effort: Int) -> Verdict? {
+  proved require can_be_planned(job)
+  claim never panics except [Time.plus, Time.minus]
+  claim if result is some(found) { is_answer(job, found) } else { is_huge(job) }
+
+  var best = try in_best_sizes(job, effort)
+  if best.can_go_on() { return best }
+
+  // There may be several to try, so each gets a short search.
+  var patient = copy job
+  for patience in dispatch.useful_patiences(job) {
+    patient.patience = patience
+    found = in_best_sizes(patient, effort / 16) else continue
+    if harm(found) < harm(best) { best = Verdict(job, found.loads) }
     if best.can_go_on() { break }
   }
 

@@ -23,7 +23,7 @@ type Priority = oldest | first_to_arrive | oldest_then_arrival | first_to_arrive
 
 fn rank(job: Job, sent: Sent, priority: Priority) -> (Int, Int, Int) {
   :on_its_way(due) = sent.progress else return (sent.layer, 0, 0)
-  arrival = max(sent.batch + job.batching_time(sent.volume) + job.to_site, due)
+  arrival = max(job.usual_arrival(sent), due)
   match priority {
     :oldest => (sent.layer, sent.batch, 0)
     :first_to_arrive => (sent.layer, arrival, 0)
