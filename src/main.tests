@@ -612,3 +612,128 @@ test "a load doesn't spoil behind a delayed one, and keeps its number on its she
     """
   expect_run(input, CommandResult { stdout }, "--truck T1")
 }
+
+const spare_truck: Str = `{"name": "Spare", "capacity": 10, "available_from": "14:00"}`
+
+// A pour with trucks of 6 that are available from that time, and then the spare one.
+fn spare_file(layers: Str, count: Size, available_from: Str, min_load: Int) -> Text {
+  trucks = List.filled_by(
+    count,
+    at => "\{\"name\": \"T{at}\", \"capacity\": 6, \"available_from\": \"{available_from}\"}",
+  )
+
+  replan_file("""
+    "layers": [{layers}], "max_uncovered_minutes": 120, "start": "06:00", "min_load": {min_load},
+    "trucks": [{trucks.join(", ")}, {spare_truck}]
+    """)
+}
+
+test "a spare truck doesn't hold up a pour that doesn't need it" with scenarios {
+  stdout = """
+    Workable: 3 loads, and the pour is finished at 06:44:30.
+    The oldest load is 32m30s old (limit 90m).
+
+    Load  Layer  Truck  Volume  Batch     Leave     Arrive    Point  Unload    Empty     Return    Age
+       1      1  T0       5.00  06:00:00  06:05:00  06:25:00      1  06:25:00  06:32:30  06:47:30  32m30s
+       2      1  T1       4.00  06:08:30  06:12:30  06:32:30      1  06:32:30  06:38:30  06:53:30  30m
+       3      1  T2       4.00  06:14:30  06:18:30  06:38:30      1  06:38:30  06:44:30  06:59:30  30m
+
+    Layer  Volume  Start     Finish    Covered in
+        1   13.00  06:25:00  06:44:30  (top layer)
+
+    """
+  expect_run(spare_file("13", 4, "06:00", min_load: 4), CommandResult { stdout })
+}
+
+test "a pour waits for its first trucks, but not for a spare one" with scenarios {
+  stdout = """
+    Workable: 5 loads, and the pour is finished at 07:52:30.
+    The oldest load is 35m old (limit 90m).
+    The slowest layer is covered in 57m30s (limit 120m).
+
+    Load  Layer  Truck  Volume  Batch     Leave     Arrive    Point  Unload    Empty     Return    Age
+       1      1  T0       5.00  06:30:00  06:35:00  06:55:00      1  06:55:00  07:02:30  07:17:30  32m30s
+       2      1  T1       4.00  06:38:30  06:42:30  07:02:30      1  07:02:30  07:08:30  07:23:30  30m
+       3      1  T2       4.00  06:44:30  06:48:30  07:08:30      1  07:08:30  07:14:30  07:29:30  30m
+       4      2  T3       6.00  06:48:30  06:54:30  07:14:30      1  07:14:30  07:23:30  07:38:30  35m
+       5      2  T0       6.00  07:17:30  07:23:30  07:43:30      1  07:43:30  07:52:30  08:07:30  35m
+
+    Layer  Volume  Start     Finish    Covered in
+        1   13.00  06:55:00  07:14:30  57m30s
+        2   12.00  07:14:30  07:52:30  (top layer)
+
+    """
+  expect_run(spare_file("13, 12", 4, "06:30", min_load: 4), CommandResult { stdout })
+}
+
+test "a pour waits for a spare truck if no other can carry its load" with scenarios {
+  stdout = """
+    Workable: 1 load, and the pour is finished at 14:37:30.
+    The oldest load is 37m30s old (limit 90m).
+
+    Load  Layer  Truck  Volume  Batch     Leave     Arrive    Point  Unload    Empty     Return    Age
+       1      1  Spare    7.00  14:00:00  14:07:00  14:27:00      1  14:27:00  14:37:30  14:52:30  37m30s
+
+    Layer  Volume  Start     Finish    Covered in
+        1    7.00  14:27:00  14:37:30  (top layer)
+
+    """
+  expect_run(spare_file("7", 1, "06:00", min_load: 5), CommandResult { stdout })
+}
+
+test "tomorrow's truck doesn't make a replan fail" with scenarios {
+  input = """
+    \{
+      "layers": [22, 45, 21], "min_load": 5, "start": "06:00", "now": "08:25",
+      "batching_per_hour": 90, "unloading_per_hour": 30, "unloading_points": 3,
+      "minutes_to_site": 35, "minutes_to_plant": 21,
+      "max_load_age_minutes": 90, "max_uncovered_minutes": 255,
+      "trucks": [
+        \{"name": "T0", "capacity": 6},
+        \{"name": "T1", "capacity": 8},
+        \{"name": "T2", "capacity": 6},
+        \{"name": "Spare", "capacity": 12, "available_from": "06:00+1d"}
+      ],
+      "sent": [
+        \{"truck": "T1", "layer": 1, "volume": 8, "batch": "06:00",
+          "unload": "06:40", "empty": "06:56", "point": 1},
+        \{"truck": "T0", "layer": 1, "volume": 6, "batch": "06:05",
+          "unload": "06:44", "empty": "06:56", "point": 2},
+        \{"truck": "T1", "layer": 1, "volume": 8, "batch": "07:17",
+          "unload": "07:57", "empty": "08:13", "point": 1},
+        \{"truck": "T2", "layer": 2, "volume": 6, "batch": "07:30",
+          "unload": "08:13", "empty": "08:25", "point": 1},
+        \{"truck": "T0", "layer": 2, "volume": 6, "batch": "07:34",
+          "unload": "08:13", "empty": "08:25", "point": 2}
+      ]
+    }
+    """
+  stdout = """
+    Workable: 14 loads, and the pour is finished at 12:09:00.
+    The oldest load is 56m20s old (limit 90m).
+    The slowest layer is covered in 247m40s (limit 255m).
+
+    Load  Layer  Truck  Volume  Batch     Leave     Arrive    Point  Unload    Empty     Return    Age
+       1      1  T1       8.00  06:00:00  -         -             1  06:40:00  06:56:00  07:17:00  56m
+       2      1  T0       6.00  06:05:00  -         -             2  06:44:00  06:56:00  07:17:00  51m
+       3      1  T1       8.00  07:17:00  -         -             1  07:57:00  08:13:00  08:34:00  56m
+       4      2  T2       6.00  07:30:00  -         -             1  08:13:00  08:25:00  08:46:00  55m
+       5      2  T0       6.00  07:34:00  -         -             2  08:13:00  08:25:00  08:46:00  51m
+       6      2  T1       8.00  08:34:00  08:39:20  09:14:20      3  09:14:20  09:30:20  09:51:20  56m20s
+       7      2  T0       6.00  08:46:00  08:50:00  09:25:00      1  09:25:00  09:37:00  09:58:00  51m
+       8      2  T2       6.00  08:50:00  08:54:00  09:29:00      2  09:29:00  09:41:00  10:02:00  51m
+       9      2  T1       8.00  09:51:20  09:56:40  10:31:40      3  10:31:40  10:47:40  11:08:40  56m20s
+      10      2  T0       5.00  09:58:00  10:01:20  10:36:20      1  10:36:20  10:46:20  11:07:20  48m20s
+      11      3  T2       6.00  10:08:40  10:12:40  10:47:40      2  10:47:40  10:59:40  11:20:40  51m
+      12      3  T0       5.00  11:07:20  11:10:40  11:45:40      1  11:45:40  11:55:40  12:16:40  48m20s
+      13      3  T1       5.00  11:10:40  11:14:00  11:49:00      3  11:49:00  11:59:00  12:20:00  48m20s
+      14      3  T2       5.00  11:20:40  11:24:00  11:59:00      2  11:59:00  12:09:00  12:30:00  48m20s
+
+    Layer  Volume  Start     Finish    Covered in
+        1   22.00  06:40:00  08:13:00  247m40s
+        2   45.00  08:13:00  10:47:40  236m
+        3   21.00  10:47:40  12:09:00  (top layer)
+
+    """
+  expect_run(input, CommandResult { stdout })
+}
