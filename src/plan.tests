@@ -1,5 +1,5 @@
 import random
-import ./job { Placing, Sent }
+import ./job { Placing, Sent, Truck }
 import ./model { model_can_split, model_is_settled, model_times }
 import ./samples {
   fleet, random_delays, minutes, real_job, real_on_its_way, real_placed, on_its_way, out_of_service,
@@ -545,5 +545,65 @@ test "no points for the delayed loads would let a plain dispatcher do much bette
     })
 
     if plain_cover(job, trips) is some(cover) { expect found <= cover + minutes(3) }
+  }
+}
+
+// A random pour or replan, some of whose trucks may come late.
+fn random_pour(edit rng: random.Rng) -> Job {
+  seed = u64(rng.below(1 << 40))
+  if rng.below(2) == 0 { return random_replan(seed) }
+
+  var job = random_job_with_minimum(seed)
+  job.max_age += 60
+  job.max_uncovered *= 2
+  for edit truck in job.trucks {
+    if rng.below(4) == 0 { truck.available_from = rng.between(1, 300) }
+  }
+
+  job
+}
+
+// Lists a truck of any size anywhere among the others.
+fn with_truck(take job: Job, available_from: Int, edit rng: random.Rng) -> Job {
+  at = rng.between(0, job.trucks.size)
+  name = "T{job.trucks.size + 1}"
+  job.trucks.insert(at, Truck { name, capacity: rng.between(job.min_load, 20), available_from })
+  for edit sent in job.sent {
+    if sent.truck >= at { sent.truck += 1 }
+  }
+
+  job
+}
+
+fn finish_of(verdict: Verdict) -> Int { verdict.loads.map(load => load.unload_end).max() else 0 }
+
+fn loads_by_name(verdict: Verdict) -> List<(Text, Load)> {
+  verdict.loads.map(load => (copy verdict.job.trucks[load.truck].name, Load { ..load, truck: 0 }))
+}
+
+test "trucks that come after the pour is over change nothing in its timetable" (seed: u64) {
+  var rng = random.new(seed), job = random_pour(edit rng)
+  if rng.below(2) == 0 {
+    job = with_truck(job, job.now + rng.between(1, 2000), edit rng)
+  }
+
+  without = quick_plan(job)
+  if not without.can_go_on() { return }
+
+  for _ in 0..2 {
+    job = with_truck(job, max(finish_of(without), job.now) + rng.between(1, 500), edit rng)
+    expect loads_by_name(quick_plan(job)) == loads_by_name(without)
+  }
+}
+
+test "trucks that aren't available yet never do worse than leaving them all out" (seed: u64) {
+  var rng = random.new(seed), job = random_pour(edit rng)
+  for edit truck in job.trucks { truck.available_from = min(truck.available_from, job.now) }
+  without = quick_plan(job)
+  for _ in 0..3 {
+    job = with_truck(job, job.now + rng.between(1, 1 << rng.between(4, 11)), edit rng)
+    verdict = quick_plan(job)
+    expect verdict.worst_overrun() <= without.worst_overrun()
+    if without.can_go_on() { expect finish_of(verdict) <= finish_of(without) }
   }
 }
