@@ -1,9 +1,9 @@
 # Notes
 
 ## Open questions about the spec
-- Should a driver get a sheet from a schedule that says "DO NOT POUR FROM IT"? The ticket wants the
-  sheet alone on standard output, so it's printed, and looks like any other. The failures and that
-  warning go to standard error, with exit 1, so whatever sends the sheet has to check for that.
+- Should a pour that fails without a late truck wait for it, even if it would be over by then? The
+  ticket says that such a truck never delays a pour, but promises no later finish only where there's
+  no overrun. So a failing pour waits, even for a day, if that lessens its worst overrun.
 
 ## Rules that must always hold
 1. Every load is fully discharged within the age limit, counting its time in line.
@@ -22,6 +22,7 @@
 11. A driver's sheet agrees with the full timetable, misses none of its truck's coming loads, and
     shows no other truck's.
 12. A refusal over a sent load names it, and gives the true reason.
+13. Listing a truck that comes after a pour with no overrun is over never delays it or makes it fail.
 
 ## Other rules
 - A load's age counts from the start of its batching.
@@ -59,6 +60,12 @@
   thousands of loads, some may miss by more than they have to.
 - If full loads can meet the age limit, and no load or settled layer fails, raising the cover limit
   by the worst reported overrun makes the pour workable, and a minute less doesn't.
+- A truck isn't available yet if its `available_from` is after `now`, or after `start` with no `now`.
+  If the pour has no overrun without its latest trucks, and is finished by the time that they come,
+  the timetable is as if they weren't listed. The refusals and the note on load sizes still count
+  them. One that's in the record is left out by taking it as out of service.
+- Trucks that aren't available yet never give a larger worst overrun than leaving them all out. Where
+  that has none, they never give a later finish. Overruns go by what isn't settled.
 - A load on its way holds the plant for its usual batching time, and arrives at the usual time or at
   `due`, whichever is later. At each point, such loads unload ahead of new ones.
 - A load on its way takes the first free point. If that has an overrun and a load is delayed, they

@@ -8,6 +8,7 @@ import ./drafts { has_no_load_over, is_draft, is_lineup, is_timing_of, smaller_l
 import ./harms { books_nothing_twice, loads_only_ready_trucks, plans_nothing_past, repeats_record }
 import ./improve
 import ./job { Job, Volume, is_settled }
+import ./late_trucks { SmallerFleet, could_finish_by }
 import ./margins {
   are_all_placed, has_no_free_gain, has_open_layer, has_widest_margin, is_inside, is_retiming,
   is_tight_at, is_well_timed,
@@ -61,7 +62,7 @@ pub fn plan(job: Job, effort: Int = improve.default_effort) -> Verdict uses noth
   if first_misfit(job) is some(misfit) { fail misfit }
   if job.sent.size > max_loads { fail Refusal.too_many_loads }
 
-  in_best_order(job, effort) else fail Refusal.too_many_loads
+  with_best_fleet(job, effort) else fail Refusal.too_many_loads
 }
 
 // What every stage of the search says of its answer.
@@ -71,6 +72,66 @@ spec fn is_answer(job: Job, verdict: Verdict) -> Bool {
 
 spec fn can_be_planned(job: Job) -> Bool {
   is_consistent(job) and suits_min_load(job) and job.sent.size <= max_loads
+}
+
+// Adds the trucks as they become available, until the pour is over without the rest. Nothing that
+// has been tried by then depends on those, so listing them can't change the answer.
+fn with_best_fleet(job: Job, effort: Int) -> Verdict? {
+  proved require can_be_planned(job)
+  claim never panics except [Time.plus, Time.minus]
+  claim if result is some(found) { is_answer(job, found) } else { is_huge(job) }
+
+  times = late_trucks.fleet_times(job)
+  var best: Verdict? = none, late_searches = 0
+  for at, time in times {
+    if best is some(early) and early.can_go_on() and early.finish() <= time { break }
+
+    // A fleet needn't be tried if more trucks are sure to come during the pour. A failing pour may
+    // try many all the same, so each gets a shorter search than the last.
+    share = effort / (late_searches + 1)
+    found = match times.get(at + 1) {
+      none => try in_best_order(job, share)
+      some(next) if could_finish_by(job, time, next) =>
+        with_fleet_at(job, time, share) else continue
+      else => continue
+    }
+
+    if at > 0 { late_searches += 1 }
+
+    // The late trucks have to beat leaving them all out, even if that fleet was passed over.
+    if best is none and at > 0 {
+      if not found.can_go_on() or could_finish_by(job, job.now, found.finish()) {
+        best = with_fleet_at(job, job.now, effort)
+      }
+    }
+
+    if best is some(early) and not is_worth_waiting(early, found, time) { continue }
+    best = found
+  }
+
+  best
+}
+
+// Returns none if the trucks that are available by then would be refused.
+fn with_fleet_at(job: Job, time: Int, effort: Int) -> Verdict? {
+  proved require can_be_planned(job)
+  claim never panics except [Time.plus, Time.minus]
+  claim if result is some(found) { is_answer(job, found) }
+
+  fleet = try SmallerFleet.at(job, time)
+  if first_misfit(fleet.job) is not none { return none }
+  fleet.for_whole(try in_best_order(fleet.job, effort))
+}
+
+// Whether to give up `early` for `late`, which was planned with the trucks that come at `time` too.
+fn is_worth_waiting(early: Verdict, late: Verdict, time: Int) -> Bool {
+  claim if result { late.worst_overrun() <= early.worst_overrun() }
+  claim if result and early.can_go_on() { late.finish() <= early.finish() }
+
+  // Those trucks brought nothing, so any gain was luck that another spare truck could undo.
+  if late.finish() <= time { return false }
+  if early.finish() <= time { return late.worst_overrun() < early.worst_overrun() }
+  (harm(late), late.finish()) <= (harm(early), early.finish())
 }
 
 // The loads on their way unload as they're listed, unless another order does less harm.

@@ -596,6 +596,25 @@ test "trucks that come after the pour is over change nothing in its timetable" (
   }
 }
 
+test "no fleet is passed over that could finish the pour in time" (seed: u64) {
+  var rng = random.new(seed)
+  verdict = quick_plan(random_pour(edit rng))
+  job = verdict.job
+  latest = verdict.loads[job.sent.size..].map(load => job.trucks[load.truck].available_from).max()
+  expect could_finish_by(job, latest else 0, finish_of(verdict))
+}
+
+test "a failing pour waits for a late truck only if that lessens its worst overrun" {
+  // With one truck, the lower layer lies for 95 s. With two, it lies for 40 s.
+  var job = Job { ..small_job(), layers: [10, 10], trucks: fleet([10, 12]), max_uncovered: 60 }
+  job.trucks[1].available_from = 1000
+  expect quick_plan(job).is_workable() and finish_of(quick_plan(job)) > 1000
+
+  // Here the worst is a load that's bound to be stale, whichever truck takes it.
+  stale = Job { ..job, max_age: 10, min_load: 10 }
+  expect quick_plan(stale).worst_overrun() == 50 and finish_of(quick_plan(stale)) < 1000
+}
+
 test "trucks that aren't available yet never do worse than leaving them all out" (seed: u64) {
   var rng = random.new(seed), job = random_pour(edit rng)
   for edit truck in job.trucks { truck.available_from = min(truck.available_from, job.now) }

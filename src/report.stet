@@ -43,7 +43,7 @@ fn success(verdict: Verdict) -> Text {
 
   job = verdict.job
   count = verdict.loads.size.with_noun("load", "loads")
-  end = clock(job, verdict.spans[verdict.spans.size - 1].end)
+  end = clock(job, verdict.finish())
   oldest = verdict.loads.map(load => load.age()).max() else panic("a pour has a load")
 
   var text = "Workable: {count}, and the pour is finished at {end}.\n"

@@ -98,6 +98,9 @@ pub fn Verdict.is_workable(self) -> Bool {
   @stale_loads.is_empty() and @cold_layers.is_empty()
 }
 
+// When the top layer is finished.
+pub fn Verdict.finish(self) -> Int { @spans[@spans.size - 1].end }
+
 // The loads that fail and aren't settled.
 fn Verdict.open_stale_loads(self) -> List<Overrun> {
   claim never panics
