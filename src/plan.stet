@@ -87,8 +87,8 @@ fn with_best_fleet(job: Job, effort: Int) -> Verdict? {
     if best is some(early) and early.can_go_on() and early.finish() <= time { break }
 
     // A fleet needn't be tried if more trucks are sure to come during the pour. A failing pour may
-    // try many all the same, so each gets a shorter search than the last.
-    share = effort / (late_searches + 1)
+    // try many all the same, so their searches shrink quickly enough to add up to less than two.
+    share = effort / (late_searches + 1) / (late_searches + 1)
     found = match times.get(at + 1) {
       none => try in_best_order(job, share)
       some(next) if could_finish_by(job, time, next) =>
