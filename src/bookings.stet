@@ -8,6 +8,38 @@ pub spec fn clashes(a: Booking, b: Booking) -> Bool {
   a.owner == b.owner and a.start < b.end and b.start < a.end
 }
 
+pub spec fn are_apart(bookings: [Booking]) -> Bool {
+  every later in 0..bookings.size {
+    every earlier in 0..later { not clashes(bookings[earlier], bookings[later]) }
+  }
+}
+
+// For bookings that are all known at once.
+pub fn has_no_clash(bookings: [Booking]) -> Bool {
+  proved require every booking in bookings { booking.start < booking.end }
+  claim never panics
+  claim result == are_apart(bookings)
+
+  in_order = bookings.sorted_by(booking => (booking.owner, booking.start))
+  prove are_apart(in_order) == are_apart(bookings) by {
+    permutation_all_pairs(in_order, bookings, (a, b) => not clashes(a, b))
+  }
+
+  for at in 1..in_order.size {
+    invariant every later in 0..min(at, in_order.size) {
+      every earlier in 0..later {
+        in_order[earlier].owner != in_order[later].owner
+          or in_order[earlier].end <= in_order[later].start
+      }
+    }
+
+    (last, next) = (in_order[at - 1], in_order[at])
+    if last.owner == next.owner and next.start < last.end { return false }
+  }
+
+  true
+}
+
 // Each booking's start, by its owner and its end.
 pub type Bookings { starts: SortedMap<(Int, Int), Int> }
   claim @starts.is_valid()

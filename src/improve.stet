@@ -123,13 +123,18 @@ pub fn spare_other_layers(
 ) -> List<Trip> {
   proved require is_consistent(verdict.job), can_stay_fresh_up_to(verdict.job, max_load, max_age)
   proved require is_draft(verdict.job, draft, max_age), has_no_load_over(draft, max_load)
-  proved require 0 < draft.size <= max_new_loads(verdict.job)
+  proved require draft.size <= max_new_loads(verdict.job)
   claim never panics except [Time.plus, Time.minus]
   claim is_draft(verdict.job, result, max_age) and result.size <= max_new_loads(verdict.job)
 
+  if draft.is_empty() { return [] }
+
   job = verdict.job
   var failing = verdict.open_cold_layers(), limits = Limits(job, max_age, job.max_uncovered)
-  for overrun in failing { limits.max_uncovered[overrun.index] += overrun.seconds }
+  for overrun in failing {
+    limits.max_uncovered[overrun.index] = job.max_uncovered + overrun.seconds
+  }
+
   lost = failing.remove(failing.find_max_by(overrun => overrun.seconds) else return copy draft)
   worst = limits.max_uncovered[lost.index]
 
@@ -139,6 +144,7 @@ pub fn spare_other_layers(
   var best = copy draft, current = copy draft, rng = random.new(1)
   while attempts_left > 0 and not failing.is_empty() {
     invariant is_draft(job, best, max_age) and is_draft(job, current, max_age)
+    invariant every overrun in failing { overrun.index + 1 < job.layers.size }
 
     attempts_left -= 1
     chosen = rng.below(failing.size)
@@ -211,6 +217,7 @@ fn redraft_around(
   claim is_draft(job, trips, max_age) and has_no_load_over(trips, max_load)
 
   (kept, _) = layer_range(trips, rng.between(0, layer + 1))
+  proof drafts.cut_short(job, trips, max_age, kept)
   last_layer = rng.between(layer + 1, job.layers.size - 1)
   rules = dispatch.rules(job)
   rule = rules[rng.below(rules.size)]

@@ -1,10 +1,14 @@
 // The same pour without its latest trucks. Even a truck that gets no load changes the search, so
 // it's given a job that doesn't list them, and its loads are then given the whole fleet's numbers.
+part proofs/late_trucks
+
 import ./board { least_age }
-import ./job { Elapsed, Fleet, Job, Sent, Truck }
-import ./margins { is_well_timed }
+import ./job { Elapsed, Fleet, Job, Sent, Truck, is_settled, is_vacated, sent_volume }
+import ./margins { has_counterpart, is_among, is_retiming, is_well_timed }
 import ./record { is_consistent }
-import ./timetable { Load }
+import ./timetable {
+  Load, is_bottom_up, is_one_at_a_time, is_possible, is_sound, keeps_record, volume_in,
+}
 import ./verdict { Verdict }
 
 // `now`, and then each later time at which some trucks become available.
@@ -20,22 +24,39 @@ pub fn fleet_times(job: Job) -> List<Elapsed> {
 
 // A job with some of another's trucks.
 pub type SmallerFleet {
-  whole: read Job,
+  pub readonly whole: read Job,
   pub readonly job: Job,
   kept: List<Size>,  // Each truck's index in the whole fleet.
 }
+  claim is_part_of(@whole, @job, @kept)
 
 // Leaves out the trucks that aren't available by `time`. One that's in the record has to stay, so
 // it's out of service instead. Returns none if no truck is left.
 pub fn SmallerFleet.at(whole: Job, time: Int) -> SmallerFleet? {
   proved require is_consistent(whole)
   claim never panics
+  claim if result is some(fleet) {
+    fleet.whole == whole and is_consistent(fleet.job) and fleet.job.sent.size == whole.sent.size
+  }
 
+  proof record.is_sent_from_the_bottom_up(whole)
   var is_kept = whole.trucks.map(truck => truck.available_from <= time)
-  for sent in whole.sent { is_kept[sent.truck] = true }
+  for at, sent in whole.sent {
+    invariant is_kept.size == whole.trucks.size
+    invariant every done in whole.sent[..at] { is_kept[done.truck] }
+
+    is_kept[sent.truck] = true
+  }
 
   var kept = List<Size>(), trucks = List<Truck>(), new_index = List<Size>()
   for index, truck in whole.trucks {
+    invariant are_kept_of(whole.trucks, trucks, kept) and every done in kept { done < index }
+    invariant new_index.size == index and every done in 0..index {
+      if is_kept[done] {
+        new_index[done] < kept.size and kept[new_index[done]] == done
+      }
+    }
+
     new_index.push(kept.size)
     if not is_kept[index] { continue }
     kept.push(index)
@@ -46,16 +67,22 @@ pub fn SmallerFleet.at(whole: Job, time: Int) -> SmallerFleet? {
   }
 
   sent = whole.sent.map(sent => Sent { ..sent, truck: new_index[sent.truck] })
-  SmallerFleet { whole, job: Job { ..whole, trucks: try Fleet.of(trucks), sent }, kept }
+  job = Job { ..whole, trucks: try Fleet.of(trucks), sent }
+  proof part_is_consistent(whole, job, kept)
+  SmallerFleet { whole, job, kept }
 }
 
 // The timetable that was found for the smaller fleet, as one for the whole.
 pub fn SmallerFleet.for_whole(self, found: Verdict) -> Verdict {
-  proved require found.job == @job, is_well_timed(found)
+  proved require found.job == @job, is_well_timed(@job, found.loads)
   claim never panics
-  claim result.job == @whole and result.loads.size == found.loads.size and is_well_timed(result)
+  claim result.job == @whole and result.loads.size == found.loads.size
+  claim is_well_timed(@whole, result.loads)
 
-  Verdict(@whole, found.loads.map(load => Load { ..load, truck: @kept[load.truck] }))
+  prove every load in found.loads { load.truck < @kept.size }
+  loads = found.loads.map(load => Load { ..load, truck: @kept[load.truck] })
+  proof answer_carries_over(@whole, @job, @kept, found.loads, loads)
+  Verdict(@whole, loads)
 }
 
 // It's false only if the plant, the points or the trucks that are available by `time` can't bring
@@ -63,16 +90,22 @@ pub fn SmallerFleet.for_whole(self, found: Verdict) -> Verdict {
 pub fn could_finish_by(job: Job, time: Int, deadline: Int) -> Bool {
   claim never panics
 
-  lacking = job.lacking().sum(volume => i128(volume))
+  var lacking = job.lacking().sum(volume => i128(volume))
   rate = min(Int(job.batching_rate), job.unloading_rate * job.points)
-  lacking * 3600 <= max(i128(deadline) - job.now - job.to_site, 0) * rate
-    and lacking <= job.trucks.sum(truck => {
-      if truck.available_from <= time { most_carried(job, truck, deadline) } else { 0 }
-    })
+  if lacking * 3600 > max(i128(deadline) - job.now - job.to_site, 0) * rate { return false }
+  for truck in job.trucks {
+    if lacking <= 0 { break }
+    if truck.available_from <= time { lacking -= most_carried(job, truck, deadline) }
+  }
+
+  lacking <= 0
 }
 
 // A truck carries most if it goes full and never waits. Two stages of its trip were rounded up.
 fn most_carried(job: Job, truck: Truck, deadline: Int) -> i128 {
+  claim never panics
+  claim result >= 0
+
   round_trip = max(least_age(job, truck.capacity) + job.to_plant - 2, 1)
   working = max(i128(deadline) + job.to_plant - max(truck.available_from, job.now), 0)
   working * truck.room() / round_trip

@@ -1,21 +1,18 @@
 // What it means for a timetable to stay as far inside both limits as it can. Only claims use this.
+part proofs/margins
+
 import ./drafts { has_no_delay }
 import ./job { Job, is_settled }
 import ./timetable { Load, is_sound, unloads_before }
 import ./timing { waits_only_for_plant }
-import ./verdict { Verdict }
 
 // No stage of a trip takes longer than the job says, a truck stands in line only where the plant
 // has to work ahead, and no other times for the same loads would stay further inside the limits.
-pub spec fn is_well_timed(verdict: Verdict) -> Bool {
-  (every load in verdict.loads { has_no_delay(verdict.job, load) })
-    and waits_only_for_plant(verdict.loads)
-    and has_widest_margin(verdict.job, verdict.loads)
-    and if is_inside(verdict.job, verdict.loads, verdict.job.max_age, verdict.job.max_uncovered) {
-      has_no_free_gain(verdict.job, verdict.loads)
-    } else {
-      true
-    }
+pub spec fn is_well_timed(job: Job, loads: [Load]) -> Bool {
+  (every load in loads { has_no_delay(job, load) })
+    and waits_only_for_plant(loads)
+    and has_widest_margin(job, loads)
+    and (not is_inside(job, loads, job.max_age, job.max_uncovered) or has_no_free_gain(job, loads))
 }
 
 // No load gets older than `age`, and no layer lies uncovered for longer than `uncovered`, unless

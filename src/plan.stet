@@ -11,12 +11,12 @@ import ./job { Job, Volume, is_settled }
 import ./late_trucks { SmallerFleet, could_finish_by }
 import ./margins {
   are_all_placed, has_no_free_gain, has_open_layer, has_widest_margin, is_inside, is_retiming,
-  is_tight_at, is_well_timed,
+  is_tight_at, has_counterpart, is_well_timed,
 }
 import ./record { is_consistent }
 import ./refusal { Refusal, first_misfit, is_first_misfit, suits_min_load }
 import ./relisting
-import ./timetable { Load, volume_in }
+import ./timetable { Load, is_sound, volume_in }
 import ./timing { Limits, Lineup, are_kept_fresh, arrive_within, can_meet, can_stay_inside, meets }
 import ./verdict { Overrun, Verdict }
 
@@ -30,7 +30,7 @@ pub fn plan(job: Job, effort: Int = improve.default_effort) -> Verdict uses noth
   // It always answers. The exception is a time that overflows 64 bits.
   claim terminates
   claim never panics except [Time.plus, Time.minus]
-  claim if succeeds { result.job == job and is_well_timed(result) }
+  claim if succeeds { result.job == job and is_well_timed(job, result.loads) }
   claim if succeeds { result.loads.size <= max_loads and suits_min_load(job) }
 
   // A pour is refused only for a reason that's true of it.
@@ -67,7 +67,7 @@ pub fn plan(job: Job, effort: Int = improve.default_effort) -> Verdict uses noth
 
 // What every stage of the search says of its answer.
 spec fn is_answer(job: Job, verdict: Verdict) -> Bool {
-  verdict.job == job and is_well_timed(verdict) and verdict.loads.size <= max_loads
+  verdict.job == job and is_well_timed(job, verdict.loads) and verdict.loads.size <= max_loads
 }
 
 spec fn can_be_planned(job: Job) -> Bool {
@@ -84,6 +84,8 @@ fn with_best_fleet(job: Job, effort: Int) -> Verdict? {
   times = late_trucks.fleet_times(job)
   var best: Verdict? = none, late_searches = 0
   for at, time in times {
+    invariant if best is some(found) { is_answer(job, found) } else { at < times.size }
+
     if best is some(early) and early.can_go_on() and early.finish() <= time { break }
 
     // A fleet needn't be tried if more trucks are sure to come during the pour. A failing pour may
@@ -143,6 +145,8 @@ fn in_best_order(job: Job, effort: Int) -> Verdict? {
   var best = try at_best_points(job, effort)
   if best.can_go_on() { return best }
   for order in relisting.other_orders(job) {
+    invariant is_answer(job, best)
+
     found = at_best_points(relisting.relisted(job, order), effort) else continue
     if harm(found) < harm(best) { best = relisting.as_listed(job, order, found) }
     if best.can_go_on() { break }
@@ -163,8 +167,12 @@ fn at_best_points(job: Job, effort: Int) -> Verdict? {
   // There may be several to try, so each gets a short search.
   var patient = copy job
   for patience in dispatch.useful_patiences(job) {
+    invariant is_answer(job, best) and patient == Job { ..job, patience: patient.patience }
+
     patient.patience = patience
+    proof patience_changes_no_need(job, patient)
     found = in_best_sizes(patient, effort / 16) else continue
+    proof patience_changes_no_rule(job, found)
     if harm(found) < harm(best) { best = Verdict(job, found.loads) }
     if best.can_go_on() { break }
   }
@@ -258,9 +266,13 @@ fn search(job: Job, max_load: Volume, effort: Int) -> Verdict? {
 }
 
 // Ranks timetables by their worst overrun, then by how many loads and layers fail, and then by how
-// much they fail in all.
+// much they fail in all. What's settled has no say.
 fn harm(verdict: Verdict) -> (Int, Int, i128) {
-  failures = verdict.stale_loads + verdict.cold_layers
+  claim never panics
+  claim result.0 == verdict.worst_overrun()
+  claim if result.0 == 0 { result.1 == 0 and result.2 == 0 }
+
+  failures = verdict.open_stale_loads() + verdict.open_cold_layers()
   (verdict.worst_overrun(), failures.size, total(failures))
 }
 
@@ -274,7 +286,7 @@ fn schedule(job: Job, draft: [Trip], max_age: Int) -> Verdict {
   proved require is_consistent(job), is_draft(job, draft, max_age)
   proved require job.max_age <= max_age <= longest_age
   claim never panics except [Time.plus, Time.minus]
-  claim result.job == job and is_well_timed(result)
+  claim result.job == job and is_well_timed(job, result.loads)
   claim result.loads.size == job.sent.size + draft.size
 
   oldest_new = draft.map(trip => least_age(job, trip.volume)).max() else 0
@@ -322,6 +334,7 @@ fn with_most_margin(lineup: Lineup, oldest: Int, max_age: Int) -> Limits {
     can_stay_inside(lineup.job, lineup.trips, max_age, lineup.job.max_uncovered)
   claim never panics except [Time.plus, Time.minus]
   claim is_tightest(lineup.job, lineup.trips, oldest, max_age, result)
+  claim can_meet(lineup.job, lineup.trips, result)
 
   job = lineup.job
   widest = max(max_age, job.max_uncovered)
@@ -355,7 +368,9 @@ fn with_most_margin(lineup: Lineup, oldest: Int, max_age: Int) -> Limits {
   proof no_cover_is_instant(job, lineup.trips, lineup.max_age, age, uncovered - 1)
   prove not has_open_layer(job) or not can_stay_inside(job, lineup.trips, age, uncovered - 1)
   prove is_tightest_at(job, lineup.trips, oldest, max_age, age, uncovered)
-  Limits(job, age, uncovered)
+  limits = Limits(job, age, uncovered)
+  proof timing.one_limit_for_all(job, lineup.trips, lineup.max_age, limits, uncovered)
+  limits
 }
 
 // Makes the worst overrun as small as the trips allow. Without making that worse, it then clears

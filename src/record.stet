@@ -189,24 +189,37 @@ fn own_fault(job: Job, sent: Sent) -> Fault? {
   none
 }
 
-// What the search relies on.
+// What the search relies on. Unlike `is_consistent`, it's worded for the record as a whole.
+pub spec fn is_bottom_up_record(job: Job) -> Bool {
+  (every sent in job.sent { is_right_alone(job, sent) })
+    and (every layer, volume in job.layers {
+      sent_volume(job.sent, layer) + job.lacking()[layer] == volume
+    })
+    and (every sent in job.sent {
+      every lower in 0..sent.layer { job.lacking()[lower] == 0 }
+    })
+    and every later in 0..job.sent.size {
+      every earlier in 0..later {
+        job.sent[earlier].layer <= job.sent[later].layer
+          and is_right_beside(job.sent[earlier], job.sent[later])
+      }
+    }
+}
+
+pub proof fn bottom_up_record_is_consistent(job: Job) {
+  require is_bottom_up_record(job)
+  claim is_consistent(job)
+
+  prove every at in 0..job.sent.size { is_right(job, at) } by {
+    sent = job.sent[at]
+    prove sent_volume(job.sent[..at], sent.layer) + sent.volume <= sent_volume(job.sent, sent.layer)
+    prove every lower in 0..sent.layer { sent_volume(job.sent[at..], lower) == 0 }
+  }
+}
+
 pub proof fn is_sent_from_the_bottom_up(job: Job) {
   require is_consistent(job)
-  claim every sent in job.sent { is_right_alone(job, sent) }
-  claim every layer, volume in job.layers {
-    sent_volume(job.sent, layer) + job.lacking()[layer] == volume
-  }
-
-  claim every sent in job.sent {
-    every lower in 0..sent.layer { job.lacking()[lower] == 0 }
-  }
-
-  claim every later in 0..job.sent.size {
-    every earlier in 0..later {
-      job.sent[earlier].layer <= job.sent[later].layer
-        and is_right_beside(job.sent[earlier], job.sent[later])
-    }
-  }
+  claim is_bottom_up_record(job)
 
   first_loads_fill_in_order(job, job.sent.size)
 }

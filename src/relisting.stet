@@ -1,8 +1,14 @@
 // Other orders for the loads on their way. The search unloads them as they're listed, so it's given
 // the same pour with another listing, and its loads are then put back in the dispatcher's.
-import ./job { Job, Sent }
-import ./margins { is_well_timed }
-import ./record { is_consistent }
+part proofs/relisting
+
+import ./job { Job, Sent, is_settled, is_vacated, sent_volume }
+import ./margins { has_counterpart, is_among, is_retiming, is_well_timed }
+import ./record { is_consistent, is_right_beside }
+import ./refusal { suits_min_load }
+import ./timetable {
+  Load, is_bottom_up, is_one_at_a_time, is_possible, is_sound, keeps_record, volume_in,
+}
 import ./verdict { Verdict }
 
 // It has the index of each sent load once, lowest layer first.
@@ -22,6 +28,8 @@ pub spec fn is_order(job: Job, order: [Int]) -> Bool {
 type Priority = oldest | first_to_arrive | oldest_then_arrival | first_to_arrive_then_age
 
 fn rank(job: Job, sent: Sent, priority: Priority) -> (Int, Int, Int) {
+  claim result.0 == sent.layer
+
   :on_its_way(due) = sent.progress else return (sent.layer, 0, 0)
   arrival = max(job.usual_arrival(sent), due)
   match priority {
@@ -40,7 +48,7 @@ pub fn other_orders(job: Job) -> List<List<Int>> {
   listed = List.filled_by(job.sent.size, index => Int(index))
   var orders = List<List<Int>>(), tried: List<List<Int>> = [on_their_way(job, listed)]
   for priority in Priority.all {
-    order = listed.sorted_by(index => rank(job, job.sent[index], priority))
+    order = order_by(job, priority)
     turns = on_their_way(job, order)
     if tried.has(turns) { continue }
     tried.push(turns)
@@ -50,22 +58,53 @@ pub fn other_orders(job: Job) -> List<List<Int>> {
   orders
 }
 
+fn order_by(job: Job, priority: Priority) -> List<Int> {
+  claim never panics
+  claim is_order(job, result)
+
+  listed = List.filled_by(job.sent.size, index => Int(index))
+  prove listed == range_list(0, job.sent.size)
+  listed.sorted_by(index => rank(job, job.sent[index], priority))
+}
+
 fn on_their_way(job: Job, order: [Int]) -> List<Int> {
   order.filter(index => job.sent[index].progress is :on_its_way(_))
 }
 
+pub spec fn is_relisting(job: Job, order: [Int], other: Job) -> Bool {
+  other == Job { ..job, sent: other.sent }
+    and other.sent.size == order.size
+    and every turn, index in order { job.sent.get(index) == other.sent[turn] }
+}
+
 pub fn relisted(job: Job, order: [Int]) -> Job {
-  Job { ..job, sent: order.map(index => job.sent[index]) }
+  proved require is_consistent(job), suits_min_load(job), is_order(job, order)
+  claim never panics
+  claim is_relisting(job, order, result) and is_consistent(result) and suits_min_load(result)
+
+  other = Job { ..job, sent: order.map(index => job.sent[index]) }
+  proof relisting_keeps_needs(job, order, other)
+  other
 }
 
 // The timetable that was found for the relisted job, as one for the job itself.
 pub fn as_listed(job: Job, order: [Int], found: Verdict) -> Verdict {
-  proved require is_consistent(job), is_order(job, order), found.job == relisted(job, order)
-  proved require is_well_timed(found)
+  proved require is_consistent(job), is_order(job, order), is_relisting(job, order, found.job)
+  proved require is_well_timed(found.job, found.loads)
   claim never panics
-  claim result.job == job and result.loads.size == found.loads.size and is_well_timed(result)
+  claim result.job == job and result.loads.size == found.loads.size
+  claim is_well_timed(job, result.loads)
 
   var loads = found.loads
-  for turn, index in order { loads[index] = found.loads[turn] }
+  proof each_load_has_one_turn(job, order)
+  for turn, index in order {
+    invariant loads.size == found.loads.size
+    invariant every done in 0..turn { loads[order[done]] == found.loads[done] }
+    invariant every at in order.size..loads.size { loads[at] == found.loads[at] }
+
+    loads[index] = found.loads[turn]
+  }
+
+  proof answer_carries_over(job, order, found.job, found.loads, loads)
   Verdict(job, loads)
 }

@@ -1,7 +1,7 @@
 // A timetable's loads, and the check that they could really be driven and poured. The search may
 // propose anything, since this check is proved against the rules as the spec functions state them.
-import ./bookings { Booking, Bookings }
-import ./job { Job, Volume, is_vacated }
+import ./bookings { Booking, are_apart, clashes, has_no_clash }
+import ./job { Job, Volume, is_vacated, sent_volume }
 
 // A load is either new in this timetable, or one that the job records as sent.
 pub type Status = new | on_its_way | placed
@@ -131,6 +131,7 @@ pub fn passes_check(job: Job, loads: [Load]) -> Bool {
   check_record(job, loads)
     and loads.all(load => check_trip(job, vacated_at, load))
     and check_turns(job, loads)
+    and check_points(loads)
     and check_layer_order(loads)
     and check_volumes(job, loads)
 }
@@ -202,10 +203,10 @@ fn check_trip(job: Job, vacated_at: [Int], load: Load) -> Bool {
 }
 
 fn check_turns(job: Job, loads: [Load]) -> Bool {
-  proved require keeps_record(job, loads), every load in loads { is_possible(job, load) }
-  claim result == is_one_at_a_time(loads)
+  proved require every load in loads { is_possible(job, load) }
+  claim result == are_new_loads_clear(loads)
 
-  var plant_free = 0, on_their_way = Bookings()
+  var plant_free = 0
   var truck_free = List.filled(job.trucks.size, 0), point_free = List.filled(job.points, 0)
   for at, load in loads {
     invariant every done in loads[..at] {
@@ -216,7 +217,7 @@ fn check_turns(job: Job, loads: [Load]) -> Bool {
         and (done.status is :placed or done.unload_end <= point_free[done.point])
     }
 
-    invariant if is_one_at_a_time(loads) {
+    invariant if are_new_loads_clear(loads) {
       every later in at..loads.size {
         next = loads[later]
         next.status is not :new
@@ -225,24 +226,62 @@ fn check_turns(job: Job, loads: [Load]) -> Bool {
       }
     }
 
-    if load.status is :new and load.batch_start < max(plant_free, truck_free[load.truck]) {
-      return false
+    if load.status is :new {
+      if load.batch_start < max(plant_free, truck_free[load.truck]) { return false }
+      if load.unload_start < point_free[load.point] { return false }
     }
 
     plant_free = max(plant_free, load.batch_end)
     truck_free[load.truck] = max(truck_free[load.truck], load.back)
     if load.status is :placed { continue }
-    is_point_free = if load.status is :new {
-      load.unload_start >= point_free[load.point]
-    } else {
-      on_their_way.book(turn_at_point(load))
-    }
-
-    if not is_point_free { return false }
     point_free[load.point] = max(point_free[load.point], load.unload_end)
   }
 
   true
+}
+
+spec fn are_new_loads_clear(loads: [Load]) -> Bool {
+  every later in 0..loads.size {
+    every earlier in 0..later {
+      loads[later].status is not :new or is_clear_of(loads[earlier], loads[later])
+    }
+  }
+}
+
+// The loads on their way may take a point in any order, but not together.
+fn check_points(loads: [Load]) -> Bool {
+  proved require every load in loads { load.unload_start < load.unload_end }
+  claim never panics
+  claim result == are_arrivals_apart(loads)
+
+  var turns = List<Booking>()
+  for at, load in loads {
+    invariant every held in turns {
+      any earlier in 0..at {
+        loads[earlier].status is :on_its_way and turn_at_point(loads[earlier]) == held
+      }
+    }
+
+    invariant every earlier in 0..at {
+      loads[earlier].status is not :on_its_way or turns.has(turn_at_point(loads[earlier]))
+    }
+
+    invariant are_apart(turns) == are_arrivals_apart(loads[..at])
+
+    if load.status is :on_its_way { turns.push(turn_at_point(load)) }
+  }
+
+  has_no_clash(turns)
+}
+
+spec fn are_arrivals_apart(loads: [Load]) -> Bool {
+  every later in 0..loads.size {
+    every earlier in 0..later {
+      loads[earlier].status is not :on_its_way
+        or loads[later].status is not :on_its_way
+        or not clashes(turn_at_point(loads[earlier]), turn_at_point(loads[later]))
+    }
+  }
 }
 
 fn turn_at_point(load: Load) -> Booking {
@@ -291,4 +330,12 @@ pub proof fn every_layer_has_a_load(job: Job, loads: [Load]) {
   claim every layer in 0..job.layers.size {
     any load in loads { load.layer == layer }
   }
+}
+
+pub proof fn record_brings_sent_volume(job: Job, loads: [Load], layer: Int) {
+  require keeps_record(job, loads)
+  claim volume_in(loads, layer)
+    == sent_volume(job.sent, layer) + volume_in(loads[job.sent.size..], layer)
+
+  prove volume_in(loads[..job.sent.size], layer) == sent_volume(job.sent, layer)
 }

@@ -102,7 +102,7 @@ pub fn Verdict.is_workable(self) -> Bool {
 pub fn Verdict.finish(self) -> Int { @spans[@spans.size - 1].end }
 
 // The loads that fail and aren't settled.
-fn Verdict.open_stale_loads(self) -> List<Overrun> {
+pub fn Verdict.open_stale_loads(self) -> List<Overrun> {
   claim never panics
   claim every overrun in result {
     @stale_loads.has(overrun) and @loads[overrun.index].status is not :placed

@@ -99,3 +99,24 @@ proof fn timed_at_its_best(
     }
   }
 }
+
+proof fn patience_changes_no_need(job: Job, patient: Job) {
+  require can_be_planned(job), patient == Job { ..job, patience: patient.patience }
+  claim can_be_planned(patient)
+
+  refusal.same_needs_suit_alike(job, patient)
+}
+
+proof fn patience_changes_no_rule(job: Job, found: Verdict) {
+  require found.job == Job { ..job, patience: found.job.patience }
+  require is_well_timed(found.job, found.loads)
+  claim is_sound(job, found.loads) and is_well_timed(job, found.loads)
+
+  prove every other: List<Load> {
+    if is_retiming(job, found.loads, other) { has_counterpart(found.job, found.loads, other) }
+  } by {
+    margins.counterpart_is(found.job, found.loads, other, other)
+  }
+
+  margins.stays_well_timed(found.job, found.loads, job, found.loads)
+}

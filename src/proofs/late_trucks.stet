@@ -1,0 +1,111 @@
+// Why a smaller fleet's record is as sound as the whole one's, and so is a timetable for it.
+part of late_trucks
+
+// Each of the trucks is one of the whole fleet's, though it may have been taken out of service.
+spec fn are_kept_of(whole: [Truck], trucks: [Truck], kept: [Size]) -> Bool {
+  kept.size == trucks.size
+    and (every at, index in kept {
+      index < whole.size
+        and trucks[at].capacity == whole[index].capacity
+        and trucks[at].available_from == whole[index].available_from
+        and (whole[index].is_in_service or not trucks[at].is_in_service)
+    })
+    and every later in 0..kept.size {
+      every earlier in 0..later { kept[earlier] < kept[later] }
+    }
+}
+
+spec fn is_part_of(whole: Job, job: Job, kept: [Size]) -> Bool {
+  job == Job { ..whole, trucks: job.trucks, sent: job.sent }
+    and are_kept_of(whole.trucks, job.trucks, kept)
+    and job.sent.size == whole.sent.size
+    and every at, sent in job.sent {
+      sent.truck < kept.size and whole.sent[at] == Sent { ..sent, truck: kept[sent.truck] }
+    }
+}
+
+proof fn same_volumes(whole: Job, job: Job, kept: [Size]) {
+  require is_part_of(whole, job, kept)
+  claim every layer: Int {
+    sent_volume(job.sent, layer) == sent_volume(whole.sent, layer)
+  }
+}
+
+proof fn part_is_consistent(whole: Job, job: Job, kept: [Size]) {
+  require is_consistent(whole), is_part_of(whole, job, kept)
+  claim is_consistent(job)
+
+  record.is_sent_from_the_bottom_up(whole)
+  same_volumes(whole, job, kept)
+  prove job.lacking() == whole.lacking()
+  record.bottom_up_record_is_consistent(job)
+}
+
+// `loads` has the others with the whole fleet's numbers.
+spec fn is_renumbered(others: [Load], loads: [Load], kept: [Size]) -> Bool {
+  loads.size == others.size and every at, load in others {
+    load.truck < kept.size and loads[at] == Load { ..load, truck: kept[load.truck] }
+  }
+}
+
+proof fn renumbering_is_sound(whole: Job, job: Job, kept: [Size], others: [Load], loads: [Load]) {
+  require is_part_of(whole, job, kept), is_renumbered(others, loads, kept)
+  require every load in others {
+    load.status is not :new or job.trucks[load.truck].is_in_service
+  }
+
+  claim is_sound(whole, loads) == is_sound(job, others)
+
+  prove every a in 0..kept.size {
+    every b in 0..kept.size { (kept[a] == kept[b]) == (a == b) }
+  }
+
+  prove keeps_record(whole, loads) == keeps_record(job, others)
+  prove every point: Int {
+    every time: Int {
+      is_vacated(whole, point, time) == is_vacated(job, point, time)
+    }
+  }
+
+  prove every at, load in loads { is_possible(whole, load) == is_possible(job, others[at]) }
+  prove is_one_at_a_time(loads) == is_one_at_a_time(others)
+  prove is_bottom_up(loads) == is_bottom_up(others)
+  prove every layer in 0..job.layers.size { volume_in(loads, layer) == volume_in(others, layer) }
+}
+
+proof fn rival_has_counterpart(
+  whole: Job,
+  job: Job,
+  kept: [Size],
+  found: [Load],
+  loads: [Load],
+  rival: [Load],
+) {
+  require is_part_of(whole, job, kept), is_renumbered(found, loads, kept)
+  require is_sound(job, found), is_retiming(whole, loads, rival)
+  claim has_counterpart(job, found, rival)
+
+  counterpart = range_list(0, rival.size).map(at => Load { ..rival[at], truck: found[at].truck })
+  prove is_renumbered(counterpart, rival, kept)
+  prove every at, load in counterpart { (load.status is :new) == (found[at].status is :new) }
+  renumbering_is_sound(whole, job, kept, counterpart, rival)
+  margins.counterpart_is(job, found, rival, counterpart)
+}
+
+proof fn answer_carries_over(whole: Job, job: Job, kept: [Size], found: [Load], loads: [Load]) {
+  require is_part_of(whole, job, kept), is_renumbered(found, loads, kept)
+  require is_sound(job, found), is_well_timed(job, found)
+  claim is_sound(whole, loads) and is_well_timed(whole, loads)
+
+  renumbering_is_sound(whole, job, kept, found, loads)
+  prove every rival: List<Load> {
+    if is_retiming(whole, loads, rival) { has_counterpart(job, found, rival) }
+  } by {
+    rival_has_counterpart(whole, job, kept, found, loads, rival)
+  }
+
+  same_volumes(whole, job, kept)
+  prove is_among(loads, found) and is_among(found, loads)
+  prove every layer: Int { is_settled(job, layer) == is_settled(whole, layer) }
+  margins.stays_well_timed(job, found, whole, loads)
+}
