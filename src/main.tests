@@ -737,3 +737,26 @@ test "tomorrow's truck doesn't make a replan fail" with scenarios {
     """
   expect_run(input, CommandResult { stdout })
 }
+
+// The last 4 of layer 1 are lost, and T3 has 8 for layer 2. README.md says how to record that.
+test "a load on its way can make up for one that was lost in the layer below" with scenarios {
+  as_planned = replan_file("""
+    "layers": [20, 16], "max_uncovered_minutes": 120, "start": "06:00", "now": "06:41",
+    "trucks": [
+      \{"name": "T0", "capacity": 8}, \{"name": "T1", "capacity": 8}, \{"name": "T3", "capacity": 8}
+    ],
+    "sent": [
+      \{"truck": "T0", "layer": 1, "volume": 8, "batch": "06:00",
+        "unload": "06:28", "empty": "06:40"},
+      \{"truck": "T1", "layer": 1, "volume": 8, "batch": "06:12",
+        "unload": "06:40", "empty": "06:52"},
+      \{"truck": "T3", "layer": 2, "volume": 8, "batch": "06:30"}
+    ]
+    """)
+  moved = as_planned.replace(`"layer": 2`, `"layer": 1`).replace("[20, 16]", "[24, 12]")
+  with_tool(() => {
+    expect run_command("", input: as_planned)
+      == CommandResult { exit_code: 2, stderr: "pour: \"sent[2]\": a lower layer is still short\n" }
+    expect run_command("", input: moved).stdout.starts_with("Workable: 5 loads")
+  })
+}

@@ -147,6 +147,12 @@ def check_loads(job, table):
     new = loads[len(sent) :]
     batch_starts = {load["Batch"] for load in new}
     assert all(load["Arrive"] == load["Unload"] or load["Leave"] in batch_starts for load in new)
+
+    # Nor does it pass a sent load at its point.
+    last_sent = {}
+    for load in loads[: len(sent)]:
+        last_sent[load["Point"]] = max(last_sent.get(load["Point"], 0), load["Empty"])
+    assert all(load["Unload"] >= last_sent.get(load["Point"], 0) for load in new)
     return loads
 
 
@@ -410,6 +416,22 @@ for _ in range(12):
 
 assert all(check_all(on_time))
 outcomes = check_all(map(with_mishaps, on_time))
+assert True in outcomes and False in outcomes
+
+
+def with_delays_and_a_spare():
+    """Several loads are on their way, listed in any order, and a larger truck comes later."""
+    job = pour([rng.randint(5, 8) * 8, 16], [8] * 7, 60, 20, rng.randint(1, 3), 120, 180, now="00:40")
+    job["sent"] = [{"truck": f"T{n}", "layer": 1, "volume": 8, "batch": clock(n * 480)} for n in range(4)]
+    for entry in rng.sample(job["sent"], 2):
+        entry["due"] = clock(rng.randint(50, 100) * 60)
+    rng.shuffle(job["sent"])
+    spare = {"name": "Spare", "capacity": 12, "available_from": clock(rng.randint(1, 8) * 3600)}
+    job["trucks"].insert(rng.randint(0, 7), spare)
+    return job
+
+
+outcomes = check_all(with_delays_and_a_spare() for _ in range(16))
 assert True in outcomes and False in outcomes
 
 # The smallest pour, one that goes on for days, and one whose road alone is over the age limit.
