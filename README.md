@@ -46,7 +46,8 @@ one.
 | `start` | When the plant can begin, such as `"06:00"`. Optional, and midnight by default |
 
 **Put your safety margin into the two limits.** The search may stop at the first loads that work,
-even if they have only seconds to spare.
+even if they have only seconds to spare. A pour of one layer has no limit on its gaps, since nothing
+covers it, so any wait between its loads is workable.
 
 No load is under `min_load`. A small remainder is made up from its layer's other loads, so 24.05 in
 trucks of 8 with a minimum of 2 goes as 8, 8, 6.05 and 2. The file is refused if a truck holds less
@@ -68,12 +69,24 @@ so on for later days, as in `"00:30+1d"`.
 A truck's two fields work with or without `now`. An `available_from` before `start`, or a `due`
 before its `batch`, is refused, since it's likely to be a forgotten `+1d`.
 
+It's safe to list a spare truck that isn't available yet. If the pour has no overrun without its
+latest trucks, and is finished before they're available, the timetable is as without them. Such
+trucks never give a larger worst overrun than leaving them all out, or a later finish if that has
+none. A pour that fails without them does wait for them, if that lessens its worst overrun.
+
 Each sent load has `truck` (its exact name), `layer` (from 1), `volume` and `batch`.
 - A *placed* load has begun to unload. It also has `unload`, `empty` (which may be an estimate,
   after `now`) and `point` (1 by default).
 - Any other is *on its way*, and may have `due`, its earliest arrival. Its point and unloading time
   are planned. These loads take their turns as listed. If that breaks a limit, they're also tried
   oldest first and by arrival, within their layer. They're always numbered and printed as listed.
+
+At one point, new loads never pass a delayed one. With several points, delayed loads may be sent to
+the same one, so that new loads can use the others meanwhile.
+
+If a load is lost while the next layer's is on its way, record that one in the short layer, and move
+its surplus between the two layers' volumes. Say that the last 4 of layers `[20, 16]` are lost, and
+8 are on their way for layer 2. Record the 8 in layer 1, and make the layers `[24, 12]`.
 
 The record is taken as fact, even if it's faster than your rates or under `min_load`. New loads
 bring what each layer lacks, and the refusals over `min_load` go by that and by the trucks in
@@ -101,25 +114,32 @@ The numbers and figures are the full timetable's, and "Empty by" is Batch plus t
 no such loads, the sheet is `Truck T3: no loads.` A name that isn't exactly a truck's is refused.
 
 **Check the exit code before you send a sheet.** If the schedule fails, the sheet is still printed,
-and doesn't say so. The code is then 1, and what fails goes to standard error, with "DO NOT POUR
-FROM IT" unless every failure is settled.
+since a pour under way may have to go on, and it doesn't say so. The code is then 1, and what fails
+goes to standard error, with "DO NOT POUR FROM IT" unless every failure is settled.
 
 ## How it searches
 It drafts the loads by a dispatcher's rules of thumb (src/dispatch.stet), and solves for their times
 exactly (src/timing.stet). If a layer can't be covered in time, it tries other load sizes and trucks
-for about a second (src/improve.stet). That isn't exhaustive, so a near miss doesn't show that no
-schedule exists. On large pours it has been seen to fall 5 minutes short.
+for about a second (src/improve.stet). If that layer is lost, it goes on to save the others. That
+isn't exhaustive, so a near miss doesn't show that no schedule exists. It has been seen to fall 5
+minutes short on large pours, and 9 with several delayed loads.
 
-A pour of 2,000 loads in 40 layers takes about a second if it fails. A failing one of 1,000 layers,
-or of nearly a million loads, can take 15 seconds or so.
+While there's an overrun, it searches again with delayed loads sharing points (src/board.stet), and
+with the loads on their way in other orders (src/relisting.stet). Trucks that aren't available yet
+are added as they come, until the pour is over without the rest (src/late_trucks.stet).
+
+A pour of 2,000 loads in 40 layers takes a second or two if it fails. A failing one of 1,000 layers,
+or of nearly a million loads, can take 15 seconds or so. Those further searches can make a failing
+pour take 10 to 20 times as long, if it has dozens of delayed loads or of times at which trucks come.
 
 ## What's proved, and what's tested
 The proofs start at the pour as it was read from the file, and end at the text that's handed to
-standard output or standard error.
+standard output or standard error. They take the standard library's sort on trust.
 
 **Every timetable can be driven and poured** (src/timetable.stet). The search is proved to make
 no other kind, and each one is also checked on every run.
-- Each truck and each unloading point handle one load at a time, and no new load shares the plant.
+- Each truck and each unloading point handle one load at a time, in whatever order the loads on
+  their way unload. No new load shares the plant, or passes a sent load at its point.
 - Each layer gets exactly its volume, from the bottom up, and no truck is overfilled.
 - No new load is under `min_load`, whether the timetable is workable or only the closest.
 - Nothing but a placed load is batched, driven or unloaded faster than the input allows.
@@ -182,7 +202,7 @@ starts or ends as early as it could. Only the loads and layers that aren't settl
 - Reading the file, including its units, its limits and the refusal of duplicate truck names.
 - The refusals over `now`, over `available_from`, and over a sent load's fields or its truck's name,
   and the order that they come in.
-- The wording of a refusal, including the reason that it gives for a sent load.
+- The wording of a refusal, including the sent load that it names and the reason that it gives.
 - That a pour of one layer is workable whenever it can be split into fresh loads.
 - The tables' headings and alignment, the figures in a workable heading, the rest of a failure's
   line, and the note on load sizes. test/printed_timetables.py checks every printed line against
@@ -193,7 +213,11 @@ starts or ends as early as it could. Only the loads and layers that aren't settl
   with brute force, and large ones with the same pour in smaller trucks.
 - Which failing schedule is shown as the closest, and that raising the cover limit by its overrun
   helps.
-- That a failing schedule blames no layer that other times for its loads would save. A different
-  choice of loads may still save some.
-- That an answer comes in seconds, which is tried with 1,000 layers.
+- That a failing schedule blames no layer that other times for its loads would save, or that a
+  replan would save once the lost layer is settled. Other loads may still save some.
+- That trucks which aren't available yet do no harm, and that no listing of the loads on their way
+  does worse than oldest first or by arrival. Random pours are compared with and without the change.
+- How well the points are chosen for delayed loads. Small replans are compared with a plain
+  dispatcher who tries every choice.
+- That an answer comes in seconds, which is tried with 1,000 layers, and with 1,000 late trucks.
 - That no time overflows, which is tried with the largest numbers that a file may hold.

@@ -68,7 +68,7 @@ layers failed in a replan, raising the cover limit by the reported overrun alway
 Pours are given as in the review above, and all start at 06:00. Trucks are T0, T1 and so on. A
 placed load is given as: truck, layer, volume, batch, unload, empty, point.
 
-### Bugs, worst first
+### Bugs, all since fixed
 1. **A truck that isn't available yet holds up a pour that doesn't need it, or makes it fail.** In
    each case the pour is workable until one more truck is listed, with `available_from`. The
    timetable without that truck is still possible, so the answer should be about as good.
@@ -105,7 +105,9 @@ placed load is given as: truck, layer, volume, batch, unload, empty, point.
    and removes the field has the load recorded at point 1, whichever point it was at.
 
 ### For the owner to decide
-1. **Should a failing schedule's sheet say so?** This is the open question in NOTES.md. With
+These have since been answered. Loads on their way may now be reordered, and no other answer changes.
+
+1. **Should a failing schedule's sheet say so?** This was the open question in NOTES.md. With
    `--truck T1`, examples/short-of-trucks.json gives the driver four ordinary-looking loads that end
    in a cold joint. Only standard error and the exit code tell.
 2. **Should new loads go ahead of a delayed one?** Take 40, 16; 7×8; 60, 40; 1; 20, 15; 90, 120 at
@@ -147,7 +149,7 @@ I saw no panic, no impossible timetable, and no pour that was wrongly called wor
 Pours and placed loads are given as above, and all start at 06:00. A load on its way is given as:
 truck, layer, volume, batch, and any `due`.
 
-### Bugs, worst first
+### Bugs, all since fixed
 1. **README.md's instruction to "list a delayed load last" can spoil that load.** Take 24; 3×8;
    60, 20; 1; 20, 15; 90, 120. Its loads are batched as planned, and at `now` 06:50 the first is
    running 27 minutes late. Listed as README.md says, in bold, that's:
@@ -192,6 +194,8 @@ truck, layer, volume, batch, and any `due`.
    in an object`, with no load, field or line, in a record that may have hundreds of loads.
 
 ### For the owner to decide
+These have since been answered. Neither changes an answer, and README.md covers the first.
+
 1. **How is a pour replanned if a load is lost while the next layer's is on its way?** In 20, 16;
    5×8; 60, 40; 1; 20, 15; 90, 120, T2 has the last 4 of layer 1, and T3 has 8 for layer 2 from
    06:30. T2 breaks down, and at 06:41 its load is left out, as README.md says. The file is refused:
