@@ -21,10 +21,6 @@ pub fn has_no_clash(bookings: [Booking]) -> Bool {
   claim result == are_apart(bookings)
 
   in_order = bookings.sorted_by(booking => (booking.owner, booking.start))
-  prove are_apart(in_order) == are_apart(bookings) by {
-    permutation_all_pairs(in_order, bookings, (a, b) => not clashes(a, b))
-  }
-
   for at in 1..in_order.size {
     invariant every later in 0..min(at, in_order.size) {
       every earlier in 0..later {

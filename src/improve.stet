@@ -143,6 +143,7 @@ pub fn spare_other_layers(
 
   var best = copy draft, current = copy draft, rng = random.new(1)
   while attempts_left > 0 and not failing.is_empty() {
+    // Whatever is tried, only whole drafts are kept.
     invariant is_draft(job, best, max_age) and is_draft(job, current, max_age)
     invariant every overrun in failing { overrun.index + 1 < job.layers.size }
 
@@ -217,7 +218,6 @@ fn redraft_around(
   claim is_draft(job, trips, max_age) and has_no_load_over(trips, max_load)
 
   (kept, _) = layer_range(trips, rng.between(0, layer + 1))
-  proof drafts.cut_short(job, trips, max_age, kept)
   last_layer = rng.between(layer + 1, job.layers.size - 1)
   rules = dispatch.rules(job)
   rule = rules[rng.below(rules.size)]
@@ -247,6 +247,8 @@ fn redrafted(
 
   lower = try dispatch.complete(job, start, last_layer, rule, max_load, max_age)
   (_, rest) = layer_range(trips, last_layer)
+
+  // Each part has whole layers, so together they're a draft.
   proof drafts.joined_at_layer(job, lower, trips, max_age, last_layer + 1, rest, job.layers.size)
   lower + trips[rest..]
 }

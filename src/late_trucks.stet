@@ -3,12 +3,10 @@
 part proofs/late_trucks
 
 import ./board { least_age }
-import ./job { Elapsed, Fleet, Job, Sent, Truck, is_settled, is_vacated, sent_volume }
-import ./margins { has_counterpart, is_among, is_retiming, is_well_timed }
+import ./job { Elapsed, Fleet, Job, Sent, Truck }
+import ./margins { has_counterpart, is_retiming, is_well_timed }
 import ./record { is_consistent }
-import ./timetable {
-  Load, is_bottom_up, is_one_at_a_time, is_possible, is_sound, keeps_record, volume_in,
-}
+import ./timetable { Load, is_one_at_a_time, is_sound }
 import ./verdict { Verdict }
 
 // `now`, and then each later time at which some trucks become available.
@@ -39,10 +37,8 @@ pub fn SmallerFleet.at(whole: Job, time: Int) -> SmallerFleet? {
     fleet.whole == whole and is_consistent(fleet.job) and fleet.job.sent.size == whole.sent.size
   }
 
-  proof record.is_sent_from_the_bottom_up(whole)
   var is_kept = whole.trucks.map(truck => truck.available_from <= time)
   for at, sent in whole.sent {
-    invariant is_kept.size == whole.trucks.size
     invariant every done in whole.sent[..at] { is_kept[done.truck] }
 
     is_kept[sent.truck] = true
@@ -79,7 +75,6 @@ pub fn SmallerFleet.for_whole(self, found: Verdict) -> Verdict {
   claim result.job == @whole and result.loads.size == found.loads.size
   claim is_well_timed(@whole, result.loads)
 
-  prove every load in found.loads { load.truck < @kept.size }
   loads = found.loads.map(load => Load { ..load, truck: @kept[load.truck] })
   proof answer_carries_over(@whole, @job, @kept, found.loads, loads)
   Verdict(@whole, loads)

@@ -10,8 +10,8 @@ import ./improve
 import ./job { Job, Volume, is_settled }
 import ./late_trucks { SmallerFleet, could_finish_by }
 import ./margins {
-  are_all_placed, has_no_free_gain, has_open_layer, has_widest_margin, is_inside, is_retiming,
-  is_tight_at, has_counterpart, is_well_timed,
+  are_all_placed, has_counterpart, has_no_free_gain, has_open_layer, has_widest_margin, is_inside,
+  is_retiming, is_tight_at, is_well_timed,
 }
 import ./record { is_consistent }
 import ./refusal { Refusal, first_misfit, is_first_misfit, suits_min_load }
@@ -84,8 +84,6 @@ fn with_best_fleet(job: Job, effort: Int) -> Verdict? {
   times = late_trucks.fleet_times(job)
   var best: Verdict? = none, late_searches = 0
   for at, time in times {
-    invariant if best is some(found) { is_answer(job, found) } else { at < times.size }
-
     if best is some(early) and early.can_go_on() and early.finish() <= time { break }
 
     // A fleet needn't be tried if more trucks are sure to come during the pour. A failing pour may
@@ -145,8 +143,6 @@ fn in_best_order(job: Job, effort: Int) -> Verdict? {
   var best = try at_best_points(job, effort)
   if best.can_go_on() { return best }
   for order in relisting.other_orders(job) {
-    invariant is_answer(job, best)
-
     found = at_best_points(relisting.relisted(job, order), effort) else continue
     if harm(found) < harm(best) { best = relisting.as_listed(job, order, found) }
     if best.can_go_on() { break }
@@ -167,8 +163,6 @@ fn at_best_points(job: Job, effort: Int) -> Verdict? {
   // There may be several to try, so each gets a short search.
   var patient = copy job
   for patience in dispatch.useful_patiences(job) {
-    invariant is_answer(job, best) and patient == Job { ..job, patience: patient.patience }
-
     patient.patience = patience
     proof patience_changes_no_need(job, patient)
     found = in_best_sizes(patient, effort / 16) else continue

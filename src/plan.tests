@@ -2,8 +2,8 @@ import random
 import ./job { Placing, Sent, Truck }
 import ./model { model_can_split, model_is_settled, model_times }
 import ./samples {
-  fleet, random_delays, minutes, real_job, real_on_its_way, real_placed, on_its_way, out_of_service,
-  placed, random_job, random_job_with_minimum, random_replan, small_job,
+  fleet, minutes, on_its_way, out_of_service, placed, random_delays, random_job,
+  random_job_with_minimum, random_replan, real_job, real_on_its_way, real_placed, small_job,
 }
 import ./verdict { uncovered_times }
 

@@ -209,12 +209,6 @@ pub spec fn is_bottom_up_record(job: Job) -> Bool {
 pub proof fn bottom_up_record_is_consistent(job: Job) {
   require is_bottom_up_record(job)
   claim is_consistent(job)
-
-  prove every at in 0..job.sent.size { is_right(job, at) } by {
-    sent = job.sent[at]
-    prove sent_volume(job.sent[..at], sent.layer) + sent.volume <= sent_volume(job.sent, sent.layer)
-    prove every lower in 0..sent.layer { sent_volume(job.sent[at..], lower) == 0 }
-  }
 }
 
 pub proof fn is_sent_from_the_bottom_up(job: Job) {

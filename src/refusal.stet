@@ -1,5 +1,5 @@
 // Why a pour that was read may get no timetable at all.
-import ./job { Job, Truck, sent_volume }
+import ./job { Job, Truck }
 import ./split { LoadRange, has_split }
 
 pub type Refusal = no_truck | small_truck(Size) | unsplittable_layer(Size) | too_many_loads
@@ -65,17 +65,4 @@ pub fn first_misfit(job: Job) -> Refusal? {
   }
 
   Refusal.unsplittable_layer(try lacking.find_where(volume => not range.can_split(volume)))
-}
-
-// Only the fleet, the smallest load and what's lacking have a say.
-pub proof fn same_needs_suit_alike(job: Job, other: Job) {
-  require other.trucks == job.trucks, other.min_load == job.min_load, other.layers == job.layers
-  require every layer in 0..job.layers.size {
-    sent_volume(other.sent, layer) == sent_volume(job.sent, layer)
-  }
-
-  claim suits_min_load(other) == suits_min_load(job)
-
-  prove other.lacking() == job.lacking()
-  prove other.largest_capacity() == job.largest_capacity()
 }

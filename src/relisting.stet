@@ -2,13 +2,11 @@
 // the same pour with another listing, and its loads are then put back in the dispatcher's.
 part proofs/relisting
 
-import ./job { Job, Sent, is_settled, is_vacated, sent_volume }
+import ./job { Job, Sent, is_settled, sent_volume }
 import ./margins { has_counterpart, is_among, is_retiming, is_well_timed }
 import ./record { is_consistent, is_right_beside }
 import ./refusal { suits_min_load }
-import ./timetable {
-  Load, is_bottom_up, is_one_at_a_time, is_possible, is_sound, keeps_record, volume_in,
-}
+import ./timetable { Load, is_one_at_a_time, is_sound, keeps_record, volume_in }
 import ./verdict { Verdict }
 
 // It has the index of each sent load once, lowest layer first.
@@ -63,7 +61,6 @@ fn order_by(job: Job, priority: Priority) -> List<Int> {
   claim is_order(job, result)
 
   listed = List.filled_by(job.sent.size, index => Int(index))
-  prove listed == range_list(0, job.sent.size)
   listed.sorted_by(index => rank(job, job.sent[index], priority))
 }
 
@@ -98,7 +95,6 @@ pub fn as_listed(job: Job, order: [Int], found: Verdict) -> Verdict {
   var loads = found.loads
   proof each_load_has_one_turn(job, order)
   for turn, index in order {
-    invariant loads.size == found.loads.size
     invariant every done in 0..turn { loads[order[done]] == found.loads[done] }
     invariant every at in order.size..loads.size { loads[at] == found.loads[at] }
 

@@ -336,6 +336,4 @@ pub proof fn record_brings_sent_volume(job: Job, loads: [Load], layer: Int) {
   require keeps_record(job, loads)
   claim volume_in(loads, layer)
     == sent_volume(job.sent, layer) + volume_in(loads[job.sent.size..], layer)
-
-  prove volume_in(loads[..job.sent.size], layer) == sent_volume(job.sent, layer)
 }

@@ -22,15 +22,6 @@ proof fn each_trip_follows(job: Job, trips: [Trip], max_age: Int, at: Int) {
   claim can_follow(job, trips[..at], trips[at], max_age)
 }
 
-pub proof fn cut_short(job: Job, trips: [Trip], max_age: Int, at: Int) {
-  require is_draft(job, trips, max_age), 0 <= at <= trips.size
-  claim is_start_of_draft(job, trips[..at], max_age)
-
-  prove every index in 0..at { can_follow(job, trips[..index], trips[index], max_age) } by {
-    each_trip_follows(job, trips, max_age, index)
-  }
-}
-
 // A draft can be cut short anywhere, and go on with any trip that fits.
 pub proof fn restarted(job: Job, trips: [Trip], max_age: Int, at: Int, next: Trip) {
   require is_draft(job, trips, max_age), 0 <= at < trips.size

@@ -24,20 +24,11 @@ spec fn is_part_of(whole: Job, job: Job, kept: [Size]) -> Bool {
     }
 }
 
-proof fn same_volumes(whole: Job, job: Job, kept: [Size]) {
-  require is_part_of(whole, job, kept)
-  claim every layer: Int {
-    sent_volume(job.sent, layer) == sent_volume(whole.sent, layer)
-  }
-}
-
 proof fn part_is_consistent(whole: Job, job: Job, kept: [Size]) {
   require is_consistent(whole), is_part_of(whole, job, kept)
   claim is_consistent(job)
 
   record.is_sent_from_the_bottom_up(whole)
-  same_volumes(whole, job, kept)
-  prove job.lacking() == whole.lacking()
   record.bottom_up_record_is_consistent(job)
 }
 
@@ -56,21 +47,7 @@ proof fn renumbering_is_sound(whole: Job, job: Job, kept: [Size], others: [Load]
 
   claim is_sound(whole, loads) == is_sound(job, others)
 
-  prove every a in 0..kept.size {
-    every b in 0..kept.size { (kept[a] == kept[b]) == (a == b) }
-  }
-
-  prove keeps_record(whole, loads) == keeps_record(job, others)
-  prove every point: Int {
-    every time: Int {
-      is_vacated(whole, point, time) == is_vacated(job, point, time)
-    }
-  }
-
-  prove every at, load in loads { is_possible(whole, load) == is_possible(job, others[at]) }
   prove is_one_at_a_time(loads) == is_one_at_a_time(others)
-  prove is_bottom_up(loads) == is_bottom_up(others)
-  prove every layer in 0..job.layers.size { volume_in(loads, layer) == volume_in(others, layer) }
 }
 
 proof fn rival_has_counterpart(
@@ -86,8 +63,6 @@ proof fn rival_has_counterpart(
   claim has_counterpart(job, found, rival)
 
   counterpart = range_list(0, rival.size).map(at => Load { ..rival[at], truck: found[at].truck })
-  prove is_renumbered(counterpart, rival, kept)
-  prove every at, load in counterpart { (load.status is :new) == (found[at].status is :new) }
   renumbering_is_sound(whole, job, kept, counterpart, rival)
   margins.counterpart_is(job, found, rival, counterpart)
 }
@@ -104,8 +79,5 @@ proof fn answer_carries_over(whole: Job, job: Job, kept: [Size], found: [Load], 
     rival_has_counterpart(whole, job, kept, found, loads, rival)
   }
 
-  same_volumes(whole, job, kept)
-  prove is_among(loads, found) and is_among(found, loads)
-  prove every layer: Int { is_settled(job, layer) == is_settled(whole, layer) }
   margins.stays_well_timed(job, found, whole, loads)
 }

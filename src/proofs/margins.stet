@@ -28,15 +28,6 @@ spec fn has_same_limits(job: Job, other: Job) -> Bool {
     and every layer: Int { is_settled(other, layer) == is_settled(job, layer) }
 }
 
-proof fn inside_if_among(job: Job, loads: [Load], other_job: Job, others: [Load]) {
-  require has_same_limits(job, other_job), is_among(loads, others)
-  claim every age: Int {
-    every uncovered: Int {
-      if is_inside(other_job, others, age, uncovered) { is_inside(job, loads, age, uncovered) }
-    }
-  }
-}
-
 // No rival for the job does what none can for the restated one.
 proof fn rival_carries_over(
   restated: Job,
@@ -51,12 +42,6 @@ proof fn rival_carries_over(
   claim any other: List<Load> {
     is_retiming(restated, found, other) and is_inside(restated, other, age, uncovered)
   }
-
-  prove every other: List<Load> {
-    if is_among(other, rival) { is_inside(restated, other, age, uncovered) }
-  } by {
-    inside_if_among(restated, other, job, rival)
-  }
 }
 
 pub proof fn stays_well_timed(restated: Job, found: [Load], job: Job, loads: [Load]) {
@@ -69,8 +54,6 @@ pub proof fn stays_well_timed(restated: Job, found: [Load], job: Job, loads: [Lo
 
   claim is_well_timed(job, loads)
 
-  inside_if_among(job, loads, restated, found)
-  inside_if_among(restated, found, job, loads)
   prove every rival: List<Load> {
     every margin: Size {
       if is_retiming(job, loads, rival)
@@ -89,7 +72,6 @@ pub proof fn stays_well_timed(restated: Job, found: [Load], job: Job, loads: [Lo
     )
   }
 
-  prove has_open_layer(job) == has_open_layer(restated)
   prove every age: Int {
     every uncovered: Int {
       if is_tight_at(restated, found, age, uncovered) { is_tight_at(job, loads, age, uncovered) }

@@ -103,8 +103,6 @@ proof fn timed_at_its_best(
 proof fn patience_changes_no_need(job: Job, patient: Job) {
   require can_be_planned(job), patient == Job { ..job, patience: patient.patience }
   claim can_be_planned(patient)
-
-  refusal.same_needs_suit_alike(job, patient)
 }
 
 proof fn patience_changes_no_rule(job: Job, found: Verdict) {

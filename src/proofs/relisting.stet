@@ -15,10 +15,6 @@ spec fn turns_of(order: [Int]) -> List<Int> {
 proof fn each_load_has_one_turn(job: Job, order: [Int]) {
   require is_order(job, order)
   claim is_inverse(order, turns_of(order))
-
-  permutation_distinct(order, range_list(0, order.size), index => index)
-  permutation_has_same_items(order, range_list(0, order.size))
-  prove every index in 0..order.size { order.has(range_list(0, order.size)[index]) }
 }
 
 // The two jobs differ only in how their records are listed, and both go from the bottom up.
@@ -45,7 +41,6 @@ proof fn relisting_is_shuffle(job: Job, order: [Int], other: Job) {
   require is_consistent(job), is_order(job, order), is_relisting(job, order, other)
   claim is_shuffle(job, other, order, turns_of(order))
 
-  each_load_has_one_turn(job, order)
   record.is_sent_from_the_bottom_up(job)
   prove every layer: Int {
     sent_volume(other.sent, layer) == sent_volume(job.sent, layer)
@@ -62,11 +57,6 @@ proof fn same_volume(job: Job, order: [Int], other: Job, layer: Int) {
   permutation_map(order, listed, index => job.sent.get(index))
   prove order.map(index => job.sent.get(index)) == other.sent.map(sent => some(sent))
   prove listed.map(index => job.sent.get(index)) == job.sent.map(sent => some(sent))
-  permutation_sum(
-    other.sent.map(sent => some(sent)),
-    job.sent.map(sent => some(sent)),
-    entry => share(entry, layer),
-  )
   prove other.sent.map(sent => some(sent)).sum(entry => share(entry, layer))
     == sent_volume(other.sent, layer)
   prove job.sent.map(sent => some(sent)).sum(entry => share(entry, layer))
@@ -83,12 +73,9 @@ proof fn relisting_keeps_needs(job: Job, order: [Int], other: Job) {
   claim is_consistent(other) and suits_min_load(other)
 
   relisting_is_shuffle(job, order, other)
-  refusal.same_needs_suit_alike(job, other)
   record.is_sent_from_the_bottom_up(job)
   prove every later in 0..order.size {
     every earlier in 0..later { is_right_beside(other.sent[earlier], other.sent[later]) }
-  } by {
-    cases order[earlier] < order[later]
   }
 
   record.bottom_up_record_is_consistent(other)
@@ -116,19 +103,12 @@ proof fn shuffle_is_sound(
   claim is_sound(other, others)
 
   prove keeps_record(other, others)
-  prove every point: Int {
-    every time: Int {
-      if is_vacated(job, point, time) { is_vacated(other, point, time) }
-    }
-  }
-
-  prove every load in others { is_possible(other, load) }
   prove is_one_at_a_time(others)
-  prove is_bottom_up(others)
   prove others[order.size..] == loads[order.size..]
   prove every layer in 0..job.layers.size {
     volume_in(others, layer) == volume_in(loads, layer)
   } by {
+    // Each timetable has its record's volume, and then the same new loads.
     timetable.record_brings_sent_volume(job, loads, layer)
     timetable.record_brings_sent_volume(other, others, layer)
   }
@@ -148,7 +128,6 @@ proof fn rival_has_counterpart(
   claim has_counterpart(other, found, rival)
 
   counterpart = range_list(0, rival.size).map(at => rival.get(place(order, at)) else rival[0])
-  prove is_shuffled(rival, counterpart, order)
   shuffle_is_sound(job, other, order, turns, rival, counterpart)
   margins.counterpart_is(other, found, rival, counterpart)
 }
