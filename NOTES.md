@@ -22,7 +22,8 @@
 11. A driver's sheet agrees with the full timetable, misses none of its truck's coming loads, and
     shows no other truck's.
 12. A refusal over a sent load names it, and gives the true reason.
-13. Listing a truck that comes after a pour with no overrun is over never delays it or makes it fail.
+13. Listing a truck that comes after the pour is over never delays it or makes it fail. For a pour
+    that already has an overrun, see the question above.
 
 ## Other rules
 - A load's age counts from the start of its batching.
@@ -60,20 +61,22 @@
   thousands of loads, some may miss by more than they have to.
 - If full loads can meet the age limit, and no load or settled layer fails, raising the cover limit
   by the worst reported overrun makes the pour workable, and a minute less doesn't.
-- A truck isn't available yet if its `available_from` is after `now`, or after `start` with no `now`.
+- A truck isn't available yet if its `available_from` is after `now`, which is `start` by default.
   If the pour has no overrun without its latest trucks, and is finished by the time that they come,
   the timetable is as if they weren't listed. The refusals and the note on load sizes still count
   them. One that's in the record is left out by taking it as out of service.
-- Trucks that aren't available yet never give a larger worst overrun than leaving them all out. Where
-  that has none, they never give a later finish. Overruns go by what isn't settled.
+- Trucks that aren't available yet never give a larger worst overrun than leaving them all out.
+  Where that has none, they never give a later finish. Overruns go by what isn't settled.
+- A truck that comes after the printed timetable is over has had no say in it, even if listing it
+  would have led the search to closer loads by luck.
 - A load on its way holds the plant for its usual batching time, and arrives at the usual time or at
   `due`, whichever is later. At each point, such loads unload ahead of new ones.
 - A load on its way takes the first free point. If that has an overrun and a load is delayed, they
   may share points, and stand in line for that while they stay fresh, to leave others to new loads.
-- Loads on their way unload as listed unless that has an overrun. They may then go oldest first or by
-  arrival within their layer, and the worst overrun is no larger than with either listing. Of two
-  schedules with the same worst overrun, the one with fewer failures is closer, and then the one
-  with less overrun in all.
+- Loads on their way unload as listed unless that has an overrun. They may then go oldest first or
+  by arrival within their layer, and the worst overrun is no larger than with either listing.
+- Where orders, points or fleets tie on the worst overrun, the one with fewer failures is closer,
+  and then the one with less overrun in all.
 - A load on its way that can't be fresh is still poured in the closest schedule. The age that other
   loads may reach rises toward its age only as far as that lessens the worst overrun.
 - A sent load's Return is its Empty plus the drive back, even if its truck was back sooner.

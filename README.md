@@ -129,8 +129,8 @@ with the loads on their way in other orders (src/relisting.stet). Trucks that ar
 are added as they come, until the pour is over without the rest (src/late_trucks.stet).
 
 A pour of 2,000 loads in 40 layers takes a second or two if it fails. A failing one of 1,000 layers,
-or of nearly a million loads, can take 15 seconds or so. Those further searches can make a failing
-pour take 10 to 20 times as long, if it has dozens of delayed loads or of times at which trucks come.
+or of nearly a million loads, can take 15 seconds or so. A failing pour can take 10 to 20 times as
+long if it has dozens of delayed loads, or of times at which trucks come.
 
 ## What's proved, and what's tested
 The proofs start at the pour as it was read from the file, and end at the text that's handed to
