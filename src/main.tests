@@ -738,6 +738,114 @@ test "tomorrow's truck doesn't make a replan fail" with scenarios {
   expect_run(input, CommandResult { stdout })
 }
 
+// The fields, with trucks of 8 that are available from these times, and then any other trucks.
+fn late_trucks_file(fields: Str, times: [Str], others: [Str] = []) -> Text {
+  trucks = List.filled_by(
+    times.size,
+    at => "\{\"name\": \"T{at}\", \"capacity\": 8, \"available_from\": \"{times[at]}\"}",
+  )
+
+  listed = trucks + others.map(truck => "{truck}")
+  replan_file("{fields}, \"start\": \"06:00\", \"trucks\": [{listed.join(", ")}]")
+}
+
+const broken_truck: Str = `{"name": "Off", "capacity": 8, "out_of_service": true}`
+
+test "a pour that only has to start later waits for its late trucks, and not for a spare"
+    with scenarios {
+  fields = `"layers": [24, 32], "max_uncovered_minutes": 90`
+  times = ["06:00", "06:00", "08:00", "08:00", "08:00"]
+  spare = `{"name": "Spare", "capacity": 12, "available_from": "06:00+1d"}`
+  with_tool(() => {
+    alone = run_command("", input: late_trucks_file(fields, times))
+    expect alone.stdout.starts_with("Workable: 7 loads, and the pour is finished at 09:52:00.\n")
+    expect run_command("", input: late_trucks_file(fields, times, [spare])) == alone
+    expect run_command("--truck Spare", input: late_trucks_file(fields, times, [spare]))
+      == CommandResult { stdout: "Truck Spare: no loads.\n" }
+    expect run_command("--truck Off", input: late_trucks_file(fields, times, [broken_truck]))
+      == CommandResult { stdout: "Truck Off: no loads.\n" }
+  })
+}
+
+test "a pour that fails without a late truck waits for it, even for a day" with scenarios {
+  fields = `"layers": [16, 24, 24], "max_uncovered_minutes": 130`
+  input = late_trucks_file(fields, ["06:00", "06:00", "06:00+1d"], [broken_truck])
+  expect_run(input, CommandResult { stdout: "Truck Off: no loads.\n" }, "--truck Off")
+}
+
+test "a pour that has a now, but hasn't begun, waits for its late trucks" with scenarios {
+  fields = `"layers": [24, 24, 24], "max_uncovered_minutes": 90, "now": "06:30", "min_load": 2`
+  input = late_trucks_file(fields, ["06:00", "09:00", "09:00", "09:00", "09:00"], [broken_truck])
+  expect_run(input, CommandResult { stdout: "Truck Off: no loads.\n" }, "--truck Off")
+}
+
+test "a pour under way doesn't wait for a truck while its layer sets" with scenarios {
+  fields = """
+    "layers": [8, 16], "max_uncovered_minutes": 100, "min_load": 8, "now": "06:45",
+    "sent": [
+      \{"truck": "T0", "layer": 1, "volume": 8, "batch": "06:00",
+        "unload": "06:28", "empty": "06:40", "point": 1}
+    ]
+    """
+  stdout = """
+    No workable schedule was found. In the closest one:
+      Layer 1 fails by 22m: it takes 122m to be covered by layer 2 (limit 100m).
+
+    That schedule follows. DO NOT POUR FROM IT.
+
+    Load  Layer  Truck  Volume  Batch     Leave     Arrive    Point  Unload    Empty     Return    Age
+       1      1  T0       8.00  06:00:00  -         -             1  06:28:00  06:40:00  06:55:00  40m
+       2      2  T0       8.00  06:55:00  07:03:00  07:23:00      1  07:23:00  07:35:00  07:50:00  40m
+       3      2  T0       8.00  07:50:00  07:58:00  08:18:00      1  08:18:00  08:30:00  08:45:00  40m
+
+    Layer  Volume  Start     Finish    Covered in
+        1    8.00  06:28:00  06:40:00  122m
+        2   16.00  07:23:00  08:30:00  (top layer)
+
+    """
+  expect_run(late_trucks_file(fields, ["06:00", "14:00"]), CommandResult { exit_code: 1, stdout })
+}
+
+test "a pour that just works without a late truck doesn't wait for it" with scenarios {
+  fields = `"layers": [8, 8], "max_uncovered_minutes": 67, "min_load": 8`
+  stdout = """
+    Workable: 2 loads, and the pour is finished at 07:35:00.
+    The oldest load is 40m old (limit 90m).
+    The slowest layer is covered in 67m (limit 67m).
+
+    Load  Layer  Truck  Volume  Batch     Leave     Arrive    Point  Unload    Empty     Return    Age
+       1      1  T0       8.00  06:00:00  06:08:00  06:28:00      1  06:28:00  06:40:00  06:55:00  40m
+       2      2  T0       8.00  06:55:00  07:03:00  07:23:00      1  07:23:00  07:35:00  07:50:00  40m
+
+    Layer  Volume  Start     Finish    Covered in
+        1    8.00  06:28:00  06:40:00  67m
+        2    8.00  07:23:00  07:35:00  (top layer)
+
+    """
+  expect_run(late_trucks_file(fields, ["06:00", "08:00"]), CommandResult { stdout })
+}
+
+test "a failing pour doesn't wait for a truck that can't help" with scenarios {
+  fields = `"layers": [8], "max_uncovered_minutes": 90, "min_load": 8`
+  input = late_trucks_file(fields, ["06:00", "08:00"])
+    .replace(`"max_load_age_minutes": 90`, `"max_load_age_minutes": 35`)
+  stdout = """
+    No workable schedule was found. In the closest one:
+      Load 1 (truck T0, layer 1) fails by 5m: it is 40m old when discharged (limit 35m).
+    No load can meet the age limit: even the smallest takes 40m.
+
+    That schedule follows. DO NOT POUR FROM IT.
+
+    Load  Layer  Truck  Volume  Batch     Leave     Arrive    Point  Unload    Empty     Return    Age
+       1      1  T0       8.00  06:00:00  06:08:00  06:28:00      1  06:28:00  06:40:00  06:55:00  40m
+
+    Layer  Volume  Start     Finish    Covered in
+        1    8.00  06:28:00  06:40:00  (top layer)
+
+    """
+  expect_run(input, CommandResult { exit_code: 1, stdout })
+}
+
 // The last 4 of layer 1 are lost, and T3 has 8 for layer 2. README.md says how to record that.
 test "a load on its way can make up for one that was lost in the layer below" with scenarios {
   as_planned = replan_file("""
