@@ -626,3 +626,69 @@ test "trucks that aren't available yet never do worse than leaving them all out"
     if without.can_go_on() { expect finish_of(verdict) <= finish_of(without) }
   }
 }
+
+// A pour of real size with a few trucks at hand, and more at each of `times` later times.
+fn short_of_trucks(edit rng: random.Rng, times: Int) -> Job {
+  layers = List.filled_by(rng.between(2, 4), _ => rng.between(8, 32))
+  capacities = List.filled_by(rng.between(1, 3), _ => 6 + 2 * rng.below(3))
+  var job =
+    real_job(layers, capacities, 10 * rng.between(3, 6), rng.between(1, 2), rng.between(60, 130))
+  job.batching_rate = 1000 * rng.between(3, 9)
+  job.min_load = 100 * rng.between(1, 2)
+  if rng.below(2) == 0 { job = under_way(job, edit rng) }
+
+  var time = Int(job.now)
+  for _ in 0..times {
+    time += minutes(rng.between(5, 20 << rng.below(5)))
+    for _ in 0..rng.between(1, 3) {
+      name = "T{job.trucks.size + 1}"
+      job.trucks.push(Truck { name, capacity: 600 + 200 * rng.below(3), available_from: time })
+    }
+  }
+
+  job
+}
+
+// Begins the job with a small layer, whose loads are placed or on their way. The limits leave some
+// time to wait.
+fn under_way(take job: Job, edit rng: random.Rng) -> Job {
+  count = rng.between(1, job.trucks.size)
+  job.layers = [Volume(400 * rng.between(count, 3)), Volume(100 * rng.between(4, 12))] + job.layers
+  job.max_age = minutes(rng.between(80, 140))
+  job.now = minutes(30)
+  for truck in 0..count {
+    job.sent.push(
+      if truck == 0 and rng.below(2) == 0 {
+        real_placed(0, 4, 0, 28, 36)
+      } else {
+        real_on_its_way(truck, 4, rng.between(0, 30), rng.between(30, 70))
+      }
+    )
+  }
+
+  job
+}
+
+fn expect_no_worse_than_waiting(job: Job) {
+  worst = quick_plan(job).worst_overrun()
+  for truck in job.trucks {
+    if not truck.is_in_service or truck.available_from <= job.now { continue }
+    expect worst <= quick_plan(Job { ..job, now: truck.available_from }).worst_overrun()
+  }
+}
+
+test "a pour does no worse than with now moved to when its late trucks come" {
+  set_time_limit(120s)
+  var rng = random.new(u64(each(0..1000)))
+  expect_no_worse_than_waiting(short_of_trucks(edit rng, times: 1))
+}
+
+test "nor does a tiny pour, or one with an odd record" (seed: u64) {
+  var rng = random.new(seed), job = random_pour(edit rng)
+  time = job.now + rng.between(1, 1 << rng.between(4, 11))
+  for edit truck in job.trucks {
+    if truck.available_from > job.now { truck.available_from = time }
+  }
+
+  expect_no_worse_than_waiting(with_truck(job, time, edit rng))
+}
