@@ -8,6 +8,10 @@ import ./timetable { Load, is_as_recorded, is_clear_of, is_laid_after }
 // A load that has no times yet.
 pub data Trip { layer: Size, volume: Volume, truck: Size, point: Size }
 
+pub fn Trip.of(load: Load) -> Trip {
+  Trip { layer: load.layer, volume: load.volume, truck: load.truck, point: load.point }
+}
+
 // `held_by` is the layer whose delayed start makes this time as late as it is, if there is one.
 pub data Time { at: Int = 0, held_by: Size? = none }
 

@@ -20,6 +20,11 @@ pub fn fleet_times(job: Job) -> List<Elapsed> {
   times
 }
 
+// Whether a truck that's in service becomes available at this time, after `now`.
+pub fn is_arrival(job: Job, time: Int) -> Bool {
+  time > job.now and job.trucks.any(truck => truck.is_in_service and truck.available_from == time)
+}
+
 // A job with some of another's trucks.
 pub type SmallerFleet {
   pub readonly whole: read Job,

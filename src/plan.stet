@@ -7,7 +7,7 @@ import ./dispatch { fills_trucks, fullest_rule, is_huge, max_loads, max_new_load
 import ./drafts { has_no_load_over, is_draft, is_lineup, is_timing_of, smaller_loads_stay_fresh }
 import ./harms { books_nothing_twice, loads_only_ready_trucks, plans_nothing_past, repeats_record }
 import ./improve
-import ./job { Job, Volume, is_settled }
+import ./job { Elapsed, Job, Volume, is_settled }
 import ./late_trucks { SmallerFleet, could_finish_by }
 import ./margins {
   are_all_placed, has_counterpart, has_no_free_gain, has_open_layer, has_widest_margin, is_inside,
@@ -89,7 +89,7 @@ fn with_best_fleet(job: Job, effort: Int) -> Verdict? {
     // A fleet needn't be tried if more trucks are sure to come during the pour. A failing pour may
     // try many all the same, so their searches shrink quickly enough to add up to less than two.
     share = effort / (late_searches + 1) / (late_searches + 1)
-    found = match times.get(at + 1) {
+    var found = match times.get(at + 1) {
       none => try in_best_order(job, share)
       some(next) if could_finish_by(job, time, next) =>
         with_fleet_at(job, time, share) else continue
@@ -105,11 +105,55 @@ fn with_best_fleet(job: Job, effort: Int) -> Verdict? {
       }
     }
 
-    if best is some(early) and not is_worth_waiting(early, found, time) { continue }
+    if best is some(early) and not is_worth_waiting(early, found, time) { found = early }
+
+    // A draft begins at once, and so leans on the first trucks. A later start may do better.
+    if late_trucks.is_arrival(job, time) { found = after_waiting(job, found, time, share) }
     best = found
   }
 
   best
+}
+
+// Plans the pour as though `now` were `time`, and gives up `closest` if that misses by less.
+fn after_waiting(job: Job, take closest: Verdict, time: Elapsed, effort: Int) -> Verdict {
+  proved require can_be_planned(job), is_answer(job, closest), job.now <= time
+  claim never panics except [Time.plus, Time.minus]
+  claim is_answer(job, result)
+
+  // It waits only if that lessens the worst overrun.
+  claim result == old closest or result.worst_overrun() < (old closest).worst_overrun()
+
+  if closest.can_go_on() { return closest }
+  found = with_fleet_at(Job { ..job, now: time }, time, effort) else return closest
+  if found.worst_overrun() >= closest.worst_overrun() { return closest }
+
+  // A new pour loses nothing by beginning later, but what has been sent is aging meanwhile.
+  waited = if job.sent.is_empty() { Verdict(job, found.loads) } else { retimed(job, found) }
+  if waited.finish() <= time { closest } else { closer(closest, waited) }
+}
+
+// The loads that were found for a later `now`, in the same order, at the job's own best times.
+fn retimed(job: Job, found: Verdict) -> Verdict {
+  proved require can_be_planned(job), is_sound(job, found.loads), found.loads.size <= max_loads
+  claim never panics except [Time.plus, Time.minus]
+  claim is_answer(job, result)
+
+  order = relisting.unloading_order(job, found.loads)
+  in_turn = relisting.relisted(job, order)
+  sent = order.map(index => Trip.of(found.loads[index]))
+  draft = found.loads[job.sent.size..].map(load => Trip.of(load))
+  lineup = Lineup.after(in_turn, sent, draft, oldest_new(job, draft))
+  fresh = max(job.max_age, lineup.max_age)
+  var best = at_best_times(lineup, fresh)
+
+  // Where waiting spoiled a load on its way, others may have gone stale too, to help a layer.
+  if best.worst_overrun() > found.worst_overrun() {
+    ages = found.loads.filter(load => load.status is not :placed).map(load => load.age())
+    best = closer(best, at_best_times(lineup, (ages.max() else 0).clamp(fresh, longest_age)))
+  }
+
+  relisting.as_listed(job, order, best)
 }
 
 // Returns none if the trucks that are available by then would be refused.
@@ -283,8 +327,16 @@ fn schedule(job: Job, draft: [Trip], max_age: Int) -> Verdict {
   claim result.job == job and is_well_timed(job, result.loads)
   claim result.loads.size == job.sent.size + draft.size
 
-  oldest_new = draft.map(trip => least_age(job, trip.volume)).max() else 0
-  lineup = Lineup(job, draft, oldest_new)
+  at_best_times(Lineup(job, draft, oldest_new(job, draft)), max_age)
+}
+
+// The age that some load of the draft has to reach, even if none stands in line.
+fn oldest_new(job: Job, draft: [Trip]) -> Int {
+  draft.map(trip => least_age(job, trip.volume)).max() else 0
+}
+
+fn at_best_times(lineup: Lineup, max_age: Int) -> Verdict {
+  job = lineup.job
   oldest = lineup.least_age_limit()
   prove is_age_floor(job, lineup.trips, oldest)
 
@@ -292,7 +344,7 @@ fn schedule(job: Job, draft: [Trip], max_age: Int) -> Verdict {
   limits = if oldest <= job.max_age and lineup.fits_inside(job.max_age, job.max_uncovered) {
     with_most_margin(lineup, oldest, job.max_age)
   } else if max(oldest, max_age) > job.max_age and lineup.fits_inside(max_age, job.max_uncovered) {
-    with_most_margin(lineup, oldest_new, max_age)
+    with_most_margin(lineup, lineup.max_age, max_age)
   } else {
     with_least_overrun(lineup.allowing(closest_age(lineup, oldest, max_age)))
   }
@@ -300,7 +352,7 @@ fn schedule(job: Job, draft: [Trip], max_age: Int) -> Verdict {
   var loads = lineup.earliest(limits) else panic("those limits were found to fit")
   timing.batch_just_in_time(edit loads)
   prove is_timing_of(job, lineup.trips, loads)
-  proof drafts.timing_is_sound(job, lineup.trips, oldest_new, loads)
+  proof drafts.timing_is_sound(job, lineup.trips, lineup.max_age, loads)
   prove meets(job, lineup.trips, loads, limits)
   proof timed_at_its_best(job, lineup.trips, oldest, limits, loads)
   Verdict(job, loads)

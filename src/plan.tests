@@ -683,7 +683,7 @@ test "a pour does no worse than with now moved to when its late trucks come" {
   expect_no_worse_than_waiting(short_of_trucks(edit rng, times: 1))
 }
 
-test "nor does a tiny pour, or one with an odd record" (seed: u64) {
+test "a tiny pour, or one with an odd record, does no worse than waiting" (seed: u64) {
   var rng = random.new(seed), job = random_pour(edit rng)
   time = job.now + rng.between(1, 1 << rng.between(4, 11))
   for edit truck in job.trucks {
@@ -691,4 +691,32 @@ test "nor does a tiny pour, or one with an odd record" (seed: u64) {
   }
 
   expect_no_worse_than_waiting(with_truck(job, time, edit rng))
+}
+
+test "a pour under way is saved by the loads that it would have at a later now" {
+  var job = Job {
+    ..real_job([8, 9, 15, 12], [8, 8], unloading_per_hour: 40, points: 1, uncovered_minutes: 90),
+    batching_rate: 4000,
+    min_load: 100,
+    now: minutes(30),
+    sent: [real_on_its_way(0, 4, 15, 42)],
+  }
+
+  job.trucks[1].available_from = minutes(110)
+  expect quick_plan(job).is_workable()
+  expect_most_margin(quick_plan(job))
+}
+
+test "a pour under way does no worse where waiting would trade stale loads for a layer" {
+  var job = Job {
+    ..real_job([8, 12, 11, 14], [6, 8], unloading_per_hour: 30, points: 1, uncovered_minutes: 65),
+    batching_rate: 5000,
+    max_age: minutes(110),
+    min_load: 200,
+    now: minutes(30),
+    sent: [real_on_its_way(0, 4, 5, 49)],
+  }
+
+  job.trucks[1].available_from = minutes(115)
+  expect_no_worse_than_waiting(job)
 }

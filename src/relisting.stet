@@ -64,6 +64,16 @@ fn order_by(job: Job, priority: Priority) -> List<Int> {
   listed.sorted_by(index => rank(job, job.sent[index], priority))
 }
 
+// The order in which a timetable unloads the sent loads.
+pub fn unloading_order(job: Job, loads: [Load]) -> List<Int> {
+  proved require job.sent.size <= loads.size
+  claim never panics
+  claim is_order(job, result)
+
+  listed = List.filled_by(job.sent.size, index => Int(index))
+  listed.sorted_by(index => (job.sent[index].layer, loads[index].unload_start))
+}
+
 fn on_their_way(job: Job, order: [Int]) -> List<Int> {
   order.filter(index => job.sent[index].progress is :on_its_way(_))
 }

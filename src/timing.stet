@@ -98,6 +98,11 @@ pub fn Lineup.new(job: Job, draft: [Trip], max_age: Int) -> Lineup {
   Lineup { job, trips, max_age }
 }
 
+// The same, with the sent loads' points already chosen.
+pub fn Lineup.after(job: Job, sent: [Trip], draft: [Trip], max_age: Int) -> Lineup {
+  Lineup { job, trips: sent + draft, max_age }
+}
+
 // The same trips, with a higher limit on their age.
 pub fn Lineup.allowing(self, max_age: Int) -> Lineup {
   proved require max_age >= @max_age
