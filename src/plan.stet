@@ -125,11 +125,26 @@ fn after_waiting(job: Job, take closest: Verdict, time: Elapsed, effort: Int) ->
   claim result == old closest or result.worst_overrun() < (old closest).worst_overrun()
 
   if closest.can_go_on() { return closest }
-  found = with_fleet_at(Job { ..job, now: time }, time, effort) else return closest
+  later = Job { ..job, now: time }
+  found = with_fleet_at(later, time, effort) else return closest
+
+  // Timing loads again may gain more with one cover limit than with another. The loads for the
+  // quickest cover don't depend on it, so a rerun with the limit raised finds them again.
+  if job.sent.size > 0 and not found.can_go_on() {
+    if with_fleet_at(Job { ..later, max_uncovered: 0 }, time, effort) is some(quickest) {
+      closest = closer_after(closest, retimed(job, quickest), time)
+    }
+  }
+
   if found.worst_overrun() >= closest.worst_overrun() { return closest }
 
   // A new pour loses nothing by beginning later, but what has been sent is aging meanwhile.
   waited = if job.sent.is_empty() { Verdict(job, found.loads) } else { retimed(job, found) }
+  closer_after(closest, waited, time)
+}
+
+// Like `closer`, but the trucks that come at `time` have no say in a pour that's over by then.
+fn closer_after(take closest: Verdict, take waited: Verdict, time: Int) -> Verdict {
   if waited.finish() <= time { closest } else { closer(closest, waited) }
 }
 

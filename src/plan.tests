@@ -720,3 +720,17 @@ test "a pour under way does no worse where waiting would trade stale loads for a
   job.trucks[1].available_from = minutes(115)
   expect_no_worse_than_waiting(job)
 }
+
+test "the overrun of a pour with late trucks is what its cover limit has to be raised by" {
+  set_time_limit(120s)
+  var rng = random.new(u64(each(0..1000)))
+  job = short_of_trucks(edit rng, times: rng.between(1, 2))
+  verdict = quick_plan(job)
+  if not verdict.stale_loads.is_empty() { return }
+
+  enough = job.max_uncovered + verdict.worst_overrun()
+  expect quick_plan(Job { ..job, max_uncovered: enough }).is_workable()
+  if verdict.worst_overrun() >= 60 {
+    expect not quick_plan(Job { ..job, max_uncovered: enough - 60 }).is_workable()
+  }
+}
