@@ -20,9 +20,18 @@ pub fn fleet_times(job: Job) -> List<Elapsed> {
   times
 }
 
-// Whether a truck that's in service becomes available at this time, after `now`.
-pub fn is_arrival(job: Job, time: Int) -> Bool {
-  time > job.now and job.trucks.any(truck => truck.is_in_service and truck.available_from == time)
+// The times after `now`, up to `time`, at which trucks in service become available. If there are
+// more than `most`, these are spread evenly among them, and include the last.
+pub fn later_starts(job: Job, time: Int, most: Size) -> List<Elapsed> {
+  claim never panics
+  claim every start in result { job.now < start <= time }
+
+  arriving =
+    job.trucks.filter(truck => truck.is_in_service and job.now < truck.available_from <= time)
+  var starts = arriving.map(truck => truck.available_from).sorted()
+  starts.dedup()
+  if starts.size <= most { return starts }
+  List.filled_by(most, at => starts[(at + 1) * starts.size / most - 1])
 }
 
 // A job with some of another's trucks.

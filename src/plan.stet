@@ -74,6 +74,9 @@ spec fn can_be_planned(job: Job) -> Bool {
   is_consistent(job) and suits_min_load(job) and job.sent.size <= max_loads
 }
 
+// How many later starts are tried with the first fleet that has late trucks. The next gets fewer.
+const most_starts = 8
+
 // Adds the trucks as they become available, until the pour is over without the rest. Nothing that
 // has been tried by then depends on those, so listing them can't change the answer.
 fn with_best_fleet(job: Job, effort: Int) -> Verdict? {
@@ -82,7 +85,7 @@ fn with_best_fleet(job: Job, effort: Int) -> Verdict? {
   claim if result is some(found) { is_answer(job, found) } else { is_huge(job) }
 
   times = late_trucks.fleet_times(job)
-  var best: Verdict? = none, late_searches = 0
+  var best: Verdict? = none, late_searches = 0, waits = 0
   for at, time in times {
     if best is some(early) and early.can_go_on() and early.finish() <= time { break }
 
@@ -108,16 +111,30 @@ fn with_best_fleet(job: Job, effort: Int) -> Verdict? {
     if best is some(early) and not is_worth_waiting(early, found, time) { found = early }
 
     // A draft begins at once, and so leans on the first trucks. A later start may do better.
-    if late_trucks.is_arrival(job, time) { found = after_waiting(job, found, time, share) }
+    // Those searches shrink too, and a fleet's starts share one between them.
+    starts = late_trucks.later_starts(job, time, most_starts.ceil_div(waits + 1))
+    for start in starts {
+      found =
+        after_waiting(job, found, start, time, effort / (waits + 1) / (waits + 1) / starts.size)
+    }
+
+    if not starts.is_empty() { waits += 1 }
     best = found
   }
 
   best
 }
 
-// Plans the pour as though `now` were `time`, and gives up `closest` if that misses by less.
-fn after_waiting(job: Job, take closest: Verdict, time: Elapsed, effort: Int) -> Verdict {
-  proved require can_be_planned(job), is_answer(job, closest), job.now <= time
+// Plans the pour as though `now` were `start`, with the trucks that come by `time`. Gives up
+// `closest` if that misses by less.
+fn after_waiting(
+  job: Job,
+  take closest: Verdict,
+  start: Elapsed,
+  time: Int,
+  effort: Int,
+) -> Verdict {
+  proved require can_be_planned(job), is_answer(job, closest), job.now <= start
   claim never panics except [Time.plus, Time.minus]
   claim is_answer(job, result)
 
@@ -125,7 +142,7 @@ fn after_waiting(job: Job, take closest: Verdict, time: Elapsed, effort: Int) ->
   claim result == old closest or result.worst_overrun() < (old closest).worst_overrun()
 
   if closest.can_go_on() { return closest }
-  later = Job { ..job, now: time }
+  later = Job { ..job, now: start }
   found = with_fleet_at(later, time, effort) else return closest
 
   // Timing loads again may gain more with one cover limit than with another. The loads for the

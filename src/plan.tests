@@ -734,3 +734,59 @@ test "the overrun of a pour with late trucks is what its cover limit has to be r
     expect not quick_plan(Job { ..job, max_uncovered: enough - 60 }).is_workable()
   }
 }
+
+// Later fleets get a small share of the effort, so this needs more than `quick_plan` has.
+test "with trucks at several times, a pour only narrowly misses what waiting for any would give" {
+  set_time_limit(120s)
+  seed = each(1200..1300)
+  var rng = random.new(u64(seed))
+  job = short_of_trucks(edit rng, times: 2 + seed % 2)
+  worst = plan(job, effort: 3_000_000).worst_overrun()
+  if worst == 0 { return }
+
+  for now in late_trucks.fleet_times(job)[1..] {
+    expect worst <= plan(Job { ..job, now }, effort: 3_000_000).worst_overrun() + minutes(3)
+  }
+}
+
+// It fails if it begins at once, and is workable from 120 minutes on.
+fn pour_that_has_to_wait() -> Job {
+  var job = real_job([24, 32], List.filled(5, 8), 40, points: 1, uncovered_minutes: 90)
+  for edit truck in job.trucks[2..] { truck.available_from = minutes(120) }
+  job
+}
+
+test "a pour waits no longer than it has to, however soon the next truck comes" {
+  var job = pour_that_has_to_wait()
+  available_from = minutes(120 + each(1, 10, 60, 200))
+  job.trucks.push(Truck { name: "Next", capacity: 800, available_from })
+  verdict = quick_plan(job)
+  expect verdict.is_workable() and verdict.loads[0].batch_start == minutes(120)
+}
+
+test "a pour waits for trucks that trickle in, at more times than are tried" {
+  var job = Job { ..pour_that_has_to_wait(), trucks: fleet(List.filled(30, 800)) }
+  for at, edit truck in job.trucks[2..] { truck.available_from = minutes(120 + at) }
+  expect quick_plan(job).is_workable()
+}
+
+test "the starts that are tried are spread among the times at which trucks in service come" {
+  var job = Job { ..small_job(), trucks: fleet(List.filled(10, 10)), now: 1 }
+  for at, edit truck in job.trucks { truck.available_from = [9, 0, 1, 2, 3, 3, 4, 5, 6, 7][at] }
+  expect late_trucks.later_starts(job, 7, 8) == [2, 3, 4, 5, 6, 7]
+  expect late_trucks.later_starts(job, 8, 3) == [3, 5, 7]
+  expect late_trucks.later_starts(out_of_service(job, [0, 4]), 9, 1) == [7]
+  expect late_trucks.later_starts(job, 1, 8).is_empty()
+}
+
+test "a pour that had to wait is the same with a spare truck that comes after it's over" {
+  set_time_limit(120s)
+  var rng = random.new(u64(each(0..500)))
+  var job = short_of_trucks(edit rng, rng.between(1, 3))
+  without = quick_plan(job)
+  if not without.can_go_on() { return }
+
+  available_from = finish_of(without) + rng.between(0, 1 << rng.between(4, 17))
+  job.trucks.push(Truck { name: "Spare", capacity: 1200, available_from })
+  expect quick_plan(job).loads == without.loads
+}

@@ -8,7 +8,7 @@ import subprocess
 TIME_LIMIT = 60
 
 
-def run(layers, trucks, minutes_apart, uncovered):
+def run(layers, trucks, minutes_apart, uncovered, **more):
     """Each truck comes that much later than the one before."""
     times = [n * minutes_apart for n in range(trucks)]
     job = {
@@ -23,6 +23,7 @@ def run(layers, trucks, minutes_apart, uncovered):
         "minutes_to_plant": 15,
         "max_load_age_minutes": 90,
         "max_uncovered_minutes": uncovered,
+        **more,
     }
     command, text = [os.environ["PROGRAM"]], json.dumps(job)
     return subprocess.run(command, input=text, text=True, capture_output=True, timeout=TIME_LIMIT)
@@ -31,6 +32,11 @@ def run(layers, trucks, minutes_apart, uncovered):
 # Two layers take 72 minutes to unload, so no fleet is enough and every one is tried.
 result = run([24] * 3, trucks=1000, minutes_apart=1, uncovered=60)
 assert result.returncode == 1 and "Layer 1 fails by 12m:" in result.stdout, result.stdout
+
+# A pour under way is searched twice for each later start.
+sent = [{"truck": "T0", "layer": 1, "volume": 8, "batch": "00:00", "unload": "00:28", "empty": "00:40"}]
+result = run([24] * 3, trucks=300, minutes_apart=1, uncovered=60, now="00:30", sent=sent)
+assert result.returncode == 1 and "Layer 1 fails by" in result.stdout, result.stdout
 
 # The trucks all come during the pour, so only the whole fleet is tried.
 result = run([1_000_000], trucks=1000, minutes_apart=1, uncovered=60)
