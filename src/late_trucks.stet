@@ -2,7 +2,7 @@
 // it's given a job that doesn't list them, and its loads are then given the whole fleet's numbers.
 part proofs/late_trucks
 
-import ./board { least_age }
+import ./board { Time, least_age }
 import ./job { Elapsed, Fleet, Job, Sent, Truck }
 import ./margins { has_counterpart, is_retiming, is_well_timed }
 import ./record { is_consistent }
@@ -92,6 +92,24 @@ pub fn SmallerFleet.for_whole(self, found: Verdict) -> Verdict {
   loads = found.loads.map(load => Load { ..load, truck: @kept[load.truck] })
   proof answer_carries_over(@whole, @job, @kept, found.loads, loads)
   Verdict(@whole, loads)
+}
+
+// A new pour's timetable, moved as a whole to begin no sooner than `start`.
+pub fn put_off(found: Verdict, start: Elapsed) -> Verdict {
+  delay = max(start - found.loads[0].batch_start, 0)
+  Verdict(found.job, found.loads.map(load => delayed(load, delay)))
+}
+
+fn delayed(load: Load, delay: Int) -> Load {
+  Load {
+    ..load,
+    batch_start: Time { at: load.batch_start }.plus(delay).at,
+    batch_end: Time { at: load.batch_end }.plus(delay).at,
+    arrival: Time { at: load.arrival }.plus(delay).at,
+    unload_start: Time { at: load.unload_start }.plus(delay).at,
+    unload_end: Time { at: load.unload_end }.plus(delay).at,
+    back: Time { at: load.back }.plus(delay).at,
+  }
 }
 
 // It's false only if the plant, the points or the trucks that are available by `time` can't bring

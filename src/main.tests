@@ -758,7 +758,7 @@ test "a pour that only has to start later waits for its late trucks, and not for
   spare = `{"name": "Spare", "capacity": 12, "available_from": "06:00+1d"}`
   with_tool(() => {
     alone = run_command("", input: late_trucks_file(fields, times))
-    expect alone.stdout.starts_with("Workable: 7 loads, and the pour is finished at 09:52:00.\n")
+    expect alone.stdout.starts_with("Workable: 7 loads, and the pour is finished at 09:28:00.\n")
     expect run_command("", input: late_trucks_file(fields, times, [spare])) == alone
     expect run_command("--truck Spare", input: late_trucks_file(fields, times, [spare]))
       == CommandResult { stdout: "Truck Spare: no loads.\n" }

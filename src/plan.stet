@@ -155,9 +155,11 @@ fn after_waiting(
 
   if found.worst_overrun() >= closest.worst_overrun() { return closest }
 
-  // A new pour loses nothing by beginning later, but what has been sent is aging meanwhile.
-  waited = if job.sent.is_empty() { Verdict(job, found.loads) } else { retimed(job, found) }
-  closer_after(closest, waited, time)
+  // Loads that need no late truck were found by luck, which a spare truck listed for the meantime
+  // could undo. So a new pour waits all the same.
+  timed = retimed(job, found)
+  is_luck = job.sent.is_empty() and timed.finish() <= start
+  closer_after(closest, if is_luck { late_trucks.put_off(timed, start) } else { timed }, time)
 }
 
 // Like `closer`, but the trucks that come at `time` have no say in a pour that's over by then.

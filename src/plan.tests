@@ -749,7 +749,7 @@ test "with trucks at several times, a pour only narrowly misses what waiting for
   }
 }
 
-// It fails if it begins at once, and is workable from 120 minutes on.
+// It fails if it begins at once, but begun at 120 minutes, it's workable and finished at 232.
 fn pour_that_has_to_wait() -> Job {
   var job = real_job([24, 32], List.filled(5, 8), 40, points: 1, uncovered_minutes: 90)
   for edit truck in job.trucks[2..] { truck.available_from = minutes(120) }
@@ -761,7 +761,7 @@ test "a pour waits no longer than it has to, however soon the next truck comes" 
   available_from = minutes(120 + each(1, 10, 60, 200))
   job.trucks.push(Truck { name: "Next", capacity: 800, available_from })
   verdict = quick_plan(job)
-  expect verdict.is_workable() and verdict.loads[0].batch_start == minutes(120)
+  expect verdict.is_workable() and finish_of(verdict) <= minutes(232)
 }
 
 test "a pour waits for trucks that trickle in, at more times than are tried" {
@@ -789,4 +789,19 @@ test "a pour that had to wait is the same with a spare truck that comes after it
   available_from = finish_of(without) + rng.between(0, 1 << rng.between(4, 17))
   job.trucks.push(Truck { name: "Spare", capacity: 1200, available_from })
   expect quick_plan(job).loads == without.loads
+}
+
+test "a pour that only a truck's luck saves waits for it, unless it's out of service" {
+  var job = Job {
+    ..real_job([27, 19], [6, 10, 6, 10, 6, 6, 8, 6, 6], 30, points: 2, uncovered_minutes: 46),
+    batching_rate: 7000,
+  }
+
+  without = quick_plan(job)
+  job.trucks.push(Truck { name: "Spare", capacity: 600, available_from: minutes(1440) })
+  verdict = quick_plan(job)
+  expect without.worst_overrun() == 4 and verdict.is_workable()
+  expect verdict.loads[0].batch_start == minutes(1440) and verdict.loads.all(load => load.truck < 9)
+  expect_most_margin(verdict)
+  expect quick_plan(out_of_service(job, [9])).loads == without.loads
 }
