@@ -137,6 +137,11 @@ pub spec fn is_run_of(job: Job, trip: Trip, load: Load) -> Bool {
       or load.batch_start >= max(job.now, job.trucks[load.truck].available_from))
 }
 
+// Only a placed load is at a point that the search wouldn't choose.
+pub spec fn keeps_to_useful_points(job: Job, loads: [Load]) -> Bool {
+  every load in loads { load.status is :placed or load.point < useful_points(job) }
+}
+
 // No planned stage takes longer than it has to, so none can hide a wait in line.
 pub spec fn has_no_delay(job: Job, load: Load) -> Bool {
   load.back == load.unload_end + job.to_plant

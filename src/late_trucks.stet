@@ -3,8 +3,9 @@
 part proofs/late_trucks
 
 import ./board { Time, least_age }
+import ./drafts { keeps_to_useful_points }
 import ./job { Elapsed, Fleet, Job, Sent, Truck }
-import ./margins { has_counterpart, is_retiming, is_well_timed }
+import ./margins { has_counterpart, is_inside, is_retiming, is_tight_at, is_well_timed }
 import ./record { is_consistent }
 import ./timetable { Load, is_one_at_a_time, is_sound }
 import ./verdict { Verdict }
@@ -22,7 +23,7 @@ pub fn fleet_times(job: Job) -> List<Elapsed> {
 
 // The times after `now`, up to `time`, at which trucks in service become available. If there are
 // more than `most`, these are spread evenly among them, and include the last.
-pub fn later_starts(job: Job, time: Int, most: Size) -> List<Elapsed> {
+pub fn later_starts(job: Job, time: Int, most: u8) -> List<Elapsed> {
   claim never panics
   claim every start in result { job.now < start <= time }
 
@@ -40,7 +41,7 @@ pub type SmallerFleet {
   pub readonly job: Job,
   kept: List<Size>,  // Each truck's index in the whole fleet.
 }
-  claim is_part_of(@whole, @job, @kept)
+  claim is_part_of(@whole, @job, @kept) and @kept.size <= @whole.trucks.size
 
 // Leaves out the trucks that aren't available by `time`. One that's in the record has to stay, so
 // it's out of service instead. Returns none if no truck is left.
@@ -61,7 +62,7 @@ pub fn SmallerFleet.at(whole: Job, time: Int) -> SmallerFleet? {
   var kept = List<Size>(), trucks = List<Truck>(), new_index = List<Size>()
   for index, truck in whole.trucks {
     invariant are_kept_of(whole.trucks, trucks, kept) and every done in kept { done < index }
-    invariant new_index.size == index and every done in 0..index {
+    invariant kept.size <= new_index.size == index and every done in 0..index {
       if is_kept[done] {
         new_index[done] < kept.size and kept[new_index[done]] == done
       }
@@ -88,6 +89,9 @@ pub fn SmallerFleet.for_whole(self, found: Verdict) -> Verdict {
   claim never panics
   claim result.job == @whole and result.loads.size == found.loads.size
   claim is_well_timed(@whole, result.loads)
+  claim if keeps_to_useful_points(@job, found.loads) {
+    keeps_to_useful_points(@whole, result.loads)
+  }
 
   loads = found.loads.map(load => Load { ..load, truck: @kept[load.truck] })
   proof answer_carries_over(@whole, @job, @kept, found.loads, loads)
@@ -96,11 +100,25 @@ pub fn SmallerFleet.for_whole(self, found: Verdict) -> Verdict {
 
 // A new pour's timetable, moved as a whole to begin no sooner than `start`.
 pub fn put_off(found: Verdict, start: Elapsed) -> Verdict {
+  proved require found.job.sent.is_empty(), is_well_timed(found.job, found.loads)
+  claim never panics except [Time.plus]
+  claim result.job == found.job and is_well_timed(found.job, result.loads)
+  claim result.loads.size == found.loads.size
+  claim if keeps_to_useful_points(found.job, found.loads) {
+    keeps_to_useful_points(found.job, result.loads)
+  }
+
+  proof timetable.every_layer_has_a_load(found.job, found.loads)
   delay = max(start - found.loads[0].batch_start, 0)
-  Verdict(found.job, found.loads.map(load => delayed(load, delay)))
+  loads = found.loads.map(load => delayed(load, delay))
+  proof delay_changes_no_margin(found.job, found.loads, loads, delay)
+  Verdict(found.job, loads)
 }
 
 fn delayed(load: Load, delay: Int) -> Load {
+  claim never panics except [Time.plus]
+  claim is_delayed(load, result, delay)
+
   Load {
     ..load,
     batch_start: Time { at: load.batch_start }.plus(delay).at,

@@ -1,10 +1,13 @@
 // Searches for a workable timetable, or else the one that comes closest.
-part proofs/plan
+part proofs/plan, proofs/waiting
 
 import ./bisect
 import ./board { Time, Trip, least_age }
 import ./dispatch { fills_trucks, fullest_rule, is_huge, max_loads, max_new_loads }
-import ./drafts { has_no_load_over, is_draft, is_lineup, is_timing_of, smaller_loads_stay_fresh }
+import ./drafts {
+  has_no_load_over, is_draft, is_lineup, is_timing_of, keeps_to_useful_points,
+  smaller_loads_stay_fresh,
+}
 import ./harms { books_nothing_twice, loads_only_ready_trucks, plans_nothing_past, repeats_record }
 import ./improve
 import ./job { Elapsed, Job, Volume, is_settled }
@@ -67,7 +70,10 @@ pub fn plan(job: Job, effort: Int = improve.default_effort) -> Verdict uses noth
 
 // What every stage of the search says of its answer.
 spec fn is_answer(job: Job, verdict: Verdict) -> Bool {
-  verdict.job == job and is_well_timed(job, verdict.loads) and verdict.loads.size <= max_loads
+  verdict.job == job
+    and is_well_timed(job, verdict.loads)
+    and verdict.loads.size <= max_loads
+    and keeps_to_useful_points(job, verdict.loads)
 }
 
 spec fn can_be_planned(job: Job) -> Bool {
@@ -112,7 +118,7 @@ fn with_best_fleet(job: Job, effort: Int) -> Verdict? {
 
     // A draft begins at once, and so leans on the first trucks. A later start may do better.
     // Those searches shrink too, and a fleet's starts share one between them.
-    starts = late_trucks.later_starts(job, time, most_starts.ceil_div(waits + 1))
+    starts = late_trucks.later_starts(job, time, u8(most_starts.ceil_div(waits + 1)))
     for start in starts {
       found =
         after_waiting(job, found, start, time, effort / (waits + 1) / (waits + 1) / starts.size)
@@ -143,12 +149,17 @@ fn after_waiting(
 
   if closest.can_go_on() { return closest }
   later = Job { ..job, now: start }
+  proof waiting_changes_no_need(job, later)
   found = with_fleet_at(later, time, effort) else return closest
+  proof waiting_is_sound(job, found)
 
   // Timing loads again may gain more with one cover limit than with another. The loads for the
   // quickest cover don't depend on it, so a rerun with the limit raised finds them again.
   if job.sent.size > 0 and not found.can_go_on() {
-    if with_fleet_at(Job { ..later, max_uncovered: 0 }, time, effort) is some(quickest) {
+    hurried = Job { ..later, max_uncovered: 0 }
+    proof waiting_changes_no_need(job, hurried)
+    if with_fleet_at(hurried, time, effort) is some(quickest) {
+      proof waiting_is_sound(job, quickest)
       closest = closer_after(closest, retimed(job, quickest), time)
     }
   }
@@ -164,12 +175,16 @@ fn after_waiting(
 
 // Like `closer`, but the trucks that come at `time` have no say in a pour that's over by then.
 fn closer_after(take closest: Verdict, take waited: Verdict, time: Int) -> Verdict {
+  claim result == old closest
+    or (result == old waited and result.worst_overrun() < (old closest).worst_overrun())
+
   if waited.finish() <= time { closest } else { closer(closest, waited) }
 }
 
 // The loads that were found for a later `now`, in the same order, at the job's own best times.
 fn retimed(job: Job, found: Verdict) -> Verdict {
   proved require can_be_planned(job), is_sound(job, found.loads), found.loads.size <= max_loads
+  proved require keeps_to_useful_points(job, found.loads)
   claim never panics except [Time.plus, Time.minus]
   claim is_answer(job, result)
 
@@ -177,7 +192,8 @@ fn retimed(job: Job, found: Verdict) -> Verdict {
   in_turn = relisting.relisted(job, order)
   sent = order.map(index => Trip.of(found.loads[index]))
   draft = found.loads[job.sent.size..].map(load => Trip.of(load))
-  lineup = Lineup.after(in_turn, sent, draft, oldest_new(job, draft))
+  proof new_loads_are_a_draft(job, in_turn, found.loads, draft, oldest_new(in_turn, draft))
+  lineup = Lineup.after(in_turn, sent, draft, oldest_new(in_turn, draft))
   fresh = max(job.max_age, lineup.max_age)
   var best = at_best_times(lineup, fresh)
 
@@ -360,16 +376,27 @@ fn schedule(job: Job, draft: [Trip], max_age: Int) -> Verdict {
   claim never panics except [Time.plus, Time.minus]
   claim result.job == job and is_well_timed(job, result.loads)
   claim result.loads.size == job.sent.size + draft.size
+  claim keeps_to_useful_points(job, result.loads)
 
   at_best_times(Lineup(job, draft, oldest_new(job, draft)), max_age)
 }
 
 // The age that some load of the draft has to reach, even if none stands in line.
 fn oldest_new(job: Job, draft: [Trip]) -> Int {
+  claim never panics
+  claim 0 <= result <= longest_age and every trip in draft { least_age(job, trip.volume) <= result }
+  claim result == 0 or any trip in draft { least_age(job, trip.volume) == result }
+
   draft.map(trip => least_age(job, trip.volume)).max() else 0
 }
 
 fn at_best_times(lineup: Lineup, max_age: Int) -> Verdict {
+  proved require lineup.max_age == oldest_new(lineup.job, lineup.trips[lineup.job.sent.size..])
+  proved require lineup.max_age <= max_age, lineup.job.max_age <= max_age <= longest_age
+  claim never panics except [Time.plus, Time.minus]
+  claim result.job == lineup.job and is_well_timed(lineup.job, result.loads)
+  claim result.loads.size == lineup.trips.size and keeps_to_useful_points(lineup.job, result.loads)
+
   job = lineup.job
   oldest = lineup.least_age_limit()
   prove is_age_floor(job, lineup.trips, oldest)

@@ -2,6 +2,7 @@
 // the same pour with another listing, and its loads are then put back in the dispatcher's.
 part proofs/relisting
 
+import ./drafts { keeps_to_useful_points }
 import ./job { Job, Sent, is_settled, sent_volume }
 import ./margins { has_counterpart, is_among, is_retiming, is_well_timed }
 import ./record { is_consistent, is_right_beside }
@@ -101,6 +102,9 @@ pub fn as_listed(job: Job, order: [Int], found: Verdict) -> Verdict {
   claim never panics
   claim result.job == job and result.loads.size == found.loads.size
   claim is_well_timed(job, result.loads)
+  claim if keeps_to_useful_points(found.job, found.loads) {
+    keeps_to_useful_points(job, result.loads)
+  }
 
   var loads = found.loads
   proof each_load_has_one_turn(job, order)

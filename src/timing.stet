@@ -7,7 +7,7 @@ part proofs/timing
 
 import ./bisect
 import ./board { Board, Slack, Time, Trip }
-import ./drafts { has_no_delay, is_draft, is_lineup, is_timing_of }
+import ./drafts { has_no_delay, is_draft, is_lineup, is_timing_of, is_trip_of }
 import ./job { Job, is_settled }
 import ./margins { has_open_layer, is_covered_in }
 import ./record { is_consistent }
@@ -100,6 +100,12 @@ pub fn Lineup.new(job: Job, draft: [Trip], max_age: Int) -> Lineup {
 
 // The same, with the sent loads' points already chosen.
 pub fn Lineup.after(job: Job, sent: [Trip], draft: [Trip], max_age: Int) -> Lineup {
+  proved require is_consistent(job), is_draft(job, draft, max_age), sent.size == job.sent.size
+  proved require every at, trip in sent { is_trip_of(job, job.sent[at], trip) }
+  claim never panics
+  claim result.job == job and result.max_age == max_age and result.trips == sent + draft
+
+  proof drafts.draft_follows_sent(job, sent, draft, max_age)
   Lineup { job, trips: sent + draft, max_age }
 }
 

@@ -1,0 +1,37 @@
+// Why loads that were found for a later `now` can be used for the pour itself.
+part of plan
+
+// It's the same pour at a later time, though perhaps with another cover limit.
+spec fn is_put_off(job: Job, later: Job) -> Bool {
+  later == Job { ..job, now: later.now, max_uncovered: later.max_uncovered }
+    and later.now >= job.now
+}
+
+proof fn waiting_changes_no_need(job: Job, later: Job) {
+  require can_be_planned(job), is_put_off(job, later)
+  claim can_be_planned(later)
+
+  record.is_sent_from_the_bottom_up(job)
+  record.bottom_up_record_is_consistent(later)
+}
+
+proof fn waiting_is_sound(job: Job, found: Verdict) {
+  require is_put_off(job, found.job)
+  claim is_sound(job, found.loads)
+}
+
+proof fn new_loads_are_a_draft(job: Job, in_turn: Job, loads: [Load], draft: [Trip], max_age: Int) {
+  require is_consistent(job), is_sound(job, loads), keeps_to_useful_points(job, loads)
+  require in_turn == Job { ..job, sent: in_turn.sent }, in_turn.lacking() == job.lacking()
+  require draft == loads[job.sent.size..].map(load => Trip.of(load))
+  require every trip in draft { least_age(job, trip.volume) <= max_age }
+  claim is_draft(in_turn, draft, max_age)
+
+  record.is_sent_from_the_bottom_up(job)
+  prove every layer in 0..job.layers.size {
+    drafts.volume_for(draft, layer) == job.lacking()[layer]
+  } by {
+    timetable.record_brings_sent_volume(job, loads, layer)
+    prove drafts.volume_for(draft, layer) == volume_in(loads[job.sent.size..], layer)
+  }
+}
