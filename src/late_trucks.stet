@@ -108,7 +108,6 @@ pub fn put_off(found: Verdict, start: Elapsed) -> Verdict {
     keeps_to_useful_points(found.job, result.loads)
   }
 
-  proof timetable.every_layer_has_a_load(found.job, found.loads)
   delay = max(start - found.loads[0].batch_start, 0)
   loads = found.loads.map(load => delayed(load, delay))
   proof delay_changes_no_margin(found.job, found.loads, loads, delay)

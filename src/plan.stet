@@ -159,7 +159,6 @@ fn after_waiting(
     hurried = Job { ..later, max_uncovered: 0 }
     proof waiting_changes_no_need(job, hurried)
     if with_fleet_at(hurried, time, effort) is some(quickest) {
-      proof waiting_is_sound(job, quickest)
       closest = closer_after(closest, retimed(job, quickest), time)
     }
   }

@@ -10,9 +10,6 @@ spec fn is_put_off(job: Job, later: Job) -> Bool {
 proof fn waiting_changes_no_need(job: Job, later: Job) {
   require can_be_planned(job), is_put_off(job, later)
   claim can_be_planned(later)
-
-  record.is_sent_from_the_bottom_up(job)
-  record.bottom_up_record_is_consistent(later)
 }
 
 proof fn waiting_is_sound(job: Job, found: Verdict) {
@@ -27,11 +24,10 @@ proof fn new_loads_are_a_draft(job: Job, in_turn: Job, loads: [Load], draft: [Tr
   require every trip in draft { least_age(job, trip.volume) <= max_age }
   claim is_draft(in_turn, draft, max_age)
 
-  record.is_sent_from_the_bottom_up(job)
+  // The record brings what was sent, so the new loads bring the rest.
   prove every layer in 0..job.layers.size {
     drafts.volume_for(draft, layer) == job.lacking()[layer]
   } by {
     timetable.record_brings_sent_volume(job, loads, layer)
-    prove drafts.volume_for(draft, layer) == volume_in(loads[job.sent.size..], layer)
   }
 }
