@@ -1,9 +1,10 @@
 # Notes
 
 ## Open questions about the spec
-- Should a pour that fails without a late truck wait for it, even if it would be over by then? The
-  ticket says that such a truck never delays a pour, but promises no later finish only where there's
-  no overrun. So a failing pour waits, even for a day, if that lessens its worst overrun.
+- Should a pour wait for a truck that then gets no load? Listing a truck can lead the search to
+  closer loads by luck. Rule 14 asks for those loads, and rule 13 that a truck which comes after the
+  pour has no say in it. So a new pour waits, even for a day and to gain seconds. A pour under way
+  can't be put off like that, so it keeps rule 13 and goes without those loads.
 
 ## Rules that must always hold
 1. Every load is fully discharged within the age limit, counting its time in line.
@@ -22,8 +23,10 @@
 11. A driver's sheet agrees with the full timetable, misses none of its truck's coming loads, and
     shows no other truck's.
 12. A refusal over a sent load names it, and gives the true reason.
-13. Listing a truck that comes after the pour is over never delays it or makes it fail. For a pour
-    that already has an overrun, see the question above.
+13. Listing a truck that comes after the pour is over never delays it or makes it fail. Only a pour
+    that fails without a late truck may wait for it, and only if that lessens its worst overrun.
+14. I'm never told that a pour fails when starting once my late trucks are here would work, within
+    the two limits that README.md gives.
 
 ## Other rules
 - A load's age counts from the start of its batching.
@@ -60,13 +63,17 @@
   That work is limited to some seconds, so where hundreds of layers fail, or the pour has many
   thousands of loads, some may miss by more than they have to.
 - If full loads can meet the age limit, and no load or settled layer fails, raising the cover limit
-  by the worst reported overrun makes the pour workable, and a minute less doesn't.
+  by the worst reported overrun makes the pour workable, and a minute less doesn't. Very rarely,
+  this gives way to rule 14 in a pour under way that has late trucks.
 - A truck isn't available yet if its `available_from` is after `now`, which is `start` by default.
   If the pour has no overrun without its latest trucks, and is finished by the time that they come,
   the timetable is as if they weren't listed. The refusals and the note on load sizes still count
   them. One that's in the record is left out by taking it as out of service.
 - Trucks that aren't available yet never give a larger worst overrun than leaving them all out.
   Where that has none, they never give a later finish. Overruns go by what isn't settled.
+- Of the later starts that miss by the same, the earliest that's tried is kept. Where trucks come at
+  more than three later times, only a spread of those may be tried. A pour isn't given a later start
+  for a truck that's out of service.
 - A truck that comes after the printed timetable is over has had no say in it, even if listing it
   would have led the search to closer loads by luck.
 - A load on its way holds the plant for its usual batching time, and arrives at the usual time or at

@@ -72,7 +72,14 @@ before its `batch`, is refused, since it's likely to be a forgotten `+1d`.
 It's safe to list a spare truck that isn't available yet. If the pour has no overrun without its
 latest trucks, and is finished before they're available, the timetable is as without them. Such
 trucks never give a larger worst overrun than leaving them all out, or a later finish if that has
-none. A pour that fails without them does wait for them, if that lessens its worst overrun.
+none.
+
+A pour that fails without its late trucks waits for them, even for a day, but only if that lessens
+its worst overrun. That overrun is no larger than with `now` moved to the time at which they become
+available, so if that pour is workable, so is this one. It may begin before then. There are two
+limits:
+- If trucks come at several later times, that goes for each time, but the search may narrowly miss.
+- A pour under way that only a pause part way through could save may still be missed.
 
 Each sent load has `truck` (its exact name), `layer` (from 1), `volume` and `batch`.
 - A *placed* load has begun to unload. It also has `unload`, `empty` (which may be an estimate,
@@ -126,11 +133,14 @@ minutes short on large pours, and 9 with several delayed loads.
 
 While there's an overrun, it searches again with delayed loads sharing points (src/board.stet), and
 with the loads on their way in other orders (src/relisting.stet). Trucks that aren't available yet
-are added as they come, until the pour is over without the rest (src/late_trucks.stet).
+are added as they come, until the pour is over without the rest (src/late_trucks.stet). If it still
+fails, it's planned as though `now` were when they come, and those loads are timed from the true
+`now` (src/plan.stet).
 
 A pour of 2,000 loads in 40 layers takes a second or two if it fails. A failing one of 1,000 layers,
-or of nearly a million loads, can take 15 seconds or so. A failing pour can take 10 to 20 times as
-long if it has dozens of delayed loads, or of times at which trucks come.
+or of nearly a million loads, can take 15 seconds or so. A failing pour takes about three times as
+long if it has late trucks. It can take 10 to 20 times as long with dozens of delayed loads, and up
+to 100 with dozens of times at which trucks come, which is some minutes for 100,000 loads.
 
 ## What's proved, and what's tested
 The proofs start at the pour as it was read from the file, and end at the text that's handed to
@@ -217,6 +227,8 @@ starts or ends as early as it could. Only the loads and layers that aren't settl
   replan would save once the lost layer is settled. Other loads may still save some.
 - That trucks which aren't available yet do no harm, and that no listing of the loads on their way
   does worse than oldest first or by arrival. Random pours are compared with and without the change.
+- That a pour does no worse than with `now` moved to when its late trucks come, and waits only if
+  that helps. Random pours, new and under way, are compared with the same pours at the later `now`.
 - How well the points are chosen for delayed loads. Small replans are compared with a plain
   dispatcher who tries every choice.
 - That an answer comes in seconds, which is tried with 1,000 layers, and with 1,000 late trucks.
