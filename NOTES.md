@@ -1,11 +1,5 @@
 # Notes
 
-## Open questions about the spec
-- Should a pour wait for a truck that then gets no load? Listing a truck can lead the search to
-  closer loads by luck. Rule 14 asks for those loads, and rule 13 that a truck which comes after the
-  pour has no say in it. So a new pour waits, even for a day and to gain seconds. A pour under way
-  can't be put off like that, so it keeps rule 13 and goes without those loads.
-
 ## Rules that must always hold
 1. Every load is fully discharged within the age limit, counting its time in line.
 2. Every layer but the top one is covered in time, from its first concrete until the layer above

@@ -81,6 +81,10 @@ limits:
 - If trucks come at several later times, that goes for each time, but the search may narrowly miss.
 - A pour under way that only a pause part way through could save may still be missed.
 
+**A failing pour may wait a day for a small gain.** To avoid that, leave the late truck out. A new
+pour may even wait for a truck that then gets no load, since listing a truck can lead the search to
+closer loads by luck. A pour under way doesn't wait for such a truck.
+
 Each sent load has `truck` (its exact name), `layer` (from 1), `volume` and `batch`.
 - A *placed* load has begun to unload. It also has `unload`, `empty` (which may be an estimate,
   after `now`) and `point` (1 by default).
