@@ -1,5 +1,6 @@
 // These tests run the real main on a simulated machine.
 import server/scenarios { CommandResult, run_command, start_command }
+import ./pour_file { PourFile, broken_truck, on_its_way, placed, truck, trucks_from }
 
 const footing: Str = embed "../examples/footing.json"
 const footing_output: Str = embed "../test/expected/footing.txt"
@@ -29,7 +30,8 @@ test "input that can't be used exits with 2" with scenarios {
   with_tool(() => {
     expect run_command("x")
       == CommandResult { exit_code: 2, stderr: "pour: \"x\": no such file or folder\n" }
-    expect run_command("", input: footing.replace("T4", "T1"))
+    twins = PourFile { layers: [24], trucks: [truck("T1"), truck("T2"), truck("T1", 6)] }
+    expect run_command("", input: twins.text())
       == CommandResult { exit_code: 2, stderr: "pour: two trucks are named \"T1\"\n" }
   })
 }
@@ -42,30 +44,14 @@ test "a reader that goes away ends the tool with 141" with scenarios {
   })
 }
 
-fn pour_file(
-  layers: Str,
-  trucks: [(Str, Int)],
-  min_load: Str,
-  age: Str = "90",
-  uncovered: Str = "120",
-) -> Text {
-  fleet = trucks.map(((name, capacity)) => "\{\"name\": \"{name}\", \"capacity\": {capacity}}")
-  """
-    \{
-      "layers": [{layers}], "trucks": [{fleet.join(", ")}], "min_load": {min_load},
-      "batching_per_hour": 60, "unloading_per_hour": 40, "unloading_points": 1,
-      "minutes_to_site": 20, "minutes_to_plant": 15, "start": "06:00",
-      "max_load_age_minutes": {age}, "max_uncovered_minutes": {uncovered}
-    }
-    """
-}
-
-fn expect_run(input: Str, expected: CommandResult, arguments: Str = "") {
-  with_tool(() => { expect run_command(arguments, input: input) == expected })
+fn expect_run(pour: PourFile, expected: CommandResult, arguments: Str = "") {
+  with_tool(() => {
+    expect run_command(arguments, input: pour.text()) == expected
+  })
 }
 
 test "a remainder is made up to exactly the smallest load" with scenarios {
-  input = pour_file("8.02", [("T1", 8)], min_load: "4.01")
+  pour = PourFile { layers: [8.02], trucks: [truck("T1")], min_load: 4.01 }
   stdout = """
     Workable: 2 loads, and the pour is finished at 07:15:04.
     The oldest load is 30m02s old (limit 90m).
@@ -78,11 +64,17 @@ test "a remainder is made up to exactly the smallest load" with scenarios {
         1    8.02  06:24:01  07:15:04  (top layer)
 
     """
-  expect_run(input, CommandResult { exit_code: 0, stdout })
+  expect_run(pour, CommandResult { exit_code: 0, stdout })
 }
 
 test "loads of exactly the smallest can just cover a layer" with scenarios {
-  input = pour_file("10, 15", [("T1", 6)], min_load: "5", uncovered: "197.5")
+  pour = PourFile {
+    layers: [10, 15],
+    trucks: [truck("T1", 6)],
+    min_load: 5,
+    max_uncovered_minutes: 197.5,
+  }
+
   stdout = """
     Workable: 5 loads, and the pour is finished at 09:42:30.
     The oldest load is 32m30s old (limit 90m).
@@ -100,11 +92,17 @@ test "loads of exactly the smallest can just cover a layer" with scenarios {
         2   15.00  08:00:00  09:42:30  (top layer)
 
     """
-  expect_run(input, CommandResult { exit_code: 0, stdout })
+  expect_run(pour, CommandResult { exit_code: 0, stdout })
 }
 
 test "no smaller load is sent to cover a layer in time" with scenarios {
-  input = pour_file("10, 15", [("T1", 6)], min_load: "5", uncovered: "197")
+  pour = PourFile {
+    layers: [10, 15],
+    trucks: [truck("T1", 6)],
+    min_load: 5,
+    max_uncovered_minutes: 197,
+  }
+
   stdout = """
     No workable schedule was found. In the closest one:
       Layer 1 fails by 0m30s: it takes 197m30s to be covered by layer 2 (limit 197m).
@@ -123,11 +121,11 @@ test "no smaller load is sent to cover a layer in time" with scenarios {
         2   15.00  08:00:00  09:42:30  (top layer)
 
     """
-  expect_run(input, CommandResult { exit_code: 1, stdout })
+  expect_run(pour, CommandResult { exit_code: 1, stdout })
 }
 
 test "fresh loads may be exactly the smallest" with scenarios {
-  input = pour_file("8", [("T1", 8)], min_load: "4", age: "35")
+  pour = PourFile { layers: [8], trucks: [truck("T1")], min_load: 4, max_load_age_minutes: 35 }
   stdout = """
     Workable: 2 loads, and the pour is finished at 07:15:00.
     The oldest load is 30m old (limit 35m).
@@ -141,11 +139,11 @@ test "fresh loads may be exactly the smallest" with scenarios {
         1    8.00  06:24:00  07:15:00  (top layer)
 
     """
-  expect_run(input, CommandResult { exit_code: 0, stdout })
+  expect_run(pour, CommandResult { exit_code: 0, stdout })
 }
 
 test "a layer with no split into fresh loads fails" with scenarios {
-  input = pour_file("8", [("T1", 8)], min_load: "4.01", age: "35")
+  pour = PourFile { layers: [8], trucks: [truck("T1")], min_load: 4.01, max_load_age_minutes: 35 }
   stdout = """
     No workable schedule was found. In the closest one:
       Load 1 (truck T1, layer 1) fails by 5m: it is 40m old when discharged (limit 35m).
@@ -160,11 +158,11 @@ test "a layer with no split into fresh loads fails" with scenarios {
         1    8.00  06:28:00  06:40:00  (top layer)
 
     """
-  expect_run(input, CommandResult { exit_code: 1, stdout })
+  expect_run(pour, CommandResult { exit_code: 1, stdout })
 }
 
 test "when even the smallest load is stale, the note gives its age" with scenarios {
-  input = pour_file("8", [("T1", 8)], min_load: "5", age: "20.1")
+  pour = PourFile { layers: [8], trucks: [truck("T1")], min_load: 5, max_load_age_minutes: 20.1 }
   stdout = """
     No workable schedule was found. In the closest one:
       Load 1 (truck T1, layer 1) fails by 19m54s: it is 40m old when discharged (limit 20m06s).
@@ -179,47 +177,34 @@ test "when even the smallest load is stale, the note gives its age" with scenari
         1    8.00  06:28:00  06:40:00  (top layer)
 
     """
-  expect_run(input, CommandResult { exit_code: 1, stdout })
+  expect_run(pour, CommandResult { exit_code: 1, stdout })
 }
 
 test "a layer that can't be split is refused" with scenarios {
-  input = pour_file("16, 9, 4", [("T1", 8), ("T2", 6)], min_load: "5")
+  pour = PourFile { layers: [16, 9, 4], trucks: [truck("T1"), truck("T2", 6)], min_load: 5 }
   stderr = "pour: \"layers[1]\": 9.00 can't be split into loads from min_load (5.00)"
     + " up to the largest truck's capacity (8.00)\n"
-  expect_run(input, CommandResult { exit_code: 2, stderr })
+  expect_run(pour, CommandResult { exit_code: 2, stderr })
 }
 
 test "a truck that can't hold the smallest load is refused" with scenarios {
-  input = pour_file("16", [("T1", 8), ("Mini", 3)], min_load: "4")
+  pour = PourFile { layers: [16], trucks: [truck("T1"), truck("Mini", 3)], min_load: 4 }
   stderr = "pour: min_load (4.00) is more than truck \"Mini\" holds (3.00)\n"
-  expect_run(input, CommandResult { exit_code: 2, stderr })
+  expect_run(pour, CommandResult { exit_code: 2, stderr })
 }
 
-// The fields, with the rates and the limit on age that the replans below share.
-fn replan_file(fields: Str) -> Text {
-  """
-    \{
-      "batching_per_hour": 60, "unloading_per_hour": 40, "max_load_age_minutes": 90,
-      "minutes_to_site": 20, "minutes_to_plant": 15, {fields}
-    }
-    """
+const after_breakdown = PourFile {
+  layers: [16, 16],
+  trucks: [truck("T1"), broken_truck("T2")],
+  now: "07:05",
+  sent: [
+    placed("T1", 1, 8, "06:00", "06:25", "06:35"),
+    placed("T2", 1, 8, "06:12", "06:45", "07:00"),
+  ],
 }
 
 test "a pour goes on without the truck that broke down" with scenarios {
-  input = replan_file("""
-    "layers": [16, 16], "unloading_points": 1, "max_uncovered_minutes": 150,
-    "start": "06:00", "now": "07:05",
-    "trucks": [
-      \{"name": "T1", "capacity": 8},
-      \{"name": "T2", "capacity": 8, "out_of_service": true}
-    ],
-    "sent": [
-      \{"truck": "T1", "layer": 1, "volume": 8, "batch": "06:00",
-        "unload": "06:25", "empty": "06:35"},
-      \{"truck": "T2", "layer": 1, "volume": 8, "batch": "06:12",
-        "unload": "06:45", "empty": "07:00"}
-    ]
-    """)
+  pour = PourFile { ..after_breakdown, max_uncovered_minutes: 150 }
   stdout = """
     Workable: 4 loads, and the pour is finished at 08:40:00.
     The oldest load is 48m old (limit 90m).
@@ -236,24 +221,11 @@ test "a pour goes on without the truck that broke down" with scenarios {
         2   16.00  07:33:00  08:40:00  (top layer)
 
     """
-  expect_run(input, CommandResult { exit_code: 0, stdout })
+  expect_run(pour, CommandResult { exit_code: 0, stdout })
 }
 
 test "a replan counts a layer's time from its recorded first concrete" with scenarios {
-  input = replan_file("""
-    "layers": [16, 16], "unloading_points": 1, "max_uncovered_minutes": 120,
-    "start": "06:00", "now": "07:05",
-    "trucks": [
-      \{"name": "T1", "capacity": 8},
-      \{"name": "T2", "capacity": 8, "out_of_service": true}
-    ],
-    "sent": [
-      \{"truck": "T1", "layer": 1, "volume": 8, "batch": "06:00",
-        "unload": "06:25", "empty": "06:35"},
-      \{"truck": "T2", "layer": 1, "volume": 8, "batch": "06:12",
-        "unload": "06:45", "empty": "07:00"}
-    ]
-    """)
+  pour = PourFile { ..after_breakdown, max_uncovered_minutes: 120 }
   stdout = """
     No workable schedule was found. In the closest one:
       Layer 1 fails by 15m: it takes 135m to be covered by layer 2 (limit 120m).
@@ -271,20 +243,20 @@ test "a replan counts a layer's time from its recorded first concrete" with scen
         2   16.00  07:33:00  08:40:00  (top layer)
 
     """
-  expect_run(input, CommandResult { exit_code: 1, stdout })
+  expect_run(pour, CommandResult { exit_code: 1, stdout })
 }
 
 test "new loads follow a load that's due late" with scenarios {
-  input = replan_file("""
-    "layers": [16, 8], "unloading_points": 1, "max_uncovered_minutes": 120,
-    "start": "06:00", "now": "06:35",
-    "trucks": [\{"name": "T1", "capacity": 8}, \{"name": "T2", "capacity": 8}],
-    "sent": [
-      \{"truck": "T1", "layer": 1, "volume": 8, "batch": "06:00",
-        "unload": "06:30", "empty": "06:44"},
-      \{"truck": "T2", "layer": 1, "volume": 8, "batch": "06:12", "due": "07:30"}
-    ]
-    """)
+  pour = PourFile {
+    layers: [16, 8],
+    trucks: [truck("T1"), truck("T2")],
+    now: "06:35",
+    sent: [
+      placed("T1", 1, 8, "06:00", "06:30", "06:44"),
+      on_its_way("T2", 1, 8, "06:12", due: "07:30"),
+    ],
+  }
+
   stdout = """
     Workable: 3 loads, and the pour is finished at 07:54:00.
     The oldest load is 90m old (limit 90m).
@@ -300,18 +272,18 @@ test "new loads follow a load that's due late" with scenarios {
         2    8.00  07:42:00  07:54:00  (top layer)
 
     """
-  expect_run(input, CommandResult { exit_code: 0, stdout })
+  expect_run(pour, CommandResult { exit_code: 0, stdout })
 }
 
 test "a load on its way can go stale before now, past midnight" with scenarios {
-  input = replan_file("""
-    "layers": [8, 8], "unloading_points": 1, "max_uncovered_minutes": 120,
-    "start": "23:00", "now": "00:30+1d",
-    "trucks": [\{"name": "T1", "capacity": 8}],
-    "sent": [
-      \{"truck": "T1", "layer": 1, "volume": 8, "batch": "23:10"}
-    ]
-    """)
+  pour = PourFile {
+    layers: [8, 8],
+    trucks: [truck("T1")],
+    start: "23:00",
+    now: "00:30+1d",
+    sent: [on_its_way("T1", 1, 8, "23:10")],
+  }
+
   stdout = """
     No workable schedule was found. In the closest one:
       Load 1 (truck T1, layer 1) fails by 2m: it is 92m old when discharged (limit 90m).
@@ -327,19 +299,17 @@ test "a load on its way can go stale before now, past midnight" with scenarios {
         2    8.00  01:25:00+1d  01:37:00+1d  (top layer)
 
     """
-  expect_run(input, CommandResult { exit_code: 1, stdout })
+  expect_run(pour, CommandResult { exit_code: 1, stdout })
 }
 
 test "a pour whose only failure is settled must go on" with scenarios {
-  input = replan_file("""
-    "layers": [8, 8], "unloading_points": 1, "max_uncovered_minutes": 120,
-    "start": "06:00", "now": "07:40",
-    "trucks": [\{"name": "T1", "capacity": 8, "available_from": "08:15"}],
-    "sent": [
-      \{"truck": "T1", "layer": 1, "volume": 8, "batch": "06:00",
-        "unload": "07:25", "empty": "07:35"}
-    ]
-    """)
+  pour = PourFile {
+    layers: [8, 8],
+    trucks: [truck("T1", available_from: "08:15")],
+    now: "07:40",
+    sent: [placed("T1", 1, 8, "06:00", "07:25", "07:35")],
+  }
+
   stdout = """
     No workable schedule was found. In the closest one:
       Load 1 (truck T1, layer 1) fails by 5m: it is 95m old when discharged (limit 90m).
@@ -355,23 +325,23 @@ test "a pour whose only failure is settled must go on" with scenarios {
         2    8.00  08:43:00  08:55:00  (top layer)
 
     """
-  expect_run(input, CommandResult { exit_code: 1, stdout })
+  expect_run(pour, CommandResult { exit_code: 1, stdout })
 }
 
 test "a record that's fast, small and complete is judged as it stands" with scenarios {
-  input = replan_file("""
-    "layers": [9, 8], "unloading_points": 2, "max_uncovered_minutes": 120, "min_load": 2,
-    "start": "06:00", "now": "08:00",
-    "trucks": [\{"name": "T1", "capacity": 8}, \{"name": "T2", "capacity": 8}],
-    "sent": [
-      \{"truck": "T1", "layer": 1, "volume": 8, "batch": "06:00",
-        "unload": "06:31", "empty": "06:42", "point": 2},
-      \{"truck": "T2", "layer": 1, "volume": 1, "batch": "06:07",
-        "unload": "06:30", "empty": "06:32:30"},
-      \{"truck": "T2", "layer": 2, "volume": 8, "batch": "06:45",
-        "unload": "07:12", "empty": "07:25"}
-    ]
-    """)
+  pour = PourFile {
+    layers: [9, 8],
+    trucks: [truck("T1"), truck("T2")],
+    unloading_points: 2,
+    min_load: 2,
+    now: "08:00",
+    sent: [
+      placed("T1", 1, 8, "06:00", "06:31", "06:42", point: 2),
+      placed("T2", 1, 1, "06:07", "06:30", "06:32:30"),
+      placed("T2", 2, 8, "06:45", "07:12", "07:25"),
+    ],
+  }
+
   stdout = """
     Workable: 3 loads, and the pour is finished at 07:25:00.
     The oldest load is 42m old (limit 90m).
@@ -387,76 +357,71 @@ test "a record that's fast, small and complete is judged as it stands" with scen
         2    8.00  07:12:00  07:25:00  (top layer)
 
     """
-  expect_run(input, CommandResult { exit_code: 0, stdout })
+  expect_run(pour, CommandResult { exit_code: 0, stdout })
 }
 
 test "a truck can't have two loads on their way" with scenarios {
-  input = replan_file("""
-    "layers": [24], "unloading_points": 1, "max_uncovered_minutes": 120,
-    "start": "06:00", "now": "06:30",
-    "trucks": [\{"name": "T1", "capacity": 8}, \{"name": "T2", "capacity": 8}],
-    "sent": [
-      \{"truck": "T1", "layer": 1, "volume": 8, "batch": "06:00"},
-      \{"truck": "T1", "layer": 1, "volume": 8, "batch": "06:12"}
-    ]
-    """)
+  pour = PourFile {
+    layers: [24],
+    trucks: [truck("T1"), truck("T2")],
+    now: "06:30",
+    sent: [on_its_way("T1", 1, 8, "06:00"), on_its_way("T1", 1, 8, "06:12")],
+  }
+
   stderr = "pour: \"sent[1]\": its truck has another load at the same time\n"
-  expect_run(input, CommandResult { exit_code: 2, stderr })
+  expect_run(pour, CommandResult { exit_code: 2, stderr })
 }
 
 test "what a layer lacks is refused if it's too small to mix" with scenarios {
-  input = replan_file("""
-    "layers": [17], "unloading_points": 1, "max_uncovered_minutes": 120, "min_load": 2,
-    "start": "06:00", "now": "06:30",
-    "trucks": [\{"name": "T1", "capacity": 8}, \{"name": "T2", "capacity": 8}],
-    "sent": [
-      \{"truck": "T1", "layer": 1, "volume": 8, "batch": "06:00"},
-      \{"truck": "T2", "layer": 1, "volume": 8, "batch": "06:12"}
-    ]
-    """)
+  pour = PourFile {
+    layers: [17],
+    trucks: [truck("T1"), truck("T2")],
+    min_load: 2,
+    now: "06:30",
+    sent: [on_its_way("T1", 1, 8, "06:00"), on_its_way("T2", 1, 8, "06:12")],
+  }
+
   stderr = "pour: \"layers[0]\": the 1.00 that it lacks can't be split into loads from"
     + " min_load (2.00) up to the largest truck's capacity (8.00)\n"
-  expect_run(input, CommandResult { exit_code: 2, stderr })
+  expect_run(pour, CommandResult { exit_code: 2, stderr })
 }
 
 test "concrete that's lacking with no truck in service is refused, ahead of min_load"
     with scenarios {
-  input = pour_file("1", [("T1", 8)], min_load: "2").replace(`"T1"`, `"T1", "out_of_service": true`)
+  pour = PourFile { layers: [1], trucks: [broken_truck("T1")], min_load: 2 }
   stderr = "pour: concrete is lacking, but every truck is out_of_service\n"
-  expect_run(input, CommandResult { exit_code: 2, stderr })
+  expect_run(pour, CommandResult { exit_code: 2, stderr })
 }
 
 test "an available_from that forgets its +1d is refused" with scenarios {
-  input = replan_file("""
-    "layers": [16, 16], "unloading_points": 1, "max_uncovered_minutes": 120, "start": "22:00",
-    "trucks": [
-      \{"name": "T1", "capacity": 8},
-      \{"name": "T2", "capacity": 8},
-      \{"name": "T3", "capacity": 8, "available_from": "01:00"}
-    ]
-    """)
+  pour = PourFile {
+    layers: [16, 16],
+    trucks: [truck("T1"), truck("T2"), truck("T3", available_from: "01:00")],
+    start: "22:00",
+  }
+
   stderr = "pour: \"trucks[2].available_from\": is before start, for truck \"T3\"\n"
-  expect_run(input, CommandResult { exit_code: 2, stderr }, each("", "--truck T1"))
+  expect_run(pour, CommandResult { exit_code: 2, stderr }, each("", "--truck T1"))
 }
 
 test "a due that forgets its +1d is refused" with scenarios {
-  input = replan_file("""
-    "layers": [16, 16], "unloading_points": 1, "max_uncovered_minutes": 180,
-    "start": "23:00", "now": "23:55",
-    "trucks": [\{"name": "T1", "capacity": 8}, \{"name": "T2", "capacity": 8}],
-    "sent": [
-      \{"truck": "T1", "layer": 1, "volume": 8, "batch": "23:00",
-        "unload": "23:28", "empty": "23:40"},
-      \{"truck": "T2", "layer": 1, "volume": 8, "batch": "23:30", "due": "00:20"}
-    ]
-    """)
+  pour = PourFile {
+    layers: [16, 16],
+    trucks: [truck("T1"), truck("T2")],
+    max_uncovered_minutes: 180,
+    start: "23:00",
+    now: "23:55",
+    sent: [
+      placed("T1", 1, 8, "23:00", "23:28", "23:40"),
+      on_its_way("T2", 1, 8, "23:30", due: "00:20"),
+    ],
+  }
+
   stderr = "pour: \"sent[1]\": its due is before its batch\n"
-  expect_run(input, CommandResult { exit_code: 2, stderr }, each("", "--truck T1"))
+  expect_run(pour, CommandResult { exit_code: 2, stderr }, each("", "--truck T1"))
 }
 
-fn two_truck_file() -> Text {
-  pour_file("16, 16", [("T1", 8), ("T2", 8)], min_load: "0.01")
-}
+const two_trucks = PourFile { layers: [16, 16], trucks: [truck("T1"), truck("T2")], min_load: 0.01 }
 
 test "a driver's sheet has that truck's loads and nothing else" with scenarios {
   stdout = """
@@ -468,15 +433,21 @@ test "a driver's sheet has that truck's loads and nothing else" with scenarios {
 
     """
   with_tool(() => {
-    scenarios.write_file("pour.json", two_truck_file())
+    scenarios.write_file("pour.json", two_trucks.text())
     expect run_command("--truck T2 pour.json") == CommandResult { stdout }
   })
 }
 
 test "a truck's name may have a space, or begin with a dash" with scenarios {
   name = each("Big Red", "-north")
-  input = pour_file("16", [("T1", 8), (name, 8)], min_load: "0.01", age: "60")
-    .replace(`"unloading_points": 1`, `"unloading_points": 2`)
+  pour = PourFile {
+    layers: [16],
+    trucks: [truck("T1"), truck(name)],
+    unloading_points: 2,
+    min_load: 0.01,
+    max_load_age_minutes: 60,
+  }
+
   stdout = """
     Truck {name}: 1 load.
 
@@ -484,26 +455,27 @@ test "a truck's name may have a space, or begin with a dash" with scenarios {
        2      1    8.00  06:08:00  06:16:00  06:36:00      2  06:36:00  06:48:00  07:03:00  07:08:00
 
     """
-  expect_run(input, CommandResult { stdout }, "--truck '{name}'")
+  expect_run(pour, CommandResult { stdout }, "--truck '{name}'")
 }
 
 test "a truck with no loads gets one line" with scenarios {
-  input = pour_file("16, 16", [("T1", 8), ("T2", 8), ("T3", 8)], min_load: "0.01")
-    .replace(`"T3"`, `"T3", "out_of_service": true`)
-  expect_run(input, CommandResult { stdout: "Truck T3: no loads.\n" }, "--truck T3")
+  pour = two_trucks.with_truck(broken_truck("T3"))
+  expect_run(pour, CommandResult { stdout: "Truck T3: no loads.\n" }, "--truck T3")
 }
 
 test "a replanned sheet leaves out placed loads, and goes past midnight" with scenarios {
-  input = replan_file("""
-    "layers": [16, 8], "unloading_points": 1, "max_uncovered_minutes": 240,
-    "start": "22:30", "now": "23:50",
-    "trucks": [\{"name": "T1", "capacity": 8}],
-    "sent": [
-      \{"truck": "T1", "layer": 1, "volume": 8, "batch": "22:30",
-        "unload": "22:58", "empty": "23:10"},
-      \{"truck": "T1", "layer": 1, "volume": 8, "batch": "23:30", "due": "00:10+1d"}
-    ]
-    """)
+  pour = PourFile {
+    layers: [16, 8],
+    trucks: [truck("T1")],
+    max_uncovered_minutes: 240,
+    start: "22:30",
+    now: "23:50",
+    sent: [
+      placed("T1", 1, 8, "22:30", "22:58", "23:10"),
+      on_its_way("T1", 1, 8, "23:30", due: "00:10+1d"),
+    ],
+  }
+
   stdout = """
     Truck T1: 2 loads.
 
@@ -512,17 +484,18 @@ test "a replanned sheet leaves out placed loads, and goes past midnight" with sc
        3      2    8.00  00:37:00+1d  00:45:00+1d  01:05:00+1d      1  01:05:00+1d  01:17:00+1d  01:32:00+1d  02:07:00+1d
 
     """
-  expect_run(input, CommandResult { stdout }, "--truck T1")
+  expect_run(pour, CommandResult { stdout }, "--truck T1")
 }
 
 test "a sheet has no note on load sizes, and equal times aren't refused" with scenarios {
-  input = replan_file("""
-    "layers": [18], "unloading_points": 1, "max_uncovered_minutes": 120,
-    "start": "06:00", "now": "06:05",
-    "trucks": [\{"name": "T1", "capacity": 8, "available_from": "06:00"}],
-    "sent": [\{"truck": "T1", "layer": 1, "volume": 6, "batch": "06:00", "due": "06:00"}]
-    """)
-    .replace(`age_minutes": 90`, `age_minutes": 35`)
+  pour = PourFile {
+    layers: [18],
+    trucks: [truck("T1", available_from: "06:00")],
+    max_load_age_minutes: 35,
+    now: "06:05",
+    sent: [on_its_way("T1", 1, 6, "06:00", due: "06:00")],
+  }
+
   stdout = """
     Truck T1: 3 loads.
 
@@ -532,17 +505,23 @@ test "a sheet has no note on load sizes, and equal times aren't refused" with sc
        3      1    6.00  07:40:00  07:46:00  08:06:00      1  08:06:00  08:15:00  08:30:00  08:15:00
 
     """
-  expect_run(input, CommandResult { stdout }, "--truck T1")
+  expect_run(pour, CommandResult { stdout }, "--truck T1")
 }
 
 test "a name that isn't exactly a truck's is refused" with scenarios {
   name = each("t2", "T2 ", "T", "")
   stderr = "pour: no truck is named \"{name}\"\n"
-  expect_run(two_truck_file(), CommandResult { exit_code: 2, stderr }, "--truck '{name}'")
+  expect_run(two_trucks, CommandResult { exit_code: 2, stderr }, "--truck '{name}'")
 }
 
 test "with a sheet, the pour's failures go to standard error, whoever's they are" with scenarios {
-  input = pour_file("8", [("T1", 8), ("T2", 8)], min_load: "4.01", age: "35")
+  pour = PourFile {
+    layers: [8],
+    trucks: [truck("T1"), truck("T2")],
+    min_load: 4.01,
+    max_load_age_minutes: 35,
+  }
+
   stderr = """
     No workable schedule was found. In the closest one:
       Load 1 (truck T1, layer 1) fails by 5m: it is 40m old when discharged (limit 35m).
@@ -559,24 +538,23 @@ test "with a sheet, the pour's failures go to standard error, whoever's they are
 
     """
   failing = CommandResult { exit_code: 1, stdout, stderr }
-  expect_run(input, failing, "--truck T1")
-  expect_run(input, CommandResult { ..failing, stdout: "Truck T2: no loads.\n" }, "--truck T2")
+  expect_run(pour, failing, "--truck T1")
+  expect_run(pour, CommandResult { ..failing, stdout: "Truck T2: no loads.\n" }, "--truck T2")
 }
 
 test "a delayed load that's listed last unloads first if it would spoil" with scenarios {
-  input = replan_file("""
-    "layers": [24], "unloading_points": 1, "max_uncovered_minutes": 120,
-    "start": "06:00", "now": "06:50",
-    "trucks": [
-      \{"name": "T0", "capacity": 8}, \{"name": "T1", "capacity": 8}, \{"name": "T2", "capacity": 8}
+  pour = PourFile {
+    layers: [24],
+    trucks: [truck("T0"), truck("T1"), truck("T2")],
+    unloading_per_hour: 20,
+    now: "06:50",
+    sent: [
+      on_its_way("T1", 1, 8, "06:24"),
+      on_its_way("T2", 1, 8, "06:48"),
+      on_its_way("T0", 1, 8, "06:00", due: "06:55"),
     ],
-    "sent": [
-      \{"truck": "T1", "layer": 1, "volume": 8, "batch": "06:24"},
-      \{"truck": "T2", "layer": 1, "volume": 8, "batch": "06:48"},
-      \{"truck": "T0", "layer": 1, "volume": 8, "batch": "06:00", "due": "06:55"}
-    ]
-    """)
-    .replace(`"unloading_per_hour": 40`, `"unloading_per_hour": 20`)
+  }
+
   stdout = """
     Workable: 3 loads, and the pour is finished at 08:07:00.
     The oldest load is 79m old (limit 90m).
@@ -590,19 +568,17 @@ test "a delayed load that's listed last unloads first if it would spoil" with sc
         1   24.00  06:55:00  08:07:00  (top layer)
 
     """
-  expect_run(input, CommandResult { stdout })
+  expect_run(pour, CommandResult { stdout })
 }
 
 test "a load doesn't spoil behind a delayed one, and keeps its number on its sheet" with scenarios {
-  input = replan_file("""
-    "layers": [16], "unloading_points": 1, "max_uncovered_minutes": 120,
-    "start": "06:00", "now": "06:30",
-    "trucks": [\{"name": "T0", "capacity": 8}, \{"name": "T1", "capacity": 8}],
-    "sent": [
-      \{"truck": "T0", "layer": 1, "volume": 8, "batch": "06:00", "due": "07:18"},
-      \{"truck": "T1", "layer": 1, "volume": 8, "batch": "06:08"}
-    ]
-    """)
+  pour = PourFile {
+    layers: [16],
+    trucks: [truck("T0"), truck("T1")],
+    now: "06:30",
+    sent: [on_its_way("T0", 1, 8, "06:00", due: "07:18"), on_its_way("T1", 1, 8, "06:08")],
+  }
+
   stdout = """
     Truck T1: 1 load.
 
@@ -610,25 +586,18 @@ test "a load doesn't spoil behind a delayed one, and keeps its number on its she
        2      1    8.00  06:08:00  -      -           1  06:36:00  06:48:00  07:03:00  07:38:00
 
     """
-  expect_run(input, CommandResult { stdout }, "--truck T1")
+  expect_run(pour, CommandResult { stdout }, "--truck T1")
 }
 
-const spare_truck: Str = `{"name": "Spare", "capacity": 10, "available_from": "14:00"}`
-
-// A pour with trucks of 6 that are available from that time, and then the spare one.
-fn spare_file(layers: Str, count: Size, available_from: Str, min_load: Int) -> Text {
-  trucks = List.filled_by(
-    count,
-    at => "\{\"name\": \"T{at}\", \"capacity\": 6, \"available_from\": \"{available_from}\"}",
-  )
-
-  replan_file("""
-    "layers": [{layers}], "max_uncovered_minutes": 120, "start": "06:00", "min_load": {min_load},
-    "trucks": [{trucks.join(", ")}, {spare_truck}]
-    """)
-}
+const spare_truck = truck("Spare", 10, available_from: "14:00")
 
 test "a spare truck doesn't hold up a pour that doesn't need it" with scenarios {
+  pour = PourFile {
+    layers: [13],
+    trucks: trucks_from(["06:00", "06:00", "06:00", "06:00"], capacity: 6),
+    min_load: 4,
+  }
+
   stdout = """
     Workable: 3 loads, and the pour is finished at 06:44:30.
     The oldest load is 32m30s old (limit 90m).
@@ -642,10 +611,16 @@ test "a spare truck doesn't hold up a pour that doesn't need it" with scenarios 
         1   13.00  06:25:00  06:44:30  (top layer)
 
     """
-  expect_run(spare_file("13", 4, "06:00", min_load: 4), CommandResult { stdout })
+  expect_run(pour.with_truck(spare_truck), CommandResult { stdout })
 }
 
 test "a pour waits for its first trucks, but not for a spare one" with scenarios {
+  pour = PourFile {
+    layers: [13, 12],
+    trucks: trucks_from(["06:30", "06:30", "06:30", "06:30"], capacity: 6),
+    min_load: 4,
+  }
+
   stdout = """
     Workable: 5 loads, and the pour is finished at 07:52:30.
     The oldest load is 35m old (limit 90m).
@@ -663,10 +638,11 @@ test "a pour waits for its first trucks, but not for a spare one" with scenarios
         2   12.00  07:14:30  07:52:30  (top layer)
 
     """
-  expect_run(spare_file("13, 12", 4, "06:30", min_load: 4), CommandResult { stdout })
+  expect_run(pour.with_truck(spare_truck), CommandResult { stdout })
 }
 
 test "a pour waits for a spare truck if no other can carry its load" with scenarios {
+  pour = PourFile { layers: [7], trucks: trucks_from(["06:00"], capacity: 6), min_load: 5 }
   stdout = """
     Workable: 1 load, and the pour is finished at 14:37:30.
     The oldest load is 37m30s old (limit 90m).
@@ -678,36 +654,30 @@ test "a pour waits for a spare truck if no other can carry its load" with scenar
         1    7.00  14:27:00  14:37:30  (top layer)
 
     """
-  expect_run(spare_file("7", 1, "06:00", min_load: 5), CommandResult { stdout })
+  expect_run(pour.with_truck(spare_truck), CommandResult { stdout })
 }
 
 test "tomorrow's truck doesn't make a replan fail" with scenarios {
-  input = """
-    \{
-      "layers": [22, 45, 21], "min_load": 5, "start": "06:00", "now": "08:25",
-      "batching_per_hour": 90, "unloading_per_hour": 30, "unloading_points": 3,
-      "minutes_to_site": 35, "minutes_to_plant": 21,
-      "max_load_age_minutes": 90, "max_uncovered_minutes": 255,
-      "trucks": [
-        \{"name": "T0", "capacity": 6},
-        \{"name": "T1", "capacity": 8},
-        \{"name": "T2", "capacity": 6},
-        \{"name": "Spare", "capacity": 12, "available_from": "06:00+1d"}
-      ],
-      "sent": [
-        \{"truck": "T1", "layer": 1, "volume": 8, "batch": "06:00",
-          "unload": "06:40", "empty": "06:56", "point": 1},
-        \{"truck": "T0", "layer": 1, "volume": 6, "batch": "06:05",
-          "unload": "06:44", "empty": "06:56", "point": 2},
-        \{"truck": "T1", "layer": 1, "volume": 8, "batch": "07:17",
-          "unload": "07:57", "empty": "08:13", "point": 1},
-        \{"truck": "T2", "layer": 2, "volume": 6, "batch": "07:30",
-          "unload": "08:13", "empty": "08:25", "point": 1},
-        \{"truck": "T0", "layer": 2, "volume": 6, "batch": "07:34",
-          "unload": "08:13", "empty": "08:25", "point": 2}
-      ]
-    }
-    """
+  pour = PourFile {
+    layers: [22, 45, 21],
+    trucks: [truck("T0", 6), truck("T1", 8), truck("T2", 6), truck("Spare", 12, "06:00+1d")],
+    batching_per_hour: 90,
+    unloading_per_hour: 30,
+    unloading_points: 3,
+    minutes_to_site: 35,
+    minutes_to_plant: 21,
+    max_uncovered_minutes: 255,
+    min_load: 5,
+    now: "08:25",
+    sent: [
+      placed("T1", 1, 8, "06:00", "06:40", "06:56", point: 1),
+      placed("T0", 1, 6, "06:05", "06:44", "06:56", point: 2),
+      placed("T1", 1, 8, "07:17", "07:57", "08:13", point: 1),
+      placed("T2", 2, 6, "07:30", "08:13", "08:25", point: 1),
+      placed("T0", 2, 6, "07:34", "08:13", "08:25", point: 2),
+    ],
+  }
+
   stdout = """
     Workable: 14 loads, and the pour is finished at 12:09:00.
     The oldest load is 56m20s old (limit 90m).
@@ -735,58 +705,61 @@ test "tomorrow's truck doesn't make a replan fail" with scenarios {
         3   21.00  10:47:40  12:09:00  (top layer)
 
     """
-  expect_run(input, CommandResult { stdout })
+  expect_run(pour, CommandResult { stdout })
 }
-
-// The fields, with trucks of 8 that are available from these times, and then any other trucks.
-fn late_trucks_file(fields: Str, times: [Str], others: [Str] = []) -> Text {
-  trucks = List.filled_by(
-    times.size,
-    at => "\{\"name\": \"T{at}\", \"capacity\": 8, \"available_from\": \"{times[at]}\"}",
-  )
-
-  listed = trucks + others.map(truck => "{truck}")
-  replan_file("{fields}, \"start\": \"06:00\", \"trucks\": [{listed.join(", ")}]")
-}
-
-const broken_truck: Str = `{"name": "Off", "capacity": 8, "out_of_service": true}`
 
 test "a pour that only has to start later waits for its late trucks, and not for a spare"
     with scenarios {
-  fields = `"layers": [24, 32], "max_uncovered_minutes": 90`
-  times = ["06:00", "06:00", "08:00", "08:00", "08:00"]
-  spare = `{"name": "Spare", "capacity": 12, "available_from": "06:00+1d"}`
+  pour = PourFile {
+    layers: [24, 32],
+    trucks: trucks_from(["06:00", "06:00", "08:00", "08:00", "08:00"]),
+    max_uncovered_minutes: 90,
+  }
+
+  with_spare = pour.with_truck(truck("Spare", 12, available_from: "06:00+1d"))
   with_tool(() => {
-    alone = run_command("", input: late_trucks_file(fields, times))
+    alone = run_command("", input: pour.text())
     expect alone.stdout.starts_with("Workable: 7 loads, and the pour is finished at 09:28:00.\n")
-    expect run_command("", input: late_trucks_file(fields, times, [spare])) == alone
-    expect run_command("--truck Spare", input: late_trucks_file(fields, times, [spare]))
+    expect run_command("", input: with_spare.text()) == alone
+    expect run_command("--truck Spare", input: with_spare.text())
       == CommandResult { stdout: "Truck Spare: no loads.\n" }
-    expect run_command("--truck Off", input: late_trucks_file(fields, times, [broken_truck]))
+    expect run_command("--truck Off", input: pour.with_truck(broken_truck("Off")).text())
       == CommandResult { stdout: "Truck Off: no loads.\n" }
   })
 }
 
 test "a pour that fails without a late truck waits for it, even for a day" with scenarios {
-  fields = `"layers": [16, 24, 24], "max_uncovered_minutes": 130`
-  input = late_trucks_file(fields, ["06:00", "06:00", "06:00+1d"], [broken_truck])
-  expect_run(input, CommandResult { stdout: "Truck Off: no loads.\n" }, "--truck Off")
+  pour = PourFile {
+    layers: [16, 24, 24],
+    trucks: trucks_from(["06:00", "06:00", "06:00+1d"]) + [broken_truck("Off")],
+    max_uncovered_minutes: 130,
+  }
+
+  expect_run(pour, CommandResult { stdout: "Truck Off: no loads.\n" }, "--truck Off")
 }
 
 test "a pour that has a now, but hasn't begun, waits for its late trucks" with scenarios {
-  fields = `"layers": [24, 24, 24], "max_uncovered_minutes": 90, "now": "06:30", "min_load": 2`
-  input = late_trucks_file(fields, ["06:00", "09:00", "09:00", "09:00", "09:00"], [broken_truck])
-  expect_run(input, CommandResult { stdout: "Truck Off: no loads.\n" }, "--truck Off")
+  pour = PourFile {
+    layers: [24, 24, 24],
+    trucks: trucks_from(["06:00", "09:00", "09:00", "09:00", "09:00"]) + [broken_truck("Off")],
+    max_uncovered_minutes: 90,
+    min_load: 2,
+    now: "06:30",
+  }
+
+  expect_run(pour, CommandResult { stdout: "Truck Off: no loads.\n" }, "--truck Off")
 }
 
 test "a pour under way doesn't wait for a truck while its layer sets" with scenarios {
-  fields = """
-    "layers": [8, 16], "max_uncovered_minutes": 100, "min_load": 8, "now": "06:45",
-    "sent": [
-      \{"truck": "T0", "layer": 1, "volume": 8, "batch": "06:00",
-        "unload": "06:28", "empty": "06:40", "point": 1}
-    ]
-    """
+  pour = PourFile {
+    layers: [8, 16],
+    trucks: trucks_from(["06:00", "14:00"]),
+    max_uncovered_minutes: 100,
+    min_load: 8,
+    now: "06:45",
+    sent: [placed("T0", 1, 8, "06:00", "06:28", "06:40", point: 1)],
+  }
+
   stdout = """
     No workable schedule was found. In the closest one:
       Layer 1 fails by 22m: it takes 122m to be covered by layer 2 (limit 100m).
@@ -803,11 +776,17 @@ test "a pour under way doesn't wait for a truck while its layer sets" with scena
         2   16.00  07:23:00  08:30:00  (top layer)
 
     """
-  expect_run(late_trucks_file(fields, ["06:00", "14:00"]), CommandResult { exit_code: 1, stdout })
+  expect_run(pour, CommandResult { exit_code: 1, stdout })
 }
 
 test "a pour that just works without a late truck doesn't wait for it" with scenarios {
-  fields = `"layers": [8, 8], "max_uncovered_minutes": 67, "min_load": 8`
+  pour = PourFile {
+    layers: [8, 8],
+    trucks: trucks_from(["06:00", "08:00"]),
+    max_uncovered_minutes: 67,
+    min_load: 8,
+  }
+
   stdout = """
     Workable: 2 loads, and the pour is finished at 07:35:00.
     The oldest load is 40m old (limit 90m).
@@ -822,13 +801,18 @@ test "a pour that just works without a late truck doesn't wait for it" with scen
         2    8.00  07:23:00  07:35:00  (top layer)
 
     """
-  expect_run(late_trucks_file(fields, ["06:00", "08:00"]), CommandResult { stdout })
+  expect_run(pour, CommandResult { stdout })
 }
 
 test "a failing pour doesn't wait for a truck that can't help" with scenarios {
-  fields = `"layers": [8], "max_uncovered_minutes": 90, "min_load": 8`
-  input = late_trucks_file(fields, ["06:00", "08:00"])
-    .replace(`"max_load_age_minutes": 90`, `"max_load_age_minutes": 35`)
+  pour = PourFile {
+    layers: [8],
+    trucks: trucks_from(["06:00", "08:00"]),
+    max_load_age_minutes: 35,
+    max_uncovered_minutes: 90,
+    min_load: 8,
+  }
+
   stdout = """
     No workable schedule was found. In the closest one:
       Load 1 (truck T0, layer 1) fails by 5m: it is 40m old when discharged (limit 35m).
@@ -843,28 +827,32 @@ test "a failing pour doesn't wait for a truck that can't help" with scenarios {
         1    8.00  06:28:00  06:40:00  (top layer)
 
     """
-  expect_run(input, CommandResult { exit_code: 1, stdout })
+  expect_run(pour, CommandResult { exit_code: 1, stdout })
 }
 
 // The last 4 of layer 1 are lost, and T3 has 8 for layer 2. README.md says how to record that.
 test "a load on its way can make up for one that was lost in the layer below" with scenarios {
-  as_planned = replan_file("""
-    "layers": [20, 16], "max_uncovered_minutes": 120, "start": "06:00", "now": "06:41",
-    "trucks": [
-      \{"name": "T0", "capacity": 8}, \{"name": "T1", "capacity": 8}, \{"name": "T3", "capacity": 8}
-    ],
-    "sent": [
-      \{"truck": "T0", "layer": 1, "volume": 8, "batch": "06:00",
-        "unload": "06:28", "empty": "06:40"},
-      \{"truck": "T1", "layer": 1, "volume": 8, "batch": "06:12",
-        "unload": "06:40", "empty": "06:52"},
-      \{"truck": "T3", "layer": 2, "volume": 8, "batch": "06:30"}
-    ]
-    """)
-  moved = as_planned.replace(`"layer": 2`, `"layer": 1`).replace("[20, 16]", "[24, 12]")
+  done = [
+    placed("T0", 1, 8, "06:00", "06:28", "06:40"),
+    placed("T1", 1, 8, "06:12", "06:40", "06:52"),
+  ]
+
+  as_planned = PourFile {
+    layers: [20, 16],
+    trucks: [truck("T0"), truck("T1"), truck("T3")],
+    now: "06:41",
+    sent: done + [on_its_way("T3", 2, 8, "06:30")],
+  }
+
+  moved = PourFile {
+    ..as_planned,
+    layers: [24, 12],
+    sent: done + [on_its_way("T3", 1, 8, "06:30")],
+  }
+
   with_tool(() => {
-    expect run_command("", input: as_planned)
+    expect run_command("", input: as_planned.text())
       == CommandResult { exit_code: 2, stderr: "pour: \"sent[2]\": a lower layer is still short\n" }
-    expect run_command("", input: moved).stdout.starts_with("Workable: 5 loads")
+    expect run_command("", input: moved.text()).stdout.starts_with("Workable: 5 loads")
   })
 }
