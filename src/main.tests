@@ -25,6 +25,31 @@ test "prints a workable timetable, from a file or standard input" with scenarios
   })
 }
 
+test "a pour with no start begins at midnight, and two points unload at once" with scenarios {
+  pour = PourFile {
+    layers: [16],
+    trucks: [truck("T0"), truck("T1")],
+    unloading_per_hour: 20,
+    unloading_points: 2,
+    min_load: 8,
+    start: none,
+  }
+
+  stdout = """
+    Workable: 2 loads, and the pour is finished at 01:00:00.
+    The oldest load is 52m old (limit 90m).
+
+    Load  Layer  Truck  Volume  Batch     Leave     Arrive    Point  Unload    Empty     Return    Age
+       1      1  T0       8.00  00:00:00  00:08:00  00:28:00      1  00:28:00  00:52:00  01:07:00  52m
+       2      1  T1       8.00  00:08:00  00:16:00  00:36:00      2  00:36:00  01:00:00  01:15:00  52m
+
+    Layer  Volume  Start     Finish    Covered in
+        1   16.00  00:28:00  01:00:00  (top layer)
+
+    """
+  expect_run(pour, CommandResult { stdout })
+}
+
 test "a pour that can't be covered in time exits with 1" with scenarios {
   with_tool(() => {
     expect run_command("", input: short_of_trucks)

@@ -202,6 +202,31 @@ test "a pour waits for a spare truck if no other can carry its load" with scenar
   expect_run(pour.with_truck(spare_truck), CommandResult { stdout })
 }
 
+test "a pour that waits for a late truck may begin before it comes" with scenarios {
+  pour = PourFile {
+    layers: [8, 8],
+    trucks: [truck("T0"), truck("T1", available_from: "08:00")],
+    max_uncovered_minutes: 60,
+    min_load: 8,
+  }
+
+  stdout = """
+    Workable: 2 loads, and the pour is finished at 08:40:00.
+    The oldest load is 40m old (limit 90m).
+    The slowest layer is covered in 24m (limit 60m).
+
+    Load  Layer  Truck  Volume  Batch     Leave     Arrive    Point  Unload    Empty     Return    Age
+       1      1  T0       8.00  07:48:00  07:56:00  08:16:00      1  08:16:00  08:28:00  08:43:00  40m
+       2      2  T1       8.00  08:00:00  08:08:00  08:28:00      1  08:28:00  08:40:00  08:55:00  40m
+
+    Layer  Volume  Start     Finish    Covered in
+        1    8.00  08:16:00  08:28:00  24m
+        2    8.00  08:28:00  08:40:00  (top layer)
+
+    """
+  expect_run(pour, CommandResult { stdout })
+}
+
 test "a pour that only has to start later waits for its late trucks, and not for a spare"
     with scenarios {
   pour = PourFile {

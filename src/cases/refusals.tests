@@ -3,6 +3,12 @@ import server/scenarios { CommandResult }
 import ../main { expect_run }
 import ../pour_file { PourFile, broken_truck, on_its_way, placed, truck }
 
+test "names that differ only in case and spacing are refused" with scenarios {
+  pour = PourFile { layers: [16], trucks: [truck("Big Red"), truck("big  red")] }
+  stderr = "pour: two trucks are named \"big  red\"\n"
+  expect_run(pour, CommandResult { exit_code: 2, stderr })
+}
+
 test "a layer that can't be split is refused" with scenarios {
   pour = PourFile { layers: [16, 9, 4], trucks: [truck("T1"), truck("T2", 6)], min_load: 5 }
   stderr = "pour: \"layers[1]\": 9.00 can't be split into loads from min_load (5.00)"
@@ -30,10 +36,22 @@ test "what a layer lacks is refused if it's too small to mix" with scenarios {
   expect_run(pour, CommandResult { exit_code: 2, stderr })
 }
 
+test "a pour with every truck out of service is refused" with scenarios {
+  pour = PourFile { layers: [16], trucks: [broken_truck("T0"), broken_truck("T1")] }
+  stderr = "pour: concrete is lacking, but every truck is out_of_service\n"
+  expect_run(pour, CommandResult { exit_code: 2, stderr })
+}
+
 test "concrete that's lacking with no truck in service is refused, ahead of min_load"
     with scenarios {
   pour = PourFile { layers: [1], trucks: [broken_truck("T1")], min_load: 2 }
   stderr = "pour: concrete is lacking, but every truck is out_of_service\n"
+  expect_run(pour, CommandResult { exit_code: 2, stderr })
+}
+
+test "a now before the start is refused" with scenarios {
+  pour = PourFile { layers: [16], trucks: [truck("T0"), truck("T1")], now: "05:59" }
+  stderr = "pour: \"now\": is before start\n"
   expect_run(pour, CommandResult { exit_code: 2, stderr })
 }
 
@@ -74,5 +92,11 @@ test "a truck can't have two loads on their way" with scenarios {
   }
 
   stderr = "pour: \"sent[1]\": its truck has another load at the same time\n"
+  expect_run(pour, CommandResult { exit_code: 2, stderr })
+}
+
+test "a pour of one load more than the limit is refused" with scenarios {
+  pour = PourFile { layers: [1_000_000, 1], trucks: [truck("T0", 1)] }
+  stderr = "pour: this pour would take over 1,000,000 loads, so check its volumes\n"
   expect_run(pour, CommandResult { exit_code: 2, stderr })
 }

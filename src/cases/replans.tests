@@ -114,6 +114,38 @@ test "a pour whose only failure is settled must go on" with scenarios {
   expect_run(pour, CommandResult { exit_code: 1, stdout })
 }
 
+test "a pour goes on after a cold joint that is settled" with scenarios {
+  pour = PourFile {
+    layers: [8, 8, 8],
+    trucks: [truck("T0")],
+    min_load: 8,
+    now: "08:35",
+    sent: [
+      placed("T0", 1, 8, "06:00", "06:28", "06:40", point: 1),
+      placed("T0", 2, 8, "07:52", "08:20", "08:32", point: 1),
+    ],
+  }
+
+  stdout = """
+    No workable schedule was found. In the closest one:
+      Layer 1 fails by 4m: it takes 124m to be covered by layer 2 (limit 120m).
+
+    Those failures can't be undone. The rest of this schedule meets both limits.
+
+    Load  Layer  Truck  Volume  Batch     Leave     Arrive    Point  Unload    Empty     Return    Age
+       1      1  T0       8.00  06:00:00  -         -             1  06:28:00  06:40:00  06:55:00  40m
+       2      2  T0       8.00  07:52:00  -         -             1  08:20:00  08:32:00  08:47:00  40m
+       3      3  T0       8.00  08:47:00  08:55:00  09:15:00      1  09:15:00  09:27:00  09:42:00  40m
+
+    Layer  Volume  Start     Finish    Covered in
+        1    8.00  06:28:00  06:40:00  124m
+        2    8.00  08:20:00  08:32:00  67m
+        3    8.00  09:15:00  09:27:00  (top layer)
+
+    """
+  expect_run(pour, CommandResult { exit_code: 1, stdout })
+}
+
 test "new loads follow a load that's due late" with scenarios {
   pour = PourFile {
     layers: [16, 8],

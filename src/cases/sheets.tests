@@ -141,3 +141,23 @@ test "with a sheet, the pour's failures go to standard error, whoever's they are
   expect_run(pour, failing, "--truck T1")
   expect_run(pour, CommandResult { ..failing, stdout: "Truck T2: no loads.\n" }, "--truck T2")
 }
+
+test "a sheet is still printed if a layer fails" with scenarios {
+  pour = PourFile { layers: [8, 8], trucks: [truck("T0")], max_uncovered_minutes: 60, min_load: 8 }
+  stderr = """
+    No workable schedule was found. In the closest one:
+      Layer 1 fails by 7m: it takes 67m to be covered by layer 2 (limit 60m).
+
+    That schedule follows. DO NOT POUR FROM IT.
+
+    """
+  stdout = """
+    Truck T0: 2 loads.
+
+    Load  Layer  Volume  Batch     Leave     Arrive    Point  Unload    Empty     Return    Empty by
+       1      1    8.00  06:00:00  06:08:00  06:28:00      1  06:28:00  06:40:00  06:55:00  07:30:00
+       2      2    8.00  06:55:00  07:03:00  07:23:00      1  07:23:00  07:35:00  07:50:00  08:25:00
+
+    """
+  expect_run(pour, CommandResult { exit_code: 1, stdout, stderr }, "--truck T0")
+}
