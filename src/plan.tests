@@ -91,13 +91,7 @@ fn can_be_timed(verdict: Verdict, max_age: Int, max_uncovered: Int) -> Bool {
   listed = verdict.job.sent
   order = List.filled_by(listed.size, at => at).sorted_by(at => verdict.loads[at].unload_start)
   loads = order.map(at => verdict.loads[at]) + verdict.loads[listed.size..]
-  trips = loads.map(load => Trip {
-    layer: load.layer,
-    volume: load.volume,
-    truck: load.truck,
-    point: load.point,
-  })
-
+  trips = loads.map(load => Trip.of(load))
   job = Job { ..verdict.job, sent: order.map(at => listed[at]) }
   model_times(job, trips, max_age, max_uncovered) is not none
 }
@@ -140,18 +134,17 @@ test "no times for the same loads stay further inside the limits" (seed: u64) {
 
 test "a load isn't left older than it need be because the cover can't improve" {
   // The oldest load needn't wait in line at all, and the slowest layer is no slower for that.
-  verdict = quick_plan(Job {
-    layers: [500, 800, 2600],
-    trucks: fleet([600, 1000, 1000, 1000]),
-    batching_rate: 6000,
-    unloading_rate: 6000,
+  job = real_job(
+    [5, 8, 26],
+    [6, 10, 10, 10],
+    unloading_per_hour: 60,
     points: 3,
-    to_site: 30 * 60,
-    to_plant: 10 * 60,
-    max_age: 90 * 60,
-    max_uncovered: 60 * 60,
-  })
+    uncovered_minutes: 60,
+    minutes_out: 30,
+    minutes_back: 10,
+  )
 
+  verdict = quick_plan(job)
   expect verdict.loads.map(load => load.age()).max() == 50 * 60
   expect_most_margin(verdict)
   expect_most_margin(quick_plan(random_job(11_795_773_596_076_043_093)))
@@ -159,17 +152,16 @@ test "a load isn't left older than it need be because the cover can't improve" {
 
 test "a slow plant works ahead into the small trucks as well as the large" {
   // Two layers take 90 minutes to mix, so most of the fleet has to be loaded before one begins.
-  job = Job {
-    layers: List.filled(21, 30_000),
-    trucks: fleet(List.filled(63, 800)),
-    batching_rate: 40_000,
-    unloading_rate: 6000,
+  job = real_job(
+    List.filled(21, 300),
+    List.filled(63, 8),
+    unloading_per_hour: 60,
     points: 16,
-    to_site: 12 * 60,
-    to_plant: 13 * 60,
-    max_age: 90 * 60,
-    max_uncovered: 70 * 60,
-  }
+    uncovered_minutes: 70,
+    batching_per_hour: 400,
+    minutes_out: 12,
+    minutes_back: 13,
+  )
 
   expect quick_plan(job).is_workable()
   mixed = fleet(List.filled_by(63, at => if at < 36 { 800 } else { 1000 }))
@@ -198,17 +190,16 @@ test "swapping some trucks for larger ones makes no more than a near miss" {
 }
 
 test "the closest schedule isn't passed over because its lesser overruns add up to more" {
-  job = Job {
-    layers: [2000, 1400, 1200, 1900, 1300, 1700, 1100],
-    trucks: fleet([800, 800, 800]),
-    batching_rate: 3000,
-    unloading_rate: 3000,
+  job = real_job(
+    [20, 14, 12, 19, 13, 17, 11],
+    [8, 8, 8],
+    unloading_per_hour: 30,
     points: 1,
-    to_site: 25 * 60,
-    to_plant: 30 * 60,
-    max_age: 90 * 60,
-    max_uncovered: 106 * 60,
-  }
+    uncovered_minutes: 106,
+    batching_per_hour: 30,
+    minutes_out: 25,
+    minutes_back: 30,
+  )
 
   expect plan(job, effort: 10_000_000).is_workable()
   expect plan(Job { ..job, max_uncovered: 90 * 60 }, effort: 10_000_000).worst_overrun() <= 16 * 60
@@ -283,19 +274,18 @@ test "loads don't go stale in line because a truck that no layer can fill would"
 test "a layer doesn't wait for the one large truck to bring its remainder" {
   // After 6 and 6, only the large truck could bring the 8 that's left of 20, and after its 10, only
   // it could bring the rest of 18.
-  job = Job {
-    layers: List.filled_by(60, at => if at % 2 == 0 { 2000 } else { 1800 }),
-    trucks: fleet(List.filled(16, 600)),
-    batching_rate: 20_000,
-    unloading_rate: 6000,
+  var job = real_job(
+    List.filled_by(60, at => if at % 2 == 0 { 20 } else { 18 }),
+    List.filled(16, 6),
+    unloading_per_hour: 60,
     points: 1,
-    to_site: 25 * 60,
-    to_plant: 25 * 60,
-    max_age: 90 * 60,
-    max_uncovered: 40 * 60,
-    min_load: 500,
-  }
+    uncovered_minutes: 40,
+    batching_per_hour: 200,
+    minutes_out: 25,
+    minutes_back: 25,
+  )
 
+  job.min_load = 500
   expect quick_plan(job).is_workable()
   large = each(0, 15)
   mixed = fleet(List.filled_by(16, at => if at == large { 1000 } else { 600 }))
@@ -575,8 +565,6 @@ fn with_truck(take job: Job, available_from: Int, edit rng: random.Rng) -> Job {
   job
 }
 
-fn finish_of(verdict: Verdict) -> Int { verdict.loads.map(load => load.unload_end).max() else 0 }
-
 fn loads_by_name(verdict: Verdict) -> List<(Text, Load)> {
   verdict.loads.map(load => (copy verdict.job.trucks[load.truck].name, Load { ..load, truck: 0 }))
 }
@@ -591,7 +579,7 @@ test "trucks that come after the pour is over change nothing in its timetable" (
   if not without.can_go_on() { return }
 
   for _ in 0..2 {
-    job = with_truck(job, max(finish_of(without), job.now) + rng.between(1, 500), edit rng)
+    job = with_truck(job, max(without.finish(), job.now) + rng.between(1, 500), edit rng)
     expect loads_by_name(quick_plan(job)) == loads_by_name(without)
   }
 }
@@ -601,18 +589,18 @@ test "no fleet is passed over that could finish the pour in time" (seed: u64) {
   verdict = quick_plan(random_pour(edit rng))
   job = verdict.job
   latest = verdict.loads[job.sent.size..].map(load => job.trucks[load.truck].available_from).max()
-  expect could_finish_by(job, latest else 0, finish_of(verdict))
+  expect could_finish_by(job, latest else 0, verdict.finish())
 }
 
 test "a failing pour waits for a late truck only if that lessens its worst overrun" {
   // With one truck, the lower layer lies for 95 s. With two, it lies for 40 s.
   var job = Job { ..small_job(), layers: [10, 10], trucks: fleet([10, 12]), max_uncovered: 60 }
   job.trucks[1].available_from = 1000
-  expect quick_plan(job).is_workable() and finish_of(quick_plan(job)) > 1000
+  expect quick_plan(job).is_workable() and quick_plan(job).finish() > 1000
 
   // Here the worst is a load that's bound to be stale, whichever truck takes it.
   stale = Job { ..job, max_age: 10, min_load: 10 }
-  expect quick_plan(stale).worst_overrun() == 50 and finish_of(quick_plan(stale)) < 1000
+  expect quick_plan(stale).worst_overrun() == 50 and quick_plan(stale).finish() < 1000
 }
 
 test "trucks that aren't available yet never do worse than leaving them all out" (seed: u64) {
@@ -623,7 +611,7 @@ test "trucks that aren't available yet never do worse than leaving them all out"
     job = with_truck(job, job.now + rng.between(1, 1 << rng.between(4, 11)), edit rng)
     verdict = quick_plan(job)
     expect verdict.worst_overrun() <= without.worst_overrun()
-    if without.can_go_on() { expect finish_of(verdict) <= finish_of(without) }
+    if without.can_go_on() { expect verdict.finish() <= without.finish() }
   }
 }
 
@@ -761,7 +749,7 @@ test "a pour waits no longer than it has to, however soon the next truck comes" 
   available_from = minutes(120 + each(1, 10, 60, 200))
   job.trucks.push(Truck { name: "Next", capacity: 800, available_from })
   verdict = quick_plan(job)
-  expect verdict.is_workable() and finish_of(verdict) <= minutes(232)
+  expect verdict.is_workable() and verdict.finish() <= minutes(232)
 }
 
 test "a pour waits for trucks that trickle in, at more times than are tried" {
@@ -786,7 +774,7 @@ test "a pour that had to wait is the same with a spare truck that comes after it
   without = quick_plan(job)
   if not without.can_go_on() { return }
 
-  available_from = finish_of(without) + rng.between(0, 1 << rng.between(4, 17))
+  available_from = without.finish() + rng.between(0, 1 << rng.between(4, 17))
   job.trucks.push(Truck { name: "Spare", capacity: 1200, available_from })
   expect quick_plan(job).loads == without.loads
 }

@@ -24,23 +24,25 @@ pub fn small_job() -> Job {
 
 pub fn minutes(count: Int) -> Int { count * 60 }
 
-// A pour of real size, in whole units. The plant mixes 60 an hour, the drives take 20 minutes out
-// and 15 back, and a load keeps for 90.
+// A pour of real size, in whole units and minutes. A load keeps for 90 minutes.
 pub fn real_job(
   layers: [Int],
   capacities: [Int],
   unloading_per_hour: Int,
   points: Int,
   uncovered_minutes: Int,
+  batching_per_hour: Int = 60,
+  minutes_out: Int = 20,
+  minutes_back: Int = 15,
 ) -> Job {
   Job {
     layers: layers.map(volume => Volume(volume * 100)),
     trucks: fleet(capacities.map(capacity => Volume(capacity * 100))),
-    batching_rate: 6000,
+    batching_rate: batching_per_hour * 100,
     unloading_rate: unloading_per_hour * 100,
     points,
-    to_site: minutes(20),
-    to_plant: minutes(15),
+    to_site: minutes(minutes_out),
+    to_plant: minutes(minutes_back),
     max_age: minutes(90),
     max_uncovered: minutes(uncovered_minutes),
   }

@@ -6,6 +6,7 @@ test "finishing exactly on both limits is workable" {
   verdict = Verdict(small_job(), small_timetable())
   expect verdict.is_workable()
   expect verdict.spans == [Span { start: 40, end: 80 }, Span { start: 115, end: 135 }]
+  expect verdict.finish() == 135
 }
 
 test "time in line counts toward a load's age" {
