@@ -134,6 +134,7 @@ fn with_fields(fields: Str) -> Text { footing.replace(`"start"`, "{fields}, \"st
 
 test "later times are counted from the start" {
   expect parse(with_fields(`"now": "06:00"`)).now == 0
+  expect parse(with_fields(`"now": "07:00+0d"`)).now == 3600
   expect parse(with_fields(`"now": "07:00:05"`)).now == 3605
   expect parse(with_fields(`"now": "05:00+2d"`)).now == 47 * 3600
 

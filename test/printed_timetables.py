@@ -5,14 +5,12 @@ It shares nothing with the program, and accounts for every line and every column
 """
 import json
 import math
-import os
 import random
 import re
-import subprocess
-from concurrent.futures import ThreadPoolExecutor
 from fractions import Fraction
 from itertools import zip_longest
 
+from harness import clock, in_parallel, pour, run
 
 HUNDREDTH = Fraction("0.01")
 LOAD_COLUMNS = "Load Layer Truck Volume Batch Leave Arrive Point Unload Empty Return Age".split()
@@ -20,21 +18,6 @@ SHEET_COLUMNS = [*"Load Layer Volume Batch Leave Arrive Point Unload Empty Retur
 LAYER_COLUMNS = ["Layer", "Volume", "Start", "Finish", "Covered in"]
 WARNING = "That schedule follows. DO NOT POUR FROM IT."
 GO_AHEAD = "Those failures can't be undone. The rest of this schedule meets both limits."
-
-
-def pour(layers, capacities, batching, unloading, points, age, uncovered, out=25, back=20, **more):
-    return {
-        "layers": layers,
-        "trucks": [{"name": f"T{i}", "capacity": c} for i, c in enumerate(capacities)],
-        "batching_per_hour": batching,
-        "unloading_per_hour": unloading,
-        "unloading_points": points,
-        "minutes_to_site": out,
-        "minutes_to_plant": back,
-        "max_load_age_minutes": age,
-        "max_uncovered_minutes": uncovered,
-        **more,
-    }
 
 
 def seconds(clock):
@@ -51,11 +34,6 @@ def duration(time):
 def amount(text):
     assert re.fullmatch(r"\d+\.\d\d", text), text
     return Fraction(text)
-
-
-def clock(time):
-    days, rest = divmod(time, 86400)
-    return f"{rest // 3600:02}:{rest // 60 % 60:02}:{rest % 60:02}" + (f"+{days}d" if days else "")
 
 
 def split_table(table):
@@ -278,16 +256,12 @@ def check_sheet(job, full, name, sheet):
         assert sheet.stdout == f"Truck {name}: no loads.\n"
 
 
-def run(text, *args):
-    return subprocess.run([os.environ["PROGRAM"], *args], input=text, text=True, capture_output=True)
-
-
 runs = []
 
 
 def run_and_check(job):
     text = json.dumps(job)
-    result = run(text)
+    result = run(job=job)
     try:
         check_output(json.loads(text, parse_float=Fraction), result)
     except Exception:
@@ -304,8 +278,7 @@ def check(job):
 
 
 def check_all(jobs):
-    with ThreadPoolExecutor(4) as pool:
-        return list(pool.map(check, jobs))
+    return in_parallel(check, jobs)
 
 
 # About the largest continuous pour that has been made, with enough trucks and with too few.
@@ -454,7 +427,7 @@ outputs = [result.stdout for _, result in runs]
 for text, full in workable + failing[::6]:
     job = json.loads(text, parse_float=Fraction)
     name = rng.choice(job["trucks"])["name"]
-    sheet = run(text, "--truck", name)
+    sheet = run("--truck", name, job=json.loads(text))
     try:
         check_sheet(job, full, name, sheet)
     except Exception:
