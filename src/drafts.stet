@@ -107,12 +107,13 @@ pub spec fn is_timing_of(job: Job, trips: [Trip], loads: [Load]) -> Bool {
   loads.size == trips.size
     and (every at in 0..loads.size { is_run_of(job, trips[at], loads[at]) })
     and (every at, load in loads { is_as_recorded(job, at, load) })
-    and is_in_turn(loads)
+    and has_no_passing(loads)
     and is_bottom_up(loads)
 }
 
-// No load passes one that's listed before it.
-pub spec fn is_in_turn(loads: [Load]) -> Bool {
+// No load passes one that's listed before it. That's stricter than `is_one_at_a_time`, which lets
+// the loads on their way pass each other.
+pub spec fn has_no_passing(loads: [Load]) -> Bool {
   every later in 0..loads.size {
     every earlier in 0..later { is_clear_of(loads[earlier], loads[later]) }
   }

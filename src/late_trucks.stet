@@ -99,7 +99,7 @@ pub fn SmallerFleet.for_whole(self, found: Verdict) -> Verdict {
 }
 
 // A new pour's timetable, moved as a whole to begin no sooner than `start`.
-pub fn put_off(found: Verdict, start: Elapsed) -> Verdict {
+pub fn postponed(found: Verdict, start: Elapsed) -> Verdict {
   proved require found.job.sent.is_empty(), is_well_timed(found.job, found.loads)
   claim never panics except [Time.plus]
   claim result.job == found.job and is_well_timed(found.job, result.loads)
@@ -108,24 +108,24 @@ pub fn put_off(found: Verdict, start: Elapsed) -> Verdict {
     keeps_to_useful_points(found.job, result.loads)
   }
 
-  delay = max(start - found.loads[0].batch_start, 0)
-  loads = found.loads.map(load => delayed(load, delay))
-  proof delay_changes_no_margin(found.job, found.loads, loads, delay)
+  seconds = max(start - found.loads[0].batch_start, 0)
+  loads = found.loads.map(load => moved_later(load, seconds))
+  proof moving_changes_no_margin(found.job, found.loads, loads, seconds)
   Verdict(found.job, loads)
 }
 
-fn delayed(load: Load, delay: Int) -> Load {
+fn moved_later(load: Load, seconds: Int) -> Load {
   claim never panics except [Time.plus]
-  claim is_delayed(load, result, delay)
+  claim is_moved_later(load, result, seconds)
 
   Load {
     ..load,
-    batch_start: Time { at: load.batch_start }.plus(delay).at,
-    batch_end: Time { at: load.batch_end }.plus(delay).at,
-    arrival: Time { at: load.arrival }.plus(delay).at,
-    unload_start: Time { at: load.unload_start }.plus(delay).at,
-    unload_end: Time { at: load.unload_end }.plus(delay).at,
-    back: Time { at: load.back }.plus(delay).at,
+    batch_start: Time { at: load.batch_start }.plus(seconds).at,
+    batch_end: Time { at: load.batch_end }.plus(seconds).at,
+    arrival: Time { at: load.arrival }.plus(seconds).at,
+    unload_start: Time { at: load.unload_start }.plus(seconds).at,
+    unload_end: Time { at: load.unload_end }.plus(seconds).at,
+    back: Time { at: load.back }.plus(seconds).at,
   }
 }
 

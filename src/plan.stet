@@ -169,7 +169,7 @@ fn after_waiting(
   // could undo. So a new pour waits all the same.
   timed = retimed(job, found)
   is_luck = job.sent.is_empty() and timed.finish() <= start
-  closer_after(closest, if is_luck { late_trucks.put_off(timed, start) } else { timed }, time)
+  closer_after(closest, if is_luck { late_trucks.postponed(timed, start) } else { timed }, time)
 }
 
 // Like `closer`, but the trucks that come at `time` have no say in a pour that's over by then.

@@ -130,8 +130,8 @@ pub fn passes_check(job: Job, loads: [Load]) -> Bool {
   vacated_at = vacating_times(job)
   check_record(job, loads)
     and loads.all(load => check_trip(job, vacated_at, load))
-    and check_turns(job, loads)
-    and check_points(loads)
+    and check_new_loads_clear(job, loads)
+    and check_on_their_way_unload_apart(loads)
     and check_layer_order(loads)
     and check_volumes(job, loads)
 }
@@ -202,7 +202,7 @@ fn check_trip(job: Job, vacated_at: [Int], load: Load) -> Bool {
         and load.batch_start >= max(job.now, truck.available_from)))
 }
 
-fn check_turns(job: Job, loads: [Load]) -> Bool {
+fn check_new_loads_clear(job: Job, loads: [Load]) -> Bool {
   proved require every load in loads { is_possible(job, load) }
   claim result == are_new_loads_clear(loads)
 
@@ -240,6 +240,7 @@ fn check_turns(job: Job, loads: [Load]) -> Bool {
   true
 }
 
+// Each new load waits until every earlier one has left the plant, its truck and its point.
 spec fn are_new_loads_clear(loads: [Load]) -> Bool {
   every later in 0..loads.size {
     every earlier in 0..later {
@@ -248,11 +249,10 @@ spec fn are_new_loads_clear(loads: [Load]) -> Bool {
   }
 }
 
-// The loads on their way may take a point in any order, but not together.
-fn check_points(loads: [Load]) -> Bool {
+fn check_on_their_way_unload_apart(loads: [Load]) -> Bool {
   proved require every load in loads { load.unload_start < load.unload_end }
   claim never panics
-  claim result == are_arrivals_apart(loads)
+  claim result == on_their_way_unload_apart(loads)
 
   var turns = List<Booking>()
   for at, load in loads {
@@ -266,7 +266,7 @@ fn check_points(loads: [Load]) -> Bool {
       loads[earlier].status is not :on_its_way or turns.has(turn_at_point(loads[earlier]))
     }
 
-    invariant are_apart(turns) == are_arrivals_apart(loads[..at])
+    invariant are_apart(turns) == on_their_way_unload_apart(loads[..at])
 
     if load.status is :on_its_way { turns.push(turn_at_point(load)) }
   }
@@ -274,7 +274,8 @@ fn check_points(loads: [Load]) -> Bool {
   has_no_clash(turns)
 }
 
-spec fn are_arrivals_apart(loads: [Load]) -> Bool {
+// The loads on their way may take a point in any order, but not together.
+spec fn on_their_way_unload_apart(loads: [Load]) -> Bool {
   every later in 0..loads.size {
     every earlier in 0..later {
       loads[earlier].status is not :on_its_way

@@ -69,9 +69,9 @@ test "agrees with a plain solver on both sides of the tightest limit" (seed: u64
     expect found.map(loads => loads.flat_map(load => [load.batch_start, load.unload_start]))
       == model_times(job, trips, job.max_age, job.max_uncovered)
     if found is some(loads) {
-      var delayed = copy loads
-      batch_just_in_time(edit delayed)
-      expect Verdict(job, loads).is_workable() and Verdict(job, delayed).is_workable()
+      var just_in_time = copy loads
+      batch_just_in_time(edit just_in_time)
+      expect Verdict(job, loads).is_workable() and Verdict(job, just_in_time).is_workable()
       enough = job.max_uncovered
     } else {
       too_tight = job.max_uncovered

@@ -82,21 +82,22 @@ proof fn answer_carries_over(whole: Job, job: Job, kept: [Size], found: [Load], 
   margins.stays_well_timed(job, found, whole, loads)
 }
 
-spec fn is_delayed(load: Load, later: Load, delay: Int) -> Bool {
+spec fn is_moved_later(load: Load, later: Load, seconds: Int) -> Bool {
   (later.layer, later.volume, later.truck) == (load.layer, load.volume, load.truck)
     and (later.point, later.status) == (load.point, load.status)
-    and later.batch_start == load.batch_start + delay
-    and later.batch_end == load.batch_end + delay
-    and later.arrival == load.arrival + delay
-    and later.unload_start == load.unload_start + delay
-    and later.unload_end == load.unload_end + delay
-    and later.back == load.back + delay
+    and later.batch_start == load.batch_start + seconds
+    and later.batch_end == load.batch_end + seconds
+    and later.arrival == load.arrival + seconds
+    and later.unload_start == load.unload_start + seconds
+    and later.unload_end == load.unload_end + seconds
+    and later.back == load.back + seconds
 }
 
 // With nothing sent, a timetable is as sound and as safe at any later time.
-proof fn delay_changes_no_margin(job: Job, found: [Load], loads: [Load], delay: Int) {
-  require job.sent.is_empty(), is_sound(job, found), is_well_timed(job, found), delay >= 0
-  require loads.size == found.size, every at, load in found { is_delayed(load, loads[at], delay) }
+proof fn moving_changes_no_margin(job: Job, found: [Load], loads: [Load], seconds: Int) {
+  require job.sent.is_empty(), is_sound(job, found), is_well_timed(job, found), seconds >= 0
+  require loads.size == found.size,
+    every at, load in found { is_moved_later(load, loads[at], seconds) }
   claim is_sound(job, loads) and is_well_timed(job, loads)
 
   prove is_sound(job, loads)

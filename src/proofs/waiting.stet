@@ -2,18 +2,18 @@
 part of plan
 
 // It's the same pour at a later time, though perhaps with another cover limit.
-spec fn is_put_off(job: Job, later: Job) -> Bool {
+spec fn is_same_pour_later(job: Job, later: Job) -> Bool {
   later == Job { ..job, now: later.now, max_uncovered: later.max_uncovered }
     and later.now >= job.now
 }
 
 proof fn waiting_changes_no_need(job: Job, later: Job) {
-  require can_be_planned(job), is_put_off(job, later)
+  require can_be_planned(job), is_same_pour_later(job, later)
   claim can_be_planned(later)
 }
 
 proof fn waiting_is_sound(job: Job, found: Verdict) {
-  require is_put_off(job, found.job)
+  require is_same_pour_later(job, found.job)
   claim is_sound(job, found.loads)
 }
 
