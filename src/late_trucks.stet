@@ -5,10 +5,10 @@ part proofs/late_trucks
 import ./board { Time, least_age }
 import ./drafts { keeps_to_useful_points }
 import ./job { Elapsed, Fleet, Job, Sent, Truck }
-import ./margins { has_counterpart, is_inside, is_retiming, is_tight_at, is_well_timed }
+import ./margins { has_counterpart, is_retiming, is_tight_at, is_well_timed }
 import ./record { is_consistent }
 import ./timetable { Load, is_one_at_a_time, is_sound }
-import ./verdict { Verdict }
+import ./verdict { Verdict, is_inside }
 
 // `now`, and then each later time at which some trucks become available.
 pub fn fleet_times(job: Job) -> List<Elapsed> {

@@ -5,6 +5,7 @@ import ./drafts { has_no_delay }
 import ./job { Job, is_settled }
 import ./timetable { Load, is_sound, unloads_before }
 import ./timing { waits_only_for_plant }
+import ./verdict { is_inside }
 
 // No stage of a trip takes longer than the job says, a truck stands in line only where the plant
 // has to work ahead, and no other times for the same loads would stay further inside the limits.
@@ -13,24 +14,6 @@ pub spec fn is_well_timed(job: Job, loads: [Load]) -> Bool {
     and waits_only_for_plant(loads)
     and has_widest_margin(job, loads)
     and (not is_inside(job, loads, job.max_age, job.max_uncovered) or has_no_free_gain(job, loads))
-}
-
-// No load gets older than `age`, and no layer lies uncovered for longer than `uncovered`, unless
-// it's settled.
-pub spec fn is_inside(job: Job, loads: [Load], age: Int, uncovered: Int) -> Bool {
-  (every load in loads {
-    load.status is :placed or load.unload_end - load.batch_start <= age
-  }) and is_covered_in(job, loads, uncovered)
-}
-
-pub spec fn is_covered_in(job: Job, loads: [Load], uncovered: Int) -> Bool {
-  every below in loads {
-    every above in loads {
-      if above.layer == below.layer + 1 and not is_settled(job, below.layer) {
-        above.unload_end - below.unload_start <= uncovered
-      }
-    }
-  }
 }
 
 pub spec fn are_all_placed(loads: [Load]) -> Bool {

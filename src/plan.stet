@@ -13,15 +13,15 @@ import ./improve
 import ./job { Elapsed, Job, Volume, is_settled }
 import ./late_trucks { SmallerFleet, could_finish_by }
 import ./margins {
-  are_all_placed, has_counterpart, has_no_free_gain, has_open_layer, has_widest_margin, is_inside,
-  is_retiming, is_tight_at, is_well_timed,
+  are_all_placed, has_counterpart, has_no_free_gain, has_open_layer, has_widest_margin, is_retiming,
+  is_tight_at, is_well_timed,
 }
 import ./record { is_consistent }
 import ./refusal { Refusal, first_misfit, is_first_misfit, suits_min_load }
 import ./relisting
 import ./timetable { Load, is_sound, volume_in }
 import ./timing { Limits, Lineup, are_kept_fresh, arrive_within, can_meet, can_stay_inside, meets }
-import ./verdict { Overrun, Verdict }
+import ./verdict { Overrun, Verdict, is_inside }
 
 // The largest load, at the slowest rates and on the longest road, doesn't get this old.
 const longest_age = 1 << 41

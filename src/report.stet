@@ -10,7 +10,7 @@ import ./reading {
 }
 import ./refusal { Refusal }
 import ./timetable { Load, is_possible }
-import ./verdict { Overrun, Verdict, is_within, uncovered_times }
+import ./verdict { Overrun, Verdict, is_inside, uncovered_times }
 
 const load_alignments: List<Align> = [:right, :right, :left, :right, :left, :left, :left, :right]
 const layer_alignments: List<Align> = [:right, :right]
@@ -83,7 +83,9 @@ pub fn failure(verdict: Verdict) -> Text {
 
 // Whether to pour from a schedule that fails.
 fn advice(verdict: Verdict) -> Text {
-  claim result == if is_within(verdict.job, verdict.loads, 0) { go_ahead } else { warning }
+  spec job = verdict.job
+  spec is_rest_inside = is_inside(job, verdict.loads, job.max_age, job.max_uncovered)
+  claim result == if is_rest_inside { go_ahead } else { warning }
 
   if verdict.can_go_on() { go_ahead } else { warning }
 }

@@ -9,9 +9,10 @@ import ./bisect
 import ./board { Board, Slack, Time, Trip }
 import ./drafts { has_no_delay, is_draft, is_lineup, is_timing_of, is_trip_of }
 import ./job { Job, is_settled }
-import ./margins { has_open_layer, is_covered_in }
+import ./margins { has_open_layer }
 import ./record { is_consistent }
 import ./timetable { Load }
+import ./verdict { is_covered_in }
 
 // What the search is aiming for, which may be tighter or looser than the job's own limits.
 pub data Limits {

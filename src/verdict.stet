@@ -131,8 +131,9 @@ pub fn Verdict.open_cold_layers(self) -> List<Overrun> {
 // In seconds, among the loads and layers that aren't settled. It's 0 for a workable timetable.
 pub fn Verdict.worst_overrun(self) -> Int {
   // It's the least that both limits would have to be raised by for these loads to meet them.
-  claim result >= 0 and is_within(@job, @loads, result)
-  claim result == 0 or not is_within(@job, @loads, result - 1)
+  claim result >= 0 and is_inside(@job, @loads, @job.max_age + result, @job.max_uncovered + result)
+  claim result == 0
+    or not is_inside(@job, @loads, @job.max_age + result - 1, @job.max_uncovered + result - 1)
   claim if @is_workable() { result == 0 } else { result > 0 or @job.sent.size > 0 }
 
   prove every load in @loads {
@@ -151,7 +152,7 @@ pub fn Verdict.worst_overrun(self) -> Int {
 
 // Any failures are settled, so the rest of the timetable is fit to pour from.
 pub fn Verdict.can_go_on(self) -> Bool {
-  claim result == is_within(@job, @loads, 0)
+  claim result == is_inside(@job, @loads, @job.max_age, @job.max_uncovered)
 
   @worst_overrun() == 0
 }
@@ -172,18 +173,22 @@ pub spec fn has_no_cold_joint(job: Job, loads: [Load]) -> Bool {
   }
 }
 
-// No load and no layer goes over its limit by more than `allowance` seconds, unless it's settled.
-pub spec fn is_within(job: Job, loads: [Load], allowance: Int) -> Bool {
+// No load gets older than `age`, and no layer lies uncovered for longer than `uncovered`, unless
+// it's settled.
+pub spec fn is_inside(job: Job, loads: [Load], age: Int, uncovered: Int) -> Bool {
   (every load in loads {
-    load.status is :placed or load.unload_end <= load.batch_start + job.max_age + allowance
-  })
-    and every below in loads {
-      every above in loads {
-        if above.layer == below.layer + 1 and not is_settled(job, below.layer) {
-          above.unload_end <= below.unload_start + job.max_uncovered + allowance
-        }
+    load.status is :placed or load.unload_end - load.batch_start <= age
+  }) and is_covered_in(job, loads, uncovered)
+}
+
+pub spec fn is_covered_in(job: Job, loads: [Load], uncovered: Int) -> Bool {
+  every below in loads {
+    every above in loads {
+      if above.layer == below.layer + 1 and not is_settled(job, below.layer) {
+        above.unload_end - below.unload_start <= uncovered
       }
     }
+  }
 }
 
 fn layer_spans(loads: [Load], layer_count: Size) -> List<Span> {
