@@ -1,30 +1,21 @@
 // Searches for a workable timetable, or else the one that comes closest.
-part proofs/plan, proofs/waiting
+part proofs/waiting
 
-import ./bisect
+import ./best_times { at_best_times, longest_age, oldest_new, schedule }
 import ./board { Time, Trip, least_age }
 import ./dispatch { fills_trucks, fullest_rule, is_huge, max_loads, max_new_loads }
-import ./drafts {
-  has_no_load_over, is_draft, is_lineup, is_timing_of, keeps_to_useful_points,
-  smaller_loads_stay_fresh,
-}
+import ./drafts { has_no_load_over, is_draft, keeps_to_useful_points, smaller_loads_stay_fresh }
 import ./harms { books_nothing_twice, loads_only_ready_trucks, plans_nothing_past, repeats_record }
 import ./improve
-import ./job { Elapsed, Job, Volume, is_settled }
+import ./job { Elapsed, Job, Volume }
 import ./late_trucks { SmallerFleet, could_finish_by }
-import ./margins {
-  are_all_placed, has_counterpart, has_no_free_gain, has_open_layer, has_widest_margin, is_retiming,
-  is_tight_at, is_well_timed,
-}
+import ./margins { has_counterpart, is_retiming, is_well_timed }
 import ./record { is_consistent }
 import ./refusal { Refusal, first_misfit, is_first_misfit, suits_min_load }
 import ./relisting
 import ./timetable { Load, is_sound, volume_in }
-import ./timing { Limits, Lineup, are_kept_fresh, arrive_within, can_meet, can_stay_inside, meets }
-import ./verdict { Overrun, Verdict, is_inside }
-
-// The largest load, at the slowest rates and on the longest road, doesn't get this old.
-const longest_age = 1 << 41
+import ./timing { Lineup }
+import ./verdict { Overrun, Verdict }
 
 // It reads no clock and draws no random seed, so a job always gets the same answer.
 pub fn plan(job: Job, effort: Int = improve.default_effort) -> Verdict uses nothing {
@@ -369,198 +360,21 @@ fn total(overruns: [Overrun]) -> i128 {
   overruns.sum(overrun => i128(overrun.seconds))
 }
 
-fn schedule(job: Job, draft: [Trip], max_age: Int) -> Verdict {
-  proved require is_consistent(job), is_draft(job, draft, max_age)
-  proved require job.max_age <= max_age <= longest_age
-  claim never panics except [Time.plus, Time.minus]
-  claim result.job == job and is_well_timed(job, result.loads)
-  claim result.loads.size == job.sent.size + draft.size
-  claim keeps_to_useful_points(job, result.loads)
-
-  at_best_times(Lineup(job, draft, oldest_new(job, draft)), max_age)
+proof fn patience_changes_no_need(job: Job, patient: Job) {
+  require can_be_planned(job), patient == Job { ..job, patience: patient.patience }
+  claim can_be_planned(patient)
 }
 
-// The age that some load of the draft has to reach, even if none stands in line.
-fn oldest_new(job: Job, draft: [Trip]) -> Int {
-  claim never panics
-  claim 0 <= result <= longest_age and every trip in draft { least_age(job, trip.volume) <= result }
-  claim result == 0 or any trip in draft { least_age(job, trip.volume) == result }
+proof fn patience_changes_no_rule(job: Job, found: Verdict) {
+  require found.job == Job { ..job, patience: found.job.patience }
+  require is_well_timed(found.job, found.loads)
+  claim is_sound(job, found.loads) and is_well_timed(job, found.loads)
 
-  draft.map(trip => least_age(job, trip.volume)).max() else 0
-}
-
-fn at_best_times(lineup: Lineup, max_age: Int) -> Verdict {
-  proved require lineup.max_age == oldest_new(lineup.job, lineup.trips[lineup.job.sent.size..])
-  proved require lineup.max_age <= max_age, lineup.job.max_age <= max_age <= longest_age
-  claim never panics except [Time.plus, Time.minus]
-  claim result.job == lineup.job and is_well_timed(lineup.job, result.loads)
-  claim result.loads.size == lineup.trips.size and keeps_to_useful_points(lineup.job, result.loads)
-
-  job = lineup.job
-  oldest = lineup.least_age_limit()
-  prove is_age_floor(job, lineup.trips, oldest)
-
-  // The trips may turn out not to need the extra age that the search allowed them.
-  limits = if oldest <= job.max_age and lineup.fits_inside(job.max_age, job.max_uncovered) {
-    with_most_margin(lineup, oldest, job.max_age)
-  } else if max(oldest, max_age) > job.max_age and lineup.fits_inside(max_age, job.max_uncovered) {
-    with_most_margin(lineup, lineup.max_age, max_age)
-  } else {
-    with_least_overrun(lineup.allowing(closest_age(lineup, oldest, max_age)))
+  prove every other: List<Load> {
+    if is_retiming(job, found.loads, other) { has_counterpart(found.job, found.loads, other) }
+  } by {
+    margins.counterpart_is(found.job, found.loads, other, other)
   }
 
-  var loads = lineup.earliest(limits) else panic("those limits were found to fit")
-  timing.batch_just_in_time(edit loads)
-  prove is_timing_of(job, lineup.trips, loads)
-  proof drafts.timing_is_sound(job, lineup.trips, lineup.max_age, loads)
-  prove meets(job, lineup.trips, loads, limits)
-  proof timed_at_its_best(job, lineup.trips, oldest, limits, loads)
-  Verdict(job, loads)
-}
-
-// A load on its way may have to get `oldest`, which is over `max_age`. The others may then go over
-// too, but no further than it takes to make the worst overrun least.
-fn closest_age(lineup: Lineup, oldest: Int, max_age: Int) -> Int {
-  proved require 0 <= lineup.max_age <= max_age
-  claim never panics except [Time.plus, Time.minus]
-  claim result >= max_age
-
-  if oldest <= max_age { return max_age }
-
-  job = lineup.job
-  equally_late = Time { at: oldest }.plus(job.max_uncovered - job.max_age).at
-  uncovered = max(lineup.allowing(oldest).least_uncovered(), equally_late)
-  bisect.least(max_age, oldest, age => lineup.fits_inside(age, uncovered))
-}
-
-// The earliest times often sit right on a limit, where a red light would ruin the pour. These
-// limits are as far inside the job's as the trips allow, with an age of no less than `oldest`.
-fn with_most_margin(lineup: Lineup, oldest: Int, max_age: Int) -> Limits {
-  proved require 0 <= lineup.max_age <= oldest <= max_age <= longest_age,
-    can_stay_inside(lineup.job, lineup.trips, max_age, lineup.job.max_uncovered)
-  claim never panics except [Time.plus, Time.minus]
-  claim is_tightest(lineup.job, lineup.trips, oldest, max_age, result)
-  claim can_meet(lineup.job, lineup.trips, result)
-
-  job = lineup.job
-  widest = max(max_age, job.max_uncovered)
-  too_wide = bisect.least(
-    1,
-    widest + 1,
-    margin => not lineup.fits_inside(max(max_age - margin, oldest), job.max_uncovered - margin),
-  )
-
-  margin = too_wide - 1
-  var age = max(max_age - margin, oldest), uncovered = job.max_uncovered - margin
-
-  proof no_cover_is_instant(job, lineup.trips, lineup.max_age, age, uncovered)
-  prove can_stay_inside(job, lineup.trips, age, uncovered)
-  prove age == oldest or not can_stay_inside(job, lineup.trips, age - 1, uncovered - 1)
-  prove not has_open_layer(job)
-    or not can_stay_inside(job, lineup.trips, age, uncovered - 1)
-    or age > oldest
-
-  // Both can't come down any further together, but one of them may still be able to alone.
-  if age > oldest {
-    if lineup.fits_inside(age - 1, uncovered) {
-      age = bisect.least(oldest, age - 1, limit => lineup.fits_inside(limit, uncovered))
-    } else if uncovered > 0 {
-      uncovered = bisect.least(0, uncovered, limit => lineup.fits_inside(age, limit))
-    }
-  }
-
-  prove can_stay_inside(job, lineup.trips, age, uncovered)
-  prove age == oldest or not can_stay_inside(job, lineup.trips, age - 1, uncovered)
-  proof no_cover_is_instant(job, lineup.trips, lineup.max_age, age, uncovered - 1)
-  prove not has_open_layer(job) or not can_stay_inside(job, lineup.trips, age, uncovered - 1)
-  prove is_tightest_at(job, lineup.trips, oldest, max_age, age, uncovered)
-  limits = Limits(job, age, uncovered)
-  proof timing.one_limit_for_all(job, lineup.trips, lineup.max_age, limits, uncovered)
-  limits
-}
-
-// Makes the worst overrun as small as the trips allow. Without making that worse, it then clears
-// each layer that it can, so that none is blamed needlessly, and trims the overruns that are left.
-fn with_least_overrun(lineup: Lineup) -> Limits {
-  claim never panics except [Time.plus, Time.minus]
-  claim result.max_age == lineup.max_age and result.max_uncovered.size == lineup.job.layers.size - 1
-  claim can_meet(lineup.job, lineup.trips, result)
-
-  job = lineup.job
-  worst = max(lineup.least_uncovered(), job.max_uncovered)
-  var limits = Limits(job, lineup.max_age, worst)
-
-  // These limits fit and are no tighter than the job's, so they can be tightened from here.
-  proof timing.one_limit_for_all(job, lineup.trips, lineup.max_age, limits, worst)
-  clear_layers(lineup, edit limits)
-  trim_overruns(lineup, edit limits)
-  limits
-}
-
-// The trips can meet the limits, which ask no more of any layer than the job does.
-spec fn is_fallback(lineup: Lineup, limits: Limits) -> Bool {
-  limits.max_age == lineup.max_age
-    and limits.max_uncovered.size == lineup.job.layers.size - 1
-    and can_meet(lineup.job, lineup.trips, limits)
-    and every limit in limits.max_uncovered { limit >= lineup.job.max_uncovered }
-}
-
-// Clearing and trimming stop once they've timed this many trips. 50 million take about a second.
-const clearing_effort = 250_000_000
-const trimming_effort = 50_000_000
-
-// Whether the trips can meet the limits. Each trip that it times is taken off `effort_left`.
-fn try_limits(lineup: Lineup, limits: Limits, edit effort_left: Size) -> Bool {
-  solution = lineup.solve(limits)
-  effort_left = Size.of(effort_left - i128(solution.passes) * lineup.trips.size) else 0
-  solution.loads is not none
-}
-
-// From the bottom up, gives the job's own limit to each layer that can meet it. To save work where
-// most can, it tries a run of layers at once, and a longer one after each success.
-fn clear_layers(lineup: Lineup, edit limits: Limits) {
-  proved require is_fallback(lineup, limits)
-  claim never panics except [Time.plus, Time.minus]
-  claim is_fallback(lineup, limits)
-
-  top = lineup.job.layers.size - 1
-  var first = 0, run = 1, effort_left: Size = clearing_effort
-  while first < top and effort_left > 0 {
-    decreases (top - first, run)
-
-    run = min(run, top - first)
-    cleared = limits.for_layers(first, first + run, lineup.job.max_uncovered)
-    if try_limits(lineup, cleared, edit effort_left) {
-      limits = cleared
-      first += run
-      run *= 2
-    } else if run > 1 {
-      run /= 2
-    } else {
-      first += 1
-    }
-  }
-}
-
-// From the bottom up, gives each layer that's over the least limit that it can meet.
-fn trim_overruns(lineup: Lineup, edit limits: Limits) {
-  proved require is_fallback(lineup, limits)
-  claim never panics except [Time.plus, Time.minus]
-  claim is_fallback(lineup, limits)
-
-  job = lineup.job
-  var effort_left: Size = trimming_effort
-  for layer in 0..job.layers.size - 1 {
-    if effort_left == 0 { return }
-    if limits.max_uncovered[layer] == job.max_uncovered { continue }
-    least = bisect.least(
-      job.max_uncovered,
-      limits.max_uncovered[layer],
-      limit => try_limits(lineup, limits.for_layers(layer, layer + 1, limit), edit effort_left),
-    )
-
-    // A proof can't follow the answers of a closure that edits, so this asks once more.
-    trimmed = limits.for_layers(layer, layer + 1, least)
-    if try_limits(lineup, trimmed, edit effort_left) { limits = trimmed }
-  }
+  margins.stays_well_timed(found.job, found.loads, job, found.loads)
 }

@@ -1,5 +1,5 @@
 // Why times that meet the tightest limits stay as far inside the job's as any times can.
-part of plan
+part of best_times
 
 // The trips can meet the limits. Without going below `oldest`, they can't meet either one a second
 // tighter, or both with a wider margin below `max_age` and the job's cover limit.
@@ -98,23 +98,4 @@ proof fn timed_at_its_best(
       nothing_is_excused(job, trips, oldest, limits.max_age, loads)
     }
   }
-}
-
-proof fn patience_changes_no_need(job: Job, patient: Job) {
-  require can_be_planned(job), patient == Job { ..job, patience: patient.patience }
-  claim can_be_planned(patient)
-}
-
-proof fn patience_changes_no_rule(job: Job, found: Verdict) {
-  require found.job == Job { ..job, patience: found.job.patience }
-  require is_well_timed(found.job, found.loads)
-  claim is_sound(job, found.loads) and is_well_timed(job, found.loads)
-
-  prove every other: List<Load> {
-    if is_retiming(job, found.loads, other) { has_counterpart(found.job, found.loads, other) }
-  } by {
-    margins.counterpart_is(found.job, found.loads, other, other)
-  }
-
-  margins.stays_well_timed(found.job, found.loads, job, found.loads)
 }
