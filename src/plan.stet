@@ -10,12 +10,16 @@ import ./improve
 import ./job { Elapsed, Job, Volume }
 import ./late_trucks { SmallerFleet, could_finish_by }
 import ./margins { has_counterpart, is_retiming, is_well_timed }
+import ./ranking {
+  closer, does_less_harm, is_better_fleet, is_better_rework, is_worth_waiting, spares_other_layers,
+  trucks_have_a_say,
+}
 import ./record { is_consistent }
 import ./refusal { Refusal, first_misfit, is_first_misfit, suits_min_load }
 import ./relisting
 import ./timetable { Load, is_sound, volume_in }
 import ./timing { Lineup }
-import ./verdict { Overrun, Verdict }
+import ./verdict { Verdict }
 
 // It reads no clock and draws no random seed, so a job always gets the same answer.
 pub fn plan(job: Job, effort: Int = improve.default_effort) -> Verdict uses nothing {
@@ -84,7 +88,7 @@ fn with_best_fleet(job: Job, effort: Int) -> Verdict? {
   times = late_trucks.fleet_times(job)
   var best: Verdict? = none, late_searches = 0, waits = 0
   for at, time in times {
-    if best is some(early) and early.can_go_on() and early.finish() <= time { break }
+    if best is some(early) and early.can_go_on() and not trucks_have_a_say(time, early) { break }
 
     // A fleet needn't be tried if more trucks are sure to come during the pour. A failing pour may
     // try many all the same, so their searches shrink quickly enough to add up to less than two.
@@ -105,7 +109,7 @@ fn with_best_fleet(job: Job, effort: Int) -> Verdict? {
       }
     }
 
-    if best is some(early) and not is_worth_waiting(early, found, time) { found = early }
+    if best is some(early) and not is_better_fleet(found, early, time) { found = early }
 
     // A draft begins at once, and so leans on the first trucks. A later start may do better.
     // Those searches shrink too, and a fleet's starts share one between them.
@@ -150,7 +154,8 @@ fn after_waiting(
     hurried = Job { ..later, max_uncovered: 0 }
     proof waiting_changes_no_need(job, hurried)
     if with_fleet_at(hurried, time, effort) is some(quickest) {
-      closest = closer_after(closest, retimed(job, quickest), time)
+      timed = retimed(job, quickest)
+      if is_worth_waiting(timed, closest, time) { closest = timed }
     }
   }
 
@@ -159,16 +164,9 @@ fn after_waiting(
   // Loads that need no late truck were found by luck, which a spare truck listed for the meantime
   // could undo. So a new pour waits all the same.
   timed = retimed(job, found)
-  is_luck = job.sent.is_empty() and timed.finish() <= start
-  closer_after(closest, if is_luck { late_trucks.postponed(timed, start) } else { timed }, time)
-}
-
-// Like `closer`, but the trucks that come at `time` have no say in a pour that's over by then.
-fn closer_after(take closest: Verdict, take waited: Verdict, time: Int) -> Verdict {
-  claim result == old closest
-    or (result == old waited and result.worst_overrun() < (old closest).worst_overrun())
-
-  if waited.finish() <= time { closest } else { closer(closest, waited) }
+  is_luck = job.sent.is_empty() and not trucks_have_a_say(start, timed)
+  waited = if is_luck { late_trucks.postponed(timed, start) } else { timed }
+  if is_worth_waiting(waited, closest, time) { waited } else { closest }
 }
 
 // The loads that were found for a later `now`, in the same order, at the job's own best times.
@@ -207,17 +205,6 @@ fn with_fleet_at(job: Job, time: Int, effort: Int) -> Verdict? {
   fleet.for_whole(try in_best_order(fleet.job, effort))
 }
 
-// Whether to give up `early` for `late`, which was planned with the trucks that come at `time` too.
-fn is_worth_waiting(early: Verdict, late: Verdict, time: Int) -> Bool {
-  claim if result { late.worst_overrun() <= early.worst_overrun() }
-  claim if result and early.can_go_on() { late.finish() <= early.finish() }
-
-  // Those trucks brought nothing, so any gain was luck that another spare truck could undo.
-  if late.finish() <= time { return false }
-  if early.finish() <= time { return late.worst_overrun() < early.worst_overrun() }
-  (harm(late), late.finish()) <= (harm(early), early.finish())
-}
-
 // The loads on their way unload as they're listed, unless another order does less harm.
 fn in_best_order(job: Job, effort: Int) -> Verdict? {
   proved require can_be_planned(job)
@@ -228,7 +215,7 @@ fn in_best_order(job: Job, effort: Int) -> Verdict? {
   if best.can_go_on() { return best }
   for order in relisting.other_orders(job) {
     found = at_best_points(relisting.relisted(job, order), effort) else continue
-    if harm(found) < harm(best) { best = relisting.as_listed(job, order, found) }
+    if does_less_harm(found, best) { best = relisting.as_listed(job, order, found) }
     if best.can_go_on() { break }
   }
 
@@ -251,7 +238,7 @@ fn at_best_points(job: Job, effort: Int) -> Verdict? {
     proof patience_changes_no_need(job, patient)
     found = in_best_sizes(patient, effort / 16) else continue
     proof patience_changes_no_rule(job, found)
-    if harm(found) < harm(best) { best = Verdict(job, found.loads) }
+    if does_less_harm(found, best) { best = Verdict(job, found.loads) }
     if best.can_go_on() { break }
   }
 
@@ -273,17 +260,6 @@ fn in_best_sizes(job: Job, effort: Int) -> Verdict? {
   // minutes too old tell the dispatcher more than tiny ones that leave a layer open for hours.
   full = try search(job, fullest, effort)
   if fresh is some(found) { closer(found, full) } else { full }
-}
-
-// The one that misses by less, or the first if they tie.
-fn closer(take first: Verdict, take second: Verdict) -> Verdict {
-  claim result == old first or result == old second
-  claim result.worst_overrun() == min((old first).worst_overrun(), (old second).worst_overrun())
-
-  // A timetable that works is never passed over for one that doesn't.
-  claim if (old first).can_go_on() or (old second).can_go_on() { result.can_go_on() }
-
-  if first.worst_overrun() <= second.worst_overrun() { first } else { second }
 }
 
 // Tries loads of up to `max_load`, and stretches the age limit only if that size needs it. Returns
@@ -322,11 +298,8 @@ fn search(job: Job, max_load: Volume, effort: Int) -> Verdict? {
   reworked = improve.improve(job, draft, max_load, max_age, effort)
   var closest = drafted, trips = draft
   if reworked != draft {
-    // A rework that still fails may have put a sound layer over to gain seconds on a hopeless one.
-    // So the worst overrun decides only if the two differ by a minute or more.
     improved = schedule(job, reworked, max_age)
-    gain = closest.worst_overrun() - improved.worst_overrun()
-    if gain >= 60 or (gain > -60 and total(improved.cold_layers) < total(closest.cold_layers)) {
+    if is_better_rework(improved, closest) {
       closest = improved
       trips = reworked
     }
@@ -336,28 +309,7 @@ fn search(job: Job, max_load: Volume, effort: Int) -> Verdict? {
   if sparing == trips { return closest }
 
   spared = schedule(job, sparing, max_age)
-  if spared.worst_overrun() == closest.worst_overrun() and harm(spared) < harm(closest) {
-    spared
-  } else {
-    closest
-  }
-}
-
-// Ranks timetables by their worst overrun, then by how many loads and layers fail, and then by how
-// much they fail in all. What's settled has no say.
-fn harm(verdict: Verdict) -> (Int, Int, i128) {
-  claim never panics
-  claim result.0 == verdict.worst_overrun()
-  claim if result.0 == 0 { result.1 == 0 and result.2 == 0 }
-
-  failures = verdict.open_stale_loads() + verdict.open_cold_layers()
-  (verdict.worst_overrun(), failures.size, total(failures))
-}
-
-fn total(overruns: [Overrun]) -> i128 {
-  claim never panics
-
-  overruns.sum(overrun => i128(overrun.seconds))
+  if spares_other_layers(spared, closest) { spared } else { closest }
 }
 
 proof fn patience_changes_no_need(job: Job, patient: Job) {

@@ -6,7 +6,7 @@ import ./samples {
   fleet, minutes, on_its_way, out_of_service, placed, random_delays, random_job,
   random_job_with_minimum, random_replan, real_job, real_on_its_way, real_placed, small_job,
 }
-import ./verdict { uncovered_times }
+import ./verdict { Overrun, uncovered_times }
 
 // A short search is plenty for jobs this small.
 pub fn quick_plan(job: Job) -> Verdict { plan(job, effort: 200_000) }
