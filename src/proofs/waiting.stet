@@ -1,5 +1,5 @@
 // Why loads that were found for a later `now` can be used for the pour itself.
-part of plan
+part of waiting
 
 // It's the same pour at a later time, though perhaps with another cover limit.
 spec fn is_same_pour_later(job: Job, later: Job) -> Bool {
