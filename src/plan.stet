@@ -50,5 +50,5 @@ pub fn plan(job: Job, effort: Int = improve.default_effort) -> Verdict uses noth
   if first_misfit(job) is some(misfit) { fail misfit }
   if job.sent.size > max_loads { fail Refusal.too_many_loads }
 
-  with_best_fleet(job, effort) else fail Refusal.too_many_loads
+  with_best_fleet(job, effort)
 }

@@ -7,6 +7,11 @@ spec fn is_same_pour_later(job: Job, later: Job) -> Bool {
     and later.now >= job.now
 }
 
+// The loads could be poured as they are, though their times may not be the best for the job.
+spec fn can_be_retimed(job: Job, loads: [Load]) -> Bool {
+  is_sound(job, loads) and loads.size <= max_loads and keeps_to_useful_points(job, loads)
+}
+
 proof fn waiting_changes_no_need(job: Job, later: Job) {
   require can_be_planned(job), is_same_pour_later(job, later)
   claim can_be_planned(later)
