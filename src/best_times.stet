@@ -3,14 +3,13 @@
 part proofs/best_times
 
 import ./bisect
-import ./board { Time, Trip, least_age }
+import ./board { Outset, Time, Trip, least_age }
 import ./drafts { is_draft, is_lineup, is_timing_of, keeps_to_useful_points }
 import ./job { Job }
 import ./margins {
   are_all_placed, has_no_free_gain, has_open_layer, has_widest_margin, is_retiming, is_tight_at,
   is_well_timed,
 }
-import ./record { is_consistent }
 import ./timetable { Load }
 import ./timing { Limits, Lineup, are_kept_fresh, arrive_within, can_meet, can_stay_inside, meets }
 import ./verdict { Verdict, is_inside }
@@ -18,15 +17,15 @@ import ./verdict { Verdict, is_inside }
 // The largest load, at the slowest rates and on the longest road, doesn't get this old.
 pub const longest_age = 1 << 41
 
-pub fn schedule(job: Job, draft: [Trip], max_age: Int) -> Verdict {
-  proved require is_consistent(job), is_draft(job, draft, max_age)
-  proved require job.max_age <= max_age <= longest_age
+pub fn schedule(outset: Outset, draft: [Trip], max_age: Int) -> Verdict {
+  proved require is_draft(outset.job, draft, max_age)
+  proved require outset.job.max_age <= max_age <= longest_age
   claim never panics except [Time.plus, Time.minus]
-  claim result.job == job and is_well_timed(job, result.loads)
-  claim result.loads.size == job.sent.size + draft.size
-  claim keeps_to_useful_points(job, result.loads)
+  claim result.job == outset.job and is_well_timed(outset.job, result.loads)
+  claim result.loads.size == outset.job.sent.size + draft.size
+  claim keeps_to_useful_points(outset.job, result.loads)
 
-  at_best_times(Lineup(job, draft, oldest_new(job, draft)), max_age)
+  at_best_times(Lineup(outset, draft, oldest_new(outset.job, draft)), max_age)
 }
 
 // The age that some load of the draft has to reach, even if none stands in line.

@@ -55,7 +55,7 @@ test "loads that can be workable aren't let go stale because the search allowed 
   }
 
   trips = [0, 1].map(layer => Trip { layer, volume: 10, truck: layer, point: 0 })
-  verdict = schedule(job, trips, 400)
+  verdict = schedule(Outset(job), trips, 400)
   expect verdict.is_workable()
   expect_most_margin(verdict)
 }

@@ -119,23 +119,32 @@ pub fn Board.new(job: Job, max_age: Int) -> Board {
   }
 }
 
-// The board once the job's sent loads are on it, and their trips.
-pub fn resume(job: Job, max_age: Int) -> (Board, List<Trip>) {
+// How a load on its way is given its point. New loads never pass it, so a delayed load holds up its
+// point until it comes.
+pub type PointRule =
+  | first_free
+  // It takes the point that's free last, which leaves the others to new loads. For that it may
+  // stand in line for this much of its own unloading time, if it stays fresh.
+  | sharing(wait_percent: u16)
+
+// What new loads are planned from: a job, and a trip for each of its sent loads.
+pub type Outset { pub readonly job: read Job, pub readonly sent: List<Trip> }
+  claim is_consistent(@job) and @sent.size == @job.sent.size
+  claim every at, trip in @sent { is_trip_of(@job, @job.sent[at], trip) }
+
+pub fn Outset.new(job: Job, rule: PointRule = :first_free) -> Outset {
   proved require is_consistent(job)
   claim never panics except [Time.plus]
-  claim result.0.is_for(job) and result.0.max_age == max_age
-  claim every layer, volume in job.lacking() { volume == 0 or result.0.layer <= layer }
-  claim result.1.size == job.sent.size
-  claim every at, trip in result.1 { is_trip_of(job, job.sent[at], trip) }
+  claim result.job == job
 
   proof record.is_sent_from_the_bottom_up(job)
-  var board = Board(job, max_age), trips = List<Trip>()
+  var board = Board(job, job.max_age), trips = List<Trip>()
   for at, sent in job.sent {
-    invariant board.is_for(job) and board.max_age == max_age and trips.size == at
+    invariant board.is_for(job) and trips.size == at
 
     point = match sent.progress {
       :placed(placed) => placed.point
-      :on_its_way(due) => board.point_for(job, sent, due)
+      :on_its_way(due) => board.point_for(job, sent, due, rule)
     }
 
     trip = Trip { layer: sent.layer, volume: sent.volume, truck: sent.truck, point }
@@ -143,7 +152,34 @@ pub fn resume(job: Job, max_age: Int) -> (Board, List<Trip>) {
     trips.push(trip)
   }
 
-  (board, trips)
+  Outset { job, sent: trips }
+}
+
+// The same, with the sent loads' points already chosen.
+pub fn Outset.with_trips(job: Job, take sent: List<Trip>) -> Outset {
+  proved require is_consistent(job), sent.size == job.sent.size
+  proved require every at, trip in sent { is_trip_of(job, job.sent[at], trip) }
+  claim never panics
+  claim result.job == job and result.sent == old sent
+
+  Outset { job, sent }
+}
+
+// The board once the sent loads are on it.
+pub fn Outset.board(self, max_age: Int) -> Board {
+  claim never panics except [Time.plus]
+  claim result.is_for(@job) and result.max_age == max_age
+  claim every layer, volume in @job.lacking() { volume == 0 or result.layer <= layer }
+
+  proof record.is_sent_from_the_bottom_up(@job)
+  var board = Board(@job, max_age)
+  for at, trip in @sent {
+    invariant board.is_for(@job) and board.max_age == max_age
+
+    _ = board.receive(@job, at, trip)
+  }
+
+  board
 }
 
 // The age of a load that doesn't wait in line at all.
@@ -159,18 +195,16 @@ pub fn Board.first_free_point(self) -> Size {
   @point_free.find_min_by(free => free.at) else panic("a job has a point")
 }
 
-// New loads never pass one that's on its way, so a delayed load holds up its point until it comes.
-// That wastes least at the point that's free last, among those that it can wait for and stay fresh.
-fn Board.point_for(self, job: Job, sent: Sent, due: Instant) -> Size {
+fn Board.point_for(self, job: Job, sent: Sent, due: Instant, rule: PointRule) -> Size {
   claim never panics
   claim result < @point_free.size
 
   var best = @first_free_point()
-  patience = job.patience else return best
+  :sharing(wait_percent) = rule else return best
   unloading = job.unloading_time(sent.volume)
   ready = max(max(job.usual_arrival(sent), due), job.now)
   fresh_until = max(ready, sent.batch + job.max_age - unloading)
-  latest = min(ready + unloading * patience / 4, fresh_until)
+  latest = min(ready + unloading * wait_percent / 100, fresh_until)
   for point, free in @point_free {
     if @point_free[best].at < free.at <= latest { best = point }
   }

@@ -1,11 +1,11 @@
 // Cuts the layers into loads and gives each a truck and a point, by a dispatcher's rules of thumb.
 import ./bisect
-import ./board { Board, Time, Trip, least_age, resume, useful_points }
+import ./board { Board, Outset, Time, Trip, least_age, useful_points }
 import ./drafts {
   can_follow, can_stay_fresh_up_to, has_no_load_over, is_allowed, is_draft, is_draft_of_layers,
   is_in_layer_order, is_start_of_draft, volume_for,
 }
-import ./job { Job, Patience, PointCount, Remainder, Volume }
+import ./job { Job, PointCount, Remainder, Volume }
 import ./record { is_consistent }
 import ./refusal { suits_min_load }
 import ./split { LoadRange, most_loads }
@@ -54,26 +54,25 @@ pub fn rules(job: Job) -> List<Rule> {
   basic_rules + basic_rules.map(rule => Rule { ..rule, finishers: :small })
 }
 
-const patiences: List<Patience> = [0, 1, 2, 4, 8, 16]
+const wait_percents: List<u16> = [0, 25, 50, 100, 200, 400]
 
-// The patiences that are worth trying for this job. Each gives the loads on their way other points.
-pub fn useful_patiences(job: Job) -> List<Patience> {
-  proved require is_consistent(job)
+// The outsets with shared points that are worth trying. Each gives the loads on their way other
+// points than `usual` and the rest do.
+pub fn sharing_outsets(usual: Outset) -> List<Outset> {
   claim never panics except [Time.plus]
+  claim every outset in result { outset.job == usual.job }
 
-  var useful = List<Patience>()
-  if job.points == 1 or not job.has_delayed_load() { return useful }
+  job = usual.job
+  var outsets = List<Outset>()
+  if job.points == 1 or not job.has_delayed_load() { return outsets }
 
-  var tried: List<List<Trip>> = [resume(job, job.max_age).1], patient = copy job
-  for patience in patiences {
-    patient.patience = patience
-    trips = resume(patient, job.max_age).1
-    if tried.has(trips) { continue }
-    tried.push(trips)
-    useful.push(patience)
+  for wait_percent in wait_percents {
+    outset = Outset(job, :sharing(wait_percent))
+    if outset.sent == usual.sent or outsets.any(tried => tried.sent == outset.sent) { continue }
+    outsets.push(outset)
   }
 
-  useful
+  outsets
 }
 
 // The largest load that the trucks and the layers allow. It's 0 if nothing is lacking.
@@ -157,45 +156,48 @@ spec fn most_full_loads(job: Job, max_load: Volume, volume: Int) -> Int {
 
 // The new loads. Returns none if the pour would take more than `max_loads`, or if what a layer
 // lacks can't be split into loads from the job's smallest up to `max_load`.
-pub fn draft(job: Job, rule: Rule, max_load: Volume, max_age: Int) -> List<Trip>? {
-  require least_age(job, max_load) <= max_age
-  proved require is_consistent(job), job.sent.size <= max_loads
-  claim if result is none and fills_trucks(job, rule, max_load) { is_huge(job) }
+pub fn draft(outset: Outset, rule: Rule, max_load: Volume, max_age: Int) -> List<Trip>? {
+  require least_age(outset.job, max_load) <= max_age
+  proved require outset.job.sent.size <= max_loads
+  claim if result is none and fills_trucks(outset.job, rule, max_load) { is_huge(outset.job) }
   claim never panics except [Time.plus, Time.minus]
-  claim if result is some(trips) { trips.size <= max_new_loads(job) }
+  claim if result is some(trips) { trips.size <= max_new_loads(outset.job) }
   claim if result is some(trips) {
-    is_draft(job, trips, max_age) and has_no_load_over(trips, max_load)
+    is_draft(outset.job, trips, max_age) and has_no_load_over(trips, max_load)
   }
 
-  complete(job, [], job.layers.size - 1, rule, max_load, max_age)
+  complete(outset, [], outset.job.layers.size - 1, rule, max_load, max_age)
 }
 
 // The same, but it goes on from the trips in `start`, and stops once `last_layer` is full.
 pub fn complete(
-  job: Job,
+  outset: Outset,
   start: [Trip],
   last_layer: Size,
   rule: Rule,
   max_load: Volume,
   max_age: Int,
 ) -> List<Trip>? {
-  proved require is_consistent(job), job.sent.size <= max_loads
-  proved require last_layer < job.layers.size, can_stay_fresh_up_to(job, max_load, max_age)
-  proved require is_start_of_draft(job, start, max_age), has_no_load_over(start, max_load)
-  claim if result is none and start.is_empty() and fills_trucks(job, rule, max_load) {
-    is_huge(job)
+  proved require outset.job.sent.size <= max_loads
+  proved require last_layer < outset.job.layers.size,
+    can_stay_fresh_up_to(outset.job, max_load, max_age)
+  proved require is_start_of_draft(outset.job, start, max_age), has_no_load_over(start, max_load)
+  claim if result is none and start.is_empty() and fills_trucks(outset.job, rule, max_load) {
+    is_huge(outset.job)
   }
 
   claim never panics except [Time.plus, Time.minus]
-  claim if result is some(trips) { trips.size <= max_new_loads(job) }
+  claim if result is some(trips) { trips.size <= max_new_loads(outset.job) }
   claim if result is some(trips) {
-    is_draft_of_layers(job, trips, max_age, last_layer + 1) and has_no_load_over(trips, max_load)
+    is_draft_of_layers(outset.job, trips, max_age, last_layer + 1)
+      and has_no_load_over(trips, max_load)
   }
 
+  job = outset.job
   range = LoadRange { least: job.min_load, most: max_load }
   busy_points = min(job.points, job.trucks.count(truck => truck.is_in_service))
   lacking = job.lacking()
-  var board = resume(job, max_age).0, trips = List<Trip>()
+  var board = outset.board(max_age), trips = List<Trip>()
   for layer in 0..last_layer + 1 {
     invariant board.is_for(job)
       and board.max_age == max_age

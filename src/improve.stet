@@ -2,14 +2,13 @@
 // those that are no worse. The seed is fixed, so a job always gets the same answer.
 import random { Rng }
 import ./bisect
-import ./board { Time, Trip, resume, useful_points }
+import ./board { Outset, Time, Trip, useful_points }
 import ./dispatch { Rule, max_loads, max_new_loads }
 import ./drafts {
   can_stay_fresh_up_to, has_no_load_over, has_same_loads, is_allowed, is_draft, is_in_layer_order,
-  is_layer_range, is_start_of_draft, volume_for,
+  is_layer_range, is_start_of_draft,
 }
 import ./job { Job, Volume }
-import ./record { is_consistent }
 import ./split { LoadRange }
 import ./timing { Limits, Lineup }
 import ./verdict { Verdict }
@@ -55,19 +54,24 @@ const spare_loads = 2
 
 // Stops as soon as the job's cover limit is met. The limit has no other say in what's tried, so a
 // rerun with the limit raised by the reported overrun is sure to succeed.
-pub fn improve(job: Job, draft: [Trip], max_load: Volume, max_age: Int, effort: Int) -> List<Trip> {
-  require job.layers.size > 1, draft.size > 0
-  proved require is_consistent(job),
-    is_draft(job, draft, max_age),
-    has_no_load_over(draft, max_load)
-  proved require can_stay_fresh_up_to(job, max_load, max_age)
-  proved require draft.size <= max_new_loads(job)
+pub fn improve(
+  outset: Outset,
+  draft: [Trip],
+  max_load: Volume,
+  max_age: Int,
+  effort: Int,
+) -> List<Trip> {
+  require outset.job.layers.size > 1, draft.size > 0
+  proved require is_draft(outset.job, draft, max_age), has_no_load_over(draft, max_load)
+  proved require can_stay_fresh_up_to(outset.job, max_load, max_age)
+  proved require draft.size <= max_new_loads(outset.job)
   claim never panics except [Time.plus, Time.minus]
-  claim is_draft(job, result, max_age) and result.size <= max_new_loads(job)
+  claim is_draft(outset.job, result, max_age) and result.size <= max_new_loads(outset.job)
   claim has_no_load_over(result, max_load)
 
+  job = outset.job
   var attempts_left = attempts_for(job, draft, effort)
-  var best = copy draft, current = copy draft, score = measure(Lineup(job, draft, max_age))
+  var best = copy draft, current = copy draft, score = measure(Lineup(outset, draft, max_age))
   var rng = random.new(1)
   while attempts_left > 0 and score.worst > job.max_uncovered {
     // Whatever is tried, only whole drafts are kept.
@@ -76,11 +80,11 @@ pub fn improve(job: Job, draft: [Trip], max_load: Volume, max_age: Int, effort: 
     attempts_left -= 1
     var changed = current
     layer = choose_layer(job, score.stuck, edit rng)
-    if not change(job, edit changed, layer, max_load, max_age, edit rng) { continue }
+    if not change(outset, edit changed, layer, max_load, max_age, edit rng) { continue }
     if changed.size > max_new_loads(job) { continue }
 
-    reassign(job, edit changed, max_age)
-    lineup = Lineup(job, changed, max_age)
+    reassign(outset, edit changed, max_age)
+    lineup = Lineup(outset, changed, max_age)
     solution = lineup.solve(score.limits(job, max_age))
     extra_attempts = Int(solution.passes) / passes_per_attempt
     attempts_left -= extra_attempts
@@ -96,7 +100,12 @@ pub fn improve(job: Job, draft: [Trip], max_load: Volume, max_age: Int, effort: 
     if changed.size <= best.size + spare_loads { current = changed }
   }
 
-  undo_needless_changes(job, draft, best, Limits(job, max_age, max(score.worst, job.max_uncovered)))
+  undo_needless_changes(
+    outset,
+    draft,
+    best,
+    Limits(job, max_age, max(score.worst, job.max_uncovered)),
+  )
 }
 
 fn attempts_for(job: Job, draft: [Trip], effort: Int) -> Int {
@@ -115,13 +124,14 @@ const least_attempts_per_layer = 5
 // It leaves the worst overrun as it is. A rerun with the limit raised by a smaller one might not
 // find these loads again.
 pub fn spare_other_layers(
+  outset: Outset,
   verdict: Verdict,
   draft: [Trip],
   max_load: Volume,
   max_age: Int,
   effort: Int,
 ) -> List<Trip> {
-  proved require is_consistent(verdict.job), can_stay_fresh_up_to(verdict.job, max_load, max_age)
+  proved require verdict.job == outset.job, can_stay_fresh_up_to(verdict.job, max_load, max_age)
   proved require is_draft(verdict.job, draft, max_age), has_no_load_over(draft, max_load)
   proved require draft.size <= max_new_loads(verdict.job)
   claim never panics except [Time.plus, Time.minus]
@@ -152,15 +162,15 @@ pub fn spare_other_layers(
     layer = failing[chosen].index
     var changed = current
     is_changed = if rng.below(8) == 0 {
-      redraft_around(job, edit changed, layer, max_load, max_age, edit rng)
+      redraft_around(outset, edit changed, layer, max_load, max_age, edit rng)
     } else {
-      change(job, edit changed, choose_layer(job, layer, edit rng), max_load, max_age, edit rng)
+      change(outset, edit changed, choose_layer(job, layer, edit rng), max_load, max_age, edit rng)
     }
 
     if not is_changed or changed.size > max_new_loads(job) { continue }
 
-    reassign(job, edit changed, max_age)
-    lineup = Lineup(job, changed, max_age)
+    reassign(outset, edit changed, max_age)
+    lineup = Lineup(outset, changed, max_age)
     solution = lineup.solve(limits)
     extra_attempts = Int(solution.passes) / passes_per_attempt
     attempts_left -= extra_attempts
@@ -176,7 +186,7 @@ pub fn spare_other_layers(
     if changed.size <= best.size + spare_loads { current = changed }
   }
 
-  undo_needless_changes(job, draft, best, limits)
+  undo_needless_changes(outset, draft, best, limits)
 }
 
 // Gives the layer the least limit that it can meet, down to the job's. Returns whether that's less
@@ -204,31 +214,33 @@ fn tighten(lineup: Lineup, edit limits: Limits, layer: Size) -> Bool {
 // Drafts a run of layers afresh by any rule, since the one that suited the worst layer may not suit
 // them. The run includes the layer that covers this one.
 fn redraft_around(
-  job: Job,
+  outset: Outset,
   edit trips: List<Trip>,
   layer: Size,
   max_load: Volume,
   max_age: Int,
   edit rng: Rng,
 ) -> Bool {
-  proved require layer + 1 < job.layers.size, can_stay_fresh_up_to(job, max_load, max_age)
-  proved require is_draft(job, trips, max_age), has_no_load_over(trips, max_load)
-  proved require is_consistent(job), trips.size <= max_new_loads(job)
+  proved require layer + 1 < outset.job.layers.size,
+    can_stay_fresh_up_to(outset.job, max_load, max_age)
+  proved require is_draft(outset.job, trips, max_age), has_no_load_over(trips, max_load)
+  proved require trips.size <= max_new_loads(outset.job)
   claim never panics except [Time.plus, Time.minus]
-  claim is_draft(job, trips, max_age) and has_no_load_over(trips, max_load)
+  claim is_draft(outset.job, trips, max_age) and has_no_load_over(trips, max_load)
 
+  job = outset.job
   (kept, _) = layer_range(trips, rng.between(0, layer + 1))
   last_layer = rng.between(layer + 1, job.layers.size - 1)
   rules = dispatch.rules(job)
   rule = rules[rng.below(rules.size)]
   trips =
-    redrafted(job, trips, trips[..kept], last_layer, rule, max_load, max_age) else return false
+    redrafted(outset, trips, trips[..kept], last_layer, rule, max_load, max_age) else return false
   true
 }
 
 // The rule goes on from `start` until `last_layer` is full, and the layers above keep their trips.
 fn redrafted(
-  job: Job,
+  outset: Outset,
   trips: [Trip],
   start: [Trip],
   last_layer: Size,
@@ -236,16 +248,18 @@ fn redrafted(
   max_load: Volume,
   max_age: Int,
 ) -> List<Trip>? {
-  proved require last_layer < job.layers.size, can_stay_fresh_up_to(job, max_load, max_age)
-  proved require is_draft(job, trips, max_age), has_no_load_over(trips, max_load)
-  proved require is_start_of_draft(job, start, max_age), has_no_load_over(start, max_load)
-  proved require is_consistent(job), job.sent.size <= max_loads
+  proved require last_layer < outset.job.layers.size,
+    can_stay_fresh_up_to(outset.job, max_load, max_age)
+  proved require is_draft(outset.job, trips, max_age), has_no_load_over(trips, max_load)
+  proved require is_start_of_draft(outset.job, start, max_age), has_no_load_over(start, max_load)
+  proved require outset.job.sent.size <= max_loads
   claim never panics except [Time.plus, Time.minus]
   claim if result is some(all) {
-    is_draft(job, all, max_age) and has_no_load_over(all, max_load)
+    is_draft(outset.job, all, max_age) and has_no_load_over(all, max_load)
   }
 
-  lower = try dispatch.complete(job, start, last_layer, rule, max_load, max_age)
+  job = outset.job
+  lower = try dispatch.complete(outset, start, last_layer, rule, max_load, max_age)
   (_, rest) = layer_range(trips, last_layer)
 
   // Each part has whole layers, so together they're a draft.
@@ -255,13 +269,20 @@ fn redrafted(
 
 // The search also wanders in layers that weren't in trouble. This puts each layer back as it was
 // drafted, if the limits can be met without its changes.
-fn undo_needless_changes(job: Job, draft: [Trip], improved: [Trip], limits: Limits) -> List<Trip> {
-  proved require is_draft(job, draft, limits.max_age), is_draft(job, improved, limits.max_age)
-  proved require draft.size <= max_new_loads(job), improved.size <= max_new_loads(job)
-  proved require is_consistent(job), limits.max_uncovered.size == job.layers.size - 1
+fn undo_needless_changes(
+  outset: Outset,
+  draft: [Trip],
+  improved: [Trip],
+  limits: Limits,
+) -> List<Trip> {
+  proved require is_draft(outset.job, draft, limits.max_age),
+    is_draft(outset.job, improved, limits.max_age)
+  proved require draft.size <= max_new_loads(outset.job), improved.size <= max_new_loads(outset.job)
+  proved require limits.max_uncovered.size == outset.job.layers.size - 1
   claim never panics except [Time.plus, Time.minus]
-  claim is_draft(job, result, limits.max_age) and result.size <= max_new_loads(job)
+  claim is_draft(outset.job, result, limits.max_age) and result.size <= max_new_loads(outset.job)
 
+  job = outset.job
   var trips = copy improved
   for layer in 0..job.layers.size {
     (from, to) = layer_range(trips, layer)
@@ -274,8 +295,8 @@ fn undo_needless_changes(job: Job, draft: [Trip], improved: [Trip], limits: Limi
     proof drafts.layer_replaced(
       job, trips, from, to, draft, draft_from, draft_to, limits.max_age, layer,
     )
-    reassign(job, edit undone, limits.max_age)
-    if Lineup(job, undone, limits.max_age).fits(limits) { trips = undone }
+    reassign(outset, edit undone, limits.max_age)
+    if Lineup(outset, undone, limits.max_age).fits(limits) { trips = undone }
   }
 
   trips
@@ -306,20 +327,21 @@ type Change = move_volume | add_load | change_truck | swap_loads | redraft
 // Changes a layer's trips, keeping every volume. Returns false if the change that it drew can't be
 // made, and then leaves the trips as they were.
 fn change(
-  job: Job,
+  outset: Outset,
   edit trips: List<Trip>,
   layer: Size,
   max_load: Volume,
   max_age: Int,
   edit rng: Rng,
 ) -> Bool {
-  proved require layer < job.layers.size, can_stay_fresh_up_to(job, max_load, max_age)
-  proved require is_draft(job, trips, max_age), has_no_load_over(trips, max_load)
-  proved require is_consistent(job), trips.size <= max_new_loads(job)
+  proved require layer < outset.job.layers.size, can_stay_fresh_up_to(outset.job, max_load, max_age)
+  proved require is_draft(outset.job, trips, max_age), has_no_load_over(trips, max_load)
+  proved require trips.size <= max_new_loads(outset.job)
   claim never panics except [Time.plus, Time.minus]
-  claim is_draft(job, trips, max_age) and has_no_load_over(trips, max_load)
+  claim is_draft(outset.job, trips, max_age) and has_no_load_over(trips, max_load)
   claim result or trips == old trips
 
+  job = outset.job
   (first, end) = layer_range(trips, layer)
   if first == end { return false }  // The whole layer has been sent.
   from = rng.between(first, end - 1)
@@ -369,7 +391,7 @@ fn change(
       last_layer = min(layer + rng.below(3), job.layers.size - 1)
       rules = dispatch.rules(job).filter(each_rule => each_rule.priority is :largest)
       rule = rules[rng.below(rules.size)]
-      trips = redrafted(job, trips, start, last_layer, rule, max_load, max_age) else return false
+      trips = redrafted(outset, trips, start, last_layer, rule, max_load, max_age) else return false
     }
   }
 
@@ -398,12 +420,13 @@ fn choose_amount(most: Volume, edit rng: Rng) -> Int {
 
 // A change upsets the trucks' rotation. This gives each trip the first free point, and the first
 // truck back among those of the size that it had.
-fn reassign(job: Job, edit trips: [Trip], max_age: Int) {
-  proved require is_consistent(job), is_draft(job, trips, max_age)
+fn reassign(outset: Outset, edit trips: [Trip], max_age: Int) {
+  proved require is_draft(outset.job, trips, max_age)
   claim never panics except [Time.plus, Time.minus]
-  claim is_draft(job, trips, max_age) and has_same_loads(trips, old trips)
+  claim is_draft(outset.job, trips, max_age) and has_same_loads(trips, old trips)
 
-  var board = resume(job, max_age).0
+  job = outset.job
+  var board = outset.board(max_age)
   for at, edit trip in trips {
     invariant every later in at..trips.size { board.layer <= trips[later].layer }
     invariant every each in trips { is_allowed(job, each, max_age) }

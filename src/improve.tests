@@ -5,11 +5,12 @@ import ./verdict { Verdict }
 
 fn full_draft(job: Job) -> List<Trip> {
   rule = Rule { sizing: :full, priority: :largest }
-  dispatch.draft(job, rule, dispatch.largest_load(job), job.max_age) else panic("the job is small")
+  dispatch.draft(Outset(job), rule, dispatch.largest_load(job), job.max_age)
+    else panic("the job is small")
 }
 
 fn improved(job: Job, effort: Int) -> List<Trip> {
-  improve(job, full_draft(job), dispatch.largest_load(job), job.max_age, effort)
+  improve(Outset(job), full_draft(job), dispatch.largest_load(job), job.max_age, effort)
 }
 
 test "mends a draft that sends the wrong truck first" {
@@ -26,8 +27,8 @@ test "mends a draft that sends the wrong truck first" {
 
   limits = Limits(job, job.max_age, job.max_uncovered)
   trips = improved(job, 1_000_000)
-  expect not Lineup(job, full_draft(job), job.max_age).fits(limits)
-  expect Lineup(job, trips, job.max_age).fits(limits)
+  expect not Lineup(Outset(job), full_draft(job), job.max_age).fits(limits)
+  expect Lineup(Outset(job), trips, job.max_age).fits(limits)
   expect trips.map(trip => (Int(trip.layer), Int(trip.volume)))
     == [(0, 1), (0, 2), (0, 1), (1, 2), (2, 1), (3, 1)]
 }
@@ -36,10 +37,11 @@ test "never makes a draft worse, or unsound" (seed: u64) {
   drawn = random_job(seed)
   job = Job { ..drawn, layers: drawn.layers + [10], max_age: 200, max_uncovered: 0 }
   trips = improved(job, 200_000)
-  worst = Lineup(job, trips, 200).least_uncovered()
-  expect worst <= Lineup(job, full_draft(job), 200).least_uncovered()
+  worst = Lineup(Outset(job), trips, 200).least_uncovered()
+  expect worst <= Lineup(Outset(job), full_draft(job), 200).least_uncovered()
 
-  loads = Lineup(job, trips, 200).earliest(Limits(job, 200, worst)) else panic("that limit fits")
+  loads =
+    Lineup(Outset(job), trips, 200).earliest(Limits(job, 200, worst)) else panic("that limit fits")
   expect Verdict(Job { ..job, max_uncovered: worst }, loads).is_workable()
 }
 
@@ -56,8 +58,8 @@ fn best_by_brute_force(
   }
 
   if left == 0 {
-    is_better = Lineup(job, trips, job.max_age).fits(Limits(job, job.max_age, bound - 1))
-    return if is_better { Lineup(job, trips, job.max_age).least_uncovered() } else { bound }
+    is_better = Lineup(Outset(job), trips, job.max_age).fits(Limits(job, job.max_age, bound - 1))
+    return if is_better { Lineup(Outset(job), trips, job.max_age).least_uncovered() } else { bound }
   }
 
   var best = bound
@@ -90,7 +92,7 @@ test "does as well as brute force on tiny pours" {
   var none_yet = List<Trip>()
   best = best_by_brute_force(job, edit none_yet, 0, layers[0], 10_000)
   trips = improved(Job { ..job, max_uncovered: best }, 2_000_000)
-  expect Lineup(job, trips, job.max_age).least_uncovered() == best
+  expect Lineup(Outset(job), trips, job.max_age).least_uncovered() == best
 }
 
 // Loads at the minimum can't trade volume, so a gain may need several trucks changed at once. The
@@ -112,6 +114,6 @@ test "comes close to brute force with a smallest load" {
   var none_yet = List<Trip>()
   best = best_by_brute_force(job, edit none_yet, 0, layers[0], 10_000)
   trips = improved(Job { ..job, max_uncovered: best }, 2_000_000)
-  lost = Lineup(job, trips, job.max_age).least_uncovered() - best
+  lost = Lineup(Outset(job), trips, job.max_age).least_uncovered() - best
   expect 0 <= lost <= job.unloading_time(job.min_load)
 }

@@ -58,12 +58,7 @@ pub data Job {
   start: Seconds = 0,    // Since midnight. Every other time is counted from here.
   now: Elapsed = 0,      // No batching or unloading is planned to begin before this.
   sent: List<Sent> = [],
-  patience: Patience? = none,  // The search sets this. The file never does.
 }
-
-// How long a load on its way may stand in line so that another point stays free for new loads, in
-// quarters of its own unloading time. With none, it takes the first free point.
-pub type Patience = u8
 
 pub fn Job.has_truck(self, name: Str) -> Bool { @trucks.any(truck => truck.name == name) }
 

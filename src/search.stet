@@ -1,17 +1,16 @@
 // Searches for the loads, with the trucks and the `now` that it's given. It tries orders for the
 // loads on their way, points for those within each order, and load sizes within each of those.
 import ./best_times { schedule }
-import ./board { Time, Trip, least_age }
+import ./board { Outset, Time, Trip, least_age }
 import ./dispatch { fills_trucks, fullest_rule, is_huge, max_loads, max_new_loads }
 import ./drafts { has_no_load_over, is_draft, keeps_to_useful_points, smaller_loads_stay_fresh }
 import ./improve
 import ./job { Job, Volume }
-import ./margins { has_counterpart, is_retiming, is_well_timed }
+import ./margins { is_well_timed }
 import ./ranking { closer, does_less_harm, is_better_rework, spares_other_layers }
 import ./record { is_consistent }
 import ./refusal { suits_min_load }
 import ./relisting
-import ./timetable { Load, is_sound }
 import ./timing { Lineup }
 import ./verdict { Verdict }
 
@@ -50,17 +49,14 @@ fn at_best_points(job: Job, effort: Int) -> Verdict? {
   claim never panics except [Time.plus, Time.minus]
   claim if result is some(found) { is_answer(job, found) } else { is_huge(job) }
 
-  var best = try in_best_sizes(job, effort)
+  usual = Outset(job)
+  var best = try in_best_sizes(usual, effort)
   if best.can_go_on() { return best }
 
   // There may be several to try, so each gets a short search.
-  var patient = copy job
-  for patience in dispatch.useful_patiences(job) {
-    patient.patience = patience
-    proof patience_changes_no_need(job, patient)
-    found = in_best_sizes(patient, effort / 16) else continue
-    proof patience_changes_no_rule(job, found)
-    if does_less_harm(found, best) { best = Verdict(job, found.loads) }
+  for outset in dispatch.sharing_outsets(usual) {
+    found = in_best_sizes(outset, effort / 16) else continue
+    if does_less_harm(found, best) { best = found }
     if best.can_go_on() { break }
   }
 
@@ -68,30 +64,34 @@ fn at_best_points(job: Job, effort: Int) -> Verdict? {
 }
 
 // Returns none if there would be too many loads.
-fn in_best_sizes(job: Job, effort: Int) -> Verdict? {
-  proved require can_be_planned(job)
+fn in_best_sizes(outset: Outset, effort: Int) -> Verdict? {
+  proved require can_be_planned(outset.job)
   claim never panics except [Time.plus, Time.minus]
-  claim if result is some(found) { is_answer(job, found) } else { is_huge(job) }
+  claim if result is some(found) { is_answer(outset.job, found) } else { is_huge(outset.job) }
 
-  fullest = dispatch.fullest_load(job) else return schedule(job, [], job.max_age)
+  job = outset.job
+  fullest = dispatch.fullest_load(job) else return schedule(outset, [], job.max_age)
   fresh_load = dispatch.largest_fresh_load(job).map(volume => min(volume, fullest))
-  fresh = if fresh_load is some(volume) { with_loads_up_to(job, volume, effort) } else { none }
+  fresh = if fresh_load is some(volume) { with_loads_up_to(outset, volume, effort) } else { none }
   if fresh is some(found) and (found.can_go_on() or fresh_load == fullest) { return found }
 
   // The age limit has cut the loads down, so it may be the real trouble. Full loads that are five
   // minutes too old tell the dispatcher more than tiny ones that leave a layer open for hours.
-  full = try with_loads_up_to(job, fullest, effort)
+  full = try with_loads_up_to(outset, fullest, effort)
   if fresh is some(found) { closer(found, full) } else { full }
 }
 
 // Tries loads of up to `max_load`, and stretches the age limit only if that size needs it. Returns
 // none if there would be too many of them.
-fn with_loads_up_to(job: Job, max_load: Volume, effort: Int) -> Verdict? {
-  proved require is_consistent(job), job.sent.size <= max_loads
+fn with_loads_up_to(outset: Outset, max_load: Volume, effort: Int) -> Verdict? {
+  proved require outset.job.sent.size <= max_loads
   claim never panics except [Time.plus, Time.minus]
-  claim if result is some(found) { is_answer(job, found) }
-  claim if result is none and fills_trucks(job, fullest_rule, max_load) { is_huge(job) }
+  claim if result is some(found) { is_answer(outset.job, found) }
+  claim if result is none and fills_trucks(outset.job, fullest_rule, max_load) {
+    is_huge(outset.job)
+  }
 
+  job = outset.job
   max_age = max(job.max_age, least_age(job, max_load))
   proof smaller_loads_stay_fresh(job, max_load, max_age)
   var drafts = List<List<Trip>>()
@@ -106,49 +106,30 @@ fn with_loads_up_to(job: Job, max_load: Volume, effort: Int) -> Verdict? {
         and trips.size <= max_new_loads(job)
     }
 
-    if dispatch.draft(job, rule, max_load, max_age) is some(trips) { drafts.push(trips) }
+    if dispatch.draft(outset, rule, max_load, max_age) is some(trips) { drafts.push(trips) }
   }
 
   // Of the drafts that work, the first has the fullest trucks.
   draft = try drafts.min_by(
-    trips => max(Lineup(job, trips, max_age).least_uncovered(), job.max_uncovered)
+    trips => max(Lineup(outset, trips, max_age).least_uncovered(), job.max_uncovered)
   )
-  drafted = schedule(job, draft, max_age)
+  drafted = schedule(outset, draft, max_age)
   if drafted.open_cold_layers().is_empty() or draft.is_empty() { return drafted }
 
   prove drafted.cold_layers[0].index + 1 < job.layers.size
-  reworked = improve.improve(job, draft, max_load, max_age, effort)
+  reworked = improve.improve(outset, draft, max_load, max_age, effort)
   var closest = drafted, trips = draft
   if reworked != draft {
-    improved = schedule(job, reworked, max_age)
+    improved = schedule(outset, reworked, max_age)
     if is_better_rework(improved, closest) {
       closest = improved
       trips = reworked
     }
   }
 
-  sparing = improve.spare_other_layers(closest, trips, max_load, max_age, effort)
+  sparing = improve.spare_other_layers(outset, closest, trips, max_load, max_age, effort)
   if sparing == trips { return closest }
 
-  spared = schedule(job, sparing, max_age)
+  spared = schedule(outset, sparing, max_age)
   if spares_other_layers(spared, closest) { spared } else { closest }
-}
-
-proof fn patience_changes_no_need(job: Job, patient: Job) {
-  require can_be_planned(job), patient == Job { ..job, patience: patient.patience }
-  claim can_be_planned(patient)
-}
-
-proof fn patience_changes_no_rule(job: Job, found: Verdict) {
-  require found.job == Job { ..job, patience: found.job.patience }
-  require is_well_timed(found.job, found.loads)
-  claim is_sound(job, found.loads) and is_well_timed(job, found.loads)
-
-  prove every other: List<Load> {
-    if is_retiming(job, found.loads, other) { has_counterpart(found.job, found.loads, other) }
-  } by {
-    margins.counterpart_is(found.job, found.loads, other, other)
-  }
-
-  margins.stays_well_timed(found.job, found.loads, job, found.loads)
 }

@@ -6,8 +6,8 @@
 part proofs/timing
 
 import ./bisect
-import ./board { Board, Slack, Time, Trip }
-import ./drafts { has_no_delay, is_draft, is_lineup, is_timing_of, is_trip_of }
+import ./board { Board, Outset, Slack, Time, Trip }
+import ./drafts { has_no_delay, is_draft, is_lineup, is_timing_of }
 import ./job { Job, is_settled }
 import ./margins { has_open_layer }
 import ./record { is_consistent }
@@ -86,28 +86,14 @@ pub type Lineup {
 }
   claim is_lineup(@job, @trips, @max_age)
 
-pub fn Lineup.new(job: Job, draft: [Trip], max_age: Int) -> Lineup {
-  proved require is_consistent(job), is_draft(job, draft, max_age)
-  claim never panics except [Time.plus]
-  claim result.job == job and result.max_age == max_age
-  claim result.trips.size == job.sent.size + draft.size and result.trips[job.sent.size..] == draft
-
-  // Setting up a board would be a good part of the work of timing a small pour.
-  trips = if job.sent.is_empty() { copy draft } else { board.resume(job, max_age).1 + draft }
-  proof drafts.draft_follows_sent(job, trips[..job.sent.size], draft, max_age)
-  prove trips == trips[..job.sent.size] + draft
-  Lineup { job, trips, max_age }
-}
-
-// The same, with the sent loads' points already chosen.
-pub fn Lineup.after(job: Job, sent: [Trip], draft: [Trip], max_age: Int) -> Lineup {
-  proved require is_consistent(job), is_draft(job, draft, max_age), sent.size == job.sent.size
-  proved require every at, trip in sent { is_trip_of(job, job.sent[at], trip) }
+pub fn Lineup.new(outset: Outset, draft: [Trip], max_age: Int) -> Lineup {
+  proved require is_draft(outset.job, draft, max_age)
   claim never panics
-  claim result.job == job and result.max_age == max_age and result.trips == sent + draft
+  claim result.job == outset.job and result.max_age == max_age
+  claim result.trips == outset.sent + draft
 
-  proof drafts.draft_follows_sent(job, sent, draft, max_age)
-  Lineup { job, trips: sent + draft, max_age }
+  proof drafts.draft_follows_sent(outset.job, outset.sent, draft, max_age)
+  Lineup { job: outset.job, trips: outset.sent + draft, max_age }
 }
 
 // The same trips, with a higher limit on their age.

@@ -13,7 +13,7 @@ const small_trips: List<Trip> = [full_trip(0, 0), full_trip(0, 1), full_trip(1, 
 
 test "finds the times that were worked out by hand, and none for a second less" {
   job = small_job()
-  lineup = Lineup(job, small_trips, 70)
+  lineup = Lineup(Outset(job), small_trips, 70)
   expect lineup.earliest(Limits(job, 70, 95)) == small_timetable()
   expect lineup.earliest(Limits(job, 70, 94)) is none
 }
@@ -22,7 +22,7 @@ test "holds back a layer's first concrete until the next truck is near" {
   // The plant takes 100 s for a load, so the first truck has to wait 80 s for the second.
   job = Job { ..small_job(), layers: [10, 10], batching_rate: 360 }
   trips = [full_trip(0, 0), full_trip(1, 1)]
-  lineup = Lineup(job, trips, 150)
+  lineup = Lineup(Outset(job), trips, 150)
   loads = lineup.earliest(Limits(job, 230, 40)) else panic("there are times")
   expect loads.map(load => (load.arrival, load.unload_start)) == [(130, 210), (230, 230)]
 
@@ -65,7 +65,8 @@ test "agrees with a plain solver on both sides of the tightest limit" (seed: u64
   var too_tight = 0, enough = 1024
   while too_tight + 1 < enough {
     job.max_uncovered = (too_tight + enough) / 2
-    found = Lineup(job, trips, job.max_age).earliest(Limits(job, job.max_age, job.max_uncovered))
+    found =
+      Lineup(Outset(job), trips, job.max_age).earliest(Limits(job, job.max_age, job.max_uncovered))
     expect found.map(loads => loads.flat_map(load => [load.batch_start, load.unload_start]))
       == model_times(job, trips, job.max_age, job.max_uncovered)
     if found is some(loads) {
@@ -89,14 +90,14 @@ test "a truck stands in line if the plant needs the time for the next load" {
 
 test "a layer that has begun can't be held back" {
   job = small_replan()
-  lineup = Lineup(job, [full_trip(1, 1)], 70)
+  lineup = Lineup(Outset(job), [full_trip(1, 1)], 70)
   expect lineup.earliest(Limits(job, 70, 90)) == replanned_timetable()
   expect lineup.earliest(Limits(job, 1000, 89)) is none
 }
 
 test "a load on its way is held back, but not until it's stale" {
   job = Job { ..small_job(), layers: [10, 10], batching_rate: 360, sent: [on_its_way(0, 0, 0)] }
-  lineup = Lineup(job, [full_trip(1, 1)], 150)
+  lineup = Lineup(Outset(job), [full_trip(1, 1)], 150)
   loads = lineup.earliest(Limits(job, 230, 40)) else panic("there are times")
   expect loads.map(load => (load.batch_start, load.unload_start)) == [(0, 210), (100, 230)]
   expect lineup.earliest(Limits(job, 229, 40)) is none
@@ -104,7 +105,7 @@ test "a load on its way is held back, but not until it's stale" {
 
 test "a load on its way that can't be fresh is timed, but not held back" {
   job = Job { ..small_job(), layers: [10, 10], now: 100, sent: [on_its_way(0, 0, 0)] }
-  lineup = Lineup(job, [full_trip(1, 1)], 70)
+  lineup = Lineup(Outset(job), [full_trip(1, 1)], 70)
   expect lineup.least_age_limit() == 120
   expect lineup.least_uncovered() == 60 and lineup.allowing(125).least_uncovered() == 55
 }
@@ -123,7 +124,7 @@ test "agrees with a plain solver on a pour that's under way" (seed: u64) {
     }
   }
 
-  fresh = Lineup(job, draft, board.least_age(job, 4))
+  fresh = Lineup(Outset(job), draft, board.least_age(job, 4))
   lineup = fresh.allowing(fresh.least_age_limit() + rng.between(0, 40))
   tightest = lineup.least_uncovered()
   for limit in [tightest - 1, tightest, tightest + 10] {

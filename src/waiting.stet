@@ -3,7 +3,7 @@
 part proofs/waiting
 
 import ./best_times { at_best_times, longest_age, oldest_new }
-import ./board { Time, Trip, least_age }
+import ./board { Outset, Time, Trip, least_age }
 import ./dispatch { is_huge, max_loads }
 import ./drafts { is_draft, keeps_to_useful_points }
 import ./job { Elapsed, Job, Seconds }
@@ -203,10 +203,10 @@ fn retimed(job: Job, found: Verdict) -> Verdict {
 
   order = relisting.unloading_order(job, found.loads)
   in_turn = relisting.relisted(job, order)
-  sent = order.map(index => Trip.of(found.loads[index]))
+  outset = Outset.with_trips(in_turn, order.map(index => Trip.of(found.loads[index])))
   draft = found.loads[job.sent.size..].map(load => Trip.of(load))
   proof new_loads_are_a_draft(job, in_turn, found.loads, draft, oldest_new(in_turn, draft))
-  lineup = Lineup.after(in_turn, sent, draft, oldest_new(in_turn, draft))
+  lineup = Lineup(outset, draft, oldest_new(in_turn, draft))
   fresh = max(job.max_age, lineup.max_age)
   var best = at_best_times(lineup, fresh)
 
