@@ -6,9 +6,9 @@ import ./drafts {
   is_in_layer_order, is_start_of_draft, volume_for,
 }
 import ./job { Job, PointCount, Remainder, Volume }
-import ./record { is_consistent }
 import ./refusal { suits_min_load }
 import ./split { LoadRange, most_loads }
+import ./timing { Lineup }
 
 // Far beyond any real pour. It keeps a slip in the units from using up the machine's memory.
 pub const max_loads = 1_000_000
@@ -154,50 +154,75 @@ spec fn most_full_loads(job: Job, max_load: Volume, volume: Int) -> Int {
   most_loads(volume, job.min_load, min(smallest_capacity(job), max_load))
 }
 
-// The new loads. Returns none if the pour would take more than `max_loads`, or if what a layer
-// lacks can't be split into loads from the job's smallest up to `max_load`.
-pub fn draft(outset: Outset, rule: Rule, max_load: Volume, max_age: Int) -> List<Trip>? {
+// What the drafts of one search share: their outset, their largest load, and the age that a load
+// may reach, which is enough for the largest.
+pub type Drafter {
+  pub readonly outset: read Outset,
+  pub readonly max_load: Volume,
+  pub readonly max_age: Int,
+}
+  claim @outset.job.sent.size <= max_loads
+  claim can_stay_fresh_up_to(@outset.job, @max_load, @max_age)
+
+pub fn Drafter.new(outset: Outset, max_load: Volume, max_age: Int) -> Drafter {
   require least_age(outset.job, max_load) <= max_age
   proved require outset.job.sent.size <= max_loads
-  claim if result is none and fills_trucks(outset.job, rule, max_load) { is_huge(outset.job) }
-  claim never panics except [Time.plus, Time.minus]
-  claim if result is some(trips) { trips.size <= max_new_loads(outset.job) }
-  claim if result is some(trips) {
-    is_draft(outset.job, trips, max_age) and has_no_load_over(trips, max_load)
-  }
+  claim never panics
+  claim result.outset == outset and result.max_load == max_load and result.max_age == max_age
 
-  complete(outset, [], outset.job.layers.size - 1, rule, max_load, max_age)
+  proof drafts.smaller_loads_stay_fresh(outset.job, max_load, max_age)
+  Drafter { outset, max_load, max_age }
+}
+
+pub fn Drafter.job(self) -> read Job { @outset.job }
+
+// The trips are a whole draft, with no load that's too large or has to get too old.
+pub spec fn Drafter.allows(self, trips: [Trip]) -> Bool {
+  is_draft(@job(), trips, @max_age) and has_no_load_over(trips, @max_load)
+}
+
+// The same, and there aren't too many of them.
+pub spec fn Drafter.accepts(self, trips: [Trip]) -> Bool {
+  @allows(trips) and trips.size <= max_new_loads(@job())
+}
+
+pub fn Drafter.lineup(self, trips: [Trip]) -> Lineup {
+  proved require is_draft(@job(), trips, @max_age)
+
+  Lineup(@outset, trips, @max_age)
+}
+
+// The new loads. Returns none if the pour would take more than `max_loads`, or if what a layer
+// lacks can't be split into loads from the job's smallest up to `max_load`.
+pub fn Drafter.draft(self, rule: Rule) -> List<Trip>? {
+  claim if result is none and fills_trucks(@job(), rule, @max_load) { is_huge(@job()) }
+  claim never panics except [Time.plus, Time.minus]
+  claim if result is some(trips) { @accepts(trips) }
+
+  @complete([], @job().layers.size - 1, rule)
 }
 
 // The same, but it goes on from the trips in `start`, and stops once `last_layer` is full.
-pub fn complete(
-  outset: Outset,
-  start: [Trip],
-  last_layer: Size,
-  rule: Rule,
-  max_load: Volume,
-  max_age: Int,
-) -> List<Trip>? {
-  proved require outset.job.sent.size <= max_loads
-  proved require last_layer < outset.job.layers.size,
-    can_stay_fresh_up_to(outset.job, max_load, max_age)
-  proved require is_start_of_draft(outset.job, start, max_age), has_no_load_over(start, max_load)
-  claim if result is none and start.is_empty() and fills_trucks(outset.job, rule, max_load) {
-    is_huge(outset.job)
+pub fn Drafter.complete(self, start: [Trip], last_layer: Size, rule: Rule) -> List<Trip>? {
+  proved require last_layer < @job().layers.size
+  proved require is_start_of_draft(@job(), start, @max_age), has_no_load_over(start, @max_load)
+  claim if result is none and start.is_empty() and fills_trucks(@job(), rule, @max_load) {
+    is_huge(@job())
   }
 
   claim never panics except [Time.plus, Time.minus]
-  claim if result is some(trips) { trips.size <= max_new_loads(outset.job) }
+  claim if result is some(trips) { trips.size <= max_new_loads(@job()) }
   claim if result is some(trips) {
-    is_draft_of_layers(outset.job, trips, max_age, last_layer + 1)
-      and has_no_load_over(trips, max_load)
+    is_draft_of_layers(@job(), trips, @max_age, last_layer + 1)
+      and has_no_load_over(trips, @max_load)
   }
 
-  job = outset.job
+  job = @job()
+  (max_load, max_age) = (@max_load, @max_age)
   range = LoadRange { least: job.min_load, most: max_load }
   busy_points = min(job.points, job.trucks.count(truck => truck.is_in_service))
   lacking = job.lacking()
-  var board = outset.board(max_age), trips = List<Trip>()
+  var board = @outset.board(max_age), trips = List<Trip>()
   for layer in 0..last_layer + 1 {
     invariant board.is_for(job)
       and board.max_age == max_age

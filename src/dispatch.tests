@@ -3,7 +3,7 @@ import ./samples { fleet, out_of_service, small_job }
 // Each trip's volume, truck and point.
 fn drafted(job: Job, sizing: Sizing, priority: Priority = :largest) -> List<(Int, Int, Int)> {
   rule = Rule { sizing, priority }
-  trips = draft(Outset(job), rule, largest_load(job), 1000) else panic("the job is small")
+  trips = Drafter(Outset(job), largest_load(job), 1000).draft(rule) else panic("the job is small")
   trips.map(trip => (Int(trip.volume), Int(trip.truck), Int(trip.point)))
 }
 

@@ -2,11 +2,11 @@
 // those that are no worse. The seed is fixed, so a job always gets the same answer.
 import random { Rng }
 import ./bisect
-import ./board { Outset, Time, Trip, useful_points }
-import ./dispatch { Rule, max_loads, max_new_loads }
+import ./board { Time, Trip, useful_points }
+import ./dispatch { Drafter, Rule, max_loads, max_new_loads }
 import ./drafts {
-  can_stay_fresh_up_to, has_no_load_over, has_same_loads, is_allowed, is_draft, is_in_layer_order,
-  is_layer_range, is_start_of_draft,
+  has_no_load_over, has_same_loads, is_allowed, is_in_layer_order, is_layer_range,
+  is_start_of_draft,
 }
 import ./job { Job, Volume }
 import ./split { LoadRange }
@@ -54,38 +54,29 @@ const spare_loads = 2
 
 // Stops as soon as the job's cover limit is met. The limit has no other say in what's tried, so a
 // rerun with the limit raised by the reported overrun is sure to succeed.
-pub fn improve(
-  outset: Outset,
-  draft: [Trip],
-  max_load: Volume,
-  max_age: Int,
-  effort: Int,
-) -> List<Trip> {
-  require outset.job.layers.size > 1, draft.size > 0
-  proved require is_draft(outset.job, draft, max_age), has_no_load_over(draft, max_load)
-  proved require can_stay_fresh_up_to(outset.job, max_load, max_age)
-  proved require draft.size <= max_new_loads(outset.job)
+pub fn improve(drafter: Drafter, draft: [Trip], effort: Int) -> List<Trip> {
+  require drafter.job().layers.size > 1, draft.size > 0
+  proved require drafter.accepts(draft)
   claim never panics except [Time.plus, Time.minus]
-  claim is_draft(outset.job, result, max_age) and result.size <= max_new_loads(outset.job)
-  claim has_no_load_over(result, max_load)
+  claim drafter.accepts(result)
 
-  job = outset.job
+  job = drafter.job()
   var attempts_left = attempts_for(job, draft, effort)
-  var best = copy draft, current = copy draft, score = measure(Lineup(outset, draft, max_age))
+  var best = copy draft, current = copy draft, score = measure(drafter.lineup(draft))
   var rng = random.new(1)
   while attempts_left > 0 and score.worst > job.max_uncovered {
     // Whatever is tried, only whole drafts are kept.
-    invariant is_draft(job, best, max_age) and is_draft(job, current, max_age)
+    invariant drafter.accepts(best) and drafter.accepts(current)
 
     attempts_left -= 1
     var changed = current
     layer = choose_layer(job, score.stuck, edit rng)
-    if not change(outset, edit changed, layer, max_load, max_age, edit rng) { continue }
+    if not change(drafter, edit changed, layer, edit rng) { continue }
     if changed.size > max_new_loads(job) { continue }
 
-    reassign(outset, edit changed, max_age)
-    lineup = Lineup(outset, changed, max_age)
-    solution = lineup.solve(score.limits(job, max_age))
+    reassign(drafter, edit changed)
+    lineup = drafter.lineup(changed)
+    solution = lineup.solve(score.limits(job, drafter.max_age))
     extra_attempts = Int(solution.passes) / passes_per_attempt
     attempts_left -= extra_attempts
     if solution.loads is none { continue }
@@ -101,10 +92,10 @@ pub fn improve(
   }
 
   undo_needless_changes(
-    outset,
+    drafter,
     draft,
     best,
-    Limits(job, max_age, max(score.worst, job.max_uncovered)),
+    Limits(job, drafter.max_age, max(score.worst, job.max_uncovered)),
   )
 }
 
@@ -124,23 +115,19 @@ const least_attempts_per_layer = 5
 // It leaves the worst overrun as it is. A rerun with the limit raised by a smaller one might not
 // find these loads again.
 pub fn spare_other_layers(
-  outset: Outset,
+  drafter: Drafter,
   verdict: Verdict,
   draft: [Trip],
-  max_load: Volume,
-  max_age: Int,
   effort: Int,
 ) -> List<Trip> {
-  proved require verdict.job == outset.job, can_stay_fresh_up_to(verdict.job, max_load, max_age)
-  proved require is_draft(verdict.job, draft, max_age), has_no_load_over(draft, max_load)
-  proved require draft.size <= max_new_loads(verdict.job)
+  proved require verdict.job == drafter.job(), drafter.accepts(draft)
   claim never panics except [Time.plus, Time.minus]
-  claim is_draft(verdict.job, result, max_age) and result.size <= max_new_loads(verdict.job)
+  claim drafter.accepts(result)
 
   if draft.is_empty() { return [] }
 
-  job = verdict.job
-  var failing = verdict.open_cold_layers(), limits = Limits(job, max_age, job.max_uncovered)
+  job = drafter.job()
+  var failing = verdict.open_cold_layers(), limits = Limits(job, drafter.max_age, job.max_uncovered)
   for overrun in failing {
     limits.max_uncovered[overrun.index] = job.max_uncovered + overrun.seconds
   }
@@ -154,7 +141,7 @@ pub fn spare_other_layers(
   var best = copy draft, current = copy draft, rng = random.new(1)
   while attempts_left > 0 and not failing.is_empty() {
     // Whatever is tried, only whole drafts are kept.
-    invariant is_draft(job, best, max_age) and is_draft(job, current, max_age)
+    invariant drafter.accepts(best) and drafter.accepts(current)
     invariant every overrun in failing { overrun.index + 1 < job.layers.size }
 
     attempts_left -= 1
@@ -162,19 +149,19 @@ pub fn spare_other_layers(
     layer = failing[chosen].index
     var changed = current
     is_changed = if rng.below(8) == 0 {
-      redraft_around(outset, edit changed, layer, max_load, max_age, edit rng)
+      redraft_around(drafter, edit changed, layer, edit rng)
     } else {
-      change(outset, edit changed, choose_layer(job, layer, edit rng), max_load, max_age, edit rng)
+      change(drafter, edit changed, choose_layer(job, layer, edit rng), edit rng)
     }
 
     if not is_changed or changed.size > max_new_loads(job) { continue }
 
-    reassign(outset, edit changed, max_age)
-    lineup = Lineup(outset, changed, max_age)
+    reassign(drafter, edit changed)
+    lineup = drafter.lineup(changed)
     solution = lineup.solve(limits)
     extra_attempts = Int(solution.passes) / passes_per_attempt
     attempts_left -= extra_attempts
-    if solution.loads is none or lineup.fits_inside(max_age, worst - 1) { continue }
+    if solution.loads is none or lineup.fits_inside(drafter.max_age, worst - 1) { continue }
     if tighten(lineup, edit limits, layer) {
       attempts_left -= attempts_per_measure / 2 * (1 + extra_attempts)
       if limits.max_uncovered[layer] == job.max_uncovered { _ = failing.remove(chosen) }
@@ -186,7 +173,7 @@ pub fn spare_other_layers(
     if changed.size <= best.size + spare_loads { current = changed }
   }
 
-  undo_needless_changes(outset, draft, best, limits)
+  undo_needless_changes(drafter, draft, best, limits)
 }
 
 // Gives the layer the least limit that it can meet, down to the job's. Returns whether that's less
@@ -213,76 +200,66 @@ fn tighten(lineup: Lineup, edit limits: Limits, layer: Size) -> Bool {
 
 // Drafts a run of layers afresh by any rule, since the one that suited the worst layer may not suit
 // them. The run includes the layer that covers this one.
-fn redraft_around(
-  outset: Outset,
-  edit trips: List<Trip>,
-  layer: Size,
-  max_load: Volume,
-  max_age: Int,
-  edit rng: Rng,
-) -> Bool {
-  proved require layer + 1 < outset.job.layers.size,
-    can_stay_fresh_up_to(outset.job, max_load, max_age)
-  proved require is_draft(outset.job, trips, max_age), has_no_load_over(trips, max_load)
-  proved require trips.size <= max_new_loads(outset.job)
+fn redraft_around(drafter: Drafter, edit trips: List<Trip>, layer: Size, edit rng: Rng) -> Bool {
+  proved require layer + 1 < drafter.job().layers.size, drafter.accepts(trips)
   claim never panics except [Time.plus, Time.minus]
-  claim is_draft(outset.job, trips, max_age) and has_no_load_over(trips, max_load)
+  claim drafter.allows(trips)
 
-  job = outset.job
+  job = drafter.job()
   (kept, _) = layer_range(trips, rng.between(0, layer + 1))
   last_layer = rng.between(layer + 1, job.layers.size - 1)
   rules = dispatch.rules(job)
   rule = rules[rng.below(rules.size)]
-  trips =
-    redrafted(outset, trips, trips[..kept], last_layer, rule, max_load, max_age) else return false
+  trips = redrafted(drafter, trips, trips[..kept], last_layer, rule) else return false
   true
 }
 
 // The rule goes on from `start` until `last_layer` is full, and the layers above keep their trips.
 fn redrafted(
-  outset: Outset,
+  drafter: Drafter,
   trips: [Trip],
   start: [Trip],
   last_layer: Size,
   rule: Rule,
-  max_load: Volume,
-  max_age: Int,
 ) -> List<Trip>? {
-  proved require last_layer < outset.job.layers.size,
-    can_stay_fresh_up_to(outset.job, max_load, max_age)
-  proved require is_draft(outset.job, trips, max_age), has_no_load_over(trips, max_load)
-  proved require is_start_of_draft(outset.job, start, max_age), has_no_load_over(start, max_load)
-  proved require outset.job.sent.size <= max_loads
+  proved require last_layer < drafter.job().layers.size, drafter.allows(trips)
+  proved require is_start_of_draft(drafter.job(), start, drafter.max_age)
+  proved require has_no_load_over(start, drafter.max_load)
   claim never panics except [Time.plus, Time.minus]
-  claim if result is some(all) {
-    is_draft(outset.job, all, max_age) and has_no_load_over(all, max_load)
-  }
+  claim if result is some(all) { drafter.allows(all) }
 
-  job = outset.job
-  lower = try dispatch.complete(outset, start, last_layer, rule, max_load, max_age)
+  job = drafter.job()
+  lower = try drafter.complete(start, last_layer, rule)
   (_, rest) = layer_range(trips, last_layer)
 
   // Each part has whole layers, so together they're a draft.
-  proof drafts.joined_at_layer(job, lower, trips, max_age, last_layer + 1, rest, job.layers.size)
+  proof drafts.joined_at_layer(
+    job,
+    lower,
+    trips,
+    drafter.max_age,
+    last_layer + 1,
+    rest,
+    job.layers.size,
+  )
   lower + trips[rest..]
 }
 
 // The search also wanders in layers that weren't in trouble. This puts each layer back as it was
 // drafted, if the limits can be met without its changes.
 fn undo_needless_changes(
-  outset: Outset,
+  drafter: Drafter,
   draft: [Trip],
   improved: [Trip],
   limits: Limits,
 ) -> List<Trip> {
-  proved require is_draft(outset.job, draft, limits.max_age),
-    is_draft(outset.job, improved, limits.max_age)
-  proved require draft.size <= max_new_loads(outset.job), improved.size <= max_new_loads(outset.job)
-  proved require limits.max_uncovered.size == outset.job.layers.size - 1
+  proved require drafter.accepts(draft), drafter.accepts(improved)
+  proved require limits.max_age == drafter.max_age
+  proved require limits.max_uncovered.size == drafter.job().layers.size - 1
   claim never panics except [Time.plus, Time.minus]
-  claim is_draft(outset.job, result, limits.max_age) and result.size <= max_new_loads(outset.job)
+  claim drafter.accepts(result)
 
-  job = outset.job
+  job = drafter.job()
   var trips = copy improved
   for layer in 0..job.layers.size {
     (from, to) = layer_range(trips, layer)
@@ -295,8 +272,8 @@ fn undo_needless_changes(
     proof drafts.layer_replaced(
       job, trips, from, to, draft, draft_from, draft_to, limits.max_age, layer,
     )
-    reassign(outset, edit undone, limits.max_age)
-    if Lineup(outset, undone, limits.max_age).fits(limits) { trips = undone }
+    reassign(drafter, edit undone)
+    if drafter.lineup(undone).fits(limits) { trips = undone }
   }
 
   trips
@@ -326,36 +303,27 @@ type Change = move_volume | add_load | change_truck | swap_loads | redraft
 
 // Changes a layer's trips, keeping every volume. Returns false if the change that it drew can't be
 // made, and then leaves the trips as they were.
-fn change(
-  outset: Outset,
-  edit trips: List<Trip>,
-  layer: Size,
-  max_load: Volume,
-  max_age: Int,
-  edit rng: Rng,
-) -> Bool {
-  proved require layer < outset.job.layers.size, can_stay_fresh_up_to(outset.job, max_load, max_age)
-  proved require is_draft(outset.job, trips, max_age), has_no_load_over(trips, max_load)
-  proved require trips.size <= max_new_loads(outset.job)
+fn change(drafter: Drafter, edit trips: List<Trip>, layer: Size, edit rng: Rng) -> Bool {
+  proved require layer < drafter.job().layers.size, drafter.accepts(trips)
   claim never panics except [Time.plus, Time.minus]
-  claim is_draft(outset.job, trips, max_age) and has_no_load_over(trips, max_load)
+  claim drafter.allows(trips)
   claim result or trips == old trips
 
-  job = outset.job
+  job = drafter.job()
   (first, end) = layer_range(trips, layer)
   if first == end { return false }  // The whole layer has been sent.
   from = rng.between(first, end - 1)
   to = rng.between(first, end - 1)
   truck = rng.below(job.trucks.size)
-  truck_room = min(job.trucks[truck].room(), max_load)
+  truck_room = min(job.trucks[truck].room(), drafter.max_load)
   volume = trips[from].volume
 
   // Without a floor, the search sends trucks out with a bucketful to gain a second.
-  smallest = max(max_load.ceil_div(10), job.min_load)
+  smallest = max(drafter.max_load.ceil_div(10), job.min_load)
 
   match Change.all[rng.below(Change.all.size)] {
     :move_volume => {
-      room = min(job.trucks[trips[to].truck].capacity, max_load) - trips[to].volume
+      room = min(job.trucks[trips[to].truck].capacity, drafter.max_load) - trips[to].volume
       if from == to or room == 0 { return false }
       moved = choose_amount(min(room, volume), edit rng)
       if 0 < volume - moved < smallest { return false }
@@ -384,14 +352,14 @@ fn change(
       left = total_volume(trips[from..end])
       proof drafts.range_volume(trips, layer, first, end, from)
       prove job.min_load <= volume <= left <= job.lacking()[layer]
-      range = LoadRange { least: job.min_load, most: max_load }
+      range = LoadRange { least: job.min_load, most: drafter.max_load }
       carried = range.largest_load(left, truck_room) else return false
       start = trips[..from] + [Trip { ..trips[from], volume: carried, truck }]
-      proof drafts.restarted(job, trips, max_age, from, start[from])
+      proof drafts.restarted(job, trips, drafter.max_age, from, start[from])
       last_layer = min(layer + rng.below(3), job.layers.size - 1)
       rules = dispatch.rules(job).filter(each_rule => each_rule.priority is :largest)
       rule = rules[rng.below(rules.size)]
-      trips = redrafted(outset, trips, start, last_layer, rule, max_load, max_age) else return false
+      trips = redrafted(drafter, trips, start, last_layer, rule) else return false
     }
   }
 
@@ -420,16 +388,16 @@ fn choose_amount(most: Volume, edit rng: Rng) -> Int {
 
 // A change upsets the trucks' rotation. This gives each trip the first free point, and the first
 // truck back among those of the size that it had.
-fn reassign(outset: Outset, edit trips: [Trip], max_age: Int) {
-  proved require is_draft(outset.job, trips, max_age)
+fn reassign(drafter: Drafter, edit trips: [Trip]) {
+  proved require drafter.allows(trips)
   claim never panics except [Time.plus, Time.minus]
-  claim is_draft(outset.job, trips, max_age) and has_same_loads(trips, old trips)
+  claim drafter.allows(trips) and has_same_loads(trips, old trips)
 
-  job = outset.job
-  var board = outset.board(max_age)
+  job = drafter.job()
+  var board = drafter.outset.board(drafter.max_age)
   for at, edit trip in trips {
     invariant every later in at..trips.size { board.layer <= trips[later].layer }
-    invariant every each in trips { is_allowed(job, each, max_age) }
+    invariant every each in trips { is_allowed(job, each, drafter.max_age) }
 
     capacity = job.trucks[trip.truck].capacity
     for index, truck in job.trucks {

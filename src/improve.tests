@@ -1,16 +1,18 @@
-import ./dispatch { Rule }
+import ./board { Outset }
 import ./job { Volume }
 import ./samples { fleet, random_job, small_job }
 import ./verdict { Verdict }
 
+fn drafter_for(outset: Outset) -> Drafter {
+  Drafter(outset, dispatch.largest_load(outset.job), outset.job.max_age)
+}
+
 fn full_draft(job: Job) -> List<Trip> {
-  rule = Rule { sizing: :full, priority: :largest }
-  dispatch.draft(Outset(job), rule, dispatch.largest_load(job), job.max_age)
-    else panic("the job is small")
+  drafter_for(Outset(job)).draft(dispatch.fullest_rule) else panic("the job is small")
 }
 
 fn improved(job: Job, effort: Int) -> List<Trip> {
-  improve(Outset(job), full_draft(job), dispatch.largest_load(job), job.max_age, effort)
+  improve(drafter_for(Outset(job)), full_draft(job), effort)
 }
 
 test "mends a draft that sends the wrong truck first" {

@@ -2,8 +2,8 @@
 // loads on their way, points for those within each order, and load sizes within each of those.
 import ./best_times { schedule }
 import ./board { Outset, Time, Trip, least_age }
-import ./dispatch { fills_trucks, fullest_rule, is_huge, max_loads, max_new_loads }
-import ./drafts { has_no_load_over, is_draft, keeps_to_useful_points, smaller_loads_stay_fresh }
+import ./dispatch { Drafter, fills_trucks, fullest_rule, is_huge, max_loads }
+import ./drafts { keeps_to_useful_points }
 import ./improve
 import ./job { Job, Volume }
 import ./margins { is_well_timed }
@@ -11,7 +11,6 @@ import ./ranking { closer, does_less_harm, is_better_rework, spares_other_layers
 import ./record { is_consistent }
 import ./refusal { suits_min_load }
 import ./relisting
-import ./timing { Lineup }
 import ./verdict { Verdict }
 
 // What every stage of the search says of its answer.
@@ -92,44 +91,38 @@ fn with_loads_up_to(outset: Outset, max_load: Volume, effort: Int) -> Verdict? {
   }
 
   job = outset.job
-  max_age = max(job.max_age, least_age(job, max_load))
-  proof smaller_loads_stay_fresh(job, max_load, max_age)
+  drafter = Drafter(outset, max_load, max(job.max_age, least_age(job, max_load)))
   var drafts = List<List<Trip>>()
   for at, rule in dispatch.rules(job) {
     invariant if at > 0 and drafts.is_empty() and fills_trucks(job, fullest_rule, max_load) {
       is_huge(job)
     }
 
-    invariant every trips in drafts {
-      is_draft(job, trips, max_age)
-        and has_no_load_over(trips, max_load)
-        and trips.size <= max_new_loads(job)
-    }
+    invariant every trips in drafts { drafter.accepts(trips) }
 
-    if dispatch.draft(outset, rule, max_load, max_age) is some(trips) { drafts.push(trips) }
+    if drafter.draft(rule) is some(trips) { drafts.push(trips) }
   }
 
   // Of the drafts that work, the first has the fullest trucks.
-  draft = try drafts.min_by(
-    trips => max(Lineup(outset, trips, max_age).least_uncovered(), job.max_uncovered)
-  )
-  drafted = schedule(outset, draft, max_age)
+  draft =
+    try drafts.min_by(trips => max(drafter.lineup(trips).least_uncovered(), job.max_uncovered))
+  drafted = schedule(outset, draft, drafter.max_age)
   if drafted.open_cold_layers().is_empty() or draft.is_empty() { return drafted }
 
   prove drafted.cold_layers[0].index + 1 < job.layers.size
-  reworked = improve.improve(outset, draft, max_load, max_age, effort)
+  reworked = improve.improve(drafter, draft, effort)
   var closest = drafted, trips = draft
   if reworked != draft {
-    improved = schedule(outset, reworked, max_age)
+    improved = schedule(outset, reworked, drafter.max_age)
     if is_better_rework(improved, closest) {
       closest = improved
       trips = reworked
     }
   }
 
-  sparing = improve.spare_other_layers(outset, closest, trips, max_load, max_age, effort)
+  sparing = improve.spare_other_layers(drafter, closest, trips, effort)
   if sparing == trips { return closest }
 
-  spared = schedule(outset, sparing, max_age)
+  spared = schedule(outset, sparing, drafter.max_age)
   if spares_other_layers(spared, closest) { spared } else { closest }
 }
