@@ -3,13 +3,10 @@
 import random { Rng }
 import ./bisect
 import ./board { Time, Trip, useful_points }
-import ./dispatch { Drafter, Rule, max_loads, max_new_loads }
-import ./drafts {
-  has_no_load_over, has_same_loads, is_allowed, is_in_layer_order, is_layer_range,
-  is_start_of_draft,
-}
-import ./job { Job, Volume }
-import ./split { LoadRange }
+import ./changes { Change, layer_range, reassign }
+import ./dispatch { Drafter, max_new_loads }
+import ./drafts
+import ./job { Job }
 import ./timing { Limits, Lineup }
 import ./verdict { Verdict }
 
@@ -71,7 +68,7 @@ pub fn improve(drafter: Drafter, draft: [Trip], effort: Int) -> List<Trip> {
     attempts_left -= 1
     var changed = current
     layer = choose_layer(job, score.stuck, edit rng)
-    if not change(drafter, edit changed, layer, edit rng) { continue }
+    if not Change.within(layer).make(drafter, edit changed, edit rng) { continue }
     if changed.size > max_new_loads(job) { continue }
 
     reassign(drafter, edit changed)
@@ -148,13 +145,14 @@ pub fn spare_other_layers(
     chosen = rng.below(failing.size)
     layer = failing[chosen].index
     var changed = current
-    is_changed = if rng.below(8) == 0 {
-      redraft_around(drafter, edit changed, layer, edit rng)
+    change: Change = if rng.below(8) == 0 {
+      :around(layer)
     } else {
-      change(drafter, edit changed, choose_layer(job, layer, edit rng), edit rng)
+      :within(choose_layer(job, layer, edit rng))
     }
 
-    if not is_changed or changed.size > max_new_loads(job) { continue }
+    if not change.make(drafter, edit changed, edit rng) { continue }
+    if changed.size > max_new_loads(job) { continue }
 
     reassign(drafter, edit changed)
     lineup = drafter.lineup(changed)
@@ -198,53 +196,6 @@ fn tighten(lineup: Lineup, edit limits: Limits, layer: Size) -> Bool {
   true
 }
 
-// Drafts a run of layers afresh by any rule, since the one that suited the worst layer may not suit
-// them. The run includes the layer that covers this one.
-fn redraft_around(drafter: Drafter, edit trips: List<Trip>, layer: Size, edit rng: Rng) -> Bool {
-  proved require layer + 1 < drafter.job().layers.size, drafter.accepts(trips)
-  claim never panics except [Time.plus, Time.minus]
-  claim drafter.allows(trips)
-
-  job = drafter.job()
-  (kept, _) = layer_range(trips, rng.between(0, layer + 1))
-  last_layer = rng.between(layer + 1, job.layers.size - 1)
-  rules = dispatch.rules(job)
-  rule = rules[rng.below(rules.size)]
-  trips = redrafted(drafter, trips, trips[..kept], last_layer, rule) else return false
-  true
-}
-
-// The rule goes on from `start` until `last_layer` is full, and the layers above keep their trips.
-fn redrafted(
-  drafter: Drafter,
-  trips: [Trip],
-  start: [Trip],
-  last_layer: Size,
-  rule: Rule,
-) -> List<Trip>? {
-  proved require last_layer < drafter.job().layers.size, drafter.allows(trips)
-  proved require is_start_of_draft(drafter.job(), start, drafter.max_age)
-  proved require has_no_load_over(start, drafter.max_load)
-  claim never panics except [Time.plus, Time.minus]
-  claim if result is some(all) { drafter.allows(all) }
-
-  job = drafter.job()
-  lower = try drafter.complete(start, last_layer, rule)
-  (_, rest) = layer_range(trips, last_layer)
-
-  // Each part has whole layers, so together they're a draft.
-  proof drafts.joined_at_layer(
-    job,
-    lower,
-    trips,
-    drafter.max_age,
-    last_layer + 1,
-    rest,
-    job.layers.size,
-  )
-  lower + trips[rest..]
-}
-
 // The search also wanders in layers that weren't in trouble. This puts each layer back as it was
 // drafted, if the limits can be met without its changes.
 fn undo_needless_changes(
@@ -279,17 +230,6 @@ fn undo_needless_changes(
   trips
 }
 
-// Where a layer's trips begin, and where the next layer's do.
-fn layer_range(trips: [Trip], layer: Size) -> (Size, Size) {
-  proved require is_in_layer_order(trips)
-  claim is_layer_range(trips, layer, result.0, result.1)
-
-  (
-    trips.partition_point(trip => trip.layer < layer),
-    trips.partition_point(trip => trip.layer <= layer),
-  )
-}
-
 // Mostly the layer that's stuck or the one that covers it, but any can tie up their trucks.
 fn choose_layer(job: Job, stuck: Size, edit rng: Rng) -> Size {
   proved require stuck + 1 < job.layers.size
@@ -297,115 +237,4 @@ fn choose_layer(job: Job, stuck: Size, edit rng: Rng) -> Size {
   claim result < job.layers.size
 
   if rng.below(4) > 0 { stuck + rng.below(2) } else { rng.below(job.layers.size) }
-}
-
-type Change = move_volume | add_load | change_truck | swap_loads | redraft
-
-// Changes a layer's trips, keeping every volume. Returns false if the change that it drew can't be
-// made, and then leaves the trips as they were.
-fn change(drafter: Drafter, edit trips: List<Trip>, layer: Size, edit rng: Rng) -> Bool {
-  proved require layer < drafter.job().layers.size, drafter.accepts(trips)
-  claim never panics except [Time.plus, Time.minus]
-  claim drafter.allows(trips)
-  claim result or trips == old trips
-
-  job = drafter.job()
-  (first, end) = layer_range(trips, layer)
-  if first == end { return false }  // The whole layer has been sent.
-  from = rng.between(first, end - 1)
-  to = rng.between(first, end - 1)
-  truck = rng.below(job.trucks.size)
-  truck_room = min(job.trucks[truck].room(), drafter.max_load)
-  volume = trips[from].volume
-
-  // Without a floor, the search sends trucks out with a bucketful to gain a second.
-  smallest = max(drafter.max_load.ceil_div(10), job.min_load)
-
-  match Change.all[rng.below(Change.all.size)] {
-    :move_volume => {
-      room = min(job.trucks[trips[to].truck].capacity, drafter.max_load) - trips[to].volume
-      if from == to or room == 0 { return false }
-      moved = choose_amount(min(room, volume), edit rng)
-      if 0 < volume - moved < smallest { return false }
-      trips[to].volume += moved
-      if moved == volume { _ = trips.remove(from) } else { trips[from].volume -= moved }
-    }
-    :add_load => {
-      most = min(truck_room, volume - smallest)
-      if most < smallest { return false }
-      moved = rng.between(smallest, most)
-      trips[from].volume -= moved
-      trips.insert(to + rng.below(2), Trip { ..trips[from], volume: moved, truck })
-    }
-    :change_truck => {
-      is_same_size = job.trucks[truck].capacity == job.trucks[trips[from].truck].capacity
-      if is_same_size or volume > truck_room { return false }
-      trips[from].truck = truck
-    }
-    :swap_loads => {
-      if from == to { return false }
-      trips.swap(from, to)
-    }
-    // Sends another truck, and drafts afresh from there. Some gains need that many changes at once.
-    :redraft => {
-      if truck_room == 0 { return false }
-      left = total_volume(trips[from..end])
-      proof drafts.range_volume(trips, layer, first, end, from)
-      prove job.min_load <= volume <= left <= job.lacking()[layer]
-      range = LoadRange { least: job.min_load, most: drafter.max_load }
-      carried = range.largest_load(left, truck_room) else return false
-      start = trips[..from] + [Trip { ..trips[from], volume: carried, truck }]
-      proof drafts.restarted(job, trips, drafter.max_age, from, start[from])
-      last_layer = min(layer + rng.below(3), job.layers.size - 1)
-      rules = dispatch.rules(job).filter(each_rule => each_rule.priority is :largest)
-      rule = rules[rng.below(rules.size)]
-      trips = redrafted(drafter, trips, start, last_layer, rule) else return false
-    }
-  }
-
-  true
-}
-
-fn total_volume(trips: [Trip]) -> Int {
-  proved require trips.size <= max_loads
-  claim never panics
-  claim result == trips.sum(trip => Int(trip.volume))
-
-  trips.sum(trip => Int(trip.volume))
-}
-
-// From 1 to `most`: all of it, a large part or a small part.
-fn choose_amount(most: Volume, edit rng: Rng) -> Int {
-  claim never panics
-  claim 1 <= result <= most
-
-  match rng.below(3) {
-    0 => most
-    1 => rng.between(1, most)
-    else => rng.between(1, most.ceil_div(10))
-  }
-}
-
-// A change upsets the trucks' rotation. This gives each trip the first free point, and the first
-// truck back among those of the size that it had.
-fn reassign(drafter: Drafter, edit trips: [Trip]) {
-  proved require drafter.allows(trips)
-  claim never panics except [Time.plus, Time.minus]
-  claim drafter.allows(trips) and has_same_loads(trips, old trips)
-
-  job = drafter.job()
-  var board = drafter.outset.board(drafter.max_age)
-  for at, edit trip in trips {
-    invariant every later in at..trips.size { board.layer <= trips[later].layer }
-    invariant every each in trips { is_allowed(job, each, drafter.max_age) }
-
-    capacity = job.trucks[trip.truck].capacity
-    for index, truck in job.trucks {
-      is_sooner = (board.back_at(index), index) < (board.back_at(trip.truck), Int(trip.truck))
-      if truck.room() == capacity and is_sooner { trip.truck = index }
-    }
-
-    trip.point = board.first_free_point()
-    _ = board.send(job, trip)
-  }
 }
