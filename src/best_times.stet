@@ -157,12 +157,7 @@ spec fn is_fallback(lineup: Lineup, limits: Limits) -> Bool {
 const clearing_effort = 250_000_000
 const trimming_effort = 50_000_000
 
-// Whether the trips can meet the limits. Each trip that it times is taken off `effort_left`.
-fn try_limits(lineup: Lineup, limits: Limits, edit effort_left: Size) -> Bool {
-  solution = lineup.solve(limits)
-  effort_left = Size.of(effort_left - i128(solution.passes) * lineup.trips.size) else 0
-  solution.loads is not none
-}
+fn trips_timed(lineup: Lineup, passes: u32) -> i128 { i128(passes) * lineup.trips.size }
 
 // From the bottom up, gives the job's own limit to each layer that can meet it. To save work where
 // most can, it tries a run of layers at once, and a longer one after each success.
@@ -172,13 +167,13 @@ fn clear_layers(lineup: Lineup, edit limits: Limits) {
   claim is_fallback(lineup, limits)
 
   top = lineup.job.layers.size - 1
-  var first = 0, run = 1, effort_left: Size = clearing_effort
-  while first < top and effort_left > 0 {
+  var first = 0, run = 1, passes = u32(0)
+  while first < top and trips_timed(lineup, passes) < clearing_effort {
     decreases (top - first, run)
 
     run = min(run, top - first)
     cleared = limits.for_layers(first, first + run, lineup.job.max_uncovered)
-    if try_limits(lineup, cleared, edit effort_left) {
+    if lineup.fits_counting(cleared, edit passes) {
       limits = cleared
       first += run
       run *= 2
@@ -196,19 +191,9 @@ fn trim_overruns(lineup: Lineup, edit limits: Limits) {
   claim never panics except [Time.plus, Time.minus]
   claim is_fallback(lineup, limits)
 
-  job = lineup.job
-  var effort_left: Size = trimming_effort
-  for layer in 0..job.layers.size - 1 {
-    if effort_left == 0 { return }
-    if limits.max_uncovered[layer] == job.max_uncovered { continue }
-    least = bisect.least(
-      job.max_uncovered,
-      limits.max_uncovered[layer],
-      limit => try_limits(lineup, limits.for_layers(layer, layer + 1, limit), edit effort_left),
-    )
-
-    // A proof can't follow the answers of a closure that edits, so this asks once more.
-    trimmed = limits.for_layers(layer, layer + 1, least)
-    if try_limits(lineup, trimmed, edit effort_left) { limits = trimmed }
+  var passes = u32(0)
+  for layer in 0..lineup.job.layers.size - 1 {
+    if trips_timed(lineup, passes) >= trimming_effort { return }
+    passes = passes.saturating_add(lineup.tighten(edit limits, layer))
   }
 }

@@ -160,7 +160,8 @@ pub fn spare_other_layers(
     extra_attempts = Int(solution.passes) / passes_per_attempt
     attempts_left -= extra_attempts
     if solution.loads is none or lineup.fits_inside(drafter.max_age, worst - 1) { continue }
-    if tighten(lineup, edit limits, layer) {
+    if lineup.fits(limits.for_layers(layer, layer + 1, limits.max_uncovered[layer] - 1)) {
+      _ = lineup.tighten(edit limits, layer)
       attempts_left -= attempts_per_measure / 2 * (1 + extra_attempts)
       if limits.max_uncovered[layer] == job.max_uncovered { _ = failing.remove(chosen) }
       best = changed
@@ -172,28 +173,6 @@ pub fn spare_other_layers(
   }
 
   undo_needless_changes(drafter, draft, best, limits)
-}
-
-// Gives the layer the least limit that it can meet, down to the job's. Returns whether that's less
-// than it had.
-fn tighten(lineup: Lineup, edit limits: Limits, layer: Size) -> Bool {
-  proved require limits.max_age == lineup.max_age
-  proved require layer < limits.max_uncovered.size == lineup.job.layers.size - 1
-  claim never panics except [Time.plus, Time.minus]
-  claim limits.max_age == lineup.max_age and limits.max_uncovered.size == lineup.job.layers.size - 1
-
-  had = limits.max_uncovered[layer]
-  if had <= lineup.job.max_uncovered { return false }
-  if not lineup.fits(limits.for_layers(layer, layer + 1, had - 1)) { return false }
-
-  least = bisect.least(
-    lineup.job.max_uncovered,
-    had - 1,
-    limit => lineup.fits(limits.for_layers(layer, layer + 1, limit)),
-  )
-
-  limits.max_uncovered[layer] = least
-  true
 }
 
 // The search also wanders in layers that weren't in trouble. This puts each layer back as it was

@@ -152,6 +152,44 @@ pub fn Lineup.fits_inside(self, max_age: Int, max_uncovered: Int) -> Bool {
   @fits(Limits(@job, max_age, max_uncovered))
 }
 
+// Like `fits`, for a caller that has to limit its work. It adds the passes that it took.
+pub fn Lineup.fits_counting(self, limits: Limits, edit passes: u32) -> Bool {
+  require limits.max_age >= @max_age, limits.max_uncovered.size == @job.layers.size - 1
+  claim never panics except [Time.plus, Time.minus]
+  claim result == can_meet(@job, @trips, limits)
+
+  solution = @solve(limits)
+  passes = passes.saturating_add(solution.passes)
+  solution.loads is not none
+}
+
+// Gives the layer the least limit that it can meet, down to the job's. Returns how many passes that
+// took.
+pub fn Lineup.tighten(self, edit limits: Limits, layer: Size) -> u32 {
+  proved require limits.max_age >= @max_age
+  proved require layer < limits.max_uncovered.size == @job.layers.size - 1
+  claim never panics except [Time.plus, Time.minus]
+  claim limits.max_age == old limits.max_age and limits.max_uncovered.size == @job.layers.size - 1
+  claim limits == old limits or can_meet(@job, @trips, limits)
+  claim every at, limit in limits.max_uncovered {
+    limit >= min((old limits).max_uncovered[at], @job.max_uncovered)
+  }
+
+  if limits.max_uncovered[layer] <= @job.max_uncovered { return 0 }
+
+  var passes = u32(0)
+  least = bisect.least(
+    @job.max_uncovered,
+    limits.max_uncovered[layer],
+    limit => @fits_counting(limits.for_layers(layer, layer + 1, limit), edit passes),
+  )
+
+  // A proof can't follow the answers of a closure that edits, so this asks once more.
+  tightened = limits.for_layers(layer, layer + 1, least)
+  if @fits_counting(tightened, edit passes) { limits = tightened }
+  passes
+}
+
 // The tightest limit on being uncovered that these trips can meet for every layer.
 pub fn Lineup.least_uncovered(self) -> Int {
   claim never panics except [Time.plus, Time.minus]
@@ -175,7 +213,7 @@ pub fn Lineup.earliest(self, limits: Limits) -> List<Load>? { @solve(limits).loa
 // next, it takes one for each layer.
 pub data Solution { loads: List<Load>?, passes: u32 }
 
-// Like `earliest`, for a caller that has to limit its work.
+// Like `earliest`, and says how much work it took.
 pub fn Lineup.solve(self, limits: Limits) -> Solution {
   require limits.max_age >= @max_age, limits.max_uncovered.size == @job.layers.size - 1
   claim terminates

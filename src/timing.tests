@@ -18,6 +18,14 @@ test "finds the times that were worked out by hand, and none for a second less" 
   expect lineup.earliest(Limits(job, 70, 94)) is none
 }
 
+test "a layer's limit is tightened as far as the trips allow, but not past the job's" {
+  (max_uncovered, expected) = each((0, 95), (100, 100), (200, 200), (300, 200))
+  job = Job { ..small_job(), max_uncovered }
+  var limits = Limits(job, 70, 200)
+  _ = Lineup(Outset(job), small_trips, 70).tighten(edit limits, 0)
+  expect limits == Limits(job, 70, expected)
+}
+
 test "holds back a layer's first concrete until the next truck is near" {
   // The plant takes 100 s for a load, so the first truck has to wait 80 s for the second.
   job = Job { ..small_job(), layers: [10, 10], batching_rate: 360 }
