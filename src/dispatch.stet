@@ -8,7 +8,7 @@ import ./drafts {
 import ./job { Job, PointCount, Remainder, Volume }
 import ./refusal { suits_min_load }
 import ./split { LoadRange, most_loads }
-import ./timing { Lineup }
+import ./timing { Limits, Lineup }
 
 // Far beyond any real pour. It keeps a slip in the units from using up the machine's memory.
 pub const max_loads = 1_000_000
@@ -184,6 +184,11 @@ pub spec fn Drafter.allows(self, trips: [Trip]) -> Bool {
 // The same, and there aren't too many of them.
 pub spec fn Drafter.accepts(self, trips: [Trip]) -> Bool {
   @allows(trips) and trips.size <= max_new_loads(@job())
+}
+
+// The limits have its age, and one for each layer but the top.
+pub spec fn Drafter.can_time_to(self, limits: Limits) -> Bool {
+  limits.max_age == @max_age and limits.max_uncovered.size == @job().layers.size - 1
 }
 
 pub fn Drafter.lineup(self, trips: [Trip]) -> Lineup {
