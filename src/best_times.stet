@@ -194,6 +194,11 @@ fn trim_overruns(lineup: Lineup, edit limits: Limits) {
   var passes = u32(0)
   for layer in 0..lineup.job.layers.size - 1 {
     if trips_timed(lineup, passes) >= trimming_effort { return }
-    passes = passes.saturating_add(lineup.tighten(edit limits, layer))
+    if limits.max_uncovered[layer] == lineup.job.max_uncovered { continue }
+    (trimmed, taken) = lineup.tightened(limits, layer)
+    passes = passes.saturating_add(taken)
+
+    // A proof can't follow the answers of a closure that edits, so this asks once more.
+    if lineup.fits_counting(trimmed, edit passes) { limits = trimmed }
   }
 }

@@ -192,6 +192,7 @@ pub spec fn Drafter.can_time_to(self, limits: Limits) -> Bool {
 }
 
 pub fn Drafter.lineup(self, trips: [Trip]) -> Lineup {
+  from self
   proved require is_draft(@job(), trips, @max_age)
 
   Lineup(@outset, trips, @max_age)

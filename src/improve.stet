@@ -124,8 +124,9 @@ pub fn spare_other_layers(
 
     step = walk.attempt(change, limits) else continue
     if step.lineup.fits_inside(drafter.max_age, worst - 1) { continue }
-    if step.lineup.fits(limits.for_layers(layer, layer + 1, limits.max_uncovered[layer] - 1)) {
-      _ = step.lineup.tighten(edit limits, layer)
+    sooner = limits.for_layers(layer, layer + 1, limits.max_uncovered[layer] - 1)
+    if step.lineup.fits(sooner) {
+      limits = step.lineup.tightened(sooner, layer).0
       if limits.max_uncovered[layer] == job.max_uncovered { _ = failing.remove(chosen) }
       walk.keep_gain(step, attempts_per_measure / 2)
     } else {

@@ -87,13 +87,17 @@ pub type Lineup {
   claim is_lineup(@job, @trips, @max_age)
 
 pub fn Lineup.new(outset: Outset, draft: [Trip], max_age: Int) -> Lineup {
+  from outset
   proved require is_draft(outset.job, draft, max_age)
   claim never panics
   claim result.job == outset.job and result.max_age == max_age
   claim result.trips == outset.sent + draft
 
   proof drafts.draft_follows_sent(outset.job, outset.sent, draft, max_age)
-  Lineup { job: outset.job, trips: outset.sent + draft, max_age }
+
+  // The search times very many drafts, and a copy is quicker than a join.
+  trips = if outset.sent.is_empty() { copy draft } else { outset.sent + draft }
+  Lineup { job: outset.job, trips, max_age }
 }
 
 // The same trips, with a higher limit on their age.
@@ -163,31 +167,26 @@ pub fn Lineup.fits_counting(self, limits: Limits, edit passes: u32) -> Bool {
   solution.loads is not none
 }
 
-// Gives the layer the least limit that it can meet, down to the job's. Returns how many passes that
-// took.
-pub fn Lineup.tighten(self, edit limits: Limits, layer: Size) -> u32 {
+// Takes limits that the trips can meet, and gives the layer the least that they still can, down to
+// the job's. It also returns how many passes that took.
+pub fn Lineup.tightened(self, limits: Limits, layer: Size) -> (Limits, u32) {
   proved require limits.max_age >= @max_age
   proved require layer < limits.max_uncovered.size == @job.layers.size - 1
   claim never panics except [Time.plus, Time.minus]
-  claim limits.max_age == old limits.max_age and limits.max_uncovered.size == @job.layers.size - 1
-  claim limits == old limits or can_meet(@job, @trips, limits)
-  claim every at, limit in limits.max_uncovered {
-    limit >= min((old limits).max_uncovered[at], @job.max_uncovered)
+  claim result.0.max_age == limits.max_age and result.0.max_uncovered.size == @job.layers.size - 1
+  claim every at, limit in result.0.max_uncovered {
+    limit >= min(limits.max_uncovered[at], @job.max_uncovered)
   }
 
-  if limits.max_uncovered[layer] <= @job.max_uncovered { return 0 }
-
+  had = limits.max_uncovered[layer]
   var passes = u32(0)
   least = bisect.least(
-    @job.max_uncovered,
-    limits.max_uncovered[layer],
+    min(@job.max_uncovered, had),
+    had,
     limit => @fits_counting(limits.for_layers(layer, layer + 1, limit), edit passes),
   )
 
-  // A proof can't follow the answers of a closure that edits, so this asks once more.
-  tightened = limits.for_layers(layer, layer + 1, least)
-  if @fits_counting(tightened, edit passes) { limits = tightened }
-  passes
+  (limits.for_layers(layer, layer + 1, least), passes)
 }
 
 // The tightest limit on being uncovered that these trips can meet for every layer.

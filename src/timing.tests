@@ -21,8 +21,7 @@ test "finds the times that were worked out by hand, and none for a second less" 
 test "a layer's limit is tightened as far as the trips allow, but not past the job's" {
   (max_uncovered, expected) = each((0, 95), (100, 100), (200, 200), (300, 200))
   job = Job { ..small_job(), max_uncovered }
-  var limits = Limits(job, 70, 200)
-  _ = Lineup(Outset(job), small_trips, 70).tighten(edit limits, 0)
+  (limits, _) = Lineup(Outset(job), small_trips, 70).tightened(Limits(job, 70, 200), 0)
   expect limits == Limits(job, 70, expected)
 }
 
