@@ -124,9 +124,8 @@ pub fn spare_other_layers(
 
     step = walk.attempt(change, limits) else continue
     if step.lineup.fits_inside(drafter.max_age, worst - 1) { continue }
-    sooner = limits.for_layers(layer, layer + 1, limits.max_uncovered[layer] - 1)
-    if step.lineup.fits(sooner) {
-      limits = step.lineup.tightened(sooner, layer).0
+    if with_sooner_cover(step.lineup, limits, layer) is some(tighter) {
+      limits = tighter
       if limits.max_uncovered[layer] == job.max_uncovered { _ = failing.remove(chosen) }
       walk.keep_gain(step, attempts_per_measure / 2)
     } else {
@@ -135,6 +134,21 @@ pub fn spare_other_layers(
   }
 
   walk.finish(limits)
+}
+
+// The tightened limits, if the layer is over the job's and can be covered any sooner.
+fn with_sooner_cover(lineup: Lineup, limits: Limits, layer: Size) -> Limits? {
+  proved require limits.max_age == lineup.max_age
+  proved require layer < limits.max_uncovered.size == lineup.job.layers.size - 1
+  claim never panics except [Time.plus, Time.minus]
+  claim if result is some(tighter) {
+    tighter.max_age == lineup.max_age and tighter.max_uncovered.size == lineup.job.layers.size - 1
+  }
+
+  had = limits.max_uncovered[layer]
+  if had <= lineup.job.max_uncovered { return none }
+  sooner = limits.for_layers(layer, layer + 1, had - 1)
+  if lineup.fits(sooner) { lineup.tightened(sooner, layer).0 } else { none }
 }
 
 // Mostly the layer that's stuck or the one that covers it, but any can tie up their trucks.
