@@ -140,8 +140,6 @@ pub fn Outset.new(job: Job, rule: PointRule = :first_free) -> Outset {
   proof record.is_sent_from_the_bottom_up(job)
   var board = Board(job, job.max_age), trips = List<Trip>()
   for at, sent in job.sent {
-    invariant board.is_for(job) and trips.size == at
-
     point = match sent.progress {
       :placed(placed) => placed.point
       :on_its_way(due) => board.point_for(job, sent, due, rule)
@@ -173,11 +171,7 @@ pub fn Outset.board(self, max_age: Int) -> Board {
 
   proof record.is_sent_from_the_bottom_up(@job)
   var board = Board(@job, max_age)
-  for at, trip in @sent {
-    invariant board.is_for(@job) and board.max_age == max_age
-
-    _ = board.receive(@job, at, trip)
-  }
+  for at, trip in @sent { _ = board.receive(@job, at, trip) }
 
   board
 }

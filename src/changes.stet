@@ -125,15 +125,14 @@ fn redraft(
   (_, rest) = layer_range(trips, last_layer)
 
   // Each part has whole layers, so together they're a draft.
-  spec job = drafter.job()
   proof drafts.joined_at_layer(
-    job,
+    drafter.job(),
     lower,
     trips,
     drafter.max_age,
     last_layer + 1,
     rest,
-    job.layers.size,
+    drafter.job().layers.size,
   )
   trips = lower + trips[rest..]
   true

@@ -145,11 +145,7 @@ fn Wait.search(self, job: Job, max_uncovered: Seconds) -> Verdict? {
   claim never panics except [Time.plus, Time.minus]
   claim if result is some(found) { can_be_retimed(job, found.loads) }
 
-  later = Job { ..job, now: @start, max_uncovered }
-  proof waiting_changes_no_need(job, later)
-  found = try with_fleet_at(later, @time, @effort)
-  proof waiting_is_sound(job, found)
-  found
+  with_fleet_at(Job { ..job, now: @start, max_uncovered }, @time, @effort)
 }
 
 // Gives up `best` if the pour misses by less after this wait.

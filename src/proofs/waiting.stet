@@ -1,25 +1,9 @@
 // Why loads that were found for a later `now` can be used for the pour itself.
 part of waiting
 
-// It's the same pour at a later time, though perhaps with another cover limit.
-spec fn is_same_pour_later(job: Job, later: Job) -> Bool {
-  later == Job { ..job, now: later.now, max_uncovered: later.max_uncovered }
-    and later.now >= job.now
-}
-
 // The loads could be poured as they are, though their times may not be the best for the job.
 spec fn can_be_retimed(job: Job, loads: [Load]) -> Bool {
   is_sound(job, loads) and loads.size <= max_loads and keeps_to_useful_points(job, loads)
-}
-
-proof fn waiting_changes_no_need(job: Job, later: Job) {
-  require can_be_planned(job), is_same_pour_later(job, later)
-  claim can_be_planned(later)
-}
-
-proof fn waiting_is_sound(job: Job, found: Verdict) {
-  require is_same_pour_later(job, found.job)
-  claim is_sound(job, found.loads)
 }
 
 proof fn new_loads_are_a_draft(job: Job, in_turn: Job, loads: [Load], draft: [Trip], max_age: Int) {
